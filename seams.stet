@@ -5,9 +5,13 @@ pub module
 
 import ./src/cell
 import ./src/grid
+import ./src/tiling
 
 pub trait Cell = cell.Cell
 pub type Tolerance = cell.Tolerance
 pub type Grid<T: Copy + Owned> = grid.Grid<T>
 pub type Length = grid.Length
 pub type Point = grid.Point
+pub type Span = tiling.Span
+pub type Tile = tiling.Tile
+pub type Tiling = tiling.Tiling

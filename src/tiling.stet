@@ -1,0 +1,147 @@
+// Ways to cut a grid into tiles.
+import random
+import ./grid { Length }
+
+// The positions from start up to, but not including, end.
+pub data Span { start: Int, end: Int }
+
+pub fn Span.has(self, at: Int) -> Bool { @start <= at < @end }
+
+// A tile's interior, which is the part of the result that it's responsible for.
+pub data Tile { columns: Span, rows: Span }
+
+pub fn Tile.has(self, x: Int, y: Int) -> Bool { @columns.has(x) and @rows.has(y) }
+
+// The widths of the columns of tiles from the left, and the heights of their rows from the top.
+// Since only sizes are stored, there's no way to write a gap or an overlap.
+pub data Tiling { widths: List<Length>, heights: List<Length> }
+
+// Tiles of one size, except where the grid's edges cut them short. The origin of that pattern is
+// moved right by shift_x and down by shift_y.
+pub fn Tiling.regular(
+  width: Length,
+  height: Length,
+  tile_width: Length,
+  tile_height: Length,
+  shift_x: Int = 0,
+  shift_y: Int = 0,
+) -> Tiling {
+  claim result.fits(width, height)
+
+  Tiling {
+    widths: even_lengths(width, tile_width, shift_x),
+    heights: even_lengths(height, tile_height, shift_y),
+  }
+}
+
+pub fn Tiling.fits(self, width: Int, height: Int) -> Bool {
+  @widths.sum() == width and @heights.sum() == height
+}
+
+// Lists the tiles row by row.
+pub fn Tiling.tiles(self) -> List<Tile> {
+  // Each cell of the grid is in exactly one tile, and no tile has a cell that's outside it.
+  claim every x: Int {
+    every y: Int {
+      result.count(tile => tile.has(x, y))
+        == Int(0 <= x < @widths.sum() and 0 <= y < @heights.sum())
+    }
+  }
+
+  var tiles = List<Tile>(), top = 0
+  for row, height in @heights {
+    invariant top == @heights[..row].sum()
+    invariant every x: Int {
+      every y: Int {
+        tiles.count(tile => tile.has(x, y)) == Int(0 <= x < @widths.sum() and 0 <= y < top)
+      }
+    }
+
+    rows = Span { start: top, end: top + height }
+    var left = 0
+    for column, width in @widths {
+      invariant left == @widths[..column].sum()
+      invariant every x: Int {
+        every y: Int {
+          tiles.count(tile => tile.has(x, y))
+            == Int(0 <= x < @widths.sum() and 0 <= y < top) + Int(0 <= x < left and rows.has(y))
+        }
+      }
+
+      tiles.push(Tile { columns: Span { start: left, end: left + width }, rows })
+      left += width
+    }
+
+    top += height
+  }
+
+  tiles
+}
+
+// The tilings that a sample of this size is tried with, without repeats.
+pub fn tilings_to_try(
+  width: Length,
+  height: Length,
+  uneven_count: Size,
+  seed: Int,
+) -> List<Tiling> {
+  claim result.size >= 1
+  claim every tiling in result { tiling.fits(width, height) }
+
+  // A single tile has no seams, so it shows the outer edge by itself.
+  var tilings: List<Tiling> = [Tiling.regular(width, height, width, height)]
+  tilings.push_unique(Tiling.regular(width, height, width.ceil_div(2), height.ceil_div(2)))
+
+  // Odd shifts put the seams off any even alignment that the operation may count on.
+  for shift in [0, 1, 3] {
+    tilings.push_unique(
+      Tiling.regular(width, height, width.ceil_div(4), height.ceil_div(4), shift, shift)
+    )
+  }
+
+  var rng = random.new(seed)
+  for _ in 0..uneven_count {
+    widths = uneven_lengths(width, edit rng)
+    heights = uneven_lengths(height, edit rng)
+    tilings.push_unique(Tiling { widths, heights })
+  }
+
+  // Strips put a seam on each side of every cell, so no rare feature of a sample is missed. They
+  // cost the most, so they come last.
+  tilings.push_unique(Tiling.regular(width, height, 1, height))
+  tilings.push_unique(Tiling.regular(width, height, width, 1))
+  tilings
+}
+
+fn even_lengths(total: Length, length: Length, shift: Int) -> List<Length> {
+  claim result.sum() == total
+
+  first = shift.floor_mod(length)
+  var lengths = List<Length>(), rest: Size = total
+  while rest > 0 {
+    invariant lengths.sum() + rest == total
+
+    next = min(rest, if lengths.is_empty() and first > 0 { first } else { length })
+    lengths.push(next)
+    rest -= next
+  }
+
+  lengths
+}
+
+// Some of the lengths are slivers, which are often narrower than their own borders.
+fn uneven_lengths(total: Length, edit rng: random.Rng) -> List<Length> {
+  claim result.sum() == total
+
+  var lengths = List<Length>(), rest: Size = total
+  while rest > 0 {
+    invariant lengths.sum() + rest == total
+
+    longest = if rng.below(4) == 0 { min(2, total.ceil_div(2)) } else { total.ceil_div(2) }
+    next = min(rest, 1 + rng.below(longest))
+    lengths.push(next)
+    rest -= next
+  }
+
+  lengths
+}
