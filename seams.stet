@@ -3,8 +3,11 @@
 
 pub module
 
+import ./src/border
 import ./src/cell
 import ./src/grid
+import ./src/problem
+import ./src/tiler
 import ./src/tiling
 
 pub trait Cell = cell.Cell
@@ -15,3 +18,8 @@ pub type Point = grid.Point
 pub type Span = tiling.Span
 pub type Tile = tiling.Tile
 pub type Tiling = tiling.Tiling
+pub type Border = border.Border
+pub type Edge<T: Copy + Owned> = tiler.Edge<T>
+pub type Tiler<T: Copy + Owned> = tiler.Tiler<T>
+pub type Place = tiler.Place
+pub type Problem = problem.Problem

@@ -61,3 +61,12 @@ pub fn Grid.set(edit self, x: Int, y: Int, take value: T) {
 
   @cells[y * @width + x] = value
 }
+
+// Copies another grid into this one, with its first cell at (left, top).
+pub fn Grid.paste(edit self, left: Size, top: Size, other: Grid<T>) {
+  require left + other.width <= @width and top + other.height <= @height
+
+  for y in 0..other.height {
+    for x in 0..other.width { @set(left + x, top + y, other.at(x, y)) }
+  }
+}

@@ -7,6 +7,14 @@ pub data Span { start: Int, end: Int }
 
 pub fn Span.has(self, at: Int) -> Bool { @start <= at < @end }
 
+pub fn Span.size(self) -> Int { @end - @start }
+
+pub fn Span.nearest(self, at: Int) -> Int {
+  require @start < @end
+
+  at.clamp(@start, @end - 1)
+}
+
 // A tile's interior, which is the part of the result that it's responsible for.
 pub data Tile { columns: Span, rows: Span }
 

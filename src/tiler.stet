@@ -1,0 +1,151 @@
+// Runs an operation on a whole grid, or tile by tile as the user's own program would.
+import ./border { Border }
+import ./grid { Grid, Length }
+import ./problem { Problem }
+import ./tiling { Span, Tile, Tiling }
+
+// What a tile is given where its border would go past the grid's outer edge. The pictures show two
+// cells of padding to the left of a row "abcd".
+pub type Edge<T: Copy + Owned> =
+  | clip         // No padding, so the operation meets the real edge.
+  | nearest      // aa|abcd
+  | reflect      // ba|abcd
+  | mirror       // cb|abcd
+  | wrap         // cd|abcd
+  | constant(T)  // kk|abcd
+
+// How tiles borrow their borders.
+pub data Tiler<T: Copy + Owned> {
+  border: Border,
+  // At the grid's left and right edges.
+  x_edges: Edge<T> = :clip,
+  // At its top and bottom.
+  y_edges: Edge<T> = :clip,
+  // If false, nothing is borrowed from diagonal neighbors, as in a simulation that only exchanges
+  // rows and columns. Those parts of the border repeat the interior's corner cell.
+  borrows_corners: Bool = true,
+}
+
+// Where the piece that an operation is given lies in the whole grid. (x, y) is the piece's first
+// cell, border included, so it's negative if that cell is padding.
+pub data Place { x: Int, y: Int, grid_width: Length, grid_height: Length }
+
+// Where a column or a row of a piece comes from.
+type Source<T: Copy + Owned> = own(Int) | borrowed(Int) | padded(Int) | constant(T)
+
+pub fn run_whole<T: Copy + Owned, U: Copy + Owned, E>(
+  grid: Grid<T>,
+  operation: fn(Grid<T>, Place) -> Grid<U> fails E,
+) -> Grid<U> fails Problem | E {
+  run_piece(grid, Place { x: 0, y: 0, grid_width: grid.width, grid_height: grid.height }, operation)
+}
+
+// Runs the operation on each tile with its border, and joins the interiors of the results.
+pub fn run_tiled<T: Copy + Owned, U: Copy + Owned, E>(
+  grid: Grid<T>,
+  tiling: Tiling,
+  tiler: Tiler<T>,
+  operation: fn(Grid<T>, Place) -> Grid<U> fails E,
+) -> Grid<U> fails Problem | E {
+  if not tiling.fits(grid.width, grid.height) { fail Problem.tiling_does_not_fit }
+
+  var joined: Grid<U>? = none
+  for tile in tiling.tiles() {
+    interior = run_tile(grid, tile, tiler, operation)
+    if joined is none {
+      joined = Grid.filled(grid.width, grid.height, interior.at(0, 0))
+    }
+
+    if edit joined is some(result) { result.paste(tile.columns.start, tile.rows.start, interior) }
+  }
+
+  joined else panic("a tiling that fits a grid has a tile")
+}
+
+// Returns the operation's result for one tile's interior.
+pub fn run_tile<T: Copy + Owned, U: Copy + Owned, E>(
+  grid: Grid<T>,
+  tile: Tile,
+  tiler: Tiler<T>,
+  operation: fn(Grid<T>, Place) -> Grid<U> fails E,
+) -> Grid<U> fails Problem | E {
+  (piece, place) = cut_piece(grid, tile, tiler)
+  output = run_piece(piece, place, operation)
+  left = tile.columns.start - place.x
+  top = tile.rows.start - place.y
+  Grid.filled_by(tile.columns.size(), tile.rows.size(), (x, y) => output.at(left + x, top + y))
+}
+
+// Every call of the user's operation goes through here.
+pub fn run_piece<T: Copy + Owned, U: Copy + Owned, E>(
+  piece: Grid<T>,
+  place: Place,
+  operation: fn(Grid<T>, Place) -> Grid<U> fails E,
+) -> Grid<U> fails Problem | E {
+  output = operation(piece, place)
+  if output.width != piece.width or output.height != piece.height {
+    fail Problem.size_changed((piece.width, piece.height), (output.width, output.height))
+  }
+
+  output
+}
+
+// Copies a tile and its border out of the grid.
+fn cut_piece<T: Copy + Owned>(grid: Grid<T>, tile: Tile, tiler: Tiler<T>) -> (Grid<T>, Place) {
+  border = tiler.border
+  across = widen(tile.columns, border.left, border.right, grid.width, tiler.x_edges)
+  down = widen(tile.rows, border.up, border.down, grid.height, tiler.y_edges)
+  columns = sources(across, tile.columns, grid.width, tiler.x_edges)
+  rows = sources(down, tile.rows, grid.height, tiler.y_edges)
+
+  piece = Grid<T>.filled_by(columns.size, rows.size, (column, row) => {
+    match (columns[column], rows[row]) {
+      (_, :constant(value)) | (:constant(value), _) => value
+      (:borrowed(_), :borrowed(_)) if not tiler.borrows_corners => {
+        grid.at(tile.columns.nearest(across.start + column), tile.rows.nearest(down.start + row))
+      }
+      (:own(x) | :borrowed(x) | :padded(x), :own(y) | :borrowed(y) | :padded(y)) => grid.at(x, y)
+    }
+  })
+
+  (
+    piece,
+    Place { x: across.start, y: down.start, grid_width: grid.width, grid_height: grid.height },
+  )
+}
+
+fn widen<T: Copy + Owned>(
+  span: Span,
+  before: Size,
+  after: Size,
+  size: Length,
+  edge: Edge<T>,
+) -> Span {
+  wide = Span { start: span.start - before, end: span.end + after }
+  if edge is :clip { Span { start: max(wide.start, 0), end: min(wide.end, size) } } else { wide }
+}
+
+fn sources<T: Copy + Owned>(
+  wide: Span,
+  interior: Span,
+  size: Length,
+  edge: Edge<T>,
+) -> List<Source<T>> {
+  List.filled_by(wide.size(), offset => source(wide.start + offset, interior, size, edge))
+}
+
+// A border can be wider than the grid, so each pattern repeats.
+fn source<T: Copy + Owned>(at: Int, interior: Span, size: Length, edge: Edge<T>) -> Source<T> {
+  if interior.has(at) { return :own(at) }
+  if 0 <= at < size { return :borrowed(at) }
+
+  match edge {
+    :clip => panic("a clipped border stays inside the grid")
+    :nearest => :padded(at.clamp(0, size - 1))
+    :reflect => :padded(min(at.floor_mod(2 * size), (-1 - at).floor_mod(2 * size)))
+    :mirror if size == 1 => :padded(0)
+    :mirror => :padded(min(at.floor_mod(2 * size - 2), (-at).floor_mod(2 * size - 2)))
+    :wrap => :borrowed(at.floor_mod(size))
+    :constant(value) => :constant(value)
+  }
+}
