@@ -5,6 +5,7 @@ pub module
 
 import ./src/border
 import ./src/cell
+import ./src/error_map
 import ./src/grid
 import ./src/problem
 import ./src/tiler
@@ -23,3 +24,5 @@ pub type Edge<T: Copy + Owned> = tiler.Edge<T>
 pub type Tiler<T: Copy + Owned> = tiler.Tiler<T>
 pub type Place = tiler.Place
 pub type Problem = problem.Problem
+pub type ErrorMap = error_map.ErrorMap
+pub type Zone = error_map.Zone

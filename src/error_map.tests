@@ -1,0 +1,63 @@
+import ./examples { add_stripes, box_sum, noise }
+import ./tiler { Tiler, run_tiled }
+
+// Cuts an 8 x 8 sample in four, for an operation that looks one cell in each direction.
+fn quartered(tiler: Tiler<Int>, operation: fn(Grid<Int>) -> Grid<Int>) -> ErrorMap {
+  sample = noise(8, 8)
+  tiling = Tiling.regular(8, 8, 4, 4)
+  tiled = run_tiled(sample, tiling, tiler, (piece, _) => operation(piece))
+  zoning = Zoning {
+    reach: Border.all(1),
+    border: tiler.border,
+    lacks_corners: not tiler.borrows_corners,
+  }
+
+  map_errors(operation(sample), tiled, tiling, zoning, 0.0)
+}
+
+fn blur(grid: Grid<Int>) -> Grid<Int> { box_sum(grid, Border.all(1)) }
+
+test "a border that's wide enough leaves no errors" {
+  expect quartered(Tiler { border: Border.all(1) }, blur).wrong_count() == 0
+}
+
+test "a narrow border shows as seams and corners" {
+  errors = quartered(Tiler { border: Border {} }, blur)
+  expect errors.picture() == """
+    ...**...
+    ...##...
+    ...##...
+    *##++##*
+    *##++##*
+    ...##...
+    ...##...
+    ...**...
+    """
+  expect Zone.all.map(zone => errors.count(zone)) == [16, 4, 0, 8, 0]
+}
+
+test "wrong padding shows only at the outer edge, even where a seam meets it" {
+  errors = quartered(Tiler { border: Border.all(1), y_edges: :constant(0) }, blur)
+  expect errors.picture() == "EEEEEEEE\n{"........\n".repeat(6)}EEEEEEEE"
+}
+
+test "corners that aren't borrowed show only where seams cross" {
+  errors = quartered(Tiler { border: Border.all(1), borrows_corners: false }, blur)
+  expect errors.count(:corner) == 4 and errors.wrong_count() == 4
+}
+
+test "an error that's near nothing is blamed on neither" {
+  errors = quartered(Tiler { border: Border.all(1) }, grid => add_stripes(grid))
+  expect errors.picture() == "....EEEE\n{"....???E\n".repeat(6)}....EEEE"
+}
+
+test "a cell is wrong if it's off by more than the tolerance, or is NaN" {
+  whole = Grid<F64>.filled(4, 1, 1.0)
+  tiled = Grid<F64>.of_cells(4, 1, [1.5, 2.0, 0.0 / 0.0, 4.0]) else panic("it has four cells")
+  zoning = Zoning { reach: Border { right: 2 }, border: Border {}, lacks_corners: false }
+  errors = map_errors(whole, tiled, Tiling.regular(4, 1, 4, 1), zoning, 0.5)
+  expect errors.picture() == ".?EE"
+  expect errors.differences.cells == [0.5, 1.0, F64.infinity(), 3.0]
+  expect errors.worst(:elsewhere) == 1.0 and errors.worst(:outer_edge) == F64.infinity()
+  expect errors.worst(:seam) is none
+}
