@@ -7,7 +7,9 @@ import ./src/border
 import ./src/cell
 import ./src/error_map
 import ./src/grid
+import ./src/options
 import ./src/problem
+import ./src/survey
 import ./src/tiler
 import ./src/tiling
 
@@ -26,3 +28,5 @@ pub type Place = tiler.Place
 pub type Problem = problem.Problem
 pub type ErrorMap = error_map.ErrorMap
 pub type Zone = error_map.Zone
+pub type Options<T: Copy + Owned> = options.Options<T>
+pub type Influence = survey.Influence

@@ -16,3 +16,15 @@ pub fn Border.all(width: Size) -> Border {
 pub fn Border.covers(self, other: Border) -> Bool {
   @left >= other.left and @right >= other.right and @up >= other.up and @down >= other.down
 }
+
+// Whether a cell with this border around it can see the one that's dx to its right and dy below it.
+pub spec fn Border.reaches(self, dx: Int, dy: Int) -> Bool {
+  -@left <= dx <= @right and -@up <= dy <= @down
+}
+
+pub fn Border.widen_to_reach(edit self, dx: Int, dy: Int) {
+  @left = max(@left, -dx)
+  @right = max(@right, dx)
+  @up = max(@up, -dy)
+  @down = max(@down, dy)
+}

@@ -24,3 +24,22 @@ pub fn box_sum(grid: Grid<Int>, box: Border) -> Grid<Int> {
 pub fn add_stripes(grid: Grid<Int>, first_column: Int = 0) -> Grid<Int> {
   Grid.filled_by(grid.width, grid.height, (x, y) => grid.at(x, y) + (first_column + x).floor_mod(4))
 }
+
+// Adds up a cell and its four neighbors.
+pub fn cross_sum(grid: Grid<Int>) -> Grid<Int> {
+  Grid.filled_by(grid.width, grid.height, (x, y) => {
+    [(0, 0), (-1, 0), (1, 0), (0, -1), (0, 1)].sum(((dx, dy)) => grid.nearest(x + dx, y + dy))
+  })
+}
+
+// Adds each cell to the one on its left, on a map whose left and right edges are joined.
+pub fn wrapping_sum(grid: Grid<Int>) -> Grid<Int> {
+  Grid.filled_by(grid.width, grid.height, (x, y) => {
+    grid.at(x, y) + grid.at((x - 1).floor_mod(grid.width), y)
+  })
+}
+
+pub fn subtract_from_max(grid: Grid<Int>) -> Grid<Int> {
+  highest = grid.cells.max() else panic("a grid has a cell")
+  Grid.filled_by(grid.width, grid.height, (x, y) => highest - grid.at(x, y))
+}

@@ -1,6 +1,10 @@
 // Reasons that nothing can be measured. A seam isn't one of them, since that's a result.
 
 pub type Problem =
+  | no_samples
+  | no_contrast
+  // Two runs on this sample, or on a flat grid of its size, gave different results.
+  | not_repeatable(Size)
   | tiling_does_not_fit
   // The width and height of what the operation was given, and of what it returned.
   | size_changed((Int, Int), (Int, Int))
@@ -8,6 +12,11 @@ pub type Problem =
 pub Problem is Shown {
   fn text(self) -> Text {
     match self {
+      :no_samples => "there are no samples"
+      :no_contrast =>
+        "every cell of the samples is the same, so there's nothing to disturb them with"
+      :not_repeatable(sample) =>
+        "the operation gave two results for the same input, at sample {sample}"
       :tiling_does_not_fit => "the tiles' widths and heights don't add up to the grid's"
       :size_changed(given, returned) => {
         "the operation was given {given.0} x {given.1} cells and returned {returned.0} x {returned.1}"

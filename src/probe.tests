@@ -1,0 +1,80 @@
+import ./border { Border }
+import ./examples { box_sum, cross_sum, noise, subtract_from_max, wrapping_sum }
+
+type Radius = Int where 0 <= it <= 3
+
+test "the reach of a box is measured on each side" (sides: [Radius; 4]) {
+  box = Border { left: sides[0], right: sides[1], up: sides[2], down: sides[3] }
+  survey = probe([noise(9, 8)], Options<Int> { random_probes: 0 }, (grid, _) => box_sum(grid, box))
+  expect survey.straight == box and survey.around == box
+  expect survey.is_diagonal == (box.left + box.right > 0 and box.up + box.down > 0)
+}
+
+test "a cross needs no corners" {
+  survey = probe([noise(9, 8)], Options<Int> {}, (grid, _) => cross_sum(grid))
+  expect survey.straight == Border.all(1) and not survey.is_diagonal
+}
+
+test "an influence that wraps is short when it's measured around the edge" {
+  survey = probe([noise(4, 4), noise(9, 8)], Options<Int> {}, (grid, _) => wrapping_sum(grid))
+  expect survey.reach(false, true) == Border { left: 1, right: 8 }
+  expect survey.reach(true, false) == Border { left: 1 }
+  expect survey.farthest is some(far)
+    and far.sample == 1
+    and far.disturbed.x == 8
+    and far.changed.x == 0
+}
+
+test "flat grids show an influence that the sample hides" {
+  // No one cell can change its highest value, since many cells have that.
+  checkers = Grid<Int>.filled_by(8, 8, (x, y) => (x + y) % 2)
+  without = Options<Int> { probes_flat_grids: false }
+  expect probe([checkers], without, (grid, _) => subtract_from_max(grid)).straight == Border {}
+  expect probe([checkers], Options<Int> {}, (grid, _) => subtract_from_max(grid)).straight
+    == Border.all(7)
+}
+
+test "an influence within the tolerance isn't counted" {
+  checkers = Grid<Int>.filled_by(8, 8, (x, y) => (x + y) % 2)
+  survey = probe([checkers], Options<Int> { tolerance: 3.0 }, (grid, _) => cross_sum(grid))
+  expect survey.straight == Border {} and survey.farthest is none
+}
+
+test "enough probes try every cell, and one at a time" {
+  sample = noise(5, 4)
+  var disturbed = Set<Int>()
+  _ = probe([sample], Options<Int> { random_probes: 20, probes_flat_grids: false }, (grid, _) => {
+    changed = List.filled_by(20, at => at).filter(at => grid.cells[at] != sample.cells[at])
+    expect changed.size <= 1 and grid.cells.all(cell => sample.cells.has(cell))
+    disturbed.extend(changed)
+    grid
+  })
+
+  expect disturbed.size == 20
+}
+
+test "missing data doesn't crowd out the extremes" {
+  sample =
+    Grid<F64>.of_cells(6, 1, [0.0 / 0.0, 4.0, 5.0, -9.0, 6.0, 30.0]) else panic("it has six cells")
+  values = contrasting_values([sample])
+  expect values.has(-9.0) and values.has(30.0) and values.any(value => value.is_nan())
+}
+
+test "flat samples are refused, unless there's a value to disturb them with" {
+  flat = Grid<Int>.filled(6, 6, 3)
+  expect probe([flat], Options<Int> {}, (grid, _) => cross_sum(grid)) fails :no_contrast
+  survey = probe([flat], Options<Int> { extra_values: [4] }, (grid, _) => cross_sum(grid))
+  expect survey.straight == Border.all(1)
+}
+
+test "no samples are refused" {
+  expect probe(List<Grid<Int>>(), Options<Int> {}, (grid, _) => grid) fails :no_samples
+}
+
+test "an operation that doesn't repeat itself is refused" {
+  var calls = 0
+  expect probe([noise(4, 4)], Options<Int> {}, (grid, _) => {
+    calls += 1
+    Grid<Int>.filled(grid.width, grid.height, calls)
+  }) fails :not_repeatable(0)
+}
