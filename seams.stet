@@ -13,6 +13,8 @@ import ./src/survey
 import ./src/tiler
 import ./src/tiling
 
+pub type Side = border.Side
+
 pub trait Cell = cell.Cell
 pub type Tolerance = cell.Tolerance
 pub type Grid<T: Copy + Owned> = grid.Grid<T>

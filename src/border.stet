@@ -28,3 +28,25 @@ pub fn Border.widen_to_reach(edit self, dx: Int, dy: Int) {
   @up = max(@up, -dy)
   @down = max(@down, dy)
 }
+
+pub fn Border.width(self, side: Side) -> Size {
+  match side {
+    :left => @left
+    :right => @right
+    :up => @up
+    :down => @down
+  }
+}
+
+pub fn Border.with_width(self, side: Side, width: Size) -> Border {
+  match side {
+    :left => Border { ..self, left: width }
+    :right => Border { ..self, right: width }
+    :up => Border { ..self, up: width }
+    :down => Border { ..self, down: width }
+  }
+}
+
+pub fn Border.by_side(width: fn(Side) -> Size) -> Border {
+  Border { left: width(:left), right: width(:right), up: width(:up), down: width(:down) }
+}

@@ -1,0 +1,95 @@
+// Looks for a border to recommend.
+import ./bench { Bench, Passed }
+import ./border { Border, Side }
+import ./cell { Cell }
+import ./grid { Grid }
+import ./problem { Problem }
+import ./survey { Survey }
+import ./tiler { Place, Tiler }
+
+// The widest border that these samples can put to the test. Any operation passes once every tile
+// sees the whole sample. Within this limit, the strips at opposite edges have no cell in common,
+// unless they wrap.
+pub fn widest_testable<T: Cell>(samples: [Grid<T>]) -> Border {
+  claim result.left == result.right and result.up == result.down
+  claim result.left == 0 or samples.any(sample => 2 * (result.left + 1) <= sample.width)
+  claim result.up == 0 or samples.any(sample => 2 * (result.up + 1) <= sample.height)
+  claim samples.all(
+    sample => sample.width < 2 * (result.left + 2) and sample.height < 2 * (result.up + 2)
+  )
+
+  var across = 0, down = 0
+  for sample in samples {
+    across = max(across, sample.width / 2 - 1)
+    down = max(down, sample.height / 2 - 1)
+  }
+
+  Border { left: across, right: across, up: down, down }
+}
+
+// Finds a border that works with this tiler's edges and corners. Its own border is only a guess.
+pub fn recommend<T: Cell, U: Cell, E>(
+  bench: Bench<T, U>,
+  survey: Survey,
+  tiler: Tiler<T>,
+  limit: Border,
+  operation: fn(Grid<T>, Place) -> Grid<U> fails E,
+) -> Passed? fails Problem | E {
+  claim if succeeds and result is some(passed) {
+    passed.border.covers(survey.reach(tiler.x_edges is :wrap, tiler.y_edges is :wrap))
+      and (tiler.borrows_corners or not survey.is_diagonal)
+      and limit.covers(passed.border)
+  }
+
+  reach = survey.reach(tiler.x_edges is :wrap, tiler.y_edges is :wrap)
+  if not limit.covers(reach) or (survey.is_diagonal and not tiler.borrows_corners) { return none }
+
+  for candidate in candidates(reach, tiler.border, limit) {
+    var best = bench.attempt(Tiler { ..tiler, border: candidate }, operation) else continue
+
+    // Narrows each side by bisection.
+    for side in Side.all {
+      invariant best.border.covers(reach) and limit.covers(best.border)
+
+      var low = reach.width(side)
+      while low < best.border.width(side) {
+        invariant best.border.covers(reach)
+          and limit.covers(best.border)
+          and low >= reach.width(side)
+        decreases best.border.width(side) - low
+
+        middle = (low + best.border.width(side)) / 2
+        narrower = Tiler { ..tiler, border: best.border.with_width(side, middle) }
+        if bench.attempt(narrower, operation) is some(passed) {
+          best = passed
+        } else {
+          low = middle + 1
+        }
+      }
+    }
+
+    return best
+  }
+
+  none
+}
+
+// The reach itself, then the guess, and then ever wider borders up to the limit.
+fn candidates(reach: Border, guess: Border, limit: Border) -> List<Border> {
+  require limit.covers(reach)
+
+  claim every border in result { border.covers(reach) and limit.covers(border) }
+
+  var borders: List<Border> = [reach]
+  borders.push_unique(
+    Border.by_side(side => guess.width(side).clamp(reach.width(side), limit.width(side)))
+  )
+
+  var extra = 1
+  while not borders.has(limit) {
+    borders.push_unique(Border.by_side(side => min(reach.width(side) + extra, limit.width(side))))
+    extra *= 2
+  }
+
+  borders
+}

@@ -1,0 +1,59 @@
+import ./bench { prepare }
+import ./examples { box_sum, cross_sum, noise, subtract_from_max }
+import ./options { Options }
+
+type Radius = Int where 0 <= it <= 3
+
+// Searches as if no disturbance had shown anything, so only the tilings can.
+fn recommend_blind(
+  samples: [Grid<Int>],
+  guess: Border,
+  operation: fn(Grid<Int>) -> Grid<Int>,
+) -> Border? {
+  bench = prepare(samples, Options<Int> { uneven_tilings: 1 }, (grid, _) => operation(grid))
+  tiler = Tiler<Int> { border: guess }
+  recommend(
+    bench,
+    Survey.new(),
+    tiler,
+    widest_testable(samples),
+    (grid, _) => operation(grid),
+  )?.border
+}
+
+test "the tilings alone find each side's width, from any guess" (
+  sides: [Radius; 4],
+  guess: Radius,
+) {
+  box = Border { left: sides[0], right: sides[1], up: sides[2], down: sides[3] }
+  expect recommend_blind([noise(9, 8)], Border.all(guess), grid => box_sum(grid, box)) == box
+}
+
+test "a border has to pass on every sample" {
+  flat = Grid<Int>.filled(8, 8, 1)
+  expect recommend_blind([flat], Border {}, cross_sum) == Border {}
+  expect recommend_blind([flat, noise(8, 8), flat], Border {}, cross_sum) == Border.all(1)
+}
+
+test "a border that shows each tile the whole sample isn't recommended" {
+  expect recommend_blind([noise(each(2..10), 8)], Border.all(50), subtract_from_max) is none
+}
+
+test "the limit comes from the largest sample on each axis" {
+  expect widest_testable([noise(10, 1), noise(3, 7)])
+    == Border { left: 4, right: 4, up: 2, down: 2 }
+  expect widest_testable([noise(1, 3)]) == Border {}
+}
+
+test "a border passes exactly when its trials have no errors" (
+  sides: [Radius; 4],
+  is_padded: Bool,
+) {
+  border = Border { left: sides[0], right: sides[1], up: sides[2], down: sides[3] }
+  tiler = Tiler<Int> { border, x_edges: if is_padded { :constant(0) } else { :clip } }
+  bench = prepare([noise(2, 1), noise(7, 6)], Options<Int> {}, (grid, _) => cross_sum(grid))
+  trials = bench.trials(tiler, Border.all(1), (grid, _) => cross_sum(grid))
+  passes = bench.attempt(tiler, (grid, _) => cross_sum(grid)) is not none
+  expect passes == trials.all(trial => trial.errors.wrong_count() == 0)
+  expect passes == (border.covers(Border.all(1)) and not is_padded)
+}
