@@ -3,32 +3,80 @@
 
 pub module
 
-import ./src/border
+import ./src/bench as benches
+import ./src/border as borders
 import ./src/cell
 import ./src/error_map
-import ./src/grid
-import ./src/options
+import ./src/grid as grids
+import ./src/options as settings
+import ./src/probe
 import ./src/problem
-import ./src/survey
-import ./src/tiler
-import ./src/tiling
+import ./src/report
+import ./src/search
+import ./src/survey as surveys
+import ./src/tiler as tilers
+import ./src/tiling as tilings
 
-pub type Side = border.Side
+pub type Side = borders.Side
 
 pub trait Cell = cell.Cell
 pub type Tolerance = cell.Tolerance
-pub type Grid<T: Copy + Owned> = grid.Grid<T>
-pub type Length = grid.Length
-pub type Point = grid.Point
-pub type Span = tiling.Span
-pub type Tile = tiling.Tile
-pub type Tiling = tiling.Tiling
-pub type Border = border.Border
-pub type Edge<T: Copy + Owned> = tiler.Edge<T>
-pub type Tiler<T: Copy + Owned> = tiler.Tiler<T>
-pub type Place = tiler.Place
+pub type Grid<T: Copy + Owned> = grids.Grid<T>
+pub type Length = grids.Length
+pub type Point = grids.Point
+pub type Span = tilings.Span
+pub type Tile = tilings.Tile
+pub type Tiling = tilings.Tiling
+pub type Border = borders.Border
+pub type Edge<T: Copy + Owned> = tilers.Edge<T>
+pub type Tiler<T: Copy + Owned> = tilers.Tiler<T>
+pub type Place = tilers.Place
 pub type Problem = problem.Problem
 pub type ErrorMap = error_map.ErrorMap
 pub type Zone = error_map.Zone
-pub type Options<T: Copy + Owned> = options.Options<T>
-pub type Influence = survey.Influence
+pub type Options<T: Copy + Owned> = settings.Options<T>
+pub type Influence = surveys.Influence
+pub type Report<T: Copy + Owned> = report.Report<T>
+pub type Trial = benches.Trial
+
+// Tests whether an operation gives the same results in tiles as it does on each whole sample.
+//
+// The operation is given a piece of a grid and where that lies, and returns a grid of the same
+// size. If it fails, so does this.
+pub fn examine<T: Cell, U: Cell, E>(
+  samples: [Grid<T>],
+  tiler: Tiler<T>,
+  operation: fn(Grid<T>, Place) -> Grid<U> fails E,
+  options: Options<T> = Options {},
+) -> Report<T> fails Problem | E {
+  claim if succeeds and result.recommended is some(border) {
+    border.covers(result.reach) and search.widest_testable(samples).covers(border)
+  }
+
+  // A tiler is never approved if some influence was seen to come from beyond what it borrows.
+  claim if succeeds and result.is_enough() {
+    tiler.border.covers(result.reach) and (tiler.borrows_corners or not result.needs_corners)
+  }
+
+  if samples.is_empty() { fail Problem.no_samples }
+  limit = search.widest_testable(samples)
+  if not limit.covers(tiler.border) { fail Problem.samples_too_small(limit) }
+
+  survey = probe.probe(samples, options, operation)
+  reach = survey.reach(tiler.x_edges is :wrap, tiler.y_edges is :wrap)
+  bench = benches.prepare(samples, options, operation)
+  recommended = search.recommend(bench, survey, tiler, limit, operation)?.border
+  trials = bench.trials(tiler, recommended else reach, operation)
+  Report { tiler, reach, needs_corners: survey.is_diagonal, recommended, trials }
+}
+
+// Runs the operation on each tile with its border, and joins the interiors of the results. Use it
+// to look at one trial's result, or to try a tiling of your own.
+pub fn run_tiled<T: Copy + Owned, U: Copy + Owned, E>(
+  grid: Grid<T>,
+  tiling: Tiling,
+  tiler: Tiler<T>,
+  operation: fn(Grid<T>, Place) -> Grid<U> fails E,
+) -> Grid<U> fails Problem | E {
+  tilers.run_tiled(grid, tiling, tiler, operation)
+}

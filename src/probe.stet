@@ -15,7 +15,8 @@ pub fn probe<T: Cell, U: Cell, E>(
   options: Options<T>,
   operation: fn(Grid<T>, Place) -> Grid<U> fails E,
 ) -> Survey fails Problem | E {
-  if samples.is_empty() { fail Problem.no_samples }
+  require not samples.is_empty()
+
   backgrounds = contrasting_values(samples)
   values = backgrounds + options.extra_values
   if values.all(value => not differs(value, values[0], 0.0)) { fail Problem.no_contrast }

@@ -67,10 +67,6 @@ test "flat samples are refused, unless there's a value to disturb them with" {
   expect survey.straight == Border.all(1)
 }
 
-test "no samples are refused" {
-  expect probe(List<Grid<Int>>(), Options<Int> {}, (grid, _) => grid) fails :no_samples
-}
-
 test "an operation that doesn't repeat itself is refused" {
   var calls = 0
   expect probe([noise(4, 4)], Options<Int> {}, (grid, _) => {

@@ -1,8 +1,11 @@
 // Reasons that nothing can be measured. A seam isn't one of them, since that's a result.
+import ./border { Border }
 
 pub type Problem =
   | no_samples
   | no_contrast
+  // The widest border that the samples can test, which doesn't cover the tiler's.
+  | samples_too_small(Border)
   // Two runs on this sample, or on a flat grid of its size, gave different results.
   | not_repeatable(Size)
   | tiling_does_not_fit
@@ -15,6 +18,9 @@ pub Problem is Shown {
       :no_samples => "there are no samples"
       :no_contrast =>
         "every cell of the samples is the same, so there's nothing to disturb them with"
+      :samples_too_small(limit) => {
+        "the samples can only test a border up to {limit}; a border of b needs one 2b + 2 cells across"
+      }
       :not_repeatable(sample) =>
         "the operation gave two results for the same input, at sample {sample}"
       :tiling_does_not_fit => "the tiles' widths and heights don't add up to the grid's"

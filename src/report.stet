@@ -1,0 +1,34 @@
+// What an examination found.
+import ./bench { Trial }
+import ./border { Border }
+import ./error_map { Zone }
+import ./tiler { Tiler }
+
+pub data Report<T: Copy + Owned> {
+  // The tiler that was examined.
+  tiler: Tiler<T>,
+  // How far away, on each side, a disturbed cell was seen to change another's result. Along an axis
+  // where the tiler wraps, it's measured the shorter way around.
+  reach: Border,
+  // Whether any influence was diagonal.
+  needs_corners: Bool,
+  // A border that covers the reach and passed every tiling, with the tiler's own edges and corners.
+  recommended: Border?,
+  // Every tiling of every sample, run with the tiler's own border.
+  trials: List<Trial>,
+}
+
+// Whether the tiler is right as it stands. No errors aren't enough for that, since the samples may
+// happen to hide an influence that the disturbances showed.
+pub fn Report.is_enough(self) -> Bool {
+  @recommended is some(border) and @tiler.border.covers(border) and @worst_trial() is none
+}
+
+// How many cells in a zone were wrong, added up over the trials.
+pub fn Report.count(self, zone: Zone) -> Int { @trials.sum(trial => trial.errors.count(zone)) }
+
+// The trial with the most wrong cells, or none if no trial had any.
+pub fn Report.worst_trial(self) -> read Trial? {
+  worst = try @trials.max_by(trial => trial.errors.wrong_count())
+  if worst.errors.wrong_count() > 0 { worst } else { none }
+}

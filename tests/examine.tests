@@ -1,0 +1,120 @@
+// These see only what the package's users do.
+import seams { Border, Cell, Grid, Options, Tiler, Tiling, Zone, examine }
+import /src/examples { box_sum, cross_sum, noise, wrapping_sum }
+
+type Radius = Int where 0 <= it <= 2
+
+fn border_of(sides: [Radius; 4]) -> Border {
+  Border { left: sides[0], right: sides[1], up: sides[2], down: sides[3] }
+}
+
+test "a border is enough for a box exactly when it covers it" (
+  box_sides: [Radius; 4],
+  sides: [Radius; 4],
+  seed: Int,
+) {
+  (box, border) = (border_of(box_sides), border_of(sides))
+  options = Options<Int> { random_probes: 2, uneven_tilings: 2, probes_flat_grids: false, seed }
+  report = examine([noise(7, 6)], Tiler<Int> { border }, (grid, _) => box_sum(grid, box), options)
+  expect report.reach == box and report.recommended == box
+  expect report.is_enough() == border.covers(box)
+  expect (report.worst_trial() is none) == border.covers(box)
+  expect report.count(:outer_edge) == 0 and report.count(:elsewhere) == 0
+}
+
+test "every sample has its trials, whatever its shape" {
+  samples = [noise(1, 1), noise(2, 9), noise(12, 1), noise(5, 5)]
+  report = examine(samples, Tiler<Int> { border: Border.all(1) }, (grid, _) => cross_sum(grid))
+  expect report.is_enough() and not report.needs_corners
+  expect Set.of(report.trials.map(trial => trial.sample)).size == 4
+  for trial in report.trials {
+    expect trial.tiling.fits(samples[trial.sample].width, samples[trial.sample].height)
+  }
+}
+
+test "a border isn't enough just because the samples show no errors" {
+  flat = Grid<Int>.filled(8, 8, 0)
+  largest = Options<Int> { extra_values: [1] }
+  report = examine([flat], Tiler<Int> { border: Border {} }, (grid, _) => cross_sum(grid), largest)
+  expect report.worst_trial() is none and not report.is_enough()
+  expect report.recommended == Border.all(1)
+}
+
+test "a tiler that wraps needs only a narrow border for a map that does" {
+  tiler = Tiler<Int> { border: Border.all(1), x_edges: :wrap }
+  report = examine([noise(8, 8)], tiler, (grid, _) => wrapping_sum(grid))
+  expect report.is_enough() and report.recommended == Border { left: 1 }
+}
+
+// Each result fades by half for each cell to its right, and never quite ends.
+fn fade(grid: Grid<F64>) -> Grid<F64> {
+  var level = 0.0
+  Grid.filled_by(grid.width, grid.height, (x, y) => {
+    level = grid.at(x, y) + if x == 0 { 0.0 } else { level / 2.0 }
+    level
+  })
+}
+
+test "the tolerance decides how far a fading influence counts" {
+  signal = Grid<F64>.filled_by(40, 1, (x, _) => if x % 7 == 0 { 0.0 } else { 1.0 })
+  tiler = Tiler<F64> { border: Border { left: 4 } }
+  expect examine([signal], tiler, (grid, _) => fade(grid)).recommended is none
+
+  // One cell's influence is within 0.01 after 6 cells, but several of them add up for one more.
+  report = examine([signal], tiler, (grid, _) => fade(grid), Options<F64> { tolerance: 0.01 })
+  expect report.reach == Border { left: 6 } and report.recommended == Border { left: 7 }
+  expect report.count(:elsewhere) == 0
+}
+
+data Wind { east: F64, north: F64 }
+
+Wind is Cell {
+  fn difference(self, other: Wind) -> F64 { (@east - other.east).hypot(@north - other.north) }
+}
+
+test "cells can be the user's own type, and the result can hold another" {
+  winds = Grid<Wind>.filled_by(8, 8, (x, y) => Wind { east: F64(x * y % 5), north: F64(x) })
+  report = examine([winds], Tiler<Wind> { border: Border.all(1) }, (grid, _) => {
+    Grid<Bool>.filled_by(
+      grid.width,
+      grid.height,
+      (x, y) => grid.nearest(x, y + 1).east > grid.at(x, y).east,
+    )
+  })
+
+  expect report.recommended == Border { down: 1 }
+}
+
+data TooNarrow {}
+
+test "the operation's own failure reaches the caller" {
+  expect examine([noise(8, 8)], Tiler<Int> { border: Border {} }, (grid, _) => {
+    if grid.width < 2 { fail TooNarrow {} }
+    grid
+  }) fails TooNarrow {}
+}
+
+test "samples that can't test the border are refused" {
+  tiler = Tiler<Int> { border: Border.all(3) }
+  expect examine(List<Grid<Int>>(), tiler, (grid, _) => grid) fails :no_samples
+  expect examine([noise(8, 7)], tiler, (grid, _) => grid) fails :samples_too_small(Border {
+    left: 3,
+    right: 3,
+    up: 2,
+    down: 2,
+  })
+
+  expect examine([noise(8, 8)], tiler, (grid, _) => grid).is_enough()
+}
+
+test "a tiling of the user's own can be run" {
+  sample = noise(6, 4)
+  tiling = Tiling { widths: [1, 5], heights: [3, 1] }
+  tiled = seams.run_tiled(
+    sample,
+    tiling,
+    Tiler<Int> { border: Border.all(1) },
+    (grid, _) => cross_sum(grid),
+  )
+  expect tiled.cells == cross_sum(sample).cells
+}
