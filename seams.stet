@@ -6,38 +6,47 @@ pub module
 import ./src/bench as benches
 import ./src/border as borders
 import ./src/cell
+import ./src/diagnosis
 import ./src/error_map
 import ./src/grid as grids
 import ./src/options as settings
 import ./src/probe
 import ./src/problem
-import ./src/report
+import ./src/report as reports
 import ./src/search
+import ./src/shift
 import ./src/survey as surveys
 import ./src/tiler as tilers
 import ./src/tiling as tilings
 
-pub type Side = borders.Side
-
+// What you supply.
 pub trait Cell = cell.Cell
-pub type Tolerance = cell.Tolerance
 pub type Grid<T: Copy + Owned> = grids.Grid<T>
 pub type Length = grids.Length
-pub type Point = grids.Point
-pub type Span = tilings.Span
-pub type Tile = tilings.Tile
-pub type Tiling = tilings.Tiling
 pub type Border = borders.Border
 pub type Edge<T: Copy + Owned> = tilers.Edge<T>
 pub type Tiler<T: Copy + Owned> = tilers.Tiler<T>
+pub type Options<T: Copy + Owned> = settings.Options<T>
+pub type Tolerance = cell.Tolerance
+
+// What you get back.
 pub type Place = tilers.Place
-pub type Problem = problem.Problem
+pub type Report<T: Copy + Owned> = reports.Report<T>
+pub type Trial = benches.Trial
 pub type ErrorMap = error_map.ErrorMap
 pub type Zone = error_map.Zone
-pub type Options<T: Copy + Owned> = settings.Options<T>
+pub type Sign = diagnosis.Sign
 pub type Influence = surveys.Influence
-pub type Report<T: Copy + Owned> = report.Report<T>
-pub type Trial = benches.Trial
+pub type Shift = shift.Shift
+pub type Problem = problem.Problem
+
+// Geometry.
+pub type Point = grids.Point
+pub type Axis = borders.Axis
+pub type Side = borders.Side
+pub type Span = tilings.Span
+pub type Tile = tilings.Tile
+pub type Tiling = tilings.Tiling
 
 // Tests whether an operation gives the same results in tiles as it does on each whole sample.
 //
@@ -58,6 +67,8 @@ pub fn examine<T: Cell, U: Cell, E>(
     tiler.border.covers(result.reach) and (tiler.borrows_corners or not result.needs_corners)
   }
 
+  claim if succeeds { result.is_enough() or not result.signs.is_empty() }
+
   if samples.is_empty() { fail Problem.no_samples }
   limit = search.widest_testable(samples)
   if not limit.covers(tiler.border) { fail Problem.samples_too_small(limit) }
@@ -66,8 +77,34 @@ pub fn examine<T: Cell, U: Cell, E>(
   reach = survey.reach(tiler.x_edges is :wrap, tiler.y_edges is :wrap)
   bench = benches.prepare(samples, options, operation)
   recommended = search.recommend(bench, survey, tiler, limit, operation)?.border
-  trials = bench.trials(tiler, recommended else reach, operation)
-  Report { tiler, reach, needs_corners: survey.is_diagonal, recommended, trials }
+  remedy = if recommended is none {
+    diagnosis.find_remedy(bench, survey, tiler, limit, operation)
+  } else {
+    none
+  }
+
+  // A border that passes says better than the probes do how far the operation looks.
+  working = recommended else remedy?.tiler.border
+  trials =
+    bench.trials(tiler, working else diagnosis.zoning_reach(survey, tiler.border, limit), operation)
+  shifts = if working is none {
+    diagnosis.find_shifts(samples, survey, limit, options.tolerance, operation)
+  } else {
+    []
+  }
+
+  var report = Report {
+    tiler,
+    reach,
+    needs_corners: survey.is_diagonal,
+    recommended,
+    remedy: remedy?.tiler,
+    signs: [],
+    trials,
+  }
+
+  report.signs = diagnosis.signs_of(report, survey, remedy, shifts, limit)
+  report
 }
 
 // Runs the operation on each tile with its border, and joins the interiors of the results. Use it

@@ -50,3 +50,12 @@ pub fn Border.with_width(self, side: Side, width: Size) -> Border {
 pub fn Border.by_side(width: fn(Side) -> Size) -> Border {
   Border { left: width(:left), right: width(:right), up: width(:up), down: width(:down) }
 }
+
+pub table Axis | before: Side | after: Side {
+  x            | :left        | :right
+  y            | :up          | :down
+}
+
+pub fn Border.covers_along(self, axis: Axis, other: Border) -> Bool {
+  @width(axis.before) >= other.width(axis.before) and @width(axis.after) >= other.width(axis.after)
+}

@@ -1,6 +1,7 @@
 // What an examination found.
 import ./bench { Trial }
 import ./border { Border }
+import ./diagnosis { Sign }
 import ./error_map { Zone }
 import ./tiler { Tiler }
 
@@ -14,6 +15,9 @@ pub data Report<T: Copy + Owned> {
   needs_corners: Bool,
   // A border that covers the reach and passed every tiling, with the tiler's own edges and corners.
   recommended: Border?,
+  // If there's no such border, a tiler with other edges or with corners that passed, if one did.
+  remedy: Tiler<T>?,
+  signs: List<Sign>,
   // Every tiling of every sample, run with the tiler's own border.
   trials: List<Trial>,
 }

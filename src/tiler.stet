@@ -1,5 +1,5 @@
 // Runs an operation on a whole grid, or tile by tile as the user's own program would.
-import ./border { Border }
+import ./border { Axis, Border }
 import ./grid { Grid, Length }
 import ./problem { Problem }
 import ./tiling { Span, Tile, Tiling }
@@ -24,6 +24,13 @@ pub data Tiler<T: Copy + Owned> {
   // If false, nothing is borrowed from diagonal neighbors, as in a simulation that only exchanges
   // rows and columns. Those parts of the border repeat the interior's corner cell.
   borrows_corners: Bool = true,
+}
+
+pub fn Tiler.edges(self, axis: Axis) -> Edge<T> {
+  match axis {
+    :x => @x_edges
+    :y => @y_edges
+  }
 }
 
 // Where the piece that an operation is given lies in the whole grid. (x, y) is the piece's first

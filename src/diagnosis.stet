@@ -1,0 +1,182 @@
+// Works out why a tiler isn't right.
+import ./bench { Bench, Trial }
+import ./border { Axis, Border }
+import ./cell { Cell, Tolerance }
+import ./grid { Grid }
+import ./problem { Problem }
+import ./report { Report }
+import ./search { recommend }
+import ./shift { Shift, find_shift }
+import ./survey { Influence, Survey }
+import ./tiler { Edge, Place, Tiler }
+
+// Evidence of a cause. An operation can show several.
+pub type Sign =
+  // The tiler's border doesn't cover this one, which is needed.
+  | narrow_border(Border)
+  // Diagonal neighbors are needed, and the tiler doesn't borrow from them.
+  | missing_corners
+  // The tiler and the operation disagree about what lies beyond the outer edge.
+  | wrong_edges
+  // Influence leaves by one edge and comes in at the opposite one, and the tiler doesn't wrap.
+  | wraps_around(Axis)
+  | position_dependence(Shift)
+  // Influence went farther than any border that the samples can test. This went the farthest.
+  | global_dependence(Influence)
+  // The tilings needed a wider border than any one cell's influence did. Other data may need more.
+  | hidden_influence
+  // There are errors, and none of the above accounts for them.
+  | unexplained
+
+// A tiler that passed every tiling, where no border would do for the user's.
+pub data Remedy<T: Copy + Owned> { tiler: Tiler<T>, changes_edges: Bool }
+
+// Tries borrowing corners, and other ways to handle the edges, starting with the smallest change.
+pub fn find_remedy<T: Cell, U: Cell, E>(
+  bench: Bench<T, U>,
+  survey: Survey,
+  tiler: Tiler<T>,
+  limit: Border,
+  operation: fn(Grid<T>, Place) -> Grid<U> fails E,
+) -> Remedy<T>? fails Problem | E {
+  claim if succeeds and result is some(remedy) {
+    remedy.tiler.border.covers(
+      survey.reach(remedy.tiler.x_edges is :wrap, remedy.tiler.y_edges is :wrap)
+    )
+  }
+
+  for candidate in alternatives(survey, tiler, limit) {
+    passed = recommend(bench, survey, candidate.tiler, limit, operation) else continue
+    return Remedy { ..candidate, tiler: Tiler { ..candidate.tiler, border: passed.border } }
+  }
+
+  none
+}
+
+fn alternatives<T: Cell>(survey: Survey, tiler: Tiler<T>, limit: Border) -> List<Remedy<T>> {
+  var others = List<Remedy<T>>()
+  if not tiler.borrows_corners {
+    others.push(Remedy { tiler: Tiler { ..tiler, borrows_corners: true }, changes_edges: false })
+  }
+
+  (wraps_x, wraps_y) = (wraps(survey, :x, limit), wraps(survey, :y, limit))
+  is_padded =
+    (tiler.x_edges is not :clip and not wraps_x) or (tiler.y_edges is not :clip and not wraps_y)
+  edges: List<Edge<T>> = if is_padded {
+    [:nearest, :reflect, :mirror, :clip]
+  } else if wraps_x or wraps_y {
+    [:clip]
+  } else {
+    []
+  }
+
+  for edge in edges {
+    x_edges = other_edge(tiler.x_edges, edge, wraps_x)
+    y_edges = other_edge(tiler.y_edges, edge, wraps_y)
+    others.push(Remedy { tiler: Tiler { ..tiler, x_edges, y_edges }, changes_edges: true })
+    if not tiler.borrows_corners {
+      others.push(Remedy {
+        tiler: Tiler { border: tiler.border, x_edges, y_edges },
+        changes_edges: true,
+      })
+    }
+  }
+
+  others
+}
+
+// Padding can't do better than the real edge, so an axis that's clipped stays so unless it wraps.
+fn other_edge<T: Cell>(current: Edge<T>, other: Edge<T>, is_wrapped: Bool) -> Edge<T> {
+  if is_wrapped { :wrap } else if current is :clip { :clip } else { other }
+}
+
+// Whether influence is far if it's measured across the grid, but near if it's measured around.
+fn wraps(survey: Survey, axis: Axis, limit: Border) -> Bool {
+  not limit.covers_along(axis, survey.straight) and limit.covers_along(axis, survey.around)
+}
+
+// The reach as the operation sees it, whatever the tiler does at the edges.
+fn own_reach(survey: Survey, limit: Border) -> Border {
+  survey.reach(wraps(survey, :x, limit), wraps(survey, :y, limit))
+}
+
+// The reach that sorts errors into zones when no border passes. Under a global influence every cell
+// would be near everything, so there only the cells right beside a seam count as near it.
+pub fn zoning_reach(survey: Survey, border: Border, limit: Border) -> Border {
+  reach = own_reach(survey, limit)
+  Border.by_side(side => {
+    if reach.width(side) <= limit.width(side) { reach.width(side) } else { border.width(side) + 1 }
+  })
+}
+
+// Looks along each axis where influence is short enough to be told from position.
+pub fn find_shifts<T: Cell, U: Cell, E>(
+  samples: [Grid<T>],
+  survey: Survey,
+  limit: Border,
+  tolerance: Tolerance,
+  operation: fn(Grid<T>, Place) -> Grid<U> fails E,
+) -> List<Shift> fails Problem | E {
+  reach = own_reach(survey, limit)
+  Axis.all
+    .filter(axis => limit.covers_along(axis, reach))
+    .filter_map(axis => find_shift(samples, axis, reach, tolerance, operation))
+}
+
+// Reads the signs from a report that has all but those.
+pub fn signs_of<T: Cell>(
+  report: Report<T>,
+  survey: Survey,
+  remedy: Remedy<T>?,
+  shifts: [Shift],
+  limit: Border,
+) -> List<Sign> {
+  // A tiler is never turned down without a word.
+  claim report.is_enough() or not result.is_empty()
+
+  tiler = report.tiler
+  reach = own_reach(survey, limit)
+  needed = report.recommended else remedy?.tiler.border else reach
+  is_local = limit.covers(needed)
+  var signs = List<Sign>()
+
+  if is_local and not tiler.border.covers(needed) { signs.push(:narrow_border(needed)) }
+  if report.recommended is none {
+    if not tiler.borrows_corners and (survey.is_diagonal or remedy?.tiler.borrows_corners == true) {
+      signs.push(:missing_corners)
+    }
+
+    unmatched_wraps =
+      Axis.all.filter(axis => wraps(survey, axis, limit) and tiler.edges(axis) is not :wrap)
+    has_wrong_edges = match remedy {
+      some(found) => found.changes_edges
+      none => not unmatched_wraps.is_empty()
+        or (tiler.border.covers(reach) and report.trials.any(shows_only_edge))
+    }
+
+    if has_wrong_edges { signs.push(:wrong_edges) }
+    for axis in unmatched_wraps { signs.push(:wraps_around(axis)) }
+  }
+
+  for shift in shifts { signs.push(:position_dependence(shift)) }
+  if not is_local and survey.farthest is some(influence) {
+    signs.push(:global_dependence(influence))
+  }
+
+  // A narrow border isn't the whole story unless some border is known to work.
+  has_cure = report.recommended is not none or remedy is not none
+  is_explained = signs.any(sign => has_cure or sign is not :narrow_border(_))
+  if not report.is_enough() and not is_explained { signs.push(:unexplained) }
+
+  if not report.reach.covers(needed) and report.recommended is not none {
+    signs.push(:hidden_influence)
+  }
+
+  signs
+}
+
+// Whether a trial with no seams still went wrong, and only at the outer edge.
+fn shows_only_edge(trial: Trial) -> Bool {
+  is_seamless = trial.tiling.widths.size == 1 and trial.tiling.heights.size == 1
+  is_seamless and 0 < trial.errors.count(:outer_edge) == trial.errors.wrong_count()
+}

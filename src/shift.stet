@@ -1,0 +1,107 @@
+// Looks for results that depend on where a piece starts.
+import ./border { Axis, Border }
+import ./cell { Cell, Tolerance, differs }
+import ./grid { Grid, Point }
+import ./problem { Problem }
+import ./tiler { Place, run_piece }
+
+// That's enough to see the period of the usual blocks and dither patterns.
+const longest_shift = 16
+
+// A cell's result changed when the origin moved, though the cells around it were the same.
+pub data Shift {
+  sample: Size,
+  axis: Axis,
+  // How many cells the origin moved.
+  distance: Size,
+  changed: Point,
+  // The shortest shift that changed nothing, if none of its multiples did either.
+  period: Size?,
+}
+
+// The reach says how much of each end to leave out, since the cells there see where the piece ends.
+pub fn find_shift<T: Cell, U: Cell, E>(
+  samples: [Grid<T>],
+  axis: Axis,
+  reach: Border,
+  tolerance: Tolerance,
+  operation: fn(Grid<T>, Place) -> Grid<U> fails E,
+) -> Shift? fails Problem | E {
+  var first: Shift? = none, tried = Set<Int>(), failed = Set<Int>()
+  for index, sample in samples {
+    size = if axis is :x { sample.width } else { sample.height }
+    room = min(longest_shift, size / 4)
+    kept = size - room
+    unshifted = run_rolled(sample, axis, kept, 0, operation)
+
+    // The margins are generous, so an influence that the probes missed isn't taken for position.
+    before = max(reach.width(axis.before), kept / 4)
+    after = max(reach.width(axis.after), kept / 4)
+    for distance in 1..=room {
+      (start, end) = (distance + before, kept - after)
+      if start >= end { break }
+
+      tried.add(distance)
+      shifted = run_rolled(sample, axis, kept, distance, operation)
+      changed =
+        first_change(unshifted, shifted, axis, distance, start, end, tolerance) else continue
+      failed.add(distance)
+      if first is none {
+        first = Shift { sample: index, axis, distance, changed, period: none }
+      }
+    }
+  }
+
+  period = tried.keys().filter(step => not failed.any(distance => distance % step == 0)).min()
+  Shift { ..try first, period }
+}
+
+// Keeps the sample's first columns or rows, and rolls them so that they start at `distance`. Every
+// such piece has the same size and the same values, so an operation that uses its size, its mean or
+// its maximum isn't affected. Leaving some out keeps the piece's place inside the grid.
+fn run_rolled<T: Cell, U: Cell, E>(
+  sample: Grid<T>,
+  axis: Axis,
+  kept: Size,
+  distance: Size,
+  operation: fn(Grid<T>, Place) -> Grid<U> fails E,
+) -> Grid<U> fails Problem | E {
+  piece = match axis {
+    :x => Grid<T>.filled_by(kept, sample.height, (x, y) => sample.at((x + distance) % kept, y))
+    :y => Grid<T>.filled_by(sample.width, kept, (x, y) => sample.at(x, (y + distance) % kept))
+  }
+
+  (x, y) = offset(axis, distance)
+  run_piece(piece, Place { x, y, grid_width: sample.width, grid_height: sample.height }, operation)
+}
+
+// Compares the cells from start to end along the axis.
+fn first_change<U: Cell>(
+  unshifted: Grid<U>,
+  shifted: Grid<U>,
+  axis: Axis,
+  distance: Size,
+  start: Size,
+  end: Size,
+  tolerance: Tolerance,
+) -> Point? {
+  (dx, dy) = offset(axis, distance)
+  for y in 0..unshifted.height {
+    for x in 0..unshifted.width {
+      along = if axis is :x { x } else { y }
+      if start <= along < end
+          and differs(unshifted.at(x, y), shifted.at(x - dx, y - dy), tolerance) {
+        return Point { x, y }
+      }
+    }
+  }
+
+  none
+}
+
+fn offset(axis: Axis, distance: Size) -> (Int, Int) {
+  match axis {
+    :x => (distance, 0)
+    :y => (0, distance)
+  }
+}

@@ -1,0 +1,37 @@
+import ./examples { add_stripes, box_sum, noise, subtract_from_max }
+
+type Small = Int where 1 <= it <= 20
+
+test "a pattern that's tied to the piece is found on its axis, with its period" {
+  samples = [noise(3, 3), noise(32, 8)]
+  shift = find_shift(samples, :x, Border {}, 0.0, (grid, _) => add_stripes(grid))
+  expect shift
+    == Shift { sample: 1, axis: :x, distance: 1, changed: Point { x: 7, y: 0 }, period: 4 }
+  expect find_shift(samples, :y, Border {}, 0.0, (grid, _) => add_stripes(grid)) is none
+}
+
+test "a gradient has no period" {
+  shift = find_shift([noise(4, 32)], :y, Border {}, 0.0, (grid, _) => {
+    Grid<Int>.filled_by(grid.width, grid.height, (x, y) => grid.at(x, y) + y)
+  })
+
+  expect shift is some(found) and found.axis == :y and found.period is none
+}
+
+test "a pattern that's tied to the whole grid isn't blamed" {
+  expect find_shift([noise(32, 8)], :x, Border {}, 0.0, (grid, place) => {
+    expect place.x >= 0 and place.x + grid.width <= place.grid_width
+    add_stripes(grid, place.x)
+  }) is none
+}
+
+test "neighbors and global values aren't taken for position" (
+  width: Small,
+  height: Small,
+  axis: Axis,
+) {
+  samples = [noise(width, height)]
+  box = Border { left: 5, right: 1, up: 0, down: 4 }
+  expect find_shift(samples, axis, box, 0.0, (grid, _) => box_sum(grid, box)) is none
+  expect find_shift(samples, axis, Border {}, 0.0, (grid, _) => subtract_from_max(grid)) is none
+}

@@ -1,0 +1,131 @@
+// Each test has an operation with a known fault, and expects just the signs of that fault.
+import seams { Border, Edge, Grid, Options, Report, Tiler, examine }
+import /src/examples { add_stripes, box_sum, cross_sum, noise, subtract_from_max, wrapping_sum }
+
+fn examined(tiler: Tiler<Int>, operation: fn(Grid<Int>) -> Grid<Int>) -> Report<Int> {
+  examine([noise(24, 16)], tiler, (grid, _) => operation(grid), Options<Int> { random_probes: 4 })
+}
+
+fn blur(grid: Grid<Int>) -> Grid<Int> { box_sum(grid, Border.all(2)) }
+
+test "a tiler that's right shows no signs" {
+  report = examined(Tiler { border: Border.all(3), x_edges: :nearest }, blur)
+  expect report.is_enough() and report.signs == [] and report.remedy is none
+}
+
+test "a narrow border" {
+  report = examined(Tiler { border: Border.all(1) }, blur)
+  expect report.signs == [:narrow_border(Border.all(2))]
+  expect report.count(:seam) > 0 and report.count(:corner) > 0 and report.count(:outer_edge) == 0
+}
+
+test "padding that isn't the operation's" {
+  edge: Edge<Int> = each(:reflect, :mirror, :wrap, :constant(0))
+  report = examined(Tiler { border: Border.all(2), x_edges: edge }, blur)
+  expect report.signs == [:wrong_edges] and report.recommended is none
+  expect report.remedy == Tiler<Int> { border: Border.all(2), x_edges: :nearest }
+  expect report.count(:outer_edge) > 0
+  expect report.trials.all(trial => trial.errors.count(:outer_edge) == trial.errors.wrong_count())
+}
+
+test "padding once isn't the same as padding for each pass" {
+  tiler = Tiler<Int> { border: Border.all(2), x_edges: :constant(0), y_edges: :constant(0) }
+  report = examined(tiler, grid => box_sum(box_sum(grid, Border { left: 1 }), Border { right: 1 }))
+  expect report.signs == [:wrong_edges]
+  expect report.remedy == Tiler<Int> { border: Border { left: 1, right: 1 } }
+}
+
+test "a map that wraps, with a tiler that doesn't" {
+  report = examined(Tiler { border: Border.all(1) }, wrapping_sum)
+  expect report.signs == [:wrong_edges, :wraps_around(:x)] and report.recommended is none
+  expect report.remedy == Tiler<Int> { border: Border { left: 1 }, x_edges: :wrap }
+  expect report.count(:outer_edge) > 0
+  expect report.trials.all(trial => trial.errors.count(:outer_edge) == trial.errors.wrong_count())
+}
+
+test "an index that spills into the row before" {
+  report = examined(Tiler { border: Border.all(1) }, grid => {
+    Grid.filled_by(grid.width, grid.height, (x, y) => grid.cells[max(y * grid.width + x - 1, 0)])
+  })
+
+  expect report.signs == [:wrong_edges, :wraps_around(:x)] and report.remedy is none
+}
+
+test "one step of a cross needs no corners, but two do" {
+  tiler = Tiler<Int> { border: Border.all(2), borrows_corners: false }
+  expect examined(tiler, cross_sum).is_enough()
+
+  report = examined(tiler, grid => cross_sum(cross_sum(grid)))
+  expect report.signs == [:missing_corners] and report.needs_corners
+  expect report.remedy == Tiler<Int> { border: Border.all(2) }
+  expect report.count(:corner) > 0 and report.count(:seam) == 0 and report.count(:elsewhere) == 0
+}
+
+test "three faults at once" {
+  report = examined(Tiler { border: Border.all(1), y_edges: :mirror, borrows_corners: false }, blur)
+  expect report.signs == [:narrow_border(Border.all(2)), :missing_corners, :wrong_edges]
+  expect report.remedy == Tiler<Int> { border: Border.all(2), y_edges: :nearest }
+}
+
+test "a pattern that starts again in each tile, and its cure" {
+  tiler = Tiler<Int> { border: Border.all(2) }
+  report = examined(tiler, grid => add_stripes(blur(grid)))
+  expect report.signs is [:position_dependence(shift)] and shift.axis == :x and shift.period == 4
+  expect report.recommended is none and report.count(:elsewhere) > 0
+  expect examine([noise(24, 16)], tiler, (grid, place) => add_stripes(blur(grid), place.x))
+    .is_enough()
+}
+
+test "wrong padding is still seen beside a pattern" {
+  tiler = Tiler<Int> { border: Border.all(2), y_edges: :constant(0) }
+  expect examined(tiler, grid => add_stripes(blur(grid))).signs
+    is [:wrong_edges, :position_dependence(_)]
+}
+
+test "a value that's taken from the whole piece" {
+  edge: Edge<Int> = each(:clip, :wrap, :nearest)
+  report =
+    examined(Tiler { border: Border.all(2), x_edges: edge, y_edges: edge }, subtract_from_max)
+  expect report.signs is [:global_dependence(influence)] and influence.distance() == 23
+  expect report.recommended is none and report.remedy is none and report.count(:elsewhere) > 0
+}
+
+test "a running total is global in one direction" {
+  report = examined(Tiler { border: Border.all(2) }, grid => {
+    Grid.filled_by(grid.width, grid.height, (x, y) => grid.cells[y * grid.width..][..x + 1].sum())
+  })
+
+  expect report.signs is [:global_dependence(_)] and report.reach == Border { left: 23 }
+}
+
+test "a result that depends on the piece's size" {
+  report = examined(Tiler { border: Border.all(2) }, grid => {
+    Grid.filled_by(grid.width, grid.height, (x, y) => grid.at(x, y) + grid.width)
+  })
+
+  expect report.signs == [:unexplained] and report.recommended is none
+}
+
+test "an influence that takes two cells to show" {
+  // The result is 1 just right of a pair of 1s, which no single disturbance of a flat grid makes.
+  pair = Grid<Int>.filled_by(40, 1, (x, _) => Int(x == 9 or x == 10))
+  tiler = Tiler<Int> { border: Border { left: 1 } }
+  report = examine(
+    [pair],
+    tiler,
+    (grid, _) => {
+      Grid<Int>.filled_by(grid.width, 1, (x, _) => {
+        Int(
+          grid.get(x - 2, 0) == 1
+            and grid.get(x - 1, 0) == 1
+            and grid.get(x, 0) == 0
+            and grid.get(x - 3, 0) == 0
+        )
+      })
+    },
+    Options<Int> { random_probes: 0 },
+  )
+
+  expect report.signs == [:narrow_border(Border { left: 3 }), :hidden_influence]
+  expect report.reach == Border {} and report.count(:elsewhere) == 0
+}
