@@ -28,6 +28,33 @@ pub type Sign =
   // There are errors, and none of the above accounts for them.
   | unexplained
 
+pub Sign is Shown {
+  fn text(self) -> Text {
+    match self {
+      :narrow_border(needed) => "Narrow border: it needs {needed}."
+      :missing_corners => "Missing corners: tiles need cells from their diagonal neighbors."
+      :wrong_edges => "Wrong edges: the tiler and the operation treat the outer edge differently."
+      :wraps_around(axis) =>
+        "Wraps around: along {axis.name}, influence crosses to the opposite edge."
+      :position_dependence(shift) => {
+        period = shift.period.map(cells => " It repeats every {cells} cells.") else ""
+        "Position dependence: moving the origin by {shift.distance} along {shift.axis.name} "
+          + "changed {shift.changed} in sample {shift.sample}.{period}"
+      }
+      :global_dependence(far) => {
+        "Global dependence: disturbing {far.disturbed} changed {far.changed} in sample {far.sample}. "
+          + "If the reach does end, it takes a larger sample to show that."
+      }
+      :hidden_influence => {
+        "Hidden influence: tiles needed more than any one cell's reach, so other data may need more still."
+      }
+      :unexplained => {
+        "Unexplained errors: the result may depend on a piece's size, on many far cells together or on rounding."
+      }
+    }
+  }
+}
+
 // A tiler that passed every tiling, where no border would do for the user's.
 pub data Remedy<T: Copy + Owned> { tiler: Tiler<T>, changes_edges: Bool }
 

@@ -5,6 +5,10 @@ pub type Length = Size where it >= 1
 
 pub data Point { x: Int, y: Int }
 
+pub Point is Shown {
+  fn text(self) -> Text { "({@x}, {@y})" }
+}
+
 // The cells are stored row by row.
 pub type Grid<T: Copy + Owned> {
   pub readonly width: Length,

@@ -36,3 +36,27 @@ pub fn Report.worst_trial(self) -> read Trial? {
   worst = try @trials.max_by(trial => trial.errors.wrong_count())
   if worst.errors.wrong_count() > 0 { worst } else { none }
 }
+
+// A few lines for a person to read, with the verdict first.
+pub fn Report.summary(self) -> Text {
+  verdict = if @is_enough() { "PASSED" } else { "FAILED" }
+  corners = if @needs_corners { "with" } else { "without" }
+  failed = @trials.count(trial => trial.errors.wrong_count() > 0)
+  var lines: List<Text> = [
+    "{verdict} with {@tiler.description()}",
+    "Observed reach: {@reach}, {corners} corners",
+    "Recommended border: {@recommended.map(border => "{border}") else "none"}",
+    "Trials with errors: {failed} of {@trials.size}",
+  ]
+
+  for zone in Zone.all {
+    worst = @trials.filter_map(trial => trial.errors.worst(zone)).max() else continue
+    lines.push(
+      "  {@count(zone).with_noun("wrong cell", "wrong cells")} {zone.label} ({zone.mark}), off by up to {worst}"
+    )
+  }
+
+  for sign in @signs { lines.push("{sign}") }
+  if @remedy is some(remedy) { lines.push("It passes with {remedy.description()}") }
+  lines.join("\n")
+}

@@ -33,6 +33,22 @@ pub fn Tiler.edges(self, axis: Axis) -> Edge<T> {
   }
 }
 
+pub fn Tiler.description(self) -> Text {
+  corners = if @borrows_corners { "" } else { "; no corners" }
+  "border {@border}; x edges {edge_name(@x_edges)}, y edges {edge_name(@y_edges)}{corners}"
+}
+
+fn edge_name<T: Copy + Owned>(edge: Edge<T>) -> Str {
+  match edge {
+    :clip => "clip"
+    :nearest => "nearest"
+    :reflect => "reflect"
+    :mirror => "mirror"
+    :wrap => "wrap"
+    :constant(_) => "constant"
+  }
+}
+
 // Where the piece that an operation is given lies in the whole grid. (x, y) is the piece's first
 // cell, border included, so it's negative if that cell is padding.
 pub data Place { x: Int, y: Int, grid_width: Length, grid_height: Length }
