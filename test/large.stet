@@ -1,0 +1,47 @@
+// Examines a sample of 512 x 512 cells, with a right tiler and with faults that make the search
+// work hardest.
+import random
+import seams { Border, Grid, Tiler }
+
+fn blur(grid: Grid<u8>) -> Grid<u8> {
+  Grid.filled_by(grid.width, grid.height, (x, y) => {
+    var sum = 0
+    for dy in -1..=1 {
+      for dx in -1..=1 { sum += grid.nearest(x + dx, y + dy) }
+    }
+
+    u8(sum / 9)
+  })
+}
+
+fn add_stripes(grid: Grid<u8>) -> Grid<u8> {
+  Grid.filled_by(grid.width, grid.height, (x, y) => grid.at(x, y) ^ u8(x % 8))
+}
+
+fn below_brightest(grid: Grid<u8>) -> Grid<u8> {
+  brightest = grid.cells.max() else panic("a grid has a cell")
+  Grid.filled_by(grid.width, grid.height, (x, y) => brightest - grid.at(x, y))
+}
+
+fn main() -> u8 {
+  var rng = random.new(1)
+  image = Grid<u8>.filled_by(512, 512, (_, _) => u8(rng.below(256)))
+
+  right = seams.examine([image], Tiler<u8> { border: Border.all(1) }, (grid, _) => blur(grid))
+  Console.print(right.summary())
+  if not right.is_enough() or right.recommended != Border.all(1) { return 1 }
+
+  padded = Tiler<u8> { border: Border.all(1), x_edges: :constant(0) }
+  wrong = seams.examine([image], padded, (grid, _) => blur(grid))
+  Console.print(wrong.summary())
+  if wrong.signs != [:wrong_edges] or wrong.count(:seam) > 0 { return 1 }
+
+  striped = seams.examine([image], right.tiler, (grid, _) => add_stripes(blur(grid)))
+  Console.print(striped.summary())
+  if striped.signs is not [:position_dependence(_)] { return 1 }
+
+  global = seams.examine([image], right.tiler, (grid, _) => below_brightest(grid))
+  Console.print(global.summary())
+  if global.signs is not [:global_dependence(_)] { return 1 }
+  0
+}
