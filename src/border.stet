@@ -14,6 +14,12 @@ pub fn Border.all(width: Size) -> Border {
 
 // Whether it's at least as wide as the other on every side.
 pub fn Border.covers(self, other: Border) -> Bool {
+  claim every dx: Int {
+    every dy: Int {
+      if result and other.reaches(dx, dy) { @reaches(dx, dy) }
+    }
+  }
+
   @left >= other.left and @right >= other.right and @up >= other.up and @down >= other.down
 }
 

@@ -26,6 +26,15 @@ pub fn Survey.new() -> Survey { Survey {} }
 
 // The reach that matters to a tiler, which depends on the axes where it wraps.
 pub fn Survey.reach(self, wraps_x: Bool, wraps_y: Bool) -> Border {
+  claim every dx: Int {
+    every dy: Int {
+      if (if wraps_x { @around } else { @straight }).reaches(dx, 0)
+          and (if wraps_y { @around } else { @straight }).reaches(0, dy) {
+        result.reaches(dx, dy)
+      }
+    }
+  }
+
   across = if wraps_x { @around } else { @straight }
   down = if wraps_y { @around } else { @straight }
   Border { left: across.left, right: across.right, up: down.up, down: down.down }
