@@ -85,11 +85,13 @@ fn candidates(reach: Border, guess: Border, limit: Border) -> List<Border> {
     Border.by_side(side => guess.width(side).clamp(reach.width(side), limit.width(side)))
   )
 
+  widest = max(max(limit.left, limit.right), max(limit.up, limit.down))
   var extra = 1
-  while not borders.has(limit) {
+  while extra < widest {
     borders.push_unique(Border.by_side(side => min(reach.width(side) + extra, limit.width(side))))
     extra *= 2
   }
 
+  borders.push_unique(limit)
   borders
 }
