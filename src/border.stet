@@ -20,6 +20,8 @@ pub fn Border.covers(self, other: Border) -> Bool {
     }
   }
 
+  claim result or not (@reaches(-other.left, -other.up) and @reaches(other.right, other.down))
+
   @left >= other.left and @right >= other.right and @up >= other.up and @down >= other.down
 }
 
