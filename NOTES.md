@@ -15,3 +15,24 @@
 4. An error at the grid's outer edge is never counted as an internal seam, nor the other way round.
 5. No cell that's off by more than the tolerance is reported as right, even if it's NaN.
 6. A border is never recommended just because the samples were too small to show it failing.
+
+## Other rules that a user would notice
+- Each sample is tried as one tile, in halves, in quarters with the origin at 0, 1 and 3, in random
+  uneven tiles, and in strips one cell thick each way. Repeats are dropped.
+- Cells are disturbed with up to four far-apart values from the samples, so the operation sees no
+  value that the user didn't supply. The same is done on flat grids of those values, and what's seen
+  there counts toward the reach.
+- NaN matches NaN, and is infinitely far from any number. An array is as wrong as its worst item.
+- The recommended border is narrowed one side at a time, never below the reach. It can be narrower
+  than the user's.
+- Zones use the border that passed as their reach, or else the observed one. On a side where
+  influence is global, they use the user's border plus one. So a wrong cell in the outermost row
+  counts as `elsewhere` if the operation looks at no neighbors.
+- Other edges are tried only on an axis that the tiler pads, or where influence wraps. That's the
+  only time an operation is given a place outside the grid by a tiler that clips.
+- A tiler without corners fills them with the interior's nearest cell. If both axes pad with a
+  constant, the y axis's fills the corners.
+- Position dependence is looked for only if no border or remedy passes, by shifts of up to 16 cells
+  or a quarter of the sample.
+- Tile origins aren't aligned to any block size, so an operation that needs them to be is reported
+  as depending on position, with its period.
