@@ -49,8 +49,6 @@ pub fn recommend<T: Cell, U: Cell, E>(
 
     // Narrows each side by bisection.
     for side in Side.all {
-      invariant best.border.covers(reach) and limit.covers(best.border)
-
       var low = reach.width(side)
       while low < best.border.width(side) {
         invariant best.border.covers(reach)

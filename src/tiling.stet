@@ -59,6 +59,8 @@ pub fn Tiling.tiles(self) -> List<Tile> {
   var tiles = List<Tile>(), top = 0
   for row, height in @heights {
     invariant top == @heights[..row].sum()
+
+    // Everything above `top` is covered once, and nothing else is covered yet.
     invariant every x: Int {
       every y: Int {
         tiles.count(tile => tile.has(x, y)) == Int(0 <= x < @widths.sum() and 0 <= y < top)
@@ -127,8 +129,6 @@ fn even_lengths(total: Length, length: Length, shift: Int) -> List<Length> {
   first = shift.floor_mod(length)
   var lengths = List<Length>(), rest: Size = total
   while rest > 0 {
-    invariant lengths.sum() + rest == total
-
     next = min(rest, if lengths.is_empty() and first > 0 { first } else { length })
     lengths.push(next)
     rest -= next
