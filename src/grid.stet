@@ -25,6 +25,9 @@ pub fn Grid.of_cells(width: Int, height: Int, take cells: List<T>) -> Grid<T>? {
 
 pub fn Grid.filled(width: Length, height: Length, value: T) -> Grid<T> {
   claim result.width == width and result.height == height
+  claim every y in 0..height {
+    every x in 0..width { identical(result.at(x, y), value) }
+  }
 
   Grid { width, height, cells: List.filled(width * height, value) }
 }
@@ -32,11 +35,28 @@ pub fn Grid.filled(width: Length, height: Length, value: T) -> Grid<T> {
 // Calls cell(x, y) for each cell, row by row.
 pub fn Grid.filled_by(width: Length, height: Length, cell: fn(Int, Int) -> T) -> Grid<T> {
   claim result.width == width and result.height == height
+  claim every y in 0..height {
+    every x in 0..width { identical(result.at(x, y), cell(x, y)) }
+  }
 
   var cells = List<T>()
   cells.reserve(width * height)
   for y in 0..height {
-    for x in 0..width { cells.push(cell(x, y)) }
+    invariant cells.size == y * width
+    invariant every row in 0..y {
+      every column in 0..width { identical(cells[row * width + column], cell(column, row)) }
+    }
+
+    for x in 0..width {
+      invariant cells.size == y * width + x
+      invariant every row in 0..y {
+        every column in 0..width { identical(cells[row * width + column], cell(column, row)) }
+      }
+
+      invariant every column in 0..x { identical(cells[y * width + column], cell(column, y)) }
+
+      cells.push(cell(x, y))
+    }
   }
 
   Grid { width, height, cells }
@@ -63,6 +83,16 @@ pub fn Grid.nearest(self, x: Int, y: Int) -> T {
 pub fn Grid.set(edit self, x: Int, y: Int, take value: T) {
   require @has(x, y)
 
+  claim @width == old @width and @height == old @height
+  claim every row in 0..@height {
+    every column in 0..@width {
+      identical(
+        @at(column, row),
+        if column == x and row == y { value } else { (old self).at(column, row) },
+      )
+    }
+  }
+
   @cells[y * @width + x] = value
 }
 
@@ -70,7 +100,37 @@ pub fn Grid.set(edit self, x: Int, y: Int, take value: T) {
 pub fn Grid.paste(edit self, left: Size, top: Size, other: Grid<T>) {
   require left + other.width <= @width and top + other.height <= @height
 
+  claim @width == old @width and @height == old @height
+  claim every y in 0..@height {
+    every x in 0..@width {
+      identical(
+        @at(x, y),
+        if other.has(x - left, y - top) {
+          other.at(x - left, y - top)
+        } else {
+          (old self).at(x, y)
+        },
+      )
+    }
+  }
+
   for y in 0..other.height {
-    for x in 0..other.width { @set(left + x, top + y, other.at(x, y)) }
+    for x in 0..other.width {
+      invariant every row in 0..@height {
+        every column in 0..@width {
+          identical(
+            @at(column, row),
+            if other.has(column - left, row - top)
+                and (row < top + y or (row == top + y and column < left + x)) {
+              other.at(column - left, row - top)
+            } else {
+              (old self).at(column, row)
+            },
+          )
+        }
+      }
+
+      @set(left + x, top + y, other.at(x, y))
+    }
   }
 }
