@@ -70,10 +70,36 @@ pub fn run_tiled<T: Copy + Owned, U: Copy + Owned, E>(
   tiler: Tiler<T>,
   operation: fn(Grid<T>, Place) -> Grid<U> fails E,
 ) -> Grid<U> fails Problem | E {
+  claim (fails :tiling_does_not_fit) == not tiling.fits(grid.width, grid.height)
+  claim if succeeds { result.width == grid.width and result.height == grid.height }
+
+  // Each cell is in exactly one tile, and holds what the operation gave for it in that tile.
+  claim if succeeds {
+    every y in 0..grid.height {
+      every x in 0..grid.width { tiling.tiles().count(tile => tile.has(x, y)) == 1 }
+    }
+  }
+
+  claim if succeeds {
+    every tile in tiling.tiles() { holds(result, tile, run_tile(grid, tile, tiler, operation)) }
+  }
+
   if not tiling.fits(grid.width, grid.height) { fail Problem.tiling_does_not_fit }
 
+  tiles = tiling.tiles()
   var joined: Grid<U>? = none
-  for tile in tiling.tiles() {
+  for done, tile in tiles {
+    invariant (joined is none) == (done == 0)
+    invariant if joined is some(so_far) {
+      so_far.width == grid.width and so_far.height == grid.height
+    }
+
+    invariant if joined is some(so_far) {
+      every i in 0..done {
+        holds(so_far, tiles[i], run_tile(grid, tiles[i], tiler, operation))
+      }
+    }
+
     interior = run_tile(grid, tile, tiler, operation)
     if joined is none {
       joined = Grid.filled(grid.width, grid.height, interior.at(0, 0))
@@ -85,6 +111,18 @@ pub fn run_tiled<T: Copy + Owned, U: Copy + Owned, E>(
   joined else panic("a tiling that fits a grid has a tile")
 }
 
+// Whether the tile's cells in the grid are those of `interior`.
+pub spec fn holds<U: Copy + Owned>(grid: Grid<U>, tile: Tile, interior: Grid<U>) -> Bool {
+  tile.is_inside(grid.width, grid.height)
+    and interior.width == tile.columns.size()
+    and interior.height == tile.rows.size()
+    and every y in tile.rows.start..tile.rows.end {
+      every x in tile.columns.start..tile.columns.end {
+        identical(grid.at(x, y), interior.at(x - tile.columns.start, y - tile.rows.start))
+      }
+    }
+}
+
 // Returns the operation's result for one tile's interior.
 pub fn run_tile<T: Copy + Owned, U: Copy + Owned, E>(
   grid: Grid<T>,
@@ -92,6 +130,24 @@ pub fn run_tile<T: Copy + Owned, U: Copy + Owned, E>(
   tiler: Tiler<T>,
   operation: fn(Grid<T>, Place) -> Grid<U> fails E,
 ) -> Grid<U> fails Problem | E {
+  claim if succeeds {
+    result.width == tile.columns.size() and result.height == tile.rows.size()
+  }
+
+  // The border is cut off again, and nothing is shifted.
+  claim if succeeds and tile.is_inside(grid.width, grid.height) {
+    (piece, place) = cut_piece(grid, tile, tiler)
+    output = operation(piece, place)
+    every y in 0..result.height {
+      every x in 0..result.width {
+        identical(
+          result.at(x, y),
+          output.at(tile.columns.start - place.x + x, tile.rows.start - place.y + y),
+        )
+      }
+    }
+  }
+
   (piece, place) = cut_piece(grid, tile, tiler)
   output = run_piece(piece, place, operation)
   left = tile.columns.start - place.x
@@ -105,6 +161,11 @@ pub fn run_piece<T: Copy + Owned, U: Copy + Owned, E>(
   place: Place,
   operation: fn(Grid<T>, Place) -> Grid<U> fails E,
 ) -> Grid<U> fails Problem | E {
+  claim if succeeds { identical(result, operation(piece, place)) }
+  claim if succeeds {
+    result.width == piece.width and result.height == piece.height
+  }
+
   output = operation(piece, place)
   if output.width != piece.width or output.height != piece.height {
     fail Problem.size_changed((piece.width, piece.height), (output.width, output.height))
@@ -115,6 +176,30 @@ pub fn run_piece<T: Copy + Owned, U: Copy + Owned, E>(
 
 // Copies a tile and its border out of the grid.
 fn cut_piece<T: Copy + Owned>(grid: Grid<T>, tile: Tile, tiler: Tiler<T>) -> (Grid<T>, Place) {
+  spec cut = result.0
+  spec at = result.1
+  spec left = tile.columns.start - tiler.border.left
+  spec right = tile.columns.end + tiler.border.right
+  spec top = tile.rows.start - tiler.border.up
+  spec bottom = tile.rows.end + tiler.border.down
+
+  // The piece is the tile and its border, no more and no less.
+  claim at.grid_width == grid.width and at.grid_height == grid.height
+  claim (at.x, at.x + cut.width)
+    == if tiler.x_edges is :clip { (max(left, 0), min(right, grid.width)) } else { (left, right) }
+  claim (at.y, at.y + cut.height)
+    == if tiler.y_edges is :clip { (max(top, 0), min(bottom, grid.height)) } else { (top, bottom) }
+
+  // Apart from padding and corners that aren't borrowed, its cells are the grid's at that place.
+  claim every row in 0..cut.height {
+    every column in 0..cut.width {
+      (x, y) = (at.x + column, at.y + row)
+      if grid.has(x, y) and (tiler.borrows_corners or tile.columns.has(x) or tile.rows.has(y)) {
+        identical(cut.at(column, row), grid.at(x, y))
+      }
+    }
+  }
+
   border = tiler.border
   across = widen(tile.columns, border.left, border.right, grid.width, tiler.x_edges)
   down = widen(tile.rows, border.up, border.down, grid.height, tiler.y_edges)

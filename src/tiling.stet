@@ -20,6 +20,17 @@ pub data Tile { columns: Span, rows: Span }
 
 pub fn Tile.has(self, x: Int, y: Int) -> Bool { @columns.has(x) and @rows.has(y) }
 
+pub spec fn Tile.is_inside(self, width: Int, height: Int) -> Bool {
+  0 <= @columns.start < @columns.end <= width and 0 <= @rows.start < @rows.end <= height
+}
+
+pub spec fn Tile.is_apart_from(self, other: Tile) -> Bool {
+  @columns.end <= other.columns.start
+    or other.columns.end <= @columns.start
+    or @rows.end <= other.rows.start
+    or other.rows.end <= @rows.start
+}
+
 // The widths of the columns of tiles from the left, and the heights of their rows from the top.
 // Since only sizes are stored, there's no way to write a gap or an overlap.
 pub data Tiling { widths: List<Length>, heights: List<Length> }
@@ -56,6 +67,11 @@ pub fn Tiling.tiles(self) -> List<Tile> {
     }
   }
 
+  claim every tile in result { tile.is_inside(@widths.sum(), @heights.sum()) }
+  claim every j in 0..result.size {
+    every i in 0..j { result[i].is_apart_from(result[j]) }
+  }
+
   var tiles = List<Tile>(), top = 0
   for row, height in @heights {
     invariant top == @heights[..row].sum()
@@ -71,6 +87,10 @@ pub fn Tiling.tiles(self) -> List<Tile> {
     var left = 0
     for column, width in @widths {
       invariant left == @widths[..column].sum()
+      invariant every tile in tiles {
+        tile.is_inside(@widths.sum(), top) or (tile.rows == rows and tile.is_inside(left, rows.end))
+      }
+
       invariant every x: Int {
         every y: Int {
           tiles.count(tile => tile.has(x, y))
