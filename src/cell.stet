@@ -13,11 +13,30 @@ pub type Tolerance = F64 where it >= 0.0 and it.is_finite()
 // The size of a difference. A NaN from a user's type would pass every `>` test unnoticed, so it
 // counts as infinite.
 pub fn distance<T: Cell>(a: T, b: T) -> F64 {
+  claim result >= 0.0
+
   difference = a.difference(b)
   if difference.is_nan() { F64.infinity() } else { difference.abs() }
 }
 
-pub fn differs<T: Cell>(a: T, b: T, tolerance: Tolerance) -> Bool { distance(a, b) > tolerance }
+pub fn differs<T: Cell>(a: T, b: T, tolerance: Tolerance) -> Bool {
+  // Two cells match only if their difference is a number, and that's within the tolerance.
+  claim result == not (-tolerance <= a.difference(b) <= tolerance)
+
+  distance(a, b) > tolerance
+}
+
+// No tolerance lets a NaN or an infinity pass for anything else.
+pub proof fn only_finite_floats_are_close(a: F64, b: F64, tolerance: Tolerance) {
+  claim if a.is_nan() or b.is_nan() { differs(a, b, tolerance) == (a.is_nan() != b.is_nan()) }
+  claim if not a.is_nan() and not a.is_finite() {
+    differs(a, b, tolerance) == (a != b) and differs(b, a, tolerance) == (a != b)
+  }
+
+  claim if a.is_finite() and b.is_finite() {
+    differs(a, b, tolerance) == ((a - b).abs() > tolerance)
+  }
+}
 
 // Maps often mark missing data by NaN, so two NaNs match.
 fn float_difference(a: F64, b: F64) -> F64 {

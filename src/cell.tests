@@ -16,6 +16,23 @@ test "integers match only if they're equal" (a: Int, b: Int) {
   expect differs(Int.max_value(), Int.max_value() - 1, 0.0)
 }
 
+test "each kind of integer is measured from one end of its range to the other" {
+  expect distance(i8(-128), i8(127)) == 255.0 and distance(u8(0), u8(255)) == 255.0
+  expect distance(i16(-32_768), i16(32_767)) == 65_535.0
+    and distance(u16(0), u16(65_535)) == 65_535.0
+  expect distance(i32.min_value(), i32.max_value()) == 4_294_967_295.0
+  expect distance(u32(0), u32.max_value()) == 4_294_967_295.0
+  expect distance(Int.min_value(), Int.max_value()) == 2.0.powi(64)
+  expect distance(u64(0), u64.max_value()) == 2.0.powi(64)
+  expect distance(u64.max_value() - 1, u64.max_value()) == 1.0
+}
+
+test "an error in any one channel is seen" {
+  var pixel = [1.0, 2.0, 3.0]
+  pixel[each(0..3)] = each(-7.0, 9.0, nan)
+  expect differs(pixel, [1.0, 2.0, 3.0], 5.0) and not differs(pixel, pixel, 0.0)
+}
+
 test "an array differs by its worst channel" {
   expect distance([u8(1), 200, 7], [u8(4), 190, 7]) == 10.0
   expect differs([nan, 1.0], [0.0, 1.0], 5.0)

@@ -1,6 +1,6 @@
 // Where a tiled result differs from the whole one, and what each wrong cell was near.
 import ./border { Border }
-import ./cell { Cell, Tolerance, distance }
+import ./cell { Cell, Tolerance, differs, distance }
 import ./grid { Grid, Length }
 import ./tiling { Span, Tile, Tiling }
 
@@ -21,11 +21,67 @@ pub table Zone | mark: Str | label: Str {
 // What decides a cell's zone: how far the operation looks, and what its tile was lent.
 pub data Zoning { reach: Border, border: Border, lacks_corners: Bool }
 
+// Whether a zone blames the outer edge just when the cell needs something past it, and a seam just
+// when it needs something in the grid that its tile wasn't lent.
+pub spec fn Zoning.agrees(
+  self,
+  zone: Zone,
+  x: Int,
+  y: Int,
+  tile: Tile,
+  width: Int,
+  height: Int,
+) -> Bool {
+  (left, right) = (x - @reach.left, x + @reach.right)
+  (top, bottom) = (y - @reach.up, y + @reach.down)
+  needs_beyond_edge = left < 0 or top < 0 or right >= width or bottom >= height
+  was_lent_all = max(left, 0) >= tile.columns.start - @border.left
+    and max(top, 0) >= tile.rows.start - @border.up
+    and min(right, width - 1) < tile.columns.end + @border.right
+    and min(bottom, height - 1) < tile.rows.end + @border.down
+  needs_diagonal = (max(left, 0) < tile.columns.start or min(right, width - 1) >= tile.columns.end)
+    and (max(top, 0) < tile.rows.start or min(bottom, height - 1) >= tile.rows.end)
+
+  (zone is :outer_edge | :seam_at_edge) == needs_beyond_edge
+    and (zone is :seam | :corner | :seam_at_edge)
+      == (not was_lent_all or (@lacks_corners and needs_diagonal))
+}
+
 pub type ErrorMap {
   // How far off each cell is, even if that's within the tolerance.
   pub readonly differences: Grid<F64>,
   // The zone of each wrong cell, and none for each right one.
   pub readonly zones: Grid<Zone?>,
+}
+
+// Whether the map has each cell's difference, and marks exactly the cells that differ.
+pub spec fn is_map_of<U: Cell>(
+  errors: ErrorMap,
+  whole: Grid<U>,
+  tiled: Grid<U>,
+  tolerance: Tolerance,
+) -> Bool {
+  tiled.has_size(whole.width, whole.height)
+    and errors.differences.has_size(whole.width, whole.height)
+    and errors.zones.has_size(whole.width, whole.height)
+    and every y in 0..whole.height {
+      every x in 0..whole.width {
+        identical(errors.differences.at(x, y), distance(whole.at(x, y), tiled.at(x, y)))
+          and (errors.zones.at(x, y) is not none)
+            == differs(whole.at(x, y), tiled.at(x, y), tolerance)
+      }
+    }
+}
+
+// Whether each of the tile's wrong cells is in the right zone.
+pub spec fn is_zoned(errors: ErrorMap, tile: Tile, zoning: Zoning) -> Bool {
+  every y in 0..errors.zones.height {
+    every x in 0..errors.zones.width {
+      if tile.has(x, y) and errors.zones.at(x, y) is some(zone) {
+        zoning.agrees(zone, x, y, tile, errors.zones.width, errors.zones.height)
+      }
+    }
+  }
 }
 
 pub fn map_errors<U: Cell>(
@@ -38,24 +94,114 @@ pub fn map_errors<U: Cell>(
   require tiled.width == whole.width and tiled.height == whole.height
   require tiling.fits(whole.width, whole.height)
 
+  claim is_map_of(result, whole, tiled, tolerance)
+  claim every tile in tiling.tiles() { is_zoned(result, tile, zoning) }
+
   (width, height) = (whole.width, whole.height)
   differences =
     Grid<F64>.filled_by(width, height, (x, y) => distance(whole.at(x, y), tiled.at(x, y)))
   var zones = Grid<Zone?>.filled(width, height, none)
-  for tile in tiling.tiles() {
-    for y in tile.rows.start..tile.rows.end {
-      for x in tile.columns.start..tile.columns.end {
-        if differences.at(x, y) > tolerance {
-          zones.set(x, y, zone_of(x, y, tile, width, height, zoning))
+  tiles = tiling.tiles()
+  for done, tile in tiles {
+    invariant zones.has_size(whole.width, whole.height)
+    invariant every y in 0..height {
+      every x in 0..width {
+        if zones.at(x, y) is not none { differences.at(x, y) > tolerance }
+      }
+    }
+
+    invariant every i in 0..done {
+      every y in 0..height {
+        every x in 0..width {
+          if tiles[i].has(x, y) and differences.at(x, y) > tolerance {
+            zones.at(x, y) is some(zone) and zoning.agrees(zone, x, y, tiles[i], width, height)
+          }
         }
       }
     }
+
+    mark_tile(edit zones, differences, tile, zoning, tolerance)
   }
 
   ErrorMap { differences, zones }
 }
 
-pub fn ErrorMap.wrong_count(self) -> Int { @zones.cells.count(zone => zone is not none) }
+// Gives a zone to each of the tile's wrong cells.
+fn mark_tile(
+  edit zones: Grid<Zone?>,
+  differences: Grid<F64>,
+  tile: Tile,
+  zoning: Zoning,
+  tolerance: Tolerance,
+) {
+  proved require zones.has_size(differences.width, differences.height)
+    and tile.is_inside(differences.width, differences.height)
+
+  claim zones.has_size(differences.width, differences.height)
+  claim every y in 0..zones.height {
+    every x in 0..zones.width {
+      if tile.has(x, y) and differences.at(x, y) > tolerance {
+        zones.at(x, y) is some(zone) and zoning.agrees(zone, x, y, tile, zones.width, zones.height)
+      } else {
+        zones.at(x, y) == (old zones).at(x, y)
+      }
+    }
+  }
+
+  for y in tile.rows.start..tile.rows.end {
+    for x in tile.columns.start..tile.columns.end {
+      invariant every row in 0..zones.height {
+        every column in 0..zones.width {
+          is_done = row < y or (row == y and column < x)
+          if is_done and tile.has(column, row) and differences.at(column, row) > tolerance {
+            zones.at(column, row) is some(zone)
+              and zoning.agrees(zone, column, row, tile, zones.width, zones.height)
+          } else {
+            zones.at(column, row) == (old zones).at(column, row)
+          }
+        }
+      }
+
+      if differences.at(x, y) > tolerance {
+        zones.set(x, y, zone_of(x, y, tile, zones.width, zones.height, zoning))
+      }
+    }
+  }
+}
+
+pub fn ErrorMap.wrong_count(self) -> Int {
+  claim (result == 0) == @is_clean()
+
+  // Each wrong cell is counted in one zone.
+  claim result
+    == @count(:seam)
+      + @count(:corner)
+      + @count(:outer_edge)
+      + @count(:seam_at_edge)
+      + @count(:elsewhere)
+
+  prove if @is_clean() {
+    every at in 0..@zones.cells.size { @zones.cells[at] is none }
+  } by {
+    prove every at in 0..@zones.cells.size { @zones.cells[at] is none } by {
+      is_clean_at(self, at % @zones.width, at / @zones.width)
+    }
+  }
+
+  @zones.cells.count(zone => zone is not none)
+}
+
+pub spec fn ErrorMap.is_clean(self) -> Bool {
+  every y in 0..@zones.height {
+    every x in 0..@zones.width { @zones.at(x, y) is none }
+  }
+}
+
+proof fn is_clean_at(errors: ErrorMap, x: Int, y: Int) {
+  require errors.is_clean() and errors.zones.has(x, y)
+
+  claim errors.zones.cells[y * errors.zones.width + x] is none
+}
 
 pub fn ErrorMap.count(self, zone: Zone) -> Int { @zones.cells.count(each => each == zone) }
 
@@ -84,20 +230,7 @@ pub fn ErrorMap.picture(self) -> Text {
 fn zone_of(x: Int, y: Int, tile: Tile, width: Length, height: Length, zoning: Zoning) -> Zone {
   require tile.has(x, y)
 
-  // The cells that this one may need.
-  spec left = x - zoning.reach.left
-  spec right = x + zoning.reach.right
-  spec top = y - zoning.reach.up
-  spec bottom = y + zoning.reach.down
-  spec needs_beyond_edge = left < 0 or top < 0 or right >= width or bottom >= height
-  spec was_lent_all = max(left, 0) >= tile.columns.start - zoning.border.left
-    and max(top, 0) >= tile.rows.start - zoning.border.up
-    and min(right, width - 1) < tile.columns.end + zoning.border.right
-    and min(bottom, height - 1) < tile.rows.end + zoning.border.down
-
-  claim (result is :outer_edge | :seam_at_edge) == needs_beyond_edge
-  claim if not was_lent_all { result is :seam | :corner | :seam_at_edge }
-  claim if was_lent_all and not zoning.lacks_corners { result is :outer_edge | :elsewhere }
+  claim zoning.agrees(result, x, y, tile, width, height)
 
   // With a single tile there are no seams to blame.
   claim if tile.columns == Span { start: 0, end: width }

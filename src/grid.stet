@@ -64,6 +64,10 @@ pub fn Grid.filled_by(width: Length, height: Length, cell: fn(Int, Int) -> T) ->
 
 pub fn Grid.has(self, x: Int, y: Int) -> Bool { 0 <= x < @width and 0 <= y < @height }
 
+pub spec fn Grid.has_size(self, width: Int, height: Int) -> Bool {
+  @width == width and @height == height
+}
+
 pub fn Grid.at(self, x: Int, y: Int) -> T {
   require @has(x, y)
 
