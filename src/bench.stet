@@ -1,11 +1,12 @@
 // The samples, their results when they're run whole, and the tilings that they're tried with.
 import ./border { Border }
-import ./cell { Cell, Tolerance, differs }
-import ./error_map { ErrorMap, Zoning, map_errors }
+import ./cell { Cell, Tolerance }
+import ./comparison { map_tiling, tiling_passes, try_tiling }
+import ./error_map { ErrorMap, Zoning }
 import ./grid { Grid }
 import ./options { Options }
 import ./problem { Problem }
-import ./tiler { Place, Tiler, run_tile, run_tiled, run_whole }
+import ./tiler { Place, Tiler, run_whole }
 import ./tiling { Tiling, tilings_to_try }
 
 // One sample, run in one tiling.
@@ -18,6 +19,19 @@ pub check Passed { pub border: Border }
 type Subject<T: Cell, U: Cell> { input: Grid<T>, whole: Grid<U>, tilings: List<Tiling> }
 
 pub type Bench<T: Cell, U: Cell> { subjects: List<Subject<T, U>>, tolerance: Tolerance }
+
+// Whether the tiler passes every tiling of every sample.
+pub spec fn Bench.passes<T: Cell, U: Cell, E>(
+  self,
+  tiler: Tiler<T>,
+  operation: fn(Grid<T>, Place) -> Grid<U> fails E,
+) -> Bool {
+  every subject in @subjects {
+    every tiling in subject.tilings {
+      tiling_passes(subject.input, subject.whole, tiling, tiler, @tolerance, operation)
+    }
+  }
+}
 
 pub fn prepare<T: Cell, U: Cell, E>(
   samples: [Grid<T>],
@@ -45,8 +59,8 @@ pub fn Bench.trials<T: Cell, U: Cell, E>(
   var trials = List<Trial>()
   for sample, subject in @subjects {
     for tiling in subject.tilings {
-      tiled = run_tiled(subject.input, tiling, tiler, operation)
-      errors = map_errors(subject.whole, tiled, tiling, zoning, @tolerance)
+      errors =
+        map_tiling(subject.input, subject.whole, tiling, tiler, zoning, @tolerance, operation)
       trials.push(Trial { sample, tiling, errors })
     }
   }
@@ -62,33 +76,15 @@ pub fn Bench.attempt<T: Cell, U: Cell, E>(
   operation: fn(Grid<T>, Place) -> Grid<U> fails E,
 ) -> Passed? fails Problem | E {
   claim if succeeds and result is some(passed) { passed.border == tiler.border }
+  claim if succeeds { (result is not none) == @passes(tiler, operation) }
 
   for subject in @subjects {
     for tiling in subject.tilings {
-      for tile in tiling.tiles() {
-        interior = run_tile(subject.input, tile, tiler, operation)
-        if not matches(subject.whole, tile.columns.start, tile.rows.start, interior, @tolerance) {
-          return none
-        }
+      if not try_tiling(subject.input, subject.whole, tiling, tiler, @tolerance, operation) {
+        return none
       }
     }
   }
 
   Passed { border: tiler.border }
-}
-
-fn matches<U: Cell>(
-  whole: Grid<U>,
-  left: Int,
-  top: Int,
-  part: Grid<U>,
-  tolerance: Tolerance,
-) -> Bool {
-  for y in 0..part.height {
-    for x in 0..part.width {
-      if differs(whole.at(left + x, top + y), part.at(x, y), tolerance) { return false }
-    }
-  }
-
-  true
 }

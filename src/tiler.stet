@@ -81,7 +81,10 @@ pub fn run_tiled<T: Copy + Owned, U: Copy + Owned, E>(
   }
 
   claim if succeeds {
-    every tile in tiling.tiles() { holds(result, tile, run_tile(grid, tile, tiler, operation)) }
+    every tile in tiling.tiles() {
+      run_tile(grid, tile, tiler, operation) returns _
+        and holds(result, tile, run_tile(grid, tile, tiler, operation))
+    }
   }
 
   if not tiling.fits(grid.width, grid.height) { fail Problem.tiling_does_not_fit }
@@ -96,7 +99,8 @@ pub fn run_tiled<T: Copy + Owned, U: Copy + Owned, E>(
 
     invariant if joined is some(so_far) {
       every i in 0..done {
-        holds(so_far, tiles[i], run_tile(grid, tiles[i], tiler, operation))
+        run_tile(grid, tiles[i], tiler, operation) returns _
+          and holds(so_far, tiles[i], run_tile(grid, tiles[i], tiler, operation))
       }
     }
 
