@@ -69,6 +69,34 @@ pub fn examine<T: Cell, U: Cell, E>(
 
   claim if succeeds { result.is_enough() or not result.signs.is_empty() }
 
+  // Whatever is recommended or approved has matched the whole result in every cell of every tiling.
+  claim if succeeds and result.recommended is some(border) {
+    benches.passes_every_tiling(samples, options, Tiler { ..tiler, border }, operation)
+  }
+
+  claim if succeeds and result.remedy is some(other) {
+    benches.passes_every_tiling(samples, options, other, operation)
+  }
+
+  claim if succeeds {
+    result.is_enough()
+      == (tiler.border.covers(result.reach)
+        and (tiler.borrows_corners or not result.needs_corners)
+        and benches.passes_every_tiling(samples, options, tiler, operation))
+  }
+
+  // Every tiling is reported, with a map of just the cells that it got wrong.
+  claim if succeeds { benches.has_every_tiling(result.trials, samples, options) }
+  claim if succeeds {
+    every trial in result.trials {
+      benches.is_true_trial(trial, samples, tiler, options.tolerance, operation)
+    }
+  }
+
+  claim if succeeds and (result.recommended else result.remedy?.border) is some(border) {
+    every trial in result.trials { benches.is_zoned_by(trial, tiler, border) }
+  }
+
   if samples.is_empty() { fail Problem.no_samples }
   limit = search.widest_testable(samples)
   if not limit.covers(tiler.border) { fail Problem.samples_too_small(limit) }
@@ -91,6 +119,15 @@ pub fn examine<T: Cell, U: Cell, E>(
     diagnosis.find_shifts(samples, survey, limit, options.tolerance, operation)
   } else {
     []
+  }
+
+  proof benches.bench_stands_for_samples(bench, samples, options, tiler, operation)
+  proof if recommended is some(border) {
+    benches.bench_stands_for_samples(bench, samples, options, Tiler { ..tiler, border }, operation)
+  }
+
+  proof if remedy is some(found) {
+    benches.bench_stands_for_samples(bench, samples, options, found.tiler, operation)
   }
 
   var report = Report {

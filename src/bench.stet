@@ -2,15 +2,69 @@
 import ./border { Border }
 import ./cell { Cell, Tolerance }
 import ./comparison { map_tiling, tiling_passes, try_tiling }
-import ./error_map { ErrorMap, Zoning }
+import ./error_map { ErrorMap, Zoning, is_map_of, is_zoned }
 import ./grid { Grid }
 import ./options { Options }
 import ./problem { Problem }
-import ./tiler { Place, Tiler, run_whole }
+import ./tiler { Place, Tiler, run_tiled, run_whole }
 import ./tiling { Tiling, tilings_to_try }
 
 // One sample, run in one tiling.
 pub data Trial { sample: Size, tiling: Tiling, errors: ErrorMap }
+
+// The tilings that a sample is tried with.
+pub fn tilings_for<T: Cell>(samples: [Grid<T>], index: Size, options: Options<T>) -> List<Tiling> {
+  sample = samples[index]
+  tilings_to_try(sample.width, sample.height, options.uneven_tilings, options.seed +% index)
+}
+
+// Whether the tiler matches the whole result in every cell of every tiling of every sample.
+pub spec fn passes_every_tiling<T: Cell, U: Cell, E>(
+  samples: [Grid<T>],
+  options: Options<T>,
+  tiler: Tiler<T>,
+  operation: fn(Grid<T>, Place) -> Grid<U> fails E,
+) -> Bool {
+  every index, sample in samples {
+    run_whole(sample, operation) returns whole
+      and every tiling in tilings_for(samples, index, options) {
+        tiling_passes(sample, whole, tiling, tiler, options.tolerance, operation)
+      }
+  }
+}
+
+// Whether there's a trial for every tiling of every sample.
+pub spec fn has_every_tiling<T: Cell>(
+  trials: [Trial],
+  samples: [Grid<T>],
+  options: Options<T>,
+) -> Bool {
+  every index in 0..samples.size {
+    every tiling in tilings_for(samples, index, options) {
+      any trial in trials { trial.sample == index and trial.tiling == tiling }
+    }
+  }
+}
+
+// Whether the trial's map shows just where the tiled result differs from the whole one.
+pub spec fn is_true_trial<T: Cell, U: Cell, E>(
+  trial: Trial,
+  samples: [Grid<T>],
+  tiler: Tiler<T>,
+  tolerance: Tolerance,
+  operation: fn(Grid<T>, Place) -> Grid<U> fails E,
+) -> Bool {
+  samples.get(trial.sample) is some(sample)
+    and run_whole(sample, operation) returns whole
+    and run_tiled(sample, trial.tiling, tiler, operation) returns tiled
+    and is_map_of(trial.errors, whole, tiled, tolerance)
+}
+
+// Whether each of the trial's wrong cells is in the right zone for this reach.
+pub spec fn is_zoned_by<T: Cell>(trial: Trial, tiler: Tiler<T>, reach: Border) -> Bool {
+  zoning = Zoning { reach, border: tiler.border, lacks_corners: not tiler.borrows_corners }
+  every tile in trial.tiling.tiles() { is_zoned(trial.errors, tile, zoning) }
+}
 
 // A border that had no errors in any tiling of any sample. A wider border isn't sure to pass just
 // because a narrower one does, so the only way to get one of these is to run it.
@@ -33,19 +87,71 @@ pub spec fn Bench.passes<T: Cell, U: Cell, E>(
   }
 }
 
+// Whether it holds these samples, with this operation's results and these options' tilings.
+pub spec fn Bench.is_for<T: Cell, U: Cell, E>(
+  self,
+  samples: [Grid<T>],
+  options: Options<T>,
+  operation: fn(Grid<T>, Place) -> Grid<U> fails E,
+) -> Bool {
+  identical(@tolerance, options.tolerance)
+    and @subjects.size == samples.size
+    and every index, subject in @subjects {
+      identical(subject.input, samples[index])
+        and run_whole(samples[index], operation) returns whole
+        and identical(subject.whole, whole)
+        and subject.tilings == tilings_for(samples, index, options)
+    }
+}
+
+pub proof fn bench_stands_for_samples<T: Cell, U: Cell, E>(
+  bench: Bench<T, U>,
+  samples: [Grid<T>],
+  options: Options<T>,
+  tiler: Tiler<T>,
+  operation: fn(Grid<T>, Place) -> Grid<U> fails E,
+) {
+  require bench.is_for(samples, options, operation)
+
+  claim bench.passes(tiler, operation) == passes_every_tiling(samples, options, tiler, operation)
+}
+
 pub fn prepare<T: Cell, U: Cell, E>(
   samples: [Grid<T>],
   options: Options<T>,
   operation: fn(Grid<T>, Place) -> Grid<U> fails E,
 ) -> Bench<T, U> fails Problem | E {
+  claim if succeeds { result.is_for(samples, options, operation) }
+
   var subjects = List<Subject<T, U>>()
   for index, input in samples {
-    tilings =
-      tilings_to_try(input.width, input.height, options.uneven_tilings, options.seed +% index)
+    tilings = tilings_for(samples, index, options)
     subjects.push(Subject { input, whole: run_whole(input, operation), tilings })
   }
 
   Bench { subjects, tolerance: options.tolerance }
+}
+
+pub spec fn Bench.is_true<T: Cell, U: Cell, E>(
+  self,
+  trial: Trial,
+  tiler: Tiler<T>,
+  operation: fn(Grid<T>, Place) -> Grid<U> fails E,
+) -> Bool {
+  @subjects.get(trial.sample) is some(subject)
+    and subject.tilings.has(trial.tiling)
+    and run_tiled(subject.input, trial.tiling, tiler, operation) returns tiled
+    and is_map_of(trial.errors, subject.whole, tiled, @tolerance)
+    and trial.errors.is_clean()
+      == tiling_passes(subject.input, subject.whole, trial.tiling, tiler, @tolerance, operation)
+}
+
+pub spec fn Bench.is_covered_by(self, trials: [Trial]) -> Bool {
+  every index, subject in @subjects {
+    every tiling in subject.tilings {
+      any trial in trials { trial.sample == index and trial.tiling == tiling }
+    }
+  }
 }
 
 // Runs every tiling of every sample, and maps its errors. The reach decides their zones.
@@ -55,6 +161,17 @@ pub fn Bench.trials<T: Cell, U: Cell, E>(
   reach: Border,
   operation: fn(Grid<T>, Place) -> Grid<U> fails E,
 ) -> List<Trial> fails Problem | E {
+  claim if succeeds {
+    every trial in result {
+      @is_true(trial, tiler, operation) and is_zoned_by(trial, tiler, reach)
+    }
+  }
+
+  claim if succeeds { @is_covered_by(result) }
+  claim if succeeds {
+    result.all(trial => trial.errors.is_clean()) == @passes(tiler, operation)
+  }
+
   zoning = Zoning { reach, border: tiler.border, lacks_corners: not tiler.borrows_corners }
   var trials = List<Trial>()
   for sample, subject in @subjects {

@@ -72,6 +72,8 @@ pub fn find_remedy<T: Cell, U: Cell, E>(
     )
   }
 
+  claim if succeeds and result is some(remedy) { bench.passes(remedy.tiler, operation) }
+
   for candidate in alternatives(survey, tiler, limit) {
     passed = recommend(bench, survey, candidate.tiler, limit, operation) else continue
     return Remedy { ..candidate, tiler: Tiler { ..candidate.tiler, border: passed.border } }

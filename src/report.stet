@@ -33,6 +33,8 @@ pub fn Report.count(self, zone: Zone) -> Int { @trials.sum(trial => trial.errors
 
 // The trial with the most wrong cells, or none if no trial had any.
 pub fn Report.worst_trial(self) -> read Trial? {
+  claim (result is none) == @trials.all(trial => trial.errors.is_clean())
+
   worst = try @trials.max_by(trial => trial.errors.wrong_count())
   if worst.errors.wrong_count() > 0 { worst } else { none }
 }

@@ -41,19 +41,38 @@ pub fn recommend<T: Cell, U: Cell, E>(
       and limit.covers(passed.border)
   }
 
+  claim if succeeds and result is some(passed) {
+    bench.passes(Tiler { ..tiler, border: passed.border }, operation)
+  }
+
+  // A guess that's right is never turned down, or made any wider.
+  spec is_right = tiler.border.covers(survey.reach(tiler.x_edges is :wrap, tiler.y_edges is :wrap))
+    and (tiler.borrows_corners or not survey.is_diagonal)
+    and limit.covers(tiler.border)
+    and bench.passes(tiler, operation)
+  claim if succeeds and is_right {
+    result is some(passed) and tiler.border.covers(passed.border)
+  }
+
   reach = survey.reach(tiler.x_edges is :wrap, tiler.y_edges is :wrap)
   if not limit.covers(reach) or (survey.is_diagonal and not tiler.borrows_corners) { return none }
 
-  for candidate in candidates(reach, tiler.border, limit) {
+  borders = candidates(reach, tiler.border, limit)
+  for tried, candidate in borders {
+    invariant if is_right { tried == 0 or (tried == 1 and tiler.border != reach) }
+
     var best = bench.attempt(Tiler { ..tiler, border: candidate }, operation) else continue
 
     // Narrows each side by bisection.
     for side in Side.all {
+      invariant bench.passes(Tiler { ..tiler, border: best.border }, operation)
+
       var low = reach.width(side)
       while low < best.border.width(side) {
         invariant best.border.covers(reach)
-          and limit.covers(best.border)
+          and candidate.covers(best.border)
           and low >= reach.width(side)
+        invariant bench.passes(Tiler { ..tiler, border: best.border }, operation)
         decreases best.border.width(side) - low
 
         middle = (low + best.border.width(side)) / 2
@@ -77,6 +96,8 @@ fn candidates(reach: Border, guess: Border, limit: Border) -> List<Border> {
   require limit.covers(reach)
 
   claim every border in result { border.covers(reach) and limit.covers(border) }
+  claim result.first() == reach
+  claim if guess.covers(reach) and limit.covers(guess) and guess != reach { result.get(1) == guess }
 
   var borders: List<Border> = [reach]
   borders.push_unique(
