@@ -122,13 +122,6 @@ pub fn examine<T: Cell, U: Cell, E>(
   }
 
   proof benches.bench_stands_for_samples(bench, samples, options, tiler, operation)
-  proof if recommended is some(border) {
-    benches.bench_stands_for_samples(bench, samples, options, Tiler { ..tiler, border }, operation)
-  }
-
-  proof if remedy is some(found) {
-    benches.bench_stands_for_samples(bench, samples, options, found.tiler, operation)
-  }
 
   var report = Report {
     tiler,

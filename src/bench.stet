@@ -25,6 +25,7 @@ pub spec fn passes_every_tiling<T: Cell, U: Cell, E>(
   tiler: Tiler<T>,
   operation: fn(Grid<T>, Place) -> Grid<U> fails E,
 ) -> Bool {
+  opaque
   every index, sample in samples {
     run_whole(sample, operation) returns whole
       and every tiling in tilings_for(samples, index, options) {
@@ -114,6 +115,8 @@ pub proof fn bench_stands_for_samples<T: Cell, U: Cell, E>(
   require bench.is_for(samples, options, operation)
 
   claim bench.passes(tiler, operation) == passes_every_tiling(samples, options, tiler, operation)
+
+  unfold passes_every_tiling(samples, options, tiler, operation)
 }
 
 pub fn prepare<T: Cell, U: Cell, E>(

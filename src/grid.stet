@@ -84,9 +84,18 @@ pub fn Grid.nearest(self, x: Int, y: Int) -> T {
   @at(x.clamp(0, @width - 1), y.clamp(0, @height - 1))
 }
 
+pub spec fn Grid.with_cell(self, x: Int, y: Int, value: T) -> Grid<T> {
+  if @has(x, y) {
+    Grid { ..self, cells: @cells.with_item_at(y * @width + x, value) }
+  } else {
+    self
+  }
+}
+
 pub fn Grid.set(edit self, x: Int, y: Int, take value: T) {
   require @has(x, y)
 
+  claim identical(self, (old self).with_cell(x, y, value))
   claim @width == old @width and @height == old @height
   claim every row in 0..@height {
     every column in 0..@width {

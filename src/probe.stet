@@ -1,6 +1,6 @@
 // Chooses single-cell disturbances, and runs the operation on each.
 import random
-import ./cell { Cell, differs, distance }
+import ./cell { Cell, Tolerance, differs, distance }
 import ./grid { Grid, Length, Point }
 import ./options { Options }
 import ./problem { Problem }
@@ -10,6 +10,85 @@ import ./tiler { Place, run_whole }
 // That's enough for both extremes, a value between them and a marker such as NaN.
 const values_from_samples = 4
 
+// What fills the flat grids, what's put in a disturbed cell, and where that's done in each sample.
+data Plan<T: Cell> { backgrounds: List<T>, values: List<T>, points: List<List<Point>> }
+
+// Whether the survey takes in every change that comes of the disturbances that these options ask
+// for.
+pub spec fn has_probed_all<T: Cell, U: Cell, E>(
+  survey: Survey,
+  samples: [Grid<T>],
+  options: Options<T>,
+  operation: fn(Grid<T>, Place) -> Grid<U> fails E,
+) -> Bool {
+  opaque
+
+  require not samples.is_empty()
+
+  Plan { backgrounds, values, points } = plan_for(samples, options)
+  every index, sample in samples {
+    has_probed(survey, sample, points[index], values, options.tolerance, operation)
+      and (not options.probes_flat_grids
+        or has_probed_flat(
+          survey, sample.width, sample.height, backgrounds, values, options.tolerance, operation,
+        ))
+  }
+}
+
+spec fn has_probed_flat<T: Cell, U: Cell, E>(
+  survey: Survey,
+  width: Length,
+  height: Length,
+  backgrounds: [T],
+  values: [T],
+  tolerance: Tolerance,
+  operation: fn(Grid<T>, Place) -> Grid<U> fails E,
+) -> Bool {
+  every background in backgrounds {
+    Grid.filled(width, height, background) returns _
+      and center_and_corners(width, height) returns _
+      and has_probed(
+        survey,
+        Grid.filled(width, height, background),
+        center_and_corners(width, height),
+        values,
+        tolerance,
+        operation,
+      )
+  }
+}
+
+// Whether the survey takes in every change that comes of putting any of the values at any of the
+// points.
+spec fn has_probed<T: Cell, U: Cell, E>(
+  survey: Survey,
+  grid: Grid<T>,
+  points: [Point],
+  values: [T],
+  tolerance: Tolerance,
+  operation: fn(Grid<T>, Place) -> Grid<U> fails E,
+) -> Bool {
+  opaque
+  every point in points {
+    every value in values { has_tried(survey, grid, point, value, tolerance, operation) }
+  }
+}
+
+spec fn has_tried<T: Cell, U: Cell, E>(
+  survey: Survey,
+  grid: Grid<T>,
+  point: Point,
+  value: T,
+  tolerance: Tolerance,
+  operation: fn(Grid<T>, Place) -> Grid<U> fails E,
+) -> Bool {
+  if grid.has(point.x, point.y) and differs(value, grid.at(point.x, point.y), 0.0) {
+    run_whole(grid, operation) returns before
+      and run_whole(grid.with_cell(point.x, point.y, value), operation) returns after
+      and survey.has_seen_changes(point, before, after, tolerance)
+  }
+}
+
 pub fn probe<T: Cell, U: Cell, E>(
   samples: [Grid<T>],
   options: Options<T>,
@@ -17,33 +96,59 @@ pub fn probe<T: Cell, U: Cell, E>(
 ) -> Survey fails Problem | E {
   require not samples.is_empty()
 
-  backgrounds = contrasting_values(samples)
-  values = backgrounds + options.extra_values
+  claim if succeeds { has_probed_all(result, samples, options, operation) }
+
+  Plan { backgrounds, values, points } = plan_for(samples, options)
   if values.all(value => not differs(value, values[0], 0.0)) { fail Problem.no_contrast }
 
-  var survey = Survey.new(), rng = random.new(options.seed), sizes = Set<(Int, Int)>()
+  var survey = Survey.new(), sizes = Set<(Length, Length)>()
   for index, sample in samples {
+    invariant every i in 0..index {
+      has_probed(survey, samples[i], points[i], values, options.tolerance, operation)
+    }
+
+    invariant if options.probes_flat_grids {
+      every i in 0..index { sizes.has((samples[i].width, samples[i].height)) }
+    }
+
+    invariant every size in sizes {
+      has_probed_flat(survey, size.0, size.1, backgrounds, values, options.tolerance, operation)
+    }
+
     (width, height) = (sample.width, sample.height)
-    points = probe_points(width, height, options.random_probes, edit rng)
-    disturb(edit survey, index, sample, points, values, options, operation)
+    disturb(edit survey, index, sample, points[index], values, options, operation)
 
     if not options.probes_flat_grids or sizes.has((width, height)) { continue }
     sizes.add((width, height))
-    for background in backgrounds {
-      flat = Grid.filled(width, height, background)
-      disturb(
-        edit survey,
-        index,
-        flat,
-        center_and_corners(width, height),
-        values,
-        options,
-        operation,
-      )
-    }
+    disturb_flat(edit survey, index, width, height, backgrounds, values, options, operation)
   }
 
   survey
+}
+
+// Disturbs a flat grid of each background.
+fn disturb_flat<T: Cell, U: Cell, E>(
+  edit survey: Survey,
+  sample: Size,
+  width: Length,
+  height: Length,
+  backgrounds: [T],
+  values: [T],
+  options: Options<T>,
+  operation: fn(Grid<T>, Place) -> Grid<U> fails E,
+) fails Problem | E {
+  claim survey.includes(old survey)
+  claim if succeeds {
+    has_probed_flat(survey, width, height, backgrounds, values, options.tolerance, operation)
+  }
+
+  points = center_and_corners(width, height)
+  for background in backgrounds {
+    invariant survey.includes(old survey)
+
+    flat = Grid.filled(width, height, background)
+    disturb(edit survey, sample, flat, points, values, options, operation)
+  }
 }
 
 // Puts each value at each point in turn.
@@ -57,12 +162,29 @@ fn disturb<T: Cell, U: Cell, E>(
   operation: fn(Grid<T>, Place) -> Grid<U> fails E,
 ) fails Problem | E {
   claim survey.includes(old survey)
+  claim if succeeds {
+    has_probed(survey, old grid, points, values, options.tolerance, operation)
+  }
 
   var input = take grid
   before = run_whole(input, operation)
-  for point in points {
+  for done, point in points {
+    invariant identical(input, old grid) and survey.includes(old survey)
+    invariant every i in 0..done {
+      every value in values {
+        has_tried(survey, old grid, points[i], value, options.tolerance, operation)
+      }
+    }
+
     original = input.at(point.x, point.y)
-    for value in values {
+    spec earlier = survey
+    for tried, value in values {
+      invariant survey.includes(earlier)
+      invariant identical(input.with_cell(point.x, point.y, original), old grid)
+      invariant every i in 0..tried {
+        has_tried(survey, old grid, point, values[i], options.tolerance, operation)
+      }
+
       if not differs(value, original, 0.0) { continue }
       input.set(point.x, point.y, value)
       survey.observe(sample, point, before, run_whole(input, operation), options.tolerance)
@@ -107,22 +229,62 @@ fn farthest_from<T: Cell>(values: [T], samples: [Grid<T>]) -> T? {
   farthest
 }
 
+fn plan_for<T: Cell>(samples: [Grid<T>], options: Options<T>) -> Plan<T> {
+  require not samples.is_empty()
+
+  claim result.points.size == samples.size
+  claim every index, sample in samples {
+    are_enough(result.points[index], sample.width, sample.height, options.random_probes)
+  }
+
+  var rng = random.new(options.seed), points = List<List<Point>>()
+  for sample in samples {
+    points.push(probe_points(sample.width, sample.height, options.random_probes, edit rng))
+  }
+
+  backgrounds = contrasting_values(samples)
+  Plan { backgrounds, values: backgrounds + options.extra_values, points }
+}
+
+// The corners, the middles of the edges and the center, and every cell if that many were asked for.
+spec fn are_enough(points: [Point], width: Length, height: Length, random_count: Size) -> Bool {
+  every y in 0..height {
+    every x in 0..width {
+      is_fixed = (x == 0 or x == width / 2 or x == width - 1)
+        and (y == 0 or y == height / 2 or y == height - 1)
+      if is_fixed or random_count >= width * height { points.has(Point { x, y }) }
+    }
+  }
+}
+
 fn probe_points(
   width: Length,
   height: Length,
   random_count: Size,
   edit rng: random.Rng,
 ) -> List<Point> {
+  claim are_enough(result, width, height, random_count)
+
   if random_count >= width * height {
     return Grid<Point>.filled_by(width, height, (x, y) => Point { x, y }).cells
   }
 
   var points = Set<Point>()
-  for y in [0, height / 2, height - 1] {
-    for x in [0, width / 2, width - 1] { points.add(Point { x, y }) }
+  rows = [0, height / 2, height - 1]
+  for done, y in rows {
+    invariant every i in 0..done {
+      points.has(Point { x: 0, y: rows[i] })
+        and points.has(Point { x: width / 2, y: rows[i] })
+        and points.has(Point { x: width - 1, y: rows[i] })
+    }
+
+    points.extend([Point { x: 0, y }, Point { x: width / 2, y }, Point { x: width - 1, y }])
   }
 
+  spec fixed = points
   for _ in 0..random_count {
+    invariant every point in fixed { points.has(point) }
+
     points.add(Point { x: rng.below(width), y: rng.below(height) })
   }
 
@@ -137,4 +299,21 @@ fn center_and_corners(width: Length, height: Length) -> List<Point> {
   }
 
   points
+}
+
+// A survey that grows still has what it took in before.
+proof fn probes_are_kept<T: Cell, U: Cell, E>(
+  later: Survey,
+  earlier: Survey,
+  grid: Grid<T>,
+  points: [Point],
+  values: [T],
+  tolerance: Tolerance,
+  operation: fn(Grid<T>, Place) -> Grid<U> fails E,
+) {
+  about has_probed(earlier, grid, points, values, tolerance, operation), later.includes(earlier)
+
+  require has_probed(earlier, grid, points, values, tolerance, operation), later.includes(earlier)
+
+  claim has_probed(later, grid, points, values, tolerance, operation)
 }

@@ -53,14 +53,7 @@ pub fn Survey.observe<U: Cell>(
   require before.has(disturbed.x, disturbed.y)
 
   // No influence is overlooked, and none is forgotten.
-  claim every y in 0..before.height {
-    every x in 0..before.width {
-      if differs(before.at(x, y), after.at(x, y), tolerance) {
-        @has_seen(disturbed.x - x, disturbed.y - y, before.width, before.height)
-      }
-    }
-  }
-
+  claim @has_seen_changes(disturbed, before, after, tolerance)
   claim @includes(old self)
 
   for y in 0..before.height {
@@ -106,6 +99,24 @@ pub spec fn Survey.has_seen(self, dx: Int, dy: Int, width: Int, height: Int) -> 
     and [dx - width, dx, dx + width].any(way => @around.reaches(way, 0))
     and [dy - height, dy, dy + height].any(way => @around.reaches(0, way))
     and (@is_diagonal or dx == 0 or dy == 0)
+}
+
+// Whether it takes in each cell that differs between the results from before and after a
+// disturbance.
+pub spec fn Survey.has_seen_changes<U: Cell>(
+  self,
+  disturbed: Point,
+  before: Grid<U>,
+  after: Grid<U>,
+  tolerance: Tolerance,
+) -> Bool {
+  after.has_size(before.width, before.height) and every y in 0..before.height {
+    every x in 0..before.width {
+      if differs(before.at(x, y), after.at(x, y), tolerance) {
+        @has_seen(disturbed.x - x, disturbed.y - y, before.width, before.height)
+      }
+    }
+  }
 }
 
 pub spec fn Survey.includes(self, earlier: Survey) -> Bool {
