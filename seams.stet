@@ -58,8 +58,27 @@ pub fn examine<T: Cell, U: Cell, E>(
   operation: fn(Grid<T>, Place) -> Grid<U> fails E,
   options: Options<T> = Options {},
 ) -> Report<T> fails Problem | E {
+  // No border is judged, recommended or offered as a remedy unless the samples can test it.
+  claim if succeeds { search.widest_testable(samples).covers(tiler.border) }
   claim if succeeds and result.recommended is some(border) {
     border.covers(result.reach) and search.widest_testable(samples).covers(border)
+  }
+
+  claim if succeeds and result.remedy is some(other) {
+    result.recommended is none and search.widest_testable(samples).covers(other.border)
+  }
+
+  // The reach takes in what every disturbance changed, and so do the recommendation and the remedy.
+  claim if succeeds {
+    not samples.is_empty()
+      and probe.probe(samples, options, operation) returns seen
+      and probe.has_probed_all(seen, samples, options, operation)
+      and result.reach == seen.reach(tiler.x_edges is :wrap, tiler.y_edges is :wrap)
+      and result.needs_corners == seen.is_diagonal
+      and (if result.recommended is some(border) {
+        surveys.is_met(seen, Tiler { ..tiler, border })
+      })
+      and (if result.remedy is some(other) { surveys.is_met(seen, other) })
   }
 
   // A tiler is never approved if some influence was seen to come from beyond what it borrows.
@@ -93,8 +112,13 @@ pub fn examine<T: Cell, U: Cell, E>(
     }
   }
 
-  claim if succeeds and (result.recommended else result.remedy?.border) is some(border) {
-    every trial in result.trials { benches.is_zoned_by(trial, tiler, border) }
+  // Each wrong cell is in the right zone, going by the border that passed or else by what was seen.
+  claim if succeeds {
+    seen = probe.probe(samples, options, operation)
+    looks = result.recommended
+      else result.remedy?.border
+      else diagnosis.zoning_reach(seen, tiler.border, search.widest_testable(samples))
+    every trial in result.trials { benches.is_zoned_by(trial, tiler, looks) }
   }
 
   if samples.is_empty() { fail Problem.no_samples }

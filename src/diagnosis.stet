@@ -7,7 +7,7 @@ import ./problem { Problem }
 import ./report { Report }
 import ./search { recommend }
 import ./shift { Shift, find_shift }
-import ./survey { Influence, Survey }
+import ./survey { Influence, Survey, is_met }
 import ./tiler { Edge, Place, Tiler }
 
 // Evidence of a cause. An operation can show several.
@@ -67,12 +67,10 @@ pub fn find_remedy<T: Cell, U: Cell, E>(
   operation: fn(Grid<T>, Place) -> Grid<U> fails E,
 ) -> Remedy<T>? fails Problem | E {
   claim if succeeds and result is some(remedy) {
-    remedy.tiler.border.covers(
-      survey.reach(remedy.tiler.x_edges is :wrap, remedy.tiler.y_edges is :wrap)
-    )
+    is_met(survey, remedy.tiler)
+      and limit.covers(remedy.tiler.border)
+      and bench.passes(remedy.tiler, operation)
   }
-
-  claim if succeeds and result is some(remedy) { bench.passes(remedy.tiler, operation) }
 
   for candidate in alternatives(survey, tiler, limit) {
     passed = recommend(bench, survey, candidate.tiler, limit, operation) else continue

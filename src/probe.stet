@@ -26,7 +26,7 @@ pub spec fn has_probed_all<T: Cell, U: Cell, E>(
   require not samples.is_empty()
 
   Plan { backgrounds, values, points } = plan_for(samples, options)
-  every index, sample in samples {
+  points.size == samples.size and every index, sample in samples {
     has_probed(survey, sample, points[index], values, options.tolerance, operation)
       and (not options.probes_flat_grids
         or has_probed_flat(

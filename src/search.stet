@@ -4,7 +4,7 @@ import ./border { Border, Side }
 import ./cell { Cell }
 import ./grid { Grid }
 import ./problem { Problem }
-import ./survey { Survey }
+import ./survey { Survey, is_met }
 import ./tiler { Place, Tiler }
 
 // The widest border that these samples can put to the test. Any operation passes once every tile
@@ -36,20 +36,13 @@ pub fn recommend<T: Cell, U: Cell, E>(
   operation: fn(Grid<T>, Place) -> Grid<U> fails E,
 ) -> Passed? fails Problem | E {
   claim if succeeds and result is some(passed) {
-    passed.border.covers(survey.reach(tiler.x_edges is :wrap, tiler.y_edges is :wrap))
-      and (tiler.borrows_corners or not survey.is_diagonal)
-      and limit.covers(passed.border)
-  }
-
-  claim if succeeds and result is some(passed) {
-    bench.passes(Tiler { ..tiler, border: passed.border }, operation)
+    found = Tiler { ..tiler, border: passed.border }
+    is_met(survey, found) and limit.covers(found.border) and bench.passes(found, operation)
   }
 
   // A guess that's right is never turned down, or made any wider.
-  spec is_right = tiler.border.covers(survey.reach(tiler.x_edges is :wrap, tiler.y_edges is :wrap))
-    and (tiler.borrows_corners or not survey.is_diagonal)
-    and limit.covers(tiler.border)
-    and bench.passes(tiler, operation)
+  spec is_right =
+    is_met(survey, tiler) and limit.covers(tiler.border) and bench.passes(tiler, operation)
   claim if succeeds and is_right {
     result is some(passed) and tiler.border.covers(passed.border)
   }

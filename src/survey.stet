@@ -2,6 +2,7 @@
 import ./border { Border }
 import ./cell { Cell, Tolerance, differs }
 import ./grid { Grid, Length, Point }
+import ./tiler { Tiler }
 
 // Changing the input at one cell changed the result at another.
 pub data Influence { sample: Size, disturbed: Point, changed: Point }
@@ -123,4 +124,31 @@ pub spec fn Survey.includes(self, earlier: Survey) -> Bool {
   @straight.covers(earlier.straight)
     and @around.covers(earlier.around)
     and (@is_diagonal or not earlier.is_diagonal)
+}
+
+// Whether the tiler borrows as far as influence was seen to go, and diagonally if it went that way.
+pub spec fn is_met<T: Cell>(survey: Survey, tiler: Tiler<T>) -> Bool {
+  tiler.border.covers(survey.reach(tiler.x_edges is :wrap, tiler.y_edges is :wrap))
+    and (tiler.borrows_corners or not survey.is_diagonal)
+}
+
+// Such a tiler lends each cell every other that was seen to change it, even if it's a tile by
+// itself.
+pub proof fn no_cause_is_withheld<T: Cell>(
+  survey: Survey,
+  tiler: Tiler<T>,
+  dx: Int,
+  dy: Int,
+  width: Length,
+  height: Length,
+) {
+  require is_met(survey, tiler), survey.has_seen(dx, dy, width, height)
+
+  claim tiler.border.reaches(dx, 0)
+    or (tiler.x_edges is :wrap
+      and (tiler.border.reaches(dx - width, 0) or tiler.border.reaches(dx + width, 0)))
+  claim tiler.border.reaches(0, dy)
+    or (tiler.y_edges is :wrap
+      and (tiler.border.reaches(0, dy - height) or tiler.border.reaches(0, dy + height)))
+  claim tiler.borrows_corners or dx == 0 or dy == 0
 }
