@@ -1,15 +1,17 @@
 // Checks whole reports on generated stencils, against a plain tiler that shares no code with the
 // package's.
-import seams { Border, Edge, Grid, Options, Tiler, examine }
+import seams { Border, Edge, Grid, Options, Report, Span, Tiler, Tiling, Zone, examine }
 import /src/examples { noise }
 
 type Offset = Int where -2 <= it <= 2
 type Small = Int where 1 <= it <= 7
-type Beyond = nearest | mirror | wrap | zero
+type Radius = Int where 0 <= it <= 2
+type Beyond = nearest | reflect | mirror | wrap | zero
 
 fn edge_for(beyond: Beyond) -> Edge<Int> {
   match beyond {
     :nearest => :nearest
+    :reflect => :reflect
     :mirror => :mirror
     :wrap => :wrap
     :zero => :constant(0)
@@ -25,6 +27,7 @@ fn inside(at: Int, size: Int, beyond: Beyond) -> Int? {
       :zero => return none
       :nearest => if is_before { 0 } else { size - 1 }
       :wrap => if is_before { position + size } else { position - size }
+      :reflect => if is_before { -1 - position } else { 2 * size - 1 - position }
       :mirror if size == 1 => 0
       :mirror => if is_before { -position } else { 2 * (size - 1) - position }
     }
@@ -110,4 +113,204 @@ test "a report on any stencil agrees with a plain tiler" (
   fresh = noise(9, 11, 77)
   expect cell_by_cell(fresh, border, padding, grid => stencil(grid, taps, beyond)).cells
     == stencil(fresh, taps, beyond).cells
+}
+
+// The tile that has this position, along one axis.
+fn span_at(lengths: [Int], at: Int) -> Span {
+  var start = 0
+  for length in lengths {
+    if at < start + length { return Span { start, end: start + length } }
+    start += length
+  }
+
+  panic("the tiling doesn't reach {at}")
+}
+
+// The position that fills a place in a piece, or none if it's filled with 0.
+fn padded(at: Int, size: Int, edge: Edge<Int>) -> Int? {
+  inside(at, size, Beyond.all.first_where(beyond => edge_for(beyond) == edge) else :zero)
+}
+
+// Whether another tile has to lend the place.
+fn is_borrowed(at: Int, own: Span, size: Int, edge: Edge<Int>) -> Bool {
+  (at < own.start or at >= own.end) and (0 <= at < size or edge is :wrap)
+}
+
+// What one cell comes to in any tiling, with any tiler. It cuts out the cell's piece afresh.
+fn tiled_cell(
+  grid: Grid<Int>,
+  x: Int,
+  y: Int,
+  tiling: Tiling,
+  tiler: Tiler<Int>,
+  taps: [(Offset, Offset)],
+  beyond: Beyond,
+) -> Int {
+  (columns, rows) = (span_at(tiling.widths, x), span_at(tiling.heights, y))
+  var left = columns.start - tiler.border.left, right = columns.end + tiler.border.right
+  var top = rows.start - tiler.border.up, bottom = rows.end + tiler.border.down
+  if tiler.x_edges is :clip { (left, right) = (max(left, 0), min(right, grid.width)) }
+  if tiler.y_edges is :clip { (top, bottom) = (max(top, 0), min(bottom, grid.height)) }
+
+  taps.sum(((dx, dy)) => {
+    // The stencil treats the piece's edge as if it were the grid's.
+    column = left + (inside(x + dx - left, right - left, beyond) else return 0)
+    row = top + (inside(y + dy - top, bottom - top, beyond) else return 0)
+    is_corner = is_borrowed(column, columns, grid.width, tiler.x_edges)
+      and is_borrowed(row, rows, grid.height, tiler.y_edges)
+    if is_corner and not tiler.borrows_corners {
+      return grid.at(
+        column.clamp(columns.start, columns.end - 1),
+        row.clamp(rows.start, rows.end - 1),
+      )
+    }
+
+    source_x = padded(column, grid.width, tiler.x_edges) else return 0
+    source_y = padded(row, grid.height, tiler.y_edges) else return 0
+    grid.at(source_x, source_y)
+  })
+}
+
+// What a cell went without, among the places that it looks at.
+data Lacks {
+  past_edge: Bool = false,
+  across: Bool = false,
+  down: Bool = false,
+  corner: Bool = false,
+}
+
+fn lacks_of(
+  grid: Grid<Int>,
+  x: Int,
+  y: Int,
+  tiling: Tiling,
+  tiler: Tiler<Int>,
+  offsets: [(Int, Int)],
+) -> Lacks {
+  (columns, rows, border) = (span_at(tiling.widths, x), span_at(tiling.heights, y), tiler.border)
+  var lacks = Lacks {}
+  for (dx, dy) in offsets {
+    (column, row) = (x + dx, y + dy)
+    if grid.get(column, row) is none {
+      lacks.past_edge = true
+      continue
+    }
+
+    if column < columns.start - border.left or column >= columns.end + border.right {
+      lacks.across = true
+    }
+
+    if row < rows.start - border.up or row >= rows.end + border.down { lacks.down = true }
+    is_diagonal = not (columns.start <= column < columns.end) and not (rows.start <= row < rows.end)
+    if is_diagonal and not tiler.borrows_corners { lacks.corner = true }
+  }
+
+  lacks
+}
+
+fn Lacks.is_at_seam(self) -> Bool { @across or @down or @corner }
+
+// As README.md's table has it.
+fn Lacks.zone(self) -> Zone {
+  if @past_edge {
+    return if @is_at_seam() { :seam_at_edge } else { :outer_edge }
+  }
+
+  if @corner or (@across and @down) { return :corner }
+  if @is_at_seam() { :seam } else { :elsewhere }
+}
+
+fn offsets_in(box: Border) -> List<(Int, Int)> {
+  var offsets = List<(Int, Int)>()
+  for dy in -box.up..=box.down {
+    for dx in -box.left..=box.right { offsets.push((dx, dy)) }
+  }
+
+  offsets
+}
+
+// Examines a stencil, and compares each cell of each map with the plain tiler's.
+fn checked_report(
+  samples: [Grid<Int>],
+  tiler: Tiler<Int>,
+  taps: [(Offset, Offset)],
+  beyond: Beyond,
+  seed: Int = 0,
+) -> Report<Int> {
+  options = Options<Int> { random_probes: 1, uneven_tilings: 1, probes_flat_grids: false, seed }
+  report = examine(samples, tiler, (grid, _) => stencil(grid, taps, beyond), options)
+
+  // Some tiler always works for a stencil.
+  working = report.recommended.map(border => Tiler { ..tiler, border })
+    else report.remedy
+    else panic("nothing passed:\n{report.summary()}")
+  needed = offsets_in(working.border)
+  read = taps.map(((dx, dy)) => (Int(dx), Int(dy)))
+  for trial in report.trials {
+    sample = samples[trial.sample]
+    whole = stencil(sample, taps, beyond)
+    for y in 0..sample.height {
+      for x in 0..sample.width {
+        expect tiled_cell(sample, x, y, trial.tiling, working, taps, beyond) == whole.at(x, y)
+
+        off_by =
+          (tiled_cell(sample, x, y, trial.tiling, tiler, taps, beyond) - whole.at(x, y)).abs()
+        zone = trial.errors.zones.at(x, y)
+        expect trial.errors.differences.at(x, y) == F64(off_by)
+        if off_by == 0 {
+          expect zone is none
+          continue
+        }
+
+        expect zone == lacks_of(sample, x, y, trial.tiling, tiler, needed).zone()
+
+        // Whatever reach the report went by, the cause that's known from the stencil isn't ruled
+        // out.
+        lacks = lacks_of(sample, x, y, trial.tiling, tiler, read)
+        if lacks.past_edge { expect zone == :outer_edge or zone == :seam_at_edge }
+        if lacks.is_at_seam() { expect zone != :outer_edge }
+        expect zone != :elsewhere
+      }
+    }
+  }
+
+  report
+}
+
+test "each map agrees with a plain tiler, whatever the border, edges and corners" (
+  taps: [(Offset, Offset); 3],
+  beyond: Beyond,
+  sides: [Radius; 4],
+  paddings: [Beyond?; 2],
+  borrows_corners: Bool,
+  width: Small,
+  height: Small,
+  seed: Int,
+) {
+  set_time_limit(120s)
+
+  tiler = Tiler<Int> {
+    border: Border { left: sides[0], right: sides[1], up: sides[2], down: sides[3] },
+    x_edges: paddings[0].map(edge_for) else :clip,
+    y_edges: paddings[1].map(edge_for) else :clip,
+    borrows_corners,
+  }
+
+  _ = checked_report([noise(7, 6, seed), noise(width, height)], tiler, taps, beyond, seed)
+}
+
+// Generated cases might miss a zone, so these are sure to have each that a stencil can cause.
+test "maps with seam, corner and edge errors agree with a plain tiler" {
+  taps: [(Offset, Offset); 3] = [(-2, -1), (0, 0), (1, 2)]
+  (tiler, zones): (Tiler<Int>, List<Zone>) = each(
+    (Tiler { border: Border.all(1) }, [:seam, :corner, :seam_at_edge]),
+    (Tiler { border: Border.all(2), borrows_corners: false }, [:corner, :seam_at_edge]),
+    (
+      Tiler { border: Border { up: 1, down: 2 }, y_edges: :mirror },
+      [:seam, :outer_edge, :seam_at_edge],
+    ),
+  )
+
+  report = checked_report([noise(9, 8)], tiler, taps, :nearest)
+  expect Zone.all.filter(zone => report.count(zone) > 0) == zones
 }
