@@ -7,6 +7,9 @@
   cause, so it goes in a count of its own, and in neither of theirs.
 - **What's recommended if only a border as wide as the samples passes?** Nothing. Each tile would see
   the whole sample, so any operation would pass.
+- **Can a wide sample and a tall one test a border together?** No, since neither could show what's
+  needed from beyond its corners. One sample has to be large enough on both axes. Otherwise the call
+  is refused, whether that border is the user's or the one that would have been offered.
 
 ## Rules that must always hold
 1. In every trial, each cell is in the interior of exactly one tile.

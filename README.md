@@ -40,7 +40,7 @@ demo/main.stet shows five common mistakes, and the map that each one leaves.
 ## What you supply
 `examine(samples, tiler, operation, options)`
 
-**Samples** are made by `Grid.filled_by` or `Grid.of_cells`. A cell can be a number, a Bool, an array such as `[u8; 3]`, or your own type with a line for `Cell` that gives its `difference`. To test a border of b, some sample has to be at least 2b + 2 cells across on that axis. A signal is a grid of height 1, with no border up or down.
+**Samples** are made by `Grid.filled_by` or `Grid.of_cells`. A cell can be a number, a Bool, an array such as `[u8; 3]`, or your own type with a line for `Cell` that gives its `difference`. To test a border of b, some sample has to be at least 2b + 2 cells across on that axis, and the same sample has to be large enough for the other axis too. A signal is a grid of height 1, with no border up or down.
 
 **The operation** takes a piece and its `Place` in the whole grid, and returns a grid of the piece's size, whose cells may have another type. It has to give the same result each time. Pieces can be as thin as one cell plus the border.
 

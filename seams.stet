@@ -59,13 +59,13 @@ pub fn examine<T: Cell, U: Cell, E>(
   options: Options<T> = Options {},
 ) -> Report<T> fails Problem | E {
   // No border is judged, recommended or offered as a remedy unless the samples can test it.
-  claim if succeeds { search.widest_testable(samples).covers(tiler.border) }
+  claim if succeeds { search.is_testable(samples, tiler.border) }
   claim if succeeds and result.recommended is some(border) {
-    border.covers(result.reach) and search.widest_testable(samples).covers(border)
+    border.covers(result.reach) and search.is_testable(samples, border)
   }
 
   claim if succeeds and result.remedy is some(other) {
-    result.recommended is none and search.widest_testable(samples).covers(other.border)
+    result.recommended is none and search.is_testable(samples, other.border)
   }
 
   // The reach takes in what every disturbance changed, and so do the recommendation and the remedy.
@@ -122,8 +122,8 @@ pub fn examine<T: Cell, U: Cell, E>(
   }
 
   if samples.is_empty() { fail Problem.no_samples }
+  search.check_testable(samples, tiler.border)
   limit = search.widest_testable(samples)
-  if not limit.covers(tiler.border) { fail Problem.samples_too_small(limit) }
 
   survey = probe.probe(samples, options, operation)
   reach = survey.reach(tiler.x_edges is :wrap, tiler.y_edges is :wrap)
@@ -135,8 +135,10 @@ pub fn examine<T: Cell, U: Cell, E>(
     none
   }
 
-  // A border that passes says better than the probes do how far the operation looks.
   working = recommended else remedy?.tiler.border
+  if working is some(border) { search.check_testable(samples, border) }
+
+  // A border that passes says better than the probes do how far the operation looks.
   trials =
     bench.trials(tiler, working else diagnosis.zoning_reach(survey, tiler.border, limit), operation)
   shifts = if working is none {

@@ -4,7 +4,7 @@ import ./border { Border }
 pub type Problem =
   | no_samples
   | no_contrast
-  // The widest border that the samples can test, which doesn't cover the tiler's.
+  // No sample can test the tiler's border, or the one that's needed. The largest can test this one.
   | samples_too_small(Border)
   // Two runs on this sample, or on a flat grid of its size, gave different results.
   | not_repeatable(Size)
@@ -19,7 +19,7 @@ pub Problem is Shown {
       :no_contrast =>
         "every cell of the samples is the same, so there's nothing to disturb them with"
       :samples_too_small(limit) => {
-        "the samples can only test a border up to {limit}; a border of b needs one 2b + 2 cells across"
+        "the largest sample can only test a border up to {limit}; a border of b needs one 2b + 2 cells across"
       }
       :not_repeatable(sample) =>
         "the operation gave two results for the same input, at sample {sample}"

@@ -7,9 +7,9 @@ import ./problem { Problem }
 import ./survey { Survey, is_met }
 import ./tiler { Place, Tiler }
 
-// The widest border that these samples can put to the test. Any operation passes once every tile
-// sees the whole sample. Within this limit, the strips at opposite edges have no cell in common,
-// unless they wrap.
+// The widest border that these samples can put to the test, taking each axis by itself. Any
+// operation passes once every tile sees the whole sample. Within this limit, the strips at opposite
+// edges have no cell in common, unless they wrap.
 pub fn widest_testable<T: Cell>(samples: [Grid<T>]) -> Border {
   claim result.left == result.right and result.up == result.down
   claim result.left == 0 or samples.any(sample => 2 * (result.left + 1) <= sample.width)
@@ -25,6 +25,26 @@ pub fn widest_testable<T: Cell>(samples: [Grid<T>]) -> Border {
   }
 
   Border { left: across, right: across, up: down, down }
+}
+
+// Whether some one sample can test all of the border. A wide sample and a tall one won't do, since
+// neither could show what's needed from beyond its corners.
+pub spec fn is_testable<T: Cell>(samples: [Grid<T>], border: Border) -> Bool {
+  (across, down) = (max(border.left, border.right), max(border.up, border.down))
+  any sample in samples {
+    (across == 0 or 2 * across + 2 <= sample.width) and (down == 0 or 2 * down + 2 <= sample.height)
+  }
+}
+
+pub fn check_testable<T: Cell>(samples: [Grid<T>], border: Border) fails Problem {
+  claim succeeds == is_testable(samples, border)
+
+  for index in 0..samples.size {
+    if widest_testable(samples[index..=index]).covers(border) { return }
+  }
+
+  largest = samples.find_max_by(sample => sample.cells.size) else fail :no_samples
+  fail :samples_too_small(widest_testable(samples[largest..=largest]))
 }
 
 // Finds a border that works with this tiler's edges and corners. Its own border is only a guess.

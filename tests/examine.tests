@@ -107,6 +107,24 @@ test "samples that can't test the border are refused" {
   expect examine([noise(8, 8)], tiler, (grid, _) => grid).is_enough()
 }
 
+test "a wide sample and a tall one don't add up to a large one" {
+  // A box needs its corners, but a row and a column have none to show that.
+  lines = [noise(10, 1), noise(1, 8)]
+  tiler = Tiler<Int> { border: Border.all(each(0, 1)), borrows_corners: false }
+  expect examine(lines, tiler, (grid, _) => box_sum(grid, Border.all(1))) fails :samples_too_small(
+    Border { left: 4, right: 4, up: 0, down: 0 }
+  )
+
+  report = examine(lines[..] + [noise(4, 4)], tiler, (grid, _) => box_sum(grid, Border.all(1)))
+  expect report.recommended is none and report.remedy == Tiler<Int> { border: Border.all(1) }
+}
+
+test "a border on one axis needs no sample that's large on both" {
+  tiler = Tiler<Int> { border: Border { up: 2 } }
+  expect examine([noise(10, 1), noise(1, 8)], tiler, (grid, _) => box_sum(grid, tiler.border))
+    .is_enough()
+}
+
 test "a tiling of the user's own can be run" {
   sample = noise(6, 4)
   tiling = Tiling { widths: [1, 5], heights: [3, 1] }
