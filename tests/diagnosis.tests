@@ -1,5 +1,5 @@
 // Each test has an operation with a known fault, and expects just the signs of that fault.
-import seams { Border, Edge, Grid, Options, Report, Tiler, examine }
+import seams { Border, Edge, Grid, Options, Report, Tiler, Tiling, examine }
 import /src/examples { add_stripes, box_sum, cross_sum, noise, subtract_from_max, wrapping_sum }
 
 fn examined(tiler: Tiler<Int>, operation: fn(Grid<Int>) -> Grid<Int>) -> Report<Int> {
@@ -128,4 +128,57 @@ test "an influence that takes two cells to show" {
 
   expect report.signs == [:narrow_border(Border { left: 3 }), :hidden_influence]
   expect report.reach == Border {} and report.count(:elsewhere) == 0
+}
+
+// Adding the piece's size makes every cell of every tile wrong, so no border passes, and the map of
+// the sample in halves shows the zone of each cell.
+fn zones_without_cure(border: Border, operation: fn(Grid<Int>) -> Grid<Int>) -> Text {
+  report = examine([noise(8, 6)], Tiler<Int> { border }, (grid, _) => {
+    result = operation(grid)
+    Grid<Int>.filled_by(grid.width, grid.height, (x, y) => result.at(x, y) + grid.cells.size)
+  })
+
+  expect report.recommended is none and report.remedy is none
+  expect report.trials[1].tiling == Tiling { widths: [4, 4], heights: [3, 3] }
+  report.trials[1].errors.picture()
+}
+
+test "if no border passes, zones go by the observed reach, up to the widest that can be tested" {
+  expect zones_without_cure(Border { left: 1 }, grid => box_sum(grid, Border { left: 3, up: 1 }))
+    == """
+      EEEE**EE
+      EEE?##??
+      EEE?##??
+      ***#++##
+      EEE?##??
+      EEE?##??
+      """
+}
+
+test "if no border passes, an influence that wraps is zoned by the short way around" {
+  picture = zones_without_cure(Border {}, grid => {
+    Grid.filled_by(grid.width, grid.height, (x, y) => {
+      grid.at((x - 1).floor_mod(grid.width), (y + 1) % grid.height)
+    })
+  })
+
+  expect picture == """
+    E???#???
+    E???#???
+    *###+###
+    E???#???
+    E???#???
+    EEEE*EEE
+    """
+}
+
+test "under a global influence, zones go by the user's border plus one" {
+  expect zones_without_cure(Border.all(1), subtract_from_max) == """
+    EEE**EEE
+    EEE**EEE
+    **#++#**
+    **#++#**
+    EEE**EEE
+    EEE**EEE
+    """
 }
