@@ -53,6 +53,43 @@ test "enough probes try every cell, and one at a time" {
   expect disturbed.size == 20
 }
 
+// The cells of the sample that are changed in some run, in order.
+fn disturbed_points(sample: Grid<Int>, options: Options<Int>) -> List<Point> {
+  var points = List<Point>()
+  _ = probe([sample], Options { ..options, probes_flat_grids: false }, (grid, _) => {
+    for at, cell in grid.cells {
+      if cell != sample.cells[at] {
+        points.push_unique(Point { x: at % grid.width, y: at / grid.width })
+      }
+    }
+
+    grid
+  })
+
+  points
+}
+
+test "random probes are added to the nine fixed ones, all over the sample, by the seed" {
+  sample = noise(16, 12)
+  fixed = disturbed_points(sample, Options { random_probes: 0 })
+  points = disturbed_points(sample, Options { random_probes: 40 })
+  expect fixed.size == 9 and points[..9] == fixed and 36 <= points.size <= 49
+  expect Set.of(points[9..].map(point => (point.x / 8, point.y / 6))).size == 4
+  expect disturbed_points(sample, Options { random_probes: 40 }) == points
+  expect disturbed_points(sample, Options { random_probes: 40, seed: 1 }) != points
+}
+
+test "a flat grid is disturbed at its center and its corners" {
+  expect center_and_corners(5, 4).map(point => (point.x, point.y))
+    == [(2, 2), (0, 0), (4, 0), (0, 3), (4, 3)]
+}
+
+test "an influence that goes halfway around is counted on the side where it was seen" {
+  survey =
+    probe([noise(4, 4)], Options<Int> {}, (grid, _) => box_sum(grid, Border { right: 2, up: 2 }))
+  expect survey.around == Border { right: 2, up: 2 }
+}
+
 test "missing data doesn't crowd out the extremes" {
   sample =
     Grid<F64>.of_cells(6, 1, [0.0 / 0.0, 4.0, 5.0, -9.0, 6.0, 30.0]) else panic("it has six cells")
@@ -73,4 +110,14 @@ test "an operation that doesn't repeat itself is refused" {
     calls += 1
     Grid<Int>.filled(grid.width, grid.height, calls)
   }) fails :not_repeatable(0)
+}
+
+test "an operation may vary from run to run within the tolerance" {
+  var calls = 0
+  survey = probe([noise(4, 4)], Options<Int> { tolerance: 1.0 }, (grid, _) => {
+    calls += 1
+    Grid<Bool>.filled(grid.width, grid.height, calls == 1)
+  })
+
+  expect survey.farthest is none
 }

@@ -45,6 +45,16 @@ test "without corners, nothing comes from a diagonal neighbor" {
   expect piece.cells == [11, 1, 2, 12, 10, 11, 12, 13, 11, 21, 22, 12]
 }
 
+test "if both axes pad with a constant, the y axis's fills the corners" {
+  tiler = Tiler<Int> {
+    border: Border { left: 1, up: 1 },
+    x_edges: :constant(7),
+    y_edges: :constant(8),
+  }
+
+  expect cut_piece(numbered(1, 1), tile_at(0, 0, 1, 1), tiler).0.cells == [8, 8, 7, 0]
+}
+
 test "each cell of the result comes from its own place" (
   width: Small,
   height: Small,

@@ -61,6 +61,23 @@ test "one step of a cross needs no corners, but two do" {
   expect report.count(:corner) > 0 and report.count(:seam) == 0 and report.count(:elsewhere) == 0
 }
 
+test "corners are missed even if no disturbance showed them" {
+  // Only a 2 that's diagonally after a 1 counts, and the sample's one pair is never probed.
+  sample = Grid<Int>.filled_by(8, 8, (x, y) => if x == y and 1 <= x <= 2 { x } else { 0 })
+  tiler = Tiler<Int> { border: Border.all(1), borrows_corners: false }
+  options = Options<Int> { random_probes: 0, probes_flat_grids: false }
+  report = examine([sample], tiler, (grid, _) => {
+    Grid<Bool>.filled_by(
+      grid.width,
+      grid.height,
+      (x, y) => grid.at(x, y) == 2 and grid.get(x - 1, y - 1) == 1,
+    )
+  }, options)
+
+  expect not report.needs_corners and report.signs == [:missing_corners]
+  expect report.remedy == Tiler<Int> { border: Border { left: 1, up: 1 } }
+}
+
 test "three faults at once" {
   report = examined(Tiler { border: Border.all(1), y_edges: :mirror, borrows_corners: false }, blur)
   expect report.signs == [:narrow_border(Border.all(2)), :missing_corners, :wrong_edges]

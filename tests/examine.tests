@@ -32,6 +32,22 @@ test "every sample has its trials, whatever its shape" {
   }
 }
 
+test "the seed decides the uneven tilings" {
+  tiler = Tiler<Int> { border: Border {} }
+  [first, again, other] = [1, 1, 2].map(seed => {
+    examine([noise(9, 8)], tiler, (grid, _) => grid, Options<Int> { seed }).trials
+      .map(trial => trial.tiling)
+  }) else panic("there are three seeds")
+
+  expect first == again and first != other
+}
+
+test "the worst trial has the most wrong cells" {
+  report = examine([noise(9, 8)], Tiler<Int> { border: Border {} }, (grid, _) => cross_sum(grid))
+  expect report.worst_trial()?.errors.wrong_count() == 9 * 8
+  expect report.trials.any(trial => 0 < trial.errors.wrong_count() < 9 * 8)
+}
+
 test "a border isn't enough just because the samples show no errors" {
   flat = Grid<Int>.filled(8, 8, 0)
   largest = Options<Int> { extra_values: [1] }
@@ -135,4 +151,11 @@ test "a tiling of the user's own can be run" {
     (grid, _) => cross_sum(grid),
   )
   expect tiled.cells == cross_sum(sample).cells
+
+  sizes = seams.run_tiled(sample, tiling, Tiler<Int> { border: Border {} }, (grid, _) => {
+    Grid<Int>.filled(grid.width, grid.height, grid.cells.size)
+  })
+
+  expect sizes.cells.chunks(6).map(row => row.map(size => "{size}").join(" "))
+    == ["3 15 15 15 15 15", "3 15 15 15 15 15", "3 15 15 15 15 15", "1 5 5 5 5 5"]
 }

@@ -115,6 +115,14 @@ test "a report on any stencil agrees with a plain tiler" (
     == stencil(fresh, taps, beyond).cells
 }
 
+test "the remedy for wrong padding is the stencil's own" {
+  beyond: Beyond = each(:nearest, :reflect, :mirror)
+  taps: [(Offset, Offset); 2] = [(-2, 0), (2, 0)]
+  tiler = Tiler<Int> { border: Border { left: 2, right: 2 }, x_edges: :constant(0) }
+  expect checked_report([noise(8, 2)], tiler, taps, beyond).remedy
+    == Tiler { ..tiler, x_edges: edge_for(beyond) }
+}
+
 // The tile that has this position, along one axis.
 fn span_at(lengths: [Int], at: Int) -> Span {
   var start = 0
