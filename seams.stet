@@ -171,5 +171,9 @@ pub fn run_tiled<T: Copy + Owned, U: Copy + Owned, E>(
   tiler: Tiler<T>,
   operation: fn(Grid<T>, Place) -> Grid<U> fails E,
 ) -> Grid<U> fails Problem | E {
+  claim if succeeds {
+    identical(result, tilers.run_tiled(grid, tiling, tiler, operation))
+  }
+
   tilers.run_tiled(grid, tiling, tiler, operation)
 }

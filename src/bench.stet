@@ -7,13 +7,18 @@ import ./grid { Grid }
 import ./options { Options }
 import ./problem { Problem }
 import ./tiler { Place, Tiler, run_tiled, run_whole }
-import ./tiling { Tiling, tilings_to_try }
+import ./tiling { Tiling, has_strips, tilings_to_try }
 
 // One sample, run in one tiling.
 pub data Trial { sample: Size, tiling: Tiling, errors: ErrorMap }
 
 // The tilings that a sample is tried with.
 pub fn tilings_for<T: Cell>(samples: [Grid<T>], index: Size, options: Options<T>) -> List<Tiling> {
+  require index < samples.size
+
+  // So "every tiling" is never too few to put a seam on each side of every cell.
+  claim has_strips(result)
+
   sample = samples[index]
   tilings_to_try(sample.width, sample.height, options.uneven_tilings, options.seed +% index)
 }

@@ -46,6 +46,8 @@ pub fn Tiling.regular(
   shift_y: Int = 0,
 ) -> Tiling {
   claim result.fits(width, height)
+  claim result.widths.all(each => each <= tile_width)
+    and result.heights.all(each => each <= tile_height)
 
   Tiling {
     widths: even_lengths(width, tile_width, shift_x),
@@ -108,6 +110,12 @@ pub fn Tiling.tiles(self) -> List<Tile> {
   tiles
 }
 
+// Whether every column is a tile in one of the tilings, and every row in another.
+pub spec fn has_strips(tilings: [Tiling]) -> Bool {
+  tilings.any(tiling => tiling.widths.all(width => width == 1))
+    and tilings.any(tiling => tiling.heights.all(height => height == 1))
+}
+
 // The tilings that a sample of this size is tried with, without repeats.
 pub fn tilings_to_try(
   width: Length,
@@ -117,6 +125,7 @@ pub fn tilings_to_try(
 ) -> List<Tiling> {
   claim result.size >= 1
   claim every tiling in result { tiling.fits(width, height) }
+  claim has_strips(result)
 
   // A single tile has no seams, so it shows the outer edge by itself.
   var tilings: List<Tiling> = [Tiling.regular(width, height, width, height)]
@@ -145,6 +154,7 @@ pub fn tilings_to_try(
 
 fn even_lengths(total: Length, length: Length, shift: Int) -> List<Length> {
   claim result.sum() == total
+  claim result.all(each => each <= length)
 
   first = shift.floor_mod(length)
   var lengths = List<Length>(), rest: Size = total
