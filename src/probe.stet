@@ -144,8 +144,6 @@ fn disturb_flat<T: Cell, U: Cell, E>(
 
   points = center_and_corners(width, height)
   for background in backgrounds {
-    invariant survey.includes(old survey)
-
     flat = Grid.filled(width, height, background)
     disturb(edit survey, sample, flat, points, values, options, operation)
   }

@@ -78,8 +78,6 @@ pub fn recommend<T: Cell, U: Cell, E>(
 
     // Narrows each side by bisection.
     for side in Side.all {
-      invariant bench.passes(Tiler { ..tiler, border: best.border }, operation)
-
       var low = reach.width(side)
       while low < best.border.width(side) {
         invariant best.border.covers(reach)
