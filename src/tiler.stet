@@ -60,6 +60,16 @@ pub fn run_whole<T: Copy + Owned, U: Copy + Owned, E>(
   grid: Grid<T>,
   operation: fn(Grid<T>, Place) -> Grid<U> fails E,
 ) -> Grid<U> fails Problem | E {
+  // What every tiling is compared with is the operation's own result for the whole grid.
+  claim if succeeds {
+    identical(result, operation(grid, Place {
+      x: 0,
+      y: 0,
+      grid_width: grid.width,
+      grid_height: grid.height,
+    }))
+  }
+
   run_piece(grid, Place { x: 0, y: 0, grid_width: grid.width, grid_height: grid.height }, operation)
 }
 

@@ -70,6 +70,11 @@ pub fn Tiling.tiles(self) -> List<Tile> {
   }
 
   claim every tile in result { tile.is_inside(@widths.sum(), @heights.sum()) }
+  claim every tile in result {
+    @widths.any(width => width == tile.columns.end - tile.columns.start)
+      and @heights.any(height => height == tile.rows.end - tile.rows.start)
+  }
+
   claim every j in 0..result.size {
     every i in 0..j { result[i].is_apart_from(result[j]) }
   }
