@@ -82,10 +82,15 @@ Each wrong cell is in one zone.
 A pass is evidence about these samples, and not a proof about your operation, so use samples that have the features of your real data. Expect about 200 whole runs' worth of work for each sample, and more with a wide border. A 3 x 3 blur of 1024 x 1024 bytes takes under a second. The error maps take about 110 bytes for each cell of a sample.
 
 ## What's proved
-- A tiling's interiors cover each cell exactly once, and each tiling that's tried fits its sample. Cutting out the pieces and joining their results is only tested.
-- When the results from before and after a disturbance are compared, every cell that differs is taken into the reach, and nothing already in it is lost. Making the disturbances, passing each one to that comparison, and saying when two cells differ are only tested.
-- A recommended border covers the reported reach, and on each axis it's 0 or less than half the largest sample.
-- A tiler isn't called enough unless it covers the reach and borrows the corners that were seen to be needed. One that's turned down always gets a sign.
-- Given a reach, a cell is put at the outer edge (`E` or `*`) exactly when that reach goes past the edge, and is always put at a seam (`#`, `+` or `*`) if it needs a cell that wasn't lent. If corners are borrowed, no other cell is. The choice of that reach is only tested.
+These hold for calls that return. Those that speak of the operation's results are for an operation that changes nothing outside itself and uses no ports.
 
-The search can only return a border whose run through all the tilings succeeded, which the types enforce. That run's comparisons, the error maps and which signs are given are only tested, against operations with known faults and against a plain tiler. Indexes and sums that aren't proved are checked at run time.
+- **Tiles.** In every trial, each cell is in the interior of exactly one tile, and the joined result has what the operation gave for that cell in that tile. A piece is its tile plus the border, and holds the grid's own cells. What fills padding and unborrowed corners is only tested.
+- **Tilings.** Each tiling that's tried fits its sample and has a trial in the report, and they include strips one cell thick each way. The choice of the others, and the order of a tiling's widths and heights, are only tested.
+- **Reach.** Every planned disturbance is made, one cell at a time, and every result that it changes by more than the tolerance is within the reported reach. The plan has each sample's corners, edge middles and center, or every cell if `random_probes` is that large. The choice of values, of random cells and of cells on flat grids is only tested. So is that the reach is no wider than what was seen.
+- **Recommendations.** A recommended border, or a remedy, borrows as far as every such influence went, and borrows corners if any was diagonal. Along an axis where it wraps, that may be the other way around the grid. It matched the whole result, within the tolerance, in every cell of every tiling of every sample. That it's narrow, and that one is found when your own border is wrong, are only tested.
+- **Sample size.** Your border, a recommended one and a remedy's each have a sample that's large enough to test them, as described above. That's checked on every call, and what's proved is that the check is exact and never skipped.
+- **The verdict.** `is_enough()` is true exactly when your tiler covers the reach, borrows the corners that were seen to be needed, and matches in every cell of every tiling. One that's turned down always gets a sign. Which signs it gets is only tested.
+- **Error maps.** A map has each cell's difference from the whole result, and marks a cell exactly when that's more than the tolerance or is NaN. For F64 cells, no tolerance lets a NaN or an infinity pass for anything else. The differences of integers, F32s, Bools and arrays are only tested. Every difference is rounded to an F64.
+- **Zones.** Given a reach, a wrong cell is put at the outer edge (`E` or `*`) exactly when that reach goes past the edge. It's put at a seam (`#`, `+` or `*`) exactly when that reach takes in a cell that its tile wasn't lent. The reach is the recommended border or the remedy's. If there's neither, its choice is only tested, and so is the choice between `#` and `+`.
+
+Also only tested are the report's totals, pictures and summary, the search for position dependence, and that good input isn't refused with a `Problem`. The tests use operations with known faults, and compare every cell of every map with a plain tiler, on generated stencils, borders, edges and corners. Indexes and sums that aren't proved are checked at run time.
