@@ -84,7 +84,7 @@ A pass is evidence about these samples, and not a proof about your operation, so
 ## What's proved
 These hold for calls that return. Those that speak of the operation's results are for an operation that changes nothing outside itself and uses no ports.
 
-- **Tiles.** In every trial, each cell is in the interior of exactly one tile, and the joined result has what the operation gave for that cell in that tile. A piece is its tile plus the border, and holds the grid's own cells. What fills padding and unborrowed corners is only tested.
+- **Tiles.** In every trial, each cell is in the interior of exactly one tile, and the joined result has what the operation gave for that cell in that tile. A piece is its tile plus the border, cut short at an edge that clips, and holds the grid's own cells. What fills padding and unborrowed corners is only tested.
 - **Tilings.** Each tiling that's tried fits its sample and has a trial in the report, and they include strips one cell thick each way. The choice of the others, and the order of a tiling's widths and heights, are only tested.
 - **Reach.** Every planned disturbance is made, one cell at a time, and every result that it changes by more than the tolerance is within the reported reach. The plan has each sample's corners, edge middles and center, or every cell if `random_probes` is that large. The choice of values, of random cells and of cells on flat grids is only tested. So is that the reach is no wider than what was seen.
 - **Recommendations.** A recommended border, or a remedy, borrows as far as every such influence went, and borrows corners if any was diagonal. Along an axis where it wraps, that may be the other way around the grid. It matched the whole result, within the tolerance, in every cell of every tiling of every sample. That it's narrow, and that one is found when your own border is wrong, are only tested.
