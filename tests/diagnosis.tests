@@ -78,6 +78,31 @@ test "corners are missed even if no disturbance showed them" {
   expect report.remedy == Tiler<Int> { border: Border { left: 1, up: 1 } }
 }
 
+// One step of the Game of Life, on a board whose opposite edges are joined.
+fn life(board: Grid<Int>) -> Grid<Int> {
+  Grid.filled_by(board.width, board.height, (x, y) => {
+    var alive = 0
+    for dy in -1..=1 {
+      for dx in -1..=1 {
+        alive += board.at((x + dx).floor_mod(board.width), (y + dy).floor_mod(board.height))
+      }
+    }
+
+    Int(alive == 3 or (alive == 4 and board.at(x, y) == 1))
+  })
+}
+
+test "a glider needs corners, even if it's far from the probes and the larger tiles' corners" {
+  glider = [(1, 0), (2, 1), (0, 2), (1, 2), (2, 2)]
+  board = Grid<Int>.filled_by(32, 32, (x, y) => Int(glider.has((x - 20, y - 4))))
+  torus = Tiler<Int> { border: Border.all(1), x_edges: :wrap, y_edges: :wrap }
+  options = Options<Int> { random_probes: 0, uneven_tilings: 0 }
+  report =
+    examine([board], Tiler { ..torus, borrows_corners: false }, (grid, _) => life(grid), options)
+  expect not report.is_enough()
+  expect report.signs == [:missing_corners] and report.remedy == torus
+}
+
 test "three faults at once" {
   report = examined(Tiler { border: Border.all(1), y_edges: :mirror, borrows_corners: false }, blur)
   expect report.signs == [:narrow_border(Border.all(2)), :missing_corners, :wrong_edges]
