@@ -159,3 +159,42 @@ test "a tiling of the user's own can be run" {
   expect sizes.cells.chunks(6).map(row => row.map(size => "{size}").join(" "))
     == ["3 15 15 15 15 15", "3 15 15 15 15 15", "3 15 15 15 15 15", "1 5 5 5 5 5"]
 }
+
+type Inner = Int where 2 <= it <= 9
+type Offset = Int where -2 <= it <= 2
+
+test "a tiler without corners is approved just when no cut through a rare feature goes wrong" (
+  x: Inner,
+  y: Inner,
+  dx: Offset,
+  dy: Offset,
+  seed: Int,
+) {
+  // The sample has one 2, and a 1 at the place where the operation looks for it.
+  var sample = Grid<Int>.filled(12, 12, 0)
+  sample.set(x + dx, y + dy, 1)
+  sample.set(x, y, 2)
+  tiler = Tiler<Int> { border: Border.all(2), borrows_corners: false }
+  options = Options<Int> { random_probes: 0, probes_flat_grids: false, seed }
+  report = examine([sample], tiler, (grid, _) => find_pairs(grid, dx, dy), options)
+
+  var is_right = true
+  for left in x..=x + 1 {
+    for top in y..=y + 1 {
+      tiling = Tiling { widths: [left, 12 - left], heights: [top, 12 - top] }
+      tiled = seams.run_tiled(sample, tiling, tiler, (grid, _) => find_pairs(grid, dx, dy))
+      if tiled.cells != find_pairs(sample, dx, dy).cells { is_right = false }
+    }
+  }
+
+  expect report.is_enough() == is_right
+  expect report.signs.has(:missing_corners) == not is_right
+}
+
+fn find_pairs(grid: Grid<Int>, dx: Int, dy: Int) -> Grid<Bool> {
+  Grid.filled_by(
+    grid.width,
+    grid.height,
+    (x, y) => grid.at(x, y) == 2 and grid.get(x + dx, y + dy) == 1,
+  )
+}
