@@ -22,6 +22,8 @@
 ## Other rules that a user would notice
 - Each sample is tried as one tile, in halves, in quarters with the origin at 0, 1 and 3, in random
   uneven tiles, and in strips one cell thick each way. Repeats are dropped.
+- A border without corners is recommended only if it also passes with each cell as a tile by itself.
+  That run has no map, so a tiler can be missing corners though none of its trials has an error.
 - Cells are disturbed with up to four far-apart values from the samples, so the operation sees no
   value that the user didn't supply. The same is done on flat grids of those values, and what's seen
   there counts toward the reach.

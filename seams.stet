@@ -97,11 +97,36 @@ pub fn examine<T: Cell, U: Cell, E>(
     benches.passes_every_tiling(samples, options, other, operation)
   }
 
+  // Without corners, it has also matched with a corner on every side of every cell.
+  claim if succeeds and not tiler.borrows_corners and result.recommended is some(border) {
+    benches.passes_cell_by_cell(samples, options.tolerance, Tiler { ..tiler, border }, operation)
+  }
+
+  claim if succeeds and result.remedy is some(other) and not other.borrows_corners {
+    benches.passes_cell_by_cell(samples, options.tolerance, other, operation)
+  }
+
+  // The verdict is exact, except that a tiler without corners can also fail cell by cell.
   claim if succeeds {
-    result.is_enough()
-      == (tiler.border.covers(result.reach)
-        and (tiler.borrows_corners or not result.needs_corners)
-        and benches.passes_every_tiling(samples, options, tiler, operation))
+    is_right = tiler.border.covers(result.reach)
+      and (tiler.borrows_corners or not result.needs_corners)
+      and benches.passes_every_tiling(samples, options, tiler, operation)
+    spares_corners = every border: Border {
+      if tiler.border.covers(border) and border.covers(result.reach) {
+        benches.passes_cell_by_cell(
+          samples,
+          options.tolerance,
+          Tiler { ..tiler, border },
+          operation,
+        )
+      }
+    }
+
+    if result.is_enough() {
+      is_right
+    } else {
+      not (is_right and (tiler.borrows_corners or spares_corners))
+    }
   }
 
   // Every tiling is reported, with a map of just the cells that it got wrong.

@@ -39,6 +39,21 @@ pub spec fn passes_every_tiling<T: Cell, U: Cell, E>(
   }
 }
 
+// Whether the tiler matches the whole result when each cell of each sample is a tile by itself.
+pub spec fn passes_cell_by_cell<T: Cell, U: Cell, E>(
+  samples: [Grid<T>],
+  tolerance: Tolerance,
+  tiler: Tiler<T>,
+  operation: fn(Grid<T>, Place) -> Grid<U> fails E,
+) -> Bool {
+  opaque
+  every sample in samples {
+    cells = Tiling.regular(sample.width, sample.height, 1, 1)
+    run_whole(sample, operation) returns whole
+      and tiling_passes(sample, whole, cells, tiler, tolerance, operation)
+  }
+}
+
 // Whether there's a trial for every tiling of every sample.
 pub spec fn has_every_tiling<T: Cell>(
   trials: [Trial],
@@ -93,6 +108,19 @@ pub spec fn Bench.passes<T: Cell, U: Cell, E>(
   }
 }
 
+// Whether the tiler passes with each cell of each sample as a tile by itself.
+pub spec fn Bench.passes_cells<T: Cell, U: Cell, E>(
+  self,
+  tiler: Tiler<T>,
+  operation: fn(Grid<T>, Place) -> Grid<U> fails E,
+) -> Bool {
+  opaque
+  every subject in @subjects {
+    cells = Tiling.regular(subject.input.width, subject.input.height, 1, 1)
+    tiling_passes(subject.input, subject.whole, cells, tiler, @tolerance, operation)
+  }
+}
+
 // Whether it holds these samples, with this operation's results and these options' tilings.
 pub spec fn Bench.is_for<T: Cell, U: Cell, E>(
   self,
@@ -122,6 +150,23 @@ pub proof fn bench_stands_for_samples<T: Cell, U: Cell, E>(
   claim bench.passes(tiler, operation) == passes_every_tiling(samples, options, tiler, operation)
 
   unfold passes_every_tiling(samples, options, tiler, operation)
+}
+
+pub proof fn cells_stand_for_samples<T: Cell, U: Cell, E>(
+  bench: Bench<T, U>,
+  samples: [Grid<T>],
+  options: Options<T>,
+  tiler: Tiler<T>,
+  operation: fn(Grid<T>, Place) -> Grid<U> fails E,
+) {
+  about bench.is_for(samples, options, operation), bench.passes_cells(tiler, operation)
+
+  require bench.is_for(samples, options, operation)
+
+  claim bench.passes_cells(tiler, operation)
+    == passes_cell_by_cell(samples, options.tolerance, tiler, operation)
+
+  unfold passes_cell_by_cell(samples, options.tolerance, tiler, operation)
 }
 
 pub fn prepare<T: Cell, U: Cell, E>(
@@ -212,4 +257,23 @@ pub fn Bench.attempt<T: Cell, U: Cell, E>(
   }
 
   Passed { border: tiler.border }
+}
+
+// Runs each cell as a tile by itself, which puts a corner on every side of it. That takes a whole
+// run's work for each cell of a piece, so it's too slow for a search to do at each step.
+pub fn Bench.try_cells<T: Cell, U: Cell, E>(
+  self,
+  tiler: Tiler<T>,
+  operation: fn(Grid<T>, Place) -> Grid<U> fails E,
+) -> Bool fails Problem | E {
+  claim if succeeds { result == @passes_cells(tiler, operation) }
+
+  for subject in @subjects {
+    cells = Tiling.regular(subject.input.width, subject.input.height, 1, 1)
+    if not try_tiling(subject.input, subject.whole, cells, tiler, @tolerance, operation) {
+      return false
+    }
+  }
+
+  true
 }

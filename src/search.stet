@@ -57,12 +57,23 @@ pub fn recommend<T: Cell, U: Cell, E>(
 ) -> Passed? fails Problem | E {
   claim if succeeds and result is some(passed) {
     found = Tiler { ..tiler, border: passed.border }
-    is_met(survey, found) and limit.covers(found.border) and bench.passes(found, operation)
+    is_met(survey, found)
+      and limit.covers(found.border)
+      and bench.passes(found, operation)
+      and (tiler.borrows_corners or bench.passes_cells(found, operation))
   }
 
   // A guess that's right is never turned down, or made any wider.
-  spec is_right =
-    is_met(survey, tiler) and limit.covers(tiler.border) and bench.passes(tiler, operation)
+  spec is_right = is_met(survey, tiler)
+    and limit.covers(tiler.border)
+    and bench.passes(tiler, operation)
+    and (tiler.borrows_corners or every border: Border {
+      if tiler.border.covers(border)
+          and border.covers(survey.reach(tiler.x_edges is :wrap, tiler.y_edges is :wrap)) {
+        bench.passes_cells(Tiler { ..tiler, border }, operation)
+      }
+    })
+
   claim if succeeds and is_right {
     result is some(passed) and tiler.border.covers(passed.border)
   }
@@ -96,7 +107,13 @@ pub fn recommend<T: Cell, U: Cell, E>(
       }
     }
 
-    return best
+    // Strips have no corners, so a rare feature that needs one may have met none so far. If it
+    // does need one, a wider border wouldn't help.
+    if tiler.borrows_corners or bench.try_cells(Tiler { ..tiler, border: best.border }, operation) {
+      return best
+    }
+
+    return none
   }
 
   none

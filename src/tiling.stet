@@ -150,7 +150,7 @@ pub fn tilings_to_try(
     tilings.push_unique(Tiling { widths, heights })
   }
 
-  // Strips put a seam on each side of every cell, so no rare feature of a sample is missed. They
+  // Strips put a seam on each side of every cell, so they cut through even a rare feature. They
   // cost the most, so they come last.
   tilings.push_unique(Tiling.regular(width, height, 1, height))
   tilings.push_unique(Tiling.regular(width, height, width, 1))
