@@ -62,6 +62,20 @@ test "a tiler that wraps needs only a narrow border for a map that does" {
   expect report.is_enough() and report.recommended == Border { left: 1 }
 }
 
+// Adds each cell to the one that's dx to its right and dy below it, with opposite edges joined.
+fn add_around(grid: Grid<Int>, dx: Int, dy: Int) -> Grid<Int> {
+  Grid.filled_by(grid.width, grid.height, (x, y) => {
+    grid.at(x, y) + grid.at((x + dx).floor_mod(grid.width), (y + dy).floor_mod(grid.height))
+  })
+}
+
+test "three to the left isn't taken for one to the right on a sample four wide" {
+  tiler = Tiler<Int> { border: Border { left: 3 }, x_edges: :wrap }
+  report = examine([noise(4, 2), noise(16, 2)], tiler, (grid, _) => add_around(grid, -3, 0))
+  expect report.reach == Border { left: 3 }
+  expect report.is_enough()
+}
+
 // Each result fades by half for each cell to its right, and never quite ends.
 fn fade(grid: Grid<F64>) -> Grid<F64> {
   var level = 0.0
