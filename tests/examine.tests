@@ -76,6 +76,24 @@ test "three to the left isn't taken for one to the right on a sample four wide" 
   expect report.is_enough()
 }
 
+type Step = Int where -3 <= it <= 3
+type Small = Int where 1 <= it <= 7
+
+test "an operation that wraps needs just what it reads, whatever the samples' sizes and order" (
+  dx: Step,
+  dy: Step,
+  sizes: [(Small, Small); 2],
+  position: Radius,
+) {
+  var samples = sizes.map(((width, height)) => noise(width, height))
+  samples.insert(position, noise(8, 8))
+  border = Border { left: max(-dx, 0), right: max(dx, 0), up: max(-dy, 0), down: max(dy, 0) }
+  tiler = Tiler<Int> { border, x_edges: :wrap, y_edges: :wrap }
+  options = Options<Int> { random_probes: 0, uneven_tilings: 0, probes_flat_grids: false }
+  report = examine(samples, tiler, (grid, _) => add_around(grid, dx, dy), options)
+  expect report.reach == border and report.recommended == border and report.is_enough()
+}
+
 // Each result fades by half for each cell to its right, and never quite ends.
 fn fade(grid: Grid<F64>) -> Grid<F64> {
   var level = 0.0
