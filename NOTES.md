@@ -27,6 +27,8 @@
 - Cells are disturbed with up to four far-apart values from the samples, so the operation sees no
   value that the user didn't supply. The same is done on flat grids of those values, and what's seen
   there counts toward the reach.
+- Along an axis that wraps, influence is measured the shorter way around, unless the reach that was
+  seen on larger samples already takes it in the other way.
 - NaN matches NaN, and is infinitely far from any number. An array is as wrong as its worst item.
 - The recommended border is narrowed one side at a time, never below the reach. It can be narrower
   than the user's.

@@ -120,7 +120,7 @@ fn other_edge<T: Cell>(current: Edge<T>, other: Edge<T>, is_wrapped: Bool) -> Ed
 
 // Whether influence is far if it's measured across the grid, but near if it's measured around.
 fn wraps(survey: Survey, axis: Axis, limit: Border) -> Bool {
-  not limit.covers_along(axis, survey.straight) and limit.covers_along(axis, survey.around)
+  not limit.covers_along(axis, survey.straight) and limit.covers_along(axis, survey.around())
 }
 
 // The reach as the operation sees it, whatever the tiler does at the edges.

@@ -6,7 +6,7 @@ type Radius = Int where 0 <= it <= 3
 test "the reach of a box is measured on each side" (sides: [Radius; 4]) {
   box = Border { left: sides[0], right: sides[1], up: sides[2], down: sides[3] }
   survey = probe([noise(9, 8)], Options<Int> { random_probes: 0 }, (grid, _) => box_sum(grid, box))
-  expect survey.straight == box and survey.around == box
+  expect survey.straight == box and survey.around() == box
   expect survey.is_diagonal == (box.left + box.right > 0 and box.up + box.down > 0)
 }
 
@@ -87,7 +87,7 @@ test "a flat grid is disturbed at its center and its corners" {
 test "an influence that goes halfway around is counted on the side where it was seen" {
   survey =
     probe([noise(4, 4)], Options<Int> {}, (grid, _) => box_sum(grid, Border { right: 2, up: 2 }))
-  expect survey.around == Border { right: 2, up: 2 }
+  expect survey.around() == Border { right: 2, up: 2 }
 }
 
 test "missing data doesn't crowd out the extremes" {

@@ -9,7 +9,8 @@ pub data Report<T: Copy + Owned> {
   // The tiler that was examined.
   tiler: Tiler<T>,
   // How far away, on each side, a disturbed cell was seen to change another's result. Along an axis
-  // where the tiler wraps, it's measured the shorter way around.
+  // where the tiler wraps, it's measured the shorter way around, unless a larger sample shows that
+  // it went the other way.
   reach: Border,
   // Whether any influence was diagonal.
   needs_corners: Bool,

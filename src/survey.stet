@@ -2,6 +2,7 @@
 import ./border { Border }
 import ./cell { Cell, Tolerance, differs }
 import ./grid { Grid, Length, Point }
+import ./offsets { Offsets }
 import ./tiler { Tiler }
 
 // Changing the input at one cell changed the result at another.
@@ -16,8 +17,9 @@ pub fn Influence.distance(self) -> Int {
 pub type Survey {
   // Measured across the grid.
   pub readonly straight: Border = Border {},
-  // Measured as if opposite edges were joined, by the shorter way.
-  pub readonly around: Border = Border {},
+  // Where each cause was along each axis, for measuring around it.
+  across: Offsets = Offsets.new(),
+  down: Offsets = Offsets.new(),
   // Whether any influence left both its row and its column.
   pub readonly is_diagonal: Bool = false,
   pub readonly farthest: Influence? = none,
@@ -27,19 +29,22 @@ pub fn Survey.new() -> Survey { Survey {} }
 
 // The reach that matters to a tiler, which depends on the axes where it wraps.
 pub fn Survey.reach(self, wraps_x: Bool, wraps_y: Bool) -> Border {
-  claim every dx: Int {
-    every dy: Int {
-      if (if wraps_x { @around } else { @straight }).reaches(dx, 0)
-          and (if wraps_y { @around } else { @straight }).reaches(0, dy) {
-        result.reaches(dx, dy)
-      }
-    }
+  var reach = @straight
+  if wraps_x {
+    extent = @across.around()
+    reach = Border { ..reach, left: extent.before, right: extent.after }
   }
 
-  across = if wraps_x { @around } else { @straight }
-  down = if wraps_y { @around } else { @straight }
-  Border { left: across.left, right: across.right, up: down.up, down: down.down }
+  if wraps_y {
+    extent = @down.around()
+    reach = Border { ..reach, up: extent.before, down: extent.after }
+  }
+
+  reach
 }
+
+// The reach if opposite edges were joined.
+pub fn Survey.around(self) -> Border { @reach(true, true) }
 
 // Records each cell that differs between the results from before and after a disturbance.
 pub fn Survey.observe<U: Cell>(
@@ -74,31 +79,16 @@ fn Survey.record(edit self, influence: Influence, width: Length, height: Length)
   dx = influence.disturbed.x - influence.changed.x
   dy = influence.disturbed.y - influence.changed.y
   @straight.widen_to_reach(dx, dy)
-  @around.widen_to_reach(shorter_way(dx, width), shorter_way(dy, height))
+  @across.add(width, dx)
+  @down.add(height, dy)
   if dx != 0 and dy != 0 { @is_diagonal = true }
   if influence.distance() > (@farthest?.distance() else -1) { @farthest = influence }
 }
 
-fn shorter_way(offset: Int, size: Length) -> Int {
-  require -size < offset < size
-
-  // It leads to the same cell, and goes at most halfway around.
-  claim result == offset or result == offset - size or result == offset + size
-  claim -size <= 2 * result <= size
-
-  if 2 * offset > size {
-    offset - size
-  } else if 2 * offset < -size {
-    offset + size
-  } else {
-    offset
-  }
-}
-
-pub spec fn Survey.has_seen(self, dx: Int, dy: Int, width: Int, height: Int) -> Bool {
+pub spec fn Survey.has_seen(self, dx: Int, dy: Int, width: Length, height: Length) -> Bool {
   @straight.reaches(dx, dy)
-    and [dx - width, dx, dx + width].any(way => @around.reaches(way, 0))
-    and [dy - height, dy, dy + height].any(way => @around.reaches(0, way))
+    and @across.has(width, dx)
+    and @down.has(height, dy)
     and (@is_diagonal or dx == 0 or dy == 0)
 }
 
@@ -122,7 +112,8 @@ pub spec fn Survey.has_seen_changes<U: Cell>(
 
 pub spec fn Survey.includes(self, earlier: Survey) -> Bool {
   @straight.covers(earlier.straight)
-    and @around.covers(earlier.around)
+    and @across.includes(earlier.across)
+    and @down.includes(earlier.down)
     and (@is_diagonal or not earlier.is_diagonal)
 }
 
