@@ -167,6 +167,18 @@ test "a wide sample and a tall one don't add up to a large one" {
   expect report.recommended is none and report.remedy == Tiler<Int> { border: Border.all(1) }
 }
 
+// A global operation that no one cell of a flat grid can change.
+fn subtract_median(grid: Grid<Int>) -> Grid<Int> {
+  median = grid.cells.sorted()[grid.cells.size / 2]
+  Grid.filled_by(grid.width, grid.height, (x, y) => grid.at(x, y) - median)
+}
+
+test "a large blank sample can't vouch for a border that shows each tile all of a small one" {
+  samples = [noise(3, 3), Grid<Int>.filled(8, 8, 0)]
+  tiler = Tiler<Int> { border: Border.all(2) }
+  expect examine(samples, tiler, (grid, _) => subtract_median(grid)) fails _
+}
+
 test "a border on one axis needs no sample that's large on both" {
   tiler = Tiler<Int> { border: Border { up: 2 } }
   expect examine([noise(10, 1), noise(1, 8)], tiler, (grid, _) => box_sum(grid, tiler.border))
