@@ -1,5 +1,5 @@
 // These see only what the package's users do.
-import seams { Border, Cell, Grid, Options, Tiler, Tiling, Zone, examine }
+import seams { Border, Cell, Edge, Grid, Options, Tiler, Tiling, Zone, examine }
 import /src/examples { box_sum, cross_sum, noise, wrapping_sum }
 
 type Radius = Int where 0 <= it <= 2
@@ -177,6 +177,42 @@ test "a large blank sample can't vouch for a border that shows each tile all of 
   samples = [noise(3, 3), Grid<Int>.filled(8, 8, 0)]
   tiler = Tiler<Int> { border: Border.all(2) }
   expect examine(samples, tiler, (grid, _) => subtract_median(grid)) fails _
+}
+
+type Untileable = median | stripes | second_highest
+
+// No border will do for any of these, and a blank grid shows no sign of that.
+fn Untileable.run(self, grid: Grid<Int>) -> Grid<Int> {
+  match self {
+    :median => subtract_median(grid)
+    :stripes => Grid.filled_by(grid.width, grid.height, (x, y) => grid.at(x, y) * (x % 4))
+    :second_highest => {
+      level = grid.cells.sorted().last_items(2)[0]
+      Grid.filled_by(grid.width, grid.height, (x, y) => grid.at(x, y) - level)
+    }
+  }
+}
+
+test "a blank sample never gets a border offered that the others are too small to test" (
+  kind: Untileable,
+  width: Small,
+  height: Small,
+  guess: Radius,
+  wraps: Bool,
+  seed: Int,
+) {
+  set_time_limit(120s)
+
+  edges: Edge<Int> = if wraps { :wrap } else { :clip }
+  tiler = Tiler<Int> { border: Border.all(guess), x_edges: edges, y_edges: edges }
+  samples = [noise(width + 1, height, seed), Grid<Int>.filled(16, 14, 0)]
+  options = Options<Int> { random_probes: 0, uneven_tilings: 0, probes_flat_grids: false }
+  report = examine(samples, tiler, (grid, _) => kind.run(grid), options) catch _ { return }
+
+  border = report.recommended else report.remedy?.border else return
+  (across, down) = (max(border.left, border.right), max(border.up, border.down))
+  expect across == 0 or 2 * across + 2 <= samples[0].width
+  expect down == 0 or 2 * down + 2 <= samples[0].height
 }
 
 test "a border on one axis needs no sample that's large on both" {
