@@ -10,6 +10,10 @@
 - **Can a wide sample and a tall one test a border together?** No, since neither could show what's
   needed from beyond its corners. One sample has to be large enough on both axes. Otherwise the call
   is refused, whether that border is the user's or the one that would have been offered.
+- **What if only a sample that's too small to test a border has any need of it?** The call is
+  refused with `untested_border`, even if a larger sample passes too, since that one may be blank.
+  This also turns away a rare feature that's supplied only in a tiny sample. The alternative is to
+  recommend the border with a warning.
 
 ## Rules that must always hold
 1. In every trial, each cell is in the interior of exactly one tile.

@@ -40,7 +40,7 @@ demo/main.stet shows five common mistakes, and the map that each one leaves.
 ## What you supply
 `examine(samples, tiler, operation, options)`
 
-**Samples** are made by `Grid.filled_by` or `Grid.of_cells`. A cell can be a number, a Bool, an array such as `[u8; 3]`, or your own type with a line for `Cell` that gives its `difference`. To test a border of b, some sample has to be at least 2b + 2 cells across on that axis, and the same sample has to be large enough for the other axis too. A signal is a grid of height 1, with no border up or down.
+**Samples** are made by `Grid.filled_by` or `Grid.of_cells`. A cell can be a number, a Bool, an array such as `[u8; 3]`, or your own type with a line for `Cell` that gives its `difference`. To test a border of b, some sample has to be at least 2b + 2 cells across on that axis, and the same sample has to be large enough for the other axis too. Smaller samples are welcome, but a border that only they need is refused. A signal is a grid of height 1, with no border up or down.
 
 **The operation** takes a piece and its `Place` in the whole grid, and returns a grid of the piece's size, whose cells may have another type. It has to give the same result each time. Pieces can be as thin as one cell plus the border.
 
@@ -88,7 +88,7 @@ These hold for calls that return. Those that speak of the operation's results ar
 - **Tilings.** Each tiling that's tried fits its sample and has a trial in the report, and they include strips one cell thick each way. The choice of the others, and the order of a tiling's widths and heights, are only tested.
 - **Reach.** Every planned disturbance is made, one cell at a time, and every result that it changes by more than the tolerance is within the reported reach. The plan has each sample's corners, edge middles and center, or every cell if `random_probes` is that large. The choice of values, of random cells and of cells on flat grids is only tested. So is that the reach is no wider than what was seen.
 - **Recommendations.** A recommended border, or a remedy, borrows as far as every such influence went, and borrows corners if any was diagonal. Along an axis where it wraps, that may be the other way around the grid. It matched the whole result, within the tolerance, in every cell of every tiling of every sample. If it has no corners, it also matched with each cell as a tile by itself. That it's narrow, and that one is found when your own border is wrong, are only tested.
-- **Sample size.** Your border, a recommended one and a remedy's each have a sample that's large enough to test them, as described above. That's checked on every call, and what's proved is that the check is exact and never skipped.
+- **Sample size.** Your border, a recommended one and a remedy's each have a sample that's large enough to test them, as described above. That's checked on every call, and what's proved is that the check is exact and never skipped. That a large enough sample also needs the border is only tested.
 - **The verdict.** `is_enough()` is true only if your tiler covers the reach, borrows the corners that were seen to be needed, and matches in every cell of every tiling. Such a tiler is always approved, unless it has no corners and fails cell by cell, with its own border or a narrower one that covers the reach. One that's turned down always gets a sign. Which signs it gets is only tested.
 - **Error maps.** A map has each cell's difference from the whole result, and marks a cell exactly when that's more than the tolerance or is NaN. For F64 cells, no tolerance lets a NaN or an infinity pass for anything else. The differences of integers, F32s, Bools and arrays are only tested. Every difference is rounded to an F64.
 - **Zones.** Given a reach, a wrong cell is put at the outer edge (`E` or `*`) exactly when that reach goes past the edge. It's put at a seam (`#`, `+` or `*`) exactly when that reach takes in a cell that its tile wasn't lent. The reach is the recommended border or the remedy's. If there's neither, its choice is only tested, and so is the choice between `#` and `+`.

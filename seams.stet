@@ -161,7 +161,16 @@ pub fn examine<T: Cell, U: Cell, E>(
   }
 
   working = recommended else remedy?.tiler.border
-  if working is some(border) { search.check_testable(samples, border) }
+  if working is some(border) {
+    search.check_testable(samples, border)
+    search.check_needed(
+      samples,
+      bench,
+      survey,
+      remedy?.tiler else Tiler { ..tiler, border },
+      operation,
+    )
+  }
 
   // A border that passes says better than the probes do how far the operation looks.
   trials =

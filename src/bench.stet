@@ -185,6 +185,11 @@ pub fn prepare<T: Cell, U: Cell, E>(
   Bench { subjects, tolerance: options.tolerance }
 }
 
+// The same bench, with just some of its samples.
+pub fn Bench.only<T: Cell, U: Cell>(self, is_kept: fn(Grid<T>) -> Bool) -> Bench<T, U> {
+  Bench { subjects: @subjects.filter(subject => is_kept(subject.input)), tolerance: @tolerance }
+}
+
 pub spec fn Bench.is_true<T: Cell, U: Cell, E>(
   self,
   trial: Trial,

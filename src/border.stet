@@ -67,3 +67,8 @@ pub table Axis | before: Side | after: Side {
 pub fn Border.covers_along(self, axis: Axis, other: Border) -> Bool {
   @width(axis.before) >= other.width(axis.before) and @width(axis.after) >= other.width(axis.after)
 }
+
+// The wider of its two sides along the axis.
+pub fn Border.widest_along(self, axis: Axis) -> Size {
+  max(@width(axis.before), @width(axis.after))
+}

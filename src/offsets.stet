@@ -66,6 +66,11 @@ pub fn Offsets.around(self) -> Extent {
   extent
 }
 
+// Whether influence went at least this far in a grid that's large enough to test so wide a border.
+pub fn Offsets.has_tested(self, distance: Size) -> Bool {
+  @seen.any(((size, offset)) => distance <= shorter_way(size, offset).abs() <= size / 2 - 1)
+}
+
 fn Offsets.largest_size_below(self, limit: Int) -> Length? {
   claim (result else 0) < max(limit, 1)
   claim every entry in @seen { entry.0 >= limit or entry.0 <= (result else 0) }

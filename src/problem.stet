@@ -6,6 +6,8 @@ pub type Problem =
   | no_contrast
   // No sample can test the tiler's border, or the one that's needed. The largest can test this one.
   | samples_too_small(Border)
+  // This border passed, but the only samples that need it are too small to test it.
+  | untested_border(Border)
   // Two runs on this sample, or on a flat grid of its size, gave different results.
   | not_repeatable(Size)
   | tiling_does_not_fit
@@ -20,6 +22,9 @@ pub Problem is Shown {
         "every cell of the samples is the same, so there's nothing to disturb them with"
       :samples_too_small(limit) => {
         "the largest sample can only test a border up to {limit}; a border of b needs one 2b + 2 cells across"
+      }
+      :untested_border(border) => {
+        "only samples that are too small to test it need a border of {border}; put their contents in larger ones"
       }
       :not_repeatable(sample) =>
         "the operation gave two results for the same input, at sample {sample}"

@@ -1,6 +1,6 @@
 // Looks for a border to recommend.
 import ./bench { Bench, Passed }
-import ./border { Border, Side }
+import ./border { Axis, Border, Side }
 import ./cell { Cell }
 import ./grid { Grid }
 import ./problem { Problem }
@@ -45,6 +45,37 @@ pub fn check_testable<T: Cell>(samples: [Grid<T>], border: Border) fails Problem
 
   largest = samples.find_max_by(sample => sample.cells.size) else fail :no_samples
   fail :samples_too_small(widest_testable(samples[largest..=largest]))
+}
+
+// A sample that's too small for a border may pass just because each tile sees all of it, and a
+// blank one passes with any border. So along each axis, the width of a border that passed has to be
+// needed by a sample that's large enough to test it.
+pub fn check_needed<T: Cell, U: Cell, E>(
+  samples: [Grid<T>],
+  bench: Bench<T, U>,
+  survey: Survey,
+  working: Tiler<T>,
+  operation: fn(Grid<T>, Place) -> Grid<U> fails E,
+) fails Problem | E {
+  for axis in Axis.all {
+    width = working.border.widest_along(axis)
+    if samples.all(sample => can_test(sample, axis, width)) { continue }
+    if survey.has_tested(axis, width) { continue }
+
+    var narrower = working.border
+    for side in [axis.before, axis.after] {
+      narrower = narrower.with_width(side, min(narrower.width(side), width - 1))
+    }
+
+    large = bench.only(sample => can_test(sample, axis, width))
+    if large.attempt(Tiler { ..working, border: narrower }, operation) is not none {
+      fail Problem.untested_border(working.border)
+    }
+  }
+}
+
+fn can_test<T: Cell>(sample: Grid<T>, axis: Axis, width: Size) -> Bool {
+  width == 0 or 2 * width + 2 <= if axis is :x { sample.width } else { sample.height }
 }
 
 // Finds a border that works with this tiler's edges and corners. Its own border is only a guess.

@@ -1,5 +1,5 @@
 // Measures how far the influence of one changed cell travels.
-import ./border { Border }
+import ./border { Axis, Border }
 import ./cell { Cell, Tolerance, differs }
 import ./grid { Grid, Length, Point }
 import ./offsets { Offsets }
@@ -45,6 +45,14 @@ pub fn Survey.reach(self, wraps_x: Bool, wraps_y: Bool) -> Border {
 
 // The reach if opposite edges were joined.
 pub fn Survey.around(self) -> Border { @reach(true, true) }
+
+// Whether influence went at least this far on a sample that's large enough to show where it ends.
+pub fn Survey.has_tested(self, axis: Axis, distance: Size) -> Bool {
+  match axis {
+    :x => @across.has_tested(distance)
+    :y => @down.has_tested(distance)
+  }
+}
 
 // Records each cell that differs between the results from before and after a disturbance.
 pub fn Survey.observe<U: Cell>(

@@ -176,9 +176,29 @@ fn subtract_median(grid: Grid<Int>) -> Grid<Int> {
 test "a large blank sample can't vouch for a border that shows each tile all of a small one" {
   samples = [noise(3, 3), Grid<Int>.filled(8, 8, 0)]
   tiler = Tiler<Int> { border: Border.all(2) }
-  expect examine(samples, tiler, (grid, _) => subtract_median(grid)) fails _
+  expect examine(samples, tiler, (grid, _) => subtract_median(grid)) fails :untested_border(
+    Border.all(2)
+  )
 }
 
+test "a large sample vouches for a border by its disturbances or by its tilings" {
+  (small, blank, tiler) =
+    (noise(3, 3), Grid<Int>.filled(8, 8, 0), Tiler<Int> { border: Border.all(2) })
+  expect examine([small, blank], tiler, (grid, _) => box_sum(grid, tiler.border)).is_enough()
+
+  // No disturbance shows that a 2 looks for a 1.
+  pairs = Grid<Int>.filled_by(12, 1, (x, _) => if x == 2 { 2 } else { Int(x == 4) })
+  options = Options<Int> { random_probes: 0, probes_flat_grids: false }
+  report = examine(
+    [Grid<Int>.filled(3, 1, 0), pairs],
+    Tiler<Int> { border: Border { right: 2 } },
+    (grid, _) => find_pairs(grid, 2, 0),
+    options,
+  )
+  expect report.is_enough() and report.reach == Border {}
+}
+
+type BusyWidth = Int where 2 <= it <= 12
 type Untileable = median | stripes | second_highest
 
 // No border will do for any of these, and a blank grid shows no sign of that.
@@ -195,7 +215,7 @@ fn Untileable.run(self, grid: Grid<Int>) -> Grid<Int> {
 
 test "a blank sample never gets a border offered that the others are too small to test" (
   kind: Untileable,
-  width: Small,
+  width: BusyWidth,
   height: Small,
   guess: Radius,
   wraps: Bool,
@@ -205,11 +225,14 @@ test "a blank sample never gets a border offered that the others are too small t
 
   edges: Edge<Int> = if wraps { :wrap } else { :clip }
   tiler = Tiler<Int> { border: Border.all(guess), x_edges: edges, y_edges: edges }
-  samples = [noise(width + 1, height, seed), Grid<Int>.filled(16, 14, 0)]
+  samples = [noise(width, height, seed), Grid<Int>.filled(16, 14, 0)]
   options = Options<Int> { random_probes: 0, uneven_tilings: 0, probes_flat_grids: false }
-  report = examine(samples, tiler, (grid, _) => kind.run(grid), options) catch _ { return }
+  report = examine(samples, tiler, (grid, _) => kind.run(grid), options) catch e {
+    expect e is :untested_border(_)
+    return
+  }
 
-  border = report.recommended else report.remedy?.border else return
+  border = report.recommended else report.remedy?.border else Border {}
   (across, down) = (max(border.left, border.right), max(border.up, border.down))
   expect across == 0 or 2 * across + 2 <= samples[0].width
   expect down == 0 or 2 * down + 2 <= samples[0].height
