@@ -76,6 +76,27 @@ test "three to the left isn't taken for one to the right on a sample four wide" 
   expect report.is_enough()
 }
 
+test "a cell that only a seam makes wrong isn't put down to the outer edge alone" {
+  // The first column needs a corner from the far side, but only where a row of tiles starts.
+  torus = Tiler<Int> {
+    border: Border.all(1),
+    x_edges: :wrap,
+    y_edges: :wrap,
+    borrows_corners: false,
+  }
+
+  trials = examine([noise(4, 4)], torus, (grid, _) => add_around(grid, -1, -1)).trials
+  expect trials[0].errors.picture() == "E...\n....\n....\n...."
+  expect trials[1].errors.picture() == "E.*.\n....\n*.+.\n...."
+}
+
+test "nor is one whose border stops short of the padding, because its tile starts at a seam" {
+  tiler = Tiler<Int> { border: Border { left: 1 }, x_edges: :wrap }
+  trials = examine([noise(6, 1)], tiler, (grid, _) => add_around(grid, -2, 0)).trials
+  expect trials[0].errors.picture() == "E....."
+  expect trials.last()?.errors.picture() == "E*####"
+}
+
 type Step = Int where -3 <= it <= 3
 type Small = Int where 1 <= it <= 7
 
