@@ -237,6 +237,14 @@ fn offsets_in(box: Border) -> List<(Int, Int)> {
   offsets
 }
 
+// Past a piece's edge, some stencils read cells from farther inside it, and those change with its
+// size. That's the edge's doing, though a single tile may not show it.
+fn reads_only_nearby(tiler: Tiler<Int>, needed: Border, beyond: Beyond) -> Bool {
+  is_lent_all =
+    tiler.border.covers(needed) and tiler.x_edges is not :clip and tiler.y_edges is not :clip
+  is_lent_all or beyond is :nearest | :zero
+}
+
 // Examines a stencil, and compares each cell of each map with the plain tiler's.
 fn checked_report(
   samples: [Grid<Int>],
@@ -271,6 +279,13 @@ fn checked_report(
         }
 
         expect zone == lacks_of(sample, x, y, trial.tiling, tiler, needed).zone()
+
+        // An error that's put down to the outer edge alone is just as bad with no seams at all.
+        if zone == :outer_edge and reads_only_nearby(tiler, working.border, beyond) {
+          one_tile = Tiling { widths: [sample.width], heights: [sample.height] }
+          expect tiled_cell(sample, x, y, trial.tiling, tiler, taps, beyond)
+            == tiled_cell(sample, x, y, one_tile, tiler, taps, beyond)
+        }
 
         // Whatever reach the report went by, the cause that's known from the stencil isn't ruled
         // out.
