@@ -91,6 +91,6 @@ These hold for calls that return. Those that speak of the operation's results ar
 - **Sample size.** Your border, a recommended one and a remedy's each have a sample that's large enough to test them, as described above. That's checked on every call, and what's proved is that the check is exact and never skipped. That a large enough sample also needs the border is only tested.
 - **The verdict.** `is_enough()` is true only if your tiler covers the reach, borrows the corners that were seen to be needed, and matches in every cell of every tiling. Such a tiler is always approved, unless it has no corners and fails cell by cell, with its own border or a narrower one that covers the reach. One that's turned down always gets a sign. Which signs it gets is only tested.
 - **Error maps.** A map has each cell's difference from the whole result, and marks a cell exactly when that's more than the tolerance or is NaN. For F64 cells, no tolerance lets a NaN or an infinity pass for anything else. The differences of integers, F32s, Bools and arrays are only tested. Every difference is rounded to an F64.
-- **Zones.** Given a reach, a wrong cell is put at the outer edge (`E` or `*`) exactly when that reach goes past the edge. It's put at a seam (`#`, `+` or `*`) exactly when that reach takes in a cell that its tile wasn't lent. The reach is the recommended border or the remedy's. If there's neither, its choice is only tested, and so is the choice between `#` and `+`.
+- **Zones.** Given a reach, a wrong cell is put at the outer edge (`E` or `*`) exactly when that reach goes past the edge. It's put at a seam (`#`, `+` or `*`) exactly when that reach takes in a place across a seam that its tile wasn't lent. Unless the tiler clips, that place may be past the edge. The reach is the recommended border or the remedy's. If there's neither, its choice is only tested, and so is the choice between `#` and `+`.
 
 Also only tested are the report's totals, pictures and summary, the search for position dependence, and that good input isn't refused with a `Problem`. The tests use operations with known faults, and compare every cell of every map with a plain tiler, on generated stencils, borders, edges and corners. Indexes and sums that aren't proved are checked at run time.

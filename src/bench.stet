@@ -2,7 +2,7 @@
 import ./border { Border }
 import ./cell { Cell, Tolerance }
 import ./comparison { map_tiling, tiling_passes, try_tiling }
-import ./error_map { ErrorMap, Zoning, is_map_of, is_zoned }
+import ./error_map { ErrorMap, is_map_of, is_zoned, zoning_for }
 import ./grid { Grid }
 import ./options { Options }
 import ./problem { Problem }
@@ -83,7 +83,7 @@ pub spec fn is_true_trial<T: Cell, U: Cell, E>(
 
 // Whether each of the trial's wrong cells is in the right zone for this reach.
 pub spec fn is_zoned_by<T: Cell>(trial: Trial, tiler: Tiler<T>, reach: Border) -> Bool {
-  zoning = Zoning { reach, border: tiler.border, lacks_corners: not tiler.borrows_corners }
+  zoning = zoning_for(tiler, reach)
   every tile in trial.tiling.tiles() { is_zoned(trial.errors, tile, zoning) }
 }
 
@@ -230,7 +230,7 @@ pub fn Bench.trials<T: Cell, U: Cell, E>(
     result.all(trial => trial.errors.is_clean()) == @passes(tiler, operation)
   }
 
-  zoning = Zoning { reach, border: tiler.border, lacks_corners: not tiler.borrows_corners }
+  zoning = zoning_for(tiler, reach)
   var trials = List<Trial>()
   for sample, subject in @subjects {
     for tiling in subject.tilings {

@@ -2,6 +2,7 @@
 import ./border { Border }
 import ./cell { Cell, Tolerance, differs, distance }
 import ./grid { Grid, Length }
+import ./tiler { Edge, Tiler }
 import ./tiling { Span, Tile, Tiling }
 
 // A cell is near a seam if it needs cells across it that its tile wasn't lent, and near the outer
@@ -18,11 +19,39 @@ pub table Zone | mark: Str | label: Str {
   elsewhere    | "?"       | "elsewhere"
 }
 
+// What a tiler has past the grid's edges along one axis.
+pub type Beyond = nothing | padding | far_side
+
 // What decides a cell's zone: how far the operation looks, and what its tile was lent.
-pub data Zoning { reach: Border, border: Border, lacks_corners: Bool }
+pub data Zoning {
+  reach: Border,
+  border: Border,
+  lacks_corners: Bool = false,
+  x_beyond: Beyond = :nothing,
+  y_beyond: Beyond = :nothing,
+}
+
+pub fn zoning_for<T: Copy + Owned>(tiler: Tiler<T>, reach: Border) -> Zoning {
+  Zoning {
+    reach,
+    border: tiler.border,
+    lacks_corners: not tiler.borrows_corners,
+    x_beyond: beyond(tiler.x_edges),
+    y_beyond: beyond(tiler.y_edges),
+  }
+}
+
+fn beyond<T: Copy + Owned>(edge: Edge<T>) -> Beyond {
+  match edge {
+    :clip => :nothing
+    :wrap => :far_side
+    else => :padding
+  }
+}
 
 // Whether a zone blames the outer edge just when the cell needs something past it, and a seam just
-// when it needs something in the grid that its tile wasn't lent.
+// when it needs something across one that its tile wasn't lent. That may lie past the edge too,
+// unless the tiler clips.
 pub spec fn Zoning.agrees(
   self,
   zone: Zone,
@@ -35,12 +64,27 @@ pub spec fn Zoning.agrees(
   (left, right) = (x - @reach.left, x + @reach.right)
   (top, bottom) = (y - @reach.up, y + @reach.down)
   needs_beyond_edge = left < 0 or top < 0 or right >= width or bottom >= height
-  was_lent_all = max(left, 0) >= tile.columns.start - @border.left
-    and max(top, 0) >= tile.rows.start - @border.up
-    and min(right, width - 1) < tile.columns.end + @border.right
-    and min(bottom, height - 1) < tile.rows.end + @border.down
-  needs_diagonal = (max(left, 0) < tile.columns.start or min(right, width - 1) >= tile.columns.end)
-    and (max(top, 0) < tile.rows.start or min(bottom, height - 1) >= tile.rows.end)
+  (first_x, last_x) = if @x_beyond is :nothing {
+    (max(left, 0), min(right, width - 1))
+  } else {
+    (left, right)
+  }
+
+  (first_y, last_y) = if @y_beyond is :nothing {
+    (max(top, 0), min(bottom, height - 1))
+  } else {
+    (top, bottom)
+  }
+
+  was_lent_all = (tile.columns.start <= 0 or first_x >= tile.columns.start - @border.left)
+    and (tile.rows.start <= 0 or first_y >= tile.rows.start - @border.up)
+    and (tile.columns.end >= width or last_x < tile.columns.end + @border.right)
+    and (tile.rows.end >= height or last_y < tile.rows.end + @border.down)
+  crosses_x = max(left, 0) < tile.columns.start or min(right, width - 1) >= tile.columns.end
+  crosses_y = max(top, 0) < tile.rows.start or min(bottom, height - 1) >= tile.rows.end
+  wraps_x = @x_beyond is :far_side and (left < 0 or right >= width)
+  wraps_y = @y_beyond is :far_side and (top < 0 or bottom >= height)
+  needs_diagonal = (crosses_x and (crosses_y or wraps_y)) or (crosses_y and wraps_x)
 
   (zone is :outer_edge | :seam_at_edge) == needs_beyond_edge
     and (zone is :seam | :corner | :seam_at_edge)
@@ -238,17 +282,16 @@ fn zone_of(x: Int, y: Int, tile: Tile, width: Length, height: Length, zoning: Zo
     result is :outer_edge | :elsewhere
   }
 
-  Zoning { reach, border, lacks_corners } = zoning
+  Zoning { reach, border, lacks_corners, x_beyond, y_beyond } = zoning
   columns = Span { start: x - reach.left, end: x + reach.right + 1 }
   rows = Span { start: y - reach.up, end: y + reach.down + 1 }
-  is_near_edge = columns.start < 0 or columns.end > width or rows.start < 0 or rows.end > height
-  is_short_across = is_short(columns, tile.columns, border.left, border.right, width)
-  is_short_down = is_short(rows, tile.rows, border.up, border.down, height)
+  across = needs_along(columns, tile.columns, border.left, border.right, width, x_beyond)
+  down = needs_along(rows, tile.rows, border.up, border.down, height, y_beyond)
   needs_corner =
-    is_short(columns, tile.columns, 0, 0, width) and is_short(rows, tile.rows, 0, 0, height)
-  is_at_corner = (is_short_across and is_short_down) or (lacks_corners and needs_corner)
+    across.is_borrowed and down.is_borrowed and (across.crosses_seam or down.crosses_seam)
+  is_at_corner = (across.is_short and down.is_short) or (lacks_corners and needs_corner)
 
-  zone(is_near_edge, is_short_across or is_short_down, is_at_corner)
+  zone(across.is_past_edge or down.is_past_edge, across.is_short or down.is_short, is_at_corner)
 }
 
 table zone(is_near_edge: Bool, is_at_seam: Bool, is_at_corner: Bool) -> Zone {
@@ -259,7 +302,32 @@ table zone(is_near_edge: Bool, is_at_seam: Bool, is_at_corner: Bool) -> Zone {
   false | false | false => :elsewhere
 }
 
-// Whether some needed position is inside the grid, but outside the tile and its border.
-fn is_short(needed: Span, interior: Span, before: Size, after: Size, size: Length) -> Bool {
-  max(needed.start, 0) < interior.start - before or min(needed.end, size) > interior.end + after
+// Where the positions that a cell needs along one axis lie.
+data Needs {
+  is_past_edge: Bool,
+  crosses_seam: Bool,
+  // Some are lent by a tile, across a seam or from the far side of the grid.
+  is_borrowed: Bool,
+  // Some are across a seam and beyond the border.
+  is_short: Bool,
+}
+
+fn needs_along(
+  needed: Span,
+  interior: Span,
+  before: Size,
+  after: Size,
+  size: Length,
+  beyond: Beyond,
+) -> Needs {
+  inside = Span { start: max(needed.start, 0), end: min(needed.end, size) }
+  is_past_edge = inside != needed
+  crosses_seam = inside.start < interior.start or inside.end > interior.end
+
+  // A border that starts at a seam can fall short of the padding, as well as of the grid's cells.
+  wanted = if beyond is :nothing { inside } else { needed }
+  is_short = (interior.start > 0 and wanted.start < interior.start - before)
+    or (interior.end < size and wanted.end > interior.end + after)
+  is_borrowed = crosses_seam or (is_past_edge and beyond is :far_side)
+  Needs { is_past_edge, crosses_seam, is_borrowed, is_short }
 }

@@ -1,18 +1,12 @@
 import ./examples { add_stripes, box_sum, noise }
-import ./tiler { Tiler, run_tiled }
+import ./tiler { run_tiled }
 
 // Cuts an 8 x 8 sample in four, for an operation that looks one cell in each direction.
 fn quartered(tiler: Tiler<Int>, operation: fn(Grid<Int>) -> Grid<Int>) -> ErrorMap {
   sample = noise(8, 8)
   tiling = Tiling.regular(8, 8, 4, 4)
   tiled = run_tiled(sample, tiling, tiler, (piece, _) => operation(piece))
-  zoning = Zoning {
-    reach: Border.all(1),
-    border: tiler.border,
-    lacks_corners: not tiler.borrows_corners,
-  }
-
-  map_errors(operation(sample), tiled, tiling, zoning, 0.0)
+  map_errors(operation(sample), tiled, tiling, zoning_for(tiler, Border.all(1)), 0.0)
 }
 
 fn blur(grid: Grid<Int>) -> Grid<Int> { box_sum(grid, Border.all(1)) }

@@ -187,6 +187,17 @@ data Lacks {
   corner: Bool = false,
 }
 
+fn is_across_seam(at: Int, own: Span, size: Int) -> Bool {
+  if at < own.start { own.start > 0 } else { at >= own.end and own.end < size }
+}
+
+// Whether a seam keeps the place out of the piece. A tiler that clips has none past the edge.
+fn is_withheld(at: Int, own: Span, before: Int, after: Int, size: Int, edge: Edge<Int>) -> Bool {
+  is_across_seam(at, own, size)
+    and not (own.start - before <= at < own.end + after)
+    and (0 <= at < size or edge is not :clip)
+}
+
 fn lacks_of(
   grid: Grid<Int>,
   x: Int,
@@ -199,18 +210,20 @@ fn lacks_of(
   var lacks = Lacks {}
   for (dx, dy) in offsets {
     (column, row) = (x + dx, y + dy)
-    if grid.get(column, row) is none {
-      lacks.past_edge = true
-      continue
-    }
-
-    if column < columns.start - border.left or column >= columns.end + border.right {
+    if grid.get(column, row) is none { lacks.past_edge = true }
+    if is_withheld(column, columns, border.left, border.right, grid.width, tiler.x_edges) {
       lacks.across = true
     }
 
-    if row < rows.start - border.up or row >= rows.end + border.down { lacks.down = true }
-    is_diagonal = not (columns.start <= column < columns.end) and not (rows.start <= row < rows.end)
-    if is_diagonal and not tiler.borrows_corners { lacks.corner = true }
+    if is_withheld(row, rows, border.up, border.down, grid.height, tiler.y_edges) {
+      lacks.down = true
+    }
+
+    is_diagonal = is_borrowed(column, columns, grid.width, tiler.x_edges)
+      and is_borrowed(row, rows, grid.height, tiler.y_edges)
+    meets_seam =
+      is_across_seam(column, columns, grid.width) or is_across_seam(row, rows, grid.height)
+    if is_diagonal and meets_seam and not tiler.borrows_corners { lacks.corner = true }
   }
 
   lacks
