@@ -132,6 +132,20 @@ test "a value that's taken from the whole piece" {
   expect report.recommended is none and report.remedy is none and report.count(:elsewhere) > 0
 }
 
+fn flip(grid: Grid<Int>, flips_x: Bool, flips_y: Bool) -> Grid<Int> {
+  Grid.filled_by(grid.width, grid.height, (x, y) => {
+    grid.at(
+      if flips_x { grid.width - 1 - x } else { x },
+      if flips_y { grid.height - 1 - y } else { y },
+    )
+  })
+}
+
+test "a mirror image is global, though it takes each edge to the opposite one" {
+  report = examined(Tiler { border: Border.all(1) }, grid => flip(grid, true, false))
+  expect report.signs is [:global_dependence(_)]
+}
+
 test "a running total is global in one direction" {
   report = examined(Tiler { border: Border.all(2) }, grid => {
     Grid.filled_by(grid.width, grid.height, (x, y) => grid.cells[y * grid.width..][..x + 1].sum())
