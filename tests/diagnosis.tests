@@ -146,6 +146,38 @@ test "a mirror image is global, though it takes each edge to the opposite one" {
   expect report.signs is [:global_dependence(_)]
 }
 
+type Across = Int where 8 <= it <= 21
+
+test "flips and half turns are global at any size, and never blamed on the edges or the border" (
+  width: Across,
+  height: Across,
+  wraps: Bool,
+) {
+  set_time_limit(120s)
+
+  (flips_x, flips_y) = each((true, false), (false, true), (true, true))
+  edges: Edge<Int> = if wraps { :wrap } else { :clip }
+  tiler = Tiler<Int> { border: Border.all(1), x_edges: edges, y_edges: edges }
+  options = Options<Int> { uneven_tilings: 0, probes_flat_grids: false }
+  report =
+    examine([noise(width, height)], tiler, (grid, _) => flip(grid, flips_x, flips_y), options)
+  expect report.signs is [:global_dependence(_)]
+}
+
+test "an operation that does wrap is said to, as far as the sample can test" {
+  distance = each(1..=11)
+  report = examined(Tiler { border: Border { left: 11 } }, grid => {
+    Grid.filled_by(
+      grid.width,
+      grid.height,
+      (x, y) => grid.at((x - distance).floor_mod(grid.width), y),
+    )
+  })
+
+  expect report.signs == [:wrong_edges, :wraps_around(:x)]
+  expect report.remedy == Tiler<Int> { border: Border { left: distance }, x_edges: :wrap }
+}
+
 test "a running total is global in one direction" {
   report = examined(Tiler { border: Border.all(2) }, grid => {
     Grid.filled_by(grid.width, grid.height, (x, y) => grid.cells[y * grid.width..][..x + 1].sum())
