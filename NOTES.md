@@ -41,6 +41,8 @@
   counts as `elsewhere` if the operation looks at no neighbors.
 - Other edges are tried only on an axis that the tiler pads, or where influence wraps. That's the
   only time an operation is given a place outside the grid by a tiler that clips.
+- If no tiler passes, influence is said to wrap only if its way around is within half the widest
+  border that can be tested. Any farther, and it's reported as global.
 - A tiler without corners fills them with the interior's nearest cell. If both axes pad with a
   constant, the y axis's fills the corners.
 - Position dependence is looked for only if no border or remedy passes, by shifts of up to 16 cells

@@ -87,7 +87,7 @@ fn alternatives<T: Cell>(survey: Survey, tiler: Tiler<T>, limit: Border) -> List
     others.push(Remedy { tiler: Tiler { ..tiler, borrows_corners: true }, changes_edges: false })
   }
 
-  (wraps_x, wraps_y) = (wraps(survey, :x, limit), wraps(survey, :y, limit))
+  (wraps_x, wraps_y) = (may_wrap(survey, :x, limit), may_wrap(survey, :y, limit))
   is_padded =
     (tiler.x_edges is not :clip and not wraps_x) or (tiler.y_edges is not :clip and not wraps_y)
   edges: List<Edge<T>> = if is_padded {
@@ -119,8 +119,15 @@ fn other_edge<T: Cell>(current: Edge<T>, other: Edge<T>, is_wrapped: Bool) -> Ed
 }
 
 // Whether influence is far if it's measured across the grid, but near if it's measured around.
-fn wraps(survey: Survey, axis: Axis, limit: Border) -> Bool {
+fn may_wrap(survey: Survey, axis: Axis, limit: Border) -> Bool {
   not limit.covers_along(axis, survey.straight) and limit.covers_along(axis, survey.around())
+}
+
+// Whether that's clear even if no tiler that wraps has passed. No influence goes more than halfway
+// around, so one that comes close to that, as a flip's does, is more likely to be global.
+fn wraps(survey: Survey, axis: Axis, limit: Border) -> Bool {
+  may_wrap(survey, axis, limit)
+    and 2 * survey.around().widest_along(axis) <= limit.widest_along(axis)
 }
 
 // The reach as the operation sees it, whatever the tiler does at the edges.
@@ -174,8 +181,16 @@ pub fn signs_of<T: Cell>(
       signs.push(:missing_corners)
     }
 
-    unmatched_wraps =
-      Axis.all.filter(axis => wraps(survey, axis, limit) and tiler.edges(axis) is not :wrap)
+    unmatched_wraps = Axis.all.filter(axis => {
+      does_wrap = if remedy is some(found) {
+        found.tiler.edges(axis) is :wrap
+      } else {
+        wraps(survey, axis, limit)
+      }
+
+      does_wrap and tiler.edges(axis) is not :wrap
+    })
+
     has_wrong_edges = match remedy {
       some(found) => found.changes_edges
       none => not unmatched_wraps.is_empty()
