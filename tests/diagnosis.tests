@@ -186,6 +186,18 @@ test "a running total is global in one direction" {
   expect report.signs is [:global_dependence(_)] and report.reach == Border { left: 23 }
 }
 
+// Adds the top of each cell's column to the cell that's `distance` to its left, going around.
+fn add_top(grid: Grid<Int>, distance: Int) -> Grid<Int> {
+  Grid.filled_by(grid.width, grid.height, (x, y) => {
+    grid.at((x - distance).floor_mod(grid.width), y) + grid.at(x, 0)
+  })
+}
+
+test "the example of a global influence isn't a neighbor across the joined edges" {
+  report = examined(Tiler { border: Border.all(1), x_edges: :wrap }, grid => add_top(grid, 1))
+  expect report.signs is [:global_dependence(far)] and far.disturbed.y == 0 and far.changed.y == 15
+}
+
 test "a result that depends on the piece's size" {
   report = examined(Tiler { border: Border.all(2) }, grid => {
     Grid.filled_by(grid.width, grid.height, (x, y) => grid.at(x, y) + grid.width)
