@@ -198,6 +198,31 @@ test "the example of a global influence isn't a neighbor across the joined edges
   expect report.signs is [:global_dependence(far)] and far.disturbed.y == 0 and far.changed.y == 15
 }
 
+fn transpose(grid: Grid<Int>) -> Grid<Int> {
+  Grid.filled_by(grid.height, grid.width, (x, y) => grid.at(y, x))
+}
+
+test "the example of a global influence is along the axis where no border can be tested" {
+  // What's global goes 3 cells at most, and what's local can go farther, with or without wrapping.
+  (distance, wraps, is_turned) = (each(0..=5), each(false, true), each(false, true))
+  (sample, edges): (Grid<Int>, Edge<Int>) = (noise(24, 4), if wraps { :wrap } else { :clip })
+  tiler = Tiler<Int> { border: Border {}, x_edges: edges, y_edges: edges }
+  report = examine([if is_turned { transpose(sample) } else { sample }], tiler, (piece, _) => {
+    grid = if is_turned { transpose(piece) } else { piece }
+    result = if wraps {
+      add_top(grid, distance)
+    } else {
+      box_sum(add_top(grid, 0), Border { left: distance })
+    }
+
+    if is_turned { transpose(result) } else { result }
+  })
+
+  expect report.signs.last() is some(:global_dependence(far))
+    and (if is_turned { far.changed.x - far.disturbed.x } else { far.changed.y - far.disturbed.y })
+      == 3
+}
+
 test "a result that depends on the piece's size" {
   report = examined(Tiler { border: Border.all(2) }, grid => {
     Grid.filled_by(grid.width, grid.height, (x, y) => grid.at(x, y) + grid.width)
