@@ -21,7 +21,8 @@ pub type Sign =
   // Influence leaves by one edge and comes in at the opposite one, and the tiler doesn't wrap.
   | wraps_around(Axis)
   | position_dependence(Shift)
-  // Influence went farther than any border that the samples can test. This went the farthest.
+  // Influence went farther than any border that the samples can test. This went the farthest
+  // along such an axis.
   | global_dependence(Influence)
   // The tilings needed a wider border than any one cell's influence did. Other data may need more.
   | hidden_influence
@@ -172,10 +173,9 @@ pub fn signs_of<T: Cell>(
   tiler = report.tiler
   reach = own_reach(survey, limit)
   needed = report.recommended else remedy?.tiler.border else reach
-  is_local = limit.covers(needed)
   var signs = List<Sign>()
 
-  if is_local and not tiler.border.covers(needed) { signs.push(:narrow_border(needed)) }
+  if limit.covers(needed) and not tiler.border.covers(needed) { signs.push(:narrow_border(needed)) }
   if report.recommended is none {
     if not tiler.borrows_corners and (survey.is_diagonal or remedy?.tiler.borrows_corners == true) {
       signs.push(:missing_corners)
@@ -202,7 +202,10 @@ pub fn signs_of<T: Cell>(
   }
 
   for shift in shifts { signs.push(:position_dependence(shift)) }
-  if not is_local and survey.farthest is some(influence) {
+  too_far = Axis.all
+    .filter(axis => not limit.covers_along(axis, needed))
+    .filter_map(axis => survey.farthest_along(axis))
+  if too_far.max_by(influence => influence.distance()) is some(influence) {
     signs.push(:global_dependence(influence))
   }
 

@@ -19,7 +19,7 @@ test "an influence that wraps is short when it's measured around the edge" {
   survey = probe([noise(4, 4), noise(9, 8)], Options<Int> {}, (grid, _) => wrapping_sum(grid))
   expect survey.reach(false, true) == Border { left: 1, right: 8 }
   expect survey.reach(true, false) == Border { left: 1 }
-  expect survey.farthest is some(far)
+  expect survey.farthest_along(:x) is some(far)
     and far.sample == 1
     and far.disturbed.x == 8
     and far.changed.x == 0
@@ -37,7 +37,7 @@ test "flat grids show an influence that the sample hides" {
 test "an influence within the tolerance isn't counted" {
   checkers = Grid<Int>.filled_by(8, 8, (x, y) => (x + y) % 2)
   survey = probe([checkers], Options<Int> { tolerance: 3.0 }, (grid, _) => cross_sum(grid))
-  expect survey.straight == Border {} and survey.farthest is none
+  expect survey.straight == Border {} and survey.farthest_along(:x) is none
 }
 
 test "enough probes try every cell, and one at a time" {
@@ -119,5 +119,5 @@ test "an operation may vary from run to run within the tolerance" {
     Grid<Bool>.filled(grid.width, grid.height, calls == 1)
   })
 
-  expect survey.farthest is none
+  expect survey.farthest_along(:x) is none
 }

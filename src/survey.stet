@@ -9,8 +9,13 @@ import ./tiler { Tiler }
 pub data Influence { sample: Size, disturbed: Point, changed: Point }
 
 // The distance in cells along the axis where it's greater.
-pub fn Influence.distance(self) -> Int {
-  max((@disturbed.x - @changed.x).abs(), (@disturbed.y - @changed.y).abs())
+pub fn Influence.distance(self) -> Int { max(@distance_along(:x), @distance_along(:y)) }
+
+fn Influence.distance_along(self, axis: Axis) -> Int {
+  match axis {
+    :x => (@disturbed.x - @changed.x).abs()
+    :y => (@disturbed.y - @changed.y).abs()
+  }
 }
 
 // Sums up the influences seen so far, as the border that a cell needs in order to see their causes.
@@ -22,7 +27,8 @@ pub type Survey {
   down: Offsets = Offsets.new(),
   // Whether any influence left both its row and its column.
   pub readonly is_diagonal: Bool = false,
-  pub readonly farthest: Influence? = none,
+  farthest_across: Influence? = none,
+  farthest_down: Influence? = none,
 }
 
 pub fn Survey.new() -> Survey { Survey {} }
@@ -51,6 +57,13 @@ pub fn Survey.has_tested(self, axis: Axis, distance: Size) -> Bool {
   match axis {
     :x => @across.has_tested(distance)
     :y => @down.has_tested(distance)
+  }
+}
+
+pub fn Survey.farthest_along(self, axis: Axis) -> Influence? {
+  match axis {
+    :x => @farthest_across
+    :y => @farthest_down
   }
 }
 
@@ -90,7 +103,8 @@ fn Survey.record(edit self, influence: Influence, width: Length, height: Length)
   @across.add(width, dx)
   @down.add(height, dy)
   if dx != 0 and dy != 0 { @is_diagonal = true }
-  if influence.distance() > (@farthest?.distance() else -1) { @farthest = influence }
+  if dx.abs() > (@farthest_across?.distance_along(:x) else -1) { @farthest_across = influence }
+  if dy.abs() > (@farthest_down?.distance_along(:y) else -1) { @farthest_down = influence }
 }
 
 pub spec fn Survey.has_seen(self, dx: Int, dy: Int, width: Length, height: Length) -> Bool {
