@@ -118,6 +118,15 @@ test "a pattern that starts again in each tile, and its cure" {
     .is_enough()
 }
 
+test "a gradient isn't said to repeat just because the sample is mostly blank" {
+  bands = Grid<Int>.filled_by(64, 1, (x, _) => Int(13 <= x <= 17 or x >= 60))
+  report = examine([bands], Tiler<Int> { border: Border {} }, (grid, _) => {
+    Grid<Int>.filled_by(grid.width, 1, (x, y) => grid.at(x, y) * (x + 1))
+  })
+
+  expect report.signs is [:position_dependence(shift)] and shift.period is none
+}
+
 test "wrong padding is still seen beside a pattern" {
   tiler = Tiler<Int> { border: Border.all(2), y_edges: :constant(0) }
   expect examined(tiler, grid => add_stripes(blur(grid))).signs
