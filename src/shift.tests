@@ -35,3 +35,21 @@ test "neighbors and global values aren't taken for position" (
   expect find_shift(samples, axis, box, 0.0, (grid, _) => box_sum(grid, box)) is none
   expect find_shift(samples, axis, Border {}, 0.0, (grid, _) => subtract_from_max(grid)) is none
 }
+
+type Column = Int where 0 <= it < 64
+
+test "a period is the pattern's own or none, wherever the samples are blank" (
+  period: Small,
+  start: Column,
+  length: Small,
+  small_width: Small,
+) {
+  band = Grid<Int>.filled_by(64, 1, (x, _) => Int(start <= x < start + length))
+  shift = find_shift([noise(small_width, 1), band], :x, Border {}, 0.0, (grid, _) => {
+    Grid<Int>.filled_by(grid.width, 1, (x, y) => grid.at(x, y) * (1 + x % period))
+  })
+
+  // Column 32 is compared at every shift, so there the period has to be found.
+  if band.at(32, 0) == 1 and 2 <= period <= 16 { expect shift?.period == period }
+  if shift?.period is some(found) { expect found == period }
+}
