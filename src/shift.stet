@@ -15,7 +15,7 @@ pub data Shift {
   // How many cells the origin moved.
   distance: Size,
   changed: Point,
-  // The shortest shift that changed nothing, if none of its multiples did either.
+  // The shortest shift that changed nothing where others did, if none of its multiples did either.
   period: Size?,
 }
 
@@ -27,7 +27,7 @@ pub fn find_shift<T: Cell, U: Cell, E>(
   tolerance: Tolerance,
   operation: fn(Grid<T>, Place) -> Grid<U> fails E,
 ) -> Shift? fails Problem | E {
-  var first: Shift? = none, tried = Set<Int>(), failed = Set<Int>()
+  var first: Shift? = none, harmless = Set<Int>(), failed = Set<Int>()
   for index, sample in samples {
     size = if axis is :x { sample.width } else { sample.height }
     room = min(longest_shift, size / 4)
@@ -37,22 +37,33 @@ pub fn find_shift<T: Cell, U: Cell, E>(
     // The margins are generous, so an influence that the probes missed isn't taken for position.
     before = max(reach.width(axis.before), kept / 4)
     after = max(reach.width(axis.after), kept / 4)
+
+    // Blank cells may be the same at any shift. So one that changes nothing is evidence of a period
+    // only while some cell that's compared has been changed by another.
+    var last_changed = -1
     for distance in 1..=room {
       (start, end) = (distance + before, kept - after)
       if start >= end { break }
 
-      tried.add(distance)
       shifted = run_rolled(sample, axis, kept, distance, operation)
-      changed =
-        first_change(unshifted, shifted, axis, distance, start, end, tolerance) else continue
+      changed = changes(unshifted, shifted, axis, distance, start, end, tolerance)
+      if changed.is_empty() {
+        if last_changed >= start { harmless.add(distance) }
+        continue
+      }
+
       failed.add(distance)
+      for point in changed {
+        last_changed = max(last_changed, along(axis, point.x, point.y))
+      }
+
       if first is none {
-        first = Shift { sample: index, axis, distance, changed, period: none }
+        first = Shift { sample: index, axis, distance, changed: changed[0], period: none }
       }
     }
   }
 
-  period = tried.keys().filter(step => not failed.any(distance => distance % step == 0)).min()
+  period = harmless.keys().filter(step => not failed.any(distance => distance % step == 0)).min()
   Shift { ..try first, period }
 }
 
@@ -75,8 +86,8 @@ fn run_rolled<T: Cell, U: Cell, E>(
   run_piece(piece, Place { x, y, grid_width: sample.width, grid_height: sample.height }, operation)
 }
 
-// Compares the cells from start to end along the axis.
-fn first_change<U: Cell>(
+// Lists the cells that differ, from start to end along the axis.
+fn changes<U: Cell>(
   unshifted: Grid<U>,
   shifted: Grid<U>,
   axis: Axis,
@@ -84,19 +95,23 @@ fn first_change<U: Cell>(
   start: Size,
   end: Size,
   tolerance: Tolerance,
-) -> Point? {
+) -> List<Point> {
   (dx, dy) = offset(axis, distance)
+  var changed = List<Point>()
   for y in 0..unshifted.height {
     for x in 0..unshifted.width {
-      along = if axis is :x { x } else { y }
-      if start <= along < end
+      if start <= along(axis, x, y) < end
           and differs(unshifted.at(x, y), shifted.at(x - dx, y - dy), tolerance) {
-        return Point { x, y }
+        changed.push(Point { x, y })
       }
     }
   }
 
-  none
+  changed
+}
+
+fn along(axis: Axis, x: Int, y: Int) -> Int {
+  if axis is :x { x } else { y }
 }
 
 fn offset(axis: Axis, distance: Size) -> (Int, Int) {
