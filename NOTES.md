@@ -14,6 +14,19 @@
   refused with `untested_border`, even if a larger sample passes too, since that one may be blank.
   This also turns away a rare feature that's supplied only in a tiny sample. The alternative is to
   recommend the border with a warning.
+- **Should a tiler pass if its faults only miss the samples' blank parts?** It does, since only the
+  samples themselves are tiled. Padding with 0 passes for an operation that repeats the edge, if the
+  samples' edges are 0. A dither of a shape in a sample's left half is recommended a border that
+  reaches from the shape to the left edge, with only `:hidden_influence` as a warning. The
+  alternative is to tile flipped or shifted copies too, which costs more, and which an operation
+  that uses its `Place` may not expect.
+- **Does a tiler that mirrors need a border on the side that it mirrors from?** Yes, since a
+  recommendation has to cover every observed influence. So `left: 2` is turned down for an operation
+  that looks two to the left and mirrors, though it has no errors. The alternative is to leave out
+  influence that the padding supplies.
+- **Should a failure of the operation end the call, if it's on a piece that the user's own tiler
+  would never cut?** It does. That can be a thinner piece, or one that's placed outside the grid. The
+  alternative is to count that border or edge as failing, and go on.
 
 ## Rules that must always hold
 1. In every trial, each cell is in the interior of exactly one tile.

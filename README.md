@@ -42,7 +42,7 @@ demo/main.stet shows five common mistakes, and the map that each one leaves.
 
 **Samples** are made by `Grid.filled_by` or `Grid.of_cells`. A cell can be a number, a Bool, an array such as `[u8; 3]`, or your own type with a line for `Cell` that gives its `difference`. To test a border of b, some sample has to be at least 2b + 2 cells across on that axis, and the same sample has to be large enough for the other axis too. Smaller samples are welcome, but a border that only they need is refused. A signal is a grid of height 1, with no border up or down.
 
-**The operation** takes a piece and its `Place` in the whole grid, and returns a grid of the piece's size, whose cells may have another type. It has to give the same result each time. Pieces can be as thin as one cell plus the border.
+**The operation** takes a piece and its `Place` in the whole grid, and returns a grid of the piece's size, whose cells may have another type. It has to give the same result each time. Pieces can be as thin as one cell, since borders narrower than yours are tried too. If influence seems to wrap, a piece's place can be outside the grid, even if your tiler clips.
 
 **The tiler** says how your own program borrows.
 
@@ -79,18 +79,18 @@ Each wrong cell is in one zone.
 
 `run_tiled(grid, tiling, tiler, operation)` returns the joined result for a trial's tiling, or for one of your own.
 
-A pass is evidence about these samples, and not a proof about your operation, so use samples that have the features of your real data. Expect about 200 whole runs' worth of work for each sample, and more with a wide border. Without corners, a border of b adds up to (2b + 1)² more. A 3 x 3 blur of 1024 x 1024 bytes takes under a second. The error maps take about 110 bytes for each cell of a sample.
+A pass is evidence about these samples, and not a proof about your operation, so use samples that have the features of your real data, right up to every edge. Blank edges can hide wrong padding, and can make a pattern that's tied to the piece look like a need for a wide border. Expect about 200 whole runs' worth of work for each sample, and more with a wide border. Without corners, a border of b adds up to (2b + 1)² more. A 3 x 3 blur of 1024 x 1024 bytes takes under a second. The error maps take about 110 bytes for each cell of a sample.
 
 ## What's proved
-These hold for calls that return. Those that speak of the operation's results are for an operation that changes nothing outside itself and uses no ports.
+These hold for calls that return. Those that speak of the operation's results are for an operation that changes nothing outside itself and uses no ports. Those about `examine` are proved for the cell types and operations that demo/ and test/ pass to it, and not for every one. To have one proved for yours, claim it on your own function that calls `examine`.
 
 - **Tiles.** In every trial, each cell is in the interior of exactly one tile, and the joined result has what the operation gave for that cell in that tile. A piece is its tile plus the border, cut short at an edge that clips, and holds the grid's own cells. What fills padding and unborrowed corners is only tested.
-- **Tilings.** Each tiling that's tried fits its sample and has a trial in the report, and they include strips one cell thick each way. The choice of the others, and the order of a tiling's widths and heights, are only tested.
+- **Tilings.** Each tiling that's tried fits its sample and has a trial in the report, apart from the cell-by-cell run below. They include strips one cell thick each way. The choice of the others, and the order of a tiling's widths and heights, are only tested.
 - **Reach.** Every planned disturbance is made, one cell at a time, and every result that it changes by more than the tolerance is within the reported reach. The plan has each sample's corners, edge middles and center, or every cell if `random_probes` is that large. The choice of values, of random cells and of cells on flat grids is only tested. So is that the reach is no wider than what was seen.
 - **Recommendations.** A recommended border, or a remedy, borrows as far as every such influence went, and borrows corners if any was diagonal. Along an axis where it wraps, that may be the other way around the grid. It matched the whole result, within the tolerance, in every cell of every tiling of every sample. If it has no corners, it also matched with each cell as a tile by itself. That it's narrow, and that one is found when your own border is wrong, are only tested.
 - **Sample size.** Your border, a recommended one and a remedy's each have a sample that's large enough to test them, as described above. That's checked on every call, and what's proved is that the check is exact and never skipped. That a large enough sample also needs the border is only tested.
 - **The verdict.** `is_enough()` is true only if your tiler covers the reach, borrows the corners that were seen to be needed, and matches in every cell of every tiling. Such a tiler is always approved, unless it has no corners and fails cell by cell, with its own border or a narrower one that covers the reach. One that's turned down always gets a sign. Which signs it gets is only tested.
 - **Error maps.** A map has each cell's difference from the whole result, and marks a cell exactly when that's more than the tolerance or is NaN. For F64 cells, no tolerance lets a NaN or an infinity pass for anything else. The differences of integers, F32s, Bools and arrays are only tested. Every difference is rounded to an F64.
-- **Zones.** Given a reach, a wrong cell is put at the outer edge (`E` or `*`) exactly when that reach goes past the edge. It's put at a seam (`#`, `+` or `*`) exactly when that reach takes in a place across a seam that its tile wasn't lent. Unless the tiler clips, that place may be past the edge. The reach is the recommended border or the remedy's. If there's neither, its choice is only tested, and so is the choice between `#` and `+`.
+- **Zones.** Given a reach, a wrong cell is put at the outer edge (`E` or `*`) exactly when that reach goes past the edge. It's put at a seam (`#`, `+` or `*`) exactly when that reach takes in a place across a seam that its tile wasn't lent. Unless the tiler clips, that place may be past the edge. The reach is the recommended border or the remedy's. If there's neither, its choice is only tested, and so are the choice between `#` and `+`, and telling whether your tiler clips, pads or wraps.
 
 Also only tested are the report's totals, pictures and summary, the search for position dependence, and that good input isn't refused with a `Problem`. The tests use operations with known faults, and compare every cell of every map with a plain tiler, on generated stencils, borders, edges and corners. Indexes and sums that aren't proved are checked at run time.
