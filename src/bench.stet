@@ -165,8 +165,6 @@ pub proof fn cells_stand_for_samples<T: Cell, U: Cell, E>(
 
   claim bench.passes_cells(tiler, operation)
     == passes_cell_by_cell(samples, options.tolerance, tiler, operation)
-
-  unfold passes_cell_by_cell(samples, options.tolerance, tiler, operation)
 }
 
 pub fn prepare<T: Cell, U: Cell, E>(
