@@ -1,6 +1,6 @@
 // Samples whose margins are blank, as an object on black is.
-import seams { Border, Edge, Grid, Tiler, examine }
-import /src/examples { box_sum }
+import seams { Border, Edge, Grid, Options, Side, Tiler, examine }
+import /src/examples { box_sum, noise }
 
 fn shape() -> Grid<Int> {
   Grid.filled_by(64, 64, (x, y) => {
@@ -45,4 +45,61 @@ test "stripes that go by their place need no border" {
   tiler = Tiler<Int> { border: Border {} }
   report = examine([shape()], tiler, (grid, place) => clear_odd_columns(grid, place.x))
   expect report.is_enough() and report.recommended == Border {}
+}
+
+type Margin = Int where 0 <= it <= 5
+type Level = Int where 0 <= it <= 2
+type Fault = pads_with(Level) | wraps | mirrors | restarts_stripes
+
+fn framed(picture: Grid<Int>, margins: Border, background: Int) -> Grid<Int> {
+  Grid.filled_by(picture.width, picture.height, (x, y) => {
+    is_inside = margins.left <= x < picture.width - margins.right
+      and margins.up <= y < picture.height - margins.down
+    if is_inside { picture.at(x, y) } else { background }
+  })
+}
+
+test "whatever its margins, a sample gets a tiler approved just if that's right for a full frame" (
+  margins: [Margin; 4],
+  background: Level,
+  fault: Fault?,
+  side: Side,
+  seed: Int,
+) {
+  set_time_limit(120s)
+
+  // The filter looks one way, so only that side's margin can hide wrong padding.
+  looks = Border {}.with_width(side, 1)
+  tiler = match fault {
+    some(:pads_with(level)) => padded_with(:constant(level))
+    some(:wraps) => padded_with(:wrap)
+    some(:mirrors) => padded_with(:mirror)
+    some(:restarts_stripes) => Tiler<Int> { border: Border { ..Border.all(1), left: 10 } }
+    none => padded_with(:nearest)
+  }
+
+  // The right margin can be so wide that a border reaches from all of the picture to the left edge.
+  blank = Border { left: margins[0], right: 3 * margins[1], up: margins[2], down: margins[3] }
+  sample = framed(noise(22, 14), blank, background)
+  options = Options<Int> { random_probes: 0, uneven_tilings: 0, probes_flat_grids: false, seed }
+  report = examine([sample], tiler, (grid, _) => {
+    box_sum(if fault is some(:restarts_stripes) { clear_odd_columns(grid) } else { grid }, looks)
+  }, options)
+
+  expect report.is_enough() == (fault is none)
+  expect (report.recommended is not none) == (fault is none)
+}
+
+test "a signal's blank ends don't hide padding with any constant, or wrapping" (
+  background: Level,
+  padding: Level?,
+  looks_left: Bool,
+  seed: Int,
+) {
+  signal = framed(noise(12, 1), Border { left: 3, right: 3 }, background)
+  border = if looks_left { Border { left: 1 } } else { Border { right: 1 } }
+  x_edges: Edge<Int> = if padding is some(level) { :constant(level) } else { :wrap }
+  tiler = Tiler<Int> { border, x_edges }
+  report = examine([signal], tiler, (grid, _) => box_sum(grid, border), Options<Int> { seed })
+  expect report.signs == [:wrong_edges] and report.remedy == Tiler { ..tiler, x_edges: :nearest }
 }
