@@ -14,12 +14,6 @@
   refused with `untested_border`, even if a larger sample passes too, since that one may be blank.
   This also turns away a rare feature that's supplied only in a tiny sample. The alternative is to
   recommend the border with a warning.
-- **Should a tiler pass if its faults only miss the samples' blank parts?** It does, since only the
-  samples themselves are tiled. Padding with 0 passes for an operation that repeats the edge, if the
-  samples' edges are 0. A dither of a shape in a sample's left half is recommended a border that
-  reaches from the shape to the left edge, with only `:hidden_influence` as a warning. The
-  alternative is to tile flipped or shifted copies too, which costs more, and which an operation
-  that uses its `Place` may not expect.
 - **Does a tiler that mirrors need a border on the side that it mirrors from?** Yes, since a
   recommendation has to cover every observed influence. So `left: 2` is turned down for an operation
   that looks two to the left and mirrors, though it has no errors. The alternative is to leave out
@@ -35,10 +29,17 @@
 4. An error at the grid's outer edge is never counted as an internal seam, nor the other way round.
 5. No cell that's off by more than the tolerance is reported as right, even if it's NaN.
 6. A border is never recommended just because the samples were too small to show it failing.
+7. The operation is never given a value that the user didn't supply.
+8. The same call always gives the same report.
 
 ## Other rules that a user would notice
 - Each sample is tried as one tile, in halves, in quarters with the origin at 0, 1 and 3, in random
   uneven tiles, and in strips one cell thick each way. Repeats are dropped.
+- A blank edge holds exactly one value, whatever the tolerance. NaN counts as one value.
+- A made-up sample has about equal shares of the values, shuffled. Its first cell differs from that
+  of the first sample of its size with a blank edge. Its last cell differs from its first, and from
+  that sample's last if there's a third value. It's disturbed like any sample, but has no say in the
+  choice of values.
 - A border without corners is recommended only if it also passes with each cell as a tile by itself.
   That run has no map, so a tiler can be missing corners though none of its trials has an error.
 - Cells are disturbed with up to four far-apart values from the samples, so the operation sees no

@@ -42,6 +42,8 @@ demo/main.stet shows five common mistakes, and the map that each one leaves.
 
 **Samples** are made by `Grid.filled_by` or `Grid.of_cells`. A cell can be a number, a Bool, an array such as `[u8; 3]`, or your own type with a line for `Cell` that gives its `difference`. To test a border of b, some sample has to be at least 2b + 2 cells across on that axis, and the same sample has to be large enough for the other axis too. Smaller samples are welcome, but a border that only they need is refused. A signal is a grid of height 1, with no border up or down.
 
+An edge is blank if its outermost row or column holds one value throughout, even if that's a single cell, as a signal's ends are. Blank edges can hide wrong padding and patterns that are tied to the piece. So for each size of sample that has one, a sample of that size is made up: a mix, by the seed, of the values that cells are disturbed with. Made-up samples are numbered after yours, and count as yours do. If your operation can't take such a grid, set the option `makes_up_samples` to false.
+
 **The operation** takes a piece and its `Place` in the whole grid, and returns a grid of the piece's size, whose cells may have another type. It has to give the same result each time. Pieces can be as thin as one cell, since borders narrower than yours are tried too. If influence seems to wrap, a piece's place can be outside the grid, even if your tiler clips.
 
 **The tiler** says how your own program borrows.
@@ -65,6 +67,7 @@ demo/main.stet shows five common mistakes, and the map that each one leaves.
 | `remedy` | If there's none, a tiler with other edges or with corners that did pass |
 | `signs` | `:narrow_border`, `:missing_corners`, `:wrong_edges`, `:wraps_around`, `:position_dependence`, `:global_dependence`, `:hidden_influence` or `:unexplained` |
 | `trials` | Each tiling of each sample, with its error map: the grids `errors.differences` and `errors.zones` |
+| `made_up` | The samples that were added. If a trial's `sample` is past yours, it's `made_up[trial.sample - samples.size]` |
 | `count(zone)`, `worst_trial()`, `summary()` | Totals, the trial with the most wrong cells, and a few lines to print |
 
 Each wrong cell is in one zone.
@@ -79,12 +82,19 @@ Each wrong cell is in one zone.
 
 `run_tiled(grid, tiling, tiler, operation)` returns the joined result for a trial's tiling, or for one of your own.
 
-A pass is evidence about these samples, and not a proof about your operation, so use samples that have the features of your real data, right up to every edge. Blank edges can hide wrong padding, and can make a pattern that's tied to the piece look like a need for a wide border. Expect about 200 whole runs' worth of work for each sample, and more with a wide border. Without corners, a border of b adds up to (2b + 1)² more. A 3 x 3 blur of 1024 x 1024 bytes takes under a second. The error maps take about 110 bytes for each cell of a sample.
+A pass is evidence about these samples, and not a proof about your operation, so use samples that have the features of your real data, right up to every edge. Blank parts can still hide:
+- A fault that takes a feature which a random mix of a few values doesn't have, such as a long line, a smooth slope or a rare value, if your samples don't have it where the fault is.
+- A fault in a sample that's mostly blank, or nearly so, but has no blank edge. One odd cell on each edge is enough for nothing to be added.
+- Wrong padding on a very short edge, where the mix can match it by chance. On a signal, mirroring can pass for repeating the edge. With only two values, so can a constant at the far end.
+- Any fault that misses your samples' busy parts, if `makes_up_samples` is off.
+
+Expect about 200 whole runs' worth of work for each sample, made up or not, and more with a wide border. Without corners, a border of b adds up to (2b + 1)² more. A 3 x 3 blur of 1024 x 1024 bytes takes under a second. The error maps take about 110 bytes for each cell of a sample.
 
 ## What's proved
 These hold for calls that return. Those that speak of the operation's results are for an operation that changes nothing outside itself and uses no ports. Those about `examine` are proved for the cell types and operations that demo/ and test/ pass to it, and not for every one. To have one proved for yours, claim it on your own function that calls `examine`.
 
 - **Tiles.** In every trial, each cell is in the interior of exactly one tile, and the joined result has what the operation gave for that cell in that tile. A piece is its tile plus the border, cut short at an edge that clips, and holds the grid's own cells. What fills padding and unborrowed corners is only tested.
+- **Made-up samples.** Your samples come first, unchanged. Just one is added for each size that was found to have a blank edge, and none if the option is off. Below, "sample" takes in these too. Finding blank edges, and what fills a made-up sample, are only tested.
 - **Tilings.** Each tiling that's tried fits its sample and has a trial in the report, apart from the cell-by-cell run below. They include strips one cell thick each way. The choice of the others, and the order of a tiling's widths and heights, are only tested.
 - **Reach.** Every planned disturbance is made, one cell at a time, and every result that it changes by more than the tolerance is within the reported reach. The plan has each sample's corners, edge middles and center, or every cell if `random_probes` is that large. The choice of values, of random cells and of cells on flat grids is only tested. So is that the reach is no wider than what was seen.
 - **Recommendations.** A recommended border, or a remedy, borrows as far as every such influence went, and borrows corners if any was diagonal. Along an axis where it wraps, that may be the other way around the grid. It matched the whole result, within the tolerance, in every cell of every tiling of every sample. If it has no corners, it also matched with each cell as a tile by itself. That it's narrow, and that one is found when your own border is wrong, are only tested.
@@ -93,4 +103,4 @@ These hold for calls that return. Those that speak of the operation's results ar
 - **Error maps.** A map has each cell's difference from the whole result, and marks a cell exactly when that's more than the tolerance or is NaN. For F64 cells, no tolerance lets a NaN or an infinity pass for anything else. The differences of integers, F32s, Bools and arrays are only tested. Every difference is rounded to an F64.
 - **Zones.** Given a reach, a wrong cell is put at the outer edge (`E` or `*`) exactly when that reach goes past the edge. It's put at a seam (`#`, `+` or `*`) exactly when that reach takes in a place across a seam that its tile wasn't lent. Unless the tiler clips, that place may be past the edge. The reach is the recommended border or the remedy's. If there's neither, its choice is only tested, and so are the choice between `#` and `+`, and telling whether your tiler clips, pads or wraps.
 
-Also only tested are the report's totals, pictures and summary, the search for position dependence, and that good input isn't refused with a `Problem`. The tests use operations with known faults, and compare every cell of every map with a plain tiler, on generated stencils, borders, edges and corners. Indexes and sums that aren't proved are checked at run time.
+Also only tested are the report's totals, pictures and summary, the search for position dependence, that the operation sees only values that you supplied, that the same call gives the same report, and that good input isn't refused with a `Problem`. The tests use operations with known faults, and compare every cell of every map with a plain tiler, on generated stencils, borders, edges and corners. Indexes and sums that aren't proved are checked at run time.

@@ -9,6 +9,7 @@ import ./src/cell
 import ./src/diagnosis
 import ./src/error_map
 import ./src/grid as grids
+import ./src/made_up
 import ./src/options as settings
 import ./src/probe
 import ./src/problem
@@ -51,7 +52,8 @@ pub type Tiling = tilings.Tiling
 // Tests whether an operation gives the same results in tiles as it does on each whole sample.
 //
 // The operation is given a piece of a grid and where that lies, and returns a grid of the same
-// size. If it fails, so does this.
+// size. If it fails, so does this. It's also run on a made-up sample for each size of sample that
+// has a blank edge, unless the options turn that off.
 pub fn examine<T: Cell, U: Cell, E>(
   samples: [Grid<T>],
   tiler: Tiler<T>,
@@ -68,11 +70,20 @@ pub fn examine<T: Cell, U: Cell, E>(
     result.recommended is none and search.is_testable(samples, other.border)
   }
 
+  // The user's samples are all tried, and then one that's made up for each size with a blank edge.
+  spec tried = made_up.with_made_up(samples, options)
+
+  claim if succeeds {
+    identical(tried[..samples.size], samples)
+      and identical(tried[samples.size..], result.made_up[..])
+      and made_up.is_one_for_each_size(result.made_up, samples, options)
+  }
+
   // The reach takes in what every disturbance changed, and so do the recommendation and the remedy.
   claim if succeeds {
-    not samples.is_empty()
-      and probe.probe(samples, options, operation) returns seen
-      and probe.has_probed_all(seen, samples, options, operation)
+    result.made_up.size < tried.size
+      and probe.probe(tried, options, operation, result.made_up.size) returns seen
+      and probe.has_probed_all(seen, tried, options, operation, result.made_up.size)
       and result.reach == seen.reach(tiler.x_edges is :wrap, tiler.y_edges is :wrap)
       and result.needs_corners == seen.is_diagonal
       and (if result.recommended is some(border) {
@@ -90,35 +101,30 @@ pub fn examine<T: Cell, U: Cell, E>(
 
   // Whatever is recommended or approved has matched the whole result in every cell of every tiling.
   claim if succeeds and result.recommended is some(border) {
-    benches.passes_every_tiling(samples, options, Tiler { ..tiler, border }, operation)
+    benches.passes_every_tiling(tried, options, Tiler { ..tiler, border }, operation)
   }
 
   claim if succeeds and result.remedy is some(other) {
-    benches.passes_every_tiling(samples, options, other, operation)
+    benches.passes_every_tiling(tried, options, other, operation)
   }
 
   // Without corners, it has also matched with a corner on every side of every cell.
   claim if succeeds and not tiler.borrows_corners and result.recommended is some(border) {
-    benches.passes_cell_by_cell(samples, options.tolerance, Tiler { ..tiler, border }, operation)
+    benches.passes_cell_by_cell(tried, options.tolerance, Tiler { ..tiler, border }, operation)
   }
 
   claim if succeeds and result.remedy is some(other) and not other.borrows_corners {
-    benches.passes_cell_by_cell(samples, options.tolerance, other, operation)
+    benches.passes_cell_by_cell(tried, options.tolerance, other, operation)
   }
 
   // The verdict is exact, except that a tiler without corners can also fail cell by cell.
   claim if succeeds {
     is_right = tiler.border.covers(result.reach)
       and (tiler.borrows_corners or not result.needs_corners)
-      and benches.passes_every_tiling(samples, options, tiler, operation)
+      and benches.passes_every_tiling(tried, options, tiler, operation)
     spares_corners = every border: Border {
       if tiler.border.covers(border) and border.covers(result.reach) {
-        benches.passes_cell_by_cell(
-          samples,
-          options.tolerance,
-          Tiler { ..tiler, border },
-          operation,
-        )
+        benches.passes_cell_by_cell(tried, options.tolerance, Tiler { ..tiler, border }, operation)
       }
     }
 
@@ -130,16 +136,16 @@ pub fn examine<T: Cell, U: Cell, E>(
   }
 
   // Every tiling is reported, with a map of just the cells that it got wrong.
-  claim if succeeds { benches.has_every_tiling(result.trials, samples, options) }
+  claim if succeeds { benches.has_every_tiling(result.trials, tried, options) }
   claim if succeeds {
     every trial in result.trials {
-      benches.is_true_trial(trial, samples, tiler, options.tolerance, operation)
+      benches.is_true_trial(trial, tried, tiler, options.tolerance, operation)
     }
   }
 
   // Each wrong cell is in the right zone, going by the border that passed or else by what was seen.
   claim if succeeds {
-    seen = probe.probe(samples, options, operation)
+    seen = probe.probe(tried, options, operation, result.made_up.size)
     looks = result.recommended
       else result.remedy?.border
       else diagnosis.zoning_reach(seen, tiler.border, search.widest_testable(samples))
@@ -150,9 +156,10 @@ pub fn examine<T: Cell, U: Cell, E>(
   search.check_testable(samples, tiler.border)
   limit = search.widest_testable(samples)
 
-  survey = probe.probe(samples, options, operation)
+  all = made_up.with_made_up(samples, options)
+  survey = probe.probe(all, options, operation, all.size - samples.size)
   reach = survey.reach(tiler.x_edges is :wrap, tiler.y_edges is :wrap)
-  bench = benches.prepare(samples, options, operation)
+  bench = benches.prepare(all, options, operation)
   recommended = search.recommend(bench, survey, tiler, limit, operation)?.border
   remedy = if recommended is none {
     diagnosis.find_remedy(bench, survey, tiler, limit, operation)
@@ -176,12 +183,12 @@ pub fn examine<T: Cell, U: Cell, E>(
   trials =
     bench.trials(tiler, working else diagnosis.zoning_reach(survey, tiler.border, limit), operation)
   shifts = if working is none {
-    diagnosis.find_shifts(samples, survey, limit, options.tolerance, operation)
+    diagnosis.find_shifts(all, survey, limit, options.tolerance, operation)
   } else {
     []
   }
 
-  proof benches.bench_stands_for_samples(bench, samples, options, tiler, operation)
+  proof benches.bench_stands_for_samples(bench, all, options, tiler, operation)
 
   var report = Report {
     tiler,
@@ -190,6 +197,7 @@ pub fn examine<T: Cell, U: Cell, E>(
     recommended,
     remedy: remedy?.tiler,
     signs: [],
+    made_up: all[samples.size..],
     trials,
   }
 

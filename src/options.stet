@@ -14,5 +14,8 @@ pub data Options<T: Copy + Owned> {
   // Values to disturb cells with, besides a few from the samples, such as a marker for missing
   // data.
   extra_values: List<T> = [],
+  // Whether a sample is made up for each size of sample that has a blank edge. It's a random mix of
+  // the values that cells are disturbed with, so turn this off if the operation can't take that.
+  makes_up_samples: Bool = true,
   seed: Int = 0,
 }

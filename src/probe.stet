@@ -20,12 +20,13 @@ pub spec fn has_probed_all<T: Cell, U: Cell, E>(
   samples: [Grid<T>],
   options: Options<T>,
   operation: fn(Grid<T>, Place) -> Grid<U> fails E,
+  made_up_count: Size,
 ) -> Bool {
   opaque
 
-  require not samples.is_empty()
+  require made_up_count < samples.size
 
-  Plan { backgrounds, values, points } = plan_for(samples, options)
+  Plan { backgrounds, values, points } = plan_for(samples, options, made_up_count)
   points.size == samples.size and every index, sample in samples {
     has_probed(survey, sample, points[index], values, options.tolerance, operation)
       and (not options.probes_flat_grids
@@ -89,16 +90,20 @@ spec fn has_tried<T: Cell, U: Cell, E>(
   }
 }
 
+// The last few samples may be made up. They're disturbed like the rest, with the rest's values.
 pub fn probe<T: Cell, U: Cell, E>(
   samples: [Grid<T>],
   options: Options<T>,
   operation: fn(Grid<T>, Place) -> Grid<U> fails E,
+  made_up_count: Size = 0,
 ) -> Survey fails Problem | E {
-  require not samples.is_empty()
+  require made_up_count < samples.size
 
-  claim if succeeds { has_probed_all(result, samples, options, operation) }
+  claim if succeeds {
+    has_probed_all(result, samples, options, operation, made_up_count)
+  }
 
-  Plan { backgrounds, values, points } = plan_for(samples, options)
+  Plan { backgrounds, values, points } = plan_for(samples, options, made_up_count)
   if values.all(value => not differs(value, values[0], 0.0)) { fail Problem.no_contrast }
 
   var survey = Survey.new(), sizes = Set<(Length, Length)>()
@@ -198,6 +203,13 @@ fn disturb<T: Cell, U: Cell, E>(
   }
 }
 
+// The values that cells are disturbed with.
+pub fn disturbing_values<T: Cell>(samples: [Grid<T>], options: Options<T>) -> List<T> {
+  require not samples.is_empty()
+
+  contrasting_values(samples) + options.extra_values
+}
+
 // Picks values that are as far from each other as it can. They come from the samples, since the
 // operation may not accept others.
 fn contrasting_values<T: Cell>(samples: [Grid<T>]) -> List<T> {
@@ -227,8 +239,8 @@ fn farthest_from<T: Cell>(values: [T], samples: [Grid<T>]) -> T? {
   farthest
 }
 
-fn plan_for<T: Cell>(samples: [Grid<T>], options: Options<T>) -> Plan<T> {
-  require not samples.is_empty()
+fn plan_for<T: Cell>(samples: [Grid<T>], options: Options<T>, made_up_count: Size) -> Plan<T> {
+  require made_up_count < samples.size
 
   claim result.points.size == samples.size
   claim every index, sample in samples {
@@ -240,7 +252,7 @@ fn plan_for<T: Cell>(samples: [Grid<T>], options: Options<T>) -> Plan<T> {
     points.push(probe_points(sample.width, sample.height, options.random_probes, edit rng))
   }
 
-  backgrounds = contrasting_values(samples)
+  backgrounds = contrasting_values(samples[..samples.size - made_up_count])
   Plan { backgrounds, values: backgrounds + options.extra_values, points }
 }
 

@@ -8,7 +8,8 @@ pub type Problem =
   | samples_too_small(Border)
   // This border passed, but the only samples that need it are too small to test it.
   | untested_border(Border)
-  // Two runs on this sample, or on a flat grid of its size, gave different results.
+  // Two runs on this sample, or on a flat grid of its size, gave different results. Made-up samples
+  // are numbered after the user's.
   | not_repeatable(Size)
   | tiling_does_not_fit
   // The width and height of what the operation was given, and of what it returned.

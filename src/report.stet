@@ -3,6 +3,7 @@ import ./bench { Trial }
 import ./border { Border }
 import ./diagnosis { Sign }
 import ./error_map { Zone }
+import ./grid { Grid }
 import ./tiler { Tiler }
 
 pub data Report<T: Copy + Owned> {
@@ -19,6 +20,9 @@ pub data Report<T: Copy + Owned> {
   // If there's no such border, a tiler with other edges or with corners that passed, if one did.
   remedy: Tiler<T>?,
   signs: List<Sign>,
+  // The samples that were added because some of the user's have blank edges. In trials and signs,
+  // they're numbered after the user's.
+  made_up: List<Grid<T>>,
   // Every tiling of every sample, run with the tiler's own border.
   trials: List<Trial>,
 }
@@ -57,6 +61,11 @@ pub fn Report.summary(self) -> Text {
     lines.push(
       "  {@count(zone).with_noun("wrong cell", "wrong cells")} {zone.label} ({zone.mark}), off by up to {worst}"
     )
+  }
+
+  if not @made_up.is_empty() {
+    added = @made_up.size.with_noun("made-up sample", "made-up samples")
+    lines.push("Added {added} after yours, since blank edges can hide faults.")
   }
 
   for sign in @signs { lines.push("{sign}") }

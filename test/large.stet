@@ -43,5 +43,13 @@ fn main() -> u8 {
   global = seams.examine([image], right.tiler, (grid, _) => below_brightest(grid))
   Console.print(global.summary())
   if global.signs is not [:global_dependence(_)] { return 1 }
+
+  on_black = Grid<u8>.filled_by(512, 512, (x, y) => {
+    if 32 <= x < 160 and 32 <= y < 160 { image.at(x, y) } else { 0 }
+  })
+
+  hidden = seams.examine([on_black], padded, (grid, _) => blur(grid))
+  Console.print(hidden.summary())
+  if hidden.signs != [:wrong_edges] or hidden.made_up.size != 1 { return 1 }
   0
 }

@@ -65,7 +65,7 @@ test "corners are missed even if no disturbance showed them" {
   // Only a 2 that's diagonally after a 1 counts, and the sample's one pair is never probed.
   sample = Grid<Int>.filled_by(8, 8, (x, y) => if x == y and 1 <= x <= 2 { x } else { 0 })
   tiler = Tiler<Int> { border: Border.all(1), borrows_corners: false }
-  options = Options<Int> { random_probes: 0, probes_flat_grids: false }
+  options = Options<Int> { random_probes: 0, probes_flat_grids: false, makes_up_samples: false }
   report = examine([sample], tiler, (grid, _) => {
     Grid<Bool>.filled_by(
       grid.width,
@@ -96,7 +96,12 @@ test "a glider needs corners, even if it's far from the probes and the larger ti
   glider = [(1, 0), (2, 1), (0, 2), (1, 2), (2, 2)]
   board = Grid<Int>.filled_by(32, 32, (x, y) => Int(glider.has((x - 20, y - 4))))
   torus = Tiler<Int> { border: Border.all(1), x_edges: :wrap, y_edges: :wrap }
-  options = Options<Int> { random_probes: 0, uneven_tilings: 0 }
+  options = Options<Int> {
+    random_probes: 0,
+    uneven_tilings: 0,
+    makes_up_samples: each(false, true),
+  }
+
   report =
     examine([board], Tiler { ..torus, borrows_corners: false }, (grid, _) => life(grid), options)
   expect not report.is_enough()
@@ -120,9 +125,14 @@ test "a pattern that starts again in each tile, and its cure" {
 
 test "a gradient isn't said to repeat just because the sample is mostly blank" {
   bands = Grid<Int>.filled_by(64, 1, (x, _) => Int(13 <= x <= 17 or x >= 60))
-  report = examine([bands], Tiler<Int> { border: Border {} }, (grid, _) => {
-    Grid<Int>.filled_by(grid.width, 1, (x, y) => grid.at(x, y) * (x + 1))
-  })
+  report = examine(
+    [bands],
+    Tiler<Int> { border: Border {} },
+    (grid, _) => {
+      Grid<Int>.filled_by(grid.width, 1, (x, y) => grid.at(x, y) * (x + 1))
+    },
+    Options<Int> { makes_up_samples: each(false, true) },
+  )
 
   expect report.signs is [:position_dependence(shift)] and shift.period is none
 }
@@ -257,7 +267,7 @@ test "an influence that takes two cells to show" {
         )
       })
     },
-    Options<Int> { random_probes: 0 },
+    Options<Int> { random_probes: 0, makes_up_samples: false },
   )
 
   expect report.signs == [:narrow_border(Border { left: 3 }), :hidden_influence]

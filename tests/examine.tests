@@ -26,9 +26,11 @@ test "every sample has its trials, whatever its shape" {
   samples = [noise(1, 1), noise(2, 9), noise(12, 1), noise(5, 5)]
   report = examine(samples, Tiler<Int> { border: Border.all(1) }, (grid, _) => cross_sum(grid))
   expect report.is_enough() and not report.needs_corners
-  expect Set.of(report.trials.map(trial => trial.sample)).size == 4
+  expect report.made_up.map(grid => (grid.width, grid.height)) == [(1, 1), (12, 1)]
+  expect Set.of(report.trials.map(trial => trial.sample)).size == 6
+  tried = samples[..] + report.made_up
   for trial in report.trials {
-    expect trial.tiling.fits(samples[trial.sample].width, samples[trial.sample].height)
+    expect trial.tiling.fits(tried[trial.sample].width, tried[trial.sample].height)
   }
 }
 
@@ -50,7 +52,7 @@ test "the worst trial has the most wrong cells" {
 
 test "a border isn't enough just because the samples show no errors" {
   flat = Grid<Int>.filled(8, 8, 0)
-  largest = Options<Int> { extra_values: [1] }
+  largest = Options<Int> { extra_values: [1], makes_up_samples: false }
   report = examine([flat], Tiler<Int> { border: Border {} }, (grid, _) => cross_sum(grid), largest)
   expect report.worst_trial() is none and not report.is_enough()
   expect report.recommended == Border.all(1)
@@ -93,6 +95,7 @@ test "a cell that only a seam makes wrong isn't put down to the outer edge alone
 test "nor is one whose border stops short of the padding, because its tile starts at a seam" {
   tiler = Tiler<Int> { border: Border { left: 1 }, x_edges: :wrap }
   trials = examine([noise(6, 1)], tiler, (grid, _) => add_around(grid, -2, 0)).trials
+    .filter(trial => trial.sample == 0)
   expect trials[0].errors.picture() == "E....."
   expect trials.last()?.errors.picture() == "E*####"
 }
@@ -197,19 +200,29 @@ fn subtract_median(grid: Grid<Int>) -> Grid<Int> {
 test "a large blank sample can't vouch for a border that shows each tile all of a small one" {
   samples = [noise(3, 3), Grid<Int>.filled(8, 8, 0)]
   tiler = Tiler<Int> { border: Border.all(2) }
-  expect examine(samples, tiler, (grid, _) => subtract_median(grid)) fails :untested_border(
-    Border.all(2)
-  )
+  options = Options<Int> { makes_up_samples: false }
+  expect examine(
+    samples,
+    tiler,
+    (grid, _) => subtract_median(grid),
+    options,
+  ) fails :untested_border(Border.all(2))
+
+  // A made-up sample of the larger size shows it failing.
+  report = examine(samples, tiler, (grid, _) => subtract_median(grid))
+  expect report.recommended is none and report.remedy is none
 }
 
 test "a large sample vouches for a border by its disturbances or by its tilings" {
   (small, blank, tiler) =
     (noise(3, 3), Grid<Int>.filled(8, 8, 0), Tiler<Int> { border: Border.all(2) })
-  expect examine([small, blank], tiler, (grid, _) => box_sum(grid, tiler.border)).is_enough()
+  as_given = Options<Int> { makes_up_samples: false }
+  expect examine([small, blank], tiler, (grid, _) => box_sum(grid, tiler.border), as_given)
+    .is_enough()
 
   // No disturbance shows that a 2 looks for a 1.
   pairs = Grid<Int>.filled_by(12, 1, (x, _) => if x == 2 { 2 } else { Int(x == 4) })
-  options = Options<Int> { random_probes: 0, probes_flat_grids: false }
+  options = Options { ..as_given, random_probes: 0, probes_flat_grids: false }
   report = examine(
     [Grid<Int>.filled(3, 1, 0), pairs],
     Tiler<Int> { border: Border { right: 2 } },
@@ -247,7 +260,13 @@ test "a blank sample never gets a border offered that the others are too small t
   edges: Edge<Int> = if wraps { :wrap } else { :clip }
   tiler = Tiler<Int> { border: Border.all(guess), x_edges: edges, y_edges: edges }
   samples = [noise(width, height, seed), Grid<Int>.filled(16, 14, 0)]
-  options = Options<Int> { random_probes: 0, uneven_tilings: 0, probes_flat_grids: false }
+  options = Options<Int> {
+    random_probes: 0,
+    uneven_tilings: 0,
+    probes_flat_grids: false,
+    makes_up_samples: false,
+  }
+
   report = examine(samples, tiler, (grid, _) => kind.run(grid), options) catch e {
     expect e is :untested_border(_)
     return
@@ -292,6 +311,7 @@ test "a tiler without corners is approved just when no cut through a rare featur
   y: Inner,
   dx: Offset,
   dy: Offset,
+  makes_up_samples: Bool,
   seed: Int,
 ) {
   // The sample has one 2, and a 1 at the place where the operation looks for it.
@@ -299,7 +319,8 @@ test "a tiler without corners is approved just when no cut through a rare featur
   sample.set(x + dx, y + dy, 1)
   sample.set(x, y, 2)
   tiler = Tiler<Int> { border: Border.all(2), borrows_corners: false }
-  options = Options<Int> { random_probes: 0, probes_flat_grids: false, seed }
+  options = Options<Int> { random_probes: 0, probes_flat_grids: false, makes_up_samples, seed }
+
   report = examine([sample], tiler, (grid, _) => find_pairs(grid, dx, dy), options)
 
   var is_right = true

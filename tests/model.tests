@@ -90,7 +90,7 @@ test "a report on any stencil agrees with a plain tiler" (
   report = examine(samples, tiler, (grid, _) => stencil(grid, taps, beyond), options)
 
   // The verdict is the plain tiler's, and matching edges always pass.
-  is_right = samples.all(sample => {
+  is_right = (samples[..] + report.made_up).all(sample => {
     cell_by_cell(sample, tiler.border, padding, grid => stencil(grid, taps, beyond)).cells
       == stencil(sample, taps, beyond).cells
   })
@@ -275,8 +275,9 @@ fn checked_report(
     else panic("nothing passed:\n{report.summary()}")
   needed = offsets_in(working.border)
   read = taps.map(((dx, dy)) => (Int(dx), Int(dy)))
+  tried = samples + report.made_up
   for trial in report.trials {
-    sample = samples[trial.sample]
+    sample = tried[trial.sample]
     whole = stencil(sample, taps, beyond)
     for y in 0..sample.height {
       for x in 0..sample.width {

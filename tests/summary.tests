@@ -1,4 +1,4 @@
-import seams { Border, Grid, Tiler, examine }
+import seams { Border, Grid, Options, Tiler, examine }
 import /src/examples { cross_sum, noise }
 
 test "a summary of a pass" {
@@ -15,9 +15,14 @@ test "a summary of a failure counts each zone, and gives the remedy" {
   // The first cell is padded with 0 in place of itself, so it's off by 5 in each trial.
   signal = Grid<Int>.filled_by(16, 1, (x, _) => x + 5)
   tiler = Tiler<Int> { border: Border { left: 1 }, x_edges: :constant(0), borrows_corners: false }
-  report = examine([signal], tiler, (grid, _) => {
-    Grid<Int>.filled_by(grid.width, 1, (x, y) => grid.nearest(x - 1, y))
-  })
+  report = examine(
+    [signal],
+    tiler,
+    (grid, _) => {
+      Grid<Int>.filled_by(grid.width, 1, (x, y) => grid.nearest(x - 1, y))
+    },
+    Options<Int> { makes_up_samples: false },
+  )
 
   expect report.summary() == """
     FAILED with border left 1, right 0, up 0, down 0; x edges constant, y edges clip; no corners
@@ -28,4 +33,14 @@ test "a summary of a failure counts each zone, and gives the remedy" {
     Wrong edges: the tiler and the operation treat the outer edge differently.
     It passes with border left 1, right 0, up 0, down 0; x edges nearest, y edges clip; no corners
     """
+}
+
+test "a summary says how many samples were made up, and why" {
+  (samples, added): (List<Grid<Int>>, Str) = each(
+    ([noise(8, 1)], "1 made-up sample"),
+    ([noise(8, 1), noise(4, 4), noise(1, 6)], "2 made-up samples"),
+  )
+
+  summary = examine(samples, Tiler<Int> { border: Border {} }, (grid, _) => grid).summary()
+  expect summary.lines()[4..] == ["Added {added} after yours, since blank edges can hide faults."]
 }
