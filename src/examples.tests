@@ -43,3 +43,6 @@ pub fn subtract_from_max(grid: Grid<Int>) -> Grid<Int> {
   highest = grid.cells.max() else panic("a grid has a cell")
   Grid.filled_by(grid.width, grid.height, (x, y) => highest - grid.at(x, y))
 }
+
+// Multiples of 10, with no blank edge.
+pub fn tens() -> Grid<Int> { Grid.filled_by(32, 32, (x, y) => 10 * ((x * x + 3 * y) % 10)) }
