@@ -117,17 +117,13 @@ pub fn examine<T: Cell, U: Cell, E>(
     benches.passes_cell_by_cell(tried, options.tolerance, other, operation)
   }
 
-  // The verdict is exact, except that a tiler without corners can also fail cell by cell.
+  // The verdict is exact, except that a tiler without corners can also fail cell by cell, with
+  // its own border.
   claim if succeeds {
     is_right = tiler.border.covers(result.reach)
       and (tiler.borrows_corners or not result.needs_corners)
       and benches.passes_every_tiling(tried, options, tiler, operation)
-    spares_corners = every border: Border {
-      if tiler.border.covers(border) and border.covers(result.reach) {
-        benches.passes_cell_by_cell(tried, options.tolerance, Tiler { ..tiler, border }, operation)
-      }
-    }
-
+    spares_corners = benches.passes_cell_by_cell(tried, options.tolerance, tiler, operation)
     if result.is_enough() {
       is_right
     } else {

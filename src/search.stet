@@ -98,12 +98,7 @@ pub fn recommend<T: Cell, U: Cell, E>(
   spec is_right = is_met(survey, tiler)
     and limit.covers(tiler.border)
     and bench.passes(tiler, operation)
-    and (tiler.borrows_corners or every border: Border {
-      if tiler.border.covers(border)
-          and border.covers(survey.reach(tiler.x_edges is :wrap, tiler.y_edges is :wrap)) {
-        bench.passes_cells(Tiler { ..tiler, border }, operation)
-      }
-    })
+    and (tiler.borrows_corners or bench.passes_cells(tiler, operation))
 
   claim if succeeds and is_right {
     result is some(passed) and tiler.border.covers(passed.border)
