@@ -31,6 +31,8 @@
 6. A border is never recommended just because the samples were too small to show it failing.
 7. The operation is never given a value that the user didn't supply.
 8. The same call always gives the same report.
+9. A tiler that meets the observed reach, and is right with its own border in everything that's
+   tried, is approved unless the call is refused.
 
 ## Other rules that a user would notice
 - Each sample is tried as one tile, in halves, in quarters with the origin at 0, 1 and 3, in random
@@ -41,7 +43,8 @@
   that sample's last if there's a third value. It's disturbed like any sample, but has no say in the
   choice of values.
 - A border without corners is recommended only if it also passes with each cell as a tile by itself.
-  That run has no map, so a tiler can be missing corners though none of its trials has an error.
+  That run has no map, so a tiler can be missing corners though none of its trials has an error. If
+  the narrowed border fails it, the user's own is tried, widened to the reach, but none that's wider.
 - Cells are disturbed with up to four far-apart values from the samples, so the operation sees no
   value that the user didn't supply. The same is done on flat grids of those values, and what's seen
   there counts toward the reach.

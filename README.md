@@ -88,7 +88,7 @@ A pass is evidence about these samples, and not a proof about your operation, so
 - Wrong padding on a very short edge, where the mix can match it by chance. On a signal, mirroring can pass for repeating the edge. With only two values, so can a constant at the far end.
 - Any fault that misses your samples' busy parts, if `makes_up_samples` is off.
 
-Expect about 200 whole runs' worth of work for each sample, made up or not, and more with a wide border. Without corners, a border of b adds up to (2b + 1)² more. A 3 x 3 blur of 1024 x 1024 bytes takes under a second. The error maps take about 110 bytes for each cell of a sample.
+Expect about 200 whole runs' worth of work for each sample, made up or not, and more with a wide border. Without corners, a border of b adds up to (2b + 1)² more, or several times that if a narrower one fails only cell by cell. A 3 x 3 blur of 1024 x 1024 bytes takes under a second. The error maps take about 110 bytes for each cell of a sample.
 
 ## What's proved
 These hold for calls that return. Those that speak of the operation's results are for an operation that changes nothing outside itself and uses no ports. Those about `examine` are proved for the cell types and operations that demo/ and test/ pass to it, and not for every one. To have one proved for yours, claim it on your own function that calls `examine`.
@@ -99,7 +99,7 @@ These hold for calls that return. Those that speak of the operation's results ar
 - **Reach.** Every planned disturbance is made, one cell at a time, and every result that it changes by more than the tolerance is within the reported reach. The plan has each sample's corners, edge middles and center, or every cell if `random_probes` is that large. The choice of values, of random cells and of cells on flat grids is only tested. So is that the reach is no wider than what was seen.
 - **Recommendations.** A recommended border, or a remedy, borrows as far as every such influence went, and borrows corners if any was diagonal. Along an axis where it wraps, that may be the other way around the grid. It matched the whole result, within the tolerance, in every cell of every tiling of every sample. If it has no corners, it also matched with each cell as a tile by itself. That it's narrow, and that one is found when your own border is wrong, are only tested.
 - **Sample size.** Your border, a recommended one and a remedy's each have a sample that's large enough to test them, as described above. That's checked on every call, and what's proved is that the check is exact and never skipped. That a large enough sample also needs the border is only tested.
-- **The verdict.** `is_enough()` is true only if your tiler covers the reach, borrows the corners that were seen to be needed, and matches in every cell of every tiling. Such a tiler is always approved, unless it has no corners and fails cell by cell, with its own border or a narrower one that covers the reach. One that's turned down always gets a sign. Which signs it gets is only tested.
+- **The verdict.** `is_enough()` is true only if your tiler covers the reach, borrows the corners that were seen to be needed, and matches in every cell of every tiling. Such a tiler is always approved, unless it has no corners and fails cell by cell with its own border. One that's turned down always gets a sign. Which signs it gets is only tested.
 - **Error maps.** A map has each cell's difference from the whole result, and marks a cell exactly when that's more than the tolerance or is NaN. For F64 cells, no tolerance lets a NaN or an infinity pass for anything else. The differences of integers, F32s, Bools and arrays are only tested. Every difference is rounded to an F64.
 - **Zones.** Given a reach, a wrong cell is put at the outer edge (`E` or `*`) exactly when that reach goes past the edge. It's put at a seam (`#`, `+` or `*`) exactly when that reach takes in a place across a seam that its tile wasn't lent. Unless the tiler clips, that place may be past the edge. The reach is the recommended border or the remedy's. If there's neither, its choice is only tested, and so are the choice between `#` and `+`, and telling whether your tiler clips, pads or wraps.
 

@@ -121,6 +121,15 @@ pub spec fn Bench.passes_cells<T: Cell, U: Cell, E>(
   }
 }
 
+// Whether the tiler passes every tiling, and cell by cell too if it has no corners.
+pub spec fn Bench.passes_strictly<T: Cell, U: Cell, E>(
+  self,
+  tiler: Tiler<T>,
+  operation: fn(Grid<T>, Place) -> Grid<U> fails E,
+) -> Bool {
+  @passes(tiler, operation) and (tiler.borrows_corners or @passes_cells(tiler, operation))
+}
+
 // Whether it holds these samples, with this operation's results and these options' tilings.
 pub spec fn Bench.is_for<T: Cell, U: Cell, E>(
   self,
@@ -263,7 +272,7 @@ pub fn Bench.attempt<T: Cell, U: Cell, E>(
 }
 
 // Runs each cell as a tile by itself, which puts a corner on every side of it. That takes a whole
-// run's work for each cell of a piece, so it's too slow for a search to do at each step.
+// run's work for each cell of a piece, so a search does it as seldom as it can.
 pub fn Bench.try_cells<T: Cell, U: Cell, E>(
   self,
   tiler: Tiler<T>,
@@ -279,4 +288,17 @@ pub fn Bench.try_cells<T: Cell, U: Cell, E>(
   }
 
   true
+}
+
+// Like `attempt`, but a tiler without corners also has to pass cell by cell.
+pub fn Bench.attempt_strictly<T: Cell, U: Cell, E>(
+  self,
+  tiler: Tiler<T>,
+  operation: fn(Grid<T>, Place) -> Grid<U> fails E,
+) -> Passed? fails Problem | E {
+  claim if succeeds and result is some(passed) { passed.border == tiler.border }
+  claim if succeeds { (result is not none) == @passes_strictly(tiler, operation) }
+
+  passed = try @attempt(tiler, operation)
+  if tiler.borrows_corners or @try_cells(tiler, operation) { passed } else { none }
 }

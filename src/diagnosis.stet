@@ -70,8 +70,7 @@ pub fn find_remedy<T: Cell, U: Cell, E>(
   claim if succeeds and result is some(remedy) {
     is_met(survey, remedy.tiler)
       and limit.covers(remedy.tiler.border)
-      and bench.passes(remedy.tiler, operation)
-      and (remedy.tiler.borrows_corners or bench.passes_cells(remedy.tiler, operation))
+      and bench.passes_strictly(remedy.tiler, operation)
   }
 
   for candidate in alternatives(survey, tiler, limit) {

@@ -45,4 +45,11 @@ pub fn subtract_from_max(grid: Grid<Int>) -> Grid<Int> {
 }
 
 // Multiples of 10, with no blank edge.
-pub fn tens() -> Grid<Int> { Grid.filled_by(32, 32, (x, y) => 10 * ((x * x + 3 * y) % 10)) }
+pub fn tens() -> Grid<Int> {
+  Grid.filled_by(32, 32, (x, y) => 10 * ((x * x + 3 * y) % 10))
+}
+
+// Too small to test any border, and the only one of these with a 7.
+pub fn tiny() -> Grid<Int> {
+  Grid.of_cells(3, 3, [10, 20, 30, 40, 50, 60, 70, 80, 7]) else panic("it has nine cells")
+}

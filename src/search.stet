@@ -68,7 +68,7 @@ pub fn check_needed<T: Cell, U: Cell, E>(
     }
 
     large = bench.only(sample => can_test(sample, axis, width))
-    if large.attempt(Tiler { ..working, border: narrower }, operation) is not none {
+    if large.attempt_strictly(Tiler { ..working, border: narrower }, operation) is not none {
       fail Problem.untested_border(working.border)
     }
   }
@@ -88,17 +88,12 @@ pub fn recommend<T: Cell, U: Cell, E>(
 ) -> Passed? fails Problem | E {
   claim if succeeds and result is some(passed) {
     found = Tiler { ..tiler, border: passed.border }
-    is_met(survey, found)
-      and limit.covers(found.border)
-      and bench.passes(found, operation)
-      and (tiler.borrows_corners or bench.passes_cells(found, operation))
+    is_met(survey, found) and limit.covers(found.border) and bench.passes_strictly(found, operation)
   }
 
   // A guess that's right is never turned down, or made any wider.
-  spec is_right = is_met(survey, tiler)
-    and limit.covers(tiler.border)
-    and bench.passes(tiler, operation)
-    and (tiler.borrows_corners or bench.passes_cells(tiler, operation))
+  spec is_right =
+    is_met(survey, tiler) and limit.covers(tiler.border) and bench.passes_strictly(tiler, operation)
 
   claim if succeeds and is_right {
     result is some(passed) and tiler.border.covers(passed.border)
@@ -107,56 +102,89 @@ pub fn recommend<T: Cell, U: Cell, E>(
   reach = survey.reach(tiler.x_edges is :wrap, tiler.y_edges is :wrap)
   if not limit.covers(reach) or (survey.is_diagonal and not tiler.borrows_corners) { return none }
 
-  borders = candidates(reach, tiler.border, limit)
-  for tried, candidate in borders {
+  guess =
+    Border.by_side(side => tiler.border.width(side).clamp(reach.width(side), limit.width(side)))
+  for tried, candidate in candidates(reach, guess, limit) {
     invariant if is_right { tried == 0 or (tried == 1 and tiler.border != reach) }
 
-    var best = bench.attempt(Tiler { ..tiler, border: candidate }, operation) else continue
+    wide = bench.attempt(Tiler { ..tiler, border: candidate }, operation) else continue
+    best = narrow(bench, wide, reach, tiler, is_strict: false, operation)
 
-    // Narrows each side by bisection.
-    for side in Side.all {
-      var low = reach.width(side)
-      while low < best.border.width(side) {
-        invariant best.border.covers(reach)
-          and candidate.covers(best.border)
-          and low >= reach.width(side)
-        invariant bench.passes(Tiler { ..tiler, border: best.border }, operation)
-        decreases best.border.width(side) - low
-
-        middle = (low + best.border.width(side)) / 2
-        narrower = Tiler { ..tiler, border: best.border.with_width(side, middle) }
-        if bench.attempt(narrower, operation) is some(passed) {
-          best = passed
-        } else {
-          low = middle + 1
-        }
-      }
-    }
-
-    // Strips have no corners, so a rare feature that needs one may have met none so far. If it
-    // does need one, a wider border wouldn't help.
+    // Strips have no corners, so a rare feature that needs one may have met none so far.
     if tiler.borrows_corners or bench.try_cells(Tiler { ..tiler, border: best.border }, operation) {
       return best
     }
 
-    return none
+    // Or it needs either of two sides, and no tiling cut both at once. Then the guess may still be
+    // right. Wider borders would take too long to run cell by cell.
+    if guess == best.border { return none }
+    own = bench.attempt_strictly(Tiler { ..tiler, border: guess }, operation) else return none
+    return narrow(bench, own, reach, tiler, is_strict: true, operation)
   }
 
   none
 }
 
+// Narrows each side of a border that passed by bisection, but never below the reach.
+fn narrow<T: Cell, U: Cell, E>(
+  bench: Bench<T, U>,
+  wide: Passed,
+  reach: Border,
+  tiler: Tiler<T>,
+  is_strict: Bool,
+  operation: fn(Grid<T>, Place) -> Grid<U> fails E,
+) -> Passed fails Problem | E {
+  require wide.border.covers(reach)
+
+  claim if succeeds {
+    wide.border.covers(result.border) and result.border.covers(reach)
+  }
+
+  claim if succeeds and result.border != wide.border {
+    found = Tiler { ..tiler, border: result.border }
+    bench.passes(found, operation) and (not is_strict or bench.passes_strictly(found, operation))
+  }
+
+  var best = wide
+  for side in Side.all {
+    var low = reach.width(side)
+    while low < best.border.width(side) {
+      invariant best.border.covers(reach)
+        and wide.border.covers(best.border)
+        and low >= reach.width(side)
+      invariant if best.border != wide.border {
+        found = Tiler { ..tiler, border: best.border }
+        bench.passes(found, operation)
+          and (not is_strict or bench.passes_strictly(found, operation))
+      }
+
+      decreases best.border.width(side) - low
+
+      middle = (low + best.border.width(side)) / 2
+      narrower = Tiler { ..tiler, border: best.border.with_width(side, middle) }
+      outcome = if is_strict {
+        bench.attempt_strictly(narrower, operation)
+      } else {
+        bench.attempt(narrower, operation)
+      }
+
+      if outcome is some(passed) { best = passed } else { low = middle + 1 }
+    }
+  }
+
+  best
+}
+
 // The reach itself, then the guess, and then ever wider borders up to the limit.
 fn candidates(reach: Border, guess: Border, limit: Border) -> List<Border> {
-  require limit.covers(reach)
+  require limit.covers(guess) and guess.covers(reach)
 
   claim every border in result { border.covers(reach) and limit.covers(border) }
   claim result.first() == reach
-  claim if guess.covers(reach) and limit.covers(guess) and guess != reach { result.get(1) == guess }
+  claim if guess != reach { result.get(1) == guess }
 
   var borders: List<Border> = [reach]
-  borders.push_unique(
-    Border.by_side(side => guess.width(side).clamp(reach.width(side), limit.width(side)))
-  )
+  borders.push_unique(guess)
 
   widest = max(max(limit.left, limit.right), max(limit.up, limit.down))
   var extra = 1

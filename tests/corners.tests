@@ -1,6 +1,6 @@
 // Tilers that borrow no corners, which also have to be right with each cell as a tile.
 import seams { Border, Grid, Options, Tiler, Tiling, examine }
-import /src/examples { box_sum, tens }
+import /src/examples { box_sum, tens, tiny }
 
 // Turns a 7 into an 8 if there's an 8 at any of these offsets from it.
 fn spread(grid: Grid<Int>, offsets: [(Int, Int)]) -> Grid<Int> {
@@ -26,6 +26,13 @@ test "a tiler isn't turned down because a narrower border fails cell by cell" {
   report = examine([sample], tiler, (grid, _) => spread(grid, offsets))
   expect report.is_enough() and report.remedy is none and report.made_up.is_empty()
   expect report.signs == [:hidden_influence] and report.recommended == Border { up: 1 }
+}
+
+test "a large sample vouches for a border that it only needs cell by cell" {
+  offsets = [(-1, 0), (0, -1)]
+  samples = [with_feature(tens(), 21, 13, offsets), tiny()]
+  tiler = Tiler<Int> { border: Border.all(1), borrows_corners: false }
+  expect examine(samples, tiler, (grid, _) => spread(grid, offsets)).is_enough()
 }
 
 test "a box still needs its corners" {
