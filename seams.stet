@@ -92,6 +92,18 @@ pub fn examine<T: Cell, U: Cell, E>(
       and (if result.remedy is some(other) { surveys.is_met(seen, other) })
   }
 
+  // No border is recommended or offered if only samples that are too small to test it need it.
+  claim if succeeds {
+    seen = probe.probe(tried, options, operation, result.made_up.size)
+    tests = benches.prepare(tried, options, operation)
+    (if result.recommended is some(border) {
+      search.is_needed(samples, tests, seen, Tiler { ..tiler, border }, operation)
+    })
+      and (if result.remedy is some(other) {
+        search.is_needed(samples, tests, seen, other, operation)
+      })
+  }
+
   // A tiler is never approved if some influence was seen to come from beyond what it borrows.
   claim if succeeds and result.is_enough() {
     tiler.border.covers(result.reach) and (tiler.borrows_corners or not result.needs_corners)

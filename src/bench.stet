@@ -1,5 +1,5 @@
 // The samples, their results when they're run whole, and the tilings that they're tried with.
-import ./border { Border }
+import ./border { Axis, Border }
 import ./cell { Cell, Tolerance }
 import ./comparison { map_tiling, tiling_passes, try_tiling }
 import ./error_map { ErrorMap, is_map_of, is_zoned, zoning_for }
@@ -192,11 +192,6 @@ pub fn prepare<T: Cell, U: Cell, E>(
   Bench { subjects, tolerance: options.tolerance }
 }
 
-// The same bench, with just some of its samples.
-pub fn Bench.only<T: Cell, U: Cell>(self, is_kept: fn(Grid<T>) -> Bool) -> Bench<T, U> {
-  Bench { subjects: @subjects.filter(subject => is_kept(subject.input)), tolerance: @tolerance }
-}
-
 pub spec fn Bench.is_true<T: Cell, U: Cell, E>(
   self,
   trial: Trial,
@@ -301,4 +296,42 @@ pub fn Bench.attempt_strictly<T: Cell, U: Cell, E>(
 
   passed = try @attempt(tiler, operation)
   if tiler.borrows_corners or @try_cells(tiler, operation) { passed } else { none }
+}
+
+// Whether the sample is large enough to test a border of this width along the axis.
+pub fn can_test<T: Cell>(sample: Grid<T>, axis: Axis, width: Size) -> Bool {
+  width == 0 or 2 * width + 2 <= if axis is :x { sample.width } else { sample.height }
+}
+
+// Whether the tiler goes wrong on a sample that's large enough to test this width along the axis.
+pub spec fn Bench.fails_on_large<T: Cell, U: Cell, E>(
+  self,
+  axis: Axis,
+  width: Size,
+  tiler: Tiler<T>,
+  operation: fn(Grid<T>, Place) -> Grid<U> fails E,
+) -> Bool {
+  opaque
+  any subject in @subjects {
+    can_test(subject.input, axis, width)
+      and not Bench { subjects: [subject], tolerance: @tolerance }.passes_strictly(tiler, operation)
+  }
+}
+
+pub fn Bench.finds_error_on_large<T: Cell, U: Cell, E>(
+  self,
+  axis: Axis,
+  width: Size,
+  tiler: Tiler<T>,
+  operation: fn(Grid<T>, Place) -> Grid<U> fails E,
+) -> Bool fails Problem | E {
+  claim if succeeds { result == @fails_on_large(axis, width, tiler, operation) }
+
+  for subject in @subjects {
+    if not can_test(subject.input, axis, width) { continue }
+    alone = Bench { subjects: [subject], tolerance: @tolerance }
+    if alone.attempt_strictly(tiler, operation) is none { return true }
+  }
+
+  false
 }

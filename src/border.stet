@@ -68,6 +68,14 @@ pub fn Border.covers_along(self, axis: Axis, other: Border) -> Bool {
   @width(axis.before) >= other.width(axis.before) and @width(axis.after) >= other.width(axis.after)
 }
 
+// The same border, cut down to this width on both sides along the axis.
+pub fn Border.capped_along(self, axis: Axis, width: Size) -> Border {
+  match axis {
+    :x => Border { ..self, left: min(@left, width), right: min(@right, width) }
+    :y => Border { ..self, up: min(@up, width), down: min(@down, width) }
+  }
+}
+
 // The wider of its two sides along the axis.
 pub fn Border.widest_along(self, axis: Axis) -> Size {
   max(@width(axis.before), @width(axis.after))

@@ -1,5 +1,5 @@
 // Looks for a border to recommend.
-import ./bench { Bench, Passed }
+import ./bench { Bench, Passed, can_test }
 import ./border { Axis, Border, Side }
 import ./cell { Cell }
 import ./grid { Grid }
@@ -57,25 +57,66 @@ pub fn check_needed<T: Cell, U: Cell, E>(
   working: Tiler<T>,
   operation: fn(Grid<T>, Place) -> Grid<U> fails E,
 ) fails Problem | E {
+  claim if succeeds { is_needed(samples, bench, survey, working, operation) }
+
   for axis in Axis.all {
-    width = working.border.widest_along(axis)
-    if samples.all(sample => can_test(sample, axis, width)) { continue }
-    if survey.has_tested(axis, width) { continue }
-
-    var narrower = working.border
-    for side in [axis.before, axis.after] {
-      narrower = narrower.with_width(side, min(narrower.width(side), width - 1))
-    }
-
-    large = bench.only(sample => can_test(sample, axis, width))
-    if large.attempt_strictly(Tiler { ..working, border: narrower }, operation) is not none {
+    if not has_witness(samples, bench, survey, working, axis, operation) {
       fail Problem.untested_border(working.border)
     }
   }
 }
 
-fn can_test<T: Cell>(sample: Grid<T>, axis: Axis, width: Size) -> Bool {
-  width == 0 or 2 * width + 2 <= if axis is :x { sample.width } else { sample.height }
+fn has_witness<T: Cell, U: Cell, E>(
+  samples: [Grid<T>],
+  bench: Bench<T, U>,
+  survey: Survey,
+  working: Tiler<T>,
+  axis: Axis,
+  operation: fn(Grid<T>, Place) -> Grid<U> fails E,
+) -> Bool fails Problem | E {
+  claim if succeeds {
+    result == is_needed_along(samples, bench, survey, working, axis, operation)
+  }
+
+  width = working.border.widest_along(axis)
+  if samples.all(sample => can_test(sample, axis, width)) { return true }
+  if survey.has_tested(axis, width) { return true }
+
+  narrower = Tiler { ..working, border: working.border.capped_along(axis, width - 1) }
+  bench.finds_error_on_large(axis, width, narrower, operation)
+}
+
+pub spec fn is_needed<T: Cell, U: Cell, E>(
+  samples: [Grid<T>],
+  bench: Bench<T, U>,
+  survey: Survey,
+  working: Tiler<T>,
+  operation: fn(Grid<T>, Place) -> Grid<U> fails E,
+) -> Bool {
+  is_needed_along(samples, bench, survey, working, :x, operation)
+    and is_needed_along(samples, bench, survey, working, :y, operation)
+}
+
+// Whether a sample that's large enough to test the border's width along the axis has shown a need
+// for it, by a disturbance or by going wrong with less. If none is too small, there's no doubt.
+spec fn is_needed_along<T: Cell, U: Cell, E>(
+  samples: [Grid<T>],
+  bench: Bench<T, U>,
+  survey: Survey,
+  working: Tiler<T>,
+  axis: Axis,
+  operation: fn(Grid<T>, Place) -> Grid<U> fails E,
+) -> Bool {
+  width = working.border.widest_along(axis)
+  width == 0
+    or (every sample in samples { can_test(sample, axis, width) })
+    or survey.has_tested(axis, width)
+    or bench.fails_on_large(
+      axis,
+      width,
+      Tiler { ..working, border: working.border.capped_along(axis, width - 1) },
+      operation,
+    )
 }
 
 // Finds a border that works with this tiler's edges and corners. Its own border is only a guess.
