@@ -36,3 +36,13 @@ test "so is one in a remedy, though the user's own edges fail on the large sampl
 
   expect refused == Border { left: 1, up: 2 }
 }
+
+test "a large sample's need on one side doesn't vouch for the opposite side" {
+  // A 7 takes the first cell of its row, however far away that is.
+  tiler = Tiler<Int> { border: Border.all(2) }
+  refused = refused_border([tens(), tiny()], tiler, grid => {
+    box_sum(replace_sevens(grid, -grid.width, 0), Border { right: 2 })
+  })
+
+  expect refused == Border { left: 2, right: 2 }
+}
