@@ -1,5 +1,5 @@
 // A border is never offered just because the samples that need it are too small to show it failing.
-import seams { Border, Grid, Tiler, examine }
+import seams { Border, Edge, Grid, Options, Side, Tiler, examine }
 import /src/examples { box_sum, tens, tiny }
 
 // Replaces each 7 by the cell at this offset, or by the nearest one to that.
@@ -14,8 +14,14 @@ fn refused_border(
   samples: [Grid<Int>],
   tiler: Tiler<Int>,
   operation: fn(Grid<Int>) -> Grid<Int>,
+  options: Options<Int> = Options {},
 ) -> Border? {
-  _ = examine(samples, tiler, (grid, _) => operation(grid)) catch :untested_border(border) {
+  _ = examine(
+    samples,
+    tiler,
+    (grid, _) => operation(grid),
+    options,
+  ) catch :untested_border(border) {
     return border
   }
 
@@ -45,4 +51,51 @@ test "a large sample's need on one side doesn't vouch for the opposite side" {
   })
 
   expect refused == Border { left: 2, right: 2 }
+}
+
+type Radius = Int where 0 <= it <= 3
+type Near = Int where 1 <= it <= 2
+
+test "a border is refused just when a tiny sample needs more on some side than a large one does" (
+  sides: [Radius; 4],
+  side: Side,
+  distance: Near,
+  is_in_large: Bool,
+  is_padded: Bool,
+  borrows_corners: Bool,
+) {
+  set_time_limit(120s)
+
+  // Every cell needs the box. Only a 7 needs the cell at that distance on that side.
+  box = Border { left: sides[0], right: sides[1], up: sides[2], down: sides[3] }
+  rare = Border {}.with_width(side, distance)
+  (dx, dy) = (rare.right - rare.left, rare.down - rare.up)
+  (background, corner) = (tens(), tiny())
+  small = Grid<Int>.filled_by(3, 3, (x, y) => if dx + dy < 0 {
+    corner.at(x, y)
+  } else {
+    corner.at(2 - x, 2 - y)
+  })
+
+  large = Grid<Int>.filled_by(10, 10, (x, y) => {
+    if is_in_large and x == 4 and y == 4 { 7 } else { background.at(x, y) }
+  })
+
+  edges: Edge<Int> = if is_padded { :constant(0) } else { :clip }
+  tiler = Tiler<Int> { border: Border {}, x_edges: edges, y_edges: edges, borrows_corners }
+  refused = refused_border(
+    [large, small],
+    tiler,
+    grid => {
+      (sums, replaced) = (box_sum(grid, box), replace_sevens(grid, dx, dy))
+      Grid.filled_by(grid.width, grid.height, (x, y) => 1000 * sums.at(x, y) + replaced.at(x, y))
+    },
+    Options { random_probes: 0, uneven_tilings: 0, probes_flat_grids: false },
+  )
+
+  if is_in_large or box.covers(rare) {
+    expect refused is none
+  } else {
+    expect refused == box.with_width(side, distance)
+  }
 }
