@@ -42,6 +42,8 @@
   of the first sample of its size with a blank edge. Its last cell differs from its first, and from
   that sample's last if there's a third value. It's disturbed like any sample, but has no say in the
   choice of values.
+- A large sample's need on one side doesn't vouch for the opposite side. But if a tiny sample only
+  shows an influence there, and no sample has errors without it, the opposite side's width will do.
 - A border without corners is recommended only if it also passes with each cell as a tile by itself.
   That run has no map, so a tiler can be missing corners though none of its trials has an error. If
   the narrowed border fails it, the user's own is tried, widened to the reach, but none that's wider.

@@ -98,7 +98,7 @@ These hold for calls that return. Those that speak of the operation's results ar
 - **Tilings.** Each tiling that's tried fits its sample and has a trial in the report, apart from the cell-by-cell run below. They include strips one cell thick each way. The choice of the others, and the order of a tiling's widths and heights, are only tested.
 - **Reach.** Every planned disturbance is made, one cell at a time, and every result that it changes by more than the tolerance is within the reported reach. The plan has each sample's corners, edge middles and center, or every cell if `random_probes` is that large. The choice of values, of random cells and of cells on flat grids is only tested. So is that the reach is no wider than what was seen.
 - **Recommendations.** A recommended border, or a remedy, borrows as far as every such influence went, and borrows corners if any was diagonal. Along an axis where it wraps, that may be the other way around the grid. It matched the whole result, within the tolerance, in every cell of every tiling of every sample. If it has no corners, it also matched with each cell as a tile by itself. That it's narrow, and that one is found when your own border is wrong, are only tested.
-- **Sample size.** Your border, a recommended one and a remedy's each have a sample that's large enough to test them, as described above. That's checked on every call, and what's proved is that the check is exact and never skipped. Along each axis where some sample is too small for a recommended or a remedy's border, a large enough one went wrong with a narrower border, or showed influence going that far. That's checked on every call too, and proved never to be skipped. Telling how far influence went on those samples is only tested.
+- **Sample size.** Your border, a recommended one and a remedy's each have a sample that's large enough to test them, as described above. That's checked on every call, and what's proved is that the check is exact and never skipped. Along each axis where some sample is too small for a recommended or a remedy's border, a large enough one went wrong with a narrower border, or showed influence going that far. The same holds of each side by itself, if any sample goes wrong with one cell less there. That's checked on every call too, and proved never to be skipped. Telling how far influence went on those samples is only tested.
 - **The verdict.** `is_enough()` is true only if your tiler covers the reach, borrows the corners that were seen to be needed, and matches in every cell of every tiling. Such a tiler is always approved, unless it has no corners and fails cell by cell with its own border. One that's turned down always gets a sign. Which signs it gets is only tested.
 - **Error maps.** A map has each cell's difference from the whole result, and marks a cell exactly when that's more than the tolerance or is NaN. For F64 cells, no tolerance lets a NaN or an infinity pass for anything else. The differences of integers, F32s, Bools and arrays are only tested. Every difference is rounded to an F64.
 - **Zones.** Given a reach, a wrong cell is put at the outer edge (`E` or `*`) exactly when that reach goes past the edge. It's put at a seam (`#`, `+` or `*`) exactly when that reach takes in a place across a seam that its tile wasn't lent. Unless the tiler clips, that place may be past the edge. The reach is the recommended border or the remedy's. If there's neither, its choice is only tested, and so are the choice between `#` and `+`, and telling whether your tiler clips, pads or wraps.

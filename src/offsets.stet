@@ -66,9 +66,16 @@ pub fn Offsets.around(self) -> Extent {
   extent
 }
 
-// Whether influence went at least this far in a grid that's large enough to test so wide a border.
-pub fn Offsets.has_tested(self, distance: Size) -> Bool {
-  @seen.any(((size, offset)) => distance <= shorter_way(size, offset).abs() <= size / 2 - 1)
+// How far influence went in grids that are large enough to test so wide a border.
+pub fn Offsets.tested(self) -> Extent {
+  var extent = Extent {}
+  for (size, offset) in @seen {
+    way = shorter_way(size, offset)
+    if way.abs() > size / 2 - 1 { continue }
+    extent = Extent { before: max(extent.before, -way), after: max(extent.after, way) }
+  }
+
+  extent
 }
 
 fn Offsets.largest_size_below(self, limit: Int) -> Length? {

@@ -48,8 +48,8 @@ pub fn check_testable<T: Cell>(samples: [Grid<T>], border: Border) fails Problem
 }
 
 // A sample that's too small for a border may pass just because each tile sees all of it, and a
-// blank one passes with any border. So along each axis, the width of a border that passed has to be
-// needed by a sample that's large enough to test it.
+// blank one passes with any border. So the width of a border that passed has to be needed by a
+// sample that's large enough to test it.
 pub fn check_needed<T: Cell, U: Cell, E>(
   samples: [Grid<T>],
   bench: Bench<T, U>,
@@ -59,33 +59,62 @@ pub fn check_needed<T: Cell, U: Cell, E>(
 ) fails Problem | E {
   claim if succeeds { is_needed(samples, bench, survey, working, operation) }
 
+  tested = survey.tested_reach()
   for axis in Axis.all {
-    if not has_witness(samples, bench, survey, working, axis, operation) {
-      fail Problem.untested_border(working.border)
-    }
+    is_vouched_for = vouches_along(samples, bench, tested, working, axis, operation)
+      and vouches_on(samples, bench, tested, working, axis, axis.before, operation)
+      and vouches_on(samples, bench, tested, working, axis, axis.after, operation)
+    if not is_vouched_for { fail Problem.untested_border(working.border) }
   }
 }
 
-fn has_witness<T: Cell, U: Cell, E>(
+// Whether a large enough sample needs the border's wider side along the axis.
+fn vouches_along<T: Cell, U: Cell, E>(
   samples: [Grid<T>],
   bench: Bench<T, U>,
-  survey: Survey,
+  tested: Border,
   working: Tiler<T>,
   axis: Axis,
   operation: fn(Grid<T>, Place) -> Grid<U> fails E,
 ) -> Bool fails Problem | E {
   claim if succeeds {
-    result == is_needed_along(samples, bench, survey, working, axis, operation)
+    result == is_needed_along(samples, bench, tested, working, axis, operation)
   }
 
   width = working.border.widest_along(axis)
+  if width <= tested.widest_along(axis) { return true }
   if samples.all(sample => can_test(sample, axis, width)) { return true }
-  if survey.has_tested(axis, width) { return true }
 
   narrower = Tiler { ..working, border: working.border.capped_along(axis, width - 1) }
   bench.finds_error_on_large(axis, width, narrower, operation)
 }
 
+// Whether one needs this side too, or else no sample goes wrong with less of it. That lets by an
+// influence that the probes only happened to see on a small sample, such as one off a mirrored
+// edge.
+fn vouches_on<T: Cell, U: Cell, E>(
+  samples: [Grid<T>],
+  bench: Bench<T, U>,
+  tested: Border,
+  working: Tiler<T>,
+  axis: Axis,
+  side: Side,
+  operation: fn(Grid<T>, Place) -> Grid<U> fails E,
+) -> Bool fails Problem | E {
+  claim if succeeds {
+    result == is_needed_on(samples, bench, tested, working, axis, side, operation)
+  }
+
+  width = working.border.width(side)
+  if width <= tested.width(side) { return true }
+  if samples.all(sample => can_test(sample, axis, width)) { return true }
+
+  narrower = Tiler { ..working, border: working.border.with_width(side, width - 1) }
+  bench.finds_error_on_large(axis, width, narrower, operation)
+    or bench.attempt_strictly(narrower, operation) is not none
+}
+
+// Whether no part of the border is there just for samples that are too small to test it.
 pub spec fn is_needed<T: Cell, U: Cell, E>(
   samples: [Grid<T>],
   bench: Bench<T, U>,
@@ -93,8 +122,13 @@ pub spec fn is_needed<T: Cell, U: Cell, E>(
   working: Tiler<T>,
   operation: fn(Grid<T>, Place) -> Grid<U> fails E,
 ) -> Bool {
-  is_needed_along(samples, bench, survey, working, :x, operation)
-    and is_needed_along(samples, bench, survey, working, :y, operation)
+  tested = survey.tested_reach()
+  is_needed_along(samples, bench, tested, working, :x, operation)
+    and is_needed_along(samples, bench, tested, working, :y, operation)
+    and is_needed_on(samples, bench, tested, working, :x, :left, operation)
+    and is_needed_on(samples, bench, tested, working, :x, :right, operation)
+    and is_needed_on(samples, bench, tested, working, :y, :up, operation)
+    and is_needed_on(samples, bench, tested, working, :y, :down, operation)
 }
 
 // Whether a sample that's large enough to test the border's width along the axis has shown a need
@@ -102,21 +136,38 @@ pub spec fn is_needed<T: Cell, U: Cell, E>(
 spec fn is_needed_along<T: Cell, U: Cell, E>(
   samples: [Grid<T>],
   bench: Bench<T, U>,
-  survey: Survey,
+  tested: Border,
   working: Tiler<T>,
   axis: Axis,
   operation: fn(Grid<T>, Place) -> Grid<U> fails E,
 ) -> Bool {
   width = working.border.widest_along(axis)
-  width == 0
-    or (every sample in samples { can_test(sample, axis, width) })
-    or survey.has_tested(axis, width)
-    or bench.fails_on_large(
-      axis,
-      width,
-      Tiler { ..working, border: working.border.capped_along(axis, width - 1) },
-      operation,
-    )
+  if width > tested.widest_along(axis)
+      and any sample in samples { not can_test(sample, axis, width) } {
+    narrower = Tiler { ..working, border: working.border.capped_along(axis, width - 1) }
+    bench.fails_on_large(axis, width, narrower, operation)
+  }
+}
+
+// Whether a large enough sample has shown a need for this side, if any goes wrong with less of it.
+spec fn is_needed_on<T: Cell, U: Cell, E>(
+  samples: [Grid<T>],
+  bench: Bench<T, U>,
+  tested: Border,
+  working: Tiler<T>,
+  axis: Axis,
+  side: Side,
+  operation: fn(Grid<T>, Place) -> Grid<U> fails E,
+) -> Bool {
+  opaque
+  width = working.border.width(side)
+  if width <= tested.width(side) or every sample in samples { can_test(sample, axis, width) } {
+    return true
+  }
+
+  narrower = Tiler { ..working, border: working.border.with_width(side, width - 1) }
+  bench.passes_strictly(narrower, operation)
+    or bench.fails_on_large(axis, width, narrower, operation)
 }
 
 // Finds a border that works with this tiler's edges and corners. Its own border is only a guess.

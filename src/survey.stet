@@ -52,12 +52,10 @@ pub fn Survey.reach(self, wraps_x: Bool, wraps_y: Bool) -> Border {
 // The reach if opposite edges were joined.
 pub fn Survey.around(self) -> Border { @reach(true, true) }
 
-// Whether influence went at least this far on a sample that's large enough to show where it ends.
-pub fn Survey.has_tested(self, axis: Axis, distance: Size) -> Bool {
-  match axis {
-    :x => @across.has_tested(distance)
-    :y => @down.has_tested(distance)
-  }
+// How far influence went on samples that are large enough to show where it ends.
+pub fn Survey.tested_reach(self) -> Border {
+  (across, down) = (@across.tested(), @down.tested())
+  Border { left: across.before, right: across.after, up: down.before, down: down.after }
 }
 
 pub fn Survey.farthest_along(self, axis: Axis) -> Influence? {

@@ -99,3 +99,18 @@ test "a border is refused just when a tiny sample needs more on some side than a
     expect refused == box.with_width(side, distance)
   }
 }
+
+test "an influence off a mirrored edge isn't refused because only a tiny sample's probes met it" {
+  // The first column reads the third, which isn't probed in the large sample.
+  tiler = Tiler<Int> { border: Border { left: 2, right: 2 }, x_edges: :mirror }
+  report = examine(
+    [tens(), tiny()],
+    tiler,
+    (grid, _) => {
+      Grid<Int>.filled_by(grid.width, grid.height, (x, y) => grid.nearest((x - 2).abs(), y))
+    },
+    Options<Int> { random_probes: 0 },
+  )
+
+  expect report.is_enough() and report.reach == tiler.border
+}
