@@ -255,12 +255,30 @@ pub fn Bench.attempt<T: Cell, U: Cell, E>(
   claim if succeeds and result is some(passed) { passed.border == tiler.border }
   claim if succeeds { (result is not none) == @passes(tiler, operation) }
 
-  for subject in @subjects {
-    for tiling in subject.tilings {
+  // The samples take turns, so a blank one's costly strips aren't run before a busy one can fail.
+  var turn: Size = 0
+  while @subjects.any(subject => turn < subject.tilings.size) {
+    invariant every subject in @subjects {
+      every i in 0..min(turn, subject.tilings.size) {
+        tiling_passes(
+          subject.input,
+          subject.whole,
+          subject.tilings[i],
+          tiler,
+          @tolerance,
+          operation,
+        )
+      }
+    }
+
+    for subject in @subjects {
+      tiling = subject.tilings.get(turn) else continue
       if not try_tiling(subject.input, subject.whole, tiling, tiler, @tolerance, operation) {
         return none
       }
     }
+
+    turn += 1
   }
 
   Passed { border: tiler.border }

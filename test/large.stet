@@ -1,5 +1,5 @@
-// Examines a sample of 512 x 512 cells, with a right tiler and with faults that make the search
-// work hardest.
+// Examines samples of 512 x 512 cells and a long signal, with a right tiler and with faults that
+// make the search work hardest.
 import random
 import seams { Border, Grid, Tiler }
 
@@ -51,5 +51,15 @@ fn main() -> u8 {
   hidden = seams.examine([on_black], padded, (grid, _) => blur(grid))
   Console.print(hidden.summary())
   if hidden.signs != [:wrong_edges] or hidden.made_up.size != 1 { return 1 }
+
+  // Wide borders pass on this signal itself, so the search has to reach the made-up one first.
+  burst =
+    Grid<u8>.filled_by(100_000, 1, (x, _) => if 5000 <= x < 30_000 { u8(1 + x % 9) } else { 0 })
+  gated = seams.examine([burst], Tiler<u8> { border: Border {} }, (grid, _) => {
+    Grid<u8>.filled_by(grid.width, 1, (x, y) => if x % 2 == 0 { grid.at(x, y) } else { 0 })
+  })
+
+  Console.print(gated.summary())
+  if gated.signs is not [:position_dependence(_)] { return 1 }
   0
 }
