@@ -54,7 +54,7 @@ An edge is blank if its outermost row or column holds one value throughout, even
 | `x_edges`, `y_edges` | What lies past the outer edge: `:clip` (the default, no padding), `:nearest` (aa\|abcd), `:reflect` (ba\|abcd), `:mirror` (cb\|abcd), `:wrap` or `:constant(value)` |
 | `borrows_corners` | Set it to false if nothing comes from diagonal neighbors |
 
-**Options** can be left out. Pass `Options<F64> { tolerance: 1e-9 }` if rounding may differ, since the default is an exact match. src/options.stet has the others: the numbers of tilings and probes, the seed, extra values to disturb cells with, and whether to probe flat grids too.
+**Options** can be left out. Pass `Options<F64> { tolerance: 1e-9 }` if rounding may differ, since the default is an exact match. src/options.stet has the others: the numbers of tilings and probes, the seed, extra values to disturb cells with, whether to probe flat grids too, and whether to make up samples.
 
 `examine` fails with a `Problem` if it can't measure anything, as when the samples are too small or all one value. If the operation fails, that failure reaches you unchanged.
 
