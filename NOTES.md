@@ -1,19 +1,16 @@
 # Notes
 
 ## Open questions about the spec
-- **Should a tiler with corners be run cell by cell too?** It isn't, since a border of b would cost
-  (2b + 1)² more runs. So if a rare feature needs either the cell on its left or the one above it,
-  and no tiling cuts both, a border of 0 with corners passes, though it gets that cell wrong. It's
-  also the remedy for a tiler without corners whose own border is too narrow for such a feature,
-  which is said to be missing corners.
-- **Should a tiler without corners always be run cell by cell with its own border?** It's only run
-  so if the narrowed border fails, since a generous border would cost far more. So it can be approved
-  though what fills its own, wider corners would mislead the operation at a rare feature.
+- **What should be said if the samples can test the reach, but not the whole blocks that cover it?**
+  A 3 x 3 box with a block of 8 x 8 needs a border of 8, which takes a sample 32 across. On one that's
+  24 across, a border of 0 is FAILED with nothing recommended. The reach of 1 can be tested, so it
+  isn't called global, and the signs are a narrow border and unexplained errors. Nothing tells the
+  user that a larger sample would help.
 
 ## Rules that must always hold
 1. In every trial, each cell is in the interior of exactly one tile.
-2. A recommended border is at least as wide as every influence that was observed.
-3. A recommended border has passed every tiling that was tried, on every sample.
+2. A border that's recommended or offered covers every influence that was seen from beyond a block.
+3. It has passed every tiling that was tried with that block, on every sample.
 4. An error at the grid's outer edge is never counted as an internal seam, nor the other way round.
 5. No cell that's off by more than the tolerance is reported as right, even if it's NaN.
 6. A border is never recommended, or offered in a remedy, just because the samples were too small to
@@ -22,11 +19,18 @@
 8. The same call always gives the same report.
 9. A tiler that meets the observed reach, and is right with its own border in everything that's
    tried, is approved unless the call is refused.
+10. Every cut is between blocks. If the user's border is whole blocks, every piece that the operation
+    is given starts at a multiple of the block, and is whole blocks across along each axis where its
+    sample is.
+11. A border that's recommended or offered is whole blocks on each side, except that a right tiler is
+    never recommended a side that's wider than its own.
+12. With a block of 1 x 1, blocks change no answer, unless a remedy with a block is found.
 
 ## Other rules that a user would notice
 - An operation that changes the grid's size is refused. Its cells may change type.
 - If the operation fails, the call ends, even on a piece that the user's own tiler would never cut.
-  That can be a thinner piece, or one that's placed outside the grid.
+  That can be a thinner piece, one that's placed outside the grid, or one that's cut to try another
+  block.
 - An error that's near both a seam and the outer edge goes in a count of its own, and in neither of
   theirs.
 - Nothing is recommended if only a border as wide as the samples passes.
@@ -40,33 +44,45 @@
 - A tiler that mirrors needs a border on the side that it mirrors from. So `left: 2` is turned down
   for an operation that looks two to the left and mirrors, though it has no errors.
 - Each sample is tried as one tile, in halves, in quarters with the origin at 0, 1 and 3, in random
-  uneven tiles, and in strips one cell thick each way. Repeats are dropped.
+  uneven tiles, and in strips one block thick each way, all counted in blocks. Repeats are dropped.
 - A blank edge holds exactly one value, whatever the tolerance. NaN counts as one value.
 - A made-up sample has about equal shares of the values, shuffled. Its first cell differs from that
   of the first sample of its size with a blank edge. Its last cell differs from its first, and from
   that sample's last if there's a third value. It's disturbed like any sample, but has no say in the
   choice of values.
-- A border without corners is recommended only if it also passes with each cell as a tile by itself.
-  That run has no map, so a tiler can be missing corners though none of its trials has an error. If
-  the narrowed border fails it, the user's own is tried, widened to the reach, but none that's wider.
+- A border without corners is recommended only if it also passes with each block as a tile by itself.
+  That run has no map, so a tiler can be missing corners though none of its trials has an error. Only
+  if the narrowed border fails it is the user's own tried, widened to the reach and to whole blocks,
+  but none that's wider.
+- A tiler with corners is never run block by block, nor is a remedy with corners.
 - Cells are disturbed with up to four far-apart values from the samples, so the operation sees no
   value that the user didn't supply. The same is done on flat grids of those values, and what's seen
   there counts toward the reach.
+- The block that holds the center is disturbed at its four corners and along its diagonal, which
+  wraps around if the block isn't square. That's done on the flat grids too.
 - Along an axis that wraps, influence is measured the shorter way around, unless the reach that was
   seen on larger samples already takes it in the other way.
 - NaN matches NaN, and is infinitely far from any number. An array is as wrong as its worst item.
-- The recommended border is narrowed one side at a time, never below the reach. It can be narrower
-  than the user's.
-- Zones use the border that passed as their reach, or else the observed one. On a side where
-  influence is global, they use the user's border plus one. So a wrong cell in the outermost row
-  counts as `elsewhere` if the operation looks at no neighbors.
+- The recommended border is narrowed one side at a time, by whole blocks, and never below the reach.
+  It can be narrower than the user's.
+- Influence is hidden only if the recommended border is wider than the reach rounded up to whole
+  blocks.
+- A border is said to split blocks if it isn't whole blocks, covers the reach and has errors, and some
+  border is recommended.
+- Zones use the border that passed with the user's block as their reach, or else the observed one. On
+  a side where influence is global, they use the user's border plus one. So a wrong cell in the
+  outermost row counts as `elsewhere` if the operation looks at no neighbors.
 - Other edges are tried only on an axis that the tiler pads, or where influence wraps. That's the
   only time an operation is given a place outside the grid by a tiler that clips.
 - If no tiler passes, influence is said to wrap only if its way around is within half the widest
   border that can be tested. Any farther, and it's reported as global.
 - A tiler without corners fills them with the interior's nearest cell. If both axes pad with a
   constant, the y axis's fills the corners.
-- Position dependence is looked for only if no border or remedy passes, by shifts of up to 16 cells
-  or a quarter of the sample.
-- Tile origins aren't aligned to any block size, so an operation that needs them to be is reported
-  as depending on position, with its period.
+- Position dependence is looked for only if no border or remedy passes, by shifts of whole blocks, up
+  to 16 blocks or a quarter of the sample. Periods are in cells.
+- If each axis that depends on position has a period, those are tried as the block, with the user's
+  on any other axis. The user's edges and corners come first, and then those of the other remedies.
+  One that the samples can't test is passed over, and the call isn't refused for that.
+- A remedy's block has its own reach, from the same disturbances and those of its own middle block.
+  The report's reach, trials, maps and signs of position dependence go by the user's block, and the
+  other signs go by the remedy.
