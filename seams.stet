@@ -4,6 +4,7 @@
 pub module
 
 import ./src/bench as benches
+import ./src/block as blocks
 import ./src/border as borders
 import ./src/cell
 import ./src/diagnosis
@@ -25,6 +26,7 @@ pub trait Cell = cell.Cell
 pub type Grid<T: Copy + Owned> = grids.Grid<T>
 pub type Length = grids.Length
 pub type Border = borders.Border
+pub type Block = blocks.Block
 pub type Edge<T: Copy + Owned> = tilers.Edge<T>
 pub type Tiler<T: Copy + Owned> = tilers.Tiler<T>
 pub type Options<T: Copy + Owned> = settings.Options<T>
@@ -214,7 +216,7 @@ pub fn examine<T: Cell, U: Cell, E>(
 }
 
 // Runs the operation on each tile with its border, and joins the interiors of the results. Use it
-// to look at one trial's result, or to try a tiling of your own.
+// to look at one trial's result, or to try a tiling of your own, which has to cut between blocks.
 pub fn run_tiled<T: Copy + Owned, U: Copy + Owned, E>(
   grid: Grid<T>,
   tiling: Tiling,

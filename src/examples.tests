@@ -53,3 +53,28 @@ pub fn tens() -> Grid<Int> {
 pub fn tiny() -> Grid<Int> {
   Grid.of_cells(3, 3, [10, 20, 30, 40, 50, 60, 70, 80, 7]) else panic("it has nine cells")
 }
+
+pub fn land(width: Length = 64, height: Length = 64) -> Grid<Int> {
+  Grid.filled_by(width, height, (x, y) => (7 * x * x + 13 * y * y + 5 * x * y + x) % 101)
+}
+
+// Gives each cell the sum of its block, with the blocks counted from the piece's first cell. It
+// repeats the nearest cell beyond the edge.
+pub fn pool(grid: Grid<Int>, width: Length, height: Length) -> Grid<Int> {
+  (columns, rows) = (grid.width.ceil_div(width), grid.height.ceil_div(height))
+  sums = Grid<Int>.filled_by(columns, rows, (column, row) => {
+    var sum = 0
+    for dy in 0..height {
+      for dx in 0..width { sum += grid.nearest(column * width + dx, row * height + dy) }
+    }
+
+    sum
+  })
+
+  Grid.filled_by(grid.width, grid.height, (x, y) => sums.at(x / width, y / height))
+}
+
+// A small pooling network.
+pub fn net(grid: Grid<Int>) -> Grid<Int> {
+  box_sum(pool(box_sum(grid, Border.all(1)), 4, 4), Border.all(1))
+}

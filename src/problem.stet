@@ -12,6 +12,7 @@ pub type Problem =
   // are numbered after the user's.
   | not_repeatable(Size)
   | tiling_does_not_fit
+  | tiling_splits_block
   // The width and height of what the operation was given, and of what it returned.
   | size_changed((Int, Int), (Int, Int))
 
@@ -30,6 +31,7 @@ pub Problem is Shown {
       :not_repeatable(sample) =>
         "the operation gave two results for the same input, at sample {sample}"
       :tiling_does_not_fit => "the tiles' widths and heights don't add up to the grid's"
+      :tiling_splits_block => "the tiling cuts through one of the tiler's blocks"
       :size_changed(given, returned) => {
         "the operation was given {given.0} x {given.1} cells and returned {returned.0} x {returned.1}"
       }

@@ -1,4 +1,5 @@
 // Runs an operation on a whole grid, or tile by tile as the user's own program would.
+import ./block { Block }
 import ./border { Axis, Border }
 import ./grid { Grid, Length }
 import ./problem { Problem }
@@ -24,6 +25,8 @@ pub data Tiler<T: Copy + Owned> {
   // If false, nothing is borrowed from diagonal neighbors, as in a simulation that only exchanges
   // rows and columns. Those parts of the border repeat the interior's corner cell.
   borrows_corners: Bool = true,
+  // Tiles are only cut between blocks of this size. The border needn't be whole blocks.
+  block: Block = Block {},
 }
 
 pub fn Tiler.edges(self, axis: Axis) -> Edge<T> {
@@ -35,7 +38,8 @@ pub fn Tiler.edges(self, axis: Axis) -> Edge<T> {
 
 pub fn Tiler.description(self) -> Text {
   corners = if @borrows_corners { "" } else { "; no corners" }
-  "border {@border}; x edges {edge_name(@x_edges)}, y edges {edge_name(@y_edges)}{corners}"
+  block = if @block == Block {} { "" } else { "; block {@block}" }
+  "border {@border}; x edges {edge_name(@x_edges)}, y edges {edge_name(@y_edges)}{corners}{block}"
 }
 
 fn edge_name<T: Copy + Owned>(edge: Edge<T>) -> Str {
@@ -81,6 +85,8 @@ pub fn run_tiled<T: Copy + Owned, U: Copy + Owned, E>(
   operation: fn(Grid<T>, Place) -> Grid<U> fails E,
 ) -> Grid<U> fails Problem | E {
   claim (fails :tiling_does_not_fit) == not tiling.fits(grid.width, grid.height)
+  claim (fails :tiling_splits_block)
+    == (tiling.fits(grid.width, grid.height) and not tiling.cuts_between(tiler.block))
   claim if succeeds { result.width == grid.width and result.height == grid.height }
 
   // Each cell is in exactly one tile, and holds what the operation gave for it in that tile.
@@ -98,6 +104,7 @@ pub fn run_tiled<T: Copy + Owned, U: Copy + Owned, E>(
   }
 
   if not tiling.fits(grid.width, grid.height) { fail Problem.tiling_does_not_fit }
+  if not tiling.cuts_between(tiler.block) { fail Problem.tiling_splits_block }
 
   tiles = tiling.tiles()
   var joined: Grid<U>? = none

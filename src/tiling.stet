@@ -1,5 +1,6 @@
 // Ways to cut a grid into tiles.
 import random
+import ./block { Block }
 import ./grid { Length }
 
 // The positions from start up to, but not including, end.
@@ -57,6 +58,12 @@ pub fn Tiling.regular(
 
 pub fn Tiling.fits(self, width: Int, height: Int) -> Bool {
   @widths.sum() == width and @heights.sum() == height
+}
+
+// Whether every cut is between blocks. The last tiles end at the grid's edge, which isn't a cut.
+pub fn Tiling.cuts_between(self, block: Block) -> Bool {
+  (every i in 0..@widths.size - 1 { @widths[i] % block.width == 0 })
+    and (every i in 0..@heights.size - 1 { @heights[i] % block.height == 0 })
 }
 
 // Lists the tiles row by row.
