@@ -97,7 +97,7 @@ pub fn examine<T: Cell, U: Cell, E>(
   // No border is recommended or offered if only samples that are too small to test it need it.
   claim if succeeds {
     seen = probe.probe(tried, options, operation, result.made_up.size)
-    tests = benches.prepare(tried, options, operation)
+    tests = benches.prepare(tried, options, operation, tiler.block)
     (if result.recommended is some(border) {
       search.is_needed(samples, tests, seen, Tiler { ..tiler, border }, operation)
     })
@@ -122,22 +122,22 @@ pub fn examine<T: Cell, U: Cell, E>(
     benches.passes_every_tiling(tried, options, other, operation)
   }
 
-  // Without corners, it has also matched with a corner on every side of every cell.
+  // Without corners, it has also matched with a corner on every side of every block.
   claim if succeeds and not tiler.borrows_corners and result.recommended is some(border) {
-    benches.passes_cell_by_cell(tried, options.tolerance, Tiler { ..tiler, border }, operation)
+    benches.passes_block_by_block(tried, options.tolerance, Tiler { ..tiler, border }, operation)
   }
 
   claim if succeeds and result.remedy is some(other) and not other.borrows_corners {
-    benches.passes_cell_by_cell(tried, options.tolerance, other, operation)
+    benches.passes_block_by_block(tried, options.tolerance, other, operation)
   }
 
-  // The verdict is exact, except that a tiler without corners can also fail cell by cell, with
+  // The verdict is exact, except that a tiler without corners can also fail block by block, with
   // its own border.
   claim if succeeds {
     is_right = tiler.border.covers(result.reach)
       and (tiler.borrows_corners or not result.needs_corners)
       and benches.passes_every_tiling(tried, options, tiler, operation)
-    spares_corners = benches.passes_cell_by_cell(tried, options.tolerance, tiler, operation)
+    spares_corners = benches.passes_block_by_block(tried, options.tolerance, tiler, operation)
     if result.is_enough() {
       is_right
     } else {
@@ -146,7 +146,10 @@ pub fn examine<T: Cell, U: Cell, E>(
   }
 
   // Every tiling is reported, with a map of just the cells that it got wrong.
-  claim if succeeds { benches.has_every_tiling(result.trials, tried, options) }
+  claim if succeeds {
+    benches.has_every_tiling(result.trials, tried, options, tiler.block)
+  }
+
   claim if succeeds {
     every trial in result.trials {
       benches.is_true_trial(trial, tried, tiler, options.tolerance, operation)
@@ -169,7 +172,7 @@ pub fn examine<T: Cell, U: Cell, E>(
   all = made_up.with_made_up(samples, options)
   survey = probe.probe(all, options, operation, all.size - samples.size)
   reach = survey.reach(tiler.x_edges is :wrap, tiler.y_edges is :wrap)
-  bench = benches.prepare(all, options, operation)
+  bench = benches.prepare(all, options, operation, tiler.block)
   recommended = search.recommend(bench, survey, tiler, limit, operation)?.border
   remedy = if recommended is none {
     diagnosis.find_remedy(bench, survey, tiler, limit, operation)

@@ -1,4 +1,5 @@
 // The samples, their results when they're run whole, and the tilings that they're tried with.
+import ./block { Block }
 import ./border { Axis, Border }
 import ./cell { Cell, Tolerance }
 import ./comparison { map_tiling, tiling_passes, try_tiling }
@@ -13,14 +14,19 @@ import ./tiling { Tiling, has_strips, tilings_to_try }
 pub data Trial { sample: Size, tiling: Tiling, errors: ErrorMap }
 
 // The tilings that a sample is tried with.
-pub fn tilings_for<T: Cell>(samples: [Grid<T>], index: Size, options: Options<T>) -> List<Tiling> {
+pub fn tilings_for<T: Cell>(
+  samples: [Grid<T>],
+  index: Size,
+  options: Options<T>,
+  block: Block,
+) -> List<Tiling> {
   require index < samples.size
 
-  // So "every tiling" is never too few to put a seam on each side of every cell.
-  claim has_strips(result)
+  // So "every tiling" is never too few to put a seam on each side of every block.
+  claim has_strips(result, block)
 
   sample = samples[index]
-  tilings_to_try(sample.width, sample.height, options.uneven_tilings, options.seed +% index)
+  tilings_to_try(sample.width, sample.height, options.uneven_tilings, options.seed +% index, block)
 }
 
 // Whether the tiler matches the whole result in every cell of every tiling of every sample.
@@ -33,14 +39,14 @@ pub spec fn passes_every_tiling<T: Cell, U: Cell, E>(
   opaque
   every index, sample in samples {
     run_whole(sample, operation) returns whole
-      and every tiling in tilings_for(samples, index, options) {
+      and every tiling in tilings_for(samples, index, options, tiler.block) {
         tiling_passes(sample, whole, tiling, tiler, options.tolerance, operation)
       }
   }
 }
 
-// Whether the tiler matches the whole result when each cell of each sample is a tile by itself.
-pub spec fn passes_cell_by_cell<T: Cell, U: Cell, E>(
+// Whether the tiler matches the whole result when each block of each sample is a tile by itself.
+pub spec fn passes_block_by_block<T: Cell, U: Cell, E>(
   samples: [Grid<T>],
   tolerance: Tolerance,
   tiler: Tiler<T>,
@@ -48,9 +54,9 @@ pub spec fn passes_cell_by_cell<T: Cell, U: Cell, E>(
 ) -> Bool {
   opaque
   every sample in samples {
-    cells = Tiling.regular(sample.width, sample.height, 1, 1)
+    blocks = Tiling.regular(sample.width, sample.height, tiler.block.width, tiler.block.height)
     run_whole(sample, operation) returns whole
-      and tiling_passes(sample, whole, cells, tiler, tolerance, operation)
+      and tiling_passes(sample, whole, blocks, tiler, tolerance, operation)
   }
 }
 
@@ -59,9 +65,10 @@ pub spec fn has_every_tiling<T: Cell>(
   trials: [Trial],
   samples: [Grid<T>],
   options: Options<T>,
+  block: Block,
 ) -> Bool {
   every index in 0..samples.size {
-    every tiling in tilings_for(samples, index, options) {
+    every tiling in tilings_for(samples, index, options, block) {
       any trial in trials { trial.sample == index and trial.tiling == tiling }
     }
   }
@@ -108,33 +115,37 @@ pub spec fn Bench.passes<T: Cell, U: Cell, E>(
   }
 }
 
-// Whether the tiler passes with each cell of each sample as a tile by itself.
-pub spec fn Bench.passes_cells<T: Cell, U: Cell, E>(
+// Whether the tiler passes with each block of each sample as a tile by itself.
+pub spec fn Bench.passes_blocks<T: Cell, U: Cell, E>(
   self,
   tiler: Tiler<T>,
   operation: fn(Grid<T>, Place) -> Grid<U> fails E,
 ) -> Bool {
   opaque
   every subject in @subjects {
-    cells = Tiling.regular(subject.input.width, subject.input.height, 1, 1)
-    tiling_passes(subject.input, subject.whole, cells, tiler, @tolerance, operation)
+    blocks = Tiling.regular(
+      subject.input.width, subject.input.height, tiler.block.width, tiler.block.height,
+    )
+    tiling_passes(subject.input, subject.whole, blocks, tiler, @tolerance, operation)
   }
 }
 
-// Whether the tiler passes every tiling, and cell by cell too if it has no corners.
+// Whether the tiler passes every tiling, and block by block too if it has no corners.
 pub spec fn Bench.passes_strictly<T: Cell, U: Cell, E>(
   self,
   tiler: Tiler<T>,
   operation: fn(Grid<T>, Place) -> Grid<U> fails E,
 ) -> Bool {
-  @passes(tiler, operation) and (tiler.borrows_corners or @passes_cells(tiler, operation))
+  @passes(tiler, operation) and (tiler.borrows_corners or @passes_blocks(tiler, operation))
 }
 
-// Whether it holds these samples, with this operation's results and these options' tilings.
+// Whether it holds these samples, with this operation's results and these options' tilings for
+// this block.
 pub spec fn Bench.is_for<T: Cell, U: Cell, E>(
   self,
   samples: [Grid<T>],
   options: Options<T>,
+  block: Block,
   operation: fn(Grid<T>, Place) -> Grid<U> fails E,
 ) -> Bool {
   identical(@tolerance, options.tolerance)
@@ -143,7 +154,7 @@ pub spec fn Bench.is_for<T: Cell, U: Cell, E>(
       identical(subject.input, samples[index])
         and run_whole(samples[index], operation) returns whole
         and identical(subject.whole, whole)
-        and subject.tilings == tilings_for(samples, index, options)
+        and subject.tilings == tilings_for(samples, index, options, block)
     }
 }
 
@@ -154,38 +165,40 @@ pub proof fn bench_stands_for_samples<T: Cell, U: Cell, E>(
   tiler: Tiler<T>,
   operation: fn(Grid<T>, Place) -> Grid<U> fails E,
 ) {
-  require bench.is_for(samples, options, operation)
+  require bench.is_for(samples, options, tiler.block, operation)
 
   claim bench.passes(tiler, operation) == passes_every_tiling(samples, options, tiler, operation)
 
   unfold passes_every_tiling(samples, options, tiler, operation)
 }
 
-pub proof fn cells_stand_for_samples<T: Cell, U: Cell, E>(
+pub proof fn blocks_stand_for_samples<T: Cell, U: Cell, E>(
   bench: Bench<T, U>,
   samples: [Grid<T>],
   options: Options<T>,
   tiler: Tiler<T>,
   operation: fn(Grid<T>, Place) -> Grid<U> fails E,
 ) {
-  about bench.is_for(samples, options, operation), bench.passes_cells(tiler, operation)
+  about bench.is_for(samples, options, tiler.block, operation),
+    bench.passes_blocks(tiler, operation)
 
-  require bench.is_for(samples, options, operation)
+  require bench.is_for(samples, options, tiler.block, operation)
 
-  claim bench.passes_cells(tiler, operation)
-    == passes_cell_by_cell(samples, options.tolerance, tiler, operation)
+  claim bench.passes_blocks(tiler, operation)
+    == passes_block_by_block(samples, options.tolerance, tiler, operation)
 }
 
 pub fn prepare<T: Cell, U: Cell, E>(
   samples: [Grid<T>],
   options: Options<T>,
   operation: fn(Grid<T>, Place) -> Grid<U> fails E,
+  block: Block = Block {},
 ) -> Bench<T, U> fails Problem | E {
-  claim if succeeds { result.is_for(samples, options, operation) }
+  claim if succeeds { result.is_for(samples, options, block, operation) }
 
   var subjects = List<Subject<T, U>>()
   for index, input in samples {
-    tilings = tilings_for(samples, index, options)
+    tilings = tilings_for(samples, index, options, block)
     subjects.push(Subject { input, whole: run_whole(input, operation), tilings })
   }
 
@@ -284,18 +297,20 @@ pub fn Bench.attempt<T: Cell, U: Cell, E>(
   Passed { border: tiler.border }
 }
 
-// Runs each cell as a tile by itself, which puts a corner on every side of it. That takes a whole
-// run's work for each cell of a piece, so a search does it as seldom as it can.
-pub fn Bench.try_cells<T: Cell, U: Cell, E>(
+// Runs each block as a tile by itself, which puts a corner on every side of it. That takes a whole
+// run's work for each block of a piece, so a search does it as seldom as it can.
+pub fn Bench.try_blocks<T: Cell, U: Cell, E>(
   self,
   tiler: Tiler<T>,
   operation: fn(Grid<T>, Place) -> Grid<U> fails E,
 ) -> Bool fails Problem | E {
-  claim if succeeds { result == @passes_cells(tiler, operation) }
+  claim if succeeds { result == @passes_blocks(tiler, operation) }
 
   for subject in @subjects {
-    cells = Tiling.regular(subject.input.width, subject.input.height, 1, 1)
-    if not try_tiling(subject.input, subject.whole, cells, tiler, @tolerance, operation) {
+    blocks = Tiling.regular(
+      subject.input.width, subject.input.height, tiler.block.width, tiler.block.height,
+    )
+    if not try_tiling(subject.input, subject.whole, blocks, tiler, @tolerance, operation) {
       return false
     }
   }
@@ -303,7 +318,7 @@ pub fn Bench.try_cells<T: Cell, U: Cell, E>(
   true
 }
 
-// Like `attempt`, but a tiler without corners also has to pass cell by cell.
+// Like `attempt`, but a tiler without corners also has to pass block by block.
 pub fn Bench.attempt_strictly<T: Cell, U: Cell, E>(
   self,
   tiler: Tiler<T>,
@@ -313,7 +328,7 @@ pub fn Bench.attempt_strictly<T: Cell, U: Cell, E>(
   claim if succeeds { (result is not none) == @passes_strictly(tiler, operation) }
 
   passed = try @attempt(tiler, operation)
-  if tiler.borrows_corners or @try_cells(tiler, operation) { passed } else { none }
+  if tiler.borrows_corners or @try_blocks(tiler, operation) { passed } else { none }
 }
 
 // Whether the sample is large enough to test a border of this width along the axis.

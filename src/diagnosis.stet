@@ -104,7 +104,7 @@ fn alternatives<T: Cell>(survey: Survey, tiler: Tiler<T>, limit: Border) -> List
     others.push(Remedy { tiler: Tiler { ..tiler, x_edges, y_edges }, changes_edges: true })
     if not tiler.borrows_corners {
       others.push(Remedy {
-        tiler: Tiler { border: tiler.border, x_edges, y_edges },
+        tiler: Tiler { ..tiler, x_edges, y_edges, borrows_corners: true },
         changes_edges: true,
       })
     }

@@ -203,12 +203,13 @@ pub fn recommend<T: Cell, U: Cell, E>(
     best = narrow(bench, wide, reach, tiler, is_strict: false, operation)
 
     // Strips have no corners, so a rare feature that needs one may have met none so far.
-    if tiler.borrows_corners or bench.try_cells(Tiler { ..tiler, border: best.border }, operation) {
+    if tiler.borrows_corners
+        or bench.try_blocks(Tiler { ..tiler, border: best.border }, operation) {
       return best
     }
 
     // Or it needs either of two sides, and no tiling cut both at once. Then the guess may still be
-    // right. Wider borders would take too long to run cell by cell.
+    // right. Wider borders would take too long to run block by block.
     if guess == best.border { return none }
     own = bench.attempt_strictly(Tiler { ..tiler, border: guess }, operation) else return none
     return narrow(bench, own, reach, tiler, is_strict: true, operation)

@@ -122,10 +122,10 @@ pub fn Tiling.tiles(self) -> List<Tile> {
   tiles
 }
 
-// Whether every column is a tile in one of the tilings, and every row in another.
-pub spec fn has_strips(tilings: [Tiling]) -> Bool {
-  tilings.any(tiling => tiling.widths.all(width => width == 1))
-    and tilings.any(tiling => tiling.heights.all(height => height == 1))
+// Whether every column of blocks is a tile in one of the tilings, and every row in another.
+pub spec fn has_strips(tilings: [Tiling], block: Block) -> Bool {
+  tilings.any(tiling => tiling.widths.all(width => width <= block.width))
+    and tilings.any(tiling => tiling.heights.all(height => height <= block.height))
 }
 
 // The tilings that a sample of this size is tried with, without repeats.
@@ -134,10 +134,42 @@ pub fn tilings_to_try(
   height: Length,
   uneven_count: Size,
   seed: Int,
+  block: Block = Block {},
 ) -> List<Tiling> {
   claim result.size >= 1
+  claim every tiling in result { tiling.fits(width, height) and tiling.cuts_between(block) }
+  claim has_strips(result, block)
+
+  (columns, rows) = (width.ceil_div(block.width), height.ceil_div(block.height))
+  tilings_in_blocks(columns, rows, uneven_count, seed).map(tiling => Tiling {
+    widths: in_cells(tiling.widths, block.width, width),
+    heights: in_cells(tiling.heights, block.height, height),
+  })
+}
+
+// Turns counts of blocks into lengths. The last block is cut short at the total.
+fn in_cells(counts: [Length], block: Length, total: Length) -> List<Length> {
+  require counts.sum() == total.ceil_div(block)
+
+  claim result.sum() == total and result.size == counts.size
+  claim every i in 0..result.size - 1 { result[i] % block == 0 }
+  claim every i in 0..result.size { result[i] <= counts[i] * block }
+
+  var lengths = List<Length>(), rest: Size = total
+  for count in counts {
+    next = min(rest, count * block)
+    lengths.push(next)
+    rest -= next
+  }
+
+  lengths
+}
+
+// The same tilings, with every size counted in blocks.
+fn tilings_in_blocks(width: Length, height: Length, uneven_count: Size, seed: Int) -> List<Tiling> {
+  claim result.size >= 1
   claim every tiling in result { tiling.fits(width, height) }
-  claim has_strips(result)
+  claim has_strips(result, Block {})
 
   // A single tile has no seams, so it shows the outer edge by itself.
   var tilings: List<Tiling> = [Tiling.regular(width, height, width, height)]
@@ -157,7 +189,7 @@ pub fn tilings_to_try(
     tilings.push_unique(Tiling { widths, heights })
   }
 
-  // Strips put a seam on each side of every cell, so they cut through even a rare feature. They
+  // Strips put a seam on each side of every block, so they cut through even a rare feature. They
   // cost the most, so they come last.
   tilings.push_unique(Tiling.regular(width, height, 1, height))
   tilings.push_unique(Tiling.regular(width, height, width, 1))

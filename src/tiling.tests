@@ -37,3 +37,29 @@ test "the seed decides the uneven tilings" {
 }
 
 expect tilings_to_try(1, 1, 4, 1).size == 1
+
+test "with a block, the tilings are those of the grid of blocks, cut short at its edge" {
+  tilings = tilings_to_try(125, 31, 4, 1, Block { width: 4, height: 2 })
+  expect tilings.map(tiling => Tiling {
+    widths: tiling.widths.map(width => width.ceil_div(4)),
+    heights: tiling.heights.map(height => height.ceil_div(2)),
+  }) == tilings_to_try(32, 16, 4, 1)
+
+  expect tilings.has(Tiling { widths: [12, 32, 32, 32, 17], heights: [6, 8, 8, 8, 1] })
+}
+
+test "every tile starts at a multiple of the block, even one that's larger than the grid" (
+  width: Small,
+  height: Small,
+  block_width: Small,
+  block_height: Small,
+  seed: Int,
+) {
+  block = Block { width: block_width, height: block_height }
+  for tiling in tilings_to_try(width, height, 3, seed, block) {
+    expect tiling.fits(width, height)
+    for tile in tiling.tiles() {
+      expect tile.columns.start % block_width == 0 and tile.rows.start % block_height == 0
+    }
+  }
+}

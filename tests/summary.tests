@@ -1,4 +1,4 @@
-import seams { Border, Grid, Options, Tiler, examine }
+import seams { Block, Border, Grid, Options, Tiler, examine }
 import /src/examples { cross_sum, noise }
 
 test "a summary of a pass" {
@@ -43,4 +43,10 @@ test "a summary says how many samples were made up, and why" {
 
   summary = examine(samples, Tiler<Int> { border: Border {} }, (grid, _) => grid).summary()
   expect summary.lines()[4..] == ["Added {added} after yours, since blank edges can hide faults."]
+}
+
+test "a summary names any block but 1 x 1" {
+  tiler = Tiler<Int> { border: Border {}, block: Block { width: 4 } }
+  expect examine([noise(16, 16)], tiler, (grid, _) => grid).summary().lines()[0]
+    == "PASSED with border left 0, right 0, up 0, down 0; x edges clip, y edges clip; block 4 x 1"
 }
