@@ -84,7 +84,7 @@ pub fn examine<T: Cell, U: Cell, E>(
   // The reach takes in what every disturbance changed, and so do the recommendation and the remedy.
   claim if succeeds {
     result.made_up.size < tried.size
-      and probe.probe(tried, options, operation, result.made_up.size) returns seen
+      and probe.probe(tried, options, operation, result.made_up.size, tiler.block) returns seen
       and probe.has_probed_all(seen, tried, options, operation, result.made_up.size)
       and result.reach == seen.reach(tiler.x_edges is :wrap, tiler.y_edges is :wrap)
       and result.needs_corners == seen.is_diagonal
@@ -96,7 +96,7 @@ pub fn examine<T: Cell, U: Cell, E>(
 
   // No border is recommended or offered if only samples that are too small to test it need it.
   claim if succeeds {
-    seen = probe.probe(tried, options, operation, result.made_up.size)
+    seen = probe.probe(tried, options, operation, result.made_up.size, tiler.block)
     tests = benches.prepare(tried, options, operation, tiler.block)
     (if result.recommended is some(border) {
       search.is_needed(samples, tests, seen, Tiler { ..tiler, border }, operation)
@@ -158,7 +158,7 @@ pub fn examine<T: Cell, U: Cell, E>(
 
   // Each wrong cell is in the right zone, going by the border that passed or else by what was seen.
   claim if succeeds {
-    seen = probe.probe(tried, options, operation, result.made_up.size)
+    seen = probe.probe(tried, options, operation, result.made_up.size, tiler.block)
     looks = result.recommended
       else result.remedy?.border
       else diagnosis.zoning_reach(seen, tiler.border, search.widest_testable(samples))
@@ -170,7 +170,7 @@ pub fn examine<T: Cell, U: Cell, E>(
   limit = search.widest_testable(samples)
 
   all = made_up.with_made_up(samples, options)
-  survey = probe.probe(all, options, operation, all.size - samples.size)
+  survey = probe.probe(all, options, operation, all.size - samples.size, tiler.block)
   reach = survey.reach(tiler.x_edges is :wrap, tiler.y_edges is :wrap)
   bench = benches.prepare(all, options, operation, tiler.block)
   recommended = search.recommend(bench, survey, tiler, limit, operation)?.border

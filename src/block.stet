@@ -1,9 +1,21 @@
 // The grid of blocks that tiles are cut on.
 import ./grid { Length }
+import ./tiling { Span }
 
 // Blocks count from the grid's first cell, and the last ones may be cut short.
 pub data Block { width: Length = 1, height: Length = 1 }
 
 pub Block is Shown {
   fn text(self) -> Text { "{@width} x {@height}" }
+}
+
+// The block that holds a position, along an axis of this size whose blocks have this length.
+pub fn block_around(at: Int, length: Length, size: Length) -> Span {
+  require 0 <= at < size
+
+  claim result.has(at) and 0 <= result.start and result.start % length == 0
+  claim result.end == min(result.start + length, size)
+
+  start = at - at % length
+  Span { start, end: min(start + length, size) }
 }

@@ -1,7 +1,8 @@
 // How far influence went along one axis, measured as if the opposite edges were joined.
 import ./grid { Length }
 
-// Each offset from a changed cell to its cause, with the size of the grid where it was seen.
+// Each offset from a changed block to its cause, with the size of the grid where it was seen. That
+// size counts the block as one cell, so that it's the sum of the two ways around.
 pub type Offsets { seen: Set<(Length, Int)> = Set() }
   claim every entry in @seen { -entry.0 < entry.1 < entry.0 }
 

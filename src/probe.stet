@@ -1,5 +1,6 @@
 // Chooses single-cell disturbances, and runs the operation on each.
 import random
+import ./block { Block, block_around }
 import ./cell { Cell, Tolerance, differs, distance }
 import ./grid { Grid, Length, Point }
 import ./options { Options }
@@ -26,7 +27,7 @@ pub spec fn has_probed_all<T: Cell, U: Cell, E>(
 
   require made_up_count < samples.size
 
-  Plan { backgrounds, values, points } = plan_for(samples, options, made_up_count)
+  Plan { backgrounds, values, points } = plan_for(samples, options, made_up_count, survey.block)
   points.size == samples.size and every index, sample in samples {
     has_probed(survey, sample, points[index], values, options.tolerance, operation)
       and (not options.probes_flat_grids
@@ -47,11 +48,11 @@ spec fn has_probed_flat<T: Cell, U: Cell, E>(
 ) -> Bool {
   every background in backgrounds {
     Grid.filled(width, height, background) returns _
-      and center_and_corners(width, height) returns _
+      and flat_points(width, height, survey.block) returns _
       and has_probed(
         survey,
         Grid.filled(width, height, background),
-        center_and_corners(width, height),
+        flat_points(width, height, survey.block),
         values,
         tolerance,
         operation,
@@ -96,17 +97,18 @@ pub fn probe<T: Cell, U: Cell, E>(
   options: Options<T>,
   operation: fn(Grid<T>, Place) -> Grid<U> fails E,
   made_up_count: Size = 0,
+  block: Block = Block {},
 ) -> Survey fails Problem | E {
   require made_up_count < samples.size
 
   claim if succeeds {
-    has_probed_all(result, samples, options, operation, made_up_count)
+    result.block == block and has_probed_all(result, samples, options, operation, made_up_count)
   }
 
-  Plan { backgrounds, values, points } = plan_for(samples, options, made_up_count)
+  Plan { backgrounds, values, points } = plan_for(samples, options, made_up_count, block)
   if values.all(value => not differs(value, values[0], 0.0)) { fail Problem.no_contrast }
 
-  var survey = Survey.new(), sizes = Set<(Length, Length)>()
+  var survey = Survey.new(block), sizes = Set<(Length, Length)>()
   for index, sample in samples {
     invariant every i in 0..index {
       has_probed(survey, samples[i], points[i], values, options.tolerance, operation)
@@ -147,7 +149,7 @@ fn disturb_flat<T: Cell, U: Cell, E>(
     has_probed_flat(survey, width, height, backgrounds, values, options.tolerance, operation)
   }
 
-  points = center_and_corners(width, height)
+  points = flat_points(width, height, survey.block)
   for background in backgrounds {
     flat = Grid.filled(width, height, background)
     disturb(edit survey, sample, flat, points, values, options, operation)
@@ -239,17 +241,24 @@ fn farthest_from<T: Cell>(values: [T], samples: [Grid<T>]) -> T? {
   farthest
 }
 
-fn plan_for<T: Cell>(samples: [Grid<T>], options: Options<T>, made_up_count: Size) -> Plan<T> {
+fn plan_for<T: Cell>(
+  samples: [Grid<T>],
+  options: Options<T>,
+  made_up_count: Size,
+  block: Block,
+) -> Plan<T> {
   require made_up_count < samples.size
 
   claim result.points.size == samples.size
   claim every index, sample in samples {
     are_enough(result.points[index], sample.width, sample.height, options.random_probes)
+      and spans_block(result.points[index], sample.width, sample.height, block)
   }
 
   var rng = random.new(options.seed), points = List<List<Point>>()
   for sample in samples {
-    points.push(probe_points(sample.width, sample.height, options.random_probes, edit rng))
+    chosen = probe_points(sample.width, sample.height, options.random_probes, edit rng)
+    points.push(with_middle_block(chosen, sample.width, sample.height, block))
   }
 
   backgrounds = contrasting_values(samples[..samples.size - made_up_count])
@@ -299,6 +308,45 @@ fn probe_points(
   }
 
   points.keys()
+}
+
+// The four corners of the block that holds the center, and a cell in each of its rows and columns.
+spec fn spans_block(points: [Point], width: Length, height: Length, block: Block) -> Bool {
+  columns = block_around(width / 2, block.width, width)
+  rows = block_around(height / 2, block.height, height)
+  points.has(Point { x: columns.start, y: rows.start })
+    and points.has(Point { x: columns.end - 1, y: rows.start })
+    and points.has(Point { x: columns.start, y: rows.end - 1 })
+    and points.has(Point { x: columns.end - 1, y: rows.end - 1 })
+    and (every x in columns.start..columns.end {
+      any point in points { point.x == x and rows.has(point.y) }
+    })
+    and (every y in rows.start..rows.end {
+      any point in points { point.y == y and columns.has(point.x) }
+    })
+}
+
+// How far a cell's influence leaves its block depends on where in the block it is.
+fn with_middle_block(points: [Point], width: Length, height: Length, block: Block) -> List<Point> {
+  claim every point in points { result.has(point) }
+  claim spans_block(result, width, height, block)
+
+  columns = block_around(width / 2, block.width, width)
+  rows = block_around(height / 2, block.height, height)
+  var all = Set.of(points)
+  for y in [rows.start, rows.end - 1] {
+    all.extend([Point { x: columns.start, y }, Point { x: columns.end - 1, y }])
+  }
+
+  for i in 0..max(columns.size(), rows.size()) {
+    all.add(Point { x: columns.start + i % columns.size(), y: rows.start + i % rows.size() })
+  }
+
+  all.keys()
+}
+
+fn flat_points(width: Length, height: Length, block: Block) -> List<Point> {
+  with_middle_block(center_and_corners(width, height), width, height, block)
 }
 
 // From a corner, an influence has the whole grid to cross.

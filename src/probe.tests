@@ -1,5 +1,5 @@
 import ./border { Border }
-import ./examples { box_sum, cross_sum, noise, subtract_from_max, wrapping_sum }
+import ./examples { box_sum, cross_sum, noise, pool, subtract_from_max, wrapping_sum }
 
 type Radius = Int where 0 <= it <= 3
 
@@ -54,7 +54,11 @@ test "enough probes try every cell, and one at a time" {
 }
 
 // The cells of the sample that are changed in some run, in order.
-fn disturbed_points(sample: Grid<Int>, options: Options<Int>) -> List<Point> {
+fn disturbed_points(
+  sample: Grid<Int>,
+  options: Options<Int>,
+  block: Block = Block {},
+) -> List<Point> {
   var points = List<Point>()
   _ = probe([sample], Options { ..options, probes_flat_grids: false }, (grid, _) => {
     for at, cell in grid.cells {
@@ -64,7 +68,7 @@ fn disturbed_points(sample: Grid<Int>, options: Options<Int>) -> List<Point> {
     }
 
     grid
-  })
+  }, block: block)
 
   points
 }
@@ -120,4 +124,65 @@ test "an operation may vary from run to run within the tolerance" {
   })
 
   expect survey.farthest_along(:x) is none
+}
+
+type BlockLength = Int where 1 <= it <= 5
+
+test "a box's reach counts from the block's edges, with no random probes" (
+  sides: [Radius; 4],
+  width: BlockLength,
+  height: BlockLength,
+) {
+  box = Border { left: sides[0], right: sides[1], up: sides[2], down: sides[3] }
+  options = Options<Int> { random_probes: 0, probes_flat_grids: false }
+  survey =
+    probe([noise(23, 21)], options, (grid, _) => box_sum(grid, box), block: Block { width, height })
+  expect survey.straight == box and survey.around() == box
+  expect survey.is_diagonal == (box.left + box.right > 0 and box.up + box.down > 0)
+}
+
+test "influence is diagonal only if it leaves the block on both axes" {
+  block = Block { width: 4, height: 3 }
+  pooled = probe([noise(14, 10)], Options<Int> {}, (grid, _) => pool(grid, 4, 3), block: block)
+  expect pooled.straight == Border {} and not pooled.is_diagonal
+
+  crossed =
+    probe([noise(14, 10)], Options<Int> {}, (grid, _) => pool(cross_sum(grid), 4, 3), block: block)
+  expect crossed.straight == Border.all(1) and not crossed.is_diagonal
+}
+
+test "an influence that wraps counts from the block's edge, even if that block is cut short" {
+  (sample, block) = (noise(each(16..20), 2), Block { width: 4 })
+  survey = probe([sample], Options<Int> {}, (grid, _) => {
+    Grid<Int>.filled_by(grid.width, 2, (x, y) => {
+      grid.at((x - 1).floor_mod(grid.width), y) + grid.at((x + 2) % grid.width, y)
+    })
+  }, block: block)
+
+  expect survey.reach(true, false) == Border { left: 1, right: 2 }
+}
+
+test "the middle block is disturbed at its corners, and in each of its rows and columns" {
+  points =
+    disturbed_points(noise(20, 12), Options { random_probes: 0 }, Block { width: 6, height: 4 })
+  inside = points.filter(point => 6 <= point.x < 12 and 4 <= point.y < 8)
+  expect [(6, 4), (11, 4), (6, 7), (11, 7)].all(((x, y)) => inside.has(Point { x, y }))
+  expect Set.of(inside.map(point => point.x)).size == 6
+  expect Set.of(inside.map(point => point.y)).size == 4
+}
+
+test "flat grids show an influence on every side of a block" {
+  // No one cell of the checkers can change which values are around another.
+  checkers = Grid<Int>.filled_by(16, 16, (x, y) => (x + y) % 2)
+  survey = probe(
+    [checkers],
+    Options<Int> {},
+    (grid, _) => {
+      sums = box_sum(grid, Border.all(1))
+      Grid<Bool>.filled_by(grid.width, grid.height, (x, y) => sums.at(x, y) > 0)
+    },
+    block: Block { width: 4, height: 4 },
+  )
+
+  expect survey.straight == Border.all(1)
 }

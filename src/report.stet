@@ -9,11 +9,11 @@ import ./tiler { Tiler }
 pub data Report<T: Copy + Owned> {
   // The tiler that was examined.
   tiler: Tiler<T>,
-  // How far away, on each side, a disturbed cell was seen to change another's result. Along an axis
-  // where the tiler wraps, it's measured the shorter way around, unless a larger sample shows that
-  // it went the other way.
+  // How far away, on each side, a disturbed cell was seen to change another's result, counting from
+  // the edge of that one's block. Along an axis where the tiler wraps, it's measured the shorter
+  // way around, unless a larger sample shows that it went the other way.
   reach: Border,
-  // Whether any influence was diagonal.
+  // Whether any influence left its block on both axes.
   needs_corners: Bool,
   // A border that covers the reach and passed every tiling, with the tiler's own edges and corners.
   recommended: Border?,

@@ -1,9 +1,11 @@
 // Measures how far the influence of one changed cell travels.
+import ./block { Block, block_around }
 import ./border { Axis, Border }
 import ./cell { Cell, Tolerance, differs }
 import ./grid { Grid, Length, Point }
 import ./offsets { Offsets }
 import ./tiler { Tiler }
+import ./tiling { Span }
 
 // Changing the input at one cell changed the result at another.
 pub data Influence { sample: Size, disturbed: Point, changed: Point }
@@ -18,20 +20,22 @@ fn Influence.distance_along(self, axis: Axis) -> Int {
   }
 }
 
-// Sums up the influences seen so far, as the border that a cell needs in order to see their causes.
+// Sums up the influences seen so far, as the border that a block needs in order to see their
+// causes. So each is measured from the edge of the changed cell's block.
 pub type Survey {
+  pub readonly block: Block,
   // Measured across the grid.
   pub readonly straight: Border = Border {},
   // Where each cause was along each axis, for measuring around it.
   across: Offsets = Offsets.new(),
   down: Offsets = Offsets.new(),
-  // Whether any influence left both its row and its column.
+  // Whether any influence left its block on both axes.
   pub readonly is_diagonal: Bool = false,
   farthest_across: Influence? = none,
   farthest_down: Influence? = none,
 }
 
-pub fn Survey.new() -> Survey { Survey {} }
+pub fn Survey.new(block: Block = Block {}) -> Survey { Survey { block } }
 
 // The reach that matters to a tiler, which depends on the axes where it wraps.
 pub fn Survey.reach(self, wraps_x: Bool, wraps_y: Bool) -> Border {
@@ -95,14 +99,40 @@ pub fn Survey.observe<U: Cell>(
 }
 
 fn Survey.record(edit self, influence: Influence, width: Length, height: Length) {
-  dx = influence.disturbed.x - influence.changed.x
-  dy = influence.disturbed.y - influence.changed.y
+  columns = block_around(influence.changed.x, @block.width, width)
+  rows = block_around(influence.changed.y, @block.height, height)
+  (dx, dy) = (columns.offset_to(influence.disturbed.x), rows.offset_to(influence.disturbed.y))
+  if @farthest_across is none or dx.abs() > @straight.widest_along(:x) {
+    @farthest_across = influence
+  }
+
+  if @farthest_down is none or dy.abs() > @straight.widest_along(:y) { @farthest_down = influence }
   @straight.widen_to_reach(dx, dy)
-  @across.add(width, dx)
-  @down.add(height, dy)
+  @across.add(lap(columns, width), dx)
+  @down.add(lap(rows, height), dy)
   if dx != 0 and dy != 0 { @is_diagonal = true }
-  if dx.abs() > (@farthest_across?.distance_along(:x) else -1) { @farthest_across = influence }
-  if dy.abs() > (@farthest_down?.distance_along(:y) else -1) { @farthest_down = influence }
+}
+
+// How many steps it takes to leave a block by one edge, go around the grid and come in by the
+// other.
+fn lap(block: Span, size: Length) -> Length { size - block.size() + 1 }
+
+// Whether it takes in this cause of a change in a grid of this size.
+spec fn Survey.has_seen_change(
+  self,
+  disturbed: Point,
+  x: Int,
+  y: Int,
+  width: Length,
+  height: Length,
+) -> Bool {
+  (columns, rows) = (block_around(x, @block.width, width), block_around(y, @block.height, height))
+  @has_seen(
+    columns.offset_to(disturbed.x),
+    rows.offset_to(disturbed.y),
+    lap(columns, width),
+    lap(rows, height),
+  )
 }
 
 pub spec fn Survey.has_seen(self, dx: Int, dy: Int, width: Length, height: Length) -> Bool {
@@ -124,14 +154,15 @@ pub spec fn Survey.has_seen_changes<U: Cell>(
   after.has_size(before.width, before.height) and every y in 0..before.height {
     every x in 0..before.width {
       if differs(before.at(x, y), after.at(x, y), tolerance) {
-        @has_seen(disturbed.x - x, disturbed.y - y, before.width, before.height)
+        @has_seen_change(disturbed, x, y, before.width, before.height)
       }
     }
   }
 }
 
 pub spec fn Survey.includes(self, earlier: Survey) -> Bool {
-  @straight.covers(earlier.straight)
+  @block == earlier.block
+    and @straight.covers(earlier.straight)
     and @across.includes(earlier.across)
     and @down.includes(earlier.down)
     and (@is_diagonal or not earlier.is_diagonal)
@@ -139,12 +170,13 @@ pub spec fn Survey.includes(self, earlier: Survey) -> Bool {
 
 // Whether the tiler borrows as far as influence was seen to go, and diagonally if it went that way.
 pub spec fn is_met<T: Cell>(survey: Survey, tiler: Tiler<T>) -> Bool {
-  tiler.border.covers(survey.reach(tiler.x_edges is :wrap, tiler.y_edges is :wrap))
+  tiler.block == survey.block
+    and tiler.border.covers(survey.reach(tiler.x_edges is :wrap, tiler.y_edges is :wrap))
     and (tiler.borrows_corners or not survey.is_diagonal)
 }
 
-// Such a tiler lends each cell every other that was seen to change it, even if it's a tile by
-// itself.
+// Such a tiler lends each block every cell that was seen to change it, even if it's a tile by
+// itself. The width and height are laps of the grid.
 pub proof fn no_cause_is_withheld<T: Cell>(
   survey: Survey,
   tiler: Tiler<T>,

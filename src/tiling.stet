@@ -16,6 +16,13 @@ pub fn Span.nearest(self, at: Int) -> Int {
   at.clamp(@start, @end - 1)
 }
 
+// How far past the span's last position this one is, or if that's negative, before its first.
+pub fn Span.offset_to(self, at: Int) -> Int {
+  require @start < @end
+
+  at - @nearest(at)
+}
+
 // A tile's interior, which is the part of the result that it's responsible for.
 pub data Tile { columns: Span, rows: Span }
 
