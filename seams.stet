@@ -63,13 +63,13 @@ pub fn examine<T: Cell, U: Cell, E>(
   options: Options<T> = Options {},
 ) -> Report<T> fails Problem | E {
   // No border is judged, recommended or offered as a remedy unless the samples can test it.
-  claim if succeeds { search.is_testable(samples, tiler.border) }
+  claim if succeeds { search.is_testable(samples, tiler.border, tiler.block) }
   claim if succeeds and result.recommended is some(border) {
-    border.covers(result.reach) and search.is_testable(samples, border)
+    border.covers(result.reach) and search.is_testable(samples, border, tiler.block)
   }
 
   claim if succeeds and result.remedy is some(other) {
-    result.recommended is none and search.is_testable(samples, other.border)
+    result.recommended is none and search.is_testable(samples, other.border, other.block)
   }
 
   // The user's samples are all tried, and then one that's made up for each size with a blank edge.
@@ -161,13 +161,13 @@ pub fn examine<T: Cell, U: Cell, E>(
     seen = probe.probe(tried, options, operation, result.made_up.size, tiler.block)
     looks = result.recommended
       else result.remedy?.border
-      else diagnosis.zoning_reach(seen, tiler.border, search.widest_testable(samples))
+      else diagnosis.zoning_reach(seen, tiler.border, search.widest_testable(samples, tiler.block))
     every trial in result.trials { benches.is_zoned_by(trial, tiler, looks) }
   }
 
   if samples.is_empty() { fail Problem.no_samples }
-  search.check_testable(samples, tiler.border)
-  limit = search.widest_testable(samples)
+  search.check_testable(samples, tiler.border, tiler.block)
+  limit = search.widest_testable(samples, tiler.block)
 
   all = made_up.with_made_up(samples, options)
   survey = probe.probe(all, options, operation, all.size - samples.size, tiler.block)
@@ -182,7 +182,7 @@ pub fn examine<T: Cell, U: Cell, E>(
 
   working = recommended else remedy?.tiler.border
   if working is some(border) {
-    search.check_testable(samples, border)
+    search.check_testable(samples, border, tiler.block)
     search.check_needed(
       samples,
       bench,

@@ -332,8 +332,9 @@ pub fn Bench.attempt_strictly<T: Cell, U: Cell, E>(
 }
 
 // Whether the sample is large enough to test a border of this width along the axis.
-pub fn can_test<T: Cell>(sample: Grid<T>, axis: Axis, width: Size) -> Bool {
-  width == 0 or 2 * width + 2 <= if axis is :x { sample.width } else { sample.height }
+pub fn can_test<T: Cell>(sample: Grid<T>, axis: Axis, width: Size, block: Block) -> Bool {
+  (size, length) = (if axis is :x { sample.width } else { sample.height }, block.length(axis))
+  (width == 0 and length == 1) or 2 * width + 2 * length <= size
 }
 
 // Whether the tiler goes wrong on a sample that's large enough to test this width along the axis.
@@ -346,7 +347,7 @@ pub spec fn Bench.fails_on_large<T: Cell, U: Cell, E>(
 ) -> Bool {
   opaque
   any subject in @subjects {
-    can_test(subject.input, axis, width)
+    can_test(subject.input, axis, width, tiler.block)
       and not Bench { subjects: [subject], tolerance: @tolerance }.passes_strictly(tiler, operation)
   }
 }
@@ -361,7 +362,7 @@ pub fn Bench.finds_error_on_large<T: Cell, U: Cell, E>(
   claim if succeeds { result == @fails_on_large(axis, width, tiler, operation) }
 
   for subject in @subjects {
-    if not can_test(subject.input, axis, width) { continue }
+    if not can_test(subject.input, axis, width, tiler.block) { continue }
     alone = Bench { subjects: [subject], tolerance: @tolerance }
     if alone.attempt_strictly(tiler, operation) is none { return true }
   }

@@ -1,4 +1,5 @@
 // The grid of blocks that tiles are cut on.
+import ./border { Axis }
 import ./grid { Length }
 import ./tiling { Span }
 
@@ -7,6 +8,17 @@ pub data Block { width: Length = 1, height: Length = 1 }
 
 pub Block is Shown {
   fn text(self) -> Text { "{@width} x {@height}" }
+}
+
+pub fn Block.length(self, axis: Axis) -> Length {
+  if axis is :x { @width } else { @height }
+}
+
+// The widest whole number of blocks that's narrower than this width.
+pub fn one_block_less(width: Length, block: Length) -> Size {
+  claim result % block == 0 and width - block <= result < width
+
+  (width - 1) / block * block
 }
 
 // The block that holds a position, along an axis of this size whose blocks have this length.
@@ -19,3 +31,6 @@ pub fn block_around(at: Int, length: Length, size: Length) -> Span {
   start = at - at % length
   Span { start, end: min(start + length, size) }
 }
+
+// The widest border that leaves the first and last strips of a sample this size no cell in common.
+pub fn widest_within(size: Length, block: Length) -> Size { max(size / 2 - block, 0) }

@@ -3,7 +3,11 @@ import ./grid { Length }
 
 // Each offset from a changed block to its cause, with the size of the grid where it was seen. That
 // size counts the block as one cell, so that it's the sum of the two ways around.
-pub type Offsets { seen: Set<(Length, Int)> = Set() }
+pub type Offsets {
+  seen: Set<(Length, Int)> = Set(),
+  // The border that influence showed a need for, in grids that are large enough to test it.
+  pub readonly tested: Extent = Extent {},
+}
   claim every entry in @seen { -entry.0 < entry.1 < entry.0 }
 
 pub fn Offsets.new() -> Offsets { Offsets {} }
@@ -29,12 +33,22 @@ pub spec fn Offsets.includes(self, earlier: Offsets) -> Bool {
   }
 }
 
-pub fn Offsets.add(edit self, size: Length, offset: Int) {
+// The limit is the widest border that the grid can test.
+pub fn Offsets.add(edit self, size: Length, offset: Int, block: Length, limit: Size) {
   require -size < offset < size
 
   claim @has(size, offset) and @includes(old self)
 
   @seen.add((size, offset))
+
+  way = shorter_way(size, offset)
+  if way.abs() > limit { return }
+  needed = min(way.abs().round_up(block), limit)
+  if way < 0 {
+    @tested.before = max(@tested.before, needed)
+  } else {
+    @tested.after = max(@tested.after, needed)
+  }
 }
 
 // An extent that takes in every offset. A small grid can't tell three to the left from one to the
@@ -62,18 +76,6 @@ pub fn Offsets.around(self) -> Extent {
     }
 
     done = next
-  }
-
-  extent
-}
-
-// How far influence went in grids that are large enough to test so wide a border.
-pub fn Offsets.tested(self) -> Extent {
-  var extent = Extent {}
-  for (size, offset) in @seen {
-    way = shorter_way(size, offset)
-    if way.abs() > size / 2 - 1 { continue }
-    extent = Extent { before: max(extent.before, -way), after: max(extent.after, way) }
   }
 
   extent

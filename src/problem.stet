@@ -24,6 +24,7 @@ pub Problem is Shown {
         "every cell of the samples is the same, so there's nothing to disturb them with"
       :samples_too_small(limit) => {
         "the largest sample can only test a border up to {limit}; a border of b needs one 2b + 2 cells across"
+          + ", or 2b + 2k with blocks of k, even if b is 0"
       }
       :untested_border(border) => {
         "only samples that are too small to test it need a border of {border}; put their contents in larger ones"

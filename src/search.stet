@@ -1,5 +1,6 @@
 // Looks for a border to recommend.
 import ./bench { Bench, Passed, can_test }
+import ./block { Block, one_block_less, widest_within }
 import ./border { Axis, Border, Side }
 import ./cell { Cell }
 import ./grid { Grid }
@@ -10,18 +11,19 @@ import ./tiler { Place, Tiler }
 // The widest border that these samples can put to the test, taking each axis by itself. Any
 // operation passes once every tile sees the whole sample. Within this limit, the strips at opposite
 // edges have no cell in common, unless they wrap.
-pub fn widest_testable<T: Cell>(samples: [Grid<T>]) -> Border {
+pub fn widest_testable<T: Cell>(samples: [Grid<T>], block: Block = Block {}) -> Border {
   claim result.left == result.right and result.up == result.down
-  claim result.left == 0 or samples.any(sample => 2 * (result.left + 1) <= sample.width)
-  claim result.up == 0 or samples.any(sample => 2 * (result.up + 1) <= sample.height)
+  claim result.left == 0 or samples.any(sample => 2 * (result.left + block.width) <= sample.width)
+  claim result.up == 0 or samples.any(sample => 2 * (result.up + block.height) <= sample.height)
   claim samples.all(
-    sample => sample.width < 2 * (result.left + 2) and sample.height < 2 * (result.up + 2)
+    sample => sample.width < 2 * (result.left + block.width + 1)
+      and sample.height < 2 * (result.up + block.height + 1)
   )
 
   var across = 0, down = 0
   for sample in samples {
-    across = max(across, sample.width / 2 - 1)
-    down = max(down, sample.height / 2 - 1)
+    across = max(across, widest_within(sample.width, block.width))
+    down = max(down, widest_within(sample.height, block.height))
   }
 
   Border { left: across, right: across, up: down, down }
@@ -29,22 +31,30 @@ pub fn widest_testable<T: Cell>(samples: [Grid<T>]) -> Border {
 
 // Whether some one sample can test all of the border. A wide sample and a tall one won't do, since
 // neither could show what's needed from beyond its corners.
-pub spec fn is_testable<T: Cell>(samples: [Grid<T>], border: Border) -> Bool {
+pub spec fn is_testable<T: Cell>(samples: [Grid<T>], border: Border, block: Block) -> Bool {
   (across, down) = (max(border.left, border.right), max(border.up, border.down))
   any sample in samples {
-    (across == 0 or 2 * across + 2 <= sample.width) and (down == 0 or 2 * down + 2 <= sample.height)
+    ((across == 0 and block.width == 1) or 2 * across + 2 * block.width <= sample.width)
+      and ((down == 0 and block.height == 1) or 2 * down + 2 * block.height <= sample.height)
   }
 }
 
-pub fn check_testable<T: Cell>(samples: [Grid<T>], border: Border) fails Problem {
-  claim succeeds == is_testable(samples, border)
+pub fn check_testable<T: Cell>(samples: [Grid<T>], border: Border, block: Block) fails Problem {
+  claim succeeds == is_testable(samples, border, block)
 
-  for index in 0..samples.size {
-    if widest_testable(samples[index..=index]).covers(border) { return }
-  }
+  if has_large_sample(samples, border, block) { return }
 
   largest = samples.find_max_by(sample => sample.cells.size) else fail :no_samples
-  fail :samples_too_small(widest_testable(samples[largest..=largest]))
+  fail :samples_too_small(widest_testable(samples[largest..=largest], block))
+}
+
+fn has_large_sample<T: Cell>(samples: [Grid<T>], border: Border, block: Block) -> Bool {
+  claim result == is_testable(samples, border, block)
+
+  samples.any(sample => {
+    can_test(sample, :x, border.widest_along(:x), block)
+      and can_test(sample, :y, border.widest_along(:y), block)
+  })
 }
 
 // A sample that's too small for a border may pass just because each tile sees all of it, and a
@@ -83,9 +93,10 @@ fn vouches_along<T: Cell, U: Cell, E>(
 
   width = working.border.widest_along(axis)
   if width <= tested.widest_along(axis) { return true }
-  if samples.all(sample => can_test(sample, axis, width)) { return true }
+  if samples.all(sample => can_test(sample, axis, width, working.block)) { return true }
 
-  narrower = Tiler { ..working, border: working.border.capped_along(axis, width - 1) }
+  less = one_block_less(width, working.block.length(axis))
+  narrower = Tiler { ..working, border: working.border.capped_along(axis, less) }
   bench.finds_error_on_large(axis, width, narrower, operation)
 }
 
@@ -107,9 +118,10 @@ fn vouches_on<T: Cell, U: Cell, E>(
 
   width = working.border.width(side)
   if width <= tested.width(side) { return true }
-  if samples.all(sample => can_test(sample, axis, width)) { return true }
+  if samples.all(sample => can_test(sample, axis, width, working.block)) { return true }
 
-  narrower = Tiler { ..working, border: working.border.with_width(side, width - 1) }
+  less = one_block_less(width, working.block.length(axis))
+  narrower = Tiler { ..working, border: working.border.with_width(side, less) }
   bench.finds_error_on_large(axis, width, narrower, operation)
     or bench.attempt_strictly(narrower, operation) is not none
 }
@@ -143,8 +155,9 @@ spec fn is_needed_along<T: Cell, U: Cell, E>(
 ) -> Bool {
   width = working.border.widest_along(axis)
   if width > tested.widest_along(axis)
-      and any sample in samples { not can_test(sample, axis, width) } {
-    narrower = Tiler { ..working, border: working.border.capped_along(axis, width - 1) }
+      and any sample in samples { not can_test(sample, axis, width, working.block) } {
+    less = one_block_less(width, working.block.length(axis))
+    narrower = Tiler { ..working, border: working.border.capped_along(axis, less) }
     bench.fails_on_large(axis, width, narrower, operation)
   }
 }
@@ -161,11 +174,13 @@ spec fn is_needed_on<T: Cell, U: Cell, E>(
 ) -> Bool {
   opaque
   width = working.border.width(side)
-  if width <= tested.width(side) or every sample in samples { can_test(sample, axis, width) } {
+  if width <= tested.width(side)
+      or every sample in samples { can_test(sample, axis, width, working.block) } {
     return true
   }
 
-  narrower = Tiler { ..working, border: working.border.with_width(side, width - 1) }
+  less = one_block_less(width, working.block.length(axis))
+  narrower = Tiler { ..working, border: working.border.with_width(side, less) }
   bench.passes_strictly(narrower, operation)
     or bench.fails_on_large(axis, width, narrower, operation)
 }

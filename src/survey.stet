@@ -1,5 +1,5 @@
 // Measures how far the influence of one changed cell travels.
-import ./block { Block, block_around }
+import ./block { Block, block_around, widest_within }
 import ./border { Axis, Border }
 import ./cell { Cell, Tolerance, differs }
 import ./grid { Grid, Length, Point }
@@ -56,9 +56,10 @@ pub fn Survey.reach(self, wraps_x: Bool, wraps_y: Bool) -> Border {
 // The reach if opposite edges were joined.
 pub fn Survey.around(self) -> Border { @reach(true, true) }
 
-// How far influence went on samples that are large enough to show where it ends.
+// How far influence went on samples that are large enough to show where it ends, rounded up to
+// whole blocks as far as those can test.
 pub fn Survey.tested_reach(self) -> Border {
-  (across, down) = (@across.tested(), @down.tested())
+  (across, down) = (@across.tested, @down.tested)
   Border { left: across.before, right: across.after, up: down.before, down: down.after }
 }
 
@@ -108,8 +109,8 @@ fn Survey.record(edit self, influence: Influence, width: Length, height: Length)
 
   if @farthest_down is none or dy.abs() > @straight.widest_along(:y) { @farthest_down = influence }
   @straight.widen_to_reach(dx, dy)
-  @across.add(lap(columns, width), dx)
-  @down.add(lap(rows, height), dy)
+  @across.add(lap(columns, width), dx, @block.width, widest_within(width, @block.width))
+  @down.add(lap(rows, height), dy, @block.height, widest_within(height, @block.height))
   if dx != 0 and dy != 0 { @is_diagonal = true }
 }
 
