@@ -72,6 +72,14 @@ pub fn examine<T: Cell, U: Cell, E>(
     result.recommended is none and search.is_testable(samples, other.border, other.block)
   }
 
+  // It's whole blocks, except where a right tiler's own border is kept.
+  claim if succeeds and result.recommended is some(border) {
+    tiler.block.divides(border)
+      or (result.is_enough() and search.is_narrowed_by_blocks(border, tiler.border, tiler.block))
+  }
+
+  claim if succeeds and result.remedy is some(other) { other.block.divides(other.border) }
+
   // The user's samples are all tried, and then one that's made up for each size with a blank edge.
   spec tried = made_up.with_made_up(samples, options)
 

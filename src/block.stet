@@ -1,5 +1,5 @@
 // The grid of blocks that tiles are cut on.
-import ./border { Axis }
+import ./border { Axis, Border, Side }
 import ./grid { Length }
 import ./tiling { Span }
 
@@ -12,6 +12,32 @@ pub Block is Shown {
 
 pub fn Block.length(self, axis: Axis) -> Length {
   if axis is :x { @width } else { @height }
+}
+
+pub fn Block.length_toward(self, side: Side) -> Length {
+  if side is :left | :right { @width } else { @height }
+}
+
+// Whether the border is whole blocks on each side.
+pub fn Block.divides(self, border: Border) -> Bool {
+  border.left % @width == 0
+    and border.right % @width == 0
+    and border.up % @height == 0
+    and border.down % @height == 0
+}
+
+// The narrowest border of whole blocks that covers this one.
+pub fn Block.round_up(self, border: Border) -> Border {
+  claim @divides(result) and result.covers(border)
+
+  Border.by_side(side => border.width(side).round_up(@length_toward(side)))
+}
+
+// The widest border of whole blocks that this one covers.
+pub fn Block.round_down(self, border: Border) -> Border {
+  claim @divides(result) and border.covers(result)
+
+  Border.by_side(side => border.width(side) - border.width(side) % @length_toward(side))
 }
 
 // The widest whole number of blocks that's narrower than this width.

@@ -5,7 +5,7 @@ import ./cell { Cell, Tolerance }
 import ./grid { Grid }
 import ./problem { Problem }
 import ./report { Report }
-import ./search { recommend }
+import ./search { find_whole_border }
 import ./shift { Shift, find_shift }
 import ./survey { Influence, Survey, is_met }
 import ./tiler { Edge, Place, Tiler }
@@ -14,6 +14,8 @@ import ./tiler { Edge, Place, Tiler }
 pub type Sign =
   // The tiler's border doesn't cover this one, which is needed.
   | narrow_border(Border)
+  // The tiler's border covers the reach but has errors, and it isn't whole blocks.
+  | splits_blocks
   // Diagonal neighbors are needed, and the tiler doesn't borrow from them.
   | missing_corners
   // The tiler and the operation disagree about what lies beyond the outer edge.
@@ -24,7 +26,8 @@ pub type Sign =
   // Influence went farther than any border that the samples can test. This went the farthest
   // along such an axis.
   | global_dependence(Influence)
-  // The tilings needed a wider border than any one cell's influence did. Other data may need more.
+  // The tilings needed a wider border than any one cell's influence did, even in whole blocks.
+  // Other data may need more.
   | hidden_influence
   // There are errors, and none of the above accounts for them.
   | unexplained
@@ -33,6 +36,8 @@ pub Sign is Shown {
   fn text(self) -> Text {
     match self {
       :narrow_border(needed) => "Narrow border: it needs {needed}."
+      :splits_blocks =>
+        "Split blocks: the border isn't whole blocks, so pieces start or end inside one."
       :missing_corners => "Missing corners: tiles need cells from their diagonal neighbors."
       :wrong_edges => "Wrong edges: the tiler and the operation treat the outer edge differently."
       :wraps_around(axis) =>
@@ -70,11 +75,13 @@ pub fn find_remedy<T: Cell, U: Cell, E>(
   claim if succeeds and result is some(remedy) {
     is_met(survey, remedy.tiler)
       and limit.covers(remedy.tiler.border)
+      and remedy.tiler.block == tiler.block
+      and tiler.block.divides(remedy.tiler.border)
       and bench.passes_strictly(remedy.tiler, operation)
   }
 
   for candidate in alternatives(survey, tiler, limit) {
-    passed = recommend(bench, survey, candidate.tiler, limit, operation) else continue
+    passed = find_whole_border(bench, survey, candidate.tiler, limit, operation) else continue
     return Remedy { ..candidate, tiler: Tiler { ..candidate.tiler, border: passed.border } }
   }
 
@@ -175,6 +182,12 @@ pub fn signs_of<T: Cell>(
   var signs = List<Sign>()
 
   if limit.covers(needed) and not tiler.border.covers(needed) { signs.push(:narrow_border(needed)) }
+  splits_blocks = not tiler.block.divides(tiler.border)
+    and tiler.border.covers(report.reach)
+    and report.recommended is not none
+    and report.worst_trial() is not none
+  if splits_blocks { signs.push(:splits_blocks) }
+
   if report.recommended is none {
     if not tiler.borrows_corners and (survey.is_diagonal or remedy?.tiler.borrows_corners == true) {
       signs.push(:missing_corners)
@@ -213,7 +226,7 @@ pub fn signs_of<T: Cell>(
   is_explained = signs.any(sign => has_cure or sign is not :narrow_border(_))
   if not report.is_enough() and not is_explained { signs.push(:unexplained) }
 
-  if not report.reach.covers(needed) and report.recommended is not none {
+  if not tiler.block.round_up(report.reach).covers(needed) and report.recommended is not none {
     signs.push(:hidden_influence)
   }
 

@@ -15,7 +15,8 @@ pub data Report<T: Copy + Owned> {
   reach: Border,
   // Whether any influence left its block on both axes.
   needs_corners: Bool,
-  // A border that covers the reach and passed every tiling, with the tiler's own edges and corners.
+  // A border that covers the reach and passed every tiling, with the tiler's own edges, corners
+  // and block. Each side is whole blocks, or the tiler's own if the tiler is right.
   recommended: Border?,
   // If there's no such border, a tiler with other edges or with corners that passed, if one did.
   remedy: Tiler<T>?,

@@ -185,7 +185,8 @@ spec fn is_needed_on<T: Cell, U: Cell, E>(
     or bench.fails_on_large(axis, width, narrower, operation)
 }
 
-// Finds a border that works with this tiler's edges and corners. Its own border is only a guess.
+// Finds a border that works with this tiler's edges, corners and block. It's whole blocks, unless
+// the tiler's own border is right and would have to grow for that.
 pub fn recommend<T: Cell, U: Cell, E>(
   bench: Bench<T, U>,
   survey: Survey,
@@ -193,9 +194,16 @@ pub fn recommend<T: Cell, U: Cell, E>(
   limit: Border,
   operation: fn(Grid<T>, Place) -> Grid<U> fails E,
 ) -> Passed? fails Problem | E {
+  require survey.block == tiler.block
+
   claim if succeeds and result is some(passed) {
     found = Tiler { ..tiler, border: passed.border }
     is_met(survey, found) and limit.covers(found.border) and bench.passes_strictly(found, operation)
+  }
+
+  claim if succeeds and result is some(passed) and not tiler.block.divides(passed.border) {
+    is_narrowed_by_blocks(passed.border, tiler.border, tiler.block)
+      and bench.passes(tiler, operation)
   }
 
   // A guess that's right is never turned down, or made any wider.
@@ -206,34 +214,108 @@ pub fn recommend<T: Cell, U: Cell, E>(
     result is some(passed) and tiler.border.covers(passed.border)
   }
 
-  reach = survey.reach(tiler.x_edges is :wrap, tiler.y_edges is :wrap)
-  if not limit.covers(reach) or (survey.is_diagonal and not tiler.borrows_corners) { return none }
+  whole = find_whole_border(bench, survey, tiler, limit, operation)
+  if tiler.block.divides(tiler.border) { return whole }
+  if whole is some(passed) and tiler.border.covers(passed.border) { return whole }
 
-  guess =
-    Border.by_side(side => tiler.border.width(side).clamp(reach.width(side), limit.width(side)))
-  for tried, candidate in candidates(reach, guess, limit) {
+  reach = survey.reach(tiler.x_edges is :wrap, tiler.y_edges is :wrap)
+  if not tiler.border.covers(reach) or not limit.covers(tiler.border) { return whole }
+  if survey.is_diagonal and not tiler.borrows_corners { return whole }
+  own = bench.attempt(tiler, operation) else return whole
+  settle(bench, own, reach, tiler.border, tiler, operation) else whole
+}
+
+// Finds a border of whole blocks that works for this tiler. Its own border is only a guess.
+pub fn find_whole_border<T: Cell, U: Cell, E>(
+  bench: Bench<T, U>,
+  survey: Survey,
+  tiler: Tiler<T>,
+  limit: Border,
+  operation: fn(Grid<T>, Place) -> Grid<U> fails E,
+) -> Passed? fails Problem | E {
+  require survey.block == tiler.block
+
+  claim if succeeds and result is some(passed) {
+    found = Tiler { ..tiler, border: passed.border }
+    is_met(survey, found) and limit.covers(found.border) and bench.passes_strictly(found, operation)
+  }
+
+  claim if succeeds and result is some(passed) { tiler.block.divides(passed.border) }
+
+  spec is_right = tiler.block.divides(tiler.border)
+    and is_met(survey, tiler)
+    and limit.covers(tiler.border)
+    and bench.passes_strictly(tiler, operation)
+
+  claim if succeeds and is_right {
+    result is some(passed) and tiler.border.covers(passed.border)
+  }
+
+  reach = tiler.block.round_up(survey.reach(tiler.x_edges is :wrap, tiler.y_edges is :wrap))
+  widest = tiler.block.round_down(limit)
+  if not widest.covers(reach) or (survey.is_diagonal and not tiler.borrows_corners) { return none }
+
+  own = tiler.block.round_up(tiler.border)
+  guess = Border.by_side(side => own.width(side).clamp(reach.width(side), widest.width(side)))
+  for tried, candidate in candidates(reach, guess, widest, tiler.block) {
     invariant if is_right { tried == 0 or (tried == 1 and tiler.border != reach) }
 
     wide = bench.attempt(Tiler { ..tiler, border: candidate }, operation) else continue
-    best = narrow(bench, wide, reach, tiler, is_strict: false, operation)
-
-    // Strips have no corners, so a rare feature that needs one may have met none so far.
-    if tiler.borrows_corners
-        or bench.try_blocks(Tiler { ..tiler, border: best.border }, operation) {
-      return best
-    }
-
-    // Or it needs either of two sides, and no tiling cut both at once. Then the guess may still be
-    // right. Wider borders would take too long to run block by block.
-    if guess == best.border { return none }
-    own = bench.attempt_strictly(Tiler { ..tiler, border: guess }, operation) else return none
-    return narrow(bench, own, reach, tiler, is_strict: true, operation)
+    return settle(bench, wide, reach, guess, tiler, operation)
   }
 
   none
 }
 
-// Narrows each side of a border that passed by bisection, but never below the reach.
+// Narrows a border that passed. If the tiler has no corners and that fails block by block, it falls
+// back on the guess.
+fn settle<T: Cell, U: Cell, E>(
+  bench: Bench<T, U>,
+  wide: Passed,
+  reach: Border,
+  guess: Border,
+  tiler: Tiler<T>,
+  operation: fn(Grid<T>, Place) -> Grid<U> fails E,
+) -> Passed? fails Problem | E {
+  require wide.border.covers(reach) and guess.covers(reach)
+  proved require bench.passes(Tiler { ..tiler, border: wide.border }, operation)
+
+  claim if succeeds and result is some(passed) {
+    passed.border.covers(reach)
+      and bench.passes_strictly(Tiler { ..tiler, border: passed.border }, operation)
+      and (is_narrowed_by_blocks(passed.border, wide.border, tiler.block)
+        or is_narrowed_by_blocks(passed.border, guess, tiler.block))
+  }
+
+  claim if succeeds and bench.passes_strictly(Tiler { ..tiler, border: guess }, operation) {
+    result is not none
+  }
+
+  best = narrow(bench, wide, reach, tiler, is_strict: false, operation)
+
+  // Strips have no corners, so a rare feature that needs one may have met none so far.
+  if tiler.borrows_corners or bench.try_blocks(Tiler { ..tiler, border: best.border }, operation) {
+    return best
+  }
+
+  // Or it needs either of two sides, and no tiling cut both at once. Then the guess may still be
+  // right. Wider borders would take too long to run block by block.
+  if guess == best.border { return none }
+  own = bench.attempt_strictly(Tiler { ..tiler, border: guess }, operation) else return none
+  narrow(bench, own, reach, tiler, is_strict: true, operation)
+}
+
+// Whether each side is as wide as it was, or else is narrower and whole blocks.
+pub spec fn is_narrowed_by_blocks(border: Border, wide: Border, block: Block) -> Bool {
+  wide.covers(border)
+    and (border.left == wide.left or border.left % block.width == 0)
+    and (border.right == wide.right or border.right % block.width == 0)
+    and (border.up == wide.up or border.up % block.height == 0)
+    and (border.down == wide.down or border.down % block.height == 0)
+}
+
+// Narrows each side of a border that passed by bisection, to whole blocks but never below the
+// reach.
 fn narrow<T: Cell, U: Cell, E>(
   bench: Bench<T, U>,
   wide: Passed,
@@ -245,7 +327,7 @@ fn narrow<T: Cell, U: Cell, E>(
   require wide.border.covers(reach)
 
   claim if succeeds {
-    wide.border.covers(result.border) and result.border.covers(reach)
+    is_narrowed_by_blocks(result.border, wide.border, tiler.block) and result.border.covers(reach)
   }
 
   claim if succeeds and result.border != wide.border {
@@ -255,21 +337,22 @@ fn narrow<T: Cell, U: Cell, E>(
 
   var best = wide
   for side in Side.all {
-    var low = reach.width(side)
-    while low < best.border.width(side) {
+    length = tiler.block.length_toward(side)
+    var low = reach.width(side).ceil_div(length)
+    while low * length < best.border.width(side) {
       invariant best.border.covers(reach)
-        and wide.border.covers(best.border)
-        and low >= reach.width(side)
+        and is_narrowed_by_blocks(best.border, wide.border, tiler.block)
+        and low * length >= reach.width(side)
       invariant if best.border != wide.border {
         found = Tiler { ..tiler, border: best.border }
         bench.passes(found, operation)
           and (not is_strict or bench.passes_strictly(found, operation))
       }
 
-      decreases best.border.width(side) - low
+      decreases best.border.width(side) - low * length
 
-      middle = (low + best.border.width(side)) / 2
-      narrower = Tiler { ..tiler, border: best.border.with_width(side, middle) }
+      middle = (low + best.border.width(side).ceil_div(length)) / 2
+      narrower = Tiler { ..tiler, border: best.border.with_width(side, middle * length) }
       outcome = if is_strict {
         bench.attempt_strictly(narrower, operation)
       } else {
@@ -284,10 +367,14 @@ fn narrow<T: Cell, U: Cell, E>(
 }
 
 // The reach itself, then the guess, and then ever wider borders up to the limit.
-fn candidates(reach: Border, guess: Border, limit: Border) -> List<Border> {
+fn candidates(reach: Border, guess: Border, limit: Border, block: Block) -> List<Border> {
   require limit.covers(guess) and guess.covers(reach)
+  require block.divides(reach) and block.divides(guess) and block.divides(limit)
 
-  claim every border in result { border.covers(reach) and limit.covers(border) }
+  claim every border in result {
+    border.covers(reach) and limit.covers(border) and block.divides(border)
+  }
+
   claim result.first() == reach
   claim if guess != reach { result.get(1) == guess }
 
@@ -297,7 +384,10 @@ fn candidates(reach: Border, guess: Border, limit: Border) -> List<Border> {
   widest = max(max(limit.left, limit.right), max(limit.up, limit.down))
   var extra = 1
   while extra < widest {
-    borders.push_unique(Border.by_side(side => min(reach.width(side) + extra, limit.width(side))))
+    borders.push_unique(Border.by_side(side => {
+      min(reach.width(side) + extra * block.length_toward(side), limit.width(side))
+    }))
+
     extra *= 2
   }
 

@@ -1,6 +1,6 @@
 // Tilers that cut only between blocks, as those for pooling networks and block codecs do.
-import seams { Block, Border, Grid, Length, Options, Place, Report, Tiler, Tiling, examine }
-import /src/examples { land, net, pool }
+import seams { Block, Border, Grid, Length, Options, Place, Report, Sign, Tiler, Tiling, examine }
+import /src/examples { box_sum, land, net, pool }
 
 fn tiler_of(border: Size, block: Length) -> Tiler<Int> {
   Tiler { border: Border.all(border), block: Block { width: block, height: block } }
@@ -86,4 +86,112 @@ test "a sample takes two blocks more than twice the border, even if that's 0" {
 test "an axis whose block is 1 still needs no size for a border of 0" {
   tiler = Tiler<Int> { border: Border {}, block: Block { width: 8 } }
   expect examined(land(16, 1), tiler, grid => pool(grid, 8, 1)).is_enough()
+}
+
+test "a network that's tiled on its blocks passes" {
+  set_time_limit(120s)
+
+  options = Options<Int> { random_probes: each(24, 0) }
+  report = examined(land(), tiler_of(each(8, 12), 4), net, options)
+  expect report.is_enough() and report.signs == [] and report.recommended == Border.all(8)
+  expect report.reach == Border.all(5) and report.needs_corners
+  for trial in report.trials {
+    expect (trial.tiling.widths + trial.tiling.heights).all(length => length % 4 == 0)
+  }
+
+  expect report.trials.any(trial => trial.tiling.widths.size == 16)
+  expect report.trials.any(trial => trial.tiling.heights.size == 16)
+}
+
+expect examined(land(24, 24), tiler_of(8, 4), net).is_enough()
+
+test "a border can be too narrow, split blocks or do both" {
+  set_time_limit(120s)
+
+  (border, signs): (Size, List<Sign>) = each(
+    (4, [:narrow_border(Border.all(8))]),
+    (6, [:narrow_border(Border.all(8)), :splits_blocks]),
+    (10, [:splits_blocks]),
+    (3, [:narrow_border(Border.all(8))]),
+  )
+
+  report = examined(land(), tiler_of(border, 4), net)
+  expect not report.is_enough() and report.recommended == Border.all(8) and report.signs == signs
+}
+
+fn box(grid: Grid<Int>) -> Grid<Int> { box_sum(grid, Border.all(1)) }
+
+test "whole blocks are recommended, but no side is wider than a right tiler's" {
+  (border, recommended) = each(
+    (Border.all(1), Border.all(1)),
+    (Border.all(10), Border.all(8)),
+    (Border { left: 1, right: 10, up: 16, down: 7 }, Border { left: 1, right: 8, up: 8, down: 7 }),
+  )
+
+  report = examined(land(), Tiler { ..tiler_of(0, 8), border }, box, Options { random_probes: 0 })
+  expect report.reach == Border.all(1) and report.needs_corners
+  expect report.is_enough() and report.recommended == recommended and report.signs == []
+}
+
+test "a wrong tiler is recommended whole blocks on every side, and that isn't hidden influence" {
+  border = each(Border {}, Border { ..Border.all(1), up: 0 })
+  report = examined(land(), Tiler { ..tiler_of(0, 8), border }, box, Options { random_probes: 0 })
+  expect report.reach == Border.all(1) and report.needs_corners
+  expect not report.is_enough() and report.recommended == Border.all(8)
+  expect report.signs == [:narrow_border(Border.all(8))]
+}
+
+test "a right tiler passes on a sample that can't test whole blocks" {
+  expect examined(land(18, 18), tiler_of(1, 8), box).recommended == Border.all(1)
+}
+
+test "a remedy keeps the block, and has whole blocks even if the user's border would do" {
+  tiler = Tiler { ..tiler_of(1, 4), x_edges: :constant(0), borrows_corners: each(true, false) }
+  expect examined(land(16, 16), tiler, box).remedy == Tiler { ..tiler_of(4, 4), x_edges: :nearest }
+}
+
+// NET, but its boxes wrap around the piece.
+fn wrapping_net(grid: Grid<Int>) -> Grid<Int> { wrapping_box(pool(wrapping_box(grid), 4, 4)) }
+
+fn wrapping_box(grid: Grid<Int>) -> Grid<Int> {
+  Grid.filled_by(grid.width, grid.height, (x, y) => {
+    var sum = 0
+    for dy in -1..=1 {
+      for dx in -1..=1 {
+        sum += grid.at((x + dx).floor_mod(grid.width), (y + dy).floor_mod(grid.height))
+      }
+    }
+
+    sum
+  })
+}
+
+test "a network that wraps needs a tiler that does" {
+  set_time_limit(120s)
+
+  torus = Tiler { ..tiler_of(8, 4), x_edges: :wrap, y_edges: :wrap }
+  right = examined(land(), torus, wrapping_net)
+  expect right.is_enough() and right.reach == Border.all(5)
+
+  clipped = examined(land(), tiler_of(8, 4), wrapping_net)
+  expect not clipped.is_enough() and clipped.remedy == torus
+  expect clipped.signs == [:wrong_edges, :wraps_around(:x), :wraps_around(:y)]
+}
+
+test "a border that only the tilings show a need for is found in whole blocks, and is hidden" {
+  // A 2 looks for a 1 that's five to its left, which is two blocks away.
+  signal = Grid<Int>.filled_by(40, 1, (x, _) => if x == 12 { 2 } else { Int(x == 7) })
+  options = Options<Int> { random_probes: 0, probes_flat_grids: false, makes_up_samples: false }
+  (left, needed) = each((0, 8), (4, 8), (6, 6), (16, 8))
+  tiler = Tiler<Int> { border: Border { left }, block: Block { width: 4 } }
+  report = examined(signal, tiler, grid => {
+    Grid<Int>.filled_by(
+      grid.width,
+      1,
+      (x, y) => Int(grid.at(x, y) == 2 and grid.get(x - 5, y) == 1),
+    )
+  }, options)
+
+  expect report.reach == Border {} and report.recommended == Border { left: needed }
+  expect report.is_enough() == (left >= 5) and report.signs.last() == :hidden_influence
 }
