@@ -162,7 +162,7 @@ pub fn find_shifts<T: Cell, U: Cell, E>(
   reach = own_reach(survey, limit)
   Axis.all
     .filter(axis => limit.covers_along(axis, reach))
-    .filter_map(axis => find_shift(samples, axis, reach, tolerance, operation))
+    .filter_map(axis => find_shift(samples, axis, reach, tolerance, operation, survey.block))
 }
 
 // Reads the signs from a report that has all but those.

@@ -1,11 +1,12 @@
 // Looks for results that depend on where a piece starts.
+import ./block { Block }
 import ./border { Axis, Border }
 import ./cell { Cell, Tolerance, differs }
 import ./grid { Grid, Point }
 import ./problem { Problem }
 import ./tiler { Place, run_piece }
 
-// That's enough to see the period of the usual blocks and dither patterns.
+// In blocks. That's enough to see the period of the usual codecs and dither patterns.
 const longest_shift = 16
 
 // A cell's result changed when the origin moved, though the cells around it were the same.
@@ -16,6 +17,7 @@ pub data Shift {
   distance: Size,
   changed: Point,
   // The shortest shift that changed nothing where others did, if none of its multiples did either.
+  // It's in cells, and is whole blocks.
   period: Size?,
 }
 
@@ -26,22 +28,26 @@ pub fn find_shift<T: Cell, U: Cell, E>(
   reach: Border,
   tolerance: Tolerance,
   operation: fn(Grid<T>, Place) -> Grid<U> fails E,
+  block: Block = Block {},
 ) -> Shift? fails Problem | E {
+  length = block.length(axis)
+  needed = block.round_up(reach)
   var first: Shift? = none, harmless = Set<Int>(), failed = Set<Int>()
   for index, sample in samples {
     size = if axis is :x { sample.width } else { sample.height }
-    room = min(longest_shift, size / 4)
-    kept = size - room
+    room = min(longest_shift, size / 4 / length) * length
+    if room == 0 { continue }
+    kept = (size - room) / length * length
     unshifted = run_rolled(sample, axis, kept, 0, operation)
 
     // The margins are generous, so an influence that the probes missed isn't taken for position.
-    before = max(reach.width(axis.before), kept / 4)
-    after = max(reach.width(axis.after), kept / 4)
+    before = max(needed.width(axis.before), kept / 4)
+    after = max(needed.width(axis.after), kept / 4)
 
     // Blank cells may be the same at any shift. So one that changes nothing is evidence of a period
     // only while some cell that's compared has been changed by another.
     var last_changed = -1
-    for distance in 1..=room {
+    for distance in length..=room by length {
       (start, end) = (distance + before, kept - after)
       if start >= end { break }
 

@@ -1,4 +1,4 @@
-import ./examples { add_stripes, box_sum, noise, subtract_from_max }
+import ./examples { add_stripes, box_sum, land, net, noise, pool, subtract_from_max }
 
 type Small = Int where 1 <= it <= 20
 
@@ -52,4 +52,34 @@ test "a period is the pattern's own or none, wherever the samples are blank" (
   // Column 32 is compared at every shift, so there the period has to be found.
   if band.at(32, 0) == 1 and 2 <= period <= 16 { expect shift?.period == period }
   if shift?.period is some(found) { expect found == period }
+}
+
+test "shifts are whole blocks, so an operation on those blocks doesn't depend on position" {
+  (sample, block) = (land(each(32..37), 33), Block { width: 4, height: 4 })
+  expect find_shift([sample], each(Axis.all), Border.all(5), 0.0, (grid, _) => net(grid), block)
+    is none
+}
+
+test "a reach of part of a block leaves all of that block out of the comparison" {
+  // The first block of a piece is pooled with padding, and the second block looks at its last cell.
+  (sample, block) = (noise(each(32..48), 1), Block { width: 8 })
+  expect find_shift([sample], :x, Border { left: 9, right: 1 }, 0.0, (grid, _) => {
+    pool(box_sum(pool(box_sum(grid, Border.all(1)), 8, 1), Border { left: 1 }), 8, 1)
+  }, block) is none
+}
+
+test "a period is in cells, and can be up to 16 blocks" {
+  (pattern, period): (Int, Size?) = each((8, 8), (6, 12), (64, 64), (68, none))
+  shift = find_shift(
+    [noise(512, 1)],
+    :x,
+    Border {},
+    0.0,
+    (grid, _) => {
+      Grid<Int>.filled_by(grid.width, 1, (x, y) => grid.at(x, y) + x % pattern)
+    },
+    Block { width: 4 },
+  )
+
+  expect shift is some(found) and found.distance == 4 and found.period == period
 }

@@ -195,3 +195,9 @@ test "a border that only the tilings show a need for is found in whole blocks, a
   expect report.reach == Border {} and report.recommended == Border { left: needed }
   expect report.is_enough() == (left >= 5) and report.signs.last() == :hidden_influence
 }
+
+test "a wrong tiler gets nothing on a sample that can test the reach, but not whole blocks" {
+  report = examined(land(24, 24), tiler_of(0, 8), box)
+  expect report.recommended is none and report.remedy is none
+  expect report.signs == [:narrow_border(Border.all(1)), :unexplained]
+}
