@@ -1,4 +1,5 @@
 // Where a tiled result differs from the whole one, and what each wrong cell was near.
+import ./block { Block, block_around }
 import ./border { Border }
 import ./cell { Cell, Tolerance, differs, distance }
 import ./grid { Grid, Length }
@@ -6,7 +7,7 @@ import ./tiler { Edge, Tiler }
 import ./tiling { Span, Tile, Tiling }
 
 // A cell is near a seam if it needs cells across it that its tile wasn't lent, and near the outer
-// edge if it needs cells from beyond that.
+// edge if it needs cells from beyond that. What it needs counts from the edges of its block.
 pub table Zone | mark: Str | label: Str {
   // Near one seam.
   seam         | "#"       | "at seams"
@@ -29,6 +30,7 @@ pub data Zoning {
   lacks_corners: Bool = false,
   x_beyond: Beyond = :nothing,
   y_beyond: Beyond = :nothing,
+  block: Block = Block {},
 }
 
 pub fn zoning_for<T: Copy + Owned>(tiler: Tiler<T>, reach: Border) -> Zoning {
@@ -38,6 +40,7 @@ pub fn zoning_for<T: Copy + Owned>(tiler: Tiler<T>, reach: Border) -> Zoning {
     lacks_corners: not tiler.borrows_corners,
     x_beyond: beyond(tiler.x_edges),
     y_beyond: beyond(tiler.y_edges),
+    block: tiler.block,
   }
 }
 
@@ -61,8 +64,9 @@ pub spec fn Zoning.agrees(
   width: Int,
   height: Int,
 ) -> Bool {
-  (left, right) = (x - @reach.left, x + @reach.right)
-  (top, bottom) = (y - @reach.up, y + @reach.down)
+  (block_x, block_y) = (x - x % @block.width, y - y % @block.height)
+  (left, right) = (block_x - @reach.left, min(block_x + @block.width, width) - 1 + @reach.right)
+  (top, bottom) = (block_y - @reach.up, min(block_y + @block.height, height) - 1 + @reach.down)
   needs_beyond_edge = left < 0 or top < 0 or right >= width or bottom >= height
   (first_x, last_x) = if @x_beyond is :nothing {
     (max(left, 0), min(right, width - 1))
@@ -282,9 +286,10 @@ fn zone_of(x: Int, y: Int, tile: Tile, width: Length, height: Length, zoning: Zo
     result is :outer_edge | :elsewhere
   }
 
-  Zoning { reach, border, lacks_corners, x_beyond, y_beyond } = zoning
-  columns = Span { start: x - reach.left, end: x + reach.right + 1 }
-  rows = Span { start: y - reach.up, end: y + reach.down + 1 }
+  Zoning { reach, border, lacks_corners, x_beyond, y_beyond, block } = zoning
+  (block_x, block_y) = (block_around(x, block.width, width), block_around(y, block.height, height))
+  columns = Span { start: block_x.start - reach.left, end: block_x.end + reach.right }
+  rows = Span { start: block_y.start - reach.up, end: block_y.end + reach.down }
   across = needs_along(columns, tile.columns, border.left, border.right, width, x_beyond)
   down = needs_along(rows, tile.rows, border.up, border.down, height, y_beyond)
   needs_corner =

@@ -55,3 +55,17 @@ test "a cell is wrong if it's off by more than the tolerance, or is NaN" {
   expect errors.worst(:elsewhere) == 1.0 and errors.worst(:outer_edge) == F64.infinity()
   expect errors.worst(:seam) is none
 }
+
+test "what a cell needs counts from its block's edges, and the last block may be cut short" {
+  (whole, tiled) = (Grid<Int>.filled(19, 1, 0), Grid<Int>.filled(19, 1, 1))
+  (reach, picture) = each(
+    (Border {}, "???????????????????"),
+    (Border { left: 1 }, "EEEE????####???????"),
+    (Border { right: 3 }, "????####????????EEE"),
+    (Border { right: 4 }, "????####????EEEEEEE"),
+  )
+
+  zoning = Zoning { reach, border: Border {}, block: Block { width: 4 } }
+  tiling = Tiling { widths: [8, 11], heights: [1] }
+  expect map_errors(whole, tiled, tiling, zoning, 0.0).picture() == picture
+}

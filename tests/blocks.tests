@@ -201,3 +201,10 @@ test "a wrong tiler gets nothing on a sample that can test the reach, but not wh
   expect report.recommended is none and report.remedy is none
   expect report.signs == [:narrow_border(Border.all(1)), :unexplained]
 }
+
+test "a narrow border's errors are all put down to seams" {
+  report = examined(land(), tiler_of(4, 4), net)
+  expect report.count(:seam) > 0
+    and report.count(:outer_edge) == 0
+    and report.count(:elsewhere) == 0
+}
