@@ -93,13 +93,34 @@ pub fn examine<T: Cell, U: Cell, E>(
   claim if succeeds {
     result.made_up.size < tried.size
       and probe.probe(tried, options, operation, result.made_up.size, tiler.block) returns seen
-      and probe.has_probed_all(seen, tried, options, operation, result.made_up.size)
+      and probe.has_probed_all(
+        seen,
+        tried,
+        options,
+        operation,
+        result.made_up.size,
+        blocks.Block {},
+      )
       and result.reach == seen.reach(tiler.x_edges is :wrap, tiler.y_edges is :wrap)
       and result.needs_corners == seen.is_diagonal
       and (if result.recommended is some(border) {
         surveys.is_met(seen, Tiler { ..tiler, border })
       })
-      and (if result.remedy is some(other) { surveys.is_met(seen, other) })
+      and (if result.remedy is some(other) and other.block == tiler.block {
+        surveys.is_met(seen, other)
+      })
+  }
+
+  // A remedy with another block goes by the reach from its own blocks' edges.
+  claim if succeeds and result.remedy is some(other) and other.block != tiler.block {
+    result.made_up.size < tried.size
+      and probe.probe(
+        tried, options, operation, result.made_up.size, other.block, tiler.block,
+      ) returns seen
+      and probe.has_probed_all(seen, tried, options, operation, result.made_up.size, tiler.block)
+      and surveys.is_met(seen, other)
+      and benches.prepare(tried, options, operation, other.block) returns tests
+      and search.is_needed(samples, tests, seen, other, operation)
   }
 
   // No border is recommended or offered if only samples that are too small to test it need it.
@@ -109,7 +130,7 @@ pub fn examine<T: Cell, U: Cell, E>(
     (if result.recommended is some(border) {
       search.is_needed(samples, tests, seen, Tiler { ..tiler, border }, operation)
     })
-      and (if result.remedy is some(other) {
+      and (if result.remedy is some(other) and other.block == tiler.block {
         search.is_needed(samples, tests, seen, other, operation)
       })
   }
@@ -164,11 +185,13 @@ pub fn examine<T: Cell, U: Cell, E>(
     }
   }
 
-  // Each wrong cell is in the right zone, going by the border that passed or else by what was seen.
+  // Each wrong cell is in the right zone, going by the border that passed with this block, or else
+  // by what was seen.
   claim if succeeds {
     seen = probe.probe(tried, options, operation, result.made_up.size, tiler.block)
+    same_block = if result.remedy?.block == tiler.block { result.remedy } else { none }
     looks = result.recommended
-      else result.remedy?.border
+      else same_block?.border
       else diagnosis.zoning_reach(seen, tiler.border, search.widest_testable(samples, tiler.block))
     every trial in result.trials { benches.is_zoned_by(trial, tiler, looks) }
   }
@@ -211,18 +234,21 @@ pub fn examine<T: Cell, U: Cell, E>(
 
   proof benches.bench_stands_for_samples(bench, all, options, tiler, operation)
 
+  // A remedy with another block has no say in the reach, the trials or their zones.
+  offered = remedy else diagnosis.find_block_remedy(samples, all, options, tiler, shifts, operation)
+
   var report = Report {
     tiler,
     reach,
     needs_corners: survey.is_diagonal,
     recommended,
-    remedy: remedy?.tiler,
+    remedy: offered?.tiler,
     signs: [],
     made_up: all[samples.size..],
     trials,
   }
 
-  report.signs = diagnosis.signs_of(report, survey, remedy, shifts, limit)
+  report.signs = diagnosis.signs_of(report, survey, offered, shifts, limit)
   report
 }
 

@@ -1,11 +1,19 @@
 // Works out why a tiler isn't right.
-import ./bench { Bench, Trial }
+import ./bench {
+  Bench, Trial, blocks_stand_for_samples, bench_stands_for_samples, passes_block_by_block,
+  passes_every_tiling, prepare,
+}
+import ./block { Block }
 import ./border { Axis, Border }
 import ./cell { Cell, Tolerance }
 import ./grid { Grid }
+import ./options { Options }
+import ./probe { has_probed_all, probe }
 import ./problem { Problem }
 import ./report { Report }
-import ./search { find_whole_border }
+import ./search {
+  find_whole_border, has_large_sample, is_needed, is_testable, is_vouched_for, widest_testable,
+}
 import ./shift { Shift, find_shift }
 import ./survey { Influence, Survey, is_met }
 import ./tiler { Edge, Place, Tiler }
@@ -86,6 +94,70 @@ pub fn find_remedy<T: Cell, U: Cell, E>(
   }
 
   none
+}
+
+// Tries the periods of position dependence as the block, with the tiler's own edges and corners and
+// then with the others. The last few samples that are tried may be made up.
+pub fn find_block_remedy<T: Cell, U: Cell, E>(
+  samples: [Grid<T>],
+  tried: [Grid<T>],
+  options: Options<T>,
+  tiler: Tiler<T>,
+  shifts: [Shift],
+  operation: fn(Grid<T>, Place) -> Grid<U> fails E,
+) -> Remedy<T>? fails Problem | E {
+  require 0 < samples.size <= tried.size
+
+  // It meets every rule for a remedy, going by its own block.
+  claim if succeeds and result is some(remedy) {
+    other = remedy.tiler
+    count = tried.size - samples.size
+    other.block != tiler.block
+      and other.block.divides(other.border)
+      and is_testable(samples, other.border, other.block)
+      and probe(tried, options, operation, count, other.block, tiler.block) returns seen
+      and has_probed_all(seen, tried, options, operation, count, tiler.block)
+      and is_met(seen, other)
+      and prepare(tried, options, operation, other.block) returns tests
+      and is_needed(samples, tests, seen, other, operation)
+      and passes_every_tiling(tried, options, other, operation)
+      and (other.borrows_corners
+        or passes_block_by_block(tried, options.tolerance, other, operation))
+  }
+
+  block = try block_of_periods(shifts, tiler.block)
+  if block == tiler.block or not has_large_sample(samples, Border {}, block) { return none }
+
+  survey = probe(tried, options, operation, tried.size - samples.size, block, tiler.block)
+  bench = prepare(tried, options, operation, block)
+  limit = widest_testable(samples, block)
+  own = Remedy { tiler: Tiler { ..tiler, block }, changes_edges: false }
+  for candidate in [own] + alternatives(survey, own.tiler, limit) {
+    passed = find_whole_border(bench, survey, candidate.tiler, limit, operation) else continue
+    found = Tiler { ..candidate.tiler, border: passed.border }
+    if has_large_sample(samples, found.border, block)
+        and is_vouched_for(samples, bench, survey, found, operation) {
+      proof bench_stands_for_samples(bench, tried, options, found, operation)
+      proof blocks_stand_for_samples(bench, tried, options, found, operation)
+      return Remedy { ..candidate, tiler: found }
+    }
+  }
+
+  none
+}
+
+// The block with each shift's period on that axis, or none if a shift has no period.
+fn block_of_periods(shifts: [Shift], own: Block) -> Block? {
+  var block = own
+  for shift in shifts {
+    period = try shift.period
+    match shift.axis {
+      :x => block.width = period
+      :y => block.height = period
+    }
+  }
+
+  block
 }
 
 fn alternatives<T: Cell>(survey: Survey, tiler: Tiler<T>, limit: Border) -> List<Remedy<T>> {
@@ -189,9 +261,9 @@ pub fn signs_of<T: Cell>(
   if splits_blocks { signs.push(:splits_blocks) }
 
   if report.recommended is none {
-    if not tiler.borrows_corners and (survey.is_diagonal or remedy?.tiler.borrows_corners == true) {
-      signs.push(:missing_corners)
-    }
+    // What's diagonal for the user's block needn't be for a remedy's.
+    needs_corners = remedy?.tiler.borrows_corners else survey.is_diagonal
+    if needs_corners and not tiler.borrows_corners { signs.push(:missing_corners) }
 
     unmatched_wraps = Axis.all.filter(axis => {
       does_wrap = if remedy is some(found) {

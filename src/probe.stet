@@ -22,17 +22,20 @@ pub spec fn has_probed_all<T: Cell, U: Cell, E>(
   options: Options<T>,
   operation: fn(Grid<T>, Place) -> Grid<U> fails E,
   made_up_count: Size,
+  earlier: Block,
 ) -> Bool {
   opaque
 
   require made_up_count < samples.size
 
-  Plan { backgrounds, values, points } = plan_for(samples, options, made_up_count, survey.block)
+  Plan { backgrounds, values, points } =
+    plan_for(samples, options, made_up_count, survey.block, earlier)
   points.size == samples.size and every index, sample in samples {
     has_probed(survey, sample, points[index], values, options.tolerance, operation)
       and (not options.probes_flat_grids
         or has_probed_flat(
-          survey, sample.width, sample.height, backgrounds, values, options.tolerance, operation,
+          survey, sample.width, sample.height, earlier, backgrounds, values, options.tolerance,
+          operation,
         ))
   }
 }
@@ -41,6 +44,7 @@ spec fn has_probed_flat<T: Cell, U: Cell, E>(
   survey: Survey,
   width: Length,
   height: Length,
+  earlier: Block,
   backgrounds: [T],
   values: [T],
   tolerance: Tolerance,
@@ -48,11 +52,11 @@ spec fn has_probed_flat<T: Cell, U: Cell, E>(
 ) -> Bool {
   every background in backgrounds {
     Grid.filled(width, height, background) returns _
-      and flat_points(width, height, survey.block) returns _
+      and flat_points(width, height, survey.block, earlier) returns _
       and has_probed(
         survey,
         Grid.filled(width, height, background),
-        flat_points(width, height, survey.block),
+        flat_points(width, height, survey.block, earlier),
         values,
         tolerance,
         operation,
@@ -92,20 +96,25 @@ spec fn has_tried<T: Cell, U: Cell, E>(
 }
 
 // The last few samples may be made up. They're disturbed like the rest, with the rest's values.
+//
+// If they were probed for an earlier block, its disturbances are all made again, so that no
+// influence that was seen then is missed.
 pub fn probe<T: Cell, U: Cell, E>(
   samples: [Grid<T>],
   options: Options<T>,
   operation: fn(Grid<T>, Place) -> Grid<U> fails E,
   made_up_count: Size = 0,
   block: Block = Block {},
+  earlier: Block = Block {},
 ) -> Survey fails Problem | E {
   require made_up_count < samples.size
 
   claim if succeeds {
-    result.block == block and has_probed_all(result, samples, options, operation, made_up_count)
+    result.block == block
+      and has_probed_all(result, samples, options, operation, made_up_count, earlier)
   }
 
-  Plan { backgrounds, values, points } = plan_for(samples, options, made_up_count, block)
+  Plan { backgrounds, values, points } = plan_for(samples, options, made_up_count, block, earlier)
   if values.all(value => not differs(value, values[0], 0.0)) { fail Problem.no_contrast }
 
   var survey = Survey.new(block), sizes = Set<(Length, Length)>()
@@ -119,7 +128,9 @@ pub fn probe<T: Cell, U: Cell, E>(
     }
 
     invariant every size in sizes {
-      has_probed_flat(survey, size.0, size.1, backgrounds, values, options.tolerance, operation)
+      has_probed_flat(
+        survey, size.0, size.1, earlier, backgrounds, values, options.tolerance, operation,
+      )
     }
 
     (width, height) = (sample.width, sample.height)
@@ -127,7 +138,17 @@ pub fn probe<T: Cell, U: Cell, E>(
 
     if not options.probes_flat_grids or sizes.has((width, height)) { continue }
     sizes.add((width, height))
-    disturb_flat(edit survey, index, width, height, backgrounds, values, options, operation)
+    disturb_flat(
+      edit survey,
+      index,
+      width,
+      height,
+      earlier,
+      backgrounds,
+      values,
+      options,
+      operation,
+    )
   }
 
   survey
@@ -139,6 +160,7 @@ fn disturb_flat<T: Cell, U: Cell, E>(
   sample: Size,
   width: Length,
   height: Length,
+  earlier: Block,
   backgrounds: [T],
   values: [T],
   options: Options<T>,
@@ -146,10 +168,12 @@ fn disturb_flat<T: Cell, U: Cell, E>(
 ) fails Problem | E {
   claim survey.includes(old survey)
   claim if succeeds {
-    has_probed_flat(survey, width, height, backgrounds, values, options.tolerance, operation)
+    has_probed_flat(
+      survey, width, height, earlier, backgrounds, values, options.tolerance, operation,
+    )
   }
 
-  points = flat_points(width, height, survey.block)
+  points = flat_points(width, height, survey.block, earlier)
   for background in backgrounds {
     flat = Grid.filled(width, height, background)
     disturb(edit survey, sample, flat, points, values, options, operation)
@@ -246,6 +270,7 @@ fn plan_for<T: Cell>(
   options: Options<T>,
   made_up_count: Size,
   block: Block,
+  earlier: Block,
 ) -> Plan<T> {
   require made_up_count < samples.size
 
@@ -253,12 +278,14 @@ fn plan_for<T: Cell>(
   claim every index, sample in samples {
     are_enough(result.points[index], sample.width, sample.height, options.random_probes)
       and spans_block(result.points[index], sample.width, sample.height, block)
+      and spans_block(result.points[index], sample.width, sample.height, earlier)
   }
 
   var rng = random.new(options.seed), points = List<List<Point>>()
   for sample in samples {
     chosen = probe_points(sample.width, sample.height, options.random_probes, edit rng)
-    points.push(with_middle_block(chosen, sample.width, sample.height, block))
+    as_before = with_middle_block(chosen, sample.width, sample.height, earlier)
+    points.push(with_middle_block(as_before, sample.width, sample.height, block))
   }
 
   backgrounds = contrasting_values(samples[..samples.size - made_up_count])
@@ -345,8 +372,9 @@ fn with_middle_block(points: [Point], width: Length, height: Length, block: Bloc
   all.keys()
 }
 
-fn flat_points(width: Length, height: Length, block: Block) -> List<Point> {
-  with_middle_block(center_and_corners(width, height), width, height, block)
+fn flat_points(width: Length, height: Length, block: Block, earlier: Block) -> List<Point> {
+  as_before = with_middle_block(center_and_corners(width, height), width, height, earlier)
+  with_middle_block(as_before, width, height, block)
 }
 
 // From a corner, an influence has the whole grid to cross.

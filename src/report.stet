@@ -18,7 +18,8 @@ pub data Report<T: Copy + Owned> {
   // A border that covers the reach and passed every tiling, with the tiler's own edges, corners
   // and block. Each side is whole blocks, or the tiler's own if the tiler is right.
   recommended: Border?,
-  // If there's no such border, a tiler with other edges or with corners that passed, if one did.
+  // If there's no such border, a tiler that passed with other edges, with corners or with a larger
+  // block, if one did.
   remedy: Tiler<T>?,
   signs: List<Sign>,
   // The samples that were added because some of the user's have blank edges. In trials and signs,

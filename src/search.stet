@@ -48,7 +48,7 @@ pub fn check_testable<T: Cell>(samples: [Grid<T>], border: Border, block: Block)
   fail :samples_too_small(widest_testable(samples[largest..=largest], block))
 }
 
-fn has_large_sample<T: Cell>(samples: [Grid<T>], border: Border, block: Block) -> Bool {
+pub fn has_large_sample<T: Cell>(samples: [Grid<T>], border: Border, block: Block) -> Bool {
   claim result == is_testable(samples, border, block)
 
   samples.any(sample => {
@@ -69,13 +69,29 @@ pub fn check_needed<T: Cell, U: Cell, E>(
 ) fails Problem | E {
   claim if succeeds { is_needed(samples, bench, survey, working, operation) }
 
+  if not is_vouched_for(samples, bench, survey, working, operation) {
+    fail Problem.untested_border(working.border)
+  }
+}
+
+pub fn is_vouched_for<T: Cell, U: Cell, E>(
+  samples: [Grid<T>],
+  bench: Bench<T, U>,
+  survey: Survey,
+  working: Tiler<T>,
+  operation: fn(Grid<T>, Place) -> Grid<U> fails E,
+) -> Bool fails Problem | E {
+  claim if succeeds and result { is_needed(samples, bench, survey, working, operation) }
+
   tested = survey.tested_reach()
   for axis in Axis.all {
-    is_vouched_for = vouches_along(samples, bench, tested, working, axis, operation)
+    is_vouched = vouches_along(samples, bench, tested, working, axis, operation)
       and vouches_on(samples, bench, tested, working, axis, axis.before, operation)
       and vouches_on(samples, bench, tested, working, axis, axis.after, operation)
-    if not is_vouched_for { fail Problem.untested_border(working.border) }
+    if not is_vouched { return false }
   }
+
+  true
 }
 
 // Whether a large enough sample needs the border's wider side along the axis.

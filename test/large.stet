@@ -1,7 +1,7 @@
 // Examines samples of 512 x 512 cells and a long signal, with a right tiler and with faults that
 // make the search work hardest.
 import random
-import seams { Border, Grid, Tiler }
+import seams { Block, Border, Grid, Tiler }
 
 fn blur(grid: Grid<u8>) -> Grid<u8> {
   Grid.filled_by(grid.width, grid.height, (x, y) => {
@@ -38,7 +38,13 @@ fn main() -> u8 {
 
   striped = seams.examine([image], right.tiler, (grid, _) => add_stripes(blur(grid)))
   Console.print(striped.summary())
-  if striped.signs is not [:position_dependence(_)] { return 1 }
+  if striped.signs is not [:narrow_border(_), :position_dependence(_)] { return 1 }
+  on_blocks = Tiler<u8> {
+    border: Border { left: 8, right: 8, up: 1, down: 1 },
+    block: Block { width: 8 },
+  }
+
+  if striped.remedy != on_blocks { return 1 }
 
   global = seams.examine([image], right.tiler, (grid, _) => below_brightest(grid))
   Console.print(global.summary())
@@ -60,6 +66,6 @@ fn main() -> u8 {
   })
 
   Console.print(gated.summary())
-  if gated.signs is not [:position_dependence(_)] { return 1 }
+  if gated.signs is not [:position_dependence(_)] or gated.remedy?.block.width != 2 { return 1 }
   0
 }

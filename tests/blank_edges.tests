@@ -1,5 +1,5 @@
 // Samples whose margins are blank, as an object on black is.
-import seams { Border, Edge, Grid, Options, Side, Tiler, examine }
+import seams { Block, Border, Edge, Grid, Options, Side, Tiler, examine }
 import /src/examples { box_sum, noise }
 
 fn shape() -> Grid<Int> {
@@ -54,7 +54,8 @@ test "blank margins don't make a wide border a cure for stripes" {
 
   tiler = Tiler<Int> { border: Border.all(each(24, 0)) }
   report = examine([shape()], tiler, (grid, _) => clear_odd_columns(grid))
-  expect not report.is_enough() and report.recommended is none and report.remedy is none
+  expect not report.is_enough() and report.recommended is none
+  expect report.remedy == Tiler<Int> { border: Border {}, block: Block { width: 2 } }
   expect report.signs is [:position_dependence(shift)] and shift.axis == :x and shift.period == 2
 }
 

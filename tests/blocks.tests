@@ -1,6 +1,8 @@
 // Tilers that cut only between blocks, as those for pooling networks and block codecs do.
-import seams { Block, Border, Grid, Length, Options, Place, Report, Sign, Tiler, Tiling, examine }
-import /src/examples { box_sum, land, net, pool }
+import seams {
+  Axis, Block, Border, Grid, Length, Options, Place, Report, Sign, Tiler, Tiling, examine,
+}
+import /src/examples { box_sum, land, net, pool, tens, tiny }
 
 fn tiler_of(border: Size, block: Length) -> Tiler<Int> {
   Tiler { border: Border.all(border), block: Block { width: block, height: block } }
@@ -207,4 +209,122 @@ test "a narrow border's errors are all put down to seams" {
   expect report.count(:seam) > 0
     and report.count(:outer_edge) == 0
     and report.count(:elsewhere) == 0
+}
+
+fn periods(report: Report<Int>) -> List<(Axis, Size?)> {
+  report.signs.filter_map(sign => if sign is :position_dependence(shift) {
+    (shift.axis, shift.period)
+  } else {
+    none
+  })
+}
+
+fn other_signs(report: Report<Int>) -> List<Sign> {
+  report.signs.filter(sign => sign is not :position_dependence(_))
+}
+
+test "a network's periods are offered as its block" {
+  report = examined(land(), tiler_of(8, 1), net)
+  expect not report.is_enough() and report.recommended is none and report.remedy == tiler_of(8, 4)
+  expect periods(report) == [(:x, 4), (:y, 4)] and other_signs(report) == []
+  expect report.reach == Border.all(5)
+  expect report.trials.any(trial => trial.tiling.widths.size == 64)
+}
+
+test "other edges are tried with that block if the user's don't work" {
+  set_time_limit(120s)
+
+  report =
+    examined(land(), Tiler { ..tiler_of(8, 1), x_edges: :constant(0), y_edges: :constant(0) }, net)
+  expect report.recommended is none and other_signs(report) == [:wrong_edges]
+  expect report.remedy == Tiler { ..tiler_of(8, 4), x_edges: :reflect, y_edges: :reflect }
+}
+
+test "so are corners, and edges that wrap" {
+  tiler = Tiler { ..tiler_of(4, 1), borrows_corners: false }
+  report = examined(land(48, 48), tiler, wrapping_net)
+  expect report.remedy == Tiler { ..tiler_of(8, 4), x_edges: :wrap, y_edges: :wrap }
+  expect other_signs(report) == [
+    :narrow_border(Border.all(8)),
+    :missing_corners,
+    :wrong_edges,
+    :wraps_around(:x),
+    :wraps_around(:y),
+  ]
+}
+
+test "the signs go by the remedy's block, and the reach and the zones by the user's" {
+  tiler = Tiler { ..tiler_of(0, 1), borrows_corners: each(true, false) }
+  report = examined(land(), tiler, pool_8)
+  expect report.reach == Border.all(7) and report.needs_corners and report.recommended is none
+  expect report.remedy == Tiler { ..tiler, block: Block { width: 8, height: 8 } }
+  expect periods(report) == [(:x, 8), (:y, 8)] and other_signs(report) == []
+
+  // With the remedy's border of 0 as the reach, every wrong cell would be elsewhere.
+  expect report.count(:seam) > 0
+}
+
+fn clear_odd_columns(grid: Grid<Int>) -> Grid<Int> {
+  Grid.filled_by(grid.width, grid.height, (x, y) => if x % 2 == 1 { 0 } else { grid.at(x, y) })
+}
+
+test "an axis that doesn't depend on position keeps the user's block" {
+  (border, height) = (each(0, 24), each(1, 4))
+  tiler = Tiler<Int> { border: Border.all(border), block: Block { height } }
+  report = examined(land(), tiler, clear_odd_columns)
+  expect not report.is_enough() and report.recommended is none
+  expect report.remedy == Tiler<Int> { border: Border {}, block: Block { width: 2, height } }
+}
+
+test "a block that's too small is offered a larger one" {
+  report = examined(land(), tiler_of(0, 4), pool_8)
+  expect not report.is_enough() and report.reach == Border.all(4)
+  expect periods(report) == [(:x, 8), (:y, 8)] and report.remedy == tiler_of(0, 8)
+
+  tiler = Tiler<Int> { border: Border {}, block: Block { width: 16 } }
+  runs = examined(land(256, 4), tiler, grid => pool(grid, 32, 1))
+  expect not runs.is_enough() and periods(runs) == [(:x, 32)]
+  expect runs.remedy == Tiler { ..tiler, block: Block { width: 32 } }
+}
+
+test "no block is offered unless each axis that depends on position has a period" {
+  report = examined(land(32, 32), tiler_of(0, 1), grid => {
+    Grid<Int>.filled_by(grid.width, grid.height, (x, y) => grid.at(x, y) + x % 2 + y)
+  })
+
+  expect periods(report) == [(:x, 2), (:y, none)] and report.remedy is none
+}
+
+test "a block that no one sample can test isn't offered, and the call isn't refused" {
+  // Only a square sample can test it with its border. The others can't even test it with none.
+  samples = each([land(64, 7), land(7, 64)], [land(64, 8), land(8, 64)])
+  report = examine(samples, tiler_of(0, 1), (grid, _) => pool(box(grid), 4, 4))
+  expect periods(report) == [(:x, 4), (:y, 4)] and report.remedy is none
+}
+
+test "nor is one whose border only a tiny sample needs" {
+  // A 7 takes the cell two above it.
+  report = examine([tens(), tiny()], tiler_of(0, 1), (grid, _) => {
+    clear_odd_columns(Grid<Int>.filled_by(grid.width, grid.height, (x, y) => {
+      if grid.at(x, y) == 7 { grid.nearest(x, y - 2) } else { grid.at(x, y) }
+    }))
+  })
+
+  expect periods(report) == [(:x, 2)] and report.remedy is none
+}
+
+test "a remedy covers an influence that only the probes for the user's block saw" {
+  // Only a -1 at (35, 32) changes a cell in another block. That's a corner of the user's middle
+  // block, but isn't a corner of the remedy's, nor on its diagonal.
+  options = Options<Int> { random_probes: 0, extra_values: [-1], probes_flat_grids: false }
+  tiler = Tiler<Int> { border: Border {}, block: Block { width: 4, height: 4 } }
+  report = examine([land()], tiler, (grid, place) => {
+    pooled = pool_8(grid)
+    Grid<Int>.filled_by(grid.width, grid.height, (x, y) => {
+      pooled.at(x, y) + Int(place.x + x == 44 and place.y + y == 32 and grid.get(x - 9, y) == -1)
+    })
+  }, options)
+
+  expect report.reach.left == 9
+  expect report.remedy == Tiler { ..tiler_of(0, 8), border: Border { left: 8 } }
 }

@@ -1,5 +1,5 @@
 // Each test has an operation with a known fault, and expects just the signs of that fault.
-import seams { Border, Edge, Grid, Options, Report, Tiler, Tiling, examine }
+import seams { Block, Border, Edge, Grid, Options, Report, Tiler, Tiling, examine }
 import /src/examples { add_stripes, box_sum, cross_sum, noise, subtract_from_max, wrapping_sum }
 
 fn examined(tiler: Tiler<Int>, operation: fn(Grid<Int>) -> Grid<Int>) -> Report<Int> {
@@ -117,7 +117,12 @@ test "three faults at once" {
 test "a pattern that starts again in each tile, and its cure" {
   tiler = Tiler<Int> { border: Border.all(2) }
   report = examined(tiler, grid => add_stripes(blur(grid)))
-  expect report.signs is [:position_dependence(shift)] and shift.axis == :x and shift.period == 4
+  needed = Border { left: 4, right: 4, up: 2, down: 2 }
+  expect report.signs is [first, :position_dependence(shift)]
+    and first == :narrow_border(needed)
+    and shift.axis == :x
+    and shift.period == 4
+  expect report.remedy == Tiler<Int> { border: needed, block: Block { width: 4 } }
   expect report.recommended is none and report.count(:elsewhere) > 0
   expect examine([noise(24, 16)], tiler, (grid, place) => add_stripes(blur(grid), place.x))
     .is_enough()
@@ -140,7 +145,15 @@ test "a gradient isn't said to repeat just because the sample is mostly blank" {
 test "wrong padding is still seen beside a pattern" {
   tiler = Tiler<Int> { border: Border.all(2), y_edges: :constant(0) }
   expect examined(tiler, grid => add_stripes(blur(grid))).signs
-    is [:wrong_edges, :position_dependence(_)]
+    is [:narrow_border(_), :wrong_edges, :position_dependence(_)]
+
+  // A gradient has no period, so there's no remedy to go by.
+  report = examined(tiler, grid => {
+    blurred = blur(grid)
+    Grid<Int>.filled_by(grid.width, grid.height, (x, y) => blurred.at(x, y) + x)
+  })
+
+  expect report.signs is [:wrong_edges, :position_dependence(_)] and report.remedy is none
 }
 
 test "a value that's taken from the whole piece" {
