@@ -86,23 +86,32 @@ pub fn Survey.observe<U: Cell>(
   claim @has_seen_changes(disturbed, before, after, tolerance)
   claim @includes(old self)
 
+  // A global influence changes every cell, so what's the same along a row is recorded once.
   for y in 0..before.height {
+    rows = block_around(y, @block.height, before.height)
+    dy = rows.offset_to(disturbed.y)
+    var is_row_changed = false
     for x in 0..before.width {
       if differs(before.at(x, y), after.at(x, y), tolerance) {
-        @record(
-          Influence { sample, disturbed, changed: Point { x, y } },
-          before.width,
-          before.height,
-        )
+        @record(Influence { sample, disturbed, changed: Point { x, y } }, dy, before.width)
+        is_row_changed = true
       }
+    }
+
+    if is_row_changed {
+      @down.add(
+        lap(rows, before.height),
+        dy,
+        @block.height,
+        widest_within(before.height, @block.height),
+      )
     }
   }
 }
 
-fn Survey.record(edit self, influence: Influence, width: Length, height: Length) {
+fn Survey.record(edit self, influence: Influence, dy: Int, width: Length) {
   columns = block_around(influence.changed.x, @block.width, width)
-  rows = block_around(influence.changed.y, @block.height, height)
-  (dx, dy) = (columns.offset_to(influence.disturbed.x), rows.offset_to(influence.disturbed.y))
+  dx = columns.offset_to(influence.disturbed.x)
   if @farthest_across is none or dx.abs() > @straight.widest_along(:x) {
     @farthest_across = influence
   }
@@ -110,7 +119,6 @@ fn Survey.record(edit self, influence: Influence, width: Length, height: Length)
   if @farthest_down is none or dy.abs() > @straight.widest_along(:y) { @farthest_down = influence }
   @straight.widen_to_reach(dx, dy)
   @across.add(lap(columns, width), dx, @block.width, widest_within(width, @block.width))
-  @down.add(lap(rows, height), dy, @block.height, widest_within(height, @block.height))
   if dx != 0 and dy != 0 { @is_diagonal = true }
 }
 
