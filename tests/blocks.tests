@@ -1,8 +1,8 @@
 // Tilers that cut only between blocks, as those for pooling networks and block codecs do.
 import seams {
-  Axis, Block, Border, Grid, Length, Options, Place, Report, Sign, Tiler, Tiling, examine,
+  Axis, Block, Border, Edge, Grid, Length, Options, Place, Report, Sign, Tiler, Tiling, examine,
 }
-import /src/examples { box_sum, land, net, pool, tens, tiny }
+import /src/examples { box_sum, land, net, noise, pool, tens, tiny }
 
 fn tiler_of(border: Size, block: Length) -> Tiler<Int> {
   Tiler { border: Border.all(border), block: Block { width: block, height: block } }
@@ -327,4 +327,137 @@ test "a remedy covers an influence that only the probes for the user's block saw
 
   expect report.reach.left == 9
   expect report.remedy == Tiler { ..tiler_of(0, 8), border: Border { left: 8 } }
+}
+
+type Few = Int where 0 <= it <= 1
+type Short = Int where 1 <= it <= 3
+type Spare = Int where 0 <= it <= 12
+type Padding = clip | reflect | wrap | zero
+
+fn Padding.edge(self) -> Edge<Int> {
+  match self {
+    :clip => :clip
+    :reflect => :reflect
+    :wrap => :wrap
+    :zero => :constant(0)
+  }
+}
+
+// Whether the tiler is right with each block as a tile, on a grid that it wasn't examined on.
+fn is_right_elsewhere(
+  like: Grid<Int>,
+  tiler: Tiler<Int>,
+  operation: fn(Grid<Int>) -> Grid<Int>,
+) -> Bool {
+  fresh = noise(like.width, like.height, 77)
+  tiling = Tiling.regular(fresh.width, fresh.height, tiler.block.width, tiler.block.height)
+  seams.run_tiled(fresh, tiling, tiler, (grid, _) => operation(grid)) == operation(fresh)
+}
+
+test "pieces stay on the blocks whatever goes wrong, and what's offered is whole blocks and right" (
+  lengths: [Short; 2],
+  pooled: [Short; 2],
+  looks: [Few; 4],
+  sides: [Few; 4],
+  spare: [Spare; 2],
+  paddings: [Padding; 2],
+  borrows_corners: Bool,
+  seed: Int,
+) {
+  set_time_limit(120s)
+
+  block = Block { width: lengths[0], height: lengths[1] }
+  border = Border {
+    left: sides[0] * block.width,
+    right: sides[1] * block.width,
+    up: sides[2] * block.height,
+    down: sides[3] * block.height,
+  }
+
+  tiler = Tiler<Int> {
+    border,
+    x_edges: paddings[0].edge(),
+    y_edges: paddings[1].edge(),
+    borrows_corners,
+    block,
+  }
+
+  near = Border { left: looks[0], right: looks[1], up: looks[2], down: looks[3] }
+  sample = noise(4 * block.width + spare[0], 4 * block.height + spare[1], seed)
+  options = Options<Int> { random_probes: 0, uneven_tilings: 1, probes_flat_grids: false, seed }
+  report = examined(sample, tiler, grid => pool(box_sum(grid, near), pooled[0], pooled[1]), options)
+
+  fits_pool = block.width % pooled[0] == 0 and block.height % pooled[1] == 0
+  if fits_pool { expect periods(report) == [] }
+
+  working = report.recommended.map(found => Tiler { ..tiler, border: found }) else report.remedy
+  if working is some(found) {
+    Block { width, height } = found.block
+    expect width % block.width == 0 and height % block.height == 0
+    expect found.border.left % width == 0 and found.border.right % width == 0
+    expect found.border.up % height == 0 and found.border.down % height == 0
+    expect is_right_elsewhere(
+      sample,
+      found,
+      grid => pool(box_sum(grid, near), pooled[0], pooled[1]),
+    )
+  } else {
+    expect not fits_pool
+  }
+}
+
+test "a tiler without corners has to pass block by block" {
+  // Only a 2 that's diagonally after a 1 counts, and the pair is across a corner that no trial has.
+  sample = Grid<Int>.filled_by(32, 32, (x, y) => if x == 8 and y == 12 {
+    2
+  } else {
+    Int(x == 7 and y == 11)
+  })
+
+  options = Options<Int> {
+    random_probes: 0,
+    uneven_tilings: 0,
+    probes_flat_grids: false,
+    makes_up_samples: false,
+  }
+
+  tiler = Tiler { ..tiler_of(4, 4), borrows_corners: false }
+  report = examined(sample, tiler, grid => {
+    Grid<Int>.filled_by(
+      grid.width,
+      grid.height,
+      (x, y) => Int(grid.at(x, y) == 2 and grid.get(x - 1, y - 1) == 1),
+    )
+  }, options)
+
+  expect report.worst_trial() is none and report.signs == [:missing_corners]
+  expect report.remedy == Tiler { ..tiler_of(0, 4), border: Border { left: 4, up: 4 } }
+}
+
+// The border that a call on these samples is refused for. A 7 takes the cell five to its left.
+fn refused_border(samples: [Grid<Int>], near: Border) -> Border? {
+  tiler = Tiler<Int> { border: Border {}, block: Block { width: 4 } }
+  _ = examine(
+    samples,
+    tiler,
+    (grid, _) => {
+      sums = box_sum(grid, near)
+      Grid<Int>.filled_by(grid.width, grid.height, (x, y) => {
+        sums.at(x, y) + if grid.at(x, y) == 7 { grid.nearest(x - 5, y) } else { 0 }
+      })
+    },
+    Options<Int> { makes_up_samples: false, probes_flat_grids: false },
+  ) catch :untested_border(border) {
+    return border
+  }
+
+  none
+}
+
+test "a sample vouches for the whole blocks that it needs, if it can test them, and for no more" {
+  // This can test the reach of 5, but not the 8 that covers it.
+  large = tens()
+  small = Grid<Int>.filled_by(20, 1, (x, _) => if x == 12 { 7 } else { large.at(x, 0) })
+  expect refused_border([large, small], Border { left: each(0, 1, 4) }) == Border { left: 8 }
+  expect refused_border([large, small], Border { left: 5 }) is none
 }

@@ -1,6 +1,6 @@
 // Checks whole reports on generated stencils, against a plain tiler that shares no code with the
 // package's.
-import seams { Border, Edge, Grid, Options, Report, Span, Tiler, Tiling, Zone, examine }
+import seams { Block, Border, Edge, Grid, Options, Report, Span, Tiler, Tiling, Zone, examine }
 import /src/examples { noise }
 
 type Offset = Int where -2 <= it <= 2
@@ -204,12 +204,11 @@ fn lacks_of(
   y: Int,
   tiling: Tiling,
   tiler: Tiler<Int>,
-  offsets: [(Int, Int)],
+  places: [(Int, Int)],
 ) -> Lacks {
   (columns, rows, border) = (span_at(tiling.widths, x), span_at(tiling.heights, y), tiler.border)
   var lacks = Lacks {}
-  for (dx, dy) in offsets {
-    (column, row) = (x + dx, y + dy)
+  for (column, row) in places {
     if grid.get(column, row) is none { lacks.past_edge = true }
     if is_withheld(column, columns, border.left, border.right, grid.width, tiler.x_edges) {
       lacks.across = true
@@ -241,13 +240,16 @@ fn Lacks.zone(self) -> Zone {
   if @is_at_seam() { :seam } else { :elsewhere }
 }
 
-fn offsets_in(box: Border) -> List<(Int, Int)> {
-  var offsets = List<(Int, Int)>()
-  for dy in -box.up..=box.down {
-    for dx in -box.left..=box.right { offsets.push((dx, dy)) }
+// The cell's block, and the places within the box of it.
+fn places_around(grid: Grid<Int>, x: Int, y: Int, block: Block, box: Border) -> List<(Int, Int)> {
+  columns = span_at(Tiling.regular(grid.width, 1, block.width, 1).widths, x)
+  rows = span_at(Tiling.regular(1, grid.height, 1, block.height).heights, y)
+  var places = List<(Int, Int)>()
+  for row in rows.start - box.up..rows.end + box.down {
+    for column in columns.start - box.left..columns.end + box.right { places.push((column, row)) }
   }
 
-  offsets
+  places
 }
 
 // Past a piece's edge, some stencils read cells from farther inside it, and those change with its
@@ -273,8 +275,6 @@ fn checked_report(
   working = report.recommended.map(border => Tiler { ..tiler, border })
     else report.remedy
     else panic("nothing passed:\n{report.summary()}")
-  needed = offsets_in(working.border)
-  read = taps.map(((dx, dy)) => (Int(dx), Int(dy)))
   tried = samples + report.made_up
   for trial in report.trials {
     sample = tried[trial.sample]
@@ -292,6 +292,7 @@ fn checked_report(
           continue
         }
 
+        needed = places_around(sample, x, y, tiler.block, working.border)
         expect zone == lacks_of(sample, x, y, trial.tiling, tiler, needed).zone()
 
         // An error that's put down to the outer edge alone is just as bad with no seams at all.
@@ -303,6 +304,7 @@ fn checked_report(
 
         // Whatever reach the report went by, the cause that's known from the stencil isn't ruled
         // out.
+        read = taps.map(((dx, dy)) => (x + dx, y + dy))
         lacks = lacks_of(sample, x, y, trial.tiling, tiler, read)
         if lacks.past_edge { expect zone == :outer_edge or zone == :seam_at_edge }
         if lacks.is_at_seam() { expect zone != :outer_edge }
@@ -334,6 +336,38 @@ test "each map agrees with a plain tiler, whatever the border, edges and corners
   }
 
   _ = checked_report([noise(7, 6, seed), noise(width, height)], tiler, taps, beyond, seed)
+}
+
+type BlockLength = Int where 1 <= it <= 3
+type Extra = Int where 0 <= it <= 2
+
+test "each map agrees with a plain tiler, whatever the block" (
+  taps: [(Offset, Offset); 3],
+  beyond: Beyond,
+  sides: [Radius; 4],
+  paddings: [Beyond?; 2],
+  borrows_corners: Bool,
+  lengths: [BlockLength; 2],
+  extra: [Extra; 2],
+  seed: Int,
+) {
+  set_time_limit(120s)
+
+  block = Block { width: lengths[0], height: lengths[1] }
+  tiler = Tiler<Int> {
+    border: Border { left: sides[0], right: sides[1], up: sides[2], down: sides[3] },
+    x_edges: paddings[0].map(edge_for) else :clip,
+    y_edges: paddings[1].map(edge_for) else :clip,
+    borrows_corners,
+    block,
+  }
+
+  // It's just large enough to test the whole blocks that cover any taps.
+  (width, height) =
+    (2 * 2.round_up(block.width) + 2 * block.width, 2 * 2.round_up(block.height) + 2 * block.height)
+  report =
+    checked_report([noise(width + extra[0], height + extra[1], seed)], tiler, taps, beyond, seed)
+  if report.remedy is some(remedy) { expect remedy.block == block }
 }
 
 // Generated cases might miss a zone, so these are sure to have each that a stencil can cause.
