@@ -214,13 +214,12 @@ pub fn examine<T: Cell, U: Cell, E>(
   working = recommended else remedy?.tiler.border
   if working is some(border) {
     search.check_testable(samples, border, tiler.block)
-    search.check_needed(
-      samples,
-      bench,
-      survey,
-      remedy?.tiler else Tiler { ..tiler, border },
-      operation,
-    )
+    passed = remedy?.tiler else Tiler { ..tiler, border }
+    search.check_needed(samples, bench, survey, passed, operation)
+    prove benches.passes_every_tiling(all, options, passed, operation) by {
+      prove bench.passes(passed, operation)
+      benches.bench_stands_for_samples(bench, all, options, passed, operation)
+    }
   }
 
   // A border that passes says better than the probes do how far the operation looks.
@@ -235,7 +234,19 @@ pub fn examine<T: Cell, U: Cell, E>(
   proof benches.bench_stands_for_samples(bench, all, options, tiler, operation)
 
   // A remedy with another block has no say in the reach, the trials or their zones.
-  offered = remedy else diagnosis.find_block_remedy(samples, all, options, tiler, shifts, operation)
+  offered = if working is none {
+    diagnosis.find_block_remedy(samples, all, options, tiler, shifts, operation)
+  } else {
+    remedy
+  }
+
+  prove if recommended is some(border) {
+    benches.passes_every_tiling(all, options, Tiler { ..tiler, border }, operation)
+  }
+
+  prove if offered is some(other) {
+    benches.passes_every_tiling(all, options, other.tiler, operation)
+  }
 
   var report = Report {
     tiler,

@@ -29,6 +29,9 @@ pub fn Block.divides(self, border: Border) -> Bool {
 // The narrowest border of whole blocks that covers this one.
 pub fn Block.round_up(self, border: Border) -> Border {
   claim @divides(result) and result.covers(border)
+  claim every other: Border {
+    if @divides(other) and other.covers(border) { other.covers(result) }
+  }
 
   Border.by_side(side => border.width(side).round_up(@length_toward(side)))
 }
@@ -36,6 +39,9 @@ pub fn Block.round_up(self, border: Border) -> Border {
 // The widest border of whole blocks that this one covers.
 pub fn Block.round_down(self, border: Border) -> Border {
   claim @divides(result) and border.covers(result)
+  claim every other: Border {
+    if @divides(other) and border.covers(other) { result.covers(other) }
+  }
 
   Border.by_side(side => border.width(side) - border.width(side) % @length_toward(side))
 }

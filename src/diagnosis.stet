@@ -161,6 +161,8 @@ fn block_of_periods(shifts: [Shift], own: Block) -> Block? {
 }
 
 fn alternatives<T: Cell>(survey: Survey, tiler: Tiler<T>, limit: Border) -> List<Remedy<T>> {
+  claim every other in result { other.tiler.block == tiler.block }
+
   var others = List<Remedy<T>>()
   if not tiler.borrows_corners {
     others.push(Remedy { tiler: Tiler { ..tiler, borrows_corners: true }, changes_edges: false })

@@ -277,15 +277,14 @@ fn plan_for<T: Cell>(
   claim result.points.size == samples.size
   claim every index, sample in samples {
     are_enough(result.points[index], sample.width, sample.height, options.random_probes)
-      and spans_block(result.points[index], sample.width, sample.height, block)
-      and spans_block(result.points[index], sample.width, sample.height, earlier)
+      and has_all(result.points[index], middle_block(sample.width, sample.height, block))
+      and has_all(result.points[index], middle_block(sample.width, sample.height, earlier))
   }
 
   var rng = random.new(options.seed), points = List<List<Point>>()
   for sample in samples {
     chosen = probe_points(sample.width, sample.height, options.random_probes, edit rng)
-    as_before = with_middle_block(chosen, sample.width, sample.height, earlier)
-    points.push(with_middle_block(as_before, sample.width, sample.height, block))
+    points.push(with_middle_blocks(chosen, sample.width, sample.height, block, earlier))
   }
 
   backgrounds = contrasting_values(samples[..samples.size - made_up_count])
@@ -354,27 +353,63 @@ spec fn spans_block(points: [Point], width: Length, height: Length, block: Block
 }
 
 // How far a cell's influence leaves its block depends on where in the block it is.
-fn with_middle_block(points: [Point], width: Length, height: Length, block: Block) -> List<Point> {
-  claim every point in points { result.has(point) }
+fn middle_block(width: Length, height: Length, block: Block) -> List<Point> {
   claim spans_block(result, width, height, block)
 
   columns = block_around(width / 2, block.width, width)
   rows = block_around(height / 2, block.height, height)
-  var all = Set.of(points)
-  for y in [rows.start, rows.end - 1] {
-    all.extend([Point { x: columns.start, y }, Point { x: columns.end - 1, y }])
+  corners = [
+    Point { x: columns.start, y: rows.start },
+    Point { x: columns.end - 1, y: rows.start },
+    Point { x: columns.start, y: rows.end - 1 },
+    Point { x: columns.end - 1, y: rows.end - 1 },
+  ]
+
+  diagonal = List.filled_by(max(columns.size(), rows.size()), i => {
+    Point { x: columns.start + i % columns.size(), y: rows.start + i % rows.size() }
+  })
+
+  points = diagonal + corners
+  prove every x in columns.start..columns.end {
+    any point in points { point.x == x and rows.has(point.y) }
+  } by {
+    prove points[x - columns.start].x == x and rows.has(points[x - columns.start].y)
   }
 
-  for i in 0..max(columns.size(), rows.size()) {
-    all.add(Point { x: columns.start + i % columns.size(), y: rows.start + i % rows.size() })
+  prove every y in rows.start..rows.end {
+    any point in points { point.y == y and columns.has(point.x) }
+  } by {
+    prove points[y - rows.start].y == y and columns.has(points[y - rows.start].x)
   }
 
+  points
+}
+
+// Adds the points of both middle blocks, without repeats.
+fn with_middle_blocks(
+  points: [Point],
+  width: Length,
+  height: Length,
+  block: Block,
+  earlier: Block,
+) -> List<Point> {
+  claim has_all(result, points)
+  claim has_all(result, middle_block(width, height, block))
+  claim has_all(result, middle_block(width, height, earlier))
+
+  var all = Set<Point>()
+  all.extend(points)
+  all.extend(middle_block(width, height, earlier))
+  all.extend(middle_block(width, height, block))
   all.keys()
 }
 
+spec fn has_all(points: [Point], wanted: [Point]) -> Bool {
+  every point in wanted { points.has(point) }
+}
+
 fn flat_points(width: Length, height: Length, block: Block, earlier: Block) -> List<Point> {
-  as_before = with_middle_block(center_and_corners(width, height), width, height, earlier)
-  with_middle_block(as_before, width, height, block)
+  with_middle_blocks(center_and_corners(width, height), width, height, block, earlier)
 }
 
 // From a corner, an influence has the whole grid to cross.

@@ -273,8 +273,21 @@ pub fn find_whole_border<T: Cell, U: Cell, E>(
 
   own = tiler.block.round_up(tiler.border)
   guess = Border.by_side(side => own.width(side).clamp(reach.width(side), widest.width(side)))
+  prove if is_right {
+    own == tiler.border and tiler.border.covers(reach) and widest.covers(tiler.border)
+  }
+
+  prove if is_right { identical(Tiler { ..tiler, border: guess }, tiler) }
+  prove if is_right {
+    bench.passes_strictly(Tiler { ..tiler, border: guess }, operation)
+  }
+
   for tried, candidate in candidates(reach, guess, widest, tiler.block) {
     invariant if is_right { tried == 0 or (tried == 1 and tiler.border != reach) }
+
+    prove if is_right and (tried == 1 or tiler.border == reach) {
+      identical(Tiler { ..tiler, border: candidate }, tiler)
+    }
 
     wide = bench.attempt(Tiler { ..tiler, border: candidate }, operation) else continue
     return settle(bench, wide, reach, guess, tiler, operation)

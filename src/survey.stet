@@ -87,24 +87,45 @@ pub fn Survey.observe<U: Cell>(
   claim @includes(old self)
 
   // A global influence changes every cell, so what's the same along a row is recorded once.
-  for y in 0..before.height {
-    rows = block_around(y, @block.height, before.height)
-    dy = rows.offset_to(disturbed.y)
-    var is_row_changed = false
-    for x in 0..before.width {
-      if differs(before.at(x, y), after.at(x, y), tolerance) {
-        @record(Influence { sample, disturbed, changed: Point { x, y } }, dy, before.width)
-        is_row_changed = true
-      }
+  (width, height) = (before.width, before.height)
+  for y in 0..height {
+    invariant @includes(old self)
+    invariant every row in 0..y {
+      @has_seen_row(disturbed, before, after, tolerance, row, width)
     }
 
-    if is_row_changed {
-      @down.add(
-        lap(rows, before.height),
-        dy,
-        @block.height,
-        widest_within(before.height, @block.height),
-      )
+    rows = block_around(y, @block.height, height)
+    dy = rows.offset_to(disturbed.y)
+    var is_row_recorded = false
+    spec earlier = self
+    for x in 0..width {
+      invariant @includes(earlier) and @has_seen_row(disturbed, before, after, tolerance, y, x)
+      invariant if is_row_recorded { @down.has(lap(rows, height), dy) }
+
+      if not differs(before.at(x, y), after.at(x, y), tolerance) { continue }
+      if not is_row_recorded {
+        @down.add(lap(rows, height), dy, @block.height, widest_within(height, @block.height))
+        is_row_recorded = true
+      }
+
+      @record(Influence { sample, disturbed, changed: Point { x, y } }, dy, width)
+    }
+  }
+}
+
+// Whether it takes in each change in row y, up to the column `end`.
+spec fn Survey.has_seen_row<U: Cell>(
+  self,
+  disturbed: Point,
+  before: Grid<U>,
+  after: Grid<U>,
+  tolerance: Tolerance,
+  y: Int,
+  end: Int,
+) -> Bool {
+  every x in 0..end {
+    if differs(before.at(x, y), after.at(x, y), tolerance) {
+      @has_seen_change(disturbed, x, y, before.width, before.height)
     }
   }
 }

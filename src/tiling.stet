@@ -163,7 +163,15 @@ fn in_cells(counts: [Length], block: Length, total: Length) -> List<Length> {
   claim every i in 0..result.size { result[i] <= counts[i] * block }
 
   var lengths = List<Length>(), rest: Size = total
-  for count in counts {
+  for done, count in counts {
+    invariant lengths.size == done and lengths.sum() + rest == total
+    invariant rest == max(total - counts[..done].sum() * block, 0)
+    invariant every i in 0..done { lengths[i] <= counts[i] * block }
+    invariant every i in 0..min(done, counts.size - 1) { lengths[i] % block == 0 }
+
+    prove counts[..done].sum() + count + counts[done + 1..].sum() == counts.sum()
+    prove if done < counts.size - 1 { counts[done + 1..].sum() >= 1 }
+    prove if done < counts.size - 1 { count * block < rest }
     next = min(rest, count * block)
     lengths.push(next)
     rest -= next
