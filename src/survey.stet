@@ -225,3 +225,46 @@ pub proof fn no_cause_is_withheld<T: Cell>(
       and (tiler.border.reaches(0, dy - height) or tiler.border.reaches(0, dy + height)))
   claim tiler.borrows_corners or dx == 0 or dy == 0
 }
+
+// The same in cells. A block and the border around it take in the cause of each change in the
+// block.
+pub proof fn block_is_lent_its_causes<T: Cell>(
+  survey: Survey,
+  tiler: Tiler<T>,
+  cause: Point,
+  x: Int,
+  y: Int,
+  width: Length,
+  height: Length,
+) {
+  require 0 <= x < width and 0 <= y < height and 0 <= cause.x < width and 0 <= cause.y < height
+  require is_met(survey, tiler), survey.has_seen_change(cause, x, y, width, height)
+
+  spec left = x - x % tiler.block.width
+  spec top = y - y % tiler.block.height
+  spec right = min(left + tiler.block.width, width)
+  spec bottom = min(top + tiler.block.height, height)
+
+  claim any way in [cause.x, cause.x - width, cause.x + width] {
+    left - tiler.border.left <= way < right + tiler.border.right
+      and (way == cause.x or tiler.x_edges is :wrap)
+  }
+
+  claim any way in [cause.y, cause.y - height, cause.y + height] {
+    top - tiler.border.up <= way < bottom + tiler.border.down
+      and (way == cause.y or tiler.y_edges is :wrap)
+  }
+
+  claim tiler.borrows_corners or left <= cause.x < right or top <= cause.y < bottom
+
+  (columns, rows) =
+    (block_around(x, tiler.block.width, width), block_around(y, tiler.block.height, height))
+  no_cause_is_withheld(
+    survey,
+    tiler,
+    columns.offset_to(cause.x),
+    rows.offset_to(cause.y),
+    lap(columns, width),
+    lap(rows, height),
+  )
+}

@@ -3,7 +3,7 @@ import ./block { Block }
 import ./border { Axis, Border }
 import ./grid { Grid, Length }
 import ./problem { Problem }
-import ./tiling { Span, Tile, Tiling }
+import ./tiling { Span, Tile, Tiling, span_is_on_blocks }
 
 // What a tile is given where its border would go past the grid's outer edge. The pictures show two
 // cells of padding to the left of a row "abcd".
@@ -241,6 +241,64 @@ fn cut_piece<T: Copy + Owned>(grid: Grid<T>, tile: Tile, tiler: Tiler<T>) -> (Gr
     piece,
     Place { x: across.start, y: down.start, grid_width: grid.width, grid_height: grid.height },
   )
+}
+
+// With a border of whole blocks, every piece of a tiling starts at a multiple of the block. It's
+// whole blocks across too, along each axis where the grid is.
+pub proof fn pieces_stay_on_blocks<T: Copy + Owned>(
+  grid: Grid<T>,
+  tiling: Tiling,
+  tile: Tile,
+  tiler: Tiler<T>,
+) {
+  require tiling.fits(grid.width, grid.height) and tiling.cuts_between(tiler.block)
+  require tiling.tiles().has(tile) and tiler.block.divides(tiler.border)
+
+  spec block = tiler.block
+
+  claim if cut_piece(grid, tile, tiler) returns (piece, place) {
+    place.x % block.width == 0
+      and place.y % block.height == 0
+      and (piece.width % block.width == 0 or grid.width % block.width != 0)
+      and (piece.height % block.height == 0 or grid.height % block.height != 0)
+  }
+
+  span_is_on_blocks(tile.columns, tiling.widths, block.width)
+  span_is_on_blocks(tile.rows, tiling.heights, block.height)
+  widening_keeps_blocks(
+    tile.columns, tiler.border.left, tiler.border.right, grid.width, block.width,
+  )
+  widening_keeps_blocks(tile.rows, tiler.border.up, tiler.border.down, grid.height, block.height)
+}
+
+// That holds whether the border is cut short at the grid's edges or not.
+proof fn widening_keeps_blocks(span: Span, before: Size, after: Size, size: Length, block: Length) {
+  require span.start % block == 0 and (span.end % block == 0 or span.end == size)
+  require before % block == 0 and after % block == 0
+
+  spec start = span.start - before
+  spec end = span.end + after
+
+  claim start % block == 0 and max(start, 0) % block == 0
+  claim if size % block == 0 {
+    (end - start) % block == 0 and (min(end, size) - max(start, 0)) % block == 0
+  }
+
+  prove start % block == 0 by { multiples_add_up(span.start, before, block) }
+  if size % block == 0 {
+    multiples_add_up(span.end, after, block)
+    multiples_add_up(end, start, block)
+    multiples_add_up(min(end, size), max(start, 0), block)
+  }
+}
+
+proof fn multiples_add_up(a: Int, b: Int, block: Length) {
+  require a % block == 0 and b % block == 0
+
+  claim (a + b) % block == 0 and (a - b) % block == 0
+
+  prove a + b == (a / block + b / block) * block
+  prove a - b == (a / block - b / block) * block
 }
 
 fn widen<T: Copy + Owned>(

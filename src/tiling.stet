@@ -89,6 +89,10 @@ pub fn Tiling.tiles(self) -> List<Tile> {
       and @heights.any(height => height == tile.rows.end - tile.rows.start)
   }
 
+  claim every tile in result {
+    is_one_of(tile.columns, @widths) and is_one_of(tile.rows, @heights)
+  }
+
   claim every j in 0..result.size {
     every i in 0..j { result[i].is_apart_from(result[j]) }
   }
@@ -96,6 +100,9 @@ pub fn Tiling.tiles(self) -> List<Tile> {
   var tiles = List<Tile>(), top = 0
   for row, height in @heights {
     invariant top == @heights[..row].sum()
+    invariant every tile in tiles {
+      is_one_of(tile.columns, @widths) and is_one_of(tile.rows, @heights)
+    }
 
     // Everything above `top` is covered once, and nothing else is covered yet.
     invariant every x: Int {
@@ -108,6 +115,10 @@ pub fn Tiling.tiles(self) -> List<Tile> {
     var left = 0
     for column, width in @widths {
       invariant left == @widths[..column].sum()
+      invariant every tile in tiles {
+        is_one_of(tile.columns, @widths) and is_one_of(tile.rows, @heights)
+      }
+
       invariant every tile in tiles {
         tile.is_inside(@widths.sum(), top) or (tile.rows == rows and tile.is_inside(left, rows.end))
       }
@@ -127,6 +138,37 @@ pub fn Tiling.tiles(self) -> List<Tile> {
   }
 
   tiles
+}
+
+// Whether it's where one of the lengths lies, when they're laid end to end.
+pub spec fn is_one_of(span: Span, lengths: [Length]) -> Bool {
+  any i in 0..lengths.size {
+    span.start == lengths[..i].sum() and span.end == span.start + lengths[i]
+  }
+}
+
+// Such a span starts between blocks, and ends between them or at the grid's edge.
+pub proof fn span_is_on_blocks(span: Span, lengths: [Length], block: Length) {
+  require is_one_of(span, lengths), every i in 0..lengths.size - 1 { lengths[i] % block == 0 }
+
+  claim span.start % block == 0 and (span.end % block == 0 or span.end == lengths.sum())
+
+  prove every i in 0..lengths.size { lengths[..i].sum() % block == 0 } by {
+    sum_is_whole(lengths, i, block)
+  }
+
+  prove every i in 0..lengths.size { lengths[..i].sum() + lengths[i] == lengths[..i + 1].sum() }
+}
+
+proof fn sum_is_whole(lengths: [Length], count: Int, block: Length) {
+  require 0 <= count <= lengths.size, every i in 0..count { lengths[i] % block == 0 }
+
+  claim lengths[..count].sum() % block == 0
+
+  if count > 0 {
+    sum_is_whole(lengths, count - 1, block)
+    prove lengths[..count].sum() == lengths[..count - 1].sum() + lengths[count - 1]
+  }
 }
 
 // Whether every column of blocks is a tile in one of the tilings, and every row in another.
