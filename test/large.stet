@@ -23,6 +23,11 @@ fn below_brightest(grid: Grid<u8>) -> Grid<u8> {
   Grid.filled_by(grid.width, grid.height, (x, y) => brightest - grid.at(x, y))
 }
 
+// Gives each cell the first of its block of 8 x 8.
+fn subsample(grid: Grid<u8>) -> Grid<u8> {
+  Grid.filled_by(grid.width, grid.height, (x, y) => grid.at(x - x % 8, y - y % 8))
+}
+
 fn main() -> u8 {
   var rng = random.new(1)
   image = Grid<u8>.filled_by(512, 512, (_, _) => u8(rng.below(256)))
@@ -45,6 +50,13 @@ fn main() -> u8 {
   }
 
   if striped.remedy != on_blocks { return 1 }
+
+  // The second blur reads the first cell of the block before, and that one reads one farther.
+  needed = Border { left: 16, right: 8, up: 16, down: 8 }
+  codec = Tiler<u8> { border: needed, block: Block { width: 8, height: 8 } }
+  blocky = seams.examine([image], codec, (grid, _) => blur(subsample(blur(grid))))
+  Console.print(blocky.summary())
+  if not blocky.is_enough() or blocky.recommended != needed { return 1 }
 
   global = seams.examine([image], right.tiler, (grid, _) => below_brightest(grid))
   Console.print(global.summary())
