@@ -240,10 +240,12 @@ pub fn examine<T: Cell, U: Cell, E>(
     remedy
   }
 
+  // Whichever way it was found, what goes in the report has passed.
   prove if recommended is some(border) {
     benches.passes_every_tiling(all, options, Tiler { ..tiler, border }, operation)
   }
 
+  // A remedy with another block has passed the tilings of that one.
   prove if offered is some(other) {
     benches.passes_every_tiling(all, options, other.tiler, operation)
   }

@@ -90,6 +90,8 @@ pub fn Survey.observe<U: Cell>(
   (width, height) = (before.width, before.height)
   for y in 0..height {
     invariant @includes(old self)
+
+    // The rows above are done.
     invariant every row in 0..y {
       @has_seen_row(disturbed, before, after, tolerance, row, width)
     }
@@ -256,15 +258,4 @@ pub proof fn block_is_lent_its_causes<T: Cell>(
   }
 
   claim tiler.borrows_corners or left <= cause.x < right or top <= cause.y < bottom
-
-  (columns, rows) =
-    (block_around(x, tiler.block.width, width), block_around(y, tiler.block.height, height))
-  no_cause_is_withheld(
-    survey,
-    tiler,
-    columns.offset_to(cause.x),
-    rows.offset_to(cause.y),
-    lap(columns, width),
-    lap(rows, height),
-  )
 }

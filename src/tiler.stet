@@ -284,10 +284,8 @@ proof fn widening_keeps_blocks(span: Span, before: Size, after: Size, size: Leng
     (end - start) % block == 0 and (min(end, size) - max(start, 0)) % block == 0
   }
 
-  prove start % block == 0 by { multiples_add_up(span.start, before, block) }
   if size % block == 0 {
     multiples_add_up(span.end, after, block)
-    multiples_add_up(end, start, block)
     multiples_add_up(min(end, size), max(start, 0), block)
   }
 }
@@ -296,9 +294,6 @@ proof fn multiples_add_up(a: Int, b: Int, block: Length) {
   require a % block == 0 and b % block == 0
 
   claim (a + b) % block == 0 and (a - b) % block == 0
-
-  prove a + b == (a / block + b / block) * block
-  prove a - b == (a / block - b / block) * block
 }
 
 fn widen<T: Copy + Owned>(

@@ -115,9 +115,6 @@ pub fn Tiling.tiles(self) -> List<Tile> {
     var left = 0
     for column, width in @widths {
       invariant left == @widths[..column].sum()
-      invariant every tile in tiles {
-        is_one_of(tile.columns, @widths) and is_one_of(tile.rows, @heights)
-      }
 
       invariant every tile in tiles {
         tile.is_inside(@widths.sum(), top) or (tile.rows == rows and tile.is_inside(left, rows.end))
@@ -153,22 +150,7 @@ pub proof fn span_is_on_blocks(span: Span, lengths: [Length], block: Length) {
 
   claim span.start % block == 0 and (span.end % block == 0 or span.end == lengths.sum())
 
-  prove every i in 0..lengths.size { lengths[..i].sum() % block == 0 } by {
-    sum_is_whole(lengths, i, block)
-  }
-
-  prove every i in 0..lengths.size { lengths[..i].sum() + lengths[i] == lengths[..i + 1].sum() }
-}
-
-proof fn sum_is_whole(lengths: [Length], count: Int, block: Length) {
-  require 0 <= count <= lengths.size, every i in 0..count { lengths[i] % block == 0 }
-
-  claim lengths[..count].sum() % block == 0
-
-  if count > 0 {
-    sum_is_whole(lengths, count - 1, block)
-    prove lengths[..count].sum() == lengths[..count - 1].sum() + lengths[count - 1]
-  }
+  prove every i in 0..lengths.size { lengths[..i].sum() % block == 0 }
 }
 
 // Whether every column of blocks is a tile in one of the tilings, and every row in another.
