@@ -1,11 +1,10 @@
 # Notes
 
 ## Open questions about the spec
-- **What should be said if the samples can test the reach, but not the whole blocks that cover it?**
-  A 3 x 3 box with a block of 8 x 8 needs a border of 8, which takes a sample 32 across. On one that's
-  24 across, a border of 0 is FAILED with nothing recommended. The reach of 1 can be tested, so it
-  isn't called global, and the signs are a narrow border and unexplained errors. Nothing tells the
-  user that a larger sample would help.
+- **Should a sample that holds the smallest tile, but has little room for seams, be refused?** The
+  ticket refuses only one that's under the smallest tile. But with 7 x 7, a sample of 13 x 13 is only
+  ever one tile, so any operation would pass on it. Rule 6 is kept, by the three refusals under "Room
+  for seams" below.
 
 ## Rules that must always hold
 1. In every trial, each cell is in the interior of exactly one tile.
@@ -25,12 +24,14 @@
 11. A border that's recommended or offered is whole blocks on each side, except that a right tiler is
     never recommended a side that's wider than its own.
 12. With a block of 1 x 1, blocks change no answer, unless a remedy with a block is found.
+13. The operation is never given a piece that's narrower or shorter than the smallest tile.
+14. A smallest tile of 1 x 1 changes no answer.
 
 ## Other rules that a user would notice
 - An operation that changes the grid's size is refused. Its cells may change type.
 - If the operation fails, the call ends, even on a piece that the user's own tiler would never cut.
-  That can be a thinner piece, one that's placed outside the grid, or one that's cut to try another
-  block.
+  That can be a piece as thin as the smallest tile, one that's placed outside the grid, or one that's
+  cut to try another block.
 - An error that's near both a seam and the outer edge goes in a count of its own, and in neither of
   theirs.
 - Nothing is recommended if only a border as wide as the samples passes.
@@ -44,16 +45,18 @@
 - A tiler that mirrors needs a border on the side that it mirrors from. So `left: 2` is turned down
   for an operation that looks two to the left and mirrors, though it has no errors.
 - Each sample is tried as one tile, in halves, in quarters with the origin at 0, 1 and 3, in random
-  uneven tiles, and in strips one block thick each way, all counted in blocks. Repeats are dropped.
+  uneven tiles, and in strips one block thick each way, all counted in blocks. A tile that's under the
+  smallest joins the next, and what's left over joins the last, unless it's large enough to be a tile
+  itself. Repeats are dropped.
 - A blank edge holds exactly one value, whatever the tolerance. NaN counts as one value.
 - A made-up sample has about equal shares of the values, shuffled. Its first cell differs from that
   of the first sample of its size with a blank edge. Its last cell differs from its first, and from
   that sample's last if there's a third value. It's disturbed like any sample, but has no say in the
   choice of values.
-- A border without corners is recommended only if it also passes with each block as a tile by itself.
-  That run has no map, so a tiler can be missing corners though none of its trials has an error. Only
-  if the narrowed border fails it is the user's own tried, widened to the reach and to whole blocks,
-  but none that's wider.
+- A border without corners is recommended only if it also passes block by block, in tiles that are as
+  thin as the strips both ways. That run has no map, so a tiler can be missing corners though none of
+  its trials has an error. Only if the narrowed border fails it is the user's own tried, widened to
+  the reach and to whole blocks, but none that's wider.
 - A tiler with corners is never run block by block, nor is a remedy with corners.
 - Cells are disturbed with up to four far-apart values from the samples, so the operation sees no
   value that the user didn't supply. The same is done on flat grids of those values, and what's seen
@@ -69,6 +72,9 @@
   blocks.
 - A border is said to split blocks if it isn't whole blocks, covers the reach and has errors, and some
   border is recommended.
+- If nothing is recommended or offered, and some sample can test the reported reach but none can test
+  the whole blocks that cover it, the sign `untested_blocks` gives that border. It comes beside any
+  other signs, and the errors aren't called unexplained.
 - Zones use the border that passed with the user's block as their reach, or else the observed one. On
   a side where influence is global, they use the user's border plus one. So a wrong cell in the
   outermost row counts as `elsewhere` if the operation looks at no neighbors.
@@ -78,11 +84,21 @@
   border that can be tested. Any farther, and it's reported as global.
 - A tiler without corners fills them with the interior's nearest cell. If both axes pad with a
   constant, the y axis's fills the corners.
-- Position dependence is looked for only if no border or remedy passes, by shifts of whole blocks, up
-  to 16 blocks or a quarter of the sample. Periods are in cells.
+- Position dependence is reported only if no border or remedy passes. It's looked for by shifts of
+  whole blocks, up to 16 blocks or a quarter of the sample, and only as far as leaves a smallest tile.
+  Periods are in cells.
 - If each axis that depends on position has a period, those are tried as the block, with the user's
   on any other axis. The user's edges and corners come first, and then those of the other remedies.
   One that the samples can't test is passed over, and the call isn't refused for that.
 - A remedy's block has its own reach, from the same disturbances and those of its own middle block.
   The report's reach, trials, maps and signs of position dependence go by the user's block, and the
   other signs go by the remedy.
+
+### Room for seams
+- The sample that tests a border has to have room for a seam along each axis where the smallest tile
+  is more than 1, even if the border is 0. Otherwise the call is refused with `too_few_cuts`.
+- So it is if a border passes, but the operation depends on position along an axis where the smallest
+  tile leaves every sample just one place for a seam.
+- A border that's wider than the influence that was seen has to be needed by a sample whose first and
+  last strips, with that border, have no cell in common. Otherwise the call is refused with
+  `untested_border`.
