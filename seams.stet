@@ -261,7 +261,7 @@ pub fn examine<T: Cell, U: Cell, E>(
     trials,
   }
 
-  report.signs = diagnosis.signs_of(report, survey, offered, shifts, limit)
+  report.signs = diagnosis.signs_of(samples, report, survey, offered, shifts, limit)
   report
 }
 

@@ -34,6 +34,9 @@ pub type Sign =
   // Influence went farther than any border that the samples can test. This went the farthest
   // along such an axis.
   | global_dependence(Influence)
+  // Nothing is recommended or offered. The samples can test the reach, but not this border, which
+  // is the whole blocks that cover it.
+  | untested_blocks(Border)
   // The tilings needed a wider border than any one cell's influence did, even in whole blocks.
   // Other data may need more.
   | hidden_influence
@@ -58,6 +61,9 @@ pub Sign is Shown {
       :global_dependence(far) => {
         "Global dependence: disturbing {far.disturbed} changed {far.changed} in sample {far.sample}. "
           + "If the reach does end, it takes a larger sample to show that."
+      }
+      :untested_blocks(border) => {
+        "Untested blocks: in whole blocks the reach is {border}, and it takes a larger sample to test that."
       }
       :hidden_influence => {
         "Hidden influence: tiles needed more than any one cell's reach, so other data may need more still."
@@ -241,6 +247,7 @@ pub fn find_shifts<T: Cell, U: Cell, E>(
 
 // Reads the signs from a report that has all but those.
 pub fn signs_of<T: Cell>(
+  samples: [Grid<T>],
   report: Report<T>,
   survey: Survey,
   remedy: Remedy<T>?,
@@ -295,12 +302,17 @@ pub fn signs_of<T: Cell>(
     signs.push(:global_dependence(influence))
   }
 
-  // A narrow border isn't the whole story unless some border is known to work.
   has_cure = report.recommended is not none or remedy is not none
+  in_blocks = tiler.block.round_up(report.reach)
+  lacks_room = has_large_sample(samples, report.reach, tiler.block)
+    and not has_large_sample(samples, in_blocks, tiler.block)
+  if lacks_room and not has_cure { signs.push(:untested_blocks(in_blocks)) }
+
+  // A narrow border isn't the whole story unless some border is known to work.
   is_explained = signs.any(sign => has_cure or sign is not :narrow_border(_))
   if not report.is_enough() and not is_explained { signs.push(:unexplained) }
 
-  if not tiler.block.round_up(report.reach).covers(needed) and report.recommended is not none {
+  if not in_blocks.covers(needed) and report.recommended is not none {
     signs.push(:hidden_influence)
   }
 

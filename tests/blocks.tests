@@ -201,7 +201,41 @@ test "a border that only the tilings show a need for is found in whole blocks, a
 test "a wrong tiler gets nothing on a sample that can test the reach, but not whole blocks" {
   report = examined(land(24, 24), tiler_of(0, 8), box)
   expect report.recommended is none and report.remedy is none
-  expect report.signs == [:narrow_border(Border.all(1)), :unexplained]
+  expect not report.is_enough()
+  expect report.signs == [:narrow_border(Border.all(1)), :untested_blocks(Border.all(8))]
+  expect report.summary().lines().last()
+    == "Untested blocks: in whole blocks the reach is left 8, right 8, up 8, down 8, "
+      + "and it takes a larger sample to test that."
+}
+
+test "that isn't said if the sample can test whole blocks, or the tiler is right" {
+  larger = examined(land(32, 32), tiler_of(0, 8), box)
+  expect larger.recommended == Border.all(8) and larger.signs == [:narrow_border(Border.all(8))]
+
+  right = examined(land(24, 24), tiler_of(1, 8), box)
+  expect right.is_enough() and right.signs == []
+}
+
+test "it's said beside other signs, but not of a reach that can't be tested either" {
+  cornerless = examined(land(24, 24), Tiler { ..tiler_of(1, 8), borrows_corners: false }, box)
+  expect cornerless.signs == [:missing_corners, :untested_blocks(Border.all(8))]
+
+  far = examined(land(24, 24), tiler_of(0, 8), grid => box_sum(grid, Border { left: 5, up: 1 }))
+  expect far.signs is [:global_dependence(_)]
+}
+
+test "errors are still unexplained if one sample can test the whole blocks on both axes" {
+  (samples, last): (List<Grid<Int>>, Sign) = each(
+    ([land(24, 24), land(32, 32)], :unexplained),
+    ([land(32, 24), land(24, 32)], :untested_blocks(Border.all(8))),
+  )
+
+  report = examine(samples, tiler_of(1, 8), (grid, _) => {
+    sums = box(grid)
+    Grid<Int>.filled_by(grid.width, grid.height, (x, y) => sums.at(x, y) + grid.width)
+  })
+
+  expect report.signs == [last]
 }
 
 test "a narrow border's errors are all put down to seams" {
