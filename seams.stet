@@ -27,6 +27,7 @@ pub type Grid<T: Copy + Owned> = grids.Grid<T>
 pub type Length = grids.Length
 pub type Border = borders.Border
 pub type Block = blocks.Block
+pub type TileSize = tilings.TileSize
 pub type Edge<T: Copy + Owned> = tilers.Edge<T>
 pub type Tiler<T: Copy + Owned> = tilers.Tiler<T>
 pub type Options<T: Copy + Owned> = settings.Options<T>
@@ -62,6 +63,10 @@ pub fn examine<T: Cell, U: Cell, E>(
   operation: fn(Grid<T>, Place) -> Grid<U> fails E,
   options: Options<T> = Options {},
 ) -> Report<T> fails Problem | E {
+  claim if succeeds {
+    every sample in samples { tiler.smallest_tile.fits_in(sample.width, sample.height) }
+  }
+
   // No border is judged, recommended or offered as a remedy unless the samples can test it.
   claim if succeeds { search.is_testable(samples, tiler.border, tiler.block) }
   claim if succeeds and result.recommended is some(border) {
@@ -197,6 +202,8 @@ pub fn examine<T: Cell, U: Cell, E>(
   }
 
   if samples.is_empty() { fail Problem.no_samples }
+  thin = samples.find_where(sample => not tiler.smallest_tile.fits_in(sample.width, sample.height))
+  if thin is some(index) { fail Problem.sample_under_smallest_tile(index) }
   search.check_testable(samples, tiler.border, tiler.block)
   limit = search.widest_testable(samples, tiler.block)
 
@@ -266,7 +273,8 @@ pub fn examine<T: Cell, U: Cell, E>(
 }
 
 // Runs the operation on each tile with its border, and joins the interiors of the results. Use it
-// to look at one trial's result, or to try a tiling of your own, which has to cut between blocks.
+// to look at one trial's result, or to try a tiling of your own, which has to cut between blocks
+// and have no tile under the smallest.
 pub fn run_tiled<T: Copy + Owned, U: Copy + Owned, E>(
   grid: Grid<T>,
   tiling: Tiling,

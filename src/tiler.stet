@@ -3,7 +3,7 @@ import ./block { Block }
 import ./border { Axis, Border }
 import ./grid { Grid, Length }
 import ./problem { Problem }
-import ./tiling { Span, Tile, Tiling, span_is_on_blocks }
+import ./tiling { Span, Tile, TileSize, Tiling, span_is_on_blocks }
 
 // What a tile is given where its border would go past the grid's outer edge. The pictures show two
 // cells of padding to the left of a row "abcd".
@@ -27,6 +27,8 @@ pub data Tiler<T: Copy + Owned> {
   borrows_corners: Bool = true,
   // Tiles are only cut between blocks of this size. The border needn't be whole blocks.
   block: Block = Block {},
+  // No tile is narrower or shorter than this, not counting its border.
+  smallest_tile: TileSize = TileSize {},
 }
 
 pub fn Tiler.edges(self, axis: Axis) -> Edge<T> {
@@ -39,7 +41,9 @@ pub fn Tiler.edges(self, axis: Axis) -> Edge<T> {
 pub fn Tiler.description(self) -> Text {
   corners = if @borrows_corners { "" } else { "; no corners" }
   block = if @block == Block {} { "" } else { "; block {@block}" }
-  "border {@border}; x edges {edge_name(@x_edges)}, y edges {edge_name(@y_edges)}{corners}{block}"
+  smallest = if @smallest_tile == TileSize {} { "" } else { "; smallest tile {@smallest_tile}" }
+  edges = "x edges {edge_name(@x_edges)}, y edges {edge_name(@y_edges)}"
+  "border {@border}; {edges}{corners}{block}{smallest}"
 }
 
 fn edge_name<T: Copy + Owned>(edge: Edge<T>) -> Str {
@@ -87,6 +91,10 @@ pub fn run_tiled<T: Copy + Owned, U: Copy + Owned, E>(
   claim (fails :tiling_does_not_fit) == not tiling.fits(grid.width, grid.height)
   claim (fails :tiling_splits_block)
     == (tiling.fits(grid.width, grid.height) and not tiling.cuts_between(tiler.block))
+  claim (fails :tile_too_small)
+    == (tiling.fits(grid.width, grid.height)
+      and tiling.cuts_between(tiler.block)
+      and not tiling.has_none_under(tiler.smallest_tile))
   claim if succeeds { result.width == grid.width and result.height == grid.height }
 
   // Each cell is in exactly one tile, and holds what the operation gave for it in that tile.
@@ -105,6 +113,7 @@ pub fn run_tiled<T: Copy + Owned, U: Copy + Owned, E>(
 
   if not tiling.fits(grid.width, grid.height) { fail Problem.tiling_does_not_fit }
   if not tiling.cuts_between(tiler.block) { fail Problem.tiling_splits_block }
+  if not tiling.has_none_under(tiler.smallest_tile) { fail Problem.tile_too_small }
 
   tiles = tiling.tiles()
   var joined: Grid<U>? = none

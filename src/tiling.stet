@@ -39,6 +39,17 @@ pub spec fn Tile.is_apart_from(self, other: Tile) -> Bool {
     or other.rows.end <= @rows.start
 }
 
+// The size of a tile's interior, in cells.
+pub data TileSize { width: Length = 1, height: Length = 1 }
+
+pub TileSize is Shown {
+  fn text(self) -> Text { "{@width} x {@height}" }
+}
+
+pub fn TileSize.fits_in(self, width: Int, height: Int) -> Bool {
+  @width <= width and @height <= height
+}
+
 // The widths of the columns of tiles from the left, and the heights of their rows from the top.
 // Since only sizes are stored, there's no way to write a gap or an overlap.
 pub data Tiling { widths: List<Length>, heights: List<Length> }
@@ -71,6 +82,12 @@ pub fn Tiling.fits(self, width: Int, height: Int) -> Bool {
 pub fn Tiling.cuts_between(self, block: Block) -> Bool {
   (every i in 0..@widths.size - 1 { @widths[i] % block.width == 0 })
     and (every i in 0..@heights.size - 1 { @heights[i] % block.height == 0 })
+}
+
+// Whether no tile is narrower or shorter than this.
+pub fn Tiling.has_none_under(self, smallest: TileSize) -> Bool {
+  @widths.all(width => width >= smallest.width)
+    and @heights.all(height => height >= smallest.height)
 }
 
 // Lists the tiles row by row.
