@@ -84,6 +84,7 @@ pub fn examine<T: Cell, U: Cell, E>(
   }
 
   claim if succeeds and result.remedy is some(other) { other.block.divides(other.border) }
+  claim if succeeds and result.remedy is some(other) { other.smallest_tile == tiler.smallest_tile }
 
   // The user's samples are all tried, and then one that's made up for each size with a blank edge.
   spec tried = made_up.with_made_up(samples, options)
@@ -124,14 +125,14 @@ pub fn examine<T: Cell, U: Cell, E>(
       ) returns seen
       and probe.has_probed_all(seen, tried, options, operation, result.made_up.size, tiler.block)
       and surveys.is_met(seen, other)
-      and benches.prepare(tried, options, operation, other.block) returns tests
+      and benches.prepare(tried, options, operation, other.block, other.smallest_tile) returns tests
       and search.is_needed(samples, tests, seen, other, operation)
   }
 
   // No border is recommended or offered if only samples that are too small to test it need it.
   claim if succeeds {
     seen = probe.probe(tried, options, operation, result.made_up.size, tiler.block)
-    tests = benches.prepare(tried, options, operation, tiler.block)
+    tests = benches.prepare(tried, options, operation, tiler.block, tiler.smallest_tile)
     (if result.recommended is some(border) {
       search.is_needed(samples, tests, seen, Tiler { ..tiler, border }, operation)
     })
@@ -156,7 +157,7 @@ pub fn examine<T: Cell, U: Cell, E>(
     benches.passes_every_tiling(tried, options, other, operation)
   }
 
-  // Without corners, it has also matched with a corner on every side of every block.
+  // Without corners, it has also matched block by block, in the finest tiles that it allows.
   claim if succeeds and not tiler.borrows_corners and result.recommended is some(border) {
     benches.passes_block_by_block(tried, options.tolerance, Tiler { ..tiler, border }, operation)
   }
@@ -181,7 +182,7 @@ pub fn examine<T: Cell, U: Cell, E>(
 
   // Every tiling is reported, with a map of just the cells that it got wrong.
   claim if succeeds {
-    benches.has_every_tiling(result.trials, tried, options, tiler.block)
+    benches.has_every_tiling(result.trials, tried, options, tiler.block, tiler.smallest_tile)
   }
 
   claim if succeeds {
@@ -210,7 +211,7 @@ pub fn examine<T: Cell, U: Cell, E>(
   all = made_up.with_made_up(samples, options)
   survey = probe.probe(all, options, operation, all.size - samples.size, tiler.block)
   reach = survey.reach(tiler.x_edges is :wrap, tiler.y_edges is :wrap)
-  bench = benches.prepare(all, options, operation, tiler.block)
+  bench = benches.prepare(all, options, operation, tiler.block, tiler.smallest_tile)
   recommended = search.recommend(bench, survey, tiler, limit, operation)?.border
   remedy = if recommended is none {
     diagnosis.find_remedy(bench, survey, tiler, limit, operation)

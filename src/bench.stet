@@ -8,7 +8,7 @@ import ./grid { Grid }
 import ./options { Options }
 import ./problem { Problem }
 import ./tiler { Place, Tiler, run_tiled, run_whole }
-import ./tiling { Tiling, has_strips, tilings_to_try }
+import ./tiling { TileSize, Tiling, has_strips, tilings_to_try }
 
 // One sample, run in one tiling.
 pub data Trial { sample: Size, tiling: Tiling, errors: ErrorMap }
@@ -19,14 +19,23 @@ pub fn tilings_for<T: Cell>(
   index: Size,
   options: Options<T>,
   block: Block,
+  smallest: TileSize,
 ) -> List<Tiling> {
   require index < samples.size
 
-  // So "every tiling" is never too few to put a seam on each side of every block.
-  claim has_strips(result, block)
+  // So "every tiling" is never too few to put a seam on each side of every block, or as near as
+  // the smallest tile allows.
+  claim has_strips(result, block, smallest)
 
   sample = samples[index]
-  tilings_to_try(sample.width, sample.height, options.uneven_tilings, options.seed +% index, block)
+  tilings_to_try(
+    sample.width,
+    sample.height,
+    options.uneven_tilings,
+    options.seed +% index,
+    block,
+    smallest,
+  )
 }
 
 // Whether the tiler matches the whole result in every cell of every tiling of every sample.
@@ -39,13 +48,13 @@ pub spec fn passes_every_tiling<T: Cell, U: Cell, E>(
   opaque
   every index, sample in samples {
     run_whole(sample, operation) returns whole
-      and every tiling in tilings_for(samples, index, options, tiler.block) {
+      and every tiling in tilings_for(samples, index, options, tiler.block, tiler.smallest_tile) {
         tiling_passes(sample, whole, tiling, tiler, options.tolerance, operation)
       }
   }
 }
 
-// Whether the tiler matches the whole result when each block of each sample is a tile by itself.
+// Whether the tiler matches the whole result when each sample is cut into the finest tiles.
 pub spec fn passes_block_by_block<T: Cell, U: Cell, E>(
   samples: [Grid<T>],
   tolerance: Tolerance,
@@ -54,7 +63,7 @@ pub spec fn passes_block_by_block<T: Cell, U: Cell, E>(
 ) -> Bool {
   opaque
   every sample in samples {
-    blocks = Tiling.regular(sample.width, sample.height, tiler.block.width, tiler.block.height)
+    blocks = Tiling.finest(sample.width, sample.height, tiler.block, tiler.smallest_tile)
     run_whole(sample, operation) returns whole
       and tiling_passes(sample, whole, blocks, tiler, tolerance, operation)
   }
@@ -66,9 +75,10 @@ pub spec fn has_every_tiling<T: Cell>(
   samples: [Grid<T>],
   options: Options<T>,
   block: Block,
+  smallest: TileSize,
 ) -> Bool {
   every index in 0..samples.size {
-    every tiling in tilings_for(samples, index, options, block) {
+    every tiling in tilings_for(samples, index, options, block, smallest) {
       any trial in trials { trial.sample == index and trial.tiling == tiling }
     }
   }
@@ -115,7 +125,7 @@ pub spec fn Bench.passes<T: Cell, U: Cell, E>(
   }
 }
 
-// Whether the tiler passes with each block of each sample as a tile by itself.
+// Whether the tiler passes with each sample cut into the finest tiles.
 pub spec fn Bench.passes_blocks<T: Cell, U: Cell, E>(
   self,
   tiler: Tiler<T>,
@@ -123,9 +133,8 @@ pub spec fn Bench.passes_blocks<T: Cell, U: Cell, E>(
 ) -> Bool {
   opaque
   every subject in @subjects {
-    blocks = Tiling.regular(
-      subject.input.width, subject.input.height, tiler.block.width, tiler.block.height,
-    )
+    blocks =
+      Tiling.finest(subject.input.width, subject.input.height, tiler.block, tiler.smallest_tile)
     tiling_passes(subject.input, subject.whole, blocks, tiler, @tolerance, operation)
   }
 }
@@ -140,12 +149,13 @@ pub spec fn Bench.passes_strictly<T: Cell, U: Cell, E>(
 }
 
 // Whether it holds these samples, with this operation's results and these options' tilings for
-// this block.
+// this block and smallest tile.
 pub spec fn Bench.is_for<T: Cell, U: Cell, E>(
   self,
   samples: [Grid<T>],
   options: Options<T>,
   block: Block,
+  smallest: TileSize,
   operation: fn(Grid<T>, Place) -> Grid<U> fails E,
 ) -> Bool {
   identical(@tolerance, options.tolerance)
@@ -154,7 +164,7 @@ pub spec fn Bench.is_for<T: Cell, U: Cell, E>(
       identical(subject.input, samples[index])
         and run_whole(samples[index], operation) returns whole
         and identical(subject.whole, whole)
-        and subject.tilings == tilings_for(samples, index, options, block)
+        and subject.tilings == tilings_for(samples, index, options, block, smallest)
     }
 }
 
@@ -165,7 +175,7 @@ pub proof fn bench_stands_for_samples<T: Cell, U: Cell, E>(
   tiler: Tiler<T>,
   operation: fn(Grid<T>, Place) -> Grid<U> fails E,
 ) {
-  require bench.is_for(samples, options, tiler.block, operation)
+  require bench.is_for(samples, options, tiler.block, tiler.smallest_tile, operation)
 
   claim bench.passes(tiler, operation) == passes_every_tiling(samples, options, tiler, operation)
 
@@ -179,10 +189,10 @@ pub proof fn blocks_stand_for_samples<T: Cell, U: Cell, E>(
   tiler: Tiler<T>,
   operation: fn(Grid<T>, Place) -> Grid<U> fails E,
 ) {
-  about bench.is_for(samples, options, tiler.block, operation),
+  about bench.is_for(samples, options, tiler.block, tiler.smallest_tile, operation),
     bench.passes_blocks(tiler, operation)
 
-  require bench.is_for(samples, options, tiler.block, operation)
+  require bench.is_for(samples, options, tiler.block, tiler.smallest_tile, operation)
 
   claim bench.passes_blocks(tiler, operation)
     == passes_block_by_block(samples, options.tolerance, tiler, operation)
@@ -193,12 +203,13 @@ pub fn prepare<T: Cell, U: Cell, E>(
   options: Options<T>,
   operation: fn(Grid<T>, Place) -> Grid<U> fails E,
   block: Block = Block {},
+  smallest: TileSize = TileSize {},
 ) -> Bench<T, U> fails Problem | E {
-  claim if succeeds { result.is_for(samples, options, block, operation) }
+  claim if succeeds { result.is_for(samples, options, block, smallest, operation) }
 
   var subjects = List<Subject<T, U>>()
   for index, input in samples {
-    tilings = tilings_for(samples, index, options, block)
+    tilings = tilings_for(samples, index, options, block, smallest)
     subjects.push(Subject { input, whole: run_whole(input, operation), tilings })
   }
 
@@ -297,8 +308,9 @@ pub fn Bench.attempt<T: Cell, U: Cell, E>(
   Passed { border: tiler.border }
 }
 
-// Runs each block as a tile by itself, which puts a corner on every side of it. That takes a whole
-// run's work for each block of a piece, so a search does it as seldom as it can.
+// Runs each block as a tile by itself, as far as the smallest tile allows, which puts a corner on
+// every side of it. That takes a whole run's work for each block of a piece, so a search does it as
+// seldom as it can.
 pub fn Bench.try_blocks<T: Cell, U: Cell, E>(
   self,
   tiler: Tiler<T>,
@@ -307,9 +319,8 @@ pub fn Bench.try_blocks<T: Cell, U: Cell, E>(
   claim if succeeds { result == @passes_blocks(tiler, operation) }
 
   for subject in @subjects {
-    blocks = Tiling.regular(
-      subject.input.width, subject.input.height, tiler.block.width, tiler.block.height,
-    )
+    blocks =
+      Tiling.finest(subject.input.width, subject.input.height, tiler.block, tiler.smallest_tile)
     if not try_tiling(subject.input, subject.whole, blocks, tiler, @tolerance, operation) {
       return false
     }

@@ -90,6 +90,7 @@ pub fn find_remedy<T: Cell, U: Cell, E>(
     is_met(survey, remedy.tiler)
       and limit.covers(remedy.tiler.border)
       and remedy.tiler.block == tiler.block
+      and remedy.tiler.smallest_tile == tiler.smallest_tile
       and tiler.block.divides(remedy.tiler.border)
       and bench.passes_strictly(remedy.tiler, operation)
   }
@@ -119,12 +120,13 @@ pub fn find_block_remedy<T: Cell, U: Cell, E>(
     other = remedy.tiler
     count = tried.size - samples.size
     other.block != tiler.block
+      and other.smallest_tile == tiler.smallest_tile
       and other.block.divides(other.border)
       and is_testable(samples, other.border, other.block)
       and probe(tried, options, operation, count, other.block, tiler.block) returns seen
       and has_probed_all(seen, tried, options, operation, count, tiler.block)
       and is_met(seen, other)
-      and prepare(tried, options, operation, other.block) returns tests
+      and prepare(tried, options, operation, other.block, other.smallest_tile) returns tests
       and is_needed(samples, tests, seen, other, operation)
       and passes_every_tiling(tried, options, other, operation)
       and (other.borrows_corners
@@ -135,7 +137,7 @@ pub fn find_block_remedy<T: Cell, U: Cell, E>(
   if block == tiler.block or not has_large_sample(samples, Border {}, block) { return none }
 
   survey = probe(tried, options, operation, tried.size - samples.size, block, tiler.block)
-  bench = prepare(tried, options, operation, block)
+  bench = prepare(tried, options, operation, block, tiler.smallest_tile)
   limit = widest_testable(samples, block)
   own = Remedy { tiler: Tiler { ..tiler, block }, changes_edges: false }
   for candidate in [own] + alternatives(survey, own.tiler, limit) {
@@ -167,7 +169,9 @@ fn block_of_periods(shifts: [Shift], own: Block) -> Block? {
 }
 
 fn alternatives<T: Cell>(survey: Survey, tiler: Tiler<T>, limit: Border) -> List<Remedy<T>> {
-  claim every other in result { other.tiler.block == tiler.block }
+  claim every other in result {
+    other.tiler.block == tiler.block and other.tiler.smallest_tile == tiler.smallest_tile
+  }
 
   var others = List<Remedy<T>>()
   if not tiler.borrows_corners {

@@ -74,6 +74,24 @@ pub fn Tiling.regular(
   }
 }
 
+// Each block as a tile by itself, or as few of them together as the smallest tile allows.
+pub fn Tiling.finest(width: Length, height: Length, block: Block, smallest: TileSize) -> Tiling {
+  claim result.fits(width, height)
+  claim if smallest.fits_in(width, height) { result.has_none_under(smallest) }
+
+  Tiling.regular(width, height, block.width, block.height).thickened(smallest)
+}
+
+// The same tiling, without the cuts that would leave a tile under the smallest.
+fn Tiling.thickened(self, smallest: TileSize) -> Tiling {
+  require not @widths.is_empty() and not @heights.is_empty()
+
+  Tiling {
+    widths: join_short(@widths, smallest.width),
+    heights: join_short(@heights, smallest.height),
+  }
+}
+
 pub fn Tiling.fits(self, width: Int, height: Int) -> Bool {
   @widths.sum() == width and @heights.sum() == height
 }
@@ -170,10 +188,19 @@ pub proof fn span_is_on_blocks(span: Span, lengths: [Length], block: Length) {
   prove every i in 0..lengths.size { lengths[..i].sum() % block == 0 }
 }
 
-// Whether every column of blocks is a tile in one of the tilings, and every row in another.
-pub spec fn has_strips(tilings: [Tiling], block: Block) -> Bool {
-  tilings.any(tiling => tiling.widths.all(width => width <= block.width))
-    and tilings.any(tiling => tiling.heights.all(height => height <= block.height))
+// Whether the columns of tiles are as thin as is allowed in one of the tilings, and the rows in
+// another.
+pub spec fn has_strips(tilings: [Tiling], block: Block, smallest: TileSize) -> Bool {
+  tilings.any(tiling => are_thinnest(tiling.widths, block.width, smallest.width))
+    and tilings.any(tiling => are_thinnest(tiling.heights, block.height, smallest.height))
+}
+
+// Whether none is longer than the fewest blocks that reach `least`. The last may also have what's
+// left over, if that's too short to stand alone.
+spec fn are_thinnest(lengths: [Length], block: Length, least: Length) -> Bool {
+  every i, length in lengths {
+    length <= least.round_up(block) + if i == lengths.size - 1 { least - 1 } else { 0 }
+  }
 }
 
 // The tilings that a sample of this size is tried with, without repeats.
@@ -183,16 +210,45 @@ pub fn tilings_to_try(
   uneven_count: Size,
   seed: Int,
   block: Block = Block {},
+  smallest: TileSize = TileSize {},
 ) -> List<Tiling> {
   claim result.size >= 1
   claim every tiling in result { tiling.fits(width, height) and tiling.cuts_between(block) }
-  claim has_strips(result, block)
+  claim if smallest.fits_in(width, height) {
+    every tiling in result { tiling.has_none_under(smallest) }
+  }
+
+  claim has_strips(result, block, smallest)
 
   (columns, rows) = (width.ceil_div(block.width), height.ceil_div(block.height))
-  tilings_in_blocks(columns, rows, uneven_count, seed).map(tiling => Tiling {
-    widths: in_cells(tiling.widths, block.width, width),
-    heights: in_cells(tiling.heights, block.height, height),
-  })
+  var tilings = List<Tiling>()
+  for counted in tilings_in_blocks(columns, rows, uneven_count, seed) {
+    widths = in_cells(counted.widths, block.width, width)
+    heights = in_cells(counted.heights, block.height, height)
+    tilings.push_unique(Tiling { widths, heights }.thickened(smallest))
+  }
+
+  tilings
+}
+
+// Joins each length that's under `least` to the next, and what's left over to the last.
+fn join_short(lengths: [Length], least: Length) -> List<Length> {
+  require not lengths.is_empty()
+
+  claim result.sum() == lengths.sum()
+  claim if lengths.sum() >= least { result.all(length => length >= least) }
+
+  var joined = List<Length>(), next: Size = 0, rest: Length = lengths.sum()
+  for length in lengths {
+    next += length
+    if next >= least and rest - next >= least {
+      joined.push(next)
+      (next, rest) = (0, rest - next)
+    }
+  }
+
+  joined.push(rest)
+  joined
 }
 
 // Turns counts of blocks into lengths. The last block is cut short at the total.
@@ -225,7 +281,7 @@ fn in_cells(counts: [Length], block: Length, total: Length) -> List<Length> {
 fn tilings_in_blocks(width: Length, height: Length, uneven_count: Size, seed: Int) -> List<Tiling> {
   claim result.size >= 1
   claim every tiling in result { tiling.fits(width, height) }
-  claim has_strips(result, Block {})
+  claim has_strips(result, Block {}, TileSize {})
 
   // A single tile has no seams, so it shows the outer edge by itself.
   var tilings: List<Tiling> = [Tiling.regular(width, height, width, height)]

@@ -63,3 +63,61 @@ test "every tile starts at a multiple of the block, even one that's larger than 
     }
   }
 }
+
+test "with a smallest tile, there are still halves, shifted origins, uneven tiles and strips" {
+  tilings = tilings_to_try(64, 32, 4, 1, smallest: TileSize { width: 7, height: 3 })
+  expect tilings.size == 11
+  expect tilings[..5] == [
+    Tiling { widths: [64], heights: [32] },
+    Tiling { widths: [32, 32], heights: [16, 16] },
+    Tiling { widths: [16, 16, 16, 16], heights: [8, 8, 8, 8] },
+    Tiling { widths: [17, 16, 16, 15], heights: [9, 8, 8, 7] },
+    Tiling { widths: [19, 16, 16, 13], heights: [3, 8, 8, 8, 5] },
+  ]
+
+  expect tilings[5..9].any(tiling => Set.of(tiling.widths).size > 3)
+  expect tilings[9..] == [
+    Tiling { widths: [7, 7, 7, 7, 7, 7, 7, 7, 8], heights: [32] },
+    Tiling { widths: [64], heights: [3, 3, 3, 3, 3, 3, 3, 3, 3, 5] },
+  ]
+}
+
+// Takes the fewest blocks that will do, for as long as what's left will do too.
+fn plain_strips(size: Length, block: Length, least: Length) -> List<Length> {
+  var strip = block
+  while strip < least { strip += block }
+  var strips = List<Length>(), rest = size
+  while rest - strip >= least {
+    strips.push(strip)
+    rest -= strip
+  }
+
+  strips + [rest]
+}
+
+type Few = Int where 1 <= it <= 9
+
+test "no tile is under the smallest, no tiling is repeated, and strips are as thin as is allowed" (
+  spare: [Small; 2],
+  lengths: [Few; 2],
+  least: [Few; 2],
+  seed: Int,
+) {
+  (width, height) = (least[0] + spare[0] - 1, least[1] + spare[1] - 1)
+  block = Block { width: lengths[0], height: lengths[1] }
+  smallest = TileSize { width: least[0], height: least[1] }
+  tilings = tilings_to_try(width, height, 3, seed, block, smallest)
+  for tiling in tilings {
+    expect tiling.fits(width, height) and tilings.count(other => other == tiling) == 1
+    for tile in tiling.tiles() {
+      expect tile.columns.size() >= smallest.width and tile.rows.size() >= smallest.height
+      expect tile.columns.start % block.width == 0 and tile.rows.start % block.height == 0
+    }
+  }
+
+  widths = plain_strips(width, block.width, smallest.width)
+  heights = plain_strips(height, block.height, smallest.height)
+  expect tilings.has(Tiling { widths, heights: [height] })
+  expect tilings.has(Tiling { widths: [width], heights })
+  expect Tiling.finest(width, height, block, smallest) == Tiling { widths, heights }
+}

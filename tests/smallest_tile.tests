@@ -1,6 +1,6 @@
 // Tilers with a smallest tile, for operations that can't take a thin piece.
-import seams { Border, Grid, Length, TileSize, Tiler, Tiling, examine }
-import /src/examples { box_sum, land }
+import seams { Block, Border, Grid, Length, Options, Report, TileSize, Tiler, Tiling, examine }
+import /src/examples { box_sum, land, net }
 
 fn tiler_of(border: Size, smallest: Length = 7) -> Tiler<Int> {
   Tiler {
@@ -15,6 +15,19 @@ fn check_size(piece: Grid<Int>, least: TileSize) {
   if piece.width < least.width or piece.height < least.height {
     fail TooThin { width: piece.width, height: piece.height }
   }
+}
+
+// Examines an operation that fails on any piece that's under the tiler's smallest tile.
+fn examined(
+  samples: [Grid<Int>],
+  tiler: Tiler<Int>,
+  operation: fn(Grid<Int>) -> Grid<Int>,
+  options: Options<Int> = Options {},
+) -> Report<Int> {
+  examine(samples, tiler, (grid, _) => {
+    check_size(grid, tiler.smallest_tile)
+    operation(grid)
+  }, options)
 }
 
 fn wide(grid: Grid<Int>) -> Grid<Int> { box_sum(grid, Border.all(3)) }
@@ -47,4 +60,73 @@ test "so is a sample that's under the smallest tile" {
   }) fails :sample_under_smallest_tile(1)
 
   expect calls == 0
+}
+
+test "a filter that needs its whole window passes, in strips as thin as that" {
+  report = examined([land()], tiler_of(3), wide)
+  expect report.is_enough() and report.signs == [] and report.recommended == Border.all(3)
+  expect report.reach == Border.all(3) and report.needs_corners
+  expect report.summary().contains("; smallest tile 7 x 7")
+  for trial in report.trials {
+    expect (trial.tiling.widths + trial.tiling.heights).all(length => length >= 7)
+  }
+
+  strips: List<Length> = [7, 7, 7, 7, 7, 7, 7, 7, 8]
+  expect report.trials.any(trial => trial.tiling.widths == strips)
+  expect report.trials.any(trial => trial.tiling.heights == strips)
+}
+
+test "without a smallest tile, its failure ends the call" {
+  expect examine([land()], Tiler<Int> { border: Border.all(3) }, (grid, _) => {
+    check_size(grid, TileSize { width: 7, height: 7 })
+    wide(grid)
+  }) fails TooThin { .. }
+}
+
+test "a narrow border is found, and its errors are put down to seams" {
+  report = examined([land()], tiler_of(each(0, 2)), wide)
+  expect not report.is_enough() and report.recommended == Border.all(3)
+  expect report.signs == [:narrow_border(Border.all(3))]
+  expect report.count(:seam) > 0
+    and report.count(:outer_edge) == 0
+    and report.count(:elsewhere) == 0
+}
+
+// Adds up the cells within 3 in a cell's own row or column.
+fn plus(grid: Grid<Int>) -> Grid<Int> {
+  across = box_sum(grid, Border { left: 3, right: 3 })
+  down = box_sum(grid, Border { up: 3, down: 3 })
+  Grid.filled_by(grid.width, grid.height, (x, y) => across.at(x, y) + down.at(x, y) - grid.at(x, y))
+}
+
+test "the run block by block keeps to the smallest tile, and so does a remedy" {
+  tiler = Tiler { ..tiler_of(3), borrows_corners: false }
+  right = examined([land()], tiler, plus)
+  expect right.is_enough() and right.reach == Border.all(3) and not right.needs_corners
+
+  wrong = examined([land()], tiler, wide)
+  expect not wrong.is_enough() and wrong.signs == [:missing_corners] and wrong.remedy == tiler_of(3)
+}
+
+test "a signal has a smallest tile on one axis" {
+  border = Border { left: 5, right: 5 }
+  tiler = Tiler<Int> { border, smallest_tile: TileSize { width: 11 } }
+  report = examined([land(200, 1)], tiler, grid => box_sum(grid, border))
+  expect report.is_enough() and report.recommended == border
+  expect report.trials.any(trial => trial.tiling.widths == List<Length>.filled(17, 11) + [13])
+}
+
+test "strips are whole blocks too" {
+  tiler = Tiler { ..tiler_of(8, 12), block: Block { width: 4, height: 4 } }
+  report = examined([land()], tiler, net)
+  expect report.is_enough()
+    and report.reach == Border.all(5)
+    and report.recommended == Border.all(8)
+  expect report.trials.any(trial => trial.tiling.widths == [12, 12, 12, 12, 16])
+}
+
+test "a remedy with a block keeps the smallest tile, even if that isn't whole blocks" {
+  tiler = tiler_of(8, 10)
+  expect examined([land()], tiler, net).remedy
+    == Tiler { ..tiler, block: Block { width: 4, height: 4 } }
 }

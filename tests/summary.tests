@@ -53,6 +53,6 @@ test "a summary names any block but 1 x 1" {
 
 test "a summary names any smallest tile but 1 x 1" {
   tiler = Tiler<Int> { border: Border {}, smallest_tile: TileSize { height: 3 } }
-  expect tiler.description()
-    == "border left 0, right 0, up 0, down 0; x edges clip, y edges clip; smallest tile 1 x 3"
+  expect examine([noise(16, 16)], tiler, (grid, _) => grid).summary().lines()[0]
+    == "PASSED with border left 0, right 0, up 0, down 0; x edges clip, y edges clip; smallest tile 1 x 3"
 }
