@@ -234,7 +234,7 @@ pub fn examine<T: Cell, U: Cell, E>(
   trials =
     bench.trials(tiler, working else diagnosis.zoning_reach(survey, tiler.border, limit), operation)
   shifts = if working is none {
-    diagnosis.find_shifts(all, survey, limit, options.tolerance, operation)
+    diagnosis.find_shifts(all, survey, limit, tiler.smallest_tile, options.tolerance, operation)
   } else {
     []
   }

@@ -17,6 +17,7 @@ import ./search {
 import ./shift { Shift, find_shift }
 import ./survey { Influence, Survey, is_met }
 import ./tiler { Edge, Place, Tiler }
+import ./tiling { TileSize }
 
 // Evidence of a cause. An operation can show several.
 pub type Sign =
@@ -240,13 +241,16 @@ pub fn find_shifts<T: Cell, U: Cell, E>(
   samples: [Grid<T>],
   survey: Survey,
   limit: Border,
+  smallest: TileSize,
   tolerance: Tolerance,
   operation: fn(Grid<T>, Place) -> Grid<U> fails E,
 ) -> List<Shift> fails Problem | E {
   reach = own_reach(survey, limit)
   Axis.all
     .filter(axis => limit.covers_along(axis, reach))
-    .filter_map(axis => find_shift(samples, axis, reach, tolerance, operation, survey.block))
+    .filter_map(
+      axis => find_shift(samples, axis, reach, tolerance, operation, survey.block, smallest)
+    )
 }
 
 // Reads the signs from a report that has all but those.

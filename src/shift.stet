@@ -5,6 +5,7 @@ import ./cell { Cell, Tolerance, differs }
 import ./grid { Grid, Point }
 import ./problem { Problem }
 import ./tiler { Place, run_piece }
+import ./tiling { TileSize }
 
 // In blocks. That's enough to see the period of the usual codecs and dither patterns.
 const longest_shift = 16
@@ -29,14 +30,18 @@ pub fn find_shift<T: Cell, U: Cell, E>(
   tolerance: Tolerance,
   operation: fn(Grid<T>, Place) -> Grid<U> fails E,
   block: Block = Block {},
+  smallest: TileSize = TileSize {},
 ) -> Shift? fails Problem | E {
   length = block.length(axis)
   needed = block.round_up(reach)
   var first: Shift? = none, harmless = Set<Int>(), failed = Set<Int>()
   for index, sample in samples {
     size = if axis is :x { sample.width } else { sample.height }
-    room = min(longest_shift, size / 4 / length) * length
-    if room == 0 { continue }
+
+    // What's kept has to hold a smallest tile.
+    spare = min(size / 4, size - smallest.length(axis).round_up(length))
+    if spare < length { continue }
+    room = min(longest_shift, spare / length) * length
     kept = (size - room) / length * length
     unshifted = run_rolled(sample, axis, kept, 0, operation)
 

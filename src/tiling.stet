@@ -1,6 +1,7 @@
 // Ways to cut a grid into tiles.
 import random
 import ./block { Block }
+import ./border { Axis }
 import ./grid { Length }
 
 // The positions from start up to, but not including, end.
@@ -44,6 +45,10 @@ pub data TileSize { width: Length = 1, height: Length = 1 }
 
 pub TileSize is Shown {
   fn text(self) -> Text { "{@width} x {@height}" }
+}
+
+pub fn TileSize.length(self, axis: Axis) -> Length {
+  if axis is :x { @width } else { @height }
 }
 
 pub fn TileSize.fits_in(self, width: Int, height: Int) -> Bool {

@@ -130,3 +130,18 @@ test "a remedy with a block keeps the smallest tile, even if that isn't whole bl
   expect examined([land()], tiler, net).remedy
     == Tiler { ..tiler, block: Block { width: 4, height: 4 } }
 }
+
+fn add_column(grid: Grid<Int>) -> Grid<Int> {
+  Grid.filled_by(grid.width, grid.height, (x, y) => grid.at(x, y) + x)
+}
+
+test "position dependence is still found" {
+  report = examined([land()], tiler_of(0), add_column)
+  expect not report.is_enough() and report.recommended is none and report.remedy is none
+  expect report.signs is [:position_dependence(shift)] and shift.axis == :x and shift.period is none
+}
+
+test "shifting a sample that's hardly larger than the smallest tile doesn't cut it under that" {
+  report = examined([land(each(7..10), each(7, 8)), land(32, 32)], tiler_of(0), add_column)
+  expect report.signs is [:position_dependence(shift)] and shift.axis == :x and shift.period is none
+}
