@@ -68,13 +68,18 @@ pub fn examine<T: Cell, U: Cell, E>(
   }
 
   // No border is judged, recommended or offered as a remedy unless the samples can test it.
-  claim if succeeds { search.is_testable(samples, tiler.border, tiler.block) }
+  claim if succeeds {
+    search.is_testable(samples, tiler.border, tiler.block, tiler.smallest_tile)
+  }
+
   claim if succeeds and result.recommended is some(border) {
-    border.covers(result.reach) and search.is_testable(samples, border, tiler.block)
+    border.covers(result.reach)
+      and search.is_testable(samples, border, tiler.block, tiler.smallest_tile)
   }
 
   claim if succeeds and result.remedy is some(other) {
-    result.recommended is none and search.is_testable(samples, other.border, other.block)
+    result.recommended is none
+      and search.is_testable(samples, other.border, other.block, other.smallest_tile)
   }
 
   // It's whole blocks, except where a right tiler's own border is kept.
@@ -205,7 +210,7 @@ pub fn examine<T: Cell, U: Cell, E>(
   if samples.is_empty() { fail Problem.no_samples }
   thin = samples.find_where(sample => not tiler.smallest_tile.fits_in(sample.width, sample.height))
   if thin is some(index) { fail Problem.sample_under_smallest_tile(index) }
-  search.check_testable(samples, tiler.border, tiler.block)
+  search.check_testable(samples, tiler.border, tiler.block, tiler.smallest_tile)
   limit = search.widest_testable(samples, tiler.block)
 
   all = made_up.with_made_up(samples, options)
@@ -221,9 +226,12 @@ pub fn examine<T: Cell, U: Cell, E>(
 
   working = recommended else remedy?.tiler.border
   if working is some(border) {
-    search.check_testable(samples, border, tiler.block)
+    search.check_testable(samples, border, tiler.block, tiler.smallest_tile)
     passed = remedy?.tiler else Tiler { ..tiler, border }
     search.check_needed(samples, bench, survey, passed, operation)
+    diagnosis.check_lone_seams(
+      all, survey, limit, tiler.smallest_tile, options.tolerance, operation,
+    )
     prove benches.passes_every_tiling(all, options, passed, operation) by {
       prove bench.passes(passed, operation)
       benches.bench_stands_for_samples(bench, all, options, passed, operation)

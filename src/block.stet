@@ -64,5 +64,14 @@ pub fn block_around(at: Int, length: Length, size: Length) -> Span {
   Span { start, end: min(start + length, size) }
 }
 
+// How many places between blocks have at least `least` cells on each side, along an axis of this
+// size.
+pub fn places_to_cut(size: Length, block: Length, least: Length) -> Size {
+  claim (result > 0) == (least.round_up(block) + least <= size)
+
+  spare = size - least - least.round_up(block)
+  if spare < 0 { 0 } else { spare / block + 1 }
+}
+
 // The widest border that leaves the first and last strips of a sample this size no cell in common.
 pub fn widest_within(size: Length, block: Length) -> Size { max(size / 2 - block, 0) }

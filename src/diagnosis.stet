@@ -3,7 +3,7 @@ import ./bench {
   Bench, Trial, blocks_stand_for_samples, bench_stands_for_samples, passes_block_by_block,
   passes_every_tiling, prepare,
 }
-import ./block { Block }
+import ./block { Block, places_to_cut }
 import ./border { Axis, Border }
 import ./cell { Cell, Tolerance }
 import ./grid { Grid }
@@ -123,7 +123,7 @@ pub fn find_block_remedy<T: Cell, U: Cell, E>(
     other.block != tiler.block
       and other.smallest_tile == tiler.smallest_tile
       and other.block.divides(other.border)
-      and is_testable(samples, other.border, other.block)
+      and is_testable(samples, other.border, other.block, other.smallest_tile)
       and probe(tried, options, operation, count, other.block, tiler.block) returns seen
       and has_probed_all(seen, tried, options, operation, count, tiler.block)
       and is_met(seen, other)
@@ -135,7 +135,9 @@ pub fn find_block_remedy<T: Cell, U: Cell, E>(
   }
 
   block = try block_of_periods(shifts, tiler.block)
-  if block == tiler.block or not has_large_sample(samples, Border {}, block) { return none }
+  if block == tiler.block or not has_large_sample(samples, Border {}, block, tiler.smallest_tile) {
+    return none
+  }
 
   survey = probe(tried, options, operation, tried.size - samples.size, block, tiler.block)
   bench = prepare(tried, options, operation, block, tiler.smallest_tile)
@@ -144,7 +146,7 @@ pub fn find_block_remedy<T: Cell, U: Cell, E>(
   for candidate in [own] + alternatives(survey, own.tiler, limit) {
     passed = find_whole_border(bench, survey, candidate.tiler, limit, operation) else continue
     found = Tiler { ..candidate.tiler, border: passed.border }
-    if has_large_sample(samples, found.border, block)
+    if has_large_sample(samples, found.border, block, tiler.smallest_tile)
         and is_vouched_for(samples, bench, survey, found, operation) {
       proof bench_stands_for_samples(bench, tried, options, found, operation)
       proof blocks_stand_for_samples(bench, tried, options, found, operation)
@@ -253,6 +255,31 @@ pub fn find_shifts<T: Cell, U: Cell, E>(
     )
 }
 
+// If the smallest tile leaves just one place for a seam, a pattern that's tied to the piece can
+// pass by fitting it. So a border that passed there isn't trusted if a shift shows such a pattern.
+pub fn check_lone_seams<T: Cell, U: Cell, E>(
+  samples: [Grid<T>],
+  survey: Survey,
+  limit: Border,
+  smallest: TileSize,
+  tolerance: Tolerance,
+  operation: fn(Grid<T>, Place) -> Grid<U> fails E,
+) fails Problem | E {
+  reach = own_reach(survey, limit)
+  for axis in Axis.all {
+    (block, least) = (survey.block.length(axis), smallest.length(axis))
+    is_lone = least > block and samples.all(sample => {
+      places_to_cut(if axis is :x { sample.width } else { sample.height }, block, least) <= 1
+    })
+
+    if is_lone
+        and find_shift(samples, axis, reach, tolerance, operation, survey.block, smallest)
+          is not none {
+      fail Problem.too_few_cuts
+    }
+  }
+}
+
 // Reads the signs from a report that has all but those.
 pub fn signs_of<T: Cell>(
   samples: [Grid<T>],
@@ -312,8 +339,8 @@ pub fn signs_of<T: Cell>(
 
   has_cure = report.recommended is not none or remedy is not none
   in_blocks = tiler.block.round_up(report.reach)
-  lacks_room = has_large_sample(samples, report.reach, tiler.block)
-    and not has_large_sample(samples, in_blocks, tiler.block)
+  lacks_room = has_large_sample(samples, report.reach, tiler.block, tiler.smallest_tile)
+    and not has_large_sample(samples, in_blocks, tiler.block, tiler.smallest_tile)
   if lacks_room and not has_cure { signs.push(:untested_blocks(in_blocks)) }
 
   // A narrow border isn't the whole story unless some border is known to work.

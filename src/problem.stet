@@ -8,6 +8,9 @@ pub type Problem =
   | sample_under_smallest_tile(Size)
   // No sample can test the tiler's border, or the one that's needed. The largest can test this one.
   | samples_too_small(Border)
+  // The smallest tile leaves the samples no place for a seam, or only one, which hides that the
+  // operation depends on position.
+  | too_few_cuts
   // This border passed, but the only samples that need it are too small to test it.
   | untested_border(Border)
   // Two runs on this sample, or on a flat grid of its size, gave different results. Made-up samples
@@ -30,6 +33,9 @@ pub Problem is Shown {
       :samples_too_small(limit) => {
         "the largest sample can only test a border up to {limit}; a border of b needs one 2b + 2 cells across"
           + ", or 2b + 2k with blocks of k, even if b is 0"
+      }
+      :too_few_cuts => {
+        "the smallest tile leaves too few places to cut the samples; one needs room for more than two such tiles each way"
       }
       :untested_border(border) => {
         "only samples that are too small to test it need a border of {border}; put their contents in larger ones"

@@ -1,12 +1,13 @@
 // Looks for a border to recommend.
 import ./bench { Bench, Passed, can_test }
-import ./block { Block, one_block_less, widest_within }
+import ./block { Block, one_block_less, places_to_cut, widest_within }
 import ./border { Axis, Border, Side }
 import ./cell { Cell }
 import ./grid { Grid }
 import ./problem { Problem }
 import ./survey { Survey, is_met }
 import ./tiler { Place, Tiler }
+import ./tiling { TileSize }
 
 // The widest border that these samples can put to the test, taking each axis by itself. Any
 // operation passes once every tile sees the whole sample. Within this limit, the strips at opposite
@@ -30,30 +31,48 @@ pub fn widest_testable<T: Cell>(samples: [Grid<T>], block: Block = Block {}) -> 
 }
 
 // Whether some one sample can test all of the border. A wide sample and a tall one won't do, since
-// neither could show what's needed from beyond its corners.
-pub spec fn is_testable<T: Cell>(samples: [Grid<T>], border: Border, block: Block) -> Bool {
+// neither could show what's needed from beyond its corners. Nor will one that the smallest tile
+// leaves without a seam.
+pub spec fn is_testable<T: Cell>(
+  samples: [Grid<T>],
+  border: Border,
+  block: Block,
+  smallest: TileSize,
+) -> Bool {
   (across, down) = (max(border.left, border.right), max(border.up, border.down))
+  TileSize { width, height } = smallest
   any sample in samples {
     ((across == 0 and block.width == 1) or 2 * across + 2 * block.width <= sample.width)
       and ((down == 0 and block.height == 1) or 2 * down + 2 * block.height <= sample.height)
+      and (width == 1 or width.round_up(block.width) + width <= sample.width)
+      and (height == 1 or height.round_up(block.height) + height <= sample.height)
   }
 }
 
-pub fn check_testable<T: Cell>(samples: [Grid<T>], border: Border, block: Block) fails Problem {
-  claim succeeds == is_testable(samples, border, block)
+pub fn check_testable<T: Cell>(samples: [Grid<T>], border: Border, block: Block, smallest: TileSize)
+    fails Problem {
+  claim succeeds == is_testable(samples, border, block, smallest)
 
-  if has_large_sample(samples, border, block) { return }
+  if has_large_sample(samples, border, block, smallest) { return }
+  if has_large_sample(samples, border, block, TileSize {}) { fail :too_few_cuts }
 
   largest = samples.find_max_by(sample => sample.cells.size) else fail :no_samples
   fail :samples_too_small(widest_testable(samples[largest..=largest], block))
 }
 
-pub fn has_large_sample<T: Cell>(samples: [Grid<T>], border: Border, block: Block) -> Bool {
-  claim result == is_testable(samples, border, block)
+pub fn has_large_sample<T: Cell>(
+  samples: [Grid<T>],
+  border: Border,
+  block: Block,
+  smallest: TileSize,
+) -> Bool {
+  claim result == is_testable(samples, border, block, smallest)
 
   samples.any(sample => {
     can_test(sample, :x, border.widest_along(:x), block)
       and can_test(sample, :y, border.widest_along(:y), block)
+      and (smallest.width == 1 or places_to_cut(sample.width, block.width, smallest.width) > 0)
+      and (smallest.height == 1 or places_to_cut(sample.height, block.height, smallest.height) > 0)
   })
 }
 

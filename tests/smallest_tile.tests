@@ -1,6 +1,6 @@
 // Tilers with a smallest tile, for operations that can't take a thin piece.
 import seams { Block, Border, Grid, Length, Options, Report, TileSize, Tiler, Tiling, examine }
-import /src/examples { box_sum, land, net }
+import /src/examples { add_stripes, box_sum, land, net }
 
 fn tiler_of(border: Size, smallest: Length = 7) -> Tiler<Int> {
   Tiler {
@@ -144,4 +144,30 @@ test "position dependence is still found" {
 test "shifting a sample that's hardly larger than the smallest tile doesn't cut it under that" {
   report = examined([land(each(7..10), each(7, 8)), land(32, 32)], tiler_of(0), add_column)
   expect report.signs is [:position_dependence(shift)] and shift.axis == :x and shift.period is none
+}
+
+test "samples with no room for a seam are refused, since any operation would pass on them" {
+  samples: List<Grid<Int>> =
+    each([land(7, 7)], [land(13, 64)], [land(64, 13)], [land(13, 64), land(64, 13)])
+  expect examined(samples, tiler_of(0), add_column) fails :too_few_cuts
+}
+
+test "one seam each way is enough, and smaller samples are welcome beside it" {
+  samples = [land(14, 14), land(7, 7)]
+  expect examined(samples, tiler_of(3), wide).is_enough()
+  expect examined(samples, tiler_of(0), wide).signs == [:narrow_border(Border.all(3))]
+  expect examined(samples, tiler_of(0), add_column).signs is [:position_dependence(_)]
+}
+
+test "a block that leaves no room for a seam isn't offered" {
+  // With blocks of 4, the first tile is 12 across, so the second needs a sample of 21.
+  (width, block): (Length, Block?) = each((20, none), (21, Block { width: 4 }))
+  report = examined([land(width, 18)], tiler_of(0, 9), grid => add_stripes(grid))
+  expect not report.is_enough() and report.remedy?.block == block
+}
+
+test "a pattern doesn't pass because it happens to fit the only seam that there's room for" {
+  expect examined([land(16, 20)], tiler_of(0, 8), grid => add_stripes(grid)) fails :too_few_cuts
+  expect not examined([land(each(17..34), 16)], tiler_of(0, 8), grid => add_stripes(grid))
+    .is_enough()
 }
