@@ -348,6 +348,21 @@ pub fn can_test<T: Cell>(sample: Grid<T>, axis: Axis, width: Size, block: Block)
   (width == 0 and length == 1) or 2 * width + 2 * length <= size
 }
 
+// Whether the sample's first and last strips have no cell in common, with a border of this width
+// along the axis. If they have, the border may pass just because every tile sees those cells.
+pub fn keeps_strips_apart<T: Cell>(
+  sample: Grid<T>,
+  axis: Axis,
+  width: Size,
+  tiler: Tiler<T>,
+) -> Bool {
+  size = if axis is :x { sample.width } else { sample.height }
+  least = tiler.smallest_tile.length(axis)
+  strip = least.round_up(tiler.block.length(axis))
+  joined = if size % strip < least { size % strip } else { 0 }
+  2 * width + 2 * strip + joined <= size
+}
+
 // Whether the tiler goes wrong on a sample that's large enough to test this width along the axis.
 pub spec fn Bench.fails_on_large<T: Cell, U: Cell, E>(
   self,
@@ -358,7 +373,7 @@ pub spec fn Bench.fails_on_large<T: Cell, U: Cell, E>(
 ) -> Bool {
   opaque
   any subject in @subjects {
-    can_test(subject.input, axis, width, tiler.block)
+    keeps_strips_apart(subject.input, axis, width, tiler)
       and not Bench { subjects: [subject], tolerance: @tolerance }.passes_strictly(tiler, operation)
   }
 }
@@ -373,7 +388,7 @@ pub fn Bench.finds_error_on_large<T: Cell, U: Cell, E>(
   claim if succeeds { result == @fails_on_large(axis, width, tiler, operation) }
 
   for subject in @subjects {
-    if not can_test(subject.input, axis, width, tiler.block) { continue }
+    if not keeps_strips_apart(subject.input, axis, width, tiler) { continue }
     alone = Bench { subjects: [subject], tolerance: @tolerance }
     if alone.attempt_strictly(tiler, operation) is none { return true }
   }

@@ -1,5 +1,5 @@
 // Looks for a border to recommend.
-import ./bench { Bench, Passed, can_test }
+import ./bench { Bench, Passed, can_test, keeps_strips_apart }
 import ./block { Block, one_block_less, places_to_cut, widest_within }
 import ./border { Axis, Border, Side }
 import ./cell { Cell }
@@ -11,7 +11,7 @@ import ./tiling { TileSize }
 
 // The widest border that these samples can put to the test, taking each axis by itself. Any
 // operation passes once every tile sees the whole sample. Within this limit, the strips at opposite
-// edges have no cell in common, unless they wrap.
+// edges have no cell in common, unless they wrap or the smallest tile thickens them.
 pub fn widest_testable<T: Cell>(samples: [Grid<T>], block: Block = Block {}) -> Border {
   claim result.left == result.right and result.up == result.down
   claim result.left == 0 or samples.any(sample => 2 * (result.left + block.width) <= sample.width)
@@ -128,7 +128,7 @@ fn vouches_along<T: Cell, U: Cell, E>(
 
   width = working.border.widest_along(axis)
   if width <= tested.widest_along(axis) { return true }
-  if samples.all(sample => can_test(sample, axis, width, working.block)) { return true }
+  if samples.all(sample => keeps_strips_apart(sample, axis, width, working)) { return true }
 
   less = one_block_less(width, working.block.length(axis))
   narrower = Tiler { ..working, border: working.border.capped_along(axis, less) }
@@ -153,7 +153,7 @@ fn vouches_on<T: Cell, U: Cell, E>(
 
   width = working.border.width(side)
   if width <= tested.width(side) { return true }
-  if samples.all(sample => can_test(sample, axis, width, working.block)) { return true }
+  if samples.all(sample => keeps_strips_apart(sample, axis, width, working)) { return true }
 
   less = one_block_less(width, working.block.length(axis))
   narrower = Tiler { ..working, border: working.border.with_width(side, less) }
@@ -190,7 +190,7 @@ spec fn is_needed_along<T: Cell, U: Cell, E>(
 ) -> Bool {
   width = working.border.widest_along(axis)
   if width > tested.widest_along(axis)
-      and any sample in samples { not can_test(sample, axis, width, working.block) } {
+      and any sample in samples { not keeps_strips_apart(sample, axis, width, working) } {
     less = one_block_less(width, working.block.length(axis))
     narrower = Tiler { ..working, border: working.border.capped_along(axis, less) }
     bench.fails_on_large(axis, width, narrower, operation)
@@ -210,7 +210,7 @@ spec fn is_needed_on<T: Cell, U: Cell, E>(
   opaque
   width = working.border.width(side)
   if width <= tested.width(side)
-      or every sample in samples { can_test(sample, axis, width, working.block) } {
+      or every sample in samples { keeps_strips_apart(sample, axis, width, working) } {
     return true
   }
 

@@ -171,3 +171,41 @@ test "a pattern doesn't pass because it happens to fit the only seam that there'
   expect not examined([land(each(17..34), 16)], tiler_of(0, 8), grid => add_stripes(grid))
     .is_enough()
 }
+
+// Adds 1 to every cell if the piece has 200 and 201 side by side, which no one disturbance makes.
+fn flag_pair(grid: Grid<Int>) -> Grid<Int> {
+  has_pair = any at in 1..grid.cells.size { grid.cells[at - 1] == 200 and grid.cells[at] == 201 }
+  Grid.filled_by(grid.width, grid.height, (x, y) => grid.at(x, y) + Int(has_pair))
+}
+
+fn with_pair(take grid: Grid<Int>, x: Int) -> Grid<Int> {
+  var sample = take grid
+  sample.set(x, 0, 200)
+  sample.set(x + 1, 0, 201)
+  sample
+}
+
+test "a border isn't recommended because it lets every thick strip see the middle of the sample" {
+  // The pair is just off the center, which is probed.
+  (sample, left) = (with_pair(land(each(63..70), 1), 28), each(0, 30))
+  options = Options<Int> { random_probes: 0, probes_flat_grids: false, makes_up_samples: false }
+  thin = Tiler<Int> { border: Border { left, right: left } }
+  thick = Tiler { ..thin, smallest_tile: TileSize { width: 12 } }
+  expect examined([sample], thin, flag_pair, options).signs == [:unexplained]
+  expect examined([sample], thick, flag_pair, options) fails :untested_border(_)
+}
+
+test "a need that only the tilings show is still met, if the sample has room to test it" {
+  // A 201 looks for a 200 on its left, and the strips are cut between the two.
+  options = Options<Int> { random_probes: 0, probes_flat_grids: false, makes_up_samples: false }
+  tiler = Tiler<Int> { border: Border {}, smallest_tile: TileSize { width: 7 } }
+  report = examined([with_pair(land(64, 1), 13)], tiler, grid => {
+    Grid<Int>.filled_by(
+      grid.width,
+      1,
+      (x, y) => Int(grid.at(x, y) == 201 and grid.get(x - 1, y) == 200),
+    )
+  }, options)
+
+  expect report.signs == [:narrow_border(Border { left: 1 }), :hidden_influence]
+}
