@@ -45,9 +45,9 @@
 - A tiler that mirrors needs a border on the side that it mirrors from. So `left: 2` is turned down
   for an operation that looks two to the left and mirrors, though it has no errors.
 - Each sample is tried as one tile, in halves, in quarters with the origin at 0, 1 and 3, in random
-  uneven tiles, and in strips one block thick each way, all counted in blocks. A tile that's under the
-  smallest joins the next, and what's left over joins the last, unless it's large enough to be a tile
-  itself. Repeats are dropped.
+  uneven tiles, and in strips one block thick each way, all counted in blocks. Quarters are at least
+  the smallest tile. Any tile that's under it joins the next, and what's left over joins the last,
+  unless it's large enough to be a tile itself. Repeats are dropped.
 - A blank edge holds exactly one value, whatever the tolerance. NaN counts as one value.
 - A made-up sample has about equal shares of the values, shuffled. Its first cell differs from that
   of the first sample of its size with a blank edge. Its last cell differs from its first, and from

@@ -226,8 +226,13 @@ pub fn tilings_to_try(
   claim has_strips(result, block, smallest)
 
   (columns, rows) = (width.ceil_div(block.width), height.ceil_div(block.height))
+  least = TileSize {
+    width: smallest.width.ceil_div(block.width),
+    height: smallest.height.ceil_div(block.height),
+  }
+
   var tilings = List<Tiling>()
-  for counted in tilings_in_blocks(columns, rows, uneven_count, seed) {
+  for counted in tilings_in_blocks(columns, rows, least, uneven_count, seed) {
     widths = in_cells(counted.widths, block.width, width)
     heights = in_cells(counted.heights, block.height, height)
     tilings.push_unique(Tiling { widths, heights }.thickened(smallest))
@@ -282,8 +287,14 @@ fn in_cells(counts: [Length], block: Length, total: Length) -> List<Length> {
   lengths
 }
 
-// The same tilings, with every size counted in blocks.
-fn tilings_in_blocks(width: Length, height: Length, uneven_count: Size, seed: Int) -> List<Tiling> {
+// The same tilings, with every size counted in blocks, before any thin tiles are joined.
+fn tilings_in_blocks(
+  width: Length,
+  height: Length,
+  smallest: TileSize,
+  uneven_count: Size,
+  seed: Int,
+) -> List<Tiling> {
   claim result.size >= 1
   claim every tiling in result { tiling.fits(width, height) }
   claim has_strips(result, Block {}, TileSize {})
@@ -292,11 +303,12 @@ fn tilings_in_blocks(width: Length, height: Length, uneven_count: Size, seed: In
   var tilings: List<Tiling> = [Tiling.regular(width, height, width, height)]
   tilings.push_unique(Tiling.regular(width, height, width.ceil_div(2), height.ceil_div(2)))
 
-  // Odd shifts put the seams off any even alignment that the operation may count on.
+  // Odd shifts put the seams off any even alignment that the operation may count on. Quarters
+  // that had to be joined could lose just those seams, so they're at least the smallest tile.
+  (across, down) =
+    (max(width.ceil_div(4), smallest.width), max(height.ceil_div(4), smallest.height))
   for shift in [0, 1, 3] {
-    tilings.push_unique(
-      Tiling.regular(width, height, width.ceil_div(4), height.ceil_div(4), shift, shift)
-    )
+    tilings.push_unique(Tiling.regular(width, height, across, down, shift, shift))
   }
 
   var rng = random.new(seed)

@@ -121,3 +121,13 @@ test "no tile is under the smallest, no tiling is repeated, and strips are as th
   expect tilings.has(Tiling { widths: [width], heights })
   expect Tiling.finest(width, height, block, smallest) == Tiling { widths, heights }
 }
+
+test "wherever there are two places to cut, two seams that are one block apart are tried" {
+  (size, block, least): (Length, Length, Length) = (each(2..50), each(1..=3), each(1..=12))
+  first = least.round_up(block)
+  if first + block + least > size { return }
+
+  tilings = tilings_to_try(size, 1, 0, 0, Block { width: block }, TileSize { width: least })
+  seams = tilings.flat_map(tiling => tiling.tiles().map(tile => tile.columns.start))
+  expect seams.any(at => at > 0 and seams.has(at + block))
+}

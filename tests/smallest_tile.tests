@@ -1,6 +1,6 @@
 // Tilers with a smallest tile, for operations that can't take a thin piece.
 import seams { Block, Border, Grid, Length, Options, Report, TileSize, Tiler, Tiling, examine }
-import /src/examples { add_stripes, box_sum, land, net }
+import /src/examples { add_stripes, box_sum, land, net, pool }
 
 fn tiler_of(border: Size, smallest: Length = 7) -> Tiler<Int> {
   Tiler {
@@ -170,6 +170,17 @@ test "a pattern doesn't pass because it happens to fit the only seam that there'
   expect examined([land(16, 20)], tiler_of(0, 8), grid => add_stripes(grid)) fails :too_few_cuts
   expect not examined([land(each(17..34), 16)], tiler_of(0, 8), grid => add_stripes(grid))
     .is_enough()
+}
+
+test "nor because all the shifted seams were joined away" {
+  tiler = Tiler<Int> {
+    border: Border {},
+    block: Block { height: 2 },
+    smallest_tile: TileSize { width: 4 },
+  }
+
+  report = examined([land(12, 8)], tiler, grid => pool(grid, 2, 2), Options { uneven_tilings: 0 })
+  expect report.recommended is none and not report.is_enough()
 }
 
 // Adds 1 to every cell if the piece has 200 and 201 side by side, which no one disturbance makes.
