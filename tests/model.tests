@@ -1,6 +1,8 @@
 // Checks whole reports on generated stencils, against a plain tiler that shares no code with the
 // package's.
-import seams { Block, Border, Edge, Grid, Options, Report, Span, Tiler, Tiling, Zone, examine }
+import seams {
+  Block, Border, Edge, Grid, Options, Report, Span, TileSize, Tiler, Tiling, Zone, examine,
+}
 import /src/examples { noise }
 
 type Offset = Int where -2 <= it <= 2
@@ -368,6 +370,35 @@ test "each map agrees with a plain tiler, whatever the block" (
   report =
     checked_report([noise(width + extra[0], height + extra[1], seed)], tiler, taps, beyond, seed)
   if report.remedy is some(remedy) { expect remedy.block == block }
+}
+
+type Least = Int where 1 <= it <= 4
+
+test "each map agrees with a plain tiler, whatever the smallest tile" (
+  taps: [(Offset, Offset); 3],
+  beyond: Beyond,
+  sides: [Radius; 4],
+  paddings: [Beyond?; 2],
+  borrows_corners: Bool,
+  least: [Least; 2],
+  extra: [Extra; 2],
+  seed: Int,
+) {
+  set_time_limit(120s)
+
+  smallest_tile = TileSize { width: least[0], height: least[1] }
+  tiler = Tiler<Int> {
+    border: Border { left: sides[0], right: sides[1], up: sides[2], down: sides[3] },
+    x_edges: paddings[0].map(edge_for) else :clip,
+    y_edges: paddings[1].map(edge_for) else :clip,
+    borrows_corners,
+    smallest_tile,
+  }
+
+  // It keeps the strips apart with a border for any taps, whatever is left over.
+  sample = noise(3 * least[0] + 3 + extra[0], 3 * least[1] + 3 + extra[1], seed)
+  report = checked_report([sample], tiler, taps, beyond, seed)
+  if report.remedy is some(remedy) { expect remedy.smallest_tile == smallest_tile }
 }
 
 // Generated cases might miss a zone, so these are sure to have each that a stencil can cause.

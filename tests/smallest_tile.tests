@@ -1,6 +1,10 @@
 // Tilers with a smallest tile, for operations that can't take a thin piece.
-import seams { Block, Border, Grid, Length, Options, Report, TileSize, Tiler, Tiling, examine }
-import /src/examples { add_stripes, box_sum, land, net, pool }
+import seams {
+  Block, Border, Edge, Grid, Length, Options, Report, TileSize, Tiler, Tiling, examine,
+}
+import /src/examples {
+  add_stripes, box_sum, land, net, noise, pool, subtract_from_max, wrapping_sum,
+}
 
 fn tiler_of(border: Size, smallest: Length = 7) -> Tiler<Int> {
   Tiler {
@@ -219,4 +223,84 @@ test "a need that only the tilings show is still met, if the sample has room to 
   }, options)
 
   expect report.signs == [:narrow_border(Border { left: 1 }), :hidden_influence]
+}
+
+type Fault = looks_around | pools | adds_column | wraps | is_global
+type Least = Int where 1 <= it <= 6
+type Short = Int where 1 <= it <= 3
+type Few = Int where 0 <= it <= 2
+type Spare = Int where 0 <= it <= 10
+
+type Padding = clip | reflect | wrap | zero
+
+fn Padding.edge(self) -> Edge<Int> {
+  match self {
+    :clip => :clip
+    :reflect => :reflect
+    :wrap => :wrap
+    :zero => :constant(0)
+  }
+}
+
+fn Fault.run(self, grid: Grid<Int>) -> Grid<Int> {
+  match self {
+    :looks_around => box_sum(grid, Border.all(1))
+    :pools => pool(grid, 2, 2)
+    :adds_column => add_column(grid)
+    :wraps => wrapping_sum(grid)
+    :is_global => subtract_from_max(grid)
+  }
+}
+
+test "no piece is under the smallest tile whatever goes wrong, and what's offered is right" (
+  fault: Fault,
+  least: [Least; 2],
+  lengths: [Short; 2],
+  sides: [Few; 4],
+  spare: [Spare; 4],
+  paddings: [Padding; 2],
+  borrows_corners: Bool,
+  seed: Int,
+) {
+  set_time_limit(120s)
+
+  tiler = Tiler<Int> {
+    border: Border { left: sides[0], right: sides[1], up: sides[2], down: sides[3] },
+    x_edges: paddings[0].edge(),
+    y_edges: paddings[1].edge(),
+    borrows_corners,
+    block: Block { width: lengths[0], height: lengths[1] },
+    smallest_tile: TileSize { width: least[0], height: least[1] },
+  }
+
+  // The first has room for the border and for two places to cut. The second may be a single tile.
+  (width, height) = (2 * (least[0] + lengths[0] + 1), 2 * (least[1] + lengths[1] + 1))
+  samples = [
+    noise(width + spare[0], height + spare[1], seed),
+    noise(least[0] + spare[2], least[1] + spare[3]),
+  ]
+
+  options = Options<Int> { random_probes: 0, uneven_tilings: 1, probes_flat_grids: false, seed }
+  report = examined(samples, tiler, grid => fault.run(grid), options) catch :untested_border(_)
+      | :samples_too_small(_) {
+    // A wide border can pass a few thick strips by luck, where no border would really do. It's then
+    // refused, as too wide for any one sample or for its strips.
+    splits_pools = fault == :pools and lengths.any(length => length % 2 == 1)
+    expect (fault == :is_global or splits_pools) and tiler.smallest_tile != TileSize {}
+    return
+  }
+
+  working = report.recommended.map(border => Tiler { ..tiler, border }) else report.remedy
+  if working is some(found) {
+    expect found.smallest_tile == tiler.smallest_tile
+
+    // It's right on a grid that it wasn't examined on, with a seam between every two blocks.
+    fresh = noise(24, 24, 77)
+    blocks = Tiling.regular(24, 24, found.block.width, found.block.height)
+    any_size = Tiler { ..found, smallest_tile: TileSize {} }
+    expect seams.run_tiled(fresh, blocks, any_size, (grid, _) => fault.run(grid))
+      == fault.run(fresh)
+  } else {
+    expect not report.is_enough() and not report.signs.is_empty()
+  }
 }
