@@ -356,6 +356,12 @@ pub fn keeps_strips_apart<T: Cell>(
   width: Size,
   tiler: Tiler<T>,
 ) -> Bool {
+  // It's never less than a sample needs to test that width, and with thin strips it's no more.
+  claim if result { can_test(sample, axis, width, tiler.block) }
+  claim if tiler.smallest_tile.length(axis) == 1 and width > 0 {
+    result == can_test(sample, axis, width, tiler.block)
+  }
+
   size = if axis is :x { sample.width } else { sample.height }
   least = tiler.smallest_tile.length(axis)
   strip = least.round_up(tiler.block.length(axis))

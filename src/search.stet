@@ -157,6 +157,12 @@ fn vouches_on<T: Cell, U: Cell, E>(
 
   less = one_block_less(width, working.block.length(axis))
   narrower = Tiler { ..working, border: working.border.with_width(side, less) }
+  prove is_needed_on(samples, bench, tested, working, axis, side, operation)
+      == (bench.passes_strictly(narrower, operation)
+        or bench.fails_on_large(axis, width, narrower, operation)) by {
+    unfold is_needed_on(samples, bench, tested, working, axis, side, operation)
+  }
+
   bench.finds_error_on_large(axis, width, narrower, operation)
     or bench.attempt_strictly(narrower, operation) is not none
 }

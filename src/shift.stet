@@ -2,7 +2,7 @@
 import ./block { Block }
 import ./border { Axis, Border }
 import ./cell { Cell, Tolerance, differs }
-import ./grid { Grid, Point }
+import ./grid { Grid, Length, Point }
 import ./problem { Problem }
 import ./tiler { Place, run_piece }
 import ./tiling { TileSize }
@@ -37,12 +37,7 @@ pub fn find_shift<T: Cell, U: Cell, E>(
   var first: Shift? = none, harmless = Set<Int>(), failed = Set<Int>()
   for index, sample in samples {
     size = if axis is :x { sample.width } else { sample.height }
-
-    // What's kept has to hold a smallest tile.
-    spare = min(size / 4, size - smallest.length(axis).round_up(length))
-    if spare < length { continue }
-    room = min(longest_shift, spare / length) * length
-    kept = (size - room) / length * length
+    (room, kept) = room_to_shift(size, length, smallest.length(axis)) else continue
     unshifted = run_rolled(sample, axis, kept, 0, operation)
 
     // The margins are generous, so an influence that the probes missed isn't taken for position.
@@ -76,6 +71,18 @@ pub fn find_shift<T: Cell, U: Cell, E>(
 
   period = harmless.keys().filter(step => not failed.any(distance => distance % step == 0)).min()
   Shift { ..try first, period }
+}
+
+// The longest shift along an axis of this size, and how many cells are kept in each piece. It's
+// none if there's no room to shift by a block.
+fn room_to_shift(size: Length, block: Length, least: Length) -> (Size, Size)? {
+  // A piece is never under the smallest tile, and its place is inside the grid.
+  claim if result is some((room, kept)) { kept >= least and room + kept <= size }
+
+  spare = min(size / 4, size - least.round_up(block))
+  if spare < block { return none }
+  room = min(longest_shift, spare / block) * block
+  (room, (size - room) / block * block)
 }
 
 // Keeps the sample's first columns or rows, and rolls them so that they start at `distance`. Every

@@ -97,6 +97,10 @@ pub fn run_tiled<T: Copy + Owned, U: Copy + Owned, E>(
       and not tiling.has_none_under(tiler.smallest_tile))
   claim if succeeds { result.width == grid.width and result.height == grid.height }
 
+  claim before run_piece<T, U>(piece, _, _) {
+    tiler.smallest_tile.fits_in(piece.width, piece.height)
+  }
+
   // Each cell is in exactly one tile, and holds what the operation gave for it in that tile.
   claim if succeeds {
     every y in 0..grid.height {
@@ -250,6 +254,21 @@ fn cut_piece<T: Copy + Owned>(grid: Grid<T>, tile: Tile, tiler: Tiler<T>) -> (Gr
     piece,
     Place { x: across.start, y: down.start, grid_width: grid.width, grid_height: grid.height },
   )
+}
+
+// Whatever the border and the edges, no piece of a tiling is smaller than its smallest tile.
+pub proof fn pieces_hold_smallest_tile<T: Copy + Owned>(
+  grid: Grid<T>,
+  tiling: Tiling,
+  tile: Tile,
+  tiler: Tiler<T>,
+) {
+  require tiling.fits(grid.width, grid.height) and tiling.has_none_under(tiler.smallest_tile)
+  require tiling.tiles().has(tile)
+
+  claim if cut_piece(grid, tile, tiler) returns (piece, _) {
+    tiler.smallest_tile.fits_in(piece.width, piece.height)
+  }
 }
 
 // With a border of whole blocks, every piece of a tiling starts at a multiple of the block. It's

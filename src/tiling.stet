@@ -81,20 +81,13 @@ pub fn Tiling.regular(
 
 // Each block as a tile by itself, or as few of them together as the smallest tile allows.
 pub fn Tiling.finest(width: Length, height: Length, block: Block, smallest: TileSize) -> Tiling {
-  claim result.fits(width, height)
+  claim result.fits(width, height) and result.cuts_between(block)
   claim if smallest.fits_in(width, height) { result.has_none_under(smallest) }
+  claim are_thinnest(result.widths, block.width, smallest.width)
+    and are_thinnest(result.heights, block.height, smallest.height)
 
-  Tiling.regular(width, height, block.width, block.height).thickened(smallest)
-}
-
-// The same tiling, without the cuts that would leave a tile under the smallest.
-fn Tiling.thickened(self, smallest: TileSize) -> Tiling {
-  require not @widths.is_empty() and not @heights.is_empty()
-
-  Tiling {
-    widths: join_short(@widths, smallest.width),
-    heights: join_short(@heights, smallest.height),
-  }
+  blocks = Tiling.regular(width.ceil_div(block.width), height.ceil_div(block.height), 1, 1)
+  lay_out(blocks, width, height, block, smallest)
 }
 
 pub fn Tiling.fits(self, width: Int, height: Int) -> Bool {
@@ -231,25 +224,78 @@ pub fn tilings_to_try(
     height: smallest.height.ceil_div(block.height),
   }
 
-  var tilings = List<Tiling>()
-  for counted in tilings_in_blocks(columns, rows, least, uneven_count, seed) {
-    widths = in_cells(counted.widths, block.width, width)
-    heights = in_cells(counted.heights, block.height, height)
-    tilings.push_unique(Tiling { widths, heights }.thickened(smallest))
+  laid_out = tilings_in_blocks(columns, rows, least, uneven_count, seed)
+    .map(counted => lay_out(counted, width, height, block, smallest))
+  without_repeats(laid_out)
+}
+
+fn without_repeats(tilings: [Tiling]) -> List<Tiling> {
+  claim every tiling in tilings { result.has(tiling) }
+  claim every tiling in result { tilings.has(tiling) }
+
+  var distinct = List<Tiling>()
+  for tiling in tilings { distinct.push_unique(tiling) }
+  distinct
+}
+
+// Turns a tiling that's counted in blocks into one in cells, without the cuts that would leave a
+// tile under the smallest.
+fn lay_out(
+  counted: Tiling,
+  width: Length,
+  height: Length,
+  block: Block,
+  smallest: TileSize,
+) -> Tiling {
+  claim result.fits(width, height)
+  claim result.cuts_between(block)
+  claim if smallest.fits_in(width, height) { result.has_none_under(smallest) }
+  claim if are_thinnest(counted.widths, 1, 1) {
+    are_thinnest(result.widths, block.width, smallest.width)
   }
 
-  tilings
+  claim if are_thinnest(counted.heights, 1, 1) {
+    are_thinnest(result.heights, block.height, smallest.height)
+  }
+
+  widths = in_cells(counted.widths, block.width, width)
+  heights = in_cells(counted.heights, block.height, height)
+  Tiling {
+    widths: join_short(widths, width, smallest.width, proof_only(block.width)),
+    heights: join_short(heights, height, smallest.height, proof_only(block.height)),
+  }
 }
 
 // Joins each length that's under `least` to the next, and what's left over to the last.
-fn join_short(lengths: [Length], least: Length) -> List<Length> {
-  require not lengths.is_empty()
+fn join_short(
+  lengths: [Length],
+  total: Length,
+  least: Length,
+  block: ProofOnly<Length>,
+) -> List<Length> {
+  require lengths.sum() == total
+  proved require every i in 0..lengths.size - 1 { lengths[i] % block == 0 }
 
-  claim result.sum() == lengths.sum()
-  claim if lengths.sum() >= least { result.all(length => length >= least) }
+  spec are_blocks = lengths.all(length => length <= block)
+  spec strip = least.round_up(block)
 
-  var joined = List<Length>(), next: Size = 0, rest: Length = lengths.sum()
-  for length in lengths {
+  claim result.sum() == total
+  claim every i in 0..result.size - 1 { result[i] % block == 0 }
+  claim if total >= least { result.all(length => length >= least) }
+  claim if are_blocks { are_thinnest(result, block, least) }
+
+  var joined = List<Length>(), next: Size = 0, rest = total
+  for done, length in lengths {
+    invariant joined.sum() + rest == total and joined.sum() + next == lengths[..done].sum()
+    invariant done == lengths.size or next % block == 0
+    invariant every each in joined { each >= least and each % block == 0 }
+    invariant joined.is_empty() or rest >= least
+    invariant next < least or rest - next < least
+    invariant if are_blocks {
+      joined.all(each => each <= strip) and (next < least or rest < strip + least)
+    }
+
+    prove if next < least { next + block <= strip }
     next += length
     if next >= least and rest - next >= least {
       joined.push(next)
