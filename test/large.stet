@@ -1,7 +1,7 @@
 // Examines samples of 512 x 512 cells and a long signal, with a right tiler and with faults that
 // make the search work hardest.
 import random
-import seams { Block, Border, Grid, Tiler }
+import seams { Block, Border, Grid, TileSize, Tiler }
 
 fn blur(grid: Grid<u8>) -> Grid<u8> {
   Grid.filled_by(grid.width, grid.height, (x, y) => {
@@ -57,6 +57,16 @@ fn main() -> u8 {
   blocky = seams.examine([image], codec, (grid, _) => blur(subsample(blur(grid))))
   Console.print(blocky.summary())
   if not blocky.is_enough() or blocky.recommended != needed { return 1 }
+
+  // Every piece holds the smallest tile, even those that are shifted or cut to try a block.
+  smallest_tile = TileSize { width: 50, height: 30 }
+  thick = seams.examine([image], Tiler { ..right.tiler, smallest_tile }, (grid, _) => {
+    if grid.width < 50 or grid.height < 30 { panic("a piece is too thin") }
+    add_stripes(blur(grid))
+  })
+
+  Console.print(thick.summary())
+  if thick.remedy != Tiler { ..on_blocks, smallest_tile } { return 1 }
 
   global = seams.examine([image], right.tiler, (grid, _) => below_brightest(grid))
   Console.print(global.summary())
