@@ -99,6 +99,6 @@
   is more than 1, even if the border is 0. Otherwise the call is refused with `too_few_cuts`.
 - So it is if a border passes, but the operation depends on position along an axis where the smallest
   tile leaves every sample just one place for a seam.
-- A border that's wider than the influence that was seen has to be needed by a sample whose first and
-  last strips, with that border, have no cell in common. Otherwise the call is refused with
-  `untested_border`.
+- A border that's wider than the influence that was seen, in whole blocks, has to be needed by a
+  sample whose first and last strips, with that border, have no cell in common. Otherwise the call is
+  refused with `untested_border`.
