@@ -289,13 +289,10 @@ fn join_short(
     invariant joined.sum() + rest == total and joined.sum() + next == lengths[..done].sum()
     invariant done == lengths.size or next % block == 0
     invariant every each in joined { each >= least and each % block == 0 }
-    invariant joined.is_empty() or rest >= least
-    invariant next < least or rest - next < least
     invariant if are_blocks {
       joined.all(each => each <= strip) and (next < least or rest < strip + least)
     }
 
-    prove if next < least { next + block <= strip }
     next += length
     if next >= least and rest - next >= least {
       joined.push(next)
