@@ -111,7 +111,7 @@ These hold for calls that return. Those that speak of the operation's results ar
 
 - **Tiles.** In every trial, each cell is in the interior of exactly one tile, and the joined result has what the operation gave for that cell in that tile. A piece is its tile plus the border, cut short at an edge that clips, and holds the grid's own cells. What fills padding and unborrowed corners is only tested.
 - **Blocks.** Every tiling that's tried cuts only between blocks, and `run_tiled` refuses just those that fit and don't. In such a tiling, a border of whole blocks gives pieces that start at multiples of the block, and are whole blocks across where the grid is. A recommended border or a remedy's is whole blocks, apart from sides of an approved tiler's own border. That the other borders which are tried on the way, and the shifted pieces, stay on your blocks is only tested. So is which block is offered.
-- **The smallest tile.** A sample that's under it is refused. No tiling that's tried has a tile under it, nor does the run block by block, and no piece of such a tiling is smaller. `run_tiled` refuses just those tilings that pass its other checks and have such a tile, and never gives the operation a smaller piece. The length that's kept of a shifted sample is never under it, and a remedy keeps it. That these account for every piece in `examine`, and that a refusal comes before any call, are only tested.
+- **The smallest tile.** A sample that's under it is refused. No tiling that's tried has a tile under it, nor does the run block by block, and no piece of such a tiling is smaller. `run_tiled` refuses just those tilings that pass its other checks and have such a tile, and never gives the operation a smaller piece (proved for the types and operations that are passed to it here). The length that's kept of a shifted sample is never under it, and a remedy keeps it. That these account for every piece in `examine`, and that a refusal comes before any call, are only tested.
 - **Made-up samples.** Your samples come first, unchanged. Just one is added for each size that was found to have a blank edge, and none if the option is off. Below, "sample" takes in these too. Finding blank edges, and what fills a made-up sample, are only tested.
 - **Tilings.** Each tiling that's tried fits its sample and has a trial in the report, apart from the block-by-block run below and those of a remedy's block. They include strips each way, which are one block thick, or no more blocks than the smallest tile takes. The last may also have a leftover that's too thin to be a tile. The choice of the others, and the order of a tiling's widths and heights, are only tested.
 - **Reach.** Every planned disturbance is made, one cell at a time, and every result that it changes by more than the tolerance is within the reported reach, counting from the edge of its block. The plan has each sample's corners, edge middles and center, or every cell if `random_probes` is that large. It also has the four corners of the block that holds the center, and a cell in each of that block's rows and columns. The choice of values, of random cells and of cells on flat grids is only tested. So is that the reach is no wider than what was seen.
