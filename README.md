@@ -107,18 +107,26 @@ Only a tiler without corners is run block by block, with each block as a tile by
 Expect about 200 whole runs' worth of work for each sample, made up or not, and more with a wide border. Without corners, a border of b adds up to (2b + 1)² more, or several times that if a narrower one fails only block by block. A block adds up to 16 runs for each cell along its longer side, and trying a block as a remedy costs about as much again. A 3 x 3 blur of 1024 x 1024 bytes takes under a second. The error maps take about 110 bytes for each cell of a sample.
 
 ## What's proved
-These hold for calls that return. Those that speak of the operation's results are for an operation that changes nothing outside itself and uses no ports. Those about `examine` are proved for the cell types and operations that demo/ and test/ pass to it, and not for every one. To have one proved for yours, claim it on your own function that calls `examine`.
+These limits apply to every rule below.
+- A rule is about calls that return. That good input isn't refused with a `Problem` is only tested.
+- A rule about the operation's results is for an operation that changes nothing outside itself and uses no ports.
+- The rules about `examine` and `run_tiled` are proved for the cell types and operations that this project passes to them, and not for every one. To have one proved for yours, claim it on your own function that makes the call.
+- "Every tiling" means every one that's tried, and not every one that your program could cut. "Every sample" includes the made-up ones.
+- Along an axis where a tiler wraps, influence may be measured the other way around the grid.
 
-- **Tiles.** In every trial, each cell is in the interior of exactly one tile, and the joined result has what the operation gave for that cell in that tile. A piece is its tile plus the border, cut short at an edge that clips, and holds the grid's own cells. What fills padding and unborrowed corners is only tested.
-- **Blocks.** Every tiling that's tried cuts only between blocks, and `run_tiled` refuses just those that fit and don't. In such a tiling, a border of whole blocks gives pieces that start at multiples of the block, and are whole blocks across where the grid is. A recommended border or a remedy's is whole blocks, apart from sides of an approved tiler's own border. That the other borders which are tried on the way, and the shifted pieces, stay on your blocks is only tested. So is which block is offered.
-- **The smallest tile.** A sample that's under it is refused. No tiling that's tried has a tile under it, nor does the run block by block, and no piece of such a tiling is smaller. `run_tiled` refuses just those tilings that pass its other checks and have such a tile, and never gives the operation a smaller piece (proved for the types and operations that are passed to it here). The length that's kept of a shifted sample is never under it, and a remedy keeps it. That these account for every piece in `examine`, and that a refusal comes before any call, are only tested.
-- **Made-up samples.** Your samples come first, unchanged. Just one is added for each size that was found to have a blank edge, and none if the option is off. Below, "sample" takes in these too. Finding blank edges, and what fills a made-up sample, are only tested.
-- **Tilings.** Each tiling that's tried fits its sample and has a trial in the report, apart from the block-by-block run below and those of a remedy's block. They include strips each way, which are one block thick, or no more blocks than the smallest tile takes. The last may also have a leftover that's too thin to be a tile. The choice of the others, and the order of a tiling's widths and heights, are only tested.
-- **Reach.** Every planned disturbance is made, one cell at a time, and every result that it changes by more than the tolerance is within the reported reach, counting from the edge of its block. The plan has each sample's corners, edge middles and center, or every cell if `random_probes` is that large. It also has the four corners of the block that holds the center, and a cell in each of that block's rows and columns. The choice of values, of random cells and of cells on flat grids is only tested. So is that the reach is no wider than what was seen.
-- **Recommendations.** A recommended border, or a remedy, borrows as far as every such influence went beyond a block, and borrows corners if any left the block on both axes. A remedy with another block is probed again, and goes by that block throughout. That this repeats all of the first disturbances is only tested. Along an axis where it wraps, that may be the other way around the grid. It matched the whole result, within the tolerance, in every cell of every tiling of every sample. If it has no corners, it also matched block by block, in tiles that are that thin both ways. That it's narrow, and that one is found when your own border is wrong, are only tested.
-- **Sample size.** Your border, a recommended one and a remedy's each have a sample that's large enough to test them, as described above. That's checked on every call, and what's proved is that the check is exact and never skipped. Along each axis where some sample is too small for a recommended or a remedy's border, a large enough one went wrong with a narrower border, or showed influence going that far, rounded up to whole blocks. The same holds of each side by itself, if any sample goes wrong with one block less there. That's checked on every call too, and proved never to be skipped. Telling how far influence went on those samples is only tested, and for that a sample needs no room for a seam. Whether thick strips are kept apart, and the check on a lone seam, are only tested too.
-- **The verdict.** `is_enough()` is true only if your tiler covers the reach, borrows the corners that were seen to be needed, and matches in every cell of every tiling. Such a tiler is always approved, unless it has no corners and fails block by block with its own border. One that's turned down always gets a sign. Which signs it gets is only tested.
-- **Error maps.** A map has each cell's difference from the whole result, and marks a cell exactly when that's more than the tolerance or is NaN. For F64 cells, no tolerance lets a NaN or an infinity pass for anything else. The differences of integers, F32s, Bools and arrays are only tested. Every difference is rounded to an F64.
-- **Zones.** Given a reach from the edges of its block, a wrong cell is put at the outer edge (`E` or `*`) exactly when that reach goes past the edge. It's put at a seam (`#`, `+` or `*`) exactly when that reach takes in a place across a seam that its tile wasn't lent. Unless the tiler clips, that place may be past the edge. The reach is the recommended border, or the remedy's if it keeps your block. Otherwise its choice is only tested, and so are the choice between `#` and `+`, and telling whether your tiler clips, pads or wraps.
+The rules:
+- **Tiles.** In every trial, each cell is in the interior of exactly one tile, and the joined result has what the operation gave for it there. A piece is its tile plus the border, cut short at an edge that clips, and holds the grid's own cells. What fills padding and unborrowed corners is only tested.
+- **Tilings.** Each one fits its sample and has a trial in the report, except for the run block by block and the tilings of a remedy's block. They include strips each way, as thin as the block and the smallest tile allow. The last strip also takes any leftover that's too thin to be a tile. Which other tilings are tried, and the order of their widths and heights, are only tested.
+- **Blocks.** Every tiling cuts only between blocks. With a border of whole blocks, its pieces start at multiples of the block, and are whole blocks across where the grid is. A border that's recommended or offered is whole blocks, though an approved tiler may keep sides of its own. Which block is offered is only tested. So is that the shifted pieces, and the borders that are tried on the way, stay on your blocks.
+- **The smallest tile.** A sample that's under it is refused, and a remedy keeps it. No tile or piece is under it in any tiling, or in the run block by block. Nor is the length that's kept of a shifted sample. That `examine` gives the operation no other pieces that are too small, and that a refusal comes before any call, are only tested.
+- **Your own tiling.** `run_tiled` refuses a tiling if it doesn't fit the grid, cuts through a block or has a tile under the smallest, and gives those problems for no other. It never gives the operation a piece that's under the smallest tile.
+- **Made-up samples.** Your samples come first, unchanged. Just one is added for each size that was found to have a blank edge, and none if the option is off. Finding blank edges, and what fills a made-up sample, are only tested.
+- **Reach.** If a disturbance changes a result by more than the tolerance, it's within the reported reach of that result's block. Cells are disturbed one at a time, at each sample's corners, edge middles and center, or everywhere if `random_probes` is that large. So are the corners of the block that holds the center, and a cell in each of its rows and columns. The choice of values, of random cells and of cells on flat grids is only tested. So is that the reach is no wider than what was seen.
+- **Recommendations.** A border that's recommended or offered covers every influence that was seen from beyond a block, and its tiler borrows corners if any was diagonal. It matched the whole result, within the tolerance, in every cell of every tiling of every sample. Without corners, it also matched block by block, as far as the smallest tile allows. A remedy with another block goes by that block, and by disturbances of its own. That those repeat all the first ones is only tested. So are that the border is narrow, and that one is found when yours is wrong.
+- **Sample size.** Your border, and any that's recommended or offered, has a sample that's large enough to test it (2b + 2 cells across, or 2b + 2k with blocks) and has room for a seam. That's checked on every call, and the check is proved to be exact and never skipped. **Room for one seam isn't always enough.** If the smallest tile leaves only one place to cut, an operation that depends on position can pass, or get a remedy that doesn't work. The check for that is only tested, and is known to miss cases (see REVIEWS.md). So use a sample that's at least three strips plus both borders across.
+- **Small samples.** If some sample is too small for a border that's recommended or offered, a large enough one has to show a need for that width. It does so by going wrong with less, or by influence that goes that far, rounded up to whole blocks. That applies to each axis, and also to each side where some sample goes wrong with one block less. It's checked on every call, and the check is proved never to be skipped. How far influence went on the large samples is only tested, and they count for that even without room for a seam. Whether a sample keeps thick strips apart is only tested too.
+- **The verdict.** `is_enough()` is true only if your tiler covers the reach, borrows the corners that were seen to be needed, and matches in every cell of every tiling. Such a tiler is approved, unless it has no corners and fails block by block with its own border. One that's turned down always gets a sign, though that may be `:unexplained`. Which signs it gets is only tested.
+- **Error maps.** A map has each cell's difference from the whole result, rounded to an F64, and marks a cell exactly when that's more than the tolerance or is NaN. For F64 cells, no tolerance lets a NaN or an infinity pass for anything else. The differences of integers, F32s, Bools and arrays are only tested.
+- **Zones.** A wrong cell is put at the outer edge (`E` or `*`) exactly when the reach from its block goes past the edge. It's put at a seam (`#`, `+` or `*`) exactly when that reach takes in a place across a seam that its tile wasn't lent, which may be padding. So a zone says what a cell is near, and not why it's wrong: position dependence can be marked `E`, and wrong padding `?`. The reach here is the recommended border, or the remedy's if it keeps your block. What's used otherwise is only tested. So are the choice between `#` and `+`, and telling whether your tiler clips, pads or wraps.
 
-Also only tested are the report's totals, pictures and summary, the search for position dependence, that the operation sees only values that you supplied, that the same call gives the same report, and that good input isn't refused with a `Problem`. The tests use operations with known faults, and compare every cell of every map with a plain tiler, on generated stencils, borders, edges, corners, blocks and smallest tiles. Indexes and sums that aren't proved are checked at run time.
+Also only tested are the report's totals, pictures and summary, the search for position dependence, that the operation sees only values that you supplied, and that the same call gives the same report. The tests use operations with known faults, and compare every cell of every map with a plain tiler, on generated stencils, borders, edges, corners, blocks and smallest tiles. Indexes and sums that aren't proved are checked at run time.
