@@ -304,3 +304,41 @@ test "no piece is under the smallest tile whatever goes wrong, and what's offere
     expect not report.is_enough() and not report.signs.is_empty()
   }
 }
+
+// Adds up each cell and the `reach` on its right, mirroring past the piece's edge.
+fn mirrored_sum(grid: Grid<Int>, reach: Size) -> Grid<Int> {
+  lap = max(2 * grid.width - 2, 1)
+  Grid.filled_by(grid.width, grid.height, (x, y) => {
+    var sum = 0
+    for at in x..=x + reach {
+      sum += grid.at(if at < grid.width { at } else { min(at % lap, lap - at % lap) }, y)
+    }
+
+    sum
+  })
+}
+
+fn looks_right() -> Tiler<Int> {
+  Tiler { border: Border { right: 10 }, smallest_tile: TileSize { width: 7 } }
+}
+
+test "a sum that mirrors needs a left border, though only the thinnest last tile shows that" {
+  set_time_limit(120s)
+
+  report = examined([land(1000, 64)], looks_right(), grid => mirrored_sum(grid, 10))
+  needed = Border { left: 4, right: 10 }
+  expect not report.is_enough() and report.recommended == needed
+  expect report.trials.any(trial => trial.tiling.widths.last() == 7)
+  expect report.worst_trial()?.errors.wrong_count() == 252
+
+  mended = Tiler { ..looks_right(), border: needed }
+  expect examined([land(1000, 64)], mended, grid => mirrored_sum(grid, 10)).is_enough()
+}
+
+test "that's found with any seed" {
+  set_time_limit(120s)
+
+  options = Options<Int> { seed: each(1..=20) }
+  report = examined([land(1000, 1)], looks_right(), grid => mirrored_sum(grid, 10), options)
+  expect not report.is_enough() and report.trials.any(trial => trial.tiling.widths.last() == 7)
+}
