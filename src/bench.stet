@@ -8,7 +8,7 @@ import ./grid { Grid }
 import ./options { Options }
 import ./problem { Problem }
 import ./tiler { Place, Tiler, run_tiled, run_whole }
-import ./tiling { TileSize, Tiling, has_strips, tilings_to_try }
+import ./tiling { TileSize, Tiling, has_latest_cuts, has_strips, tilings_to_try }
 
 // One sample, run in one tiling.
 pub data Trial { sample: Size, tiling: Tiling, errors: ErrorMap }
@@ -26,6 +26,9 @@ pub fn tilings_for<T: Cell>(
   // So "every tiling" is never too few to put a seam on each side of every block, or as near as
   // the smallest tile allows.
   claim has_strips(result, block, smallest)
+
+  // Nor is the last tile ever thicker in all of them than the user's own can be.
+  claim has_latest_cuts(result, block, smallest)
 
   sample = samples[index]
   tilings_to_try(

@@ -78,3 +78,7 @@ pub fn pool(grid: Grid<Int>, width: Length, height: Length) -> Grid<Int> {
 pub fn net(grid: Grid<Int>) -> Grid<Int> {
   box_sum(pool(box_sum(grid, Border.all(1)), 4, 4), Border.all(1))
 }
+
+pub fn transpose(grid: Grid<Int>) -> Grid<Int> {
+  Grid.filled_by(grid.height, grid.width, (x, y) => grid.at(y, x))
+}

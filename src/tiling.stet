@@ -201,6 +201,19 @@ spec fn are_thinnest(lengths: [Length], block: Length, least: Length) -> Bool {
   }
 }
 
+// Whether some tiling has its last cut across as late as is allowed, and some its last cut down.
+pub spec fn has_latest_cuts(tilings: [Tiling], block: Block, smallest: TileSize) -> Bool {
+  tilings.any(tiling => is_cut_latest(tiling.widths, block.width, smallest.width))
+    and tilings.any(tiling => is_cut_latest(tiling.heights, block.height, smallest.height))
+}
+
+// Whether the last length has no place between blocks with `least` cells of the axis on each side.
+spec fn is_cut_latest(lengths: [Length], block: Length, least: Length) -> Bool {
+  total = lengths.sum()
+  lengths.last() is some(last)
+    and every at in total - last + 1..total { at % block != 0 or at < least or total - at < least }
+}
+
 // The tilings that a sample of this size is tried with, without repeats.
 pub fn tilings_to_try(
   width: Length,
@@ -217,6 +230,7 @@ pub fn tilings_to_try(
   }
 
   claim has_strips(result, block, smallest)
+  claim has_latest_cuts(result, block, smallest)
 
   (columns, rows) = (width.ceil_div(block.width), height.ceil_div(block.height))
   least = TileSize {

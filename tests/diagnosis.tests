@@ -1,6 +1,8 @@
 // Each test has an operation with a known fault, and expects just the signs of that fault.
 import seams { Block, Border, Edge, Grid, Options, Report, Tiler, Tiling, examine }
-import /src/examples { add_stripes, box_sum, cross_sum, noise, subtract_from_max, wrapping_sum }
+import /src/examples {
+  add_stripes, box_sum, cross_sum, noise, subtract_from_max, transpose, wrapping_sum,
+}
 
 fn examined(tiler: Tiler<Int>, operation: fn(Grid<Int>) -> Grid<Int>) -> Report<Int> {
   examine([noise(24, 16)], tiler, (grid, _) => operation(grid), Options<Int> { random_probes: 4 })
@@ -228,10 +230,6 @@ fn add_top(grid: Grid<Int>, distance: Int) -> Grid<Int> {
 test "the example of a global influence isn't a neighbor across the joined edges" {
   report = examined(Tiler { border: Border.all(1), x_edges: :wrap }, grid => add_top(grid, 1))
   expect report.signs is [:global_dependence(far)] and far.disturbed.y == 0 and far.changed.y == 15
-}
-
-fn transpose(grid: Grid<Int>) -> Grid<Int> {
-  Grid.filled_by(grid.height, grid.width, (x, y) => grid.at(y, x))
 }
 
 test "the example of a global influence is along the axis where no border can be tested" {

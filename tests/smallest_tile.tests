@@ -3,7 +3,7 @@ import seams {
   Block, Border, Edge, Grid, Length, Options, Report, TileSize, Tiler, Tiling, examine,
 }
 import /src/examples {
-  add_stripes, box_sum, land, net, noise, pool, subtract_from_max, wrapping_sum,
+  add_stripes, box_sum, land, net, noise, pool, subtract_from_max, transpose, wrapping_sum,
 }
 
 fn tiler_of(border: Size, smallest: Length = 7) -> Tiler<Int> {
@@ -341,4 +341,58 @@ test "that's found with any seed" {
   options = Options<Int> { seed: each(1..=20) }
   report = examined([land(1000, 1)], looks_right(), grid => mirrored_sum(grid, 10), options)
   expect not report.is_enough() and report.trials.any(trial => trial.tiling.widths.last() == 7)
+}
+
+type Reach = Int where 2 <= it <= 9
+
+test "what's recommended for a sum that mirrors is right wherever its sample may be cut" (
+  reach: Reach,
+  least: Least,
+  length: Short,
+  is_turned: Bool,
+  seed: Int,
+) {
+  set_time_limit(120s)
+
+  across = Tiler<Int> {
+    border: Border { right: reach },
+    block: Block { width: length },
+    smallest_tile: TileSize { width: least },
+  }
+
+  down = Tiler<Int> {
+    border: Border { down: reach },
+    block: Block { height: length },
+    smallest_tile: TileSize { height: least },
+  }
+
+  size = 50 + seed.floor_mod(12)
+  (sample, tiler) = if is_turned { (noise(1, size), down) } else { (noise(size, 1), across) }
+  options = Options<Int> { random_probes: 0, uneven_tilings: 1, probes_flat_grids: false, seed }
+  report = examined([sample], tiler, grid => mirrored_along(grid, reach, is_turned), options)
+
+  found = Tiler { ..tiler, border: report.recommended else panic("some border works") }
+  for at in least.round_up(length)..=size - least by length {
+    cut: List<Length> = [at, size - at]
+    tiling = if is_turned {
+      Tiling { widths: [1], heights: cut }
+    } else {
+      Tiling { widths: cut, heights: [1] }
+    }
+
+    expect seams.run_tiled(
+      sample,
+      tiling,
+      found,
+      (grid, _) => mirrored_along(grid, reach, is_turned),
+    ) == mirrored_along(sample, reach, is_turned)
+  }
+}
+
+fn mirrored_along(grid: Grid<Int>, reach: Size, is_turned: Bool) -> Grid<Int> {
+  if is_turned {
+    transpose(mirrored_sum(transpose(grid), reach))
+  } else {
+    mirrored_sum(grid, reach)
+  }
 }
