@@ -26,6 +26,8 @@
 12. With a block of 1 x 1, blocks change no answer, unless a remedy with a block is found.
 13. The operation is never given a piece that's narrower or shorter than the smallest tile.
 14. A smallest tile of 1 x 1 changes no answer.
+15. Along each axis, some trial of each sample has its last cut as late as the block and the smallest
+    tile allow.
 
 ## Other rules that a user would notice
 - An operation that changes the grid's size is refused. Its cells may change type.
@@ -47,7 +49,8 @@
 - Each sample is tried as one tile, in halves, in quarters with the origin at 0, 1 and 3, in random
   uneven tiles, and in strips one block thick each way, all counted in blocks. Quarters are at least
   the smallest tile. Any tile that's under it joins the next, and what's left over joins the last,
-  unless it's large enough to be a tile itself. Repeats are dropped.
+  unless it's large enough to be a tile itself. Repeats are dropped. If none of those has its last
+  cut as late as is allowed, along either axis, one more has just that cut along both.
 - A blank edge holds exactly one value, whatever the tolerance. NaN counts as one value.
 - A made-up sample has about equal shares of the values, shuffled. Its first cell differs from that
   of the first sample of its size with a blank edge. Its last cell differs from its first, and from

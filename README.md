@@ -60,7 +60,7 @@ An edge is blank if its outermost row or column holds one value throughout, even
 
 If an operation depends on position with a period, that period is tried as the block, and offered as the remedy if it works and the samples can test it. The reach, the trials and the signs of position dependence still go by your own block. The other signs go by the remedy.
 
-**A smallest tile** is for an operation that can't take a thin piece. It's never given one that's narrower or shorter, and a remedy keeps your smallest tile. The same kinds of tiling are tried, with strips as thin as is allowed, and what's left over joins the last one. The same goes for the run block by block. Thicker strips can miss a rare feature, since they no longer put a seam beside every block.
+**A smallest tile** is for an operation that can't take a thin piece. It's never given one that's narrower or shorter, and a remedy keeps your smallest tile. The same kinds of tiling are tried, with strips as thin as is allowed, and what's left over joins the last one. The same goes for the run block by block. Along each axis, some tiling also has its last cut as late as your block and smallest tile allow. Thicker strips can miss a rare feature, since they no longer put a seam beside every block.
 
 A sample that's under the smallest tile is refused with `sample_under_smallest_tile`, before the operation is called. The sample that tests a border also needs room for a seam, along each axis where the smallest tile is more than 1, or the call is refused with `too_few_cuts`. So it is if there's only one place for a seam, and that's found to hide position dependence. A border that's wider than the observed reach, in whole blocks, is refused with `untested_border`, unless a sample that needs it keeps its first and last strips apart with that border. A sample that's three strips plus both borders across always has room.
 
@@ -116,7 +116,7 @@ These limits apply to every rule below.
 
 The rules:
 - **Tiles.** In every trial, each cell is in the interior of exactly one tile, and the joined result has what the operation gave for it there. A piece is its tile plus the border, cut short at an edge that clips, and holds the grid's own cells. What fills padding and unborrowed corners is only tested.
-- **Tilings.** Each one fits its sample and has a trial in the report, except for the run block by block and the tilings of a remedy's block. They include strips each way, as thin as the block and the smallest tile allow. The last strip also takes any leftover that's too thin to be a tile. Which other tilings are tried, and the order of their widths and heights, are only tested.
+- **Tilings.** Each one fits its sample and has a trial in the report, except for the run block by block and the tilings of a remedy's block. They include strips each way, as thin as the block and the smallest tile allow. The last strip also takes any leftover that's too thin to be a tile. Along each axis, one has its last cut as late as is allowed. Which other tilings are tried, and the order of their widths and heights, are only tested.
 - **Blocks.** Every tiling cuts only between blocks. With a border of whole blocks, its pieces start at multiples of the block, and are whole blocks across where the grid is. A border that's recommended or offered is whole blocks, though an approved tiler may keep sides of its own. Which block is offered is only tested. So is that the shifted pieces, and the borders that are tried on the way, stay on your blocks.
 - **The smallest tile.** A sample that's under it is refused, and a remedy keeps it. No tile or piece is under it in any tiling, or in the run block by block. Nor is the length that's kept of a shifted sample. That `examine` gives the operation no other pieces that are too small, and that a refusal comes before any call, are only tested.
 - **Your own tiling.** `run_tiled` refuses a tiling if it doesn't fit the grid, cuts through a block or has a tile under the smallest, and gives those problems for no other. It never gives the operation a piece that's under the smallest tile.

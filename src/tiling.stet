@@ -1,6 +1,6 @@
 // Ways to cut a grid into tiles.
 import random
-import ./block { Block }
+import ./block { Block, places_to_cut }
 import ./border { Axis }
 import ./grid { Length }
 
@@ -240,7 +240,29 @@ pub fn tilings_to_try(
 
   laid_out = tilings_in_blocks(columns, rows, least, uneven_count, seed)
     .map(counted => lay_out(counted, width, height, block, smallest))
-  without_repeats(laid_out)
+  tilings = without_repeats(laid_out)
+
+  // What's left over thickens the last strip, but an operation that mirrors needs the most border
+  // where the last tile is thinnest.
+  latest = Tiling {
+    widths: cut_latest(width, block.width, smallest.width),
+    heights: cut_latest(height, block.height, smallest.height),
+  }
+
+  is_tried = tilings.any(tiling => tiling.widths.last() == latest.widths.last())
+    and tilings.any(tiling => tiling.heights.last() == latest.heights.last())
+  if is_tried { tilings } else { tilings + [latest] }
+}
+
+// Cuts an axis in two as late as is allowed, if there's any place to.
+fn cut_latest(total: Length, block: Length, least: Length) -> List<Length> {
+  claim result.sum() == total and is_cut_latest(result, block, least)
+  claim every i in 0..result.size - 1 { result[i] % block == 0 }
+  claim if total >= least { result.all(length => length >= least) }
+
+  if places_to_cut(total, block, least) == 0 { return [total] }
+  first = (total - least) / block * block
+  [first, total - first]
 }
 
 fn without_repeats(tilings: [Tiling]) -> List<Tiling> {

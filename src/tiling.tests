@@ -66,7 +66,7 @@ test "every tile starts at a multiple of the block, even one that's larger than 
 
 test "with a smallest tile, there are still halves, shifted origins, uneven tiles and strips" {
   tilings = tilings_to_try(64, 32, 4, 1, smallest: TileSize { width: 7, height: 3 })
-  expect tilings.size == 11
+  expect tilings.size == 12
   expect tilings[..5] == [
     Tiling { widths: [64], heights: [32] },
     Tiling { widths: [32, 32], heights: [16, 16] },
@@ -79,7 +79,25 @@ test "with a smallest tile, there are still halves, shifted origins, uneven tile
   expect tilings[9..] == [
     Tiling { widths: [7, 7, 7, 7, 7, 7, 7, 7, 8], heights: [32] },
     Tiling { widths: [64], heights: [3, 3, 3, 3, 3, 3, 3, 3, 3, 5] },
+    Tiling { widths: [57, 7], heights: [29, 3] },
   ]
+}
+
+test "with a smallest tile of 1 x 1, the strips have the latest cuts, so no tiling is added" (
+  width: Small,
+  height: Small,
+  lengths: [Few; 2],
+  seed: Int,
+) {
+  block = Block { width: lengths[0], height: lengths[1] }
+  counted = tilings_in_blocks(
+    width.ceil_div(block.width),
+    height.ceil_div(block.height),
+    TileSize {},
+    3,
+    seed,
+  )
+  expect tilings_to_try(width, height, 3, seed, block).size == counted.size
 }
 
 // Takes the fewest blocks that will do, for as long as what's left will do too.
