@@ -31,8 +31,8 @@ pub fn widest_testable<T: Cell>(samples: [Grid<T>], block: Block = Block {}) -> 
 }
 
 // Whether some one sample can test all of the border. A wide sample and a tall one won't do, since
-// neither could show what's needed from beyond its corners. Nor will one that the smallest tile
-// leaves without a seam.
+// neither could show what's needed from beyond its corners. Nor will one where the smallest tile,
+// being longer than the block, leaves under two places for a seam. A pattern can fit just one.
 pub spec fn is_testable<T: Cell>(
   samples: [Grid<T>],
   border: Border,
@@ -44,8 +44,8 @@ pub spec fn is_testable<T: Cell>(
   any sample in samples {
     ((across == 0 and block.width == 1) or 2 * across + 2 * block.width <= sample.width)
       and ((down == 0 and block.height == 1) or 2 * down + 2 * block.height <= sample.height)
-      and (width == 1 or width.round_up(block.width) + width <= sample.width)
-      and (height == 1 or height.round_up(block.height) + height <= sample.height)
+      and (width <= block.width or width.round_up(block.width) + block.width + width <= sample.width)
+      and (height <= block.height or height.round_up(block.height) + block.height + height <= sample.height)
   }
 }
 

@@ -1,6 +1,8 @@
 // With only one place for a seam, a pattern that's tied to the piece can pass by fitting it.
-import seams { Block, Border, Grid, Length, Problem, Report, TileSize, Tiler, examine }
-import /src/examples { box_sum, land, pool }
+import seams {
+  Block, Border, Grid, Length, Options, Problem, Report, TileSize, Tiler, Tiling, examine,
+}
+import /src/examples { box_sum, land, noise, pool }
 
 fn tiler_of(border: Size, smallest: Length, block: Length = 1) -> Tiler<Int> {
   Tiler {
@@ -71,3 +73,56 @@ test "one place is enough if the smallest tile is no longer than the block" {
 }
 
 expect "{Problem.too_few_cuts}".contains("needs two places for a seam")
+
+type Period = Int where 2 <= it <= 8
+type Least = Int where 4 <= it <= 9
+type Short = Int where 1 <= it <= 3
+type Few = Int where 0 <= it <= 3
+
+fn blur_and_stripe(grid: Grid<Int>, radius: Size, period: Length) -> Grid<Int> {
+  sums = box_sum(grid, Border { left: radius, right: radius })
+  Grid.filled_by(grid.width, grid.height, (x, y) => sums.at(x, y) + x % period)
+}
+
+test "whatever passes on a cramped sample is right wherever a larger grid may be cut" (
+  period: Period,
+  radius: Few,
+  least: Least,
+  length: Short,
+  left: Few,
+  seed: Int,
+) {
+  set_time_limit(120s)
+
+  tiler = Tiler<Int> {
+    border: Border { left },
+    block: Block { width: length },
+    smallest_tile: TileSize { width: least },
+  }
+
+  // These have from one place for a seam to three.
+  first = least.round_up(length)
+  sample = noise(first + least + each(0..=2) * length, 2, seed)
+  options = Options<Int> { random_probes: 0, uneven_tilings: 0, probes_flat_grids: false }
+  report = examine(
+    [sample],
+    tiler,
+    (grid, _) => blur_and_stripe(grid, radius, period),
+    options,
+  ) catch e {
+    expect e is :too_few_cuts | :samples_too_small(_) | :untested_border(_)
+    return
+  }
+
+  found = report.recommended.map(border => Tiler { ..tiler, border }) else report.remedy else return
+  larger = noise(48, 2, 77)
+  for at in least.round_up(found.block.width)..=48 - least by found.block.width {
+    tiling = Tiling { widths: [at, 48 - at], heights: [2] }
+    expect seams.run_tiled(
+      larger,
+      tiling,
+      found,
+      (grid, _) => blur_and_stripe(grid, radius, period),
+    ) == blur_and_stripe(larger, radius, period)
+  }
+}
