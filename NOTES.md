@@ -1,10 +1,7 @@
 # Notes
 
 ## Open questions about the spec
-- **Should a sample that holds the smallest tile, but has little room for seams, be refused?** The
-  ticket refuses only one that's under the smallest tile. But with 7 x 7, a sample of 13 x 13 is only
-  ever one tile, so any operation would pass on it. Rule 6 is kept, by the three refusals under "Room
-  for seams" below.
+None.
 
 ## Rules that must always hold
 1. In every trial, each cell is in the interior of exactly one tile.
@@ -98,10 +95,9 @@
   other signs go by the remedy.
 
 ### Room for seams
-- The sample that tests a border has to have room for a seam along each axis where the smallest tile
-  is more than 1, even if the border is 0. Otherwise the call is refused with `too_few_cuts`.
-- So it is if a border passes, but the operation depends on position along an axis where the smallest
-  tile leaves every sample just one place for a seam.
+- Along an axis where the smallest tile is longer than the block, the sample that tests a border has
+  to have two places for a seam, even if the border is 0. Otherwise the call is refused with
+  `too_few_cuts`. A remedy with another block goes by that block, and is passed over instead.
 - A border that's wider than the influence that was seen, in whole blocks, has to be needed by a
   sample whose first and last strips, with that border, have no cell in common. Otherwise the call is
   refused with `untested_border`.

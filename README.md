@@ -62,7 +62,7 @@ If an operation depends on position with a period, that period is tried as the b
 
 **A smallest tile** is for an operation that can't take a thin piece. It's never given one that's narrower or shorter, and a remedy keeps your smallest tile. The same kinds of tiling are tried, with strips as thin as is allowed, and what's left over joins the last one. The same goes for the run block by block. Along each axis, some tiling also has its last cut as late as your block and smallest tile allow. Thicker strips can miss a rare feature, since they no longer put a seam beside every block.
 
-A sample that's under the smallest tile is refused with `sample_under_smallest_tile`, before the operation is called. The sample that tests a border also needs room for a seam, along each axis where the smallest tile is more than 1, or the call is refused with `too_few_cuts`. So it is if there's only one place for a seam, and that's found to hide position dependence. A border that's wider than the observed reach, in whole blocks, is refused with `untested_border`, unless a sample that needs it keeps its first and last strips apart with that border. A sample that's three strips plus both borders across always has room.
+A sample that's under the smallest tile is refused with `sample_under_smallest_tile`, before the operation is called. Along an axis where the smallest tile is longer than the block, the sample that tests a border also needs two places for a seam, or the call is refused with `too_few_cuts`. So a smallest tile of 7 x 7 takes a sample of 15 x 15. A remedy goes by its own block, and a block that leaves too few places isn't offered. A border that's wider than the observed reach, in whole blocks, is refused with `untested_border`, unless a sample that needs it keeps its first and last strips apart with that border. A sample that's three strips plus both borders across always has room.
 
 **Options** can be left out. Pass `Options<F64> { tolerance: 1e-9 }` if rounding may differ, since the default is an exact match. src/options.stet has the others: the numbers of tilings and probes, the seed, extra values to disturb cells with, whether to probe flat grids too, and whether to make up samples.
 
@@ -123,7 +123,7 @@ The rules:
 - **Made-up samples.** Your samples come first, unchanged. Just one is added for each size that was found to have a blank edge, and none if the option is off. Finding blank edges, and what fills a made-up sample, are only tested.
 - **Reach.** If a disturbance changes a result by more than the tolerance, it's within the reported reach of that result's block. Cells are disturbed one at a time, at each sample's corners, edge middles and center, or everywhere if `random_probes` is that large. So are the corners of the block that holds the center, and a cell in each of its rows and columns. The choice of values, of random cells and of cells on flat grids is only tested. So is that the reach is no wider than what was seen.
 - **Recommendations.** A border that's recommended or offered covers every influence that was seen from beyond a block, and its tiler borrows corners if any was diagonal. It matched the whole result, within the tolerance, in every cell of every tiling of every sample. Without corners, it also matched block by block, as far as the smallest tile allows. A remedy with another block goes by that block, and by disturbances of its own. That those repeat all the first ones is only tested. So are that the border is narrow, and that one is found when yours is wrong.
-- **Sample size.** Your border, and any that's recommended or offered, has a sample that's large enough to test it (2b + 2 cells across, or 2b + 2k with blocks) and has room for a seam. That's checked on every call, and the check is proved to be exact and never skipped. **Room for one seam isn't always enough.** If the smallest tile leaves only one place to cut, an operation that depends on position can pass, or get a remedy that doesn't work. The check for that is only tested, and is known to miss cases (see REVIEWS.md). So use a sample that's at least three strips plus both borders across.
+- **Sample size.** Your border, and any that's recommended or offered, has a sample that's large enough to test it (2b + 2 cells across, or 2b + 2k with blocks). That sample has two places for a seam along each axis where the smallest tile is longer than the block. That's checked on every call, and the check is proved to be exact and never skipped. That two seams one block apart are then tried is only tested.
 - **Small samples.** If some sample is too small for a border that's recommended or offered, a large enough one has to show a need for that width. It does so by going wrong with less, or by influence that goes that far, rounded up to whole blocks. That applies to each axis, and also to each side where some sample goes wrong with one block less. It's checked on every call, and the check is proved never to be skipped. How far influence went on the large samples is only tested, and they count for that even without room for a seam. Whether a sample keeps thick strips apart is only tested too.
 - **The verdict.** `is_enough()` is true only if your tiler covers the reach, borrows the corners that were seen to be needed, and matches in every cell of every tiling. Such a tiler is approved, unless it has no corners and fails block by block with its own border. One that's turned down always gets a sign, though that may be `:unexplained`. Which signs it gets is only tested.
 - **Error maps.** A map has each cell's difference from the whole result, rounded to an F64, and marks a cell exactly when that's more than the tolerance or is NaN. For F64 cells, no tolerance lets a NaN or an infinity pass for anything else. The differences of integers, F32s, Bools and arrays are only tested.

@@ -229,9 +229,6 @@ pub fn examine<T: Cell, U: Cell, E>(
     search.check_testable(samples, border, tiler.block, tiler.smallest_tile)
     passed = remedy?.tiler else Tiler { ..tiler, border }
     search.check_needed(samples, bench, survey, passed, operation)
-    diagnosis.check_lone_seams(
-      all, survey, limit, tiler.smallest_tile, options.tolerance, operation,
-    )
     prove benches.passes_every_tiling(all, options, passed, operation) by {
       prove bench.passes(passed, operation)
       benches.bench_stands_for_samples(bench, all, options, passed, operation)

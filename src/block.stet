@@ -64,13 +64,10 @@ pub fn block_around(at: Int, length: Length, size: Length) -> Span {
   Span { start, end: min(start + length, size) }
 }
 
-// How many places between blocks have at least `least` cells on each side, along an axis of this
-// size.
-pub fn places_to_cut(size: Length, block: Length, least: Length) -> Size {
-  claim (result > 0) == (least.round_up(block) + least <= size)
-
-  spare = size - least - least.round_up(block)
-  if spare < 0 { 0 } else { spare / block + 1 }
+// Whether an axis of this size has two places between blocks with `least` cells on each side. That
+// isn't asked if a single block is a legal tile.
+pub fn has_room_for_seams(size: Length, block: Length, least: Length) -> Bool {
+  least <= block or size - least - least.round_up(block) >= block
 }
 
 // The widest border that leaves the first and last strips of a sample this size no cell in common.

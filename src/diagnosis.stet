@@ -3,7 +3,7 @@ import ./bench {
   Bench, Trial, blocks_stand_for_samples, bench_stands_for_samples, passes_block_by_block,
   passes_every_tiling, prepare,
 }
-import ./block { Block, places_to_cut }
+import ./block { Block }
 import ./border { Axis, Border }
 import ./cell { Cell, Tolerance }
 import ./grid { Grid }
@@ -253,31 +253,6 @@ pub fn find_shifts<T: Cell, U: Cell, E>(
     .filter_map(
       axis => find_shift(samples, axis, reach, tolerance, operation, survey.block, smallest)
     )
-}
-
-// If the smallest tile leaves just one place for a seam, a pattern that's tied to the piece can
-// pass by fitting it. So a border that passed there isn't trusted if a shift shows such a pattern.
-pub fn check_lone_seams<T: Cell, U: Cell, E>(
-  samples: [Grid<T>],
-  survey: Survey,
-  limit: Border,
-  smallest: TileSize,
-  tolerance: Tolerance,
-  operation: fn(Grid<T>, Place) -> Grid<U> fails E,
-) fails Problem | E {
-  reach = own_reach(survey, limit)
-  for axis in Axis.all {
-    (block, least) = (survey.block.length(axis), smallest.length(axis))
-    is_lone = least > block and samples.all(sample => {
-      places_to_cut(if axis is :x { sample.width } else { sample.height }, block, least) <= 1
-    })
-
-    if is_lone
-        and find_shift(samples, axis, reach, tolerance, operation, survey.block, smallest)
-          is not none {
-      fail Problem.too_few_cuts
-    }
-  }
 }
 
 // Reads the signs from a report that has all but those.

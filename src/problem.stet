@@ -8,8 +8,8 @@ pub type Problem =
   | sample_under_smallest_tile(Size)
   // No sample can test the tiler's border, or the one that's needed. The largest can test this one.
   | samples_too_small(Border)
-  // The smallest tile leaves the samples no place for a seam, or only one, which hides that the
-  // operation depends on position.
+  // The samples that could test the border have under two places for a seam, along an axis where
+  // the smallest tile is longer than the block.
   | too_few_cuts
   // This border passed, but the only samples that need it are too small to test it.
   | untested_border(Border)
@@ -35,7 +35,8 @@ pub Problem is Shown {
           + ", or 2b + 2k with blocks of k, even if b is 0"
       }
       :too_few_cuts => {
-        "the smallest tile leaves too few places to cut the samples; one needs room for more than two such tiles each way"
+        "the smallest tile leaves too few places to cut the samples; the one that tests a border needs two places for a seam"
+          + " along each axis where the smallest tile is longer than the block"
       }
       :untested_border(border) => {
         "only samples that are too small to test it need a border of {border}; put their contents in larger ones"

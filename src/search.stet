@@ -1,6 +1,6 @@
 // Looks for a border to recommend.
 import ./bench { Bench, Passed, can_test, keeps_strips_apart }
-import ./block { Block, one_block_less, places_to_cut, widest_within }
+import ./block { Block, has_room_for_seams, one_block_less, widest_within }
 import ./border { Axis, Border, Side }
 import ./cell { Cell }
 import ./grid { Grid }
@@ -44,8 +44,10 @@ pub spec fn is_testable<T: Cell>(
   any sample in samples {
     ((across == 0 and block.width == 1) or 2 * across + 2 * block.width <= sample.width)
       and ((down == 0 and block.height == 1) or 2 * down + 2 * block.height <= sample.height)
-      and (width <= block.width or width.round_up(block.width) + block.width + width <= sample.width)
-      and (height <= block.height or height.round_up(block.height) + block.height + height <= sample.height)
+      and (width <= block.width
+        or width.round_up(block.width) + block.width + width <= sample.width)
+      and (height <= block.height
+        or height.round_up(block.height) + block.height + height <= sample.height)
   }
 }
 
@@ -71,8 +73,8 @@ pub fn has_large_sample<T: Cell>(
   samples.any(sample => {
     can_test(sample, :x, border.widest_along(:x), block)
       and can_test(sample, :y, border.widest_along(:y), block)
-      and (smallest.width == 1 or places_to_cut(sample.width, block.width, smallest.width) > 0)
-      and (smallest.height == 1 or places_to_cut(sample.height, block.height, smallest.height) > 0)
+      and has_room_for_seams(sample.width, block.width, smallest.width)
+      and has_room_for_seams(sample.height, block.height, smallest.height)
   })
 }
 

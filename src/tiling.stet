@@ -1,6 +1,6 @@
 // Ways to cut a grid into tiles.
 import random
-import ./block { Block, places_to_cut }
+import ./block { Block }
 import ./border { Axis }
 import ./grid { Length }
 
@@ -260,9 +260,8 @@ fn cut_latest(total: Length, block: Length, least: Length) -> List<Length> {
   claim every i in 0..result.size - 1 { result[i] % block == 0 }
   claim if total >= least { result.all(length => length >= least) }
 
-  if places_to_cut(total, block, least) == 0 { return [total] }
   first = (total - least) / block * block
-  [first, total - first]
+  if first < least { [total] } else { [first, total - first] }
 }
 
 fn without_repeats(tilings: [Tiling]) -> List<Tiling> {

@@ -72,6 +72,11 @@ test "one place is enough if the smallest tile is no longer than the block" {
     .is_enough()
 }
 
+test "the sample that has two places has to be the one that tests the border" {
+  tiler = Tiler<Int> { border: Border { up: 3 }, smallest_tile: TileSize { width: 7 } }
+  expect examine([land(14, 8), land(15, 7)], tiler, (grid, _) => grid) fails :too_few_cuts
+}
+
 expect "{Problem.too_few_cuts}".contains("needs two places for a seam")
 
 type Period = Int where 2 <= it <= 8

@@ -156,23 +156,24 @@ test "samples with no room for a seam are refused, since any operation would pas
   expect examined(samples, tiler_of(0), add_column) fails :too_few_cuts
 }
 
-test "one seam each way is enough, and smaller samples are welcome beside it" {
-  samples = [land(14, 14), land(7, 7)]
+test "two places for a seam each way are enough, and smaller samples are welcome beside them" {
+  samples = [land(15, 15), land(14, 14), land(7, 7)]
   expect examined(samples, tiler_of(3), wide).is_enough()
   expect examined(samples, tiler_of(0), wide).signs == [:narrow_border(Border.all(3))]
   expect examined(samples, tiler_of(0), add_column).signs is [:position_dependence(_)]
 }
 
-test "a block that leaves no room for a seam isn't offered" {
-  // With blocks of 4, the first tile is 12 across, so the second needs a sample of 21.
-  (width, block): (Length, Block?) = each((20, none), (21, Block { width: 4 }))
-  report = examined([land(width, 18)], tiler_of(0, 9), grid => add_stripes(grid))
+test "a block that leaves under two places for a seam isn't offered" {
+  // With blocks of 4, the first two places are 12 and 16, and the second needs a sample of 25.
+  (width, block): (Length, Block?) =
+    each((20, none), (21, none), (24, none), (25, Block { width: 4 }))
+  report = examined([land(width, 19)], tiler_of(0, 9), grid => add_stripes(grid))
   expect not report.is_enough() and report.remedy?.block == block
 }
 
 test "a pattern doesn't pass because it happens to fit the only seam that there's room for" {
   expect examined([land(16, 20)], tiler_of(0, 8), grid => add_stripes(grid)) fails :too_few_cuts
-  expect not examined([land(each(17..34), 16)], tiler_of(0, 8), grid => add_stripes(grid))
+  expect not examined([land(each(17..34), 17)], tiler_of(0, 8), grid => add_stripes(grid))
     .is_enough()
 }
 
