@@ -82,3 +82,18 @@ pub fn net(grid: Grid<Int>) -> Grid<Int> {
 pub fn transpose(grid: Grid<Int>) -> Grid<Int> {
   Grid.filled_by(grid.height, grid.width, (x, y) => grid.at(y, x))
 }
+
+// The mean of the 11 x 11 cells around each cell, rounded down, with opposite edges joined.
+pub fn wrapping_mean(grid: Grid<Int>) -> Grid<Int> {
+  rows = Grid<Int>.filled_by(grid.width, grid.height, (x, y) => {
+    var sum = 0
+    for dx in -5..=5 { sum += grid.at((x + dx).floor_mod(grid.width), y) }
+    sum
+  })
+
+  Grid.filled_by(grid.width, grid.height, (x, y) => {
+    var sum = 0
+    for dy in -5..=5 { sum += rows.at(x, (y + dy).floor_mod(grid.height)) }
+    sum.floor_div(121)
+  })
+}
