@@ -4,7 +4,7 @@ import ./border { Axis, Border }
 import ./cell { Cell, Tolerance }
 import ./comparison { map_tiling, tiling_passes, try_tiling }
 import ./error_map { ErrorMap, is_map_of, is_zoned, zoning_for }
-import ./grid { Grid }
+import ./grid { Grid, Length }
 import ./options { Options }
 import ./problem { Problem }
 import ./tiler { Place, Tiler, run_tiled, run_whole }
@@ -345,9 +345,13 @@ pub fn Bench.attempt_strictly<T: Cell, U: Cell, E>(
   if tiler.borrows_corners or @try_blocks(tiler, operation) { passed } else { none }
 }
 
+pub fn size_along<T: Cell>(sample: Grid<T>, axis: Axis) -> Length {
+  if axis is :x { sample.width } else { sample.height }
+}
+
 // Whether the sample is large enough to test a border of this width along the axis.
 pub fn can_test<T: Cell>(sample: Grid<T>, axis: Axis, width: Size, block: Block) -> Bool {
-  (size, length) = (if axis is :x { sample.width } else { sample.height }, block.length(axis))
+  (size, length) = (size_along(sample, axis), block.length(axis))
   (width == 0 and length == 1) or 2 * width + 2 * length <= size
 }
 
@@ -365,11 +369,17 @@ pub fn keeps_strips_apart<T: Cell>(
     result == can_test(sample, axis, width, tiler.block)
   }
 
-  size = if axis is :x { sample.width } else { sample.height }
+  size = size_along(sample, axis)
   least = tiler.smallest_tile.length(axis)
   strip = least.round_up(tiler.block.length(axis))
   joined = if size % strip < least { size % strip } else { 0 }
   2 * width + 2 * strip + joined <= size
+}
+
+// Leaves out the samples that are under this size along the axis.
+pub fn Bench.at_least(self, axis: Axis, size: Int) -> Bench<T, U> {
+  subjects = @subjects.filter(subject => size_along(subject.input, axis) >= size)
+  Bench { subjects, tolerance: @tolerance }
 }
 
 // Whether the tiler goes wrong on a sample that's large enough to test this width along the axis.

@@ -1,5 +1,5 @@
 // Looks for a border to recommend.
-import ./bench { Bench, Passed, can_test, keeps_strips_apart }
+import ./bench { Bench, Passed, can_test, keeps_strips_apart, size_along }
 import ./block { Block, has_room_for_seams, one_block_less, widest_within }
 import ./border { Axis, Border, Side }
 import ./cell { Cell }
@@ -178,12 +178,17 @@ pub spec fn is_needed<T: Cell, U: Cell, E>(
   operation: fn(Grid<T>, Place) -> Grid<U> fails E,
 ) -> Bool {
   tested = survey.tested_reach()
+  reach = survey.reach(working.x_edges is :wrap, working.y_edges is :wrap)
   is_needed_along(samples, bench, tested, working, :x, operation)
     and is_needed_along(samples, bench, tested, working, :y, operation)
     and is_needed_on(samples, bench, tested, working, :x, :left, operation)
     and is_needed_on(samples, bench, tested, working, :x, :right, operation)
     and is_needed_on(samples, bench, tested, working, :y, :up, operation)
     and is_needed_on(samples, bench, tested, working, :y, :down, operation)
+    and is_needed_around(samples, bench, reach, working, :x, :left, operation)
+    and is_needed_around(samples, bench, reach, working, :x, :right, operation)
+    and is_needed_around(samples, bench, reach, working, :y, :up, operation)
+    and is_needed_around(samples, bench, reach, working, :y, :down, operation)
 }
 
 // Whether a sample that's large enough to test the border's width along the axis has shown a need
@@ -226,6 +231,26 @@ spec fn is_needed_on<T: Cell, U: Cell, E>(
   narrower = Tiler { ..working, border: working.border.with_width(side, less) }
   bench.passes_strictly(narrower, operation)
     or bench.fails_on_large(axis, width, narrower, operation)
+}
+
+// Whether a sample of 4b + 2k goes wrong with less of this side, if the axis wraps and the side is
+// wider than the reach in whole blocks. If none is smaller than that, there's no doubt.
+spec fn is_needed_around<T: Cell, U: Cell, E>(
+  samples: [Grid<T>],
+  bench: Bench<T, U>,
+  reach: Border,
+  working: Tiler<T>,
+  axis: Axis,
+  side: Side,
+  operation: fn(Grid<T>, Place) -> Grid<U> fails E,
+) -> Bool {
+  (b, k) = (working.border.width(side), working.block.length(axis))
+  if working.edges(axis) is :wrap
+      and b > reach.width(side).round_up(k)
+      and any sample in samples { size_along(sample, axis) < 4 * b + 2 * k } {
+    narrower = Tiler { ..working, border: working.border.with_width(side, one_block_less(b, k)) }
+    bench.at_least(axis, 4 * b + 2 * k).fails_on_large(axis, b, narrower, operation)
+  }
 }
 
 // Finds a border that works with this tiler's edges, corners and block. It's whole blocks, unless

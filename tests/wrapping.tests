@@ -1,6 +1,6 @@
 // With edges that wrap, a border of half the sample shows each tile nearly all of it.
-import seams { Border, Grid, Options, Tiler, examine }
-import /src/examples { land, wrapping_mean }
+import seams { Block, Border, Edge, Grid, Length, Options, Tiler, examine }
+import /src/examples { land, transpose, wrapping_mean }
 
 fn torus(border: Size) -> Tiler<Int> {
   Tiler { border: Border.all(border), x_edges: :wrap, y_edges: :wrap }
@@ -40,4 +40,80 @@ test "a blur whose reach the tolerance hides still passes on a roomy sample" {
 test "a border that the observed reach calls for takes no larger a sample if it wraps" {
   report = examine([land(12, 12)], torus(5), (grid, _) => wrapping_mean(grid))
   expect report.is_enough() and report.signs == []
+}
+
+type Across = Int where 20 <= it <= 40
+type Short = Int where 1 <= it <= 3
+type Fraction = Int where 0 <= it <= 7
+
+test "nothing passes for it, whatever the sample's size, the block, the border and the axis" (
+  size: Across,
+  at: Fraction,
+  length: Short,
+  eighths: Fraction,
+  borrows_corners: Bool,
+  is_turned: Bool,
+) {
+  set_time_limit(120s)
+
+  var signal = land(size, 1)
+  signal.paste(2 * at, 0, Grid.filled(3, 1, 200))
+  width = (size / 2 - length) * (eighths + 1) / 8
+  tiler = if is_turned {
+    Tiler {
+      ..torus(0),
+      border: Border { up: width, down: width },
+      block: Block { height: length },
+      borrows_corners,
+    }
+  } else {
+    Tiler {
+      ..torus(0),
+      border: Border { left: width, right: width },
+      block: Block { width: length },
+      borrows_corners,
+    }
+  }
+
+  sample = if is_turned { transpose(signal) } else { signal }
+  options = Options<Int> { random_probes: 0, uneven_tilings: 0, makes_up_samples: false }
+  report = examine([sample], tiler, (grid, _) => below_second_highest(grid), options) catch e {
+    expect e is :untested_border(_)
+    return
+  }
+
+  expect report.recommended is none and report.remedy is none
+}
+
+// A 201 looks for a 200 that's five to its left, going around, which no one disturbance shows.
+fn is_trusted(samples: [Grid<Int>], block: Length, edges: Edge<Int> = :wrap) -> Bool {
+  tiler = Tiler<Int> { border: Border { left: 8 }, x_edges: edges, block: Block { width: block } }
+  options = Options<Int> { random_probes: 0, probes_flat_grids: false, makes_up_samples: false }
+  report = examine(samples, tiler, (grid, _) => {
+    Grid<Bool>.filled_by(
+      grid.width,
+      1,
+      (x, y) => grid.at(x, y) == 201 and grid.at((x - 5).floor_mod(grid.width), y) == 200,
+    )
+  }, options) catch :untested_border(_) {
+    return false
+  }
+
+  expect report.is_enough() and report.signs == [:hidden_influence]
+  true
+}
+
+fn with_pair(size: Length) -> Grid<Int> {
+  var signal = land(size, 1)
+  signal.set(1, 0, 200)
+  signal.set(6, 0, 201)
+  signal
+}
+
+test "a hidden need of b is trusted from 4b + 2k across, in the sample that has it" {
+  (block, size): (Length, Length) = each((1, 4 * 5 + 2), (2, 4 * 6 + 4))
+  expect is_trusted([with_pair(size)], block) and is_trusted([land(9, 1), with_pair(size)], block)
+  expect not is_trusted([with_pair(size - 1)], block)
+  expect not is_trusted([with_pair(size - 1), land(64, 1)], block)
+  expect is_trusted([with_pair(size - 1)], block, :clip)
 }
