@@ -41,6 +41,9 @@ None.
   supplied only in a tiny sample.
 - A large sample's need on one side doesn't vouch for the opposite side. But if a tiny sample only
   shows an influence there, and no sample has errors without it, the opposite side's width will do.
+- Along an axis that wraps, the sample of 4b + 2k is asked for each side of the narrowed border, with
+  b as that side's width. So a user's border that's wider than it needs to be isn't refused for that.
+  A remedy goes by its own edges and block, and one with another block is passed over, not refused.
 - A tiler that mirrors needs a border on the side that it mirrors from. So `left: 2` is turned down
   for an operation that looks two to the left and mirrors, though it has no errors.
 - Each sample is tried as one tile, in halves, in quarters with the origin at 0, 1 and 3, in random

@@ -42,6 +42,8 @@ demo/main.stet shows five common mistakes, and the map that each one leaves.
 
 **Samples** are made by `Grid.filled_by` or `Grid.of_cells`. A cell can be a number, a Bool, an array such as `[u8; 3]`, or your own type with a line for `Cell` that gives its `difference`. To test a border of b, some sample has to be at least 2b + 2 cells across on that axis, and the same sample has to be large enough for the other axis too. Along an axis whose block is k > 1, it takes 2b + 2k, even if b is 0. Samples needn't be whole blocks. Smaller samples are welcome, down to the smallest tile, but a border that only they need is refused. A signal is a grid of height 1, with no border up or down.
 
+Along an axis that wraps, a border of half the sample shows each tile nearly all of it, and so can pass for a global operation. There, a side of b that's wider than the observed reach, in whole blocks of k, is trusted only if a sample at least 4b + 2k across needs it. Otherwise the call is refused with `untested_border`. That goes by the border that would be recommended or offered, which can be narrower than yours.
+
 An edge is blank if its outermost row or column holds one value throughout, even if that's a single cell, as a signal's ends are. Blank edges can hide wrong padding and patterns that are tied to the piece. So for each size of sample that has one, a sample of that size is made up: a mix, by the seed, of the values that cells are disturbed with. Made-up samples are numbered after yours, and count as yours do. If your operation can't take such a grid, set the option `makes_up_samples` to false.
 
 **The operation** takes a piece and its `Place` in the whole grid, and returns a grid of the piece's size, whose cells may have another type. It has to give the same result each time. Pieces can be as thin as your smallest tile, since borders narrower than yours are tried too. If influence seems to wrap, a piece's place can be outside the grid, even if your tiler clips.
@@ -125,6 +127,7 @@ The rules:
 - **Recommendations.** A border that's recommended or offered covers every influence that was seen from beyond a block, and its tiler borrows corners if any was diagonal. It matched the whole result, within the tolerance, in every cell of every tiling of every sample. Without corners, it also matched block by block, as far as the smallest tile allows. A remedy with another block goes by that block, and by disturbances of its own. That those repeat all the first ones is only tested. So are that the border is narrow, and that one is found when yours is wrong.
 - **Sample size.** Your border, and any that's recommended or offered, has a sample that's large enough to test it (2b + 2 cells across, or 2b + 2k with blocks). That sample has two places for a seam along each axis where the smallest tile is longer than the block. That's checked on every call, and the check is proved to be exact and never skipped. That two seams one block apart are then tried is only tested.
 - **Small samples.** If some sample is too small for a border that's recommended or offered, a large enough one has to show a need for that width. It does so by going wrong with less, or by influence that goes that far, rounded up to whole blocks. That applies to each axis, and also to each side where some sample goes wrong with one block less. It's checked on every call, and the check is proved never to be skipped. How far influence went on the large samples is only tested, and they count for that even without room for a seam. Whether a sample keeps thick strips apart is only tested too.
+- **Wrapping.** Along an axis that wraps, take a side of b that's recommended or offered, and is wider than the observed reach in whole blocks. Either every sample is at least 4b + 2k across, or one that is goes wrong with a block less on that side. That's checked on every call, and the check is proved never to be skipped.
 - **The verdict.** `is_enough()` is true only if your tiler covers the reach, borrows the corners that were seen to be needed, and matches in every cell of every tiling. Such a tiler is approved, unless it has no corners and fails block by block with its own border. One that's turned down always gets a sign, though that may be `:unexplained`. Which signs it gets is only tested.
 - **Error maps.** A map has each cell's difference from the whole result, rounded to an F64, and marks a cell exactly when that's more than the tolerance or is NaN. For F64 cells, no tolerance lets a NaN or an infinity pass for anything else. The differences of integers, F32s, Bools and arrays are only tested.
 - **Zones.** A wrong cell is put at the outer edge (`E` or `*`) exactly when the reach from its block goes past the edge. It's put at a seam (`#`, `+` or `*`) exactly when that reach takes in a place across a seam that its tile wasn't lent, which may be padding. So a zone says what a cell is near, and not why it's wrong: position dependence can be marked `E`, and wrong padding `?`. The reach here is the recommended border, or the remedy's if it keeps your block. What's used otherwise is only tested. So are the choice between `#` and `+`, and telling whether your tiler clips, pads or wraps.

@@ -105,10 +105,13 @@ pub fn is_vouched_for<T: Cell, U: Cell, E>(
   claim if succeeds and result { is_needed(samples, bench, survey, working, operation) }
 
   tested = survey.tested_reach()
+  reach = survey.reach(working.x_edges is :wrap, working.y_edges is :wrap)
   for axis in Axis.all {
     is_vouched = vouches_along(samples, bench, tested, working, axis, operation)
       and vouches_on(samples, bench, tested, working, axis, axis.before, operation)
       and vouches_on(samples, bench, tested, working, axis, axis.after, operation)
+      and vouches_around(samples, bench, reach, working, axis, axis.before, operation)
+      and vouches_around(samples, bench, reach, working, axis, axis.after, operation)
     if not is_vouched { return false }
   }
 
@@ -167,6 +170,31 @@ fn vouches_on<T: Cell, U: Cell, E>(
 
   bench.finds_error_on_large(axis, width, narrower, operation)
     or bench.attempt_strictly(narrower, operation) is not none
+}
+
+// If an axis wraps, no border is cut short, so a tile can see nearly all of a sample that tests it.
+// So a side that the reach doesn't account for has to be needed where a block sees at most half.
+fn vouches_around<T: Cell, U: Cell, E>(
+  samples: [Grid<T>],
+  bench: Bench<T, U>,
+  reach: Border,
+  working: Tiler<T>,
+  axis: Axis,
+  side: Side,
+  operation: fn(Grid<T>, Place) -> Grid<U> fails E,
+) -> Bool fails Problem | E {
+  claim if succeeds {
+    result == is_needed_around(samples, bench, reach, working, axis, side, operation)
+  }
+
+  (width, length) = (working.border.width(side), working.block.length(axis))
+  if working.edges(axis) is not :wrap or width <= reach.width(side).round_up(length) { return true }
+  two_pieces = 2 * (width + length + width)
+  if samples.all(sample => size_along(sample, axis) >= two_pieces) { return true }
+
+  less = one_block_less(width, length)
+  narrower = Tiler { ..working, border: working.border.with_width(side, less) }
+  bench.at_least(axis, two_pieces).finds_error_on_large(axis, width, narrower, operation)
 }
 
 // Whether no part of the border is there just for samples that are too small to test it.
