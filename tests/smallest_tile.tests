@@ -331,6 +331,7 @@ test "a sum that mirrors needs a left border, though only the thinnest last tile
   expect not report.is_enough() and report.recommended == needed
   expect report.trials.any(trial => trial.tiling.widths.last() == 7)
   expect report.worst_trial()?.errors.wrong_count() == 252
+  expect report.trials.all(trial => trial.errors.count(:seam_at_edge) == trial.errors.wrong_count())
 
   mended = Tiler { ..looks_right(), border: needed }
   expect examined([land(1000, 64)], mended, grid => mirrored_sum(grid, 10)).is_enough()

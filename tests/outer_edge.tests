@@ -1,0 +1,42 @@
+// A cell that's right with no seams isn't put down to the outer edge alone, unless something wraps.
+import seams { Block, Border, Report, Tiler, Zone, examine }
+import /src/examples { box_sum, land, net, wrapping_mean }
+
+// Each zone that has wrong cells, and how many.
+fn zones(report: Report<Int>) -> List<(Zone, Int)> {
+  Zone.all.map(zone => (zone, report.count(zone))).filter(((_, count)) => count > 0)
+}
+
+fn fours() -> Block { Block { width: 4, height: 4 } }
+
+test "a network that's cut off its blocks has no errors at the outer edge" {
+  set_time_limit(120s)
+
+  tiler = Tiler<Int> { border: Border.all(8) }
+  report = examine([land()], tiler, (grid, _) => net(grid))
+  expect zones(report) == [(:elsewhere, 25_733)]
+  expect report.signs is [:position_dependence(_), :position_dependence(_)]
+  expect report.recommended is none and report.remedy == Tiler { ..tiler, block: fours() }
+}
+
+test "nor has one whose border splits its blocks" {
+  set_time_limit(120s)
+
+  tiler = Tiler<Int> { border: Border.all(10), block: fours() }
+  report = examine([land()], tiler, (grid, _) => net(grid))
+  expect zones(report) == [(:elsewhere, 35_252)] and report.signs == [:splits_blocks]
+  expect report.recommended == Border.all(8) and report.remedy is none
+}
+
+test "wrong padding is still at the outer edge" {
+  tiler = Tiler<Int> { border: Border.all(1), x_edges: :constant(0), y_edges: :constant(0) }
+  report = examine([land()], tiler, (grid, _) => box_sum(grid, tiler.border))
+  expect zones(report) == [(:outer_edge, 2772)]
+}
+
+test "so are the errors of a blur that wraps, though a single tile that clips has none" {
+  set_time_limit(120s)
+
+  report = examine([land()], Tiler<Int> { border: Border.all(5) }, (grid, _) => wrapping_mean(grid))
+  expect zones(report) == [(:outer_edge, 8519)] and report.trials[0].errors.wrong_count() == 0
+}
