@@ -207,6 +207,16 @@ pub fn examine<T: Cell, U: Cell, E>(
     every trial in result.trials { benches.is_zoned_by(trial, tiler, looks) }
   }
 
+  // Unless something wraps, nobody is sent to look at the outer edge for what the cuts did.
+  claim if succeeds
+      and tiler.x_edges is not :wrap
+      and tiler.y_edges is not :wrap
+      and not result.signs.any(sign => sign is :wraps_around(_)) {
+    every trial in result.trials {
+      benches.is_edge_at_fault(trial, tried, tiler, options.tolerance, operation)
+    }
+  }
+
   if samples.is_empty() { fail Problem.no_samples }
   thin = samples.find_where(sample => not tiler.smallest_tile.fits_in(sample.width, sample.height))
   if thin is some(index) { fail Problem.sample_under_smallest_tile(index) }

@@ -1,7 +1,7 @@
 // The samples, their results when they're run whole, and the tilings that they're tried with.
 import ./block { Block }
 import ./border { Axis, Border }
-import ./cell { Cell, Tolerance }
+import ./cell { Cell, Tolerance, differs }
 import ./comparison { map_tiling, tiling_passes, try_tiling }
 import ./error_map { ErrorMap, is_map_of, is_zoned, zoning_for }
 import ./grid { Grid, Length }
@@ -105,6 +105,27 @@ pub spec fn is_true_trial<T: Cell, U: Cell, E>(
 pub spec fn is_zoned_by<T: Cell>(trial: Trial, tiler: Tiler<T>, reach: Border) -> Bool {
   zoning = zoning_for(tiler, reach)
   every tile in trial.tiling.tiles() { is_zoned(trial.errors, tile, zoning) }
+}
+
+// Whether each cell that the trial puts at the outer edge alone is wrong with no seams too.
+pub spec fn is_edge_at_fault<T: Cell, U: Cell, E>(
+  trial: Trial,
+  samples: [Grid<T>],
+  tiler: Tiler<T>,
+  tolerance: Tolerance,
+  operation: fn(Grid<T>, Place) -> Grid<U> fails E,
+) -> Bool {
+  sample = samples.get(trial.sample) else return false
+  one_tile = Tiling { widths: [sample.width], heights: [sample.height] }
+  run_whole(sample, operation) returns whole
+    and run_tiled(sample, one_tile, tiler, operation) returns seamless
+    and every y in 0..sample.height {
+      every x in 0..sample.width {
+        if trial.errors.zones.get(x, y) is some(some(:outer_edge)) {
+          differs(whole.at(x, y), seamless.at(x, y), tolerance)
+        }
+      }
+    }
 }
 
 // A border that had no errors in any tiling of any sample. A wider border isn't sure to pass just

@@ -277,10 +277,13 @@ fn checked_report(
   working = report.recommended.map(border => Tiler { ..tiler, border })
     else report.remedy
     else panic("nothing passed:\n{report.summary()}")
+  wraps = [tiler, working].any(each => each.x_edges is :wrap or each.y_edges is :wrap)
+  is_narrow = working.block == tiler.block and not tiler.border.covers(working.border)
   tried = samples + report.made_up
   for trial in report.trials {
     sample = tried[trial.sample]
     whole = stencil(sample, taps, beyond)
+    one_tile = Tiling { widths: [sample.width], heights: [sample.height] }
     for y in 0..sample.height {
       for x in 0..sample.width {
         expect tiled_cell(sample, x, y, trial.tiling, working, taps, beyond) == whole.at(x, y)
@@ -295,13 +298,19 @@ fn checked_report(
         }
 
         needed = places_around(sample, x, y, tiler.block, working.border)
-        expect zone == lacks_of(sample, x, y, trial.tiling, tiler, needed).zone()
+        near = lacks_of(sample, x, y, trial.tiling, tiler, needed).zone()
+        seamless = tiled_cell(sample, x, y, one_tile, tiler, taps, beyond)
+
+        // Unless something wraps, a cell that's right in a single tile is never marked E.
+        if near == :outer_edge and seamless == whole.at(x, y) and not wraps {
+          expect zone == if is_narrow { :seam_at_edge } else { :elsewhere }
+        } else {
+          expect zone == near
+        }
 
         // An error that's put down to the outer edge alone is just as bad with no seams at all.
         if zone == :outer_edge and reads_only_nearby(tiler, working.border, beyond) {
-          one_tile = Tiling { widths: [sample.width], heights: [sample.height] }
-          expect tiled_cell(sample, x, y, trial.tiling, tiler, taps, beyond)
-            == tiled_cell(sample, x, y, one_tile, tiler, taps, beyond)
+          expect tiled_cell(sample, x, y, trial.tiling, tiler, taps, beyond) == seamless
         }
 
         // Whatever reach the report went by, the cause that's known from the stencil isn't ruled
