@@ -25,6 +25,7 @@ None.
 14. A smallest tile of 1 x 1 changes no answer.
 15. Along each axis, some trial of each sample has its last cut as late as the block and the smallest
     tile allow.
+16. Unless the tiler wraps or influence does, a cell that's marked `E` is wrong with no seams too.
 
 ## Other rules that a user would notice
 - An operation that changes the grid's size is refused. Its cells may change type.
@@ -81,6 +82,8 @@ None.
 - Zones use the border that passed with the user's block as their reach, or else the observed one. On
   a side where influence is global, they use the user's border plus one. So a wrong cell in the
   outermost row counts as `elsewhere` if the operation looks at no neighbors.
+- For marks, influence wraps just when the report has the sign `wraps_around`, even if it took a remedy
+  with another block to show that. Wrapping on one axis keeps `E` on the other's edges too.
 - Other edges are tried only on an axis that the tiler pads, or where influence wraps. That's the
   only time an operation is given a place outside the grid by a tiler that clips.
 - If no tiler passes, influence is said to wrap only if its way around is within half the widest

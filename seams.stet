@@ -196,6 +196,10 @@ pub fn examine<T: Cell, U: Cell, E>(
     }
   }
 
+  spec wraps = tiler.x_edges is :wrap
+    or tiler.y_edges is :wrap
+    or result.signs.any(sign => sign is :wraps_around(_))
+
   // Each wrong cell is in the right zone, going by the border that passed with this block, or else
   // by what was seen.
   claim if succeeds {
@@ -204,14 +208,24 @@ pub fn examine<T: Cell, U: Cell, E>(
     looks = result.recommended
       else same_block?.border
       else diagnosis.zoning_reach(seen, tiler.border, search.widest_testable(samples, tiler.block))
-    every trial in result.trials { benches.is_zoned_by(trial, tiler, looks) }
+    is_narrow = (result.recommended else same_block?.border) is some(border)
+      and not tiler.border.covers(border)
+    zone: Zone = if wraps { :outer_edge } else if is_narrow { :seam_at_edge } else { :elsewhere }
+    every trial in result.trials {
+      benches.is_zoned_by(
+        trial,
+        tried[trial.sample],
+        tiler,
+        looks,
+        zone,
+        options.tolerance,
+        operation,
+      )
+    }
   }
 
   // Unless something wraps, nobody is sent to look at the outer edge for what the cuts did.
-  claim if succeeds
-      and tiler.x_edges is not :wrap
-      and tiler.y_edges is not :wrap
-      and not result.signs.any(sign => sign is :wraps_around(_)) {
+  claim if succeeds and not wraps {
     every trial in result.trials {
       benches.is_edge_at_fault(trial, tried, tiler, options.tolerance, operation)
     }
@@ -245,9 +259,6 @@ pub fn examine<T: Cell, U: Cell, E>(
     }
   }
 
-  // A border that passes says better than the probes do how far the operation looks.
-  trials =
-    bench.trials(tiler, working else diagnosis.zoning_reach(survey, tiler.border, limit), operation)
   shifts = if working is none {
     diagnosis.find_shifts(all, survey, limit, tiler.smallest_tile, options.tolerance, operation)
   } else {
@@ -256,12 +267,23 @@ pub fn examine<T: Cell, U: Cell, E>(
 
   proof benches.bench_stands_for_samples(bench, all, options, tiler, operation)
 
-  // A remedy with another block has no say in the reach, the trials or their zones.
+  // A remedy with another block has no say in the reach or the trials, and zones take from it only
+  // that influence wraps.
   offered = if working is none {
     diagnosis.find_block_remedy(samples, all, options, tiler, shifts, operation)
   } else {
     remedy
   }
+
+  is_wrapping = tiler.x_edges is :wrap
+    or tiler.y_edges is :wrap
+    or (recommended is none
+      and not diagnosis.unmatched_wraps(tiler, survey, offered, limit).is_empty())
+  cut_zone = diagnosis.cut_zone(is_wrapping, not tiler.border.covers(working else tiler.border))
+
+  // A border that passes says better than the probes do how far the operation looks.
+  looks = working else diagnosis.zoning_reach(survey, tiler.border, limit)
+  trials = bench.trials(tiler, looks, cut_zone, operation)
 
   // Whichever way it was found, what goes in the report has passed.
   prove if recommended is some(border) {

@@ -1,9 +1,11 @@
 // The samples, their results when they're run whole, and the tilings that they're tried with.
 import ./block { Block }
 import ./border { Axis, Border }
-import ./cell { Cell, Tolerance, differs }
-import ./comparison { map_tiling, tiling_passes, try_tiling }
-import ./error_map { ErrorMap, is_map_of, is_zoned, zoning_for }
+import ./cell { Cell, Tolerance }
+import ./comparison { find_right_uncut, map_tiling, tiling_passes, try_tiling }
+import ./error_map {
+  ErrorMap, Zone, Zoning, edge_is_spared, is_edge_wrong_in, is_map_of, is_zoned, zoning_for,
+}
 import ./grid { Grid, Length }
 import ./options { Options }
 import ./problem { Problem }
@@ -101,10 +103,22 @@ pub spec fn is_true_trial<T: Cell, U: Cell, E>(
     and is_map_of(trial.errors, whole, tiled, tolerance)
 }
 
-// Whether each of the trial's wrong cells is in the right zone for this reach.
-pub spec fn is_zoned_by<T: Cell>(trial: Trial, tiler: Tiler<T>, reach: Border) -> Bool {
-  zoning = zoning_for(tiler, reach)
-  every tile in trial.tiling.tiles() { is_zoned(trial.errors, tile, zoning) }
+// Whether each of the trial's wrong cells is in the right zone for this reach, with `cut_zone` in
+// place of the outer edge for those that are right with no seams.
+pub spec fn is_zoned_by<T: Cell, U: Cell, E>(
+  trial: Trial,
+  sample: Grid<T>,
+  tiler: Tiler<T>,
+  reach: Border,
+  cut_zone: Zone,
+  tolerance: Tolerance,
+  operation: fn(Grid<T>, Place) -> Grid<U> fails E,
+) -> Bool {
+  run_whole(sample, operation) returns whole
+    and find_right_uncut(sample, whole, tiler, tolerance, operation) returns right_uncut
+    and every tile in trial.tiling.tiles() {
+      is_zoned(trial.errors, tile, Zoning { ..zoning_for(tiler, reach), right_uncut, cut_zone })
+    }
 }
 
 // Whether each cell that the trial puts at the outer edge alone is wrong with no seams too.
@@ -115,17 +129,10 @@ pub spec fn is_edge_at_fault<T: Cell, U: Cell, E>(
   tolerance: Tolerance,
   operation: fn(Grid<T>, Place) -> Grid<U> fails E,
 ) -> Bool {
-  sample = samples.get(trial.sample) else return false
-  one_tile = Tiling { widths: [sample.width], heights: [sample.height] }
-  run_whole(sample, operation) returns whole
-    and run_tiled(sample, one_tile, tiler, operation) returns seamless
-    and every y in 0..sample.height {
-      every x in 0..sample.width {
-        if trial.errors.zones.get(x, y) is some(some(:outer_edge)) {
-          differs(whole.at(x, y), seamless.at(x, y), tolerance)
-        }
-      }
-    }
+  samples.get(trial.sample) is some(sample)
+    and run_whole(sample, operation) returns whole
+    and run_tiled(sample, Tiling.uncut(sample.width, sample.height), tiler, operation) returns uncut
+    and is_edge_wrong_in(trial.errors, whole, uncut, tolerance)
 }
 
 // A border that had no errors in any tiling of any sample. A wider border isn't sure to pass just
@@ -133,6 +140,7 @@ pub spec fn is_edge_at_fault<T: Cell, U: Cell, E>(
 pub check Passed { pub border: Border }
 
 type Subject<T: Cell, U: Cell> { input: Grid<T>, whole: Grid<U>, tilings: List<Tiling> }
+  where whole.width == input.width and whole.height == input.height
 
 pub type Bench<T: Cell, U: Cell> { subjects: List<Subject<T, U>>, tolerance: Tolerance }
 
@@ -233,6 +241,14 @@ pub fn prepare<T: Cell, U: Cell, E>(
 
   var subjects = List<Subject<T, U>>()
   for index, input in samples {
+    invariant subjects.size == index
+    invariant every i, subject in subjects {
+      identical(subject.input, samples[i])
+        and run_whole(samples[i], operation) returns whole
+        and identical(subject.whole, whole)
+        and subject.tilings == tilings_for(samples, i, options, block, smallest)
+    }
+
     tilings = tilings_for(samples, index, options, block, smallest)
     subjects.push(Subject { input, whole: run_whole(input, operation), tilings })
   }
@@ -262,16 +278,37 @@ pub spec fn Bench.is_covered_by(self, trials: [Trial]) -> Bool {
   }
 }
 
-// Runs every tiling of every sample, and maps its errors. The reach decides their zones.
+// Whether the trial's zones go by the reach, and by how its sample comes out as one tile.
+pub spec fn Bench.has_zoned<T: Cell, U: Cell, E>(
+  self,
+  trial: Trial,
+  tiler: Tiler<T>,
+  reach: Border,
+  cut_zone: Zone,
+  operation: fn(Grid<T>, Place) -> Grid<U> fails E,
+) -> Bool {
+  opaque
+  Subject { input, whole, .. } = @subjects.get(trial.sample) else return false
+  find_right_uncut(input, whole, tiler, @tolerance, operation) returns right_uncut
+    and (every tile in trial.tiling.tiles() {
+      is_zoned(trial.errors, tile, Zoning { ..zoning_for(tiler, reach), right_uncut, cut_zone })
+    })
+    and run_tiled(input, Tiling.uncut(input.width, input.height), tiler, operation) returns uncut
+    and (cut_zone is :outer_edge or is_edge_wrong_in(trial.errors, whole, uncut, @tolerance))
+}
+
+// Runs every tiling of every sample, and maps its errors. The reach decides their zones, except
+// that a cell that's right with no seams gets `cut_zone` in place of the outer edge.
 pub fn Bench.trials<T: Cell, U: Cell, E>(
   self,
   tiler: Tiler<T>,
   reach: Border,
+  cut_zone: Zone,
   operation: fn(Grid<T>, Place) -> Grid<U> fails E,
 ) -> List<Trial> fails Problem | E {
   claim if succeeds {
     every trial in result {
-      @is_true(trial, tiler, operation) and is_zoned_by(trial, tiler, reach)
+      @is_true(trial, tiler, operation) and @has_zoned(trial, tiler, reach, cut_zone, operation)
     }
   }
 
@@ -280,13 +317,27 @@ pub fn Bench.trials<T: Cell, U: Cell, E>(
     result.all(trial => trial.errors.is_clean()) == @passes(tiler, operation)
   }
 
-  zoning = zoning_for(tiler, reach)
   var trials = List<Trial>()
   for sample, subject in @subjects {
+    invariant every each in trials { @is_true(each, tiler, operation) }
+    invariant every each in trials { @has_zoned(each, tiler, reach, cut_zone, operation) }
+
+    right_uncut = find_right_uncut(subject.input, subject.whole, tiler, @tolerance, operation)
+    zoning = Zoning { ..zoning_for(tiler, reach), right_uncut, cut_zone }
     for tiling in subject.tilings {
+      invariant every each in trials { @is_true(each, tiler, operation) }
+      invariant every each in trials { @has_zoned(each, tiler, reach, cut_zone, operation) }
+
       errors =
         map_tiling(subject.input, subject.whole, tiling, tiler, zoning, @tolerance, operation)
-      trials.push(Trial { sample, tiling, errors })
+      trial = Trial { sample, tiling, errors }
+      prove @is_true(trial, tiler, operation)
+      prove @has_zoned(trial, tiler, reach, cut_zone, operation) by {
+        if cut_zone is not :outer_edge { edge_is_spared(trial.errors, tiling, zoning) }
+        unfold @has_zoned(trial, tiler, reach, cut_zone, operation)
+      }
+
+      trials.push(trial)
     }
   }
 

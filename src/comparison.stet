@@ -86,6 +86,33 @@ fn matches<U: Cell>(whole: Grid<U>, tile: Tile, interior: Grid<U>, tolerance: To
   true
 }
 
+// Which cells match the whole result when the sample is run as one tile.
+pub fn find_right_uncut<T: Cell, U: Cell, E>(
+  input: Grid<T>,
+  whole: Grid<U>,
+  tiler: Tiler<T>,
+  tolerance: Tolerance,
+  operation: fn(Grid<T>, Place) -> Grid<U> fails E,
+) -> Grid<Bool> fails Problem | E {
+  require whole.width == input.width and whole.height == input.height
+
+  claim if succeeds {
+    run_tiled(input, Tiling.uncut(input.width, input.height), tiler, operation) returns uncut
+      and result.has_size(input.width, input.height)
+      and every y in 0..input.height {
+        every x in 0..input.width {
+          result.at(x, y) == not differs(whole.at(x, y), uncut.at(x, y), tolerance)
+        }
+      }
+  }
+
+  one_tile = Tiling.uncut(input.width, input.height)
+  joined = run_tiled(input, one_tile, tiler, operation)
+  Grid.filled_by(input.width, input.height, (x, y) => {
+    not differs(whole.at(x, y), joined.at(x, y), tolerance)
+  })
+}
+
 pub fn map_tiling<T: Cell, U: Cell, E>(
   input: Grid<T>,
   whole: Grid<U>,

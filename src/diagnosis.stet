@@ -6,6 +6,7 @@ import ./bench {
 import ./block { Block }
 import ./border { Axis, Border }
 import ./cell { Cell, Tolerance }
+import ./error_map { Zone }
 import ./grid { Grid }
 import ./options { Options }
 import ./probe { has_probed_all, probe }
@@ -238,6 +239,32 @@ pub fn zoning_reach(survey: Survey, border: Border, limit: Border) -> Border {
   })
 }
 
+// The axes where influence wraps and the tiler doesn't, going by the remedy if there is one.
+pub fn unmatched_wraps<T: Cell>(
+  tiler: Tiler<T>,
+  survey: Survey,
+  remedy: Remedy<T>?,
+  limit: Border,
+) -> List<Axis> {
+  Axis.all.filter(axis => {
+    does_wrap = if remedy is some(found) {
+      found.tiler.edges(axis) is :wrap
+    } else {
+      wraps(survey, axis, limit)
+    }
+
+    does_wrap and tiler.edges(axis) is not :wrap
+  })
+}
+
+// The zone for a cell that's near only the outer edge, but is right with no seams. If anything
+// wraps, the edge is still at fault, since only a single tile has the far side in reach.
+pub table cut_zone(is_wrapping: Bool, needs_wider_border: Bool) -> Zone {
+  true  | _     => :outer_edge
+  false | true  => :seam_at_edge
+  false | false => :elsewhere
+}
+
 // Looks along each axis where influence is short enough to be told from position.
 pub fn find_shifts<T: Cell, U: Cell, E>(
   samples: [Grid<T>],
@@ -266,6 +293,9 @@ pub fn signs_of<T: Cell>(
 ) -> List<Sign> {
   // A tiler is never turned down without a word.
   claim report.is_enough() or not result.is_empty()
+  claim result.any(sign => sign is :wraps_around(_))
+    == (report.recommended is none
+      and not unmatched_wraps(report.tiler, survey, remedy, limit).is_empty())
 
   tiler = report.tiler
   reach = own_reach(survey, limit)
@@ -284,24 +314,15 @@ pub fn signs_of<T: Cell>(
     needs_corners = remedy?.tiler.borrows_corners else survey.is_diagonal
     if needs_corners and not tiler.borrows_corners { signs.push(:missing_corners) }
 
-    unmatched_wraps = Axis.all.filter(axis => {
-      does_wrap = if remedy is some(found) {
-        found.tiler.edges(axis) is :wrap
-      } else {
-        wraps(survey, axis, limit)
-      }
-
-      does_wrap and tiler.edges(axis) is not :wrap
-    })
-
+    wrapped = unmatched_wraps(tiler, survey, remedy, limit)
     has_wrong_edges = match remedy {
       some(found) => found.changes_edges
-      none => not unmatched_wraps.is_empty()
+      none => not wrapped.is_empty()
         or (tiler.border.covers(reach) and report.trials.any(shows_only_edge))
     }
 
     if has_wrong_edges { signs.push(:wrong_edges) }
-    for axis in unmatched_wraps { signs.push(:wraps_around(axis)) }
+    for axis in wrapped { signs.push(:wraps_around(axis)) }
   }
 
   for shift in shifts { signs.push(:position_dependence(shift)) }

@@ -13,10 +13,12 @@ pub table Zone | mark: Str | label: Str {
   seam         | "#"       | "at seams"
   // Near two seams that cross, or in need of a corner that wasn't borrowed.
   corner       | "+"       | "at corners"
+  // Near the outer edge alone. Unless something wraps, it's wrong with no seams too.
   outer_edge   | "E"       | "at the outer edge"
-  // Near both, so either could be the cause.
+  // Near both, so either could be the cause. Or it's near the edge, but is right with no seams, and
+  // the border is too narrow.
   seam_at_edge | "*"       | "where seams meet the edge"
-  // Near neither, so a wider border isn't likely to help.
+  // Near neither, or near the edge but right with no seams. A wider border isn't likely to help.
   elsewhere    | "?"       | "elsewhere"
 }
 
@@ -31,6 +33,14 @@ pub data Zoning {
   x_beyond: Beyond = :nothing,
   y_beyond: Beyond = :nothing,
   block: Block = Block {},
+  // Which cells are right when the sample is run as one tile, if that's known.
+  right_uncut: Grid<Bool>? = none,
+  // The zone for one of those that's near only the outer edge.
+  cut_zone: Zone = :outer_edge,
+}
+
+pub fn Zoning.is_right_uncut(self, x: Int, y: Int) -> Bool {
+  @right_uncut is some(cells) and cells.has(x, y) and cells.at(x, y)
 }
 
 pub fn zoning_for<T: Copy + Owned>(tiler: Tiler<T>, reach: Border) -> Zoning {
@@ -54,7 +64,8 @@ fn beyond<T: Copy + Owned>(edge: Edge<T>) -> Beyond {
 
 // Whether a zone blames the outer edge just when the cell needs something past it, and a seam just
 // when it needs something across one that its tile wasn't lent. That may lie past the edge too,
-// unless the tiler clips.
+// unless the tiler clips. But a cell that's right with no seams gets `cut_zone` in place of the
+// outer edge alone.
 pub spec fn Zoning.agrees(
   self,
   zone: Zone,
@@ -89,10 +100,11 @@ pub spec fn Zoning.agrees(
   wraps_x = @x_beyond is :far_side and (left < 0 or right >= width)
   wraps_y = @y_beyond is :far_side and (top < 0 or bottom >= height)
   needs_diagonal = (crosses_x and (crosses_y or wraps_y)) or (crosses_y and wraps_x)
+  is_at_seam = not was_lent_all or (@lacks_corners and needs_diagonal)
 
+  if needs_beyond_edge and not is_at_seam and @is_right_uncut(x, y) { return zone == @cut_zone }
   (zone is :outer_edge | :seam_at_edge) == needs_beyond_edge
-    and (zone is :seam | :corner | :seam_at_edge)
-      == (not was_lent_all or (@lacks_corners and needs_diagonal))
+    and (zone is :seam | :corner | :seam_at_edge) == is_at_seam
 }
 
 pub type ErrorMap {
@@ -128,6 +140,42 @@ pub spec fn is_zoned(errors: ErrorMap, tile: Tile, zoning: Zoning) -> Bool {
       if tile.has(x, y) and errors.zones.at(x, y) is some(zone) {
         zoning.agrees(zone, x, y, tile, errors.zones.width, errors.zones.height)
       }
+    }
+  }
+}
+
+// Whether each cell that the map puts at the outer edge alone is wrong in this other result too.
+pub spec fn is_edge_wrong_in<U: Cell>(
+  errors: ErrorMap,
+  whole: Grid<U>,
+  other: Grid<U>,
+  tolerance: Tolerance,
+) -> Bool {
+  errors.zones.has_size(whole.width, whole.height)
+    and other.has_size(whole.width, whole.height)
+    and every y in 0..whole.height {
+      every x in 0..whole.width {
+        if errors.zones.at(x, y) == :outer_edge {
+          differs(whole.at(x, y), other.at(x, y), tolerance)
+        }
+      }
+    }
+}
+
+// Each cell is in some tile, so none that's right with no seams is left at the outer edge.
+pub proof fn edge_is_spared(errors: ErrorMap, tiling: Tiling, zoning: Zoning) {
+  require tiling.fits(errors.zones.width, errors.zones.height)
+    and zoning.cut_zone is not :outer_edge
+  require every tile in tiling.tiles() { is_zoned(errors, tile, zoning) }
+
+  claim every y in 0..errors.zones.height {
+    every x in 0..errors.zones.width {
+      if errors.zones.at(x, y) == :outer_edge { not zoning.is_right_uncut(x, y) }
+    }
+  } by {
+    prove tiling.tiles().count(tile => tile.has(x, y)) == 1
+    if tiling.tiles().first_where(tile => tile.has(x, y)) is some(tile) {
+      prove is_zoned(errors, tile, zoning)
     }
   }
 }
@@ -282,11 +330,12 @@ fn zone_of(x: Int, y: Int, tile: Tile, width: Length, height: Length, zoning: Zo
 
   // With a single tile there are no seams to blame.
   claim if tile.columns == Span { start: 0, end: width }
-      and tile.rows == Span { start: 0, end: height } {
+      and tile.rows == Span { start: 0, end: height }
+      and not zoning.is_right_uncut(x, y) {
     result is :outer_edge | :elsewhere
   }
 
-  Zoning { reach, border, lacks_corners, x_beyond, y_beyond, block } = zoning
+  Zoning { reach, border, lacks_corners, x_beyond, y_beyond, block, .. } = zoning
   (block_x, block_y) = (block_around(x, block.width, width), block_around(y, block.height, height))
   columns = Span { start: block_x.start - reach.left, end: block_x.end + reach.right }
   rows = Span { start: block_y.start - reach.up, end: block_y.end + reach.down }
@@ -296,7 +345,9 @@ fn zone_of(x: Int, y: Int, tile: Tile, width: Length, height: Length, zoning: Zo
     across.is_borrowed and down.is_borrowed and (across.crosses_seam or down.crosses_seam)
   is_at_corner = (across.is_short and down.is_short) or (lacks_corners and needs_corner)
 
-  zone(across.is_past_edge or down.is_past_edge, across.is_short or down.is_short, is_at_corner)
+  near =
+    zone(across.is_past_edge or down.is_past_edge, across.is_short or down.is_short, is_at_corner)
+  if near is :outer_edge and zoning.is_right_uncut(x, y) { zoning.cut_zone } else { near }
 }
 
 table zone(is_near_edge: Bool, is_at_seam: Bool, is_at_corner: Bool) -> Zone {

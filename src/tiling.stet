@@ -79,6 +79,11 @@ pub fn Tiling.regular(
   }
 }
 
+// The whole grid as one tile.
+pub fn Tiling.uncut(width: Length, height: Length) -> Tiling {
+  Tiling { widths: [width], heights: [height] }
+}
+
 // Each block as a tile by itself, or as few of them together as the smallest tile allows.
 pub fn Tiling.finest(width: Length, height: Length, block: Block, smallest: TileSize) -> Tiling {
   claim result.fits(width, height) and result.cuts_between(block)

@@ -286,7 +286,8 @@ test "an influence that takes two cells to show" {
 }
 
 // Adding the piece's size makes every cell of every tile wrong, so no border passes, and the map of
-// the sample in halves shows the zone of each cell.
+// the sample in halves shows the zone of each cell. A single tile is right, so only wrapping leaves
+// an E.
 fn zones_without_cure(border: Border, operation: fn(Grid<Int>) -> Grid<Int>) -> Text {
   report = examine([noise(8, 6)], Tiler<Int> { border }, (grid, _) => {
     result = operation(grid)
@@ -301,12 +302,12 @@ fn zones_without_cure(border: Border, operation: fn(Grid<Int>) -> Grid<Int>) -> 
 test "if no border passes, zones go by the observed reach, up to the widest that can be tested" {
   expect zones_without_cure(Border { left: 1 }, grid => box_sum(grid, Border { left: 3, up: 1 }))
     == """
-      EEEE**EE
-      EEE?##??
-      EEE?##??
+      ????**??
+      ????##??
+      ????##??
       ***#++##
-      EEE?##??
-      EEE?##??
+      ????##??
+      ????##??
       """
 }
 
@@ -329,11 +330,11 @@ test "if no border passes, an influence that wraps is zoned by the short way aro
 
 test "under a global influence, zones go by the user's border plus one" {
   expect zones_without_cure(Border.all(1), subtract_from_max) == """
-    EEE**EEE
-    EEE**EEE
+    ???**???
+    ???**???
     **#++#**
     **#++#**
-    EEE**EEE
-    EEE**EEE
+    ???**???
+    ???**???
     """
 }

@@ -1,5 +1,5 @@
 // A cell that's right with no seams isn't put down to the outer edge alone, unless something wraps.
-import seams { Block, Border, Report, Tiler, Zone, examine }
+import seams { Block, Border, Grid, Report, Tiler, Zone, examine }
 import /src/examples { box_sum, land, net, wrapping_mean }
 
 // Each zone that has wrong cells, and how many.
@@ -39,4 +39,17 @@ test "so are the errors of a blur that wraps, though a single tile that clips ha
 
   report = examine([land()], Tiler<Int> { border: Border.all(5) }, (grid, _) => wrapping_mean(grid))
   expect zones(report) == [(:outer_edge, 8519)] and report.trials[0].errors.wrong_count() == 0
+}
+
+test "marks stay if influence wraps, even where it takes a remedy with another block to tell" {
+  // Each pair of rows takes the first one's cells from ten to the left, which is far for this
+  // width.
+  report = examine([land(32, 16)], Tiler<Int> { border: Border { left: 10 } }, (grid, _) => {
+    Grid<Int>.filled_by(grid.width, grid.height, (x, y) => {
+      grid.at((x - 10).floor_mod(grid.width), y - y % 2)
+    })
+  })
+
+  expect report.signs.has(:wraps_around(:x)) and report.remedy?.block == Block { height: 2 }
+  expect report.count(:outer_edge) > 0 and report.trials[0].errors.wrong_count() == 0
 }
