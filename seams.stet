@@ -130,6 +130,7 @@ pub fn examine<T: Cell, U: Cell, E>(
       ) returns seen
       and probe.has_probed_all(seen, tried, options, operation, result.made_up.size, tiler.block)
       and surveys.is_met(seen, other)
+      and search.is_within_search(seen, tiler.border, other)
       and benches.prepare(tried, options, operation, other.block, other.smallest_tile) returns tests
       and search.is_needed(samples, tests, seen, other, operation)
   }
@@ -143,6 +144,17 @@ pub fn examine<T: Cell, U: Cell, E>(
     })
       and (if result.remedy is some(other) and other.block == tiler.block {
         search.is_needed(samples, tests, seen, other, operation)
+      })
+  }
+
+  // Nor is one that's far wider than both the user's own and the reach.
+  claim if succeeds {
+    seen = probe.probe(tried, options, operation, result.made_up.size, tiler.block)
+    (if result.recommended is some(border) {
+      search.is_within_search(seen, tiler.border, Tiler { ..tiler, border })
+    })
+      and (if result.remedy is some(other) and other.block == tiler.block {
+        search.is_within_search(seen, tiler.border, other)
       })
   }
 

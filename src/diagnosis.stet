@@ -13,7 +13,7 @@ import ./probe { has_probed_all, probe }
 import ./problem { Problem }
 import ./report { Report }
 import ./search {
-  find_whole_border, has_large_sample, is_needed, is_testable, is_vouched_for, widest_testable,
+  find_whole_border, has_large_sample, is_needed, is_testable, is_vouched_for, is_within_search, widest_testable,
 }
 import ./shift { Shift, find_shift }
 import ./survey { Influence, Survey, is_met }
@@ -91,6 +91,7 @@ pub fn find_remedy<T: Cell, U: Cell, E>(
   claim if succeeds and result is some(remedy) {
     is_met(survey, remedy.tiler)
       and limit.covers(remedy.tiler.border)
+      and is_within_search(survey, tiler.border, remedy.tiler)
       and remedy.tiler.block == tiler.block
       and remedy.tiler.smallest_tile == tiler.smallest_tile
       and tiler.block.divides(remedy.tiler.border)
@@ -128,6 +129,7 @@ pub fn find_block_remedy<T: Cell, U: Cell, E>(
       and probe(tried, options, operation, count, other.block, tiler.block) returns seen
       and has_probed_all(seen, tried, options, operation, count, tiler.block)
       and is_met(seen, other)
+      and is_within_search(seen, tiler.border, other)
       and prepare(tried, options, operation, other.block, other.smallest_tile) returns tests
       and is_needed(samples, tests, seen, other, operation)
       and passes_every_tiling(tried, options, other, operation)
@@ -174,7 +176,7 @@ fn block_of_periods(shifts: [Shift], own: Block) -> Block? {
 
 fn alternatives<T: Cell>(survey: Survey, tiler: Tiler<T>, limit: Border) -> List<Remedy<T>> {
   claim every other in result {
-    other.tiler.block == tiler.block and other.tiler.smallest_tile == tiler.smallest_tile
+    other.tiler.border == tiler.border and other.tiler.block == tiler.block and other.tiler.smallest_tile == tiler.smallest_tile
   }
 
   var others = List<Remedy<T>>()

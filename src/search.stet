@@ -281,6 +281,17 @@ spec fn is_needed_around<T: Cell, U: Cell, E>(
   }
 }
 
+// Whether no side of the other tiler's border is over 256 of its blocks wider than both the user's
+// own and the reach, each in whole blocks.
+pub spec fn is_within_search<T: Cell>(survey: Survey, own: Border, other: Tiler<T>) -> Bool {
+  reach = survey.reach(other.x_edges is :wrap, other.y_edges is :wrap)
+  (border, across, down) = (other.border, other.block.width, other.block.height)
+  border.left <= max(own.left.round_up(across), reach.left.round_up(across)) + 256 * across
+    and border.right <= max(own.right.round_up(across), reach.right.round_up(across)) + 256 * across
+    and border.up <= max(own.up.round_up(down), reach.up.round_up(down)) + 256 * down
+    and border.down <= max(own.down.round_up(down), reach.down.round_up(down)) + 256 * down
+}
+
 // Finds a border that works with this tiler's edges, corners and block. It's whole blocks, unless
 // the tiler's own border is right and would have to grow for that.
 pub fn recommend<T: Cell, U: Cell, E>(
@@ -300,6 +311,10 @@ pub fn recommend<T: Cell, U: Cell, E>(
   claim if succeeds and result is some(passed) and not tiler.block.divides(passed.border) {
     is_narrowed_by_blocks(passed.border, tiler.border, tiler.block)
       and bench.passes(tiler, operation)
+  }
+
+  claim if succeeds and result is some(passed) {
+    is_within_search(survey, tiler.border, Tiler { ..tiler, border: passed.border })
   }
 
   // A guess that's right is never turned down, or made any wider.
@@ -337,6 +352,9 @@ pub fn find_whole_border<T: Cell, U: Cell, E>(
   }
 
   claim if succeeds and result is some(passed) { tiler.block.divides(passed.border) }
+  claim if succeeds and result is some(passed) {
+    is_within_search(survey, tiler.border, Tiler { ..tiler, border: passed.border })
+  }
 
   spec is_right = tiler.block.divides(tiler.border)
     and is_met(survey, tiler)
