@@ -108,6 +108,8 @@ Only a tiler without corners is run block by block, with each block as a tile by
 - With corners, a rare feature that needs either the cell on its left or the one above it can go unseen, if no tiling cuts both at once. A border of 0 then passes, though it gets that cell wrong. It's also the remedy for a tiler without corners whose border is too narrow for such a feature, which is said to be missing corners.
 - Without corners, your own border is run that way only if the narrowed one fails. So it can be approved though what fills its own, wider corners would mislead the operation at a rare feature.
 
+No border is tried, recommended or offered that's more than 256 blocks wider, on any side, than both your own and the observed reach, each rounded up to whole blocks. A remedy goes by its own block and reach. So a hidden need beyond that is reported as unexplained errors, and a wider border of your own makes the search go farther.
+
 Expect about 200 whole runs' worth of work for each sample, made up or not, and more with a wide border. Without corners, a border of b adds up to (2b + 1)² more, or several times that if a narrower one fails only block by block. A block adds up to 16 runs for each cell along its longer side, and trying a block as a remedy costs about as much again. A 3 x 3 blur of 1024 x 1024 bytes takes under a second. The error maps take about 110 bytes for each cell of a sample.
 
 ## What's proved
@@ -126,7 +128,7 @@ The rules:
 - **Your own tiling.** `run_tiled` refuses a tiling if it doesn't fit the grid, cuts through a block or has a tile under the smallest, and gives those problems for no other. It never gives the operation a piece that's under the smallest tile.
 - **Made-up samples.** Your samples come first, unchanged. Just one is added for each size that was found to have a blank edge, and none if the option is off. Finding blank edges, and what fills a made-up sample, are only tested.
 - **Reach.** If a disturbance changes a result by more than the tolerance, it's within the reported reach of that result's block. Cells are disturbed one at a time, at each sample's corners, edge middles and center, or everywhere if `random_probes` is that large. So are the corners of the block that holds the center, and a cell in each of its rows and columns. The choice of values, of random cells and of cells on flat grids is only tested. So is that the reach is no wider than what was seen.
-- **Recommendations.** A border that's recommended or offered covers every influence that was seen from beyond a block, and its tiler borrows corners if any was diagonal. It matched the whole result, within the tolerance, in every cell of every tiling of every sample. Without corners, it also matched block by block, as far as the smallest tile allows. A remedy with another block goes by that block, and by disturbances of its own. That those repeat all the first ones is only tested. So are that the border is narrow, and that one is found when yours is wrong.
+- **Recommendations.** A border that's recommended or offered covers every influence that was seen from beyond a block, and its tiler borrows corners if any was diagonal. It matched the whole result, within the tolerance, in every cell of every tiling of every sample. Without corners, it also matched block by block, as far as the smallest tile allows. A remedy with another block goes by that block, and by disturbances of its own. That those repeat all the first ones is only tested. So are that the border is narrow, and that one is found when yours is wrong. No side of it is over 256 blocks wider than both yours and the reach, each in whole blocks. That no wider one is tried on the way is only tested.
 - **Sample size.** Your border, and any that's recommended or offered, has a sample that's large enough to test it (2b + 2 cells across, or 2b + 2k with blocks). That sample has two places for a seam along each axis where the smallest tile is longer than the block. That's checked on every call, and the check is proved to be exact and never skipped. That two seams one block apart are then tried is only tested.
 - **Small samples.** If some sample is too small for a border that's recommended or offered, a large enough one has to show a need for that width. It does so by going wrong with less, or by influence that goes that far, rounded up to whole blocks. That applies to each axis, and also to each side where some sample goes wrong with one block less. It's checked on every call, and the check is proved never to be skipped. How far influence went on the large samples is only tested, and they count for that even without room for a seam. Whether a sample keeps thick strips apart is only tested too.
 - **Wrapping.** Along an axis that wraps, take a side of b that's recommended or offered, and is wider than the observed reach in whole blocks. Either every sample is at least 4b + 2k across, or one that is goes wrong with a block less on that side. That's checked on every call, and the check is proved never to be skipped.

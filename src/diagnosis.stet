@@ -13,7 +13,8 @@ import ./probe { has_probed_all, probe }
 import ./problem { Problem }
 import ./report { Report }
 import ./search {
-  find_whole_border, has_large_sample, is_needed, is_testable, is_vouched_for, is_within_search, widest_testable,
+  find_whole_border, has_large_sample, is_needed, is_testable, is_vouched_for, is_within_search,
+  widest_testable,
 }
 import ./shift { Shift, find_shift }
 import ./survey { Influence, Survey, is_met }
@@ -176,7 +177,9 @@ fn block_of_periods(shifts: [Shift], own: Block) -> Block? {
 
 fn alternatives<T: Cell>(survey: Survey, tiler: Tiler<T>, limit: Border) -> List<Remedy<T>> {
   claim every other in result {
-    other.tiler.border == tiler.border and other.tiler.block == tiler.block and other.tiler.smallest_tile == tiler.smallest_tile
+    other.tiler.border == tiler.border
+      and other.tiler.block == tiler.block
+      and other.tiler.smallest_tile == tiler.smallest_tile
   }
 
   var others = List<Remedy<T>>()

@@ -9,6 +9,10 @@ import ./survey { Survey, is_met }
 import ./tiler { Place, Tiler }
 import ./tiling { TileSize }
 
+// How many blocks a search goes past both the user's border and the reach. With a tolerance, even a
+// global operation passes at some width, and strips take a whole run's work for each block of it.
+const most_extra_blocks = 256
+
 // The widest border that these samples can put to the test, taking each axis by itself. Any
 // operation passes once every tile sees the whole sample. Within this limit, the strips at opposite
 // edges have no cell in common, unless they wrap or the smallest tile thickens them.
@@ -366,13 +370,16 @@ pub fn find_whole_border<T: Cell, U: Cell, E>(
   }
 
   reach = tiler.block.round_up(survey.reach(tiler.x_edges is :wrap, tiler.y_edges is :wrap))
-  widest = tiler.block.round_down(limit)
-  if not widest.covers(reach) or (survey.is_diagonal and not tiler.borrows_corners) { return none }
+  testable = tiler.block.round_down(limit)
+  if not testable.covers(reach) or (survey.is_diagonal and not tiler.borrows_corners) {
+    return none
+  }
 
   own = tiler.block.round_up(tiler.border)
-  guess = Border.by_side(side => own.width(side).clamp(reach.width(side), widest.width(side)))
+  guess = Border.by_side(side => own.width(side).clamp(reach.width(side), testable.width(side)))
+  widest = widest_to_try(guess, testable, tiler.block)
   prove if is_right {
-    own == tiler.border and tiler.border.covers(reach) and widest.covers(tiler.border)
+    own == tiler.border and tiler.border.covers(reach) and testable.covers(tiler.border)
   }
 
   prove if is_right { identical(Tiler { ..tiler, border: guess }, tiler) }
@@ -491,6 +498,17 @@ fn narrow<T: Cell, U: Cell, E>(
   }
 
   best
+}
+
+// Where a search from this guess ends.
+fn widest_to_try(guess: Border, limit: Border, block: Block) -> Border {
+  require limit.covers(guess) and block.divides(guess) and block.divides(limit)
+
+  claim result.covers(guess) and limit.covers(result) and block.divides(result)
+
+  Border.by_side(side => {
+    min(guess.width(side) + most_extra_blocks * block.length_toward(side), limit.width(side))
+  })
 }
 
 // The reach itself, then the guess, and then ever wider borders up to the limit.
