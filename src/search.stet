@@ -289,7 +289,12 @@ spec fn is_needed_around<T: Cell, U: Cell, E>(
 // own and the reach, each in whole blocks.
 pub spec fn is_within_search<T: Cell>(survey: Survey, own: Border, other: Tiler<T>) -> Bool {
   reach = survey.reach(other.x_edges is :wrap, other.y_edges is :wrap)
-  (border, across, down) = (other.border, other.block.width, other.block.height)
+  is_near(other.border, own, reach, other.block)
+}
+
+spec fn is_near(border: Border, own: Border, reach: Border, block: Block) -> Bool {
+  opaque
+  (across, down) = (block.width, block.height)
   border.left <= max(own.left.round_up(across), reach.left.round_up(across)) + 256 * across
     and border.right <= max(own.right.round_up(across), reach.right.round_up(across)) + 256 * across
     and border.up <= max(own.up.round_up(down), reach.up.round_up(down)) + 256 * down
@@ -378,6 +383,13 @@ pub fn find_whole_border<T: Cell, U: Cell, E>(
   own = tiler.block.round_up(tiler.border)
   guess = Border.by_side(side => own.width(side).clamp(reach.width(side), testable.width(side)))
   widest = widest_to_try(guess, testable, tiler.block)
+  spec seen = survey.reach(tiler.x_edges is :wrap, tiler.y_edges is :wrap)
+  prove every border: Border {
+    if widest.covers(border) { is_near(border, tiler.border, seen, tiler.block) }
+  } by {
+    unfold is_near(border, tiler.border, seen, tiler.block)
+  }
+
   prove if is_right {
     own == tiler.border and tiler.border.covers(reach) and testable.covers(tiler.border)
   }
@@ -392,6 +404,10 @@ pub fn find_whole_border<T: Cell, U: Cell, E>(
 
     prove if is_right and (tried == 1 or tiler.border == reach) {
       identical(Tiler { ..tiler, border: candidate }, tiler)
+    }
+
+    prove if is_right and (tried == 1 or tiler.border == reach) {
+      bench.passes(Tiler { ..tiler, border: candidate }, operation)
     }
 
     wide = bench.attempt(Tiler { ..tiler, border: candidate }, operation) else continue
@@ -505,6 +521,8 @@ fn widest_to_try(guess: Border, limit: Border, block: Block) -> Border {
   require limit.covers(guess) and block.divides(guess) and block.divides(limit)
 
   claim result.covers(guess) and limit.covers(result) and block.divides(result)
+  claim max(result.left - guess.left, result.right - guess.right) <= 256 * block.width
+  claim max(result.up - guess.up, result.down - guess.down) <= 256 * block.height
 
   Border.by_side(side => {
     min(guess.width(side) + most_extra_blocks * block.length_toward(side), limit.width(side))
