@@ -1,7 +1,13 @@
 # Notes
 
 ## Open questions about the spec
-None.
+- **Should a hidden need take a sample of 4b + 2k along an axis that doesn't wrap too?** There it takes
+  2b + 2k, so a global operation can still pass if what it depends on is in the very middle of the
+  sample, which every tile then sees. Put 200 in the 16 cells from (30, 30) to (33, 33) of a 64 x 64
+  sample of lower values, and subtract each cell from the piece's second highest. A border of 31 that
+  clips is PASSED, with the sign of hidden influence, and other edges can be offered likewise. That
+  falls short of rule 6. But the larger size was asked for only where an axis wraps, and elsewhere it
+  would refuse right tilers that pass today.
 
 ## Rules that must always hold
 1. In every trial, each cell is in the interior of exactly one tile.

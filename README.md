@@ -42,7 +42,7 @@ demo/main.stet shows five common mistakes, and the map that each one leaves.
 
 **Samples** are made by `Grid.filled_by` or `Grid.of_cells`. A cell can be a number, a Bool, an array such as `[u8; 3]`, or your own type with a line for `Cell` that gives its `difference`. To test a border of b, some sample has to be at least 2b + 2 cells across on that axis, and the same sample has to be large enough for the other axis too. Along an axis whose block is k > 1, it takes 2b + 2k, even if b is 0. Samples needn't be whole blocks. Smaller samples are welcome, down to the smallest tile, but a border that only they need is refused. A signal is a grid of height 1, with no border up or down.
 
-Along an axis that wraps, a border of half the sample shows each tile nearly all of it, and so can pass for a global operation. There, a side of b that's wider than the observed reach, in whole blocks of k, is trusted only if a sample at least 4b + 2k across needs it. Otherwise the call is refused with `untested_border`. That goes by the border that would be recommended or offered, which can be narrower than yours.
+Along an axis that wraps, a border of half the sample shows each tile nearly all of it, and so can pass for a global operation. There, a side of b that's wider than the observed reach, in whole blocks of k, is trusted only if a sample at least 4b + 2k across needs it. Otherwise the call is refused with `untested_border`. That goes by the border that would be recommended or offered, which can be narrower than yours. Along other axes there's no such limit, so a global operation can pass with a border of nearly half the sample, if what it depends on is in the very middle. If the report has hidden influence and a border like that, try a larger sample.
 
 An edge is blank if its outermost row or column holds one value throughout, even if that's a single cell, as a signal's ends are. Blank edges can hide wrong padding and patterns that are tied to the piece. So for each size of sample that has one, a sample of that size is made up: a mix, by the seed, of the values that cells are disturbed with. Made-up samples are numbered after yours, and count as yours do. If your operation can't take such a grid, set the option `makes_up_samples` to false.
 
@@ -64,7 +64,7 @@ If an operation depends on position with a period, that period is tried as the b
 
 **A smallest tile** is for an operation that can't take a thin piece. It's never given one that's narrower or shorter, and a remedy keeps your smallest tile. The same kinds of tiling are tried, with strips as thin as is allowed, and what's left over joins the last one. The same goes for the run block by block. Along each axis, some tiling also has its last cut as late as your block and smallest tile allow. Thicker strips can miss a rare feature, since they no longer put a seam beside every block.
 
-A sample that's under the smallest tile is refused with `sample_under_smallest_tile`, before the operation is called. Along an axis where the smallest tile is longer than the block, the sample that tests a border also needs two places for a seam, or the call is refused with `too_few_cuts`. So a smallest tile of 7 x 7 takes a sample of 15 x 15. A remedy goes by its own block, and a block that leaves too few places isn't offered. A border that's wider than the observed reach, in whole blocks, is refused with `untested_border`, unless a sample that needs it keeps its first and last strips apart with that border. A sample that's three strips plus both borders across always has room.
+A sample that's under the smallest tile is refused with `sample_under_smallest_tile`, before the operation is called. Along an axis where the smallest tile is longer than the block, the sample that tests a border also needs two places for a seam, or the call is refused with `too_few_cuts`. So a smallest tile of 7 x 7 takes a sample of 15 x 15. A remedy goes by its own block, and a block that leaves too few places isn't offered. A border that's wider than the observed reach, in whole blocks, is refused with `untested_border`, unless a sample that needs it keeps its first and last strips apart with that border. A sample that's three strips plus both borders across always has room for those two rules.
 
 **Options** can be left out. Pass `Options<F64> { tolerance: 1e-9 }` if rounding may differ, since the default is an exact match. src/options.stet has the others: the numbers of tilings and probes, the seed, extra values to disturb cells with, whether to probe flat grids too, and whether to make up samples.
 

@@ -46,7 +46,7 @@ type Across = Int where 20 <= it <= 40
 type Short = Int where 1 <= it <= 3
 type Fraction = Int where 0 <= it <= 7
 
-test "nothing passes for it, whatever the sample's size, the block, the border and the axis" (
+test "no tiler that wraps passes for it, whatever the size, the block, the border and the axis" (
   size: Across,
   at: Fraction,
   length: Short,
@@ -82,7 +82,14 @@ test "nothing passes for it, whatever the sample's size, the block, the border a
     return
   }
 
-  expect report.recommended is none and report.remedy is none
+  expect report.recommended is none
+
+  // A remedy that doesn't wrap needs only 2b + 2k, and then every tile can see the very middle.
+  // That's the open question in NOTES.md.
+  if report.remedy is some(other) {
+    is_in_middle = 2 * at < size / 2 and 2 * at + 2 >= size.ceil_div(2)
+    expect is_in_middle and other.x_edges is not :wrap and other.y_edges is not :wrap
+  }
 }
 
 // A 201 looks for a 200 that's five to its left, going around, which no one disturbance shows.
