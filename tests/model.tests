@@ -304,9 +304,10 @@ fn checked_report(
         // Unless something wraps, a cell that's right in a single tile is never marked E.
         if near == :outer_edge and seamless == whole.at(x, y) and not wraps {
           expect zone == if is_narrow { :seam_at_edge } else { :elsewhere }
-        } else {
-          expect zone == near
+          continue
         }
+
+        expect zone == near
 
         // An error that's put down to the outer edge alone is just as bad with no seams at all.
         if zone == :outer_edge and reads_only_nearby(tiler, working.border, beyond) {
@@ -408,6 +409,19 @@ test "each map agrees with a plain tiler, whatever the smallest tile" (
   sample = noise(3 * least[0] + 3 + extra[0], 3 * least[1] + 3 + extra[1], seed)
   report = checked_report([sample], tiler, taps, beyond, seed)
   if report.remedy is some(remedy) { expect remedy.smallest_tile == smallest_tile }
+}
+
+test "a corner that's missed only by way of a mirrored edge is marked elsewhere" {
+  // The last column reads the third from last, which is across a seam but beyond the border's 1.
+  tiler = Tiler<Int> {
+    border: Border { left: 1, right: 2, up: 1, down: 1 },
+    borrows_corners: false,
+    smallest_tile: TileSize { width: 2 },
+  }
+
+  report = checked_report([noise(9, 6, 0)], tiler, [(0, 0), (2, 1)], :mirror)
+  expect report.signs == [:missing_corners]
+  expect report.count(:elsewhere) > 0 and report.count(:outer_edge) == 0
 }
 
 // Generated cases might miss a zone, so these are sure to have each that a stencil can cause.
