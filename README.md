@@ -134,6 +134,6 @@ The rules:
 - **Wrapping.** Along an axis that wraps, take a side of b that's recommended or offered, and is wider than the observed reach in whole blocks. Either every sample is at least 4b + 2k across, or one that is goes wrong with a block less on that side. That's checked on every call, and the check is proved never to be skipped.
 - **The verdict.** `is_enough()` is true only if your tiler covers the reach, borrows the corners that were seen to be needed, and matches in every cell of every tiling. Such a tiler is approved, unless it has no corners and fails block by block with its own border. One that's turned down always gets a sign, though that may be `:unexplained`. Which signs it gets is only tested.
 - **Error maps.** A map has each cell's difference from the whole result, rounded to an F64, and marks a cell exactly when that's more than the tolerance or is NaN. For F64 cells, no tolerance lets a NaN or an infinity pass for anything else. The differences of integers, F32s, Bools and arrays are only tested.
-- **Zones.** A wrong cell is put at the outer edge (`E` or `*`) exactly when the reach from its block goes past the edge. It's put at a seam (`#`, `+` or `*`) exactly when that reach takes in a place across a seam that its tile wasn't lent, which may be padding. But where that gives `E` to a cell that's right with no seams, it gets `*` or `?` as described above. So unless your tiler wraps or the report says that influence does, a cell that's marked `E` is wrong when its sample is run as one tile too. Otherwise a zone says what a cell is near, and not why it's wrong, so wrong padding can be marked `?`. The reach here is the recommended border, or the remedy's if it keeps your block. What's used otherwise is only tested. So are the choice between `#` and `+`, finding that influence wraps, and telling whether your tiler clips, pads or wraps.
+- **Zones.** A wrong cell is put at the outer edge (`E` or `*`) exactly when the reach from its block goes past the edge. It's put at a seam (`#`, `+` or `*`) exactly when that reach takes in a place across a seam that its tile wasn't lent, which may be padding. But where that gives `E` to a cell that's right with no seams, it gets `*` or `?` as described above. So unless your tiler wraps or the report says that influence does, a cell that's marked `E` is wrong when its sample is run as one tile too. That no other cell loses its `E` is only tested. Otherwise a zone says what a cell is near, and not why it's wrong, so wrong padding can be marked `?`. The reach here is the recommended border, or the remedy's if it keeps your block. What's used otherwise is only tested. So are the choice between `#` and `+`, finding that influence wraps, and telling whether your tiler clips, pads or wraps.
 
 Also only tested are the report's totals, pictures and summary, the search for position dependence, that the operation sees only values that you supplied, and that the same call gives the same report. The tests use operations with known faults, and compare every cell of every map with a plain tiler, on generated stencils, borders, edges, corners, blocks and smallest tiles. Indexes and sums that aren't proved are checked at run time.
