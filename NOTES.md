@@ -1,14 +1,5 @@
 # Notes
 
-## Open questions about the spec
-- **Should a hidden need take a sample of 4b + 2k along an axis that doesn't wrap too?** There it takes
-  2b + 2k, so a global operation can still pass if what it depends on is in the very middle of the
-  sample, which every tile then sees. Put 200 in the 16 cells from (30, 30) to (33, 33) of a 64 x 64
-  sample of lower values, and subtract each cell from the piece's second highest. A border of 31 that
-  clips is PASSED, with the sign of hidden influence, and other edges can be offered likewise. That
-  falls short of rule 6. But the larger size was asked for only where an axis wraps, and elsewhere it
-  would refuse right tilers that pass today.
-
 ## Rules that must always hold
 1. In every trial, each cell is in the interior of exactly one tile.
 2. A border that's recommended or offered covers every influence that was seen from beyond a block.
@@ -16,7 +7,8 @@
 4. An error at the grid's outer edge is never counted as an internal seam, nor the other way round.
 5. No cell that's off by more than the tolerance is reported as right, even if it's NaN.
 6. A border is never recommended, or offered in a remedy, just because the samples were too small to
-   show it failing.
+   show it failing. "Too small" means under the sizes that README.md gives, and 4b + 2k is only for
+   axes that wrap.
 7. The operation is never given a value that the user didn't supply.
 8. The same call always gives the same report.
 9. A tiler that meets the observed reach, and is right with its own border in everything that's

@@ -85,7 +85,6 @@ test "no tiler that wraps passes for it, whatever the size, the block, the borde
   expect report.recommended is none
 
   // A remedy that doesn't wrap needs only 2b + 2k, and then every tile can see the very middle.
-  // That's the open question in NOTES.md.
   if report.remedy is some(other) {
     is_in_middle = 2 * at < size / 2 and 2 * at + 2 >= size.ceil_div(2)
     expect is_in_middle and other.x_edges is not :wrap and other.y_edges is not :wrap
