@@ -20,9 +20,21 @@ pub fn box_sum(grid: Grid<Int>, box: Border) -> Grid<Int> {
   })
 }
 
+// Adds up the square within this radius. It sums one axis at a time, since some are wide.
+pub fn box(grid: Grid<Int>, radius: Size = 1) -> Grid<Int> {
+  rows = box_sum(grid, Border { left: radius, right: radius })
+  box_sum(rows, Border { up: radius, down: radius })
+}
+
 // Depends on where a cell is in its piece, and on nothing near it.
 pub fn add_stripes(grid: Grid<Int>, first_column: Int = 0) -> Grid<Int> {
   Grid.filled_by(grid.width, grid.height, (x, y) => grid.at(x, y) + (first_column + x).floor_mod(4))
+}
+
+pub fn clear_odd_columns(grid: Grid<Int>, first_column: Int = 0) -> Grid<Int> {
+  Grid.filled_by(grid.width, grid.height, (x, y) => {
+    if (first_column + x).floor_mod(2) == 1 { 0 } else { grid.at(x, y) }
+  })
 }
 
 // Adds up a cell and its four neighbors.
@@ -58,6 +70,14 @@ pub fn land(width: Length = 64, height: Length = 64) -> Grid<Int> {
   Grid.filled_by(width, height, (x, y) => (7 * x * x + 13 * y * y + 5 * x * y + x) % 101)
 }
 
+// Puts a 200 and a 201 in these columns of the first row. No one disturbance makes such a pair.
+pub fn with_pair(take grid: Grid<Int>, first: Int, second: Int) -> Grid<Int> {
+  var sample = take grid
+  sample.set(first, 0, 200)
+  sample.set(second, 0, 201)
+  sample
+}
+
 // Gives each cell the sum of its block, with the blocks counted from the piece's first cell. It
 // repeats the nearest cell beyond the edge.
 pub fn pool(grid: Grid<Int>, width: Length, height: Length) -> Grid<Int> {
@@ -75,9 +95,7 @@ pub fn pool(grid: Grid<Int>, width: Length, height: Length) -> Grid<Int> {
 }
 
 // A small pooling network.
-pub fn net(grid: Grid<Int>) -> Grid<Int> {
-  box_sum(pool(box_sum(grid, Border.all(1)), 4, 4), Border.all(1))
-}
+pub fn net(grid: Grid<Int>) -> Grid<Int> { box(pool(box(grid), 4, 4)) }
 
 pub fn transpose(grid: Grid<Int>) -> Grid<Int> {
   Grid.filled_by(grid.height, grid.width, (x, y) => grid.at(y, x))

@@ -1,6 +1,6 @@
 // Samples whose margins are blank, as an object on black is.
 import seams { Block, Border, Edge, Grid, Options, Side, Tiler, examine }
-import /src/examples { box_sum, noise }
+import /src/examples { box, box_sum, clear_odd_columns, noise }
 
 fn shape() -> Grid<Int> {
   Grid.filled_by(64, 64, (x, y) => {
@@ -8,16 +8,8 @@ fn shape() -> Grid<Int> {
   })
 }
 
-fn box(grid: Grid<Int>) -> Grid<Int> { box_sum(grid, Border.all(1)) }
-
 fn padded_with(edges: Edge<Int>) -> Tiler<Int> {
   Tiler { border: Border.all(1), x_edges: edges, y_edges: edges }
-}
-
-fn clear_odd_columns(grid: Grid<Int>, first_column: Int = 0) -> Grid<Int> {
-  Grid.filled_by(grid.width, grid.height, (x, y) => {
-    if (first_column + x).floor_mod(2) == 1 { 0 } else { grid.at(x, y) }
-  })
 }
 
 test "blank margins don't hide wrong padding" {

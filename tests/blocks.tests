@@ -1,42 +1,12 @@
 // Tilers that cut only between blocks, as those for pooling networks and block codecs do.
-import seams {
-  Axis, Block, Border, Edge, Grid, Length, Options, Place, Report, Sign, Tiler, Tiling, examine,
-}
-import /src/examples { box_sum, land, net, noise, pool, tens, tiny }
-
-fn tiler_of(border: Size, block: Length) -> Tiler<Int> {
-  Tiler { border: Border.all(border), block: Block { width: block, height: block } }
-}
-
-data Misaligned { place: Place, width: Int, height: Int }
-
-// Examines an operation that fails unless its piece is on the tiler's blocks. That's promised only
-// for a border of whole blocks, and the size only along an axis where the sample is whole blocks.
-fn examined(
-  sample: Grid<Int>,
-  tiler: Tiler<Int>,
-  operation: fn(Grid<Int>) -> Grid<Int>,
-  options: Options<Int> = Options {},
-) -> Report<Int> {
-  Block { width, height } = tiler.block
-  Border { left, right, up, down } = tiler.border
-  is_promised = left % width == 0 and right % width == 0 and up % height == 0 and down % height == 0
-  examine([sample], tiler, (grid, place) => {
-    is_aligned = place.x % width == 0
-      and place.y % height == 0
-      and (grid.width % width == 0 or sample.width % width != 0)
-      and (grid.height % height == 0 or sample.height % height != 0)
-    if is_promised and not is_aligned {
-      fail Misaligned { place, width: grid.width, height: grid.height }
-    }
-
-    operation(grid)
-  }, options)
-}
+import seams { Axis, Block, Border, Grid, Options, Report, Sign, Tiler, Tiling, examine }
+import /src/examples { box, box_sum, clear_odd_columns, land, net, noise, pool, tens, tiny }
+import ./helpers { Padding, examined, refused_border, tiler_of }
 
 test "a tiling of the user's own gives the whole result if it cuts between blocks" {
   tiling = Tiling { widths: [28, 36], heights: [64] }
-  expect seams.run_tiled(land(), tiling, tiler_of(8, 4), (grid, _) => net(grid)) == net(land())
+  expect seams.run_tiled(land(), tiling, tiler_of(8, block: 4), (grid, _) => net(grid))
+    == net(land())
 }
 
 test "one that cuts through a block is refused, and the operation isn't called" {
@@ -46,7 +16,7 @@ test "one that cuts through a block is refused, and the operation isn't called" 
   )
 
   var calls = 0
-  expect seams.run_tiled(land(), tiling, tiler_of(8, 4), (grid, _) => {
+  expect seams.run_tiled(land(), tiling, tiler_of(8, block: 4), (grid, _) => {
     calls += 1
     net(grid)
   }) fails :tiling_splits_block
@@ -64,8 +34,8 @@ fn pool_8(grid: Grid<Int>) -> Grid<Int> { pool(grid, 8, 8) }
 
 test "pooling by the tiler's block needs no border, with corners or without" {
   (width, height) = each((64, 64), (61, 50), (16, 16))
-  tiler = Tiler { ..tiler_of(0, 8), borrows_corners: each(true, false) }
-  report = examined(land(width, height), tiler, pool_8)
+  tiler = Tiler { ..tiler_of(0, block: 8), borrows_corners: each(true, false) }
+  report = examined([land(width, height)], tiler, pool_8)
   expect report.is_enough() and report.signs == [] and report.recommended == Border {}
   expect report.reach == Border {} and not report.needs_corners
   for trial in report.trials {
@@ -75,9 +45,9 @@ test "pooling by the tiler's block needs no border, with corners or without" {
 }
 
 test "a sample takes two blocks more than twice the border, even if that's 0" {
-  expect examined(land(15, 16), tiler_of(0, 8), pool_8) fails :samples_too_small(_)
-  expect examined(land(16, 15), tiler_of(0, 8), pool_8) fails :samples_too_small(_)
-  expect examined(land(23, 24), tiler_of(8, 4), net) fails :samples_too_small(Border {
+  expect examined([land(15, 16)], tiler_of(0, block: 8), pool_8) fails :samples_too_small(_)
+  expect examined([land(16, 15)], tiler_of(0, block: 8), pool_8) fails :samples_too_small(_)
+  expect examined([land(23, 24)], tiler_of(8, block: 4), net) fails :samples_too_small(Border {
     left: 7,
     right: 7,
     up: 8,
@@ -87,14 +57,14 @@ test "a sample takes two blocks more than twice the border, even if that's 0" {
 
 test "an axis whose block is 1 still needs no size for a border of 0" {
   tiler = Tiler<Int> { border: Border {}, block: Block { width: 8 } }
-  expect examined(land(16, 1), tiler, grid => pool(grid, 8, 1)).is_enough()
+  expect examined([land(16, 1)], tiler, grid => pool(grid, 8, 1)).is_enough()
 }
 
 test "a network that's tiled on its blocks passes" {
   set_time_limit(120s)
 
   options = Options<Int> { random_probes: each(24, 0) }
-  report = examined(land(), tiler_of(each(8, 12), 4), net, options)
+  report = examined([land()], tiler_of(each(8, 12), block: 4), net, options)
   expect report.is_enough() and report.signs == [] and report.recommended == Border.all(8)
   expect report.reach == Border.all(5) and report.needs_corners
   for trial in report.trials {
@@ -105,7 +75,7 @@ test "a network that's tiled on its blocks passes" {
   expect report.trials.any(trial => trial.tiling.heights.size == 16)
 }
 
-expect examined(land(24, 24), tiler_of(8, 4), net).is_enough()
+expect examined([land(24, 24)], tiler_of(8, block: 4), net).is_enough()
 
 test "a border can be too narrow, split blocks or do both" {
   set_time_limit(120s)
@@ -117,11 +87,9 @@ test "a border can be too narrow, split blocks or do both" {
     (3, [:narrow_border(Border.all(8))]),
   )
 
-  report = examined(land(), tiler_of(border, 4), net)
+  report = examined([land()], tiler_of(border, block: 4), net)
   expect not report.is_enough() and report.recommended == Border.all(8) and report.signs == signs
 }
-
-fn box(grid: Grid<Int>) -> Grid<Int> { box_sum(grid, Border.all(1)) }
 
 test "whole blocks are recommended, but no side is wider than a right tiler's" {
   (border, recommended) = each(
@@ -130,26 +98,35 @@ test "whole blocks are recommended, but no side is wider than a right tiler's" {
     (Border { left: 1, right: 10, up: 16, down: 7 }, Border { left: 1, right: 8, up: 8, down: 7 }),
   )
 
-  report = examined(land(), Tiler { ..tiler_of(0, 8), border }, box, Options { random_probes: 0 })
+  tiler = Tiler { ..tiler_of(0, block: 8), border }
+  report = examined([land()], tiler, grid => box(grid), Options { random_probes: 0 })
   expect report.reach == Border.all(1) and report.needs_corners
   expect report.is_enough() and report.recommended == recommended and report.signs == []
 }
 
 test "a wrong tiler is recommended whole blocks on every side, and that isn't hidden influence" {
   border = each(Border {}, Border { ..Border.all(1), up: 0 })
-  report = examined(land(), Tiler { ..tiler_of(0, 8), border }, box, Options { random_probes: 0 })
+  tiler = Tiler { ..tiler_of(0, block: 8), border }
+  report = examined([land()], tiler, grid => box(grid), Options { random_probes: 0 })
   expect report.reach == Border.all(1) and report.needs_corners
   expect not report.is_enough() and report.recommended == Border.all(8)
   expect report.signs == [:narrow_border(Border.all(8))]
 }
 
 test "a right tiler passes on a sample that can't test whole blocks" {
-  expect examined(land(18, 18), tiler_of(1, 8), box).recommended == Border.all(1)
+  expect examined([land(18, 18)], tiler_of(1, block: 8), grid => box(grid)).recommended
+    == Border.all(1)
 }
 
 test "a remedy keeps the block, and has whole blocks even if the user's border would do" {
-  tiler = Tiler { ..tiler_of(1, 4), x_edges: :constant(0), borrows_corners: each(true, false) }
-  expect examined(land(16, 16), tiler, box).remedy == Tiler { ..tiler_of(4, 4), x_edges: :nearest }
+  tiler = Tiler {
+    ..tiler_of(1, block: 4),
+    x_edges: :constant(0),
+    borrows_corners: each(true, false),
+  }
+
+  expect examined([land(16, 16)], tiler, grid => box(grid)).remedy
+    == Tiler { ..tiler_of(4, block: 4), x_edges: :nearest }
 }
 
 // NET, but its boxes wrap around the piece.
@@ -171,11 +148,11 @@ fn wrapping_box(grid: Grid<Int>) -> Grid<Int> {
 test "a network that wraps needs a tiler that does" {
   set_time_limit(120s)
 
-  torus = Tiler { ..tiler_of(8, 4), x_edges: :wrap, y_edges: :wrap }
-  right = examined(land(), torus, wrapping_net)
+  torus = Tiler { ..tiler_of(8, block: 4), x_edges: :wrap, y_edges: :wrap }
+  right = examined([land()], torus, wrapping_net)
   expect right.is_enough() and right.reach == Border.all(5)
 
-  clipped = examined(land(), tiler_of(8, 4), wrapping_net)
+  clipped = examined([land()], tiler_of(8, block: 4), wrapping_net)
   expect not clipped.is_enough() and clipped.remedy == torus
   expect clipped.signs == [:wrong_edges, :wraps_around(:x), :wraps_around(:y)]
 }
@@ -186,7 +163,7 @@ test "a border that only the tilings show a need for is found in whole blocks, a
   options = Options<Int> { random_probes: 0, probes_flat_grids: false, makes_up_samples: false }
   (left, needed) = each((0, 8), (4, 8), (6, 6), (16, 8))
   tiler = Tiler<Int> { border: Border { left }, block: Block { width: 4 } }
-  report = examined(signal, tiler, grid => {
+  report = examined([signal], tiler, grid => {
     Grid<Int>.filled_by(
       grid.width,
       1,
@@ -199,7 +176,7 @@ test "a border that only the tilings show a need for is found in whole blocks, a
 }
 
 test "a wrong tiler gets nothing on a sample that can test the reach, but not whole blocks" {
-  report = examined(land(24, 24), tiler_of(0, 8), box)
+  report = examined([land(24, 24)], tiler_of(0, block: 8), grid => box(grid))
   expect report.recommended is none and report.remedy is none
   expect not report.is_enough()
   expect report.signs == [:narrow_border(Border.all(1)), :untested_blocks(Border.all(8))]
@@ -209,18 +186,20 @@ test "a wrong tiler gets nothing on a sample that can test the reach, but not wh
 }
 
 test "that isn't said if the sample can test whole blocks, or the tiler is right" {
-  larger = examined(land(32, 32), tiler_of(0, 8), box)
+  larger = examined([land(32, 32)], tiler_of(0, block: 8), grid => box(grid))
   expect larger.recommended == Border.all(8) and larger.signs == [:narrow_border(Border.all(8))]
 
-  right = examined(land(24, 24), tiler_of(1, 8), box)
+  right = examined([land(24, 24)], tiler_of(1, block: 8), grid => box(grid))
   expect right.is_enough() and right.signs == []
 }
 
 test "it's said beside other signs, but not of a reach that can't be tested either" {
-  cornerless = examined(land(24, 24), Tiler { ..tiler_of(1, 8), borrows_corners: false }, box)
+  tiler = Tiler { ..tiler_of(1, block: 8), borrows_corners: false }
+  cornerless = examined([land(24, 24)], tiler, grid => box(grid))
   expect cornerless.signs == [:missing_corners, :untested_blocks(Border.all(8))]
 
-  far = examined(land(24, 24), tiler_of(0, 8), grid => box_sum(grid, Border { left: 5, up: 1 }))
+  looks = Border { left: 5, up: 1 }
+  far = examined([land(24, 24)], tiler_of(0, block: 8), grid => box_sum(grid, looks))
   expect far.signs is [:global_dependence(_)]
 }
 
@@ -230,7 +209,7 @@ test "errors are still unexplained if one sample can test the whole blocks on bo
     ([land(32, 24), land(24, 32)], :untested_blocks(Border.all(8))),
   )
 
-  report = examine(samples, tiler_of(1, 8), (grid, _) => {
+  report = examine(samples, tiler_of(1, block: 8), (grid, _) => {
     sums = box(grid)
     Grid<Int>.filled_by(grid.width, grid.height, (x, y) => sums.at(x, y) + grid.width)
   })
@@ -239,7 +218,7 @@ test "errors are still unexplained if one sample can test the whole blocks on bo
 }
 
 test "a narrow border's errors are all put down to seams" {
-  report = examined(land(), tiler_of(4, 4), net)
+  report = examined([land()], tiler_of(4, block: 4), net)
   expect report.count(:seam) > 0
     and report.count(:outer_edge) == 0
     and report.count(:elsewhere) == 0
@@ -258,8 +237,10 @@ fn other_signs(report: Report<Int>) -> List<Sign> {
 }
 
 test "a network's periods are offered as its block" {
-  report = examined(land(), tiler_of(8, 1), net)
-  expect not report.is_enough() and report.recommended is none and report.remedy == tiler_of(8, 4)
+  report = examined([land()], tiler_of(8), net)
+  expect not report.is_enough()
+    and report.recommended is none
+    and report.remedy == tiler_of(8, block: 4)
   expect periods(report) == [(:x, 4), (:y, 4)] and other_signs(report) == []
   expect report.reach == Border.all(5)
   expect report.trials.any(trial => trial.tiling.widths.size == 64)
@@ -269,15 +250,15 @@ test "other edges are tried with that block if the user's don't work" {
   set_time_limit(120s)
 
   report =
-    examined(land(), Tiler { ..tiler_of(8, 1), x_edges: :constant(0), y_edges: :constant(0) }, net)
+    examined([land()], Tiler { ..tiler_of(8), x_edges: :constant(0), y_edges: :constant(0) }, net)
   expect report.recommended is none and other_signs(report) == [:wrong_edges]
-  expect report.remedy == Tiler { ..tiler_of(8, 4), x_edges: :reflect, y_edges: :reflect }
+  expect report.remedy == Tiler { ..tiler_of(8, block: 4), x_edges: :reflect, y_edges: :reflect }
 }
 
 test "so are corners, and edges that wrap" {
-  tiler = Tiler { ..tiler_of(4, 1), borrows_corners: false }
-  report = examined(land(48, 48), tiler, wrapping_net)
-  expect report.remedy == Tiler { ..tiler_of(8, 4), x_edges: :wrap, y_edges: :wrap }
+  tiler = Tiler { ..tiler_of(4), borrows_corners: false }
+  report = examined([land(48, 48)], tiler, wrapping_net)
+  expect report.remedy == Tiler { ..tiler_of(8, block: 4), x_edges: :wrap, y_edges: :wrap }
   expect other_signs(report) == [
     :narrow_border(Border.all(8)),
     :missing_corners,
@@ -288,8 +269,8 @@ test "so are corners, and edges that wrap" {
 }
 
 test "the signs go by the remedy's block, and the reach and the zones by the user's" {
-  tiler = Tiler { ..tiler_of(0, 1), borrows_corners: each(true, false) }
-  report = examined(land(), tiler, pool_8)
+  tiler = Tiler { ..tiler_of(0), borrows_corners: each(true, false) }
+  report = examined([land()], tiler, pool_8)
   expect report.reach == Border.all(7) and report.needs_corners and report.recommended is none
   expect report.remedy == Tiler { ..tiler, block: Block { width: 8, height: 8 } }
   expect periods(report) == [(:x, 8), (:y, 8)] and other_signs(report) == []
@@ -298,31 +279,27 @@ test "the signs go by the remedy's block, and the reach and the zones by the use
   expect report.count(:seam) > 0
 }
 
-fn clear_odd_columns(grid: Grid<Int>) -> Grid<Int> {
-  Grid.filled_by(grid.width, grid.height, (x, y) => if x % 2 == 1 { 0 } else { grid.at(x, y) })
-}
-
 test "an axis that doesn't depend on position keeps the user's block" {
   (border, height) = (each(0, 24), each(1, 4))
   tiler = Tiler<Int> { border: Border.all(border), block: Block { height } }
-  report = examined(land(), tiler, clear_odd_columns)
+  report = examined([land()], tiler, grid => clear_odd_columns(grid))
   expect not report.is_enough() and report.recommended is none
   expect report.remedy == Tiler<Int> { border: Border {}, block: Block { width: 2, height } }
 }
 
 test "a block that's too small is offered a larger one" {
-  report = examined(land(), tiler_of(0, 4), pool_8)
+  report = examined([land()], tiler_of(0, block: 4), pool_8)
   expect not report.is_enough() and report.reach == Border.all(4)
-  expect periods(report) == [(:x, 8), (:y, 8)] and report.remedy == tiler_of(0, 8)
+  expect periods(report) == [(:x, 8), (:y, 8)] and report.remedy == tiler_of(0, block: 8)
 
   tiler = Tiler<Int> { border: Border {}, block: Block { width: 16 } }
-  runs = examined(land(256, 4), tiler, grid => pool(grid, 32, 1))
+  runs = examined([land(256, 4)], tiler, grid => pool(grid, 32, 1))
   expect not runs.is_enough() and periods(runs) == [(:x, 32)]
   expect runs.remedy == Tiler { ..tiler, block: Block { width: 32 } }
 }
 
 test "no block is offered unless each axis that depends on position has a period" {
-  report = examined(land(32, 32), tiler_of(0, 1), grid => {
+  report = examined([land(32, 32)], tiler_of(0), grid => {
     Grid<Int>.filled_by(grid.width, grid.height, (x, y) => grid.at(x, y) + x % 2 + y)
   })
 
@@ -332,13 +309,13 @@ test "no block is offered unless each axis that depends on position has a period
 test "a block that no one sample can test isn't offered, and the call isn't refused" {
   // Only a square sample can test it with its border. The others can't even test it with none.
   samples = each([land(64, 7), land(7, 64)], [land(64, 8), land(8, 64)])
-  report = examine(samples, tiler_of(0, 1), (grid, _) => pool(box(grid), 4, 4))
+  report = examine(samples, tiler_of(0), (grid, _) => pool(box(grid), 4, 4))
   expect periods(report) == [(:x, 4), (:y, 4)] and report.remedy is none
 }
 
 test "nor is one whose border only a tiny sample needs" {
   // A 7 takes the cell two above it.
-  report = examine([tens(), tiny()], tiler_of(0, 1), (grid, _) => {
+  report = examine([tens(), tiny()], tiler_of(0), (grid, _) => {
     clear_odd_columns(Grid<Int>.filled_by(grid.width, grid.height, (x, y) => {
       if grid.at(x, y) == 7 { grid.nearest(x, y - 2) } else { grid.at(x, y) }
     }))
@@ -360,22 +337,12 @@ test "a remedy covers an influence that only the probes for the user's block saw
   }, options)
 
   expect report.reach.left == 9
-  expect report.remedy == Tiler { ..tiler_of(0, 8), border: Border { left: 8 } }
+  expect report.remedy == Tiler { ..tiler_of(0, block: 8), border: Border { left: 8 } }
 }
 
 type Few = Int where 0 <= it <= 1
 type Short = Int where 1 <= it <= 3
 type Spare = Int where 0 <= it <= 12
-type Padding = clip | reflect | wrap | zero
-
-fn Padding.edge(self) -> Edge<Int> {
-  match self {
-    :clip => :clip
-    :reflect => :reflect
-    :wrap => :wrap
-    :zero => :constant(0)
-  }
-}
 
 // Whether the tiler is right with each block as a tile, on a grid that it wasn't examined on.
 fn is_right_elsewhere(
@@ -419,7 +386,8 @@ test "pieces stay on the blocks whatever goes wrong, and what's offered is whole
   near = Border { left: looks[0], right: looks[1], up: looks[2], down: looks[3] }
   sample = noise(4 * block.width + spare[0], 4 * block.height + spare[1], seed)
   options = Options<Int> { random_probes: 0, uneven_tilings: 1, probes_flat_grids: false, seed }
-  report = examined(sample, tiler, grid => pool(box_sum(grid, near), pooled[0], pooled[1]), options)
+  report =
+    examined([sample], tiler, grid => pool(box_sum(grid, near), pooled[0], pooled[1]), options)
 
   fits_pool = block.width % pooled[0] == 0 and block.height % pooled[1] == 0
   if fits_pool { expect periods(report) == [] }
@@ -455,8 +423,8 @@ test "a tiler without corners has to pass block by block" {
     makes_up_samples: false,
   }
 
-  tiler = Tiler { ..tiler_of(4, 4), borrows_corners: false }
-  report = examined(sample, tiler, grid => {
+  tiler = Tiler { ..tiler_of(4, block: 4), borrows_corners: false }
+  report = examined([sample], tiler, grid => {
     Grid<Int>.filled_by(
       grid.width,
       grid.height,
@@ -465,33 +433,23 @@ test "a tiler without corners has to pass block by block" {
   }, options)
 
   expect report.worst_trial() is none and report.signs == [:missing_corners]
-  expect report.remedy == Tiler { ..tiler_of(0, 4), border: Border { left: 4, up: 4 } }
-}
-
-// The border that a call on these samples is refused for. A 7 takes the cell five to its left.
-fn refused_border(samples: [Grid<Int>], near: Border) -> Border? {
-  tiler = Tiler<Int> { border: Border {}, block: Block { width: 4 } }
-  _ = examine(
-    samples,
-    tiler,
-    (grid, _) => {
-      sums = box_sum(grid, near)
-      Grid<Int>.filled_by(grid.width, grid.height, (x, y) => {
-        sums.at(x, y) + if grid.at(x, y) == 7 { grid.nearest(x - 5, y) } else { 0 }
-      })
-    },
-    Options<Int> { makes_up_samples: false, probes_flat_grids: false },
-  ) catch :untested_border(border) {
-    return border
-  }
-
-  none
+  expect report.remedy == Tiler { ..tiler_of(0, block: 4), border: Border { left: 4, up: 4 } }
 }
 
 test "a sample vouches for the whole blocks that it needs, if it can test them, and for no more" {
   // This can test the reach of 5, but not the 8 that covers it.
   large = tens()
   small = Grid<Int>.filled_by(20, 1, (x, _) => if x == 12 { 7 } else { large.at(x, 0) })
-  expect refused_border([large, small], Border { left: each(0, 1, 4) }) == Border { left: 8 }
-  expect refused_border([large, small], Border { left: 5 }) is none
+  (left, refused): (Size, Border?) =
+    each((0, Border { left: 8 }), (1, Border { left: 8 }), (4, Border { left: 8 }), (5, none))
+
+  // Every cell needs those on its left. Only a 7 takes the one that's five away.
+  tiler = Tiler<Int> { border: Border {}, block: Block { width: 4 } }
+  options = Options<Int> { makes_up_samples: false, probes_flat_grids: false }
+  expect refused == refused_border([large, small], tiler, grid => {
+    sums = box_sum(grid, Border { left })
+    Grid<Int>.filled_by(grid.width, grid.height, (x, y) => {
+      sums.at(x, y) + if grid.at(x, y) == 7 { grid.nearest(x - 5, y) } else { 0 }
+    })
+  }, options)
 }

@@ -3,27 +3,29 @@ import seams { Block, Border, Edge, Grid, Options, Report, Tiler, Tiling, examin
 import /src/examples {
   add_stripes, box_sum, cross_sum, noise, subtract_from_max, transpose, wrapping_sum,
 }
+import ./helpers { examined }
 
-fn examined(tiler: Tiler<Int>, operation: fn(Grid<Int>) -> Grid<Int>) -> Report<Int> {
-  examine([noise(24, 16)], tiler, (grid, _) => operation(grid), Options<Int> { random_probes: 4 })
+// Most of these tests use the same sample.
+fn diagnosed(tiler: Tiler<Int>, operation: fn(Grid<Int>) -> Grid<Int>) -> Report<Int> {
+  examined([noise(24, 16)], tiler, operation, Options<Int> { random_probes: 4 })
 }
 
 fn blur(grid: Grid<Int>) -> Grid<Int> { box_sum(grid, Border.all(2)) }
 
 test "a tiler that's right shows no signs" {
-  report = examined(Tiler { border: Border.all(3), x_edges: :nearest }, blur)
+  report = diagnosed(Tiler { border: Border.all(3), x_edges: :nearest }, blur)
   expect report.is_enough() and report.signs == [] and report.remedy is none
 }
 
 test "a narrow border" {
-  report = examined(Tiler { border: Border.all(1) }, blur)
+  report = diagnosed(Tiler { border: Border.all(1) }, blur)
   expect report.signs == [:narrow_border(Border.all(2))]
   expect report.count(:seam) > 0 and report.count(:corner) > 0 and report.count(:outer_edge) == 0
 }
 
 test "padding that isn't the operation's" {
   edge: Edge<Int> = each(:reflect, :mirror, :wrap, :constant(0))
-  report = examined(Tiler { border: Border.all(2), x_edges: edge }, blur)
+  report = diagnosed(Tiler { border: Border.all(2), x_edges: edge }, blur)
   expect report.signs == [:wrong_edges] and report.recommended is none
   expect report.remedy == Tiler<Int> { border: Border.all(2), x_edges: :nearest }
   expect report.count(:outer_edge) > 0
@@ -32,13 +34,13 @@ test "padding that isn't the operation's" {
 
 test "padding once isn't the same as padding for each pass" {
   tiler = Tiler<Int> { border: Border.all(2), x_edges: :constant(0), y_edges: :constant(0) }
-  report = examined(tiler, grid => box_sum(box_sum(grid, Border { left: 1 }), Border { right: 1 }))
+  report = diagnosed(tiler, grid => box_sum(box_sum(grid, Border { left: 1 }), Border { right: 1 }))
   expect report.signs == [:wrong_edges]
   expect report.remedy == Tiler<Int> { border: Border { left: 1, right: 1 } }
 }
 
 test "a map that wraps, with a tiler that doesn't" {
-  report = examined(Tiler { border: Border.all(1) }, wrapping_sum)
+  report = diagnosed(Tiler { border: Border.all(1) }, wrapping_sum)
   expect report.signs == [:wrong_edges, :wraps_around(:x)] and report.recommended is none
   expect report.remedy == Tiler<Int> { border: Border { left: 1 }, x_edges: :wrap }
   expect report.count(:outer_edge) > 0
@@ -46,7 +48,7 @@ test "a map that wraps, with a tiler that doesn't" {
 }
 
 test "an index that spills into the row before" {
-  report = examined(Tiler { border: Border.all(1) }, grid => {
+  report = diagnosed(Tiler { border: Border.all(1) }, grid => {
     Grid.filled_by(grid.width, grid.height, (x, y) => grid.cells[max(y * grid.width + x - 1, 0)])
   })
 
@@ -55,9 +57,9 @@ test "an index that spills into the row before" {
 
 test "one step of a cross needs no corners, but two do" {
   tiler = Tiler<Int> { border: Border.all(2), borrows_corners: false }
-  expect examined(tiler, cross_sum).is_enough()
+  expect diagnosed(tiler, cross_sum).is_enough()
 
-  report = examined(tiler, grid => cross_sum(cross_sum(grid)))
+  report = diagnosed(tiler, grid => cross_sum(cross_sum(grid)))
   expect report.signs == [:missing_corners] and report.needs_corners
   expect report.remedy == Tiler<Int> { border: Border.all(2) }
   expect report.count(:corner) > 0 and report.count(:seam) == 0 and report.count(:elsewhere) == 0
@@ -111,14 +113,15 @@ test "a glider needs corners, even if it's far from the probes and the larger ti
 }
 
 test "three faults at once" {
-  report = examined(Tiler { border: Border.all(1), y_edges: :mirror, borrows_corners: false }, blur)
+  report =
+    diagnosed(Tiler { border: Border.all(1), y_edges: :mirror, borrows_corners: false }, blur)
   expect report.signs == [:narrow_border(Border.all(2)), :missing_corners, :wrong_edges]
   expect report.remedy == Tiler<Int> { border: Border.all(2), y_edges: :nearest }
 }
 
 test "a pattern that starts again in each tile, and its cure" {
   tiler = Tiler<Int> { border: Border.all(2) }
-  report = examined(tiler, grid => add_stripes(blur(grid)))
+  report = diagnosed(tiler, grid => add_stripes(blur(grid)))
   needed = Border { left: 4, right: 4, up: 2, down: 2 }
   expect report.signs is [first, :position_dependence(shift)]
     and first == :narrow_border(needed)
@@ -146,11 +149,11 @@ test "a gradient isn't said to repeat just because the sample is mostly blank" {
 
 test "wrong padding is still seen beside a pattern" {
   tiler = Tiler<Int> { border: Border.all(2), y_edges: :constant(0) }
-  expect examined(tiler, grid => add_stripes(blur(grid))).signs
+  expect diagnosed(tiler, grid => add_stripes(blur(grid))).signs
     is [:narrow_border(_), :wrong_edges, :position_dependence(_)]
 
   // A gradient has no period, so there's no remedy to go by.
-  report = examined(tiler, grid => {
+  report = diagnosed(tiler, grid => {
     blurred = blur(grid)
     Grid<Int>.filled_by(grid.width, grid.height, (x, y) => blurred.at(x, y) + x)
   })
@@ -161,7 +164,7 @@ test "wrong padding is still seen beside a pattern" {
 test "a value that's taken from the whole piece" {
   edge: Edge<Int> = each(:clip, :wrap, :nearest)
   report =
-    examined(Tiler { border: Border.all(2), x_edges: edge, y_edges: edge }, subtract_from_max)
+    diagnosed(Tiler { border: Border.all(2), x_edges: edge, y_edges: edge }, subtract_from_max)
   expect report.signs is [:global_dependence(influence)] and influence.distance() == 23
   expect report.recommended is none and report.remedy is none and report.count(:elsewhere) > 0
 }
@@ -176,7 +179,7 @@ fn flip(grid: Grid<Int>, flips_x: Bool, flips_y: Bool) -> Grid<Int> {
 }
 
 test "a mirror image is global, though it takes each edge to the opposite one" {
-  report = examined(Tiler { border: Border.all(1) }, grid => flip(grid, true, false))
+  report = diagnosed(Tiler { border: Border.all(1) }, grid => flip(grid, true, false))
   expect report.signs is [:global_dependence(_)]
 }
 
@@ -200,7 +203,7 @@ test "flips and half turns are global at any size, and never blamed on the edges
 
 test "an operation that does wrap is said to, as far as the sample can test" {
   distance = each(1..=11)
-  report = examined(Tiler { border: Border { left: 11 } }, grid => {
+  report = diagnosed(Tiler { border: Border { left: 11 } }, grid => {
     Grid.filled_by(
       grid.width,
       grid.height,
@@ -213,7 +216,7 @@ test "an operation that does wrap is said to, as far as the sample can test" {
 }
 
 test "a running total is global in one direction" {
-  report = examined(Tiler { border: Border.all(2) }, grid => {
+  report = diagnosed(Tiler { border: Border.all(2) }, grid => {
     Grid.filled_by(grid.width, grid.height, (x, y) => grid.cells[y * grid.width..][..x + 1].sum())
   })
 
@@ -228,7 +231,7 @@ fn add_top(grid: Grid<Int>, distance: Int) -> Grid<Int> {
 }
 
 test "the example of a global influence isn't a neighbor across the joined edges" {
-  report = examined(Tiler { border: Border.all(1), x_edges: :wrap }, grid => add_top(grid, 1))
+  report = diagnosed(Tiler { border: Border.all(1), x_edges: :wrap }, grid => add_top(grid, 1))
   expect report.signs is [:global_dependence(far)] and far.disturbed.y == 0 and far.changed.y == 15
 }
 
@@ -254,7 +257,7 @@ test "the example of a global influence is along the axis where no border can be
 }
 
 test "a result that depends on the piece's size" {
-  report = examined(Tiler { border: Border.all(2) }, grid => {
+  report = diagnosed(Tiler { border: Border.all(2) }, grid => {
     Grid.filled_by(grid.width, grid.height, (x, y) => grid.at(x, y) + grid.width)
   })
 

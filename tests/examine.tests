@@ -1,5 +1,5 @@
 // These see only what the package's users do.
-import seams { Border, Cell, Edge, Grid, Options, Tiler, Tiling, Zone, examine }
+import seams { Border, Cell, Edge, Grid, Options, Tiler, Tiling, examine }
 import /src/examples { box_sum, cross_sum, noise, wrapping_sum }
 
 type Radius = Int where 0 <= it <= 2

@@ -1,30 +1,7 @@
 // With only one place for a seam, a pattern that's tied to the piece can pass by fitting it.
-import seams {
-  Block, Border, Grid, Length, Options, Problem, Report, TileSize, Tiler, Tiling, examine,
-}
-import /src/examples { box_sum, land, noise, pool }
-
-fn tiler_of(border: Size, smallest: Length, block: Length = 1) -> Tiler<Int> {
-  Tiler {
-    border: Border.all(border),
-    block: Block { width: block, height: block },
-    smallest_tile: TileSize { width: smallest, height: smallest },
-  }
-}
-
-fn examined(
-  sample: Grid<Int>,
-  tiler: Tiler<Int>,
-  operation: fn(Grid<Int>) -> Grid<Int>,
-) -> Report<Int> {
-  examine([sample], tiler, (grid, _) => operation(grid))
-}
-
-// Sums one axis at a time, since these boxes are wide.
-fn box(grid: Grid<Int>, radius: Size) -> Grid<Int> {
-  rows = box_sum(grid, Border { left: radius, right: radius })
-  box_sum(rows, Border { up: radius, down: radius })
-}
+import seams { Block, Border, Grid, Length, Options, Problem, TileSize, Tiler, Tiling, examine }
+import /src/examples { box, box_sum, land, noise, pool }
+import ./helpers { examined, tiler_of }
 
 fn deep(grid: Grid<Int>) -> Grid<Int> { box(pool(box(grid, 9), 8, 8), 8) }
 
@@ -33,43 +10,54 @@ fn ramp(grid: Grid<Int>) -> Grid<Int> {
 }
 
 test "a pooling network doesn't pass with a smallest tile of half the sample" {
-  expect examined(land(), tiler_of(24, 32), deep) fails :too_few_cuts
+  expect examined([land()], tiler_of(24, smallest: 32), deep) fails :too_few_cuts
 }
 
 test "nor does a ramp whose period fits the only seam" {
-  expect examined(land(30, 30), tiler_of(0, 12, block: 8), ramp) fails :too_few_cuts
+  expect examined([land(30, 30)], tiler_of(0, block: 8, smallest: 12), ramp) fails :too_few_cuts
 }
 
 test "no remedy is offered from such a sample" {
   expect examined(
-    land(14, 24),
-    tiler_of(1, 7),
+    [land(14, 24)],
+    tiler_of(1, smallest: 7),
     grid => pool(box(grid, 4), 2, 2),
   ) fails :too_few_cuts
 }
 
 test "nor are errors called unexplained where there's no room to show any" {
-  expect examined(land(), tiler_of(0, 32), grid => pool(grid, 32, 32)) fails :too_few_cuts
+  expect examined(
+    [land()],
+    tiler_of(0, smallest: 32),
+    grid => pool(grid, 32, 32),
+  ) fails :too_few_cuts
 }
 
 test "a right tiler needs a second place for a seam too" {
-  expect examined(land(14, 14), tiler_of(3, 7), grid => box(grid, 3)) fails :too_few_cuts
-  expect examined(land(15, 15), tiler_of(3, 7), grid => box(grid, 3)).is_enough()
+  expect examined(
+    [land(14, 14)],
+    tiler_of(3, smallest: 7),
+    grid => box(grid, 3),
+  ) fails :too_few_cuts
+  expect examined([land(15, 15)], tiler_of(3, smallest: 7), grid => box(grid, 3)).is_enough()
 }
 
 test "two places show the network and the ramp failing" {
   set_time_limit(120s)
 
-  network = examined(land(65, 65), tiler_of(24, 32), deep)
+  network = examined([land(65, 65)], tiler_of(24, smallest: 32), deep)
   expect not network.is_enough() and network.recommended is none
 
-  ramped = examined(land(36, 36), tiler_of(0, 12, block: 8), ramp)
+  ramped = examined([land(36, 36)], tiler_of(0, block: 8, smallest: 12), ramp)
   expect not ramped.is_enough() and ramped.recommended is none
 }
 
 test "one place is enough if the smallest tile is no longer than the block" {
-  expect examined(land(16, 16), tiler_of(0, each(7, 8), block: 8), grid => pool(grid, 8, 8))
-    .is_enough()
+  expect examined(
+    [land(16, 16)],
+    tiler_of(0, block: 8, smallest: each(7, 8)),
+    grid => pool(grid, 8, 8),
+  ).is_enough()
 }
 
 test "the sample that has two places has to be the one that tests the border" {

@@ -1,7 +1,7 @@
 // With a tolerance, a global operation passes at some vast border, which would take minutes to
 // find.
 import seams { Block, Border, Grid, Options, Report, Tiler, examine }
-import /src/examples { box_sum, land, noise }
+import /src/examples { box_sum, land, noise, with_pair }
 
 data TooMuchWork {}
 
@@ -73,9 +73,7 @@ test "the widest border that's tried is 256 blocks past the user's or the reach,
 
 // A 201 looks this far to its left for a 200, which no one disturbance shows.
 fn examine_far_pair(distance: Size, left: Size) -> Report<Int> {
-  var signal = land(1200, 1)
-  signal.set(700 - distance, 0, 200)
-  signal.set(700, 0, 201)
+  signal = with_pair(land(1200, 1), 700 - distance, 700)
   options = Options<Int> { random_probes: 0, probes_flat_grids: false, makes_up_samples: false }
   examine([signal], Tiler<Int> { border: Border { left } }, (grid, _) => {
     Grid<Bool>.filled_by(

@@ -1,31 +1,13 @@
 // A border is never offered just because the samples that need it are too small to show it failing.
 import seams { Border, Edge, Grid, Options, Side, Tiler, examine }
 import /src/examples { box_sum, tens, tiny }
+import ./helpers { refused_border }
 
 // Replaces each 7 by the cell at this offset, or by the nearest one to that.
 fn replace_sevens(grid: Grid<Int>, dx: Int, dy: Int) -> Grid<Int> {
   Grid.filled_by(grid.width, grid.height, (x, y) => {
     if grid.at(x, y) == 7 { grid.nearest(x + dx, y + dy) } else { grid.at(x, y) }
   })
-}
-
-// The border that the call is refused for, or none if it gives a report.
-fn refused_border(
-  samples: [Grid<Int>],
-  tiler: Tiler<Int>,
-  operation: fn(Grid<Int>) -> Grid<Int>,
-  options: Options<Int> = Options {},
-) -> Border? {
-  _ = examine(
-    samples,
-    tiler,
-    (grid, _) => operation(grid),
-    options,
-  ) catch :untested_border(border) {
-    return border
-  }
-
-  none
 }
 
 test "a border above that only a tiny sample needs is refused" {

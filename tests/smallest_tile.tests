@@ -1,44 +1,16 @@
 // Tilers with a smallest tile, for operations that can't take a thin piece.
-import seams {
-  Block, Border, Edge, Grid, Length, Options, Report, TileSize, Tiler, Tiling, examine,
-}
+import seams { Block, Border, Grid, Length, Options, TileSize, Tiler, Tiling, examine }
 import /src/examples {
-  add_stripes, box_sum, land, net, noise, pool, subtract_from_max, transpose, wrapping_sum,
+  add_stripes, box, box_sum, land, net, noise, pool, subtract_from_max, transpose, with_pair,
+  wrapping_sum,
 }
+import ./helpers { Padding, TooThin, check_size, examined, tiler_of }
 
-fn tiler_of(border: Size, smallest: Length = 7) -> Tiler<Int> {
-  Tiler {
-    border: Border.all(border),
-    smallest_tile: TileSize { width: smallest, height: smallest },
-  }
-}
-
-data TooThin { width: Int, height: Int }
-
-fn check_size(piece: Grid<Int>, least: TileSize) {
-  if piece.width < least.width or piece.height < least.height {
-    fail TooThin { width: piece.width, height: piece.height }
-  }
-}
-
-// Examines an operation that fails on any piece that's under the tiler's smallest tile.
-fn examined(
-  samples: [Grid<Int>],
-  tiler: Tiler<Int>,
-  operation: fn(Grid<Int>) -> Grid<Int>,
-  options: Options<Int> = Options {},
-) -> Report<Int> {
-  examine(samples, tiler, (grid, _) => {
-    check_size(grid, tiler.smallest_tile)
-    operation(grid)
-  }, options)
-}
-
-fn wide(grid: Grid<Int>) -> Grid<Int> { box_sum(grid, Border.all(3)) }
+fn wide(grid: Grid<Int>) -> Grid<Int> { box(grid, 3) }
 
 test "a tiling of the user's own gives the whole result if no tile is under the smallest" {
   tiling = Tiling { widths: [7, 57], heights: [64] }
-  expect seams.run_tiled(land(), tiling, tiler_of(3), (grid, _) => {
+  expect seams.run_tiled(land(), tiling, tiler_of(3, smallest: 7), (grid, _) => {
     check_size(grid, TileSize { width: 7, height: 7 })
     wide(grid)
   }) == wide(land())
@@ -48,7 +20,7 @@ test "one with such a tile is refused whatever its border, and the operation isn
   tiling =
     each(Tiling { widths: [6, 58], heights: [64] }, Tiling { widths: [64], heights: [58, 6] })
   var calls = 0
-  expect seams.run_tiled(land(), tiling, tiler_of(3), (grid, _) => {
+  expect seams.run_tiled(land(), tiling, tiler_of(3, smallest: 7), (grid, _) => {
     calls += 1
     wide(grid)
   }) fails :tile_too_small
@@ -58,7 +30,7 @@ test "one with such a tile is refused whatever its border, and the operation isn
 
 test "so is a sample that's under the smallest tile" {
   var calls = 0
-  expect examine([land(), each(land(6, 64), land(64, 6))], tiler_of(3), (grid, _) => {
+  expect examine([land(), each(land(6, 64), land(64, 6))], tiler_of(3, smallest: 7), (grid, _) => {
     calls += 1
     wide(grid)
   }) fails :sample_under_smallest_tile(1)
@@ -67,7 +39,7 @@ test "so is a sample that's under the smallest tile" {
 }
 
 test "a filter that needs its whole window passes, in strips as thin as that" {
-  report = examined([land()], tiler_of(3), wide)
+  report = examined([land()], tiler_of(3, smallest: 7), wide)
   expect report.is_enough() and report.signs == [] and report.recommended == Border.all(3)
   expect report.reach == Border.all(3) and report.needs_corners
   expect report.summary().contains("; smallest tile 7 x 7")
@@ -88,7 +60,7 @@ test "without a smallest tile, its failure ends the call" {
 }
 
 test "a narrow border is found, and its errors are put down to seams" {
-  report = examined([land()], tiler_of(each(0, 2)), wide)
+  report = examined([land()], tiler_of(each(0, 2), smallest: 7), wide)
   expect not report.is_enough() and report.recommended == Border.all(3)
   expect report.signs == [:narrow_border(Border.all(3))]
   expect report.count(:seam) > 0
@@ -104,12 +76,14 @@ fn plus(grid: Grid<Int>) -> Grid<Int> {
 }
 
 test "the run block by block keeps to the smallest tile, and so does a remedy" {
-  tiler = Tiler { ..tiler_of(3), borrows_corners: false }
+  tiler = Tiler { ..tiler_of(3, smallest: 7), borrows_corners: false }
   right = examined([land()], tiler, plus)
   expect right.is_enough() and right.reach == Border.all(3) and not right.needs_corners
 
   wrong = examined([land()], tiler, wide)
-  expect not wrong.is_enough() and wrong.signs == [:missing_corners] and wrong.remedy == tiler_of(3)
+  expect not wrong.is_enough()
+    and wrong.signs == [:missing_corners]
+    and wrong.remedy == tiler_of(3, smallest: 7)
 }
 
 test "a signal has a smallest tile on one axis" {
@@ -121,7 +95,7 @@ test "a signal has a smallest tile on one axis" {
 }
 
 test "strips are whole blocks too" {
-  tiler = Tiler { ..tiler_of(8, 12), block: Block { width: 4, height: 4 } }
+  tiler = Tiler { ..tiler_of(8, smallest: 12), block: Block { width: 4, height: 4 } }
   report = examined([land()], tiler, net)
   expect report.is_enough()
     and report.reach == Border.all(5)
@@ -130,7 +104,7 @@ test "strips are whole blocks too" {
 }
 
 test "a remedy with a block keeps the smallest tile, even if that isn't whole blocks" {
-  tiler = tiler_of(8, 10)
+  tiler = tiler_of(8, smallest: 10)
   expect examined([land()], tiler, net).remedy
     == Tiler { ..tiler, block: Block { width: 4, height: 4 } }
 }
@@ -140,40 +114,45 @@ fn add_column(grid: Grid<Int>) -> Grid<Int> {
 }
 
 test "position dependence is still found" {
-  report = examined([land()], tiler_of(0), add_column)
+  report = examined([land()], tiler_of(0, smallest: 7), add_column)
   expect not report.is_enough() and report.recommended is none and report.remedy is none
   expect report.signs is [:position_dependence(shift)] and shift.axis == :x and shift.period is none
 }
 
 test "shifting a sample that's hardly larger than the smallest tile doesn't cut it under that" {
-  report = examined([land(each(7..10), each(7, 8)), land(32, 32)], tiler_of(0), add_column)
+  report =
+    examined([land(each(7..10), each(7, 8)), land(32, 32)], tiler_of(0, smallest: 7), add_column)
   expect report.signs is [:position_dependence(shift)] and shift.axis == :x and shift.period is none
 }
 
 test "samples with no room for a seam are refused, since any operation would pass on them" {
   samples: List<Grid<Int>> =
     each([land(7, 7)], [land(13, 64)], [land(64, 13)], [land(13, 64), land(64, 13)])
-  expect examined(samples, tiler_of(0), add_column) fails :too_few_cuts
+  expect examined(samples, tiler_of(0, smallest: 7), add_column) fails :too_few_cuts
 }
 
 test "two places for a seam each way are enough, and smaller samples are welcome beside them" {
   samples = [land(15, 15), land(14, 14), land(7, 7)]
-  expect examined(samples, tiler_of(3), wide).is_enough()
-  expect examined(samples, tiler_of(0), wide).signs == [:narrow_border(Border.all(3))]
-  expect examined(samples, tiler_of(0), add_column).signs is [:position_dependence(_)]
+  expect examined(samples, tiler_of(3, smallest: 7), wide).is_enough()
+  expect examined(samples, tiler_of(0, smallest: 7), wide).signs == [:narrow_border(Border.all(3))]
+  expect examined(samples, tiler_of(0, smallest: 7), add_column).signs is [:position_dependence(_)]
 }
 
 test "a block that leaves under two places for a seam isn't offered" {
   // With blocks of 4, the first two places are 12 and 16, and the second needs a sample of 25.
   (width, block): (Length, Block?) =
     each((20, none), (21, none), (24, none), (25, Block { width: 4 }))
-  report = examined([land(width, 19)], tiler_of(0, 9), grid => add_stripes(grid))
+  report = examined([land(width, 19)], tiler_of(0, smallest: 9), grid => add_stripes(grid))
   expect not report.is_enough() and report.remedy?.block == block
 }
 
 test "a pattern doesn't pass because it happens to fit the only seam that there's room for" {
-  expect examined([land(16, 20)], tiler_of(0, 8), grid => add_stripes(grid)) fails :too_few_cuts
-  expect not examined([land(each(17..34), 17)], tiler_of(0, 8), grid => add_stripes(grid))
+  expect examined(
+    [land(16, 20)],
+    tiler_of(0, smallest: 8),
+    grid => add_stripes(grid),
+  ) fails :too_few_cuts
+  expect not examined([land(each(17..34), 17)], tiler_of(0, smallest: 8), grid => add_stripes(grid))
     .is_enough()
 }
 
@@ -194,16 +173,9 @@ fn flag_pair(grid: Grid<Int>) -> Grid<Int> {
   Grid.filled_by(grid.width, grid.height, (x, y) => grid.at(x, y) + Int(has_pair))
 }
 
-fn with_pair(take grid: Grid<Int>, x: Int) -> Grid<Int> {
-  var sample = take grid
-  sample.set(x, 0, 200)
-  sample.set(x + 1, 0, 201)
-  sample
-}
-
 test "a border isn't recommended because it lets every thick strip see the middle of the sample" {
   // The pair is just off the center, which is probed.
-  (sample, left) = (with_pair(land(each(63..70), 1), 28), each(0, 30))
+  (sample, left) = (with_pair(land(each(63..70), 1), 28, 29), each(0, 30))
   options = Options<Int> { random_probes: 0, probes_flat_grids: false, makes_up_samples: false }
   thin = Tiler<Int> { border: Border { left, right: left } }
   thick = Tiler { ..thin, smallest_tile: TileSize { width: 12 } }
@@ -215,7 +187,7 @@ test "a need that only the tilings show is still met, if the sample has room to 
   // A 201 looks for a 200 on its left, and the strips are cut between the two.
   options = Options<Int> { random_probes: 0, probes_flat_grids: false, makes_up_samples: false }
   tiler = Tiler<Int> { border: Border {}, smallest_tile: TileSize { width: 7 } }
-  report = examined([with_pair(land(64, 1), 13)], tiler, grid => {
+  report = examined([with_pair(land(64, 1), 13, 14)], tiler, grid => {
     Grid<Int>.filled_by(
       grid.width,
       1,
@@ -231,17 +203,6 @@ type Least = Int where 1 <= it <= 6
 type Short = Int where 1 <= it <= 3
 type Few = Int where 0 <= it <= 2
 type Spare = Int where 0 <= it <= 10
-
-type Padding = clip | reflect | wrap | zero
-
-fn Padding.edge(self) -> Edge<Int> {
-  match self {
-    :clip => :clip
-    :reflect => :reflect
-    :wrap => :wrap
-    :zero => :constant(0)
-  }
-}
 
 fn Fault.run(self, grid: Grid<Int>) -> Grid<Int> {
   match self {

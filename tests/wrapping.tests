@@ -1,6 +1,6 @@
 // With edges that wrap, a border of half the sample shows each tile nearly all of it.
 import seams { Block, Border, Edge, Grid, Length, Options, Tiler, examine }
-import /src/examples { land, transpose, wrapping_mean }
+import /src/examples { land, transpose, with_pair, wrapping_mean }
 
 fn torus(border: Size) -> Tiler<Int> {
   Tiler { border: Border.all(border), x_edges: :wrap, y_edges: :wrap }
@@ -109,17 +109,11 @@ fn is_trusted(samples: [Grid<Int>], block: Length, edges: Edge<Int> = :wrap) -> 
   true
 }
 
-fn with_pair(size: Length) -> Grid<Int> {
-  var signal = land(size, 1)
-  signal.set(1, 0, 200)
-  signal.set(6, 0, 201)
-  signal
-}
-
 test "a hidden need of b is trusted from 4b + 2k across, in the sample that has it" {
   (block, size): (Length, Length) = each((1, 4 * 5 + 2), (2, 4 * 6 + 4))
-  expect is_trusted([with_pair(size)], block) and is_trusted([land(9, 1), with_pair(size)], block)
-  expect not is_trusted([with_pair(size - 1)], block)
-  expect not is_trusted([with_pair(size - 1), land(64, 1)], block)
-  expect is_trusted([with_pair(size - 1)], block, :clip)
+  (roomy, cramped) = (with_pair(land(size, 1), 1, 6), with_pair(land(size - 1, 1), 1, 6))
+  expect is_trusted([roomy], block) and is_trusted([land(9, 1), roomy], block)
+  expect not is_trusted([cramped], block)
+  expect not is_trusted([cramped, land(64, 1)], block)
+  expect is_trusted([cramped], block, :clip)
 }
