@@ -56,6 +56,17 @@ pub fn subtract_from_max(grid: Grid<Int>) -> Grid<Int> {
   Grid.filled_by(grid.width, grid.height, (x, y) => highest - grid.at(x, y))
 }
 
+// It's global, but with a few ties for the highest, no one disturbance shows that.
+pub fn below_second_highest(grid: Grid<Int>) -> Grid<Int> {
+  var highest = Int.min_value(), second = Int.min_value()
+  for cell in grid.cells {
+    (highest, second) = (max(highest, cell), max(second, min(highest, cell)))
+  }
+
+  level = if grid.cells.size == 1 { highest } else { second }
+  Grid.filled_by(grid.width, grid.height, (x, y) => level - grid.at(x, y))
+}
+
 // Multiples of 10, with no blank edge.
 pub fn tens() -> Grid<Int> {
   Grid.filled_by(32, 32, (x, y) => 10 * ((x * x + 3 * y) % 10))

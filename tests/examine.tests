@@ -1,6 +1,7 @@
 // These see only what the package's users do.
-import seams { Border, Cell, Edge, Grid, Options, Tiler, Tiling, examine }
-import /src/examples { box_sum, cross_sum, noise, wrapping_sum }
+import seams { Border, Cell, Edge, Grid, Options, Problem, Tiler, Tiling, examine }
+import /src/examples { box_sum, cross_sum, land, noise, wrapping_sum }
+import ./helpers { tiler_of }
 
 type Radius = Int where 0 <= it <= 2
 
@@ -164,6 +165,38 @@ test "the operation's own failure reaches the caller" {
     if grid.width < 2 { fail TooNarrow {} }
     grid
   }) fails TooNarrow {}
+}
+
+test "an operation that changes the size of a tile alone is refused" {
+  _ = examine([land(8, 8)], tiler_of(0), (_, _) => land(8, 8)) catch e {
+    expect e is :size_changed(_, _)
+    expect "{e}" == "the operation was given 4 x 4 cells and returned 8 x 8"
+    return
+  }
+
+  panic("the call wasn't refused")
+}
+
+fn fives(width: Int, height: Int) -> Grid<Int> { Grid.filled(width, height, 5) }
+
+test "the first refusal that applies is given, and the operation isn't called" {
+  (samples, border, first): (List<Grid<Int>>, Size, Problem) = each(
+    ([fives(14, 14), fives(6, 14)], 7, :sample_under_smallest_tile(1)),
+    ([fives(14, 14)], 7, :samples_too_small(Border.all(6))),
+    ([fives(14, 14)], 3, :too_few_cuts),
+    ([fives(15, 15)], 3, :no_contrast),
+  )
+
+  var calls = 0
+  _ = examine(samples, tiler_of(border, smallest: 7), (grid, _) => {
+    calls += 1
+    grid
+  }) catch e {
+    expect e == first and calls == 0
+    return
+  }
+
+  panic("the call wasn't refused")
 }
 
 test "samples that can't test the border are refused" {

@@ -1,20 +1,9 @@
 // With edges that wrap, a border of half the sample shows each tile nearly all of it.
 import seams { Block, Border, Edge, Grid, Length, Options, Tiler, examine }
-import /src/examples { land, transpose, with_pair, wrapping_mean }
+import /src/examples { below_second_highest, land, transpose, with_pair, wrapping_mean }
 
 fn torus(border: Size) -> Tiler<Int> {
   Tiler { border: Border.all(border), x_edges: :wrap, y_edges: :wrap }
-}
-
-// It's global, but with a few ties for the highest, no one disturbance shows that.
-fn below_second_highest(grid: Grid<Int>) -> Grid<Int> {
-  var highest = Int.min_value(), second = Int.min_value()
-  for cell in grid.cells {
-    (highest, second) = (max(highest, cell), max(second, min(highest, cell)))
-  }
-
-  level = if grid.cells.size == 1 { highest } else { second }
-  Grid.filled_by(grid.width, grid.height, (x, y) => level - grid.at(x, y))
 }
 
 test "a global operation isn't approved, nor recommended or offered a border, by a tiler that wraps" {
