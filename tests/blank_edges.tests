@@ -25,7 +25,7 @@ test "blank margins don't hide wrong padding" {
   }
 }
 
-test "with the option off, nothing is added, and they do" {
+test "with no made-up samples, blank margins hide wrong padding" {
   options = Options<Int> { makes_up_samples: false }
   report =
     examine([shape()], padded_with(each(:constant(0), :wrap)), (grid, _) => box(grid), options)

@@ -9,7 +9,7 @@ test "a tiling of the user's own gives the whole result if it cuts between block
     == net(land())
 }
 
-test "one that cuts through a block is refused, and the operation isn't called" {
+test "a tiling that cuts through a block is refused, and the operation isn't called" {
   tiling = each(
     Tiling { widths: [30, 34], heights: [64] },
     Tiling { widths: [64], heights: [4, 2, 2, 56] },
@@ -185,7 +185,7 @@ test "a wrong tiler gets nothing on a sample that can test the reach, but not wh
       + "and it takes a larger sample to test that."
 }
 
-test "that isn't said if the sample can test whole blocks, or the tiler is right" {
+test "blocks aren't called untested if the sample can test them, or the tiler is right" {
   larger = examined([land(32, 32)], tiler_of(0, block: 8), grid => box(grid))
   expect larger.recommended == Border.all(8) and larger.signs == [:narrow_border(Border.all(8))]
 
@@ -193,7 +193,7 @@ test "that isn't said if the sample can test whole blocks, or the tiler is right
   expect right.is_enough() and right.signs == []
 }
 
-test "it's said beside other signs, but not of a reach that can't be tested either" {
+test "blocks are called untested beside other signs, but not if the reach can't be tested either" {
   tiler = Tiler { ..tiler_of(1, block: 8), borrows_corners: false }
   cornerless = examined([land(24, 24)], tiler, grid => box(grid))
   expect cornerless.signs == [:missing_corners, :untested_blocks(Border.all(8))]
@@ -246,7 +246,7 @@ test "a network's periods are offered as its block" {
   expect report.trials.any(trial => trial.tiling.widths.size == 64)
 }
 
-test "other edges are tried with that block if the user's don't work" {
+test "other edges are tried with a remedy's block if the user's don't work" {
   set_time_limit(120s)
 
   report =
@@ -255,7 +255,7 @@ test "other edges are tried with that block if the user's don't work" {
   expect report.remedy == Tiler { ..tiler_of(8, block: 4), x_edges: :reflect, y_edges: :reflect }
 }
 
-test "so are corners, and edges that wrap" {
+test "corners and edges that wrap are tried with a remedy's block" {
   tiler = Tiler { ..tiler_of(4), borrows_corners: false }
   report = examined([land(48, 48)], tiler, wrapping_net)
   expect report.remedy == Tiler { ..tiler_of(8, block: 4), x_edges: :wrap, y_edges: :wrap }
@@ -313,7 +313,7 @@ test "a block that no one sample can test isn't offered, and the call isn't refu
   expect periods(report) == [(:x, 4), (:y, 4)] and report.remedy is none
 }
 
-test "nor is one whose border only a tiny sample needs" {
+test "a block isn't offered if only a tiny sample needs its border" {
   // A 7 takes the cell two above it.
   report = examine([tens(), tiny()], tiler_of(0), (grid, _) => {
     clear_odd_columns(Grid<Int>.filled_by(grid.width, grid.height, (x, y) => {

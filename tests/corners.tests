@@ -35,7 +35,7 @@ test "a large sample vouches for a border that it only needs cell by cell" {
   expect examine(samples, tiler, (grid, _) => spread(grid, offsets)).is_enough()
 }
 
-test "a box still needs its corners" {
+test "a box needs its corners" {
   tiler = Tiler<Int> { border: Border.all(1), borrows_corners: false }
   report = examine([tens()], tiler, (grid, _) => box_sum(grid, Border.all(1)))
   expect not report.is_enough() and report.signs == [:missing_corners] and report.made_up.is_empty()

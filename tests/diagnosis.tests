@@ -17,13 +17,13 @@ test "a tiler that's right shows no signs" {
   expect report.is_enough() and report.signs == [] and report.remedy is none
 }
 
-test "a narrow border" {
+test "a narrow border is named, and leaves errors at seams and corners" {
   report = diagnosed(Tiler { border: Border.all(1) }, blur)
   expect report.signs == [:narrow_border(Border.all(2))]
   expect report.count(:seam) > 0 and report.count(:corner) > 0 and report.count(:outer_edge) == 0
 }
 
-test "padding that isn't the operation's" {
+test "padding that isn't the operation's is called wrong edges" {
   edge: Edge<Int> = each(:reflect, :mirror, :wrap, :constant(0))
   report = diagnosed(Tiler { border: Border.all(2), x_edges: edge }, blur)
   expect report.signs == [:wrong_edges] and report.recommended is none
@@ -39,7 +39,7 @@ test "padding once isn't the same as padding for each pass" {
   expect report.remedy == Tiler<Int> { border: Border { left: 1, right: 1 } }
 }
 
-test "a map that wraps, with a tiler that doesn't" {
+test "a map that wraps gets a remedy that wraps, if the tiler doesn't" {
   report = diagnosed(Tiler { border: Border.all(1) }, wrapping_sum)
   expect report.signs == [:wrong_edges, :wraps_around(:x)] and report.recommended is none
   expect report.remedy == Tiler<Int> { border: Border { left: 1 }, x_edges: :wrap }
@@ -47,7 +47,7 @@ test "a map that wraps, with a tiler that doesn't" {
   expect report.trials.all(trial => trial.errors.count(:outer_edge) == trial.errors.wrong_count())
 }
 
-test "an index that spills into the row before" {
+test "an index that spills into the row before is said to wrap, and has no remedy" {
   report = diagnosed(Tiler { border: Border.all(1) }, grid => {
     Grid.filled_by(grid.width, grid.height, (x, y) => grid.cells[max(y * grid.width + x - 1, 0)])
   })
@@ -112,14 +112,14 @@ test "a glider needs corners, even if it's far from the probes and the larger ti
   expect report.signs == [:missing_corners] and report.remedy == torus
 }
 
-test "three faults at once" {
+test "three faults at once each get their sign, and one remedy" {
   report =
     diagnosed(Tiler { border: Border.all(1), y_edges: :mirror, borrows_corners: false }, blur)
   expect report.signs == [:narrow_border(Border.all(2)), :missing_corners, :wrong_edges]
   expect report.remedy == Tiler<Int> { border: Border.all(2), y_edges: :nearest }
 }
 
-test "a pattern that starts again in each tile, and its cure" {
+test "a pattern that starts again in each tile is cured by a block, or by its place" {
   tiler = Tiler<Int> { border: Border.all(2) }
   report = diagnosed(tiler, grid => add_stripes(blur(grid)))
   needed = Border { left: 4, right: 4, up: 2, down: 2 }
@@ -161,7 +161,7 @@ test "wrong padding is still seen beside a pattern" {
   expect report.signs is [:wrong_edges, :position_dependence(_)] and report.remedy is none
 }
 
-test "a value that's taken from the whole piece" {
+test "a value that's taken from the whole piece is called global" {
   edge: Edge<Int> = each(:clip, :wrap, :nearest)
   report =
     diagnosed(Tiler { border: Border.all(2), x_edges: edge, y_edges: edge }, subtract_from_max)
@@ -256,7 +256,7 @@ test "the example of a global influence is along the axis where no border can be
       == 3
 }
 
-test "a result that depends on the piece's size" {
+test "a result that depends on the piece's size is unexplained" {
   report = diagnosed(Tiler { border: Border.all(2) }, grid => {
     Grid.filled_by(grid.width, grid.height, (x, y) => grid.at(x, y) + grid.width)
   })
@@ -264,7 +264,7 @@ test "a result that depends on the piece's size" {
   expect report.signs == [:unexplained] and report.recommended is none
 }
 
-test "an influence that takes two cells to show" {
+test "an influence that takes two cells to show is called hidden" {
   // The result is 1 just right of a pair of 1s, which no single disturbance of a flat grid makes.
   pair = Grid<Int>.filled_by(40, 1, (x, _) => Int(x == 9 or x == 10))
   tiler = Tiler<Int> { border: Border { left: 1 } }

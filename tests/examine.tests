@@ -93,7 +93,7 @@ test "a cell that only a seam makes wrong isn't put down to the outer edge alone
   expect trials[1].errors.picture() == "E.*.\n....\n*.+.\n...."
 }
 
-test "nor is one whose border stops short of the padding, because its tile starts at a seam" {
+test "a cell whose border stops short of the padding, from a seam, isn't put down to the edge alone" {
   tiler = Tiler<Int> { border: Border { left: 1 }, x_edges: :wrap }
   trials = examine([noise(6, 1)], tiler, (grid, _) => add_around(grid, -2, 0)).trials
     .filter(trial => trial.sample == 0)

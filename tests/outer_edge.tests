@@ -19,7 +19,7 @@ test "a network that's cut off its blocks has no errors at the outer edge" {
   expect report.recommended is none and report.remedy == Tiler { ..tiler, block: fours() }
 }
 
-test "nor has one whose border splits its blocks" {
+test "a network whose border splits its blocks has no errors at the outer edge" {
   set_time_limit(120s)
 
   tiler = Tiler<Int> { border: Border.all(10), block: fours() }
@@ -28,20 +28,20 @@ test "nor has one whose border splits its blocks" {
   expect report.recommended == Border.all(8) and report.remedy is none
 }
 
-test "wrong padding is still at the outer edge" {
+test "wrong padding's errors are at the outer edge" {
   tiler = Tiler<Int> { border: Border.all(1), x_edges: :constant(0), y_edges: :constant(0) }
   report = examine([land()], tiler, (grid, _) => box_sum(grid, tiler.border))
   expect zones(report) == [(:outer_edge, 2772)]
 }
 
-test "so are the errors of a blur that wraps, though a single tile that clips has none" {
+test "a wrapping blur's errors are at the outer edge, though a single tile that clips has none" {
   set_time_limit(120s)
 
   report = examine([land()], Tiler<Int> { border: Border.all(5) }, (grid, _) => wrapping_mean(grid))
   expect zones(report) == [(:outer_edge, 8519)] and report.trials[0].errors.wrong_count() == 0
 }
 
-test "marks stay if influence wraps, even where it takes a remedy with another block to tell" {
+test "errors stay at the outer edge if influence wraps, even if only another block shows that" {
   // Each pair of rows takes the first one's cells from ten to the left, which is far for this
   // width.
   report = examine([land(32, 16)], Tiler<Int> { border: Border { left: 10 } }, (grid, _) => {

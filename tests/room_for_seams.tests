@@ -13,11 +13,11 @@ test "a pooling network doesn't pass with a smallest tile of half the sample" {
   expect examined([land()], tiler_of(24, smallest: 32), deep) fails :too_few_cuts
 }
 
-test "nor does a ramp whose period fits the only seam" {
+test "a ramp doesn't pass because its period fits the only seam" {
   expect examined([land(30, 30)], tiler_of(0, block: 8, smallest: 12), ramp) fails :too_few_cuts
 }
 
-test "no remedy is offered from such a sample" {
+test "no remedy is offered from a sample with one place for a seam" {
   expect examined(
     [land(14, 24)],
     tiler_of(1, smallest: 7),
@@ -25,7 +25,7 @@ test "no remedy is offered from such a sample" {
   ) fails :too_few_cuts
 }
 
-test "nor are errors called unexplained where there's no room to show any" {
+test "errors aren't called unexplained where there's no room to show any" {
   expect examined(
     [land()],
     tiler_of(0, smallest: 32),
@@ -42,7 +42,7 @@ test "a right tiler needs a second place for a seam too" {
   expect examined([land(15, 15)], tiler_of(3, smallest: 7), grid => box(grid, 3)).is_enough()
 }
 
-test "two places show the network and the ramp failing" {
+test "two places for a seam show a pooling network and a ramp failing" {
   set_time_limit(120s)
 
   network = examined([land(65, 65)], tiler_of(24, smallest: 32), deep)
@@ -52,7 +52,7 @@ test "two places show the network and the ramp failing" {
   expect not ramped.is_enough() and ramped.recommended is none
 }
 
-test "one place is enough if the smallest tile is no longer than the block" {
+test "one place for a seam is enough if the smallest tile is no longer than the block" {
   expect examined(
     [land(16, 16)],
     tiler_of(0, block: 8, smallest: each(7, 8)),
@@ -60,7 +60,7 @@ test "one place is enough if the smallest tile is no longer than the block" {
   ).is_enough()
 }
 
-test "the sample that has two places has to be the one that tests the border" {
+test "the sample that has two places for a seam has to be the one that tests the border" {
   tiler = Tiler<Int> { border: Border { up: 3 }, smallest_tile: TileSize { width: 7 } }
   expect examine([land(14, 8), land(15, 7)], tiler, (grid, _) => grid) fails :too_few_cuts
 }

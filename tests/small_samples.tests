@@ -16,7 +16,7 @@ test "a border above that only a tiny sample needs is refused" {
     == Border { up: 2 }
 }
 
-test "so is one in a remedy, though the user's own edges fail on the large sample" {
+test "a remedy's border that only a tiny sample needs is refused, though the large one fails too" {
   tiler = Tiler<Int> { border: Border { left: 1 }, x_edges: :constant(0) }
   refused = refused_border([tens(), tiny()], tiler, grid => {
     box_sum(replace_sevens(grid, 0, -2), tiler.border)

@@ -16,7 +16,7 @@ test "a tiling of the user's own gives the whole result if no tile is under the 
   }) == wide(land())
 }
 
-test "one with such a tile is refused whatever its border, and the operation isn't called" {
+test "a tiling with a tile under the smallest is refused, and the operation isn't called" {
   tiling =
     each(Tiling { widths: [6, 58], heights: [64] }, Tiling { widths: [64], heights: [58, 6] })
   var calls = 0
@@ -28,7 +28,7 @@ test "one with such a tile is refused whatever its border, and the operation isn
   expect calls == 0
 }
 
-test "so is a sample that's under the smallest tile" {
+test "a sample that's under the smallest tile is refused, and the operation isn't called" {
   var calls = 0
   expect examine([land(), each(land(6, 64), land(64, 6))], tiler_of(3, smallest: 7), (grid, _) => {
     calls += 1
@@ -52,14 +52,14 @@ test "a filter that needs its whole window passes, in strips as thin as that" {
   expect report.trials.any(trial => trial.tiling.heights == strips)
 }
 
-test "without a smallest tile, its failure ends the call" {
+test "without a smallest tile, an operation's failure on a thin piece ends the call" {
   expect examine([land()], Tiler<Int> { border: Border.all(3) }, (grid, _) => {
     check_size(grid, TileSize { width: 7, height: 7 })
     wide(grid)
   }) fails TooThin { .. }
 }
 
-test "a narrow border is found, and its errors are put down to seams" {
+test "with a smallest tile, a narrow border is found, and its errors are put down to seams" {
   report = examined([land()], tiler_of(each(0, 2), smallest: 7), wide)
   expect not report.is_enough() and report.recommended == Border.all(3)
   expect report.signs == [:narrow_border(Border.all(3))]
@@ -94,7 +94,7 @@ test "a signal has a smallest tile on one axis" {
   expect report.trials.any(trial => trial.tiling.widths == List<Length>.filled(17, 11) + [13])
 }
 
-test "strips are whole blocks too" {
+test "strips that hold the smallest tile are whole blocks too" {
   tiler = Tiler { ..tiler_of(8, smallest: 12), block: Block { width: 4, height: 4 } }
   report = examined([land()], tiler, net)
   expect report.is_enough()
@@ -113,7 +113,7 @@ fn add_column(grid: Grid<Int>) -> Grid<Int> {
   Grid.filled_by(grid.width, grid.height, (x, y) => grid.at(x, y) + x)
 }
 
-test "position dependence is still found" {
+test "position dependence is found with a smallest tile" {
   report = examined([land()], tiler_of(0, smallest: 7), add_column)
   expect not report.is_enough() and report.recommended is none and report.remedy is none
   expect report.signs is [:position_dependence(shift)] and shift.axis == :x and shift.period is none
@@ -156,7 +156,7 @@ test "a pattern doesn't pass because it happens to fit the only seam that there'
     .is_enough()
 }
 
-test "nor because all the shifted seams were joined away" {
+test "a pattern doesn't pass because all the shifted seams were joined away" {
   tiler = Tiler<Int> {
     border: Border {},
     block: Block { height: 2 },
@@ -298,7 +298,7 @@ test "a sum that mirrors needs a left border, though only the thinnest last tile
   expect examined([land(1000, 64)], mended, grid => mirrored_sum(grid, 10)).is_enough()
 }
 
-test "that's found with any seed" {
+test "a mirrored sum's need for a left border is found with any seed" {
   set_time_limit(120s)
 
   options = Options<Int> { seed: each(1..=20) }

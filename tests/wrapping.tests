@@ -35,7 +35,7 @@ type Across = Int where 20 <= it <= 40
 type Short = Int where 1 <= it <= 3
 type Fraction = Int where 0 <= it <= 7
 
-test "no tiler that wraps passes for it, whatever the size, the block, the border and the axis" (
+test "no tiler that wraps passes for a global operation, whatever the size, block, border and axis" (
   size: Across,
   at: Fraction,
   length: Short,
