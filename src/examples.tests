@@ -31,6 +31,10 @@ pub fn add_stripes(grid: Grid<Int>, first_column: Int = 0) -> Grid<Int> {
   Grid.filled_by(grid.width, grid.height, (x, y) => grid.at(x, y) + (first_column + x).floor_mod(4))
 }
 
+pub fn add_column(grid: Grid<Int>) -> Grid<Int> {
+  Grid.filled_by(grid.width, grid.height, (x, y) => grid.at(x, y) + x)
+}
+
 pub fn clear_odd_columns(grid: Grid<Int>, first_column: Int = 0) -> Grid<Int> {
   Grid.filled_by(grid.width, grid.height, (x, y) => {
     if (first_column + x).floor_mod(2) == 1 { 0 } else { grid.at(x, y) }
@@ -105,8 +109,35 @@ pub fn pool(grid: Grid<Int>, width: Length, height: Length) -> Grid<Int> {
   Grid.filled_by(grid.width, grid.height, (x, y) => sums.at(x / width, y / height))
 }
 
+pub fn pool_8(grid: Grid<Int>) -> Grid<Int> { pool(grid, 8, 8) }
+
 // A small pooling network.
 pub fn net(grid: Grid<Int>) -> Grid<Int> { box(pool(box(grid), 4, 4)) }
+
+// Marks each 2 that has a 1 at this offset.
+pub fn find_pairs(grid: Grid<Int>, dx: Int, dy: Int) -> Grid<Bool> {
+  Grid.filled_by(
+    grid.width,
+    grid.height,
+    (x, y) => grid.at(x, y) == 2 and grid.get(x + dx, y + dy) == 1,
+  )
+}
+
+// Turns a 7 into an 8 if there's an 8 at any of these offsets from it.
+pub fn spread(grid: Grid<Int>, offsets: [(Int, Int)]) -> Grid<Int> {
+  Grid.filled_by(grid.width, grid.height, (x, y) => {
+    is_caught = grid.at(x, y) == 7 and offsets.any(((dx, dy)) => grid.get(x + dx, y + dy) == 8)
+    if is_caught { 8 } else { grid.at(x, y) }
+  })
+}
+
+// Puts a 7 at (x, y), and an 8 at each of the offsets from it.
+pub fn with_feature(take grid: Grid<Int>, x: Int, y: Int, offsets: [(Int, Int)]) -> Grid<Int> {
+  var sample = take grid
+  sample.set(x, y, 7)
+  for (dx, dy) in offsets { sample.set(x + dx, y + dy, 8) }
+  sample
+}
 
 pub fn transpose(grid: Grid<Int>) -> Grid<Int> {
   Grid.filled_by(grid.height, grid.width, (x, y) => grid.at(y, x))

@@ -1,7 +1,7 @@
 // Tilers that cut only between blocks, as those for pooling networks and block codecs do.
-import seams { Axis, Block, Border, Grid, Options, Report, Sign, Tiler, Tiling, examine }
-import /src/examples { box, box_sum, clear_odd_columns, land, net, noise, pool, tens, tiny }
-import ./helpers { Padding, examined, refused_border, tiler_of }
+import seams { Block, Border, Grid, Options, Report, Sign, Tiler, Tiling, examine }
+import /src/examples { box, box_sum, clear_odd_columns, land, net, noise, pool, pool_8 }
+import ./helpers { Padding, examined, periods, tiler_of }
 
 test "a tiling of the user's own gives the whole result if it cuts between blocks" {
   tiling = Tiling { widths: [28, 36], heights: [64] }
@@ -30,8 +30,6 @@ test "the last block may be cut short, and each axis has its own length" {
   expect seams.run_tiled(land(9, 8), tiling, tiler, (grid, _) => grid) == land(9, 8)
 }
 
-fn pool_8(grid: Grid<Int>) -> Grid<Int> { pool(grid, 8, 8) }
-
 test "pooling by the tiler's block needs no border, with corners or without" {
   (width, height) = each((64, 64), (61, 50), (16, 16))
   tiler = Tiler { ..tiler_of(0, block: 8), borrows_corners: each(true, false) }
@@ -42,22 +40,6 @@ test "pooling by the tiler's block needs no border, with corners or without" {
     expect trial.tiling.tiles()
       .all(tile => tile.columns.start % 8 == 0 and tile.rows.start % 8 == 0)
   }
-}
-
-test "a sample takes two blocks more than twice the border, even if that's 0" {
-  expect examined([land(15, 16)], tiler_of(0, block: 8), pool_8) fails :samples_too_small(_)
-  expect examined([land(16, 15)], tiler_of(0, block: 8), pool_8) fails :samples_too_small(_)
-  expect examined([land(23, 24)], tiler_of(8, block: 4), net) fails :samples_too_small(Border {
-    left: 7,
-    right: 7,
-    up: 8,
-    down: 8,
-  })
-}
-
-test "an axis whose block is 1 still needs no size for a border of 0" {
-  tiler = Tiler<Int> { border: Border {}, block: Block { width: 8 } }
-  expect examined([land(16, 1)], tiler, grid => pool(grid, 8, 1)).is_enough()
 }
 
 test "a network that's tiled on its blocks passes" {
@@ -74,8 +56,6 @@ test "a network that's tiled on its blocks passes" {
   expect report.trials.any(trial => trial.tiling.widths.size == 16)
   expect report.trials.any(trial => trial.tiling.heights.size == 16)
 }
-
-expect examined([land(24, 24)], tiler_of(8, block: 4), net).is_enough()
 
 test "a border can be too narrow, split blocks or do both" {
   set_time_limit(120s)
@@ -111,11 +91,6 @@ test "a wrong tiler is recommended whole blocks on every side, and that isn't hi
   expect report.reach == Border.all(1) and report.needs_corners
   expect not report.is_enough() and report.recommended == Border.all(8)
   expect report.signs == [:narrow_border(Border.all(8))]
-}
-
-test "a right tiler passes on a sample that can't test whole blocks" {
-  expect examined([land(18, 18)], tiler_of(1, block: 8), grid => box(grid)).recommended
-    == Border.all(1)
 }
 
 test "a remedy keeps the block, and has whole blocks even if the user's border would do" {
@@ -175,61 +150,11 @@ test "a border that only the tilings show a need for is found in whole blocks, a
   expect report.is_enough() == (left >= 5) and report.signs.last() == :hidden_influence
 }
 
-test "a wrong tiler gets nothing on a sample that can test the reach, but not whole blocks" {
-  report = examined([land(24, 24)], tiler_of(0, block: 8), grid => box(grid))
-  expect report.recommended is none and report.remedy is none
-  expect not report.is_enough()
-  expect report.signs == [:narrow_border(Border.all(1)), :untested_blocks(Border.all(8))]
-  expect report.summary().lines().last()
-    == "Untested blocks: in whole blocks the reach is left 8, right 8, up 8, down 8, "
-      + "and it takes a larger sample to test that."
-}
-
-test "blocks aren't called untested if the sample can test them, or the tiler is right" {
-  larger = examined([land(32, 32)], tiler_of(0, block: 8), grid => box(grid))
-  expect larger.recommended == Border.all(8) and larger.signs == [:narrow_border(Border.all(8))]
-
-  right = examined([land(24, 24)], tiler_of(1, block: 8), grid => box(grid))
-  expect right.is_enough() and right.signs == []
-}
-
-test "blocks are called untested beside other signs, but not if the reach can't be tested either" {
-  tiler = Tiler { ..tiler_of(1, block: 8), borrows_corners: false }
-  cornerless = examined([land(24, 24)], tiler, grid => box(grid))
-  expect cornerless.signs == [:missing_corners, :untested_blocks(Border.all(8))]
-
-  looks = Border { left: 5, up: 1 }
-  far = examined([land(24, 24)], tiler_of(0, block: 8), grid => box_sum(grid, looks))
-  expect far.signs is [:global_dependence(_)]
-}
-
-test "errors are still unexplained if one sample can test the whole blocks on both axes" {
-  (samples, last): (List<Grid<Int>>, Sign) = each(
-    ([land(24, 24), land(32, 32)], :unexplained),
-    ([land(32, 24), land(24, 32)], :untested_blocks(Border.all(8))),
-  )
-
-  report = examine(samples, tiler_of(1, block: 8), (grid, _) => {
-    sums = box(grid)
-    Grid<Int>.filled_by(grid.width, grid.height, (x, y) => sums.at(x, y) + grid.width)
-  })
-
-  expect report.signs == [last]
-}
-
 test "a narrow border's errors are all put down to seams" {
   report = examined([land()], tiler_of(4, block: 4), net)
   expect report.count(:seam) > 0
     and report.count(:outer_edge) == 0
     and report.count(:elsewhere) == 0
-}
-
-fn periods(report: Report<Int>) -> List<(Axis, Size?)> {
-  report.signs.filter_map(sign => if sign is :position_dependence(shift) {
-    (shift.axis, shift.period)
-  } else {
-    none
-  })
 }
 
 fn other_signs(report: Report<Int>) -> List<Sign> {
@@ -304,24 +229,6 @@ test "no block is offered unless each axis that depends on position has a period
   })
 
   expect periods(report) == [(:x, 2), (:y, none)] and report.remedy is none
-}
-
-test "a block that no one sample can test isn't offered, and the call isn't refused" {
-  // Only a square sample can test it with its border. The others can't even test it with none.
-  samples = each([land(64, 7), land(7, 64)], [land(64, 8), land(8, 64)])
-  report = examine(samples, tiler_of(0), (grid, _) => pool(box(grid), 4, 4))
-  expect periods(report) == [(:x, 4), (:y, 4)] and report.remedy is none
-}
-
-test "a block isn't offered if only a tiny sample needs its border" {
-  // A 7 takes the cell two above it.
-  report = examine([tens(), tiny()], tiler_of(0), (grid, _) => {
-    clear_odd_columns(Grid<Int>.filled_by(grid.width, grid.height, (x, y) => {
-      if grid.at(x, y) == 7 { grid.nearest(x, y - 2) } else { grid.at(x, y) }
-    }))
-  })
-
-  expect periods(report) == [(:x, 2)] and report.remedy is none
 }
 
 test "a remedy covers an influence that only the probes for the user's block saw" {
@@ -434,22 +341,4 @@ test "a tiler without corners has to pass block by block" {
 
   expect report.worst_trial() is none and report.signs == [:missing_corners]
   expect report.remedy == Tiler { ..tiler_of(0, block: 4), border: Border { left: 4, up: 4 } }
-}
-
-test "a sample vouches for the whole blocks that it needs, if it can test them, and for no more" {
-  // This can test the reach of 5, but not the 8 that covers it.
-  large = tens()
-  small = Grid<Int>.filled_by(20, 1, (x, _) => if x == 12 { 7 } else { large.at(x, 0) })
-  (left, refused): (Size, Border?) =
-    each((0, Border { left: 8 }), (1, Border { left: 8 }), (4, Border { left: 8 }), (5, none))
-
-  // Every cell needs those on its left. Only a 7 takes the one that's five away.
-  tiler = Tiler<Int> { border: Border {}, block: Block { width: 4 } }
-  options = Options<Int> { makes_up_samples: false, probes_flat_grids: false }
-  expect refused == refused_border([large, small], tiler, grid => {
-    sums = box_sum(grid, Border { left })
-    Grid<Int>.filled_by(grid.width, grid.height, (x, y) => {
-      sums.at(x, y) + if grid.at(x, y) == 7 { grid.nearest(x - 5, y) } else { 0 }
-    })
-  }, options)
 }

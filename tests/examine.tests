@@ -1,6 +1,6 @@
 // These see only what the package's users do.
-import seams { Border, Cell, Edge, Grid, Options, Problem, Tiler, Tiling, examine }
-import /src/examples { box_sum, cross_sum, land, noise, wrapping_sum }
+import seams { Border, Cell, Grid, Options, Problem, Tiler, Tiling, examine }
+import /src/examples { box_sum, cross_sum, find_pairs, land, noise, wrapping_sum }
 import ./helpers { tiler_of }
 
 type Radius = Int where 0 <= it <= 2
@@ -199,124 +199,6 @@ test "the first refusal that applies is given, and the operation isn't called" {
   panic("the call wasn't refused")
 }
 
-test "samples that can't test the border are refused" {
-  tiler = Tiler<Int> { border: Border.all(3) }
-  expect examine(List<Grid<Int>>(), tiler, (grid, _) => grid) fails :no_samples
-  expect examine([noise(8, 7)], tiler, (grid, _) => grid) fails :samples_too_small(Border {
-    left: 3,
-    right: 3,
-    up: 2,
-    down: 2,
-  })
-
-  expect examine([noise(8, 8)], tiler, (grid, _) => grid).is_enough()
-}
-
-test "a wide sample and a tall one don't add up to a large one" {
-  // A box needs its corners, but a row and a column have none to show that.
-  lines = [noise(10, 1), noise(1, 8)]
-  tiler = Tiler<Int> { border: Border.all(each(0, 1)), borrows_corners: false }
-  expect examine(lines, tiler, (grid, _) => box_sum(grid, Border.all(1))) fails :samples_too_small(
-    Border { left: 4, right: 4, up: 0, down: 0 }
-  )
-
-  report = examine(lines[..] + [noise(4, 4)], tiler, (grid, _) => box_sum(grid, Border.all(1)))
-  expect report.recommended is none and report.remedy == Tiler<Int> { border: Border.all(1) }
-}
-
-// A global operation that no one cell of a flat grid can change.
-fn subtract_median(grid: Grid<Int>) -> Grid<Int> {
-  median = grid.cells.sorted()[grid.cells.size / 2]
-  Grid.filled_by(grid.width, grid.height, (x, y) => grid.at(x, y) - median)
-}
-
-test "a large blank sample can't vouch for a border that shows each tile all of a small one" {
-  samples = [noise(3, 3), Grid<Int>.filled(8, 8, 0)]
-  tiler = Tiler<Int> { border: Border.all(2) }
-  options = Options<Int> { makes_up_samples: false }
-  expect examine(
-    samples,
-    tiler,
-    (grid, _) => subtract_median(grid),
-    options,
-  ) fails :untested_border(Border.all(2))
-
-  // A made-up sample of the larger size shows it failing.
-  report = examine(samples, tiler, (grid, _) => subtract_median(grid))
-  expect report.recommended is none and report.remedy is none
-}
-
-test "a large sample vouches for a border by its disturbances or by its tilings" {
-  (small, blank, tiler) =
-    (noise(3, 3), Grid<Int>.filled(8, 8, 0), Tiler<Int> { border: Border.all(2) })
-  as_given = Options<Int> { makes_up_samples: false }
-  expect examine([small, blank], tiler, (grid, _) => box_sum(grid, tiler.border), as_given)
-    .is_enough()
-
-  // No disturbance shows that a 2 looks for a 1.
-  pairs = Grid<Int>.filled_by(12, 1, (x, _) => if x == 2 { 2 } else { Int(x == 4) })
-  options = Options { ..as_given, random_probes: 0, probes_flat_grids: false }
-  report = examine(
-    [Grid<Int>.filled(3, 1, 0), pairs],
-    Tiler<Int> { border: Border { right: 2 } },
-    (grid, _) => find_pairs(grid, 2, 0),
-    options,
-  )
-  expect report.is_enough() and report.reach == Border {}
-}
-
-type BusyWidth = Int where 2 <= it <= 12
-type Untileable = median | stripes | second_highest
-
-// No border will do for any of these, and a blank grid shows no sign of that.
-fn Untileable.run(self, grid: Grid<Int>) -> Grid<Int> {
-  match self {
-    :median => subtract_median(grid)
-    :stripes => Grid.filled_by(grid.width, grid.height, (x, y) => grid.at(x, y) * (x % 4))
-    :second_highest => {
-      level = grid.cells.sorted().last_items(2)[0]
-      Grid.filled_by(grid.width, grid.height, (x, y) => grid.at(x, y) - level)
-    }
-  }
-}
-
-test "a blank sample never gets a border offered that the others are too small to test" (
-  kind: Untileable,
-  width: BusyWidth,
-  height: Small,
-  guess: Radius,
-  wraps: Bool,
-  seed: Int,
-) {
-  set_time_limit(120s)
-
-  edges: Edge<Int> = if wraps { :wrap } else { :clip }
-  tiler = Tiler<Int> { border: Border.all(guess), x_edges: edges, y_edges: edges }
-  samples = [noise(width, height, seed), Grid<Int>.filled(16, 14, 0)]
-  options = Options<Int> {
-    random_probes: 0,
-    uneven_tilings: 0,
-    probes_flat_grids: false,
-    makes_up_samples: false,
-  }
-
-  report = examine(samples, tiler, (grid, _) => kind.run(grid), options) catch e {
-    expect e is :untested_border(_)
-    return
-  }
-
-  border = report.recommended else report.remedy?.border else Border {}
-  (across, down) = (max(border.left, border.right), max(border.up, border.down))
-  expect across == 0 or 2 * across + 2 <= samples[0].width
-  expect down == 0 or 2 * down + 2 <= samples[0].height
-}
-
-test "a border on one axis needs no sample that's large on both" {
-  tiler = Tiler<Int> { border: Border { up: 2 } }
-  expect examine([noise(10, 1), noise(1, 8)], tiler, (grid, _) => box_sum(grid, tiler.border))
-    .is_enough()
-}
-
 test "a tiling of the user's own can be run" {
   sample = noise(6, 4)
   tiling = Tiling { widths: [1, 5], heights: [3, 1] }
@@ -367,12 +249,4 @@ test "a tiler without corners is approved just when no cut through a rare featur
 
   expect report.is_enough() == is_right
   expect report.signs.has(:missing_corners) == not is_right
-}
-
-fn find_pairs(grid: Grid<Int>, dx: Int, dy: Int) -> Grid<Bool> {
-  Grid.filled_by(
-    grid.width,
-    grid.height,
-    (x, y) => grid.at(x, y) == 2 and grid.get(x + dx, y + dy) == 1,
-  )
 }

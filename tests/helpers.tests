@@ -1,5 +1,7 @@
 // Tilers, and ways to call `examine`, that the tests share.
-import seams { Block, Border, Edge, Grid, Length, Options, Place, Report, TileSize, Tiler, examine }
+import seams {
+  Axis, Block, Border, Edge, Grid, Length, Options, Place, Report, TileSize, Tiler, examine,
+}
 
 // A tiler that's the same on every side and along both axes.
 pub fn tiler_of(border: Size, block: Length = 1, smallest: Length = 1) -> Tiler<Int> {
@@ -73,4 +75,13 @@ pub fn refused_border(
 ) -> Border? {
   _ = examined(samples, tiler, operation, options) catch :untested_border(border) { return border }
   none
+}
+
+// The axis and the period of each sign of position dependence.
+pub fn periods(report: Report<Int>) -> List<(Axis, Size?)> {
+  report.signs.filter_map(sign => if sign is :position_dependence(shift) {
+    (shift.axis, shift.period)
+  } else {
+    none
+  })
 }

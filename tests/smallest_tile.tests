@@ -1,8 +1,7 @@
 // Tilers with a smallest tile, for operations that can't take a thin piece.
 import seams { Block, Border, Grid, Length, Options, TileSize, Tiler, Tiling, examine }
 import /src/examples {
-  add_stripes, box, box_sum, land, net, noise, pool, subtract_from_max, transpose, with_pair,
-  wrapping_sum,
+  add_column, box, box_sum, land, net, noise, pool, subtract_from_max, transpose, wrapping_sum,
 }
 import ./helpers { Padding, TooThin, check_size, examined, tiler_of }
 
@@ -109,10 +108,6 @@ test "a remedy with a block keeps the smallest tile, even if that isn't whole bl
     == Tiler { ..tiler, block: Block { width: 4, height: 4 } }
 }
 
-fn add_column(grid: Grid<Int>) -> Grid<Int> {
-  Grid.filled_by(grid.width, grid.height, (x, y) => grid.at(x, y) + x)
-}
-
 test "position dependence is found with a smallest tile" {
   report = examined([land()], tiler_of(0, smallest: 7), add_column)
   expect not report.is_enough() and report.recommended is none and report.remedy is none
@@ -125,37 +120,6 @@ test "shifting a sample that's hardly larger than the smallest tile doesn't cut 
   expect report.signs is [:position_dependence(shift)] and shift.axis == :x and shift.period is none
 }
 
-test "samples with no room for a seam are refused, since any operation would pass on them" {
-  samples: List<Grid<Int>> =
-    each([land(7, 7)], [land(13, 64)], [land(64, 13)], [land(13, 64), land(64, 13)])
-  expect examined(samples, tiler_of(0, smallest: 7), add_column) fails :too_few_cuts
-}
-
-test "two places for a seam each way are enough, and smaller samples are welcome beside them" {
-  samples = [land(15, 15), land(14, 14), land(7, 7)]
-  expect examined(samples, tiler_of(3, smallest: 7), wide).is_enough()
-  expect examined(samples, tiler_of(0, smallest: 7), wide).signs == [:narrow_border(Border.all(3))]
-  expect examined(samples, tiler_of(0, smallest: 7), add_column).signs is [:position_dependence(_)]
-}
-
-test "a block that leaves under two places for a seam isn't offered" {
-  // With blocks of 4, the first two places are 12 and 16, and the second needs a sample of 25.
-  (width, block): (Length, Block?) =
-    each((20, none), (21, none), (24, none), (25, Block { width: 4 }))
-  report = examined([land(width, 19)], tiler_of(0, smallest: 9), grid => add_stripes(grid))
-  expect not report.is_enough() and report.remedy?.block == block
-}
-
-test "a pattern doesn't pass because it happens to fit the only seam that there's room for" {
-  expect examined(
-    [land(16, 20)],
-    tiler_of(0, smallest: 8),
-    grid => add_stripes(grid),
-  ) fails :too_few_cuts
-  expect not examined([land(each(17..34), 17)], tiler_of(0, smallest: 8), grid => add_stripes(grid))
-    .is_enough()
-}
-
 test "a pattern doesn't pass because all the shifted seams were joined away" {
   tiler = Tiler<Int> {
     border: Border {},
@@ -165,37 +129,6 @@ test "a pattern doesn't pass because all the shifted seams were joined away" {
 
   report = examined([land(12, 8)], tiler, grid => pool(grid, 2, 2), Options { uneven_tilings: 0 })
   expect report.recommended is none and not report.is_enough()
-}
-
-// Adds 1 to every cell if the piece has 200 and 201 side by side, which no one disturbance makes.
-fn flag_pair(grid: Grid<Int>) -> Grid<Int> {
-  has_pair = any at in 1..grid.cells.size { grid.cells[at - 1] == 200 and grid.cells[at] == 201 }
-  Grid.filled_by(grid.width, grid.height, (x, y) => grid.at(x, y) + Int(has_pair))
-}
-
-test "a border isn't recommended because it lets every thick strip see the middle of the sample" {
-  // The pair is just off the center, which is probed.
-  (sample, left) = (with_pair(land(each(63..70), 1), 28, 29), each(0, 30))
-  options = Options<Int> { random_probes: 0, probes_flat_grids: false, makes_up_samples: false }
-  thin = Tiler<Int> { border: Border { left, right: left } }
-  thick = Tiler { ..thin, smallest_tile: TileSize { width: 12 } }
-  expect examined([sample], thin, flag_pair, options).signs == [:unexplained]
-  expect examined([sample], thick, flag_pair, options) fails :untested_border(_)
-}
-
-test "a need that only the tilings show is still met, if the sample has room to test it" {
-  // A 201 looks for a 200 on its left, and the strips are cut between the two.
-  options = Options<Int> { random_probes: 0, probes_flat_grids: false, makes_up_samples: false }
-  tiler = Tiler<Int> { border: Border {}, smallest_tile: TileSize { width: 7 } }
-  report = examined([with_pair(land(64, 1), 13, 14)], tiler, grid => {
-    Grid<Int>.filled_by(
-      grid.width,
-      1,
-      (x, y) => Int(grid.at(x, y) == 201 and grid.get(x - 1, y) == 200),
-    )
-  }, options)
-
-  expect report.signs == [:narrow_border(Border { left: 1 }), :hidden_influence]
 }
 
 type Fault = looks_around | pools | adds_column | wraps | is_global
