@@ -15,11 +15,13 @@ import ./src/options as settings
 import ./src/probe
 import ./src/problem
 import ./src/report as reports
+import ./src/sample_size
 import ./src/search
 import ./src/shift
 import ./src/survey as surveys
 import ./src/tiler as tilers
 import ./src/tiling as tilings
+import ./src/vouching
 
 // What you supply.
 pub trait Cell = cell.Cell
@@ -68,18 +70,14 @@ pub fn examine<T: Cell, U: Cell, E>(
   }
 
   // No border is judged, recommended or offered as a remedy unless the samples can test it.
-  claim if succeeds {
-    search.is_testable(samples, tiler.border, tiler.block, tiler.smallest_tile)
-  }
+  claim if succeeds { sample_size.can_test_spec(samples, tiler) }
 
   claim if succeeds and result.recommended is some(border) {
-    border.covers(result.reach)
-      and search.is_testable(samples, border, tiler.block, tiler.smallest_tile)
+    border.covers(result.reach) and sample_size.can_test_spec(samples, Tiler { ..tiler, border })
   }
 
   claim if succeeds and result.remedy is some(other) {
-    result.recommended is none
-      and search.is_testable(samples, other.border, other.block, other.smallest_tile)
+    result.recommended is none and sample_size.can_test_spec(samples, other)
   }
 
   // It's whole blocks, except where a right tiler's own border is kept.
@@ -132,7 +130,7 @@ pub fn examine<T: Cell, U: Cell, E>(
       and surveys.is_met(seen, other)
       and search.is_within_search(seen, tiler.border, other)
       and benches.prepare(tried, options, operation, other.block, other.smallest_tile) returns tests
-      and search.is_needed(samples, tests, seen, other, operation)
+      and vouching.is_vouched_for_spec(samples, tests, seen, other, operation)
   }
 
   // No border is recommended or offered if only samples that are too small to test it need it.
@@ -140,10 +138,10 @@ pub fn examine<T: Cell, U: Cell, E>(
     seen = probe.probe(tried, options, operation, result.made_up.size, tiler.block)
     tests = benches.prepare(tried, options, operation, tiler.block, tiler.smallest_tile)
     (if result.recommended is some(border) {
-      search.is_needed(samples, tests, seen, Tiler { ..tiler, border }, operation)
+      vouching.is_vouched_for_spec(samples, tests, seen, Tiler { ..tiler, border }, operation)
     })
       and (if result.remedy is some(other) and other.block == tiler.block {
-        search.is_needed(samples, tests, seen, other, operation)
+        vouching.is_vouched_for_spec(samples, tests, seen, other, operation)
       })
   }
 
@@ -219,7 +217,11 @@ pub fn examine<T: Cell, U: Cell, E>(
     same_block = if result.remedy?.block == tiler.block { result.remedy } else { none }
     looks = result.recommended
       else same_block?.border
-      else diagnosis.zoning_reach(seen, tiler.border, search.widest_testable(samples, tiler.block))
+      else diagnosis.zoning_reach(
+        seen,
+        tiler.border,
+        sample_size.widest_testable(samples, tiler.block),
+      )
     is_narrow = (result.recommended else same_block?.border) is some(border)
       and not tiler.border.covers(border)
     zone: Zone = if wraps { :outer_edge } else if is_narrow { :seam_at_edge } else { :elsewhere }
@@ -246,8 +248,8 @@ pub fn examine<T: Cell, U: Cell, E>(
   if samples.is_empty() { fail Problem.no_samples }
   thin = samples.find_where(sample => not tiler.smallest_tile.fits_in(sample.width, sample.height))
   if thin is some(index) { fail Problem.sample_under_smallest_tile(index) }
-  search.check_testable(samples, tiler.border, tiler.block, tiler.smallest_tile)
-  limit = search.widest_testable(samples, tiler.block)
+  sample_size.check_testable(samples, tiler)
+  limit = sample_size.widest_testable(samples, tiler.block)
 
   all = made_up.with_made_up(samples, options)
   survey = probe.probe(all, options, operation, all.size - samples.size, tiler.block)
@@ -262,9 +264,9 @@ pub fn examine<T: Cell, U: Cell, E>(
 
   working = recommended else remedy?.tiler.border
   if working is some(border) {
-    search.check_testable(samples, border, tiler.block, tiler.smallest_tile)
     passed = remedy?.tiler else Tiler { ..tiler, border }
-    search.check_needed(samples, bench, survey, passed, operation)
+    sample_size.check_testable(samples, passed)
+    vouching.check_vouched_for(samples, bench, survey, passed, operation)
     prove benches.passes_every_tiling(all, options, passed, operation) by {
       prove bench.passes(passed, operation)
       benches.bench_stands_for_samples(bench, all, options, passed, operation)

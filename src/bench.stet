@@ -6,9 +6,10 @@ import ./comparison { find_right_uncut, map_tiling, tiling_passes, try_tiling }
 import ./error_map {
   ErrorMap, Zone, Zoning, edge_is_spared, is_edge_wrong_in, is_map_of, is_zoned, zoning_for,
 }
-import ./grid { Grid, Length }
+import ./grid { Grid }
 import ./options { Options }
 import ./problem { Problem }
+import ./sample_size { keeps_strips_apart, size_along }
 import ./tiler { Place, Tiler, run_tiled, run_whole }
 import ./tiling { TileSize, Tiling, has_latest_cuts, has_strips, tilings_to_try }
 
@@ -415,37 +416,6 @@ pub fn Bench.attempt_strictly<T: Cell, U: Cell, E>(
 
   passed = try @attempt(tiler, operation)
   if tiler.borrows_corners or @try_blocks(tiler, operation) { passed } else { none }
-}
-
-pub fn size_along<T: Cell>(sample: Grid<T>, axis: Axis) -> Length {
-  if axis is :x { sample.width } else { sample.height }
-}
-
-// Whether the sample is large enough to test a border of this width along the axis.
-pub fn can_test<T: Cell>(sample: Grid<T>, axis: Axis, width: Size, block: Block) -> Bool {
-  (size, length) = (size_along(sample, axis), block.length(axis))
-  (width == 0 and length == 1) or 2 * width + 2 * length <= size
-}
-
-// Whether the sample's first and last strips have no cell in common, with a border of this width
-// along the axis. If they have, the border may pass just because every tile sees those cells.
-pub fn keeps_strips_apart<T: Cell>(
-  sample: Grid<T>,
-  axis: Axis,
-  width: Size,
-  tiler: Tiler<T>,
-) -> Bool {
-  // It's never less than a sample needs to test that width, and with thin strips it's no more.
-  claim if result { can_test(sample, axis, width, tiler.block) }
-  claim if tiler.smallest_tile.length(axis) == 1 and width > 0 {
-    result == can_test(sample, axis, width, tiler.block)
-  }
-
-  size = size_along(sample, axis)
-  least = tiler.smallest_tile.length(axis)
-  strip = least.round_up(tiler.block.length(axis))
-  joined = if size % strip < least { size % strip } else { 0 }
-  2 * width + 2 * strip + joined <= size
 }
 
 // Leaves out the samples that are under this size along the axis.

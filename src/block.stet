@@ -63,12 +63,3 @@ pub fn block_around(at: Int, length: Length, size: Length) -> Span {
   start = at - at % length
   Span { start, end: min(start + length, size) }
 }
-
-// Whether an axis of this size has two places between blocks with `least` cells on each side. That
-// isn't asked if a single block is a legal tile.
-pub fn has_room_for_seams(size: Length, block: Length, least: Length) -> Bool {
-  least <= block or size - least - least.round_up(block) >= block
-}
-
-// The widest border that leaves the first and last strips of a sample this size no cell in common.
-pub fn widest_within(size: Length, block: Length) -> Size { max(size / 2 - block, 0) }

@@ -1,6 +1,6 @@
 // Works out why a tiler isn't right.
 import ./bench {
-  Bench, Trial, blocks_stand_for_samples, bench_stands_for_samples, passes_block_by_block,
+  Bench, Trial, bench_stands_for_samples, blocks_stand_for_samples, passes_block_by_block,
   passes_every_tiling, prepare,
 }
 import ./block { Block }
@@ -12,14 +12,13 @@ import ./options { Options }
 import ./probe { has_probed_all, probe }
 import ./problem { Problem }
 import ./report { Report }
-import ./search {
-  find_whole_border, has_large_sample, is_needed, is_testable, is_vouched_for, is_within_search,
-  widest_testable,
-}
+import ./sample_size { can_test, can_test_spec, widest_testable }
+import ./search { find_whole_border, is_within_search }
 import ./shift { Shift, find_shift }
 import ./survey { Influence, Survey, is_met }
 import ./tiler { Edge, Place, Tiler }
 import ./tiling { TileSize }
+import ./vouching { is_vouched_for, is_vouched_for_spec }
 
 // Evidence of a cause. An operation can show several.
 pub type Sign =
@@ -126,20 +125,20 @@ pub fn find_block_remedy<T: Cell, U: Cell, E>(
     other.block != tiler.block
       and other.smallest_tile == tiler.smallest_tile
       and other.block.divides(other.border)
-      and is_testable(samples, other.border, other.block, other.smallest_tile)
+      and can_test_spec(samples, other)
       and probe(tried, options, operation, count, other.block, tiler.block) returns seen
       and has_probed_all(seen, tried, options, operation, count, tiler.block)
       and is_met(seen, other)
       and is_within_search(seen, tiler.border, other)
       and prepare(tried, options, operation, other.block, other.smallest_tile) returns tests
-      and is_needed(samples, tests, seen, other, operation)
+      and is_vouched_for_spec(samples, tests, seen, other, operation)
       and passes_every_tiling(tried, options, other, operation)
       and (other.borrows_corners
         or passes_block_by_block(tried, options.tolerance, other, operation))
   }
 
   block = try block_of_periods(shifts, tiler.block)
-  if block == tiler.block or not has_large_sample(samples, Border {}, block, tiler.smallest_tile) {
+  if block == tiler.block or not can_test(samples, Tiler { ..tiler, border: Border {}, block }) {
     return none
   }
 
@@ -150,8 +149,7 @@ pub fn find_block_remedy<T: Cell, U: Cell, E>(
   for candidate in [own] + alternatives(survey, own.tiler, limit) {
     passed = find_whole_border(bench, survey, candidate.tiler, limit, operation) else continue
     found = Tiler { ..candidate.tiler, border: passed.border }
-    if has_large_sample(samples, found.border, block, tiler.smallest_tile)
-        and is_vouched_for(samples, bench, survey, found, operation) {
+    if can_test(samples, found) and is_vouched_for(samples, bench, survey, found, operation) {
       proof bench_stands_for_samples(bench, tried, options, found, operation)
       proof blocks_stand_for_samples(bench, tried, options, found, operation)
       return Remedy { ..candidate, tiler: found }
@@ -340,8 +338,8 @@ pub fn signs_of<T: Cell>(
 
   has_cure = report.recommended is not none or remedy is not none
   in_blocks = tiler.block.round_up(report.reach)
-  lacks_room = has_large_sample(samples, report.reach, tiler.block, tiler.smallest_tile)
-    and not has_large_sample(samples, in_blocks, tiler.block, tiler.smallest_tile)
+  lacks_room = can_test(samples, Tiler { ..tiler, border: report.reach })
+    and not can_test(samples, Tiler { ..tiler, border: in_blocks })
   if lacks_room and not has_cure { signs.push(:untested_blocks(in_blocks)) }
 
   // A narrow border isn't the whole story unless some border is known to work.

@@ -1,289 +1,16 @@
 // Looks for a border to recommend.
-import ./bench { Bench, Passed, can_test, keeps_strips_apart, size_along }
-import ./block { Block, has_room_for_seams, one_block_less, widest_within }
-import ./border { Axis, Border, Side }
+import ./bench { Bench, Passed }
+import ./block { Block }
+import ./border { Border, Side }
 import ./cell { Cell }
 import ./grid { Grid }
 import ./problem { Problem }
 import ./survey { Survey, is_met }
 import ./tiler { Place, Tiler }
-import ./tiling { TileSize }
 
 // How many blocks a search goes past both the user's border and the reach. With a tolerance, even a
 // global operation passes at some width, and strips take a whole run's work for each block of it.
 const most_extra_blocks = 256
-
-// The widest border that these samples can put to the test, taking each axis by itself. Any
-// operation passes once every tile sees the whole sample. Within this limit, the strips at opposite
-// edges have no cell in common, unless they wrap or the smallest tile thickens them.
-pub fn widest_testable<T: Cell>(samples: [Grid<T>], block: Block = Block {}) -> Border {
-  claim result.left == result.right and result.up == result.down
-  claim result.left == 0 or samples.any(sample => 2 * (result.left + block.width) <= sample.width)
-  claim result.up == 0 or samples.any(sample => 2 * (result.up + block.height) <= sample.height)
-  claim samples.all(
-    sample => sample.width < 2 * (result.left + block.width + 1)
-      and sample.height < 2 * (result.up + block.height + 1)
-  )
-
-  var across = 0, down = 0
-  for sample in samples {
-    across = max(across, widest_within(sample.width, block.width))
-    down = max(down, widest_within(sample.height, block.height))
-  }
-
-  Border { left: across, right: across, up: down, down }
-}
-
-// Whether some one sample can test all of the border. A wide sample and a tall one won't do, since
-// neither could show what's needed from beyond its corners. Nor will one where the smallest tile,
-// being longer than the block, leaves under two places for a seam. A pattern can fit just one.
-pub spec fn is_testable<T: Cell>(
-  samples: [Grid<T>],
-  border: Border,
-  block: Block,
-  smallest: TileSize,
-) -> Bool {
-  (across, down) = (max(border.left, border.right), max(border.up, border.down))
-  TileSize { width, height } = smallest
-  any sample in samples {
-    ((across == 0 and block.width == 1) or 2 * across + 2 * block.width <= sample.width)
-      and ((down == 0 and block.height == 1) or 2 * down + 2 * block.height <= sample.height)
-      and (width <= block.width
-        or width.round_up(block.width) + block.width + width <= sample.width)
-      and (height <= block.height
-        or height.round_up(block.height) + block.height + height <= sample.height)
-  }
-}
-
-pub fn check_testable<T: Cell>(samples: [Grid<T>], border: Border, block: Block, smallest: TileSize)
-    fails Problem {
-  claim succeeds == is_testable(samples, border, block, smallest)
-
-  if has_large_sample(samples, border, block, smallest) { return }
-  if has_large_sample(samples, border, block, TileSize {}) { fail :too_few_cuts }
-
-  largest = samples.find_max_by(sample => sample.cells.size) else fail :no_samples
-  fail :samples_too_small(widest_testable(samples[largest..=largest], block))
-}
-
-pub fn has_large_sample<T: Cell>(
-  samples: [Grid<T>],
-  border: Border,
-  block: Block,
-  smallest: TileSize,
-) -> Bool {
-  claim result == is_testable(samples, border, block, smallest)
-
-  samples.any(sample => {
-    can_test(sample, :x, border.widest_along(:x), block)
-      and can_test(sample, :y, border.widest_along(:y), block)
-      and has_room_for_seams(sample.width, block.width, smallest.width)
-      and has_room_for_seams(sample.height, block.height, smallest.height)
-  })
-}
-
-// A sample that's too small for a border may pass just because each tile sees all of it, and a
-// blank one passes with any border. So the width of a border that passed has to be needed by a
-// sample that's large enough to test it.
-pub fn check_needed<T: Cell, U: Cell, E>(
-  samples: [Grid<T>],
-  bench: Bench<T, U>,
-  survey: Survey,
-  working: Tiler<T>,
-  operation: fn(Grid<T>, Place) -> Grid<U> fails E,
-) fails Problem | E {
-  claim if succeeds { is_needed(samples, bench, survey, working, operation) }
-
-  if not is_vouched_for(samples, bench, survey, working, operation) {
-    fail Problem.untested_border(working.border)
-  }
-}
-
-pub fn is_vouched_for<T: Cell, U: Cell, E>(
-  samples: [Grid<T>],
-  bench: Bench<T, U>,
-  survey: Survey,
-  working: Tiler<T>,
-  operation: fn(Grid<T>, Place) -> Grid<U> fails E,
-) -> Bool fails Problem | E {
-  claim if succeeds and result { is_needed(samples, bench, survey, working, operation) }
-
-  tested = survey.tested_reach()
-  reach = survey.reach(working.x_edges is :wrap, working.y_edges is :wrap)
-  for axis in Axis.all {
-    is_vouched = vouches_along(samples, bench, tested, working, axis, operation)
-      and vouches_on(samples, bench, tested, working, axis, axis.before, operation)
-      and vouches_on(samples, bench, tested, working, axis, axis.after, operation)
-      and vouches_around(samples, bench, reach, working, axis, axis.before, operation)
-      and vouches_around(samples, bench, reach, working, axis, axis.after, operation)
-    if not is_vouched { return false }
-  }
-
-  true
-}
-
-// Whether a large enough sample needs the border's wider side along the axis.
-fn vouches_along<T: Cell, U: Cell, E>(
-  samples: [Grid<T>],
-  bench: Bench<T, U>,
-  tested: Border,
-  working: Tiler<T>,
-  axis: Axis,
-  operation: fn(Grid<T>, Place) -> Grid<U> fails E,
-) -> Bool fails Problem | E {
-  claim if succeeds {
-    result == is_needed_along(samples, bench, tested, working, axis, operation)
-  }
-
-  width = working.border.widest_along(axis)
-  if width <= tested.widest_along(axis) { return true }
-  if samples.all(sample => keeps_strips_apart(sample, axis, width, working)) { return true }
-
-  less = one_block_less(width, working.block.length(axis))
-  narrower = Tiler { ..working, border: working.border.capped_along(axis, less) }
-  bench.finds_error_on_large(axis, width, narrower, operation)
-}
-
-// Whether one needs this side too, or else no sample goes wrong with less of it. That lets by an
-// influence that the probes only happened to see on a small sample, such as one off a mirrored
-// edge.
-fn vouches_on<T: Cell, U: Cell, E>(
-  samples: [Grid<T>],
-  bench: Bench<T, U>,
-  tested: Border,
-  working: Tiler<T>,
-  axis: Axis,
-  side: Side,
-  operation: fn(Grid<T>, Place) -> Grid<U> fails E,
-) -> Bool fails Problem | E {
-  claim if succeeds {
-    result == is_needed_on(samples, bench, tested, working, axis, side, operation)
-  }
-
-  width = working.border.width(side)
-  if width <= tested.width(side) { return true }
-  if samples.all(sample => keeps_strips_apart(sample, axis, width, working)) { return true }
-
-  less = one_block_less(width, working.block.length(axis))
-  narrower = Tiler { ..working, border: working.border.with_width(side, less) }
-  prove is_needed_on(samples, bench, tested, working, axis, side, operation)
-      == (bench.passes_strictly(narrower, operation)
-        or bench.fails_on_large(axis, width, narrower, operation)) by {
-    unfold is_needed_on(samples, bench, tested, working, axis, side, operation)
-  }
-
-  bench.finds_error_on_large(axis, width, narrower, operation)
-    or bench.attempt_strictly(narrower, operation) is not none
-}
-
-// If an axis wraps, no border is cut short, so a tile can see nearly all of a sample that tests it.
-// So a side that the reach doesn't account for has to be needed where a block sees at most half.
-fn vouches_around<T: Cell, U: Cell, E>(
-  samples: [Grid<T>],
-  bench: Bench<T, U>,
-  reach: Border,
-  working: Tiler<T>,
-  axis: Axis,
-  side: Side,
-  operation: fn(Grid<T>, Place) -> Grid<U> fails E,
-) -> Bool fails Problem | E {
-  claim if succeeds {
-    result == is_needed_around(samples, bench, reach, working, axis, side, operation)
-  }
-
-  (width, length) = (working.border.width(side), working.block.length(axis))
-  if working.edges(axis) is not :wrap or width <= reach.width(side).round_up(length) { return true }
-  two_pieces = 2 * (width + length + width)
-  if samples.all(sample => size_along(sample, axis) >= two_pieces) { return true }
-
-  less = one_block_less(width, length)
-  narrower = Tiler { ..working, border: working.border.with_width(side, less) }
-  bench.at_least(axis, two_pieces).finds_error_on_large(axis, width, narrower, operation)
-}
-
-// Whether no part of the border is there just for samples that are too small to test it.
-pub spec fn is_needed<T: Cell, U: Cell, E>(
-  samples: [Grid<T>],
-  bench: Bench<T, U>,
-  survey: Survey,
-  working: Tiler<T>,
-  operation: fn(Grid<T>, Place) -> Grid<U> fails E,
-) -> Bool {
-  tested = survey.tested_reach()
-  reach = survey.reach(working.x_edges is :wrap, working.y_edges is :wrap)
-  is_needed_along(samples, bench, tested, working, :x, operation)
-    and is_needed_along(samples, bench, tested, working, :y, operation)
-    and is_needed_on(samples, bench, tested, working, :x, :left, operation)
-    and is_needed_on(samples, bench, tested, working, :x, :right, operation)
-    and is_needed_on(samples, bench, tested, working, :y, :up, operation)
-    and is_needed_on(samples, bench, tested, working, :y, :down, operation)
-    and is_needed_around(samples, bench, reach, working, :x, :left, operation)
-    and is_needed_around(samples, bench, reach, working, :x, :right, operation)
-    and is_needed_around(samples, bench, reach, working, :y, :up, operation)
-    and is_needed_around(samples, bench, reach, working, :y, :down, operation)
-}
-
-// Whether a sample that's large enough to test the border's width along the axis has shown a need
-// for it, by a disturbance or by going wrong with less. If none is too small, there's no doubt.
-spec fn is_needed_along<T: Cell, U: Cell, E>(
-  samples: [Grid<T>],
-  bench: Bench<T, U>,
-  tested: Border,
-  working: Tiler<T>,
-  axis: Axis,
-  operation: fn(Grid<T>, Place) -> Grid<U> fails E,
-) -> Bool {
-  width = working.border.widest_along(axis)
-  if width > tested.widest_along(axis)
-      and any sample in samples { not keeps_strips_apart(sample, axis, width, working) } {
-    less = one_block_less(width, working.block.length(axis))
-    narrower = Tiler { ..working, border: working.border.capped_along(axis, less) }
-    bench.fails_on_large(axis, width, narrower, operation)
-  }
-}
-
-// Whether a large enough sample has shown a need for this side, if any goes wrong with less of it.
-spec fn is_needed_on<T: Cell, U: Cell, E>(
-  samples: [Grid<T>],
-  bench: Bench<T, U>,
-  tested: Border,
-  working: Tiler<T>,
-  axis: Axis,
-  side: Side,
-  operation: fn(Grid<T>, Place) -> Grid<U> fails E,
-) -> Bool {
-  opaque
-  width = working.border.width(side)
-  if width <= tested.width(side)
-      or every sample in samples { keeps_strips_apart(sample, axis, width, working) } {
-    return true
-  }
-
-  less = one_block_less(width, working.block.length(axis))
-  narrower = Tiler { ..working, border: working.border.with_width(side, less) }
-  bench.passes_strictly(narrower, operation)
-    or bench.fails_on_large(axis, width, narrower, operation)
-}
-
-// Whether a sample of 4b + 2k goes wrong with less of this side, if the axis wraps and the side is
-// wider than the reach in whole blocks. If none is smaller than that, there's no doubt.
-spec fn is_needed_around<T: Cell, U: Cell, E>(
-  samples: [Grid<T>],
-  bench: Bench<T, U>,
-  reach: Border,
-  working: Tiler<T>,
-  axis: Axis,
-  side: Side,
-  operation: fn(Grid<T>, Place) -> Grid<U> fails E,
-) -> Bool {
-  (b, k) = (working.border.width(side), working.block.length(axis))
-  if working.edges(axis) is :wrap
-      and b > reach.width(side).round_up(k)
-      and any sample in samples { size_along(sample, axis) < 4 * b + 2 * k } {
-    narrower = Tiler { ..working, border: working.border.with_width(side, one_block_less(b, k)) }
-    bench.at_least(axis, 4 * b + 2 * k).fails_on_large(axis, b, narrower, operation)
-  }
-}
 
 // Whether no side of the other tiler's border is over 256 of its blocks wider than both the user's
 // own and the reach, each in whole blocks.

@@ -1,7 +1,8 @@
 import ./bench { prepare }
 import ./examples { box_sum, cross_sum, noise, subtract_from_max }
+import ./grid { Grid }
 import ./options { Options }
-import ./tiling { Tiling }
+import ./sample_size { widest_testable }
 
 type Radius = Int where 0 <= it <= 3
 
@@ -40,12 +41,6 @@ test "a border that shows each tile the whole sample isn't recommended" {
   expect recommend_blind([noise(each(2..10), 8)], Border.all(50), subtract_from_max) is none
 }
 
-test "the limit comes from the largest sample on each axis" {
-  expect widest_testable([noise(10, 1), noise(3, 7)])
-    == Border { left: 4, right: 4, up: 2, down: 2 }
-  expect widest_testable([noise(1, 3)]) == Border {}
-}
-
 test "a border passes exactly when its trials have no errors" (
   sides: [Radius; 4],
   is_padded: Bool,
@@ -57,16 +52,4 @@ test "a border passes exactly when its trials have no errors" (
   passes = bench.attempt(tiler, (grid, _) => cross_sum(grid)) is not none
   expect passes == trials.all(trial => trial.errors.wrong_count() == 0)
   expect passes == (border.covers(Border.all(1)) and not is_padded)
-}
-
-test "strips that are kept apart have no cell in common, and with cells for blocks that's exact" {
-  (size, length, least): (Int, Int, Int) = (each(1..30), each(1..=3), each(1..=7))
-  block = Block { width: length }
-  tiler = Tiler<Int> { border: Border {}, block, smallest_tile: TileSize { width: least } }
-  strips = Tiling.finest(size, 1, block, tiler.smallest_tile).widths
-  for width in 1..15 {
-    are_apart = strips[0] + width <= size - strips[strips.size - 1] - width
-    is_kept = keeps_strips_apart(noise(size, 1), :x, width, tiler)
-    if is_kept or length == 1 { expect is_kept == are_apart }
-  }
 }

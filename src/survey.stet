@@ -1,9 +1,10 @@
 // Measures how far the influence of one changed cell travels.
-import ./block { Block, block_around, widest_within }
+import ./block { Block, block_around }
 import ./border { Axis, Border }
 import ./cell { Cell, Tolerance, differs }
 import ./grid { Grid, Length, Point }
 import ./offsets { Offsets }
+import ./sample_size { widest_within }
 import ./tiler { Tiler }
 import ./tiling { Span }
 
