@@ -110,7 +110,7 @@ pub fn examine<T: Cell, U: Cell, E>(
         result.made_up.size,
         blocks.Block {},
       )
-      and result.reach == seen.reach(tiler.x_edges is :wrap, tiler.y_edges is :wrap)
+      and result.reach == seen.reach_for(tiler)
       and result.needs_corners == seen.is_diagonal
       and (if result.recommended is some(border) {
         surveys.is_met(seen, Tiler { ..tiler, border })
@@ -253,7 +253,7 @@ pub fn examine<T: Cell, U: Cell, E>(
 
   all = made_up.with_made_up(samples, options)
   survey = probe.probe(all, options, operation, all.size - samples.size, tiler.block)
-  reach = survey.reach(tiler.x_edges is :wrap, tiler.y_edges is :wrap)
+  reach = survey.reach_for(tiler)
   bench = benches.prepare(all, options, operation, tiler.block, tiler.smallest_tile)
   recommended = search.recommend(bench, survey, tiler, limit, operation)?.border
   remedy = if recommended is none {

@@ -251,12 +251,12 @@ pub fn unmatched_wraps<T: Cell>(
 ) -> List<Axis> {
   Axis.all.filter(axis => {
     does_wrap = if remedy is some(found) {
-      found.tiler.edges(axis) is :wrap
+      found.tiler.wraps(axis)
     } else {
       wraps(survey, axis, limit)
     }
 
-    does_wrap and tiler.edges(axis) is not :wrap
+    does_wrap and not tiler.wraps(axis)
   })
 }
 

@@ -15,7 +15,7 @@ const most_extra_blocks = 256
 // Whether no side of the other tiler's border is over 256 of its blocks wider than both the user's
 // own and the reach, each in whole blocks.
 pub spec fn is_within_search<T: Cell>(survey: Survey, own: Border, other: Tiler<T>) -> Bool {
-  reach = survey.reach(other.x_edges is :wrap, other.y_edges is :wrap)
+  reach = survey.reach_for(other)
   is_near(other.border, own, reach, other.block)
 }
 
@@ -65,7 +65,7 @@ pub fn recommend<T: Cell, U: Cell, E>(
   if tiler.block.divides(tiler.border) { return whole }
   if whole is some(passed) and tiler.border.covers(passed.border) { return whole }
 
-  reach = survey.reach(tiler.x_edges is :wrap, tiler.y_edges is :wrap)
+  reach = survey.reach_for(tiler)
   if not tiler.border.covers(reach) or not limit.covers(tiler.border) { return whole }
   if survey.is_diagonal and not tiler.borrows_corners { return whole }
   own = bench.attempt(tiler, operation) else return whole
@@ -101,7 +101,7 @@ pub fn find_whole_border<T: Cell, U: Cell, E>(
     result is some(passed) and tiler.border.covers(passed.border)
   }
 
-  reach = tiler.block.round_up(survey.reach(tiler.x_edges is :wrap, tiler.y_edges is :wrap))
+  reach = tiler.block.round_up(survey.reach_for(tiler))
   testable = tiler.block.round_down(limit)
   if not testable.covers(reach) or (survey.is_diagonal and not tiler.borrows_corners) {
     return none
@@ -110,7 +110,7 @@ pub fn find_whole_border<T: Cell, U: Cell, E>(
   own = tiler.block.round_up(tiler.border)
   guess = Border.by_side(side => own.width(side).clamp(reach.width(side), testable.width(side)))
   widest = widest_to_try(guess, testable, tiler.block)
-  spec seen = survey.reach(tiler.x_edges is :wrap, tiler.y_edges is :wrap)
+  spec seen = survey.reach_for(tiler)
   prove every border: Border {
     if widest.covers(border) { is_near(border, tiler.border, seen, tiler.block) }
   } by {

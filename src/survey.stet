@@ -39,6 +39,13 @@ pub type Survey {
 pub fn Survey.new(block: Block = Block {}) -> Survey { Survey { block } }
 
 // The reach that matters to a tiler, which depends on the axes where it wraps.
+pub fn Survey.reach_for<T: Cell>(self, tiler: Tiler<T>) -> Border {
+  claim result == @reach(tiler.x_edges is :wrap, tiler.y_edges is :wrap)
+
+  @reach(tiler.wraps(:x), tiler.wraps(:y))
+}
+
+// The reach, measured around the grid along each axis that wraps, and straight across otherwise.
 pub fn Survey.reach(self, wraps_x: Bool, wraps_y: Bool) -> Border {
   var reach = @straight
   if wraps_x {
@@ -204,7 +211,7 @@ pub spec fn Survey.includes(self, earlier: Survey) -> Bool {
 // Whether the tiler borrows as far as influence was seen to go, and diagonally if it went that way.
 pub spec fn is_met<T: Cell>(survey: Survey, tiler: Tiler<T>) -> Bool {
   tiler.block == survey.block
-    and tiler.border.covers(survey.reach(tiler.x_edges is :wrap, tiler.y_edges is :wrap))
+    and tiler.border.covers(survey.reach_for(tiler))
     and (tiler.borrows_corners or not survey.is_diagonal)
 }
 

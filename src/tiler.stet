@@ -38,6 +38,8 @@ pub fn Tiler.edges(self, axis: Axis) -> Edge<T> {
   }
 }
 
+pub fn Tiler.wraps(self, axis: Axis) -> Bool { @edges(axis) is :wrap }
+
 pub fn Tiler.description(self) -> Text {
   corners = if @borrows_corners { "" } else { "; no corners" }
   block = if @block == Block {} { "" } else { "; block {@block}" }

@@ -42,7 +42,7 @@ pub fn is_vouched_for<T: Cell, U: Cell, E>(
   }
 
   tested = survey.tested_reach()
-  reach = survey.reach(working.x_edges is :wrap, working.y_edges is :wrap)
+  reach = survey.reach_for(working)
   for axis in Axis.all {
     is_vouched = vouches_along_axis(samples, bench, tested, working, axis, operation)
       and vouches_on_side(samples, bench, tested, working, axis, axis.before, operation)
@@ -64,7 +64,7 @@ pub spec fn is_vouched_for_spec<T: Cell, U: Cell, E>(
   operation: fn(Grid<T>, Place) -> Grid<U> fails E,
 ) -> Bool {
   tested = survey.tested_reach()
-  reach = survey.reach(working.x_edges is :wrap, working.y_edges is :wrap)
+  reach = survey.reach_for(working)
   vouches_along_axis_spec(samples, bench, tested, working, :x, operation)
     and vouches_along_axis_spec(samples, bench, tested, working, :y, operation)
     and vouches_on_side_spec(samples, bench, tested, working, :x, :left, operation)
@@ -189,7 +189,7 @@ fn vouches_around<T: Cell, U: Cell, E>(
   }
 
   (width, length) = (working.border.width(side), working.block.length(axis))
-  if working.edges(axis) is not :wrap or width <= reach.width(side).round_up(length) { return true }
+  if not working.wraps(axis) or width <= reach.width(side).round_up(length) { return true }
   two_pieces = 2 * (width + length + width)
   if samples.all(sample => size_along(sample, axis) >= two_pieces) { return true }
 
