@@ -93,23 +93,15 @@ pub fn examine<T: Cell, U: Cell, E>(
   spec tried = made_up.with_made_up(samples, options)
 
   claim if succeeds {
-    identical(tried[..samples.size], samples)
-      and identical(tried[samples.size..], result.made_up[..])
+    identical(tried.all[..samples.size], samples)
+      and identical(tried.all[samples.size..], result.made_up[..])
       and made_up.is_one_for_each_size(result.made_up, samples, options)
   }
 
   // The reach takes in what every disturbance changed, and so do the recommendation and the remedy.
   claim if succeeds {
-    result.made_up.size < tried.size
-      and probe.probe(tried, options, operation, result.made_up.size, tiler.block) returns seen
-      and probe.has_probed_all(
-        seen,
-        tried,
-        options,
-        operation,
-        result.made_up.size,
-        blocks.Block {},
-      )
+    probe.probe(tried, options, tiler.block, tiler.block, operation) returns seen
+      and probe.has_probed_all(seen, tried, options, tiler.block, operation)
       and result.reach == seen.reach_for(tiler)
       and result.needs_corners == seen.is_diagonal
       and (if result.recommended is some(border) {
@@ -122,21 +114,20 @@ pub fn examine<T: Cell, U: Cell, E>(
 
   // A remedy with another block goes by the reach from its own blocks' edges.
   claim if succeeds and result.remedy is some(other) and other.block != tiler.block {
-    result.made_up.size < tried.size
-      and probe.probe(
-        tried, options, operation, result.made_up.size, other.block, tiler.block,
-      ) returns seen
-      and probe.has_probed_all(seen, tried, options, operation, result.made_up.size, tiler.block)
+    probe.probe(tried, options, other.block, tiler.block, operation) returns seen
+      and probe.has_probed_all(seen, tried, options, tiler.block, operation)
       and surveys.is_met(seen, other)
       and search.is_within_search(seen, tiler.border, other)
-      and benches.prepare(tried, options, operation, other.block, other.smallest_tile) returns tests
+      and benches.prepare(
+        tried.all, options, operation, other.block, other.smallest_tile,
+      ) returns tests
       and vouching.is_vouched_for_spec(samples, tests, seen, other, operation)
   }
 
   // No border is recommended or offered if only samples that are too small to test it need it.
   claim if succeeds {
-    seen = probe.probe(tried, options, operation, result.made_up.size, tiler.block)
-    tests = benches.prepare(tried, options, operation, tiler.block, tiler.smallest_tile)
+    seen = probe.probe(tried, options, tiler.block, tiler.block, operation)
+    tests = benches.prepare(tried.all, options, operation, tiler.block, tiler.smallest_tile)
     (if result.recommended is some(border) {
       vouching.is_vouched_for_spec(samples, tests, seen, Tiler { ..tiler, border }, operation)
     })
@@ -147,7 +138,7 @@ pub fn examine<T: Cell, U: Cell, E>(
 
   // Nor is one that's far wider than both the user's own and the reach.
   claim if succeeds {
-    seen = probe.probe(tried, options, operation, result.made_up.size, tiler.block)
+    seen = probe.probe(tried, options, tiler.block, tiler.block, operation)
     (if result.recommended is some(border) {
       search.is_within_search(seen, tiler.border, Tiler { ..tiler, border })
     })
@@ -165,20 +156,25 @@ pub fn examine<T: Cell, U: Cell, E>(
 
   // Whatever is recommended or approved has matched the whole result in every cell of every tiling.
   claim if succeeds and result.recommended is some(border) {
-    benches.passes_every_tiling(tried, options, Tiler { ..tiler, border }, operation)
+    benches.passes_every_tiling(tried.all, options, Tiler { ..tiler, border }, operation)
   }
 
   claim if succeeds and result.remedy is some(other) {
-    benches.passes_every_tiling(tried, options, other, operation)
+    benches.passes_every_tiling(tried.all, options, other, operation)
   }
 
   // Without corners, it has also matched block by block, in the finest tiles that it allows.
   claim if succeeds and not tiler.borrows_corners and result.recommended is some(border) {
-    benches.passes_block_by_block(tried, options.tolerance, Tiler { ..tiler, border }, operation)
+    benches.passes_block_by_block(
+      tried.all,
+      options.tolerance,
+      Tiler { ..tiler, border },
+      operation,
+    )
   }
 
   claim if succeeds and result.remedy is some(other) and not other.borrows_corners {
-    benches.passes_block_by_block(tried, options.tolerance, other, operation)
+    benches.passes_block_by_block(tried.all, options.tolerance, other, operation)
   }
 
   // The verdict is exact, except that a tiler without corners can also fail block by block, with
@@ -186,8 +182,8 @@ pub fn examine<T: Cell, U: Cell, E>(
   claim if succeeds {
     is_right = tiler.border.covers(result.reach)
       and (tiler.borrows_corners or not result.needs_corners)
-      and benches.passes_every_tiling(tried, options, tiler, operation)
-    spares_corners = benches.passes_block_by_block(tried, options.tolerance, tiler, operation)
+      and benches.passes_every_tiling(tried.all, options, tiler, operation)
+    spares_corners = benches.passes_block_by_block(tried.all, options.tolerance, tiler, operation)
     if result.is_enough() {
       is_right
     } else {
@@ -197,12 +193,12 @@ pub fn examine<T: Cell, U: Cell, E>(
 
   // Every tiling is reported, with a map of just the cells that it got wrong.
   claim if succeeds {
-    benches.has_every_tiling(result.trials, tried, options, tiler.block, tiler.smallest_tile)
+    benches.has_every_tiling(result.trials, tried.all, options, tiler.block, tiler.smallest_tile)
   }
 
   claim if succeeds {
     every trial in result.trials {
-      benches.is_true_trial(trial, tried, tiler, options.tolerance, operation)
+      benches.is_true_trial(trial, tried.all, tiler, options.tolerance, operation)
     }
   }
 
@@ -213,7 +209,7 @@ pub fn examine<T: Cell, U: Cell, E>(
   // Each wrong cell is in the right zone, going by the border that passed with this block, or else
   // by what was seen.
   claim if succeeds {
-    seen = probe.probe(tried, options, operation, result.made_up.size, tiler.block)
+    seen = probe.probe(tried, options, tiler.block, tiler.block, operation)
     same_block = if result.remedy?.block == tiler.block { result.remedy } else { none }
     looks = result.recommended
       else same_block?.border
@@ -228,7 +224,7 @@ pub fn examine<T: Cell, U: Cell, E>(
     every trial in result.trials {
       benches.is_zoned_by(
         trial,
-        tried[trial.sample],
+        tried.all[trial.sample],
         tiler,
         looks,
         zone,
@@ -241,7 +237,7 @@ pub fn examine<T: Cell, U: Cell, E>(
   // Unless something wraps, nobody is sent to look at the outer edge for what the cuts did.
   claim if succeeds and not wraps {
     every trial in result.trials {
-      benches.is_edge_at_fault(trial, tried, tiler, options.tolerance, operation)
+      benches.is_edge_at_fault(trial, tried.all, tiler, options.tolerance, operation)
     }
   }
 
@@ -251,10 +247,10 @@ pub fn examine<T: Cell, U: Cell, E>(
   sample_size.check_testable(samples, tiler)
   limit = sample_size.widest_testable(samples, tiler.block)
 
-  all = made_up.with_made_up(samples, options)
-  survey = probe.probe(all, options, operation, all.size - samples.size, tiler.block)
+  extended = made_up.with_made_up(samples, options)
+  survey = probe.probe(extended, options, tiler.block, tiler.block, operation)
   reach = survey.reach_for(tiler)
-  bench = benches.prepare(all, options, operation, tiler.block, tiler.smallest_tile)
+  bench = benches.prepare(extended.all, options, operation, tiler.block, tiler.smallest_tile)
   recommended = search.recommend(bench, survey, tiler, limit, operation)?.border
   remedy = if recommended is none {
     diagnosis.find_remedy(bench, survey, tiler, limit, operation)
@@ -267,24 +263,26 @@ pub fn examine<T: Cell, U: Cell, E>(
     passed = remedy?.tiler else Tiler { ..tiler, border }
     sample_size.check_testable(samples, passed)
     vouching.check_vouched_for(samples, bench, survey, passed, operation)
-    prove benches.passes_every_tiling(all, options, passed, operation) by {
+    prove benches.passes_every_tiling(extended.all, options, passed, operation) by {
       prove bench.passes(passed, operation)
-      benches.bench_stands_for_samples(bench, all, options, passed, operation)
+      benches.bench_stands_for_samples(bench, extended.all, options, passed, operation)
     }
   }
 
   shifts = if working is none {
-    diagnosis.find_shifts(all, survey, limit, tiler.smallest_tile, options.tolerance, operation)
+    diagnosis.find_shifts(
+      extended.all, survey, limit, tiler.smallest_tile, options.tolerance, operation,
+    )
   } else {
     []
   }
 
-  proof benches.bench_stands_for_samples(bench, all, options, tiler, operation)
+  proof benches.bench_stands_for_samples(bench, extended.all, options, tiler, operation)
 
   // A remedy with another block has no say in the reach or the trials, and zones take from it only
   // that influence wraps.
   offered = if working is none {
-    diagnosis.find_block_remedy(samples, all, options, tiler, shifts, operation)
+    diagnosis.find_block_remedy(extended, options, tiler, shifts, operation)
   } else {
     remedy
   }
@@ -301,12 +299,12 @@ pub fn examine<T: Cell, U: Cell, E>(
 
   // Whichever way it was found, what goes in the report has passed.
   prove if recommended is some(border) {
-    benches.passes_every_tiling(all, options, Tiler { ..tiler, border }, operation)
+    benches.passes_every_tiling(extended.all, options, Tiler { ..tiler, border }, operation)
   }
 
   // A remedy with another block has passed the tilings of that one.
   prove if offered is some(other) {
-    benches.passes_every_tiling(all, options, other.tiler, operation)
+    benches.passes_every_tiling(extended.all, options, other.tiler, operation)
   }
 
   var report = Report {
@@ -316,7 +314,7 @@ pub fn examine<T: Cell, U: Cell, E>(
     recommended,
     remedy: offered?.tiler,
     signs: [],
-    made_up: all[samples.size..],
+    made_up: extended.made_up(),
     trials,
   }
 

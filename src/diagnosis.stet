@@ -8,6 +8,7 @@ import ./border { Axis, Border }
 import ./cell { Cell, Tolerance }
 import ./error_map { Zone }
 import ./grid { Grid }
+import ./made_up { Samples }
 import ./options { Options }
 import ./probe { has_probed_all, probe }
 import ./problem { Problem }
@@ -107,51 +108,49 @@ pub fn find_remedy<T: Cell, U: Cell, E>(
 }
 
 // Tries the periods of position dependence as the block, with the tiler's own edges and corners and
-// then with the others. The last few samples that are tried may be made up.
+// then with the others.
 pub fn find_block_remedy<T: Cell, U: Cell, E>(
-  samples: [Grid<T>],
-  tried: [Grid<T>],
+  samples: Samples<T>,
   options: Options<T>,
   tiler: Tiler<T>,
   shifts: [Shift],
   operation: fn(Grid<T>, Place) -> Grid<U> fails E,
 ) -> Remedy<T>? fails Problem | E {
-  require 0 < samples.size <= tried.size
-
   // It meets every rule for a remedy, going by its own block.
   claim if succeeds and result is some(remedy) {
     other = remedy.tiler
-    count = tried.size - samples.size
     other.block != tiler.block
       and other.smallest_tile == tiler.smallest_tile
       and other.block.divides(other.border)
-      and can_test_spec(samples, other)
-      and probe(tried, options, operation, count, other.block, tiler.block) returns seen
-      and has_probed_all(seen, tried, options, operation, count, tiler.block)
+      and can_test_spec(samples.given(), other)
+      and probe(samples, options, other.block, tiler.block, operation) returns seen
+      and has_probed_all(seen, samples, options, tiler.block, operation)
       and is_met(seen, other)
       and is_within_search(seen, tiler.border, other)
-      and prepare(tried, options, operation, other.block, other.smallest_tile) returns tests
-      and is_vouched_for_spec(samples, tests, seen, other, operation)
-      and passes_every_tiling(tried, options, other, operation)
+      and prepare(samples.all, options, operation, other.block, other.smallest_tile) returns tests
+      and is_vouched_for_spec(samples.given(), tests, seen, other, operation)
+      and passes_every_tiling(samples.all, options, other, operation)
       and (other.borrows_corners
-        or passes_block_by_block(tried, options.tolerance, other, operation))
+        or passes_block_by_block(samples.all, options.tolerance, other, operation))
   }
 
   block = try block_of_periods(shifts, tiler.block)
-  if block == tiler.block or not can_test(samples, Tiler { ..tiler, border: Border {}, block }) {
+  if block == tiler.block
+      or not can_test(samples.given(), Tiler { ..tiler, border: Border {}, block }) {
     return none
   }
 
-  survey = probe(tried, options, operation, tried.size - samples.size, block, tiler.block)
-  bench = prepare(tried, options, operation, block, tiler.smallest_tile)
-  limit = widest_testable(samples, block)
+  survey = probe(samples, options, block, tiler.block, operation)
+  bench = prepare(samples.all, options, operation, block, tiler.smallest_tile)
+  limit = widest_testable(samples.given(), block)
   own = Remedy { tiler: Tiler { ..tiler, block }, changes_edges: false }
   for candidate in [own] + alternatives(survey, own.tiler, limit) {
     passed = find_whole_border(bench, survey, candidate.tiler, limit, operation) else continue
     found = Tiler { ..candidate.tiler, border: passed.border }
-    if can_test(samples, found) and is_vouched_for(samples, bench, survey, found, operation) {
-      proof bench_stands_for_samples(bench, tried, options, found, operation)
-      proof blocks_stand_for_samples(bench, tried, options, found, operation)
+    if can_test(samples.given(), found)
+        and is_vouched_for(samples.given(), bench, survey, found, operation) {
+      proof bench_stands_for_samples(bench, samples.all, options, found, operation)
+      proof blocks_stand_for_samples(bench, samples.all, options, found, operation)
       return Remedy { ..candidate, tiler: found }
     }
   }

@@ -4,15 +4,24 @@ import random
 import ./cell { Cell, differs }
 import ./grid { Grid }
 import ./options { Options }
-import ./probe { disturbing_values }
+import ./palette { palette_for }
+
+// The samples that are tried. The user's come first, and the rest are made up.
+pub data Samples<T: Cell> { all: List<Grid<T>>, given_count: Size }
+  where 0 < given_count <= all.size
+
+pub fn Samples.given(self) -> [Grid<T>] { @all[..@given_count] }
+
+pub fn Samples.made_up(self) -> [Grid<T>] { @all[@given_count..] }
 
 // The user's samples, and then a made-up one for each size of sample that has a blank edge.
-pub fn with_made_up<T: Cell>(samples: [Grid<T>], options: Options<T>) -> List<Grid<T>> {
-  claim result.size >= samples.size
-  claim every index, sample in samples { identical(result[index], sample) }
-  claim is_one_for_each_size(result[samples.size..], samples, options)
+pub fn with_made_up<T: Cell>(samples: [Grid<T>], options: Options<T>) -> Samples<T> {
+  require not samples.is_empty()
 
-  samples + made_up_for(samples, options)
+  claim result.given_count == samples.size and identical(result.given(), samples)
+  claim is_one_for_each_size(result.made_up(), samples, options)
+
+  Samples { all: samples + made_up_for(samples, options), given_count: samples.size }
 }
 
 fn made_up_for<T: Cell>(samples: [Grid<T>], options: Options<T>) -> List<Grid<T>> {
@@ -20,7 +29,7 @@ fn made_up_for<T: Cell>(samples: [Grid<T>], options: Options<T>) -> List<Grid<T>
 
   if not options.makes_up_samples or not samples.any(has_blank_edge) { return [] }
 
-  values = disturbing_values(samples, options)
+  values = palette_for(samples, options).values
   var rng = random.stream(options.seed, 1), made_up = List<Grid<T>>()
   for done, sample in samples {
     invariant is_one_for_each_size(made_up, samples[..done], options)

@@ -1,82 +1,78 @@
 // Chooses single-cell disturbances, and runs the operation on each.
 import random
 import ./block { Block, block_around }
-import ./cell { Cell, Tolerance, differs, distance }
+import ./cell { Cell, Tolerance, differs }
 import ./grid { Grid, Length, Point }
+import ./made_up { Samples }
 import ./options { Options }
+import ./palette { Palette, palette_for }
 import ./problem { Problem }
 import ./survey { Survey }
 import ./tiler { Place, run_whole }
 
-// That's enough for both extremes, a value between them and a marker such as NaN.
-const values_from_samples = 4
-
-// What fills the flat grids, what's put in a disturbed cell, and where that's done in each sample.
-data Plan<T: Cell> { backgrounds: List<T>, values: List<T>, points: List<List<Point>> }
+// The disturbances to make, and how large a change counts.
+data Plan<T: Cell> {
+  palette: Palette<T>,
+  // Where each sample is disturbed.
+  points: List<List<Point>>,
+  // The middle block is disturbed for both of these, on the flat grids too.
+  block: Block,
+  users_block: Block,
+  tolerance: Tolerance,
+}
 
 // Whether the survey takes in every change that comes of the disturbances that these options ask
 // for.
 pub spec fn has_probed_all<T: Cell, U: Cell, E>(
   survey: Survey,
-  samples: [Grid<T>],
+  samples: Samples<T>,
   options: Options<T>,
+  users_block: Block,
   operation: fn(Grid<T>, Place) -> Grid<U> fails E,
-  made_up_count: Size,
-  earlier: Block,
 ) -> Bool {
   opaque
-
-  require made_up_count < samples.size
-
-  Plan { backgrounds, values, points } =
-    plan_for(samples, options, made_up_count, survey.block, earlier)
-  points.size == samples.size and every index, sample in samples {
-    has_probed(survey, sample, points[index], values, options.tolerance, operation)
+  plan = plan_for(samples, options, survey.block, users_block)
+  plan.points.size == samples.all.size and every index, sample in samples.all {
+    has_probed(survey, plan, sample, plan.points[index], operation)
       and (not options.probes_flat_grids
-        or has_probed_flat(
-          survey, sample.width, sample.height, earlier, backgrounds, values, options.tolerance,
-          operation,
-        ))
+        or has_probed_flat(survey, plan, sample.width, sample.height, operation))
   }
 }
 
 spec fn has_probed_flat<T: Cell, U: Cell, E>(
   survey: Survey,
+  plan: Plan<T>,
   width: Length,
   height: Length,
-  earlier: Block,
-  backgrounds: [T],
-  values: [T],
-  tolerance: Tolerance,
   operation: fn(Grid<T>, Place) -> Grid<U> fails E,
 ) -> Bool {
-  every background in backgrounds {
+  every background in plan.palette.backgrounds {
     Grid.filled(width, height, background) returns _
-      and flat_points(width, height, survey.block, earlier) returns _
+      and plan.flat_points(width, height) returns _
       and has_probed(
         survey,
+        plan,
         Grid.filled(width, height, background),
-        flat_points(width, height, survey.block, earlier),
-        values,
-        tolerance,
+        plan.flat_points(width, height),
         operation,
       )
   }
 }
 
-// Whether the survey takes in every change that comes of putting any of the values at any of the
-// points.
+// Whether the survey takes in every change that comes of putting any of the plan's values at any of
+// the points.
 spec fn has_probed<T: Cell, U: Cell, E>(
   survey: Survey,
+  plan: Plan<T>,
   grid: Grid<T>,
   points: [Point],
-  values: [T],
-  tolerance: Tolerance,
   operation: fn(Grid<T>, Place) -> Grid<U> fails E,
 ) -> Bool {
   opaque
   every point in points {
-    every value in values { has_tried(survey, grid, point, value, tolerance, operation) }
+    every value in plan.palette.values {
+      has_tried(survey, grid, point, value, plan.tolerance, operation)
+    }
   }
 }
 
@@ -95,60 +91,41 @@ spec fn has_tried<T: Cell, U: Cell, E>(
   }
 }
 
-// The last few samples may be made up. They're disturbed like the rest, with the rest's values.
-//
-// If they were probed for an earlier block, its disturbances are all made again, so that no
-// influence that was seen then is missed.
+// Measures influence from the edges of `block`. If that's a remedy's, the disturbances for the
+// user's block are all made again, so that no influence that was seen then is missed.
 pub fn probe<T: Cell, U: Cell, E>(
-  samples: [Grid<T>],
+  samples: Samples<T>,
   options: Options<T>,
+  block: Block,
+  users_block: Block,
   operation: fn(Grid<T>, Place) -> Grid<U> fails E,
-  made_up_count: Size = 0,
-  block: Block = Block {},
-  earlier: Block = Block {},
 ) -> Survey fails Problem | E {
-  require made_up_count < samples.size
-
   claim if succeeds {
-    result.block == block
-      and has_probed_all(result, samples, options, operation, made_up_count, earlier)
+    result.block == block and has_probed_all(result, samples, options, users_block, operation)
   }
 
-  Plan { backgrounds, values, points } = plan_for(samples, options, made_up_count, block, earlier)
+  plan = plan_for(samples, options, block, users_block)
+  values = plan.palette.values
   if values.all(value => not differs(value, values[0], 0.0)) { fail Problem.no_contrast }
 
   var survey = Survey.new(block), sizes = Set<(Length, Length)>()
-  for index, sample in samples {
+  for index, sample in samples.all {
     invariant every i in 0..index {
-      has_probed(survey, samples[i], points[i], values, options.tolerance, operation)
+      has_probed(survey, plan, samples.all[i], plan.points[i], operation)
     }
 
     invariant if options.probes_flat_grids {
-      every i in 0..index { sizes.has((samples[i].width, samples[i].height)) }
+      every i in 0..index { sizes.has((samples.all[i].width, samples.all[i].height)) }
     }
 
-    invariant every size in sizes {
-      has_probed_flat(
-        survey, size.0, size.1, earlier, backgrounds, values, options.tolerance, operation,
-      )
-    }
+    invariant every size in sizes { has_probed_flat(survey, plan, size.0, size.1, operation) }
 
     (width, height) = (sample.width, sample.height)
-    disturb(edit survey, index, sample, points[index], values, options, operation)
+    disturb(edit survey, plan, index, sample, plan.points[index], operation)
 
     if not options.probes_flat_grids or sizes.has((width, height)) { continue }
     sizes.add((width, height))
-    disturb_flat(
-      edit survey,
-      index,
-      width,
-      height,
-      earlier,
-      backgrounds,
-      values,
-      options,
-      operation,
-    )
+    disturb_flat(edit survey, plan, index, width, height, operation)
   }
 
   survey
@@ -157,66 +134,57 @@ pub fn probe<T: Cell, U: Cell, E>(
 // Disturbs a flat grid of each background.
 fn disturb_flat<T: Cell, U: Cell, E>(
   edit survey: Survey,
+  plan: Plan<T>,
   sample: Size,
   width: Length,
   height: Length,
-  earlier: Block,
-  backgrounds: [T],
-  values: [T],
-  options: Options<T>,
   operation: fn(Grid<T>, Place) -> Grid<U> fails E,
 ) fails Problem | E {
   claim survey.includes(old survey)
-  claim if succeeds {
-    has_probed_flat(
-      survey, width, height, earlier, backgrounds, values, options.tolerance, operation,
-    )
-  }
+  claim if succeeds { has_probed_flat(survey, plan, width, height, operation) }
 
-  points = flat_points(width, height, survey.block, earlier)
-  for background in backgrounds {
+  points = plan.flat_points(width, height)
+  for background in plan.palette.backgrounds {
     flat = Grid.filled(width, height, background)
-    disturb(edit survey, sample, flat, points, values, options, operation)
+    disturb(edit survey, plan, sample, flat, points, operation)
   }
 }
 
 // Puts each value at each point in turn.
 fn disturb<T: Cell, U: Cell, E>(
   edit survey: Survey,
+  plan: Plan<T>,
   sample: Size,
   take grid: Grid<T>,
   points: [Point],
-  values: [T],
-  options: Options<T>,
   operation: fn(Grid<T>, Place) -> Grid<U> fails E,
 ) fails Problem | E {
   claim survey.includes(old survey)
-  claim if succeeds {
-    has_probed(survey, old grid, points, values, options.tolerance, operation)
-  }
+  claim if succeeds { has_probed(survey, plan, old grid, points, operation) }
 
+  values = plan.palette.values
   var input = take grid
   before = run_whole(input, operation)
   for done, point in points {
     invariant identical(input, old grid) and survey.includes(old survey)
     invariant every i in 0..done {
       every value in values {
-        has_tried(survey, old grid, points[i], value, options.tolerance, operation)
+        has_tried(survey, old grid, points[i], value, plan.tolerance, operation)
       }
     }
 
     original = input.at(point.x, point.y)
-    spec earlier = survey
+    spec survey_so_far = survey
     for tried, value in values {
-      invariant survey.includes(earlier)
+      invariant survey.includes(survey_so_far)
       invariant identical(input.with_cell(point.x, point.y, original), old grid)
       invariant every i in 0..tried {
-        has_tried(survey, old grid, point, values[i], options.tolerance, operation)
+        has_tried(survey, old grid, point, values[i], plan.tolerance, operation)
       }
 
       if not differs(value, original, 0.0) { continue }
       input.set(point.x, point.y, value)
-      survey.observe(sample, point, before, run_whole(input, operation), options.tolerance)
+      survey.observe(sample, point, before, run_whole(input, operation), plan.tolerance)
     }
 
     input.set(point.x, point.y, original)
@@ -225,70 +193,34 @@ fn disturb<T: Cell, U: Cell, E>(
   // An operation that drifts or rolls dice would look as if each cell influenced all the others.
   again = run_whole(input, operation)
   for at, cell in before.cells {
-    if differs(cell, again.cells[at], options.tolerance) { fail Problem.not_repeatable(sample) }
+    if differs(cell, again.cells[at], plan.tolerance) { fail Problem.not_repeatable(sample) }
   }
 }
 
-// The values that cells are disturbed with.
-pub fn disturbing_values<T: Cell>(samples: [Grid<T>], options: Options<T>) -> List<T> {
-  require not samples.is_empty()
-
-  contrasting_values(samples) + options.extra_values
-}
-
-// Picks values that are as far from each other as it can. They come from the samples, since the
-// operation may not accept others.
-fn contrasting_values<T: Cell>(samples: [Grid<T>]) -> List<T> {
-  require not samples.is_empty()
-
-  first = samples[0].at(0, 0)
-  var values: List<T> = [farthest_from([first], samples) else first]
-  for _ in 1..values_from_samples {
-    next = farthest_from(values, samples) else break
-    values.push(next)
-  }
-
-  values
-}
-
-// Returns none if every cell is one of the values.
-fn farthest_from<T: Cell>(values: [T], samples: [Grid<T>]) -> T? {
-  var farthest: T? = none, widest_gap = 0.0
-  for sample in samples {
-    for cell in sample.cells {
-      var gap = F64.infinity()
-      for value in values { gap = min(gap, distance(cell, value)) }
-      if gap > widest_gap { (farthest, widest_gap) = (cell, gap) }
-    }
-  }
-
-  farthest
-}
-
+// Made-up samples are disturbed like the user's, but have no say in the values.
 fn plan_for<T: Cell>(
-  samples: [Grid<T>],
+  samples: Samples<T>,
   options: Options<T>,
-  made_up_count: Size,
   block: Block,
-  earlier: Block,
+  users_block: Block,
 ) -> Plan<T> {
-  require made_up_count < samples.size
-
-  claim result.points.size == samples.size
-  claim every index, sample in samples {
+  claim result.block == block and result.users_block == users_block
+  claim identical(result.tolerance, options.tolerance)
+  claim result.points.size == samples.all.size
+  claim every index, sample in samples.all {
     are_enough(result.points[index], sample.width, sample.height, options.random_probes)
       and has_all(result.points[index], middle_block(sample.width, sample.height, block))
-      and has_all(result.points[index], middle_block(sample.width, sample.height, earlier))
+      and has_all(result.points[index], middle_block(sample.width, sample.height, users_block))
   }
 
   var rng = random.new(options.seed), points = List<List<Point>>()
-  for sample in samples {
+  for sample in samples.all {
     chosen = probe_points(sample.width, sample.height, options.random_probes, edit rng)
-    points.push(with_middle_blocks(chosen, sample.width, sample.height, block, earlier))
+    points.push(with_middle_blocks(chosen, sample.width, sample.height, block, users_block))
   }
 
-  backgrounds = contrasting_values(samples[..samples.size - made_up_count])
-  Plan { backgrounds, values: backgrounds + options.extra_values, points }
+  palette = palette_for(samples.given(), options)
+  Plan { palette, points, block, users_block, tolerance: options.tolerance }
 }
 
 // The corners, the middles of the edges and the center, and every cell if that many were asked for.
@@ -391,15 +323,15 @@ fn with_middle_blocks(
   width: Length,
   height: Length,
   block: Block,
-  earlier: Block,
+  users_block: Block,
 ) -> List<Point> {
   claim has_all(result, points)
   claim has_all(result, middle_block(width, height, block))
-  claim has_all(result, middle_block(width, height, earlier))
+  claim has_all(result, middle_block(width, height, users_block))
 
   var all = Set<Point>()
   all.extend(points)
-  all.extend(middle_block(width, height, earlier))
+  all.extend(middle_block(width, height, users_block))
   all.extend(middle_block(width, height, block))
   all.keys()
 }
@@ -408,8 +340,8 @@ spec fn has_all(points: [Point], wanted: [Point]) -> Bool {
   every point in wanted { points.has(point) }
 }
 
-fn flat_points(width: Length, height: Length, block: Block, earlier: Block) -> List<Point> {
-  with_middle_blocks(center_and_corners(width, height), width, height, block, earlier)
+fn Plan.flat_points(self, width: Length, height: Length) -> List<Point> {
+  with_middle_blocks(center_and_corners(width, height), width, height, @block, @users_block)
 }
 
 // From a corner, an influence has the whole grid to cross.
@@ -426,15 +358,14 @@ fn center_and_corners(width: Length, height: Length) -> List<Point> {
 proof fn probes_are_kept<T: Cell, U: Cell, E>(
   later: Survey,
   earlier: Survey,
+  plan: Plan<T>,
   grid: Grid<T>,
   points: [Point],
-  values: [T],
-  tolerance: Tolerance,
   operation: fn(Grid<T>, Place) -> Grid<U> fails E,
 ) {
-  about has_probed(earlier, grid, points, values, tolerance, operation), later.includes(earlier)
+  about has_probed(earlier, plan, grid, points, operation), later.includes(earlier)
 
-  require has_probed(earlier, grid, points, values, tolerance, operation), later.includes(earlier)
+  require has_probed(earlier, plan, grid, points, operation), later.includes(earlier)
 
-  claim has_probed(later, grid, points, values, tolerance, operation)
+  claim has_probed(later, plan, grid, points, operation)
 }

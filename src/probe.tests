@@ -1,22 +1,33 @@
 import ./border { Border }
 import ./examples { box_sum, cross_sum, noise, pool, subtract_from_max, wrapping_sum }
 
+// Probes just these samples, with none made up.
+fn survey_of<U: Cell>(
+  samples: [Grid<Int>],
+  options: Options<Int>,
+  operation: fn(Grid<Int>, Place) -> Grid<U>,
+  block: Block = Block {},
+) -> Survey {
+  probe(Samples { all: samples, given_count: samples.size }, options, block, block, operation)
+}
+
 type Radius = Int where 0 <= it <= 3
 
 test "the reach of a box is measured on each side" (sides: [Radius; 4]) {
   box = Border { left: sides[0], right: sides[1], up: sides[2], down: sides[3] }
-  survey = probe([noise(9, 8)], Options<Int> { random_probes: 0 }, (grid, _) => box_sum(grid, box))
+  survey =
+    survey_of([noise(9, 8)], Options<Int> { random_probes: 0 }, (grid, _) => box_sum(grid, box))
   expect survey.straight == box and survey.around() == box
   expect survey.is_diagonal == (box.left + box.right > 0 and box.up + box.down > 0)
 }
 
 test "a cross needs no corners" {
-  survey = probe([noise(9, 8)], Options<Int> {}, (grid, _) => cross_sum(grid))
+  survey = survey_of([noise(9, 8)], Options<Int> {}, (grid, _) => cross_sum(grid))
   expect survey.straight == Border.all(1) and not survey.is_diagonal
 }
 
 test "an influence that wraps is short when it's measured around the edge" {
-  survey = probe([noise(4, 4), noise(9, 8)], Options<Int> {}, (grid, _) => wrapping_sum(grid))
+  survey = survey_of([noise(4, 4), noise(9, 8)], Options<Int> {}, (grid, _) => wrapping_sum(grid))
   expect survey.reach(false, true) == Border { left: 1, right: 8 }
   expect survey.reach(true, false) == Border { left: 1 }
   expect survey.farthest_along(:x) is some(far)
@@ -29,26 +40,30 @@ test "flat grids show an influence that the sample hides" {
   // No one cell can change its highest value, since many cells have that.
   checkers = Grid<Int>.filled_by(8, 8, (x, y) => (x + y) % 2)
   without = Options<Int> { probes_flat_grids: false }
-  expect probe([checkers], without, (grid, _) => subtract_from_max(grid)).straight == Border {}
-  expect probe([checkers], Options<Int> {}, (grid, _) => subtract_from_max(grid)).straight
+  expect survey_of([checkers], without, (grid, _) => subtract_from_max(grid)).straight == Border {}
+  expect survey_of([checkers], Options<Int> {}, (grid, _) => subtract_from_max(grid)).straight
     == Border.all(7)
 }
 
 test "an influence within the tolerance isn't counted" {
   checkers = Grid<Int>.filled_by(8, 8, (x, y) => (x + y) % 2)
-  survey = probe([checkers], Options<Int> { tolerance: 3.0 }, (grid, _) => cross_sum(grid))
+  survey = survey_of([checkers], Options<Int> { tolerance: 3.0 }, (grid, _) => cross_sum(grid))
   expect survey.straight == Border {} and survey.farthest_along(:x) is none
 }
 
 test "enough probes try every cell, and one at a time" {
   sample = noise(5, 4)
   var disturbed = Set<Int>()
-  _ = probe([sample], Options<Int> { random_probes: 20, probes_flat_grids: false }, (grid, _) => {
-    changed = List.filled_by(20, at => at).filter(at => grid.cells[at] != sample.cells[at])
-    expect changed.size <= 1 and grid.cells.all(cell => sample.cells.has(cell))
-    disturbed.extend(changed)
-    grid
-  })
+  _ = survey_of(
+    [sample],
+    Options<Int> { random_probes: 20, probes_flat_grids: false },
+    (grid, _) => {
+      changed = List.filled_by(20, at => at).filter(at => grid.cells[at] != sample.cells[at])
+      expect changed.size <= 1 and grid.cells.all(cell => sample.cells.has(cell))
+      disturbed.extend(changed)
+      grid
+    },
+  )
 
   expect disturbed.size == 20
 }
@@ -60,7 +75,7 @@ fn disturbed_points(
   block: Block = Block {},
 ) -> List<Point> {
   var points = List<Point>()
-  _ = probe([sample], Options { ..options, probes_flat_grids: false }, (grid, _) => {
+  _ = survey_of([sample], Options { ..options, probes_flat_grids: false }, (grid, _) => {
     for at, cell in grid.cells {
       if cell != sample.cells[at] {
         points.push_unique(Point { x: at % grid.width, y: at / grid.width })
@@ -89,28 +104,24 @@ test "a flat grid is disturbed at its center and its corners" {
 }
 
 test "an influence that goes halfway around is counted on the side where it was seen" {
-  survey =
-    probe([noise(4, 4)], Options<Int> {}, (grid, _) => box_sum(grid, Border { right: 2, up: 2 }))
-  expect survey.around() == Border { right: 2, up: 2 }
-}
+  survey = survey_of([noise(4, 4)], Options<Int> {}, (grid, _) => box_sum(grid, Border {
+    right: 2,
+    up: 2,
+  }))
 
-test "missing data doesn't crowd out the extremes" {
-  sample =
-    Grid<F64>.of_cells(6, 1, [0.0 / 0.0, 4.0, 5.0, -9.0, 6.0, 30.0]) else panic("it has six cells")
-  values = contrasting_values([sample])
-  expect values.has(-9.0) and values.has(30.0) and values.any(value => value.is_nan())
+  expect survey.around() == Border { right: 2, up: 2 }
 }
 
 test "flat samples are refused, unless there's a value to disturb them with" {
   flat = Grid<Int>.filled(6, 6, 3)
-  expect probe([flat], Options<Int> {}, (grid, _) => cross_sum(grid)) fails :no_contrast
-  survey = probe([flat], Options<Int> { extra_values: [4] }, (grid, _) => cross_sum(grid))
+  expect survey_of([flat], Options<Int> {}, (grid, _) => cross_sum(grid)) fails :no_contrast
+  survey = survey_of([flat], Options<Int> { extra_values: [4] }, (grid, _) => cross_sum(grid))
   expect survey.straight == Border.all(1)
 }
 
 test "an operation that doesn't repeat itself is refused" {
   var calls = 0
-  expect probe([noise(4, 4)], Options<Int> {}, (grid, _) => {
+  expect survey_of([noise(4, 4)], Options<Int> {}, (grid, _) => {
     calls += 1
     Grid<Int>.filled(grid.width, grid.height, calls)
   }) fails :not_repeatable(0)
@@ -118,7 +129,7 @@ test "an operation that doesn't repeat itself is refused" {
 
 test "an operation may vary from run to run within the tolerance" {
   var calls = 0
-  survey = probe([noise(4, 4)], Options<Int> { tolerance: 1.0 }, (grid, _) => {
+  survey = survey_of([noise(4, 4)], Options<Int> { tolerance: 1.0 }, (grid, _) => {
     calls += 1
     Grid<Bool>.filled(grid.width, grid.height, calls == 1)
   })
@@ -135,25 +146,32 @@ test "a box's reach counts from the block's edges, with no random probes" (
 ) {
   box = Border { left: sides[0], right: sides[1], up: sides[2], down: sides[3] }
   options = Options<Int> { random_probes: 0, probes_flat_grids: false }
-  survey =
-    probe([noise(23, 21)], options, (grid, _) => box_sum(grid, box), block: Block { width, height })
+  survey = survey_of([noise(23, 21)], options, (grid, _) => box_sum(grid, box), block: Block {
+    width,
+    height,
+  })
+
   expect survey.straight == box and survey.around() == box
   expect survey.is_diagonal == (box.left + box.right > 0 and box.up + box.down > 0)
 }
 
 test "influence is diagonal only if it leaves the block on both axes" {
   block = Block { width: 4, height: 3 }
-  pooled = probe([noise(14, 10)], Options<Int> {}, (grid, _) => pool(grid, 4, 3), block: block)
+  pooled = survey_of([noise(14, 10)], Options<Int> {}, (grid, _) => pool(grid, 4, 3), block: block)
   expect pooled.straight == Border {} and not pooled.is_diagonal
 
-  crossed =
-    probe([noise(14, 10)], Options<Int> {}, (grid, _) => pool(cross_sum(grid), 4, 3), block: block)
+  crossed = survey_of(
+    [noise(14, 10)],
+    Options<Int> {},
+    (grid, _) => pool(cross_sum(grid), 4, 3),
+    block: block,
+  )
   expect crossed.straight == Border.all(1) and not crossed.is_diagonal
 }
 
 test "an influence that wraps counts from the block's edge, even if that block is cut short" {
   (sample, block) = (noise(each(16..20), 2), Block { width: 4 })
-  survey = probe([sample], Options<Int> {}, (grid, _) => {
+  survey = survey_of([sample], Options<Int> {}, (grid, _) => {
     Grid<Int>.filled_by(grid.width, 2, (x, y) => {
       grid.at((x - 1).floor_mod(grid.width), y) + grid.at((x + 2) % grid.width, y)
     })
@@ -174,7 +192,7 @@ test "the middle block is disturbed at its corners, and in each of its rows and 
 test "flat grids show an influence on every side of a block" {
   // No one cell of the checkers can change which values are around another.
   checkers = Grid<Int>.filled_by(16, 16, (x, y) => (x + y) % 2)
-  survey = probe(
+  survey = survey_of(
     [checkers],
     Options<Int> {},
     (grid, _) => {
