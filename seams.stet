@@ -7,21 +7,24 @@ import ./src/bench as benches
 import ./src/block as blocks
 import ./src/border as borders
 import ./src/cell
-import ./src/diagnosis
 import ./src/error_map
 import ./src/grid as grids
 import ./src/made_up
 import ./src/options as settings
 import ./src/probe
 import ./src/problem
+import ./src/remedy as remedies
 import ./src/report as reports
 import ./src/sample_size
 import ./src/search
 import ./src/shift
+import ./src/signs
 import ./src/survey as surveys
 import ./src/tiler as tilers
 import ./src/tiling as tilings
 import ./src/vouching
+import ./src/wrapping
+import ./src/zoning
 
 // What you supply.
 pub trait Cell = cell.Cell
@@ -40,8 +43,8 @@ pub type Place = tilers.Place
 pub type Report<T: Copy + Owned> = reports.Report<T>
 pub type Trial = benches.Trial
 pub type ErrorMap = error_map.ErrorMap
-pub type Zone = error_map.Zone
-pub type Sign = diagnosis.Sign
+pub type Zone = zoning.Zone
+pub type Sign = signs.Sign
 pub type Influence = surveys.Influence
 pub type Shift = shift.Shift
 pub type Problem = problem.Problem
@@ -213,7 +216,7 @@ pub fn examine<T: Cell, U: Cell, E>(
     same_block = if result.remedy?.block == tiler.block { result.remedy } else { none }
     looks = result.recommended
       else same_block?.border
-      else diagnosis.zoning_reach(
+      else zoning.zoning_reach(
         seen,
         tiler.border,
         sample_size.widest_testable(samples, tiler.block),
@@ -253,7 +256,7 @@ pub fn examine<T: Cell, U: Cell, E>(
   bench = benches.prepare(extended.all, options, operation, tiler.block, tiler.smallest_tile)
   recommended = search.recommend(bench, survey, tiler, limit, operation)?.border
   remedy = if recommended is none {
-    diagnosis.find_remedy(bench, survey, tiler, limit, operation)
+    remedies.find_remedy(bench, survey, tiler, limit, operation)
   } else {
     none
   }
@@ -270,7 +273,7 @@ pub fn examine<T: Cell, U: Cell, E>(
   }
 
   shifts = if working is none {
-    diagnosis.find_shifts(
+    shift.find_shifts(
       extended.all, survey, limit, tiler.smallest_tile, options.tolerance, operation,
     )
   } else {
@@ -282,7 +285,7 @@ pub fn examine<T: Cell, U: Cell, E>(
   // A remedy with another block has no say in the reach or the trials, and zones take from it only
   // that influence wraps.
   offered = if working is none {
-    diagnosis.find_block_remedy(extended, options, tiler, shifts, operation)
+    remedies.find_block_remedy(extended, options, tiler, shifts, operation)
   } else {
     remedy
   }
@@ -290,11 +293,11 @@ pub fn examine<T: Cell, U: Cell, E>(
   is_wrapping = tiler.x_edges is :wrap
     or tiler.y_edges is :wrap
     or (recommended is none
-      and not diagnosis.unmatched_wraps(tiler, survey, offered, limit).is_empty())
-  cut_zone = diagnosis.cut_zone(is_wrapping, not tiler.border.covers(working else tiler.border))
+      and not wrapping.axes_needing_wrap(tiler, offered?.tiler, survey, limit).is_empty())
+  cut_zone = zoning.zone_for_cut(is_wrapping, not tiler.border.covers(working else tiler.border))
 
   // A border that passes says better than the probes do how far the operation looks.
-  looks = working else diagnosis.zoning_reach(survey, tiler.border, limit)
+  looks = working else zoning.zoning_reach(survey, tiler.border, limit)
   trials = bench.trials(tiler, looks, cut_zone, operation)
 
   // Whichever way it was found, what goes in the report has passed.
@@ -318,7 +321,7 @@ pub fn examine<T: Cell, U: Cell, E>(
     trials,
   }
 
-  report.signs = diagnosis.signs_of(samples, report, survey, offered, shifts, limit)
+  report.signs = signs.signs_of(samples, report, survey, offered, shifts, limit)
   report
 }
 

@@ -3,15 +3,14 @@ import ./block { Block }
 import ./border { Axis, Border }
 import ./cell { Cell, Tolerance }
 import ./comparison { find_right_uncut, map_tiling, tiling_passes, try_tiling }
-import ./error_map {
-  ErrorMap, Zone, Zoning, edge_is_spared, is_edge_wrong_in, is_map_of, is_zoned, zoning_for,
-}
+import ./error_map { ErrorMap, edge_is_spared, is_edge_wrong_in, is_map_of, is_zoned }
 import ./grid { Grid }
 import ./options { Options }
 import ./problem { Problem }
 import ./sample_size { keeps_strips_apart, size_along }
 import ./tiler { Place, Tiler, run_tiled, run_whole }
 import ./tiling { TileSize, Tiling, has_latest_cuts, has_strips, tilings_to_try }
+import ./zoning { Zone, Zoning, zoning_for }
 
 // One sample, run in one tiling.
 pub data Trial { sample: Size, tiling: Tiling, errors: ErrorMap }

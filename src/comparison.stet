@@ -1,11 +1,12 @@
 // Compares one tiling of one sample with the whole result. There's a quick way that only says yes
 // or no, and a full one that maps the errors. Both are proved to decide `tiling_passes`.
 import ./cell { Cell, Tolerance, differs }
-import ./error_map { ErrorMap, Zoning, is_map_of, is_zoned, map_errors }
+import ./error_map { ErrorMap, is_map_of, is_zoned, map_errors }
 import ./grid { Grid }
 import ./problem { Problem }
 import ./tiler { Place, Tiler, holds, run_tile, run_tiled }
 import ./tiling { Tile, Tiling }
+import ./zoning { Zoning }
 
 // Whether every cell of every tile matches the whole result.
 pub spec fn tiling_passes<T: Cell, U: Cell, E>(

@@ -1,5 +1,8 @@
+import ./block { Block }
+import ./border { Border }
 import ./examples { add_stripes, box_sum, noise }
-import ./tiler { run_tiled }
+import ./tiler { Tiler, run_tiled }
+import ./zoning { zoning_for }
 
 // Cuts an 8 x 8 sample in four, for an operation that looks one cell in each direction.
 fn quartered(tiler: Tiler<Int>, operation: fn(Grid<Int>) -> Grid<Int>) -> ErrorMap {

@@ -1,10 +1,10 @@
 // What an examination found.
 import ./bench { Trial }
 import ./border { Border }
-import ./diagnosis { Sign }
-import ./error_map { Zone }
 import ./grid { Grid }
+import ./signs { Sign }
 import ./tiler { Tiler }
+import ./zoning { Zone }
 
 pub data Report<T: Copy + Owned> {
   // The tiler that was examined.

@@ -4,8 +4,10 @@ import ./border { Axis, Border }
 import ./cell { Cell, Tolerance, differs }
 import ./grid { Grid, Length, Point }
 import ./problem { Problem }
+import ./survey { Survey }
 import ./tiler { Place, run_piece }
 import ./tiling { TileSize }
+import ./wrapping { own_reach }
 
 // In blocks. That's enough to see the period of the usual codecs and dither patterns.
 const longest_shift = 16
@@ -22,8 +24,25 @@ pub data Shift {
   period: Size?,
 }
 
+// Looks along each axis where influence is short enough to be told from position.
+pub fn find_shifts<T: Cell, U: Cell, E>(
+  samples: [Grid<T>],
+  survey: Survey,
+  limit: Border,
+  smallest: TileSize,
+  tolerance: Tolerance,
+  operation: fn(Grid<T>, Place) -> Grid<U> fails E,
+) -> List<Shift> fails Problem | E {
+  reach = own_reach(survey, limit)
+  Axis.all
+    .filter(axis => limit.covers_along(axis, reach))
+    .filter_map(
+      axis => find_shift(samples, axis, reach, tolerance, operation, survey.block, smallest)
+    )
+}
+
 // The reach says how much of each end to leave out, since the cells there see where the piece ends.
-pub fn find_shift<T: Cell, U: Cell, E>(
+fn find_shift<T: Cell, U: Cell, E>(
   samples: [Grid<T>],
   axis: Axis,
   reach: Border,
