@@ -223,14 +223,13 @@ pub fn examine<T: Cell, U: Cell, E>(
       )
     is_narrow = (result.recommended else same_block?.border) is some(border)
       and not tiler.border.covers(border)
-    zone: Zone = if wraps { :outer_edge } else if is_narrow { :seam_at_edge } else { :elsewhere }
+    basis = zoning.ZoneBasis { reach: looks, is_wrapping: wraps, needs_wider_border: is_narrow }
     every trial in result.trials {
       benches.is_zoned_by(
         trial,
         tried.all[trial.sample],
         tiler,
-        looks,
-        zone,
+        basis,
         options.tolerance,
         operation,
       )
@@ -290,15 +289,20 @@ pub fn examine<T: Cell, U: Cell, E>(
     remedy
   }
 
-  is_wrapping = tiler.x_edges is :wrap
-    or tiler.y_edges is :wrap
-    or (recommended is none
-      and not wrapping.axes_needing_wrap(tiler, offered?.tiler, survey, limit).is_empty())
-  cut_zone = zoning.zone_for_cut(is_wrapping, not tiler.border.covers(working else tiler.border))
+  needs_wrap = if recommended is none {
+    wrapping.axes_needing_wrap(tiler, offered?.tiler, survey, limit)
+  } else {
+    []
+  }
 
   // A border that passes says better than the probes do how far the operation looks.
-  looks = working else zoning.zoning_reach(survey, tiler.border, limit)
-  trials = bench.trials(tiler, looks, cut_zone, operation)
+  basis = zoning.ZoneBasis {
+    reach: working else zoning.zoning_reach(survey, tiler.border, limit),
+    is_wrapping: tiler.wraps(:x) or tiler.wraps(:y) or not needs_wrap.is_empty(),
+    needs_wider_border: working is some(border) and not tiler.border.covers(border),
+  }
+
+  trials = bench.trials(tiler, basis, operation)
 
   // Whichever way it was found, what goes in the report has passed.
   prove if recommended is some(border) {
@@ -321,7 +325,7 @@ pub fn examine<T: Cell, U: Cell, E>(
     trials,
   }
 
-  report.signs = signs.signs_of(samples, report, survey, offered, shifts, limit)
+  report.signs = signs.signs_of(samples, report, survey, offered, shifts, needs_wrap, limit)
   report
 }
 

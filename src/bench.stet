@@ -10,7 +10,7 @@ import ./problem { Problem }
 import ./sample_size { keeps_strips_apart, size_along }
 import ./tiler { Place, Tiler, run_tiled, run_whole }
 import ./tiling { TileSize, Tiling, has_latest_cuts, has_strips, tilings_to_try }
-import ./zoning { Zone, Zoning, zoning_for }
+import ./zoning { ZoneBasis, zoning_for }
 
 // One sample, run in one tiling.
 pub data Trial { sample: Size, tiling: Tiling, errors: ErrorMap }
@@ -103,21 +103,19 @@ pub spec fn is_true_trial<T: Cell, U: Cell, E>(
     and is_map_of(trial.errors, whole, tiled, tolerance)
 }
 
-// Whether each of the trial's wrong cells is in the right zone for this reach, with `cut_zone` in
-// place of the outer edge for those that are right with no seams.
+// Whether each of the trial's wrong cells is in the right zone.
 pub spec fn is_zoned_by<T: Cell, U: Cell, E>(
   trial: Trial,
   sample: Grid<T>,
   tiler: Tiler<T>,
-  reach: Border,
-  cut_zone: Zone,
+  basis: ZoneBasis,
   tolerance: Tolerance,
   operation: fn(Grid<T>, Place) -> Grid<U> fails E,
 ) -> Bool {
   run_whole(sample, operation) returns whole
     and find_right_uncut(sample, whole, tiler, tolerance, operation) returns right_uncut
     and every tile in trial.tiling.tiles() {
-      is_zoned(trial.errors, tile, Zoning { ..zoning_for(tiler, reach), right_uncut, cut_zone })
+      is_zoned(trial.errors, tile, zoning_for(tiler, basis, right_uncut))
     }
 }
 
@@ -278,37 +276,34 @@ pub spec fn Bench.is_covered_by(self, trials: [Trial]) -> Bool {
   }
 }
 
-// Whether the trial's zones go by the reach, and by how its sample comes out as one tile.
+// Whether the trial's zones go by the basis, and by how its sample comes out as one tile.
 pub spec fn Bench.has_zoned<T: Cell, U: Cell, E>(
   self,
   trial: Trial,
   tiler: Tiler<T>,
-  reach: Border,
-  cut_zone: Zone,
+  basis: ZoneBasis,
   operation: fn(Grid<T>, Place) -> Grid<U> fails E,
 ) -> Bool {
   opaque
   Subject { input, whole, .. } = @subjects.get(trial.sample) else return false
   find_right_uncut(input, whole, tiler, @tolerance, operation) returns right_uncut
     and (every tile in trial.tiling.tiles() {
-      is_zoned(trial.errors, tile, Zoning { ..zoning_for(tiler, reach), right_uncut, cut_zone })
+      is_zoned(trial.errors, tile, zoning_for(tiler, basis, right_uncut))
     })
     and run_tiled(input, Tiling.uncut(input.width, input.height), tiler, operation) returns uncut
-    and (cut_zone is :outer_edge or is_edge_wrong_in(trial.errors, whole, uncut, @tolerance))
+    and (basis.is_wrapping or is_edge_wrong_in(trial.errors, whole, uncut, @tolerance))
 }
 
-// Runs every tiling of every sample, and maps its errors. The reach decides their zones, except
-// that a cell that's right with no seams gets `cut_zone` in place of the outer edge.
+// Runs every tiling of every sample, and maps its errors.
 pub fn Bench.trials<T: Cell, U: Cell, E>(
   self,
   tiler: Tiler<T>,
-  reach: Border,
-  cut_zone: Zone,
+  basis: ZoneBasis,
   operation: fn(Grid<T>, Place) -> Grid<U> fails E,
 ) -> List<Trial> fails Problem | E {
   claim if succeeds {
     every trial in result {
-      @is_true(trial, tiler, operation) and @has_zoned(trial, tiler, reach, cut_zone, operation)
+      @is_true(trial, tiler, operation) and @has_zoned(trial, tiler, basis, operation)
     }
   }
 
@@ -320,21 +315,21 @@ pub fn Bench.trials<T: Cell, U: Cell, E>(
   var trials = List<Trial>()
   for sample, subject in @subjects {
     invariant every each in trials { @is_true(each, tiler, operation) }
-    invariant every each in trials { @has_zoned(each, tiler, reach, cut_zone, operation) }
+    invariant every each in trials { @has_zoned(each, tiler, basis, operation) }
 
     right_uncut = find_right_uncut(subject.input, subject.whole, tiler, @tolerance, operation)
-    zoning = Zoning { ..zoning_for(tiler, reach), right_uncut, cut_zone }
+    zoning = zoning_for(tiler, basis, right_uncut)
     for tiling in subject.tilings {
       invariant every each in trials { @is_true(each, tiler, operation) }
-      invariant every each in trials { @has_zoned(each, tiler, reach, cut_zone, operation) }
+      invariant every each in trials { @has_zoned(each, tiler, basis, operation) }
 
       errors =
         map_tiling(subject.input, subject.whole, tiling, tiler, zoning, @tolerance, operation)
       trial = Trial { sample, tiling, errors }
       prove @is_true(trial, tiler, operation)
-      prove @has_zoned(trial, tiler, reach, cut_zone, operation) by {
-        if cut_zone is not :outer_edge { edge_is_spared(trial.errors, tiling, zoning) }
-        unfold @has_zoned(trial, tiler, reach, cut_zone, operation)
+      prove @has_zoned(trial, tiler, basis, operation) by {
+        if not basis.is_wrapping { edge_is_spared(trial.errors, tiling, zoning) }
+        unfold @has_zoned(trial, tiler, basis, operation)
       }
 
       trials.push(trial)

@@ -61,8 +61,7 @@ pub spec fn is_edge_wrong_in<U: Cell>(
 
 // Each cell is in some tile, so none that's right with no seams is left at the outer edge.
 pub proof fn edge_is_spared(errors: ErrorMap, tiling: Tiling, zoning: Zoning) {
-  require tiling.fits(errors.zones.width, errors.zones.height)
-    and zoning.cut_zone is not :outer_edge
+  require tiling.fits(errors.zones.width, errors.zones.height) and not zoning.basis.is_wrapping
   require every tile in tiling.tiles() { is_zoned(errors, tile, zoning) }
 
   claim every y in 0..errors.zones.height {

@@ -3,6 +3,7 @@ import ./examples { box_sum, cross_sum, noise, subtract_from_max }
 import ./grid { Grid }
 import ./options { Options }
 import ./sample_size { widest_testable }
+import ./zoning { ZoneBasis }
 
 type Radius = Int where 0 <= it <= 3
 
@@ -48,7 +49,7 @@ test "a border passes exactly when its trials have no errors" (
   border = Border { left: sides[0], right: sides[1], up: sides[2], down: sides[3] }
   tiler = Tiler<Int> { border, x_edges: if is_padded { :constant(0) } else { :clip } }
   bench = prepare([noise(2, 1), noise(7, 6)], Options<Int> {}, (grid, _) => cross_sum(grid))
-  trials = bench.trials(tiler, Border.all(1), :outer_edge, (grid, _) => cross_sum(grid))
+  trials = bench.trials(tiler, ZoneBasis { reach: Border.all(1) }, (grid, _) => cross_sum(grid))
   passes = bench.attempt(tiler, (grid, _) => cross_sum(grid)) is not none
   expect passes == trials.all(trial => trial.errors.wrong_count() == 0)
   expect passes == (border.covers(Border.all(1)) and not is_padded)

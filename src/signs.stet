@@ -9,7 +9,7 @@ import ./sample_size { can_test }
 import ./shift { Shift }
 import ./survey { Influence, Survey }
 import ./tiler { Tiler }
-import ./wrapping { axes_needing_wrap, own_reach }
+import ./wrapping { own_reach }
 
 // Evidence of a cause. An operation can show several.
 pub type Sign =
@@ -75,13 +75,13 @@ pub fn signs_of<T: Cell>(
   survey: Survey,
   remedy: Remedy<T>?,
   shifts: [Shift],
+  needs_wrap: [Axis],
   limit: Border,
 ) -> List<Sign> {
   // A tiler is never turned down without a word.
   claim report.is_enough() or not result.is_empty()
   claim result.any(sign => sign is :wraps_around(_))
-    == (report.recommended is none
-      and not axes_needing_wrap(report.tiler, remedy?.tiler, survey, limit).is_empty())
+    == (report.recommended is none and not needs_wrap.is_empty())
 
   tiler = report.tiler
   reach = own_reach(survey, limit)
@@ -100,15 +100,14 @@ pub fn signs_of<T: Cell>(
     needs_corners = remedy?.tiler.borrows_corners else survey.is_diagonal
     if needs_corners and not tiler.borrows_corners { signs.push(:missing_corners) }
 
-    wrapped = axes_needing_wrap(tiler, remedy?.tiler, survey, limit)
     has_wrong_edges = match remedy {
       some(found) => found.changes_edges
-      none => not wrapped.is_empty()
+      none => not needs_wrap.is_empty()
         or (tiler.border.covers(reach) and report.trials.any(shows_only_edge))
     }
 
     if has_wrong_edges { signs.push(:wrong_edges) }
-    for axis in wrapped { signs.push(:wraps_around(axis)) }
+    for axis in needs_wrap { signs.push(:wraps_around(axis)) }
   }
 
   for shift in shifts { signs.push(:position_dependence(shift)) }

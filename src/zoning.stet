@@ -26,27 +26,36 @@ pub table Zone | mark: Str | label: Str {
 // What a tiler has past the grid's edges along one axis.
 pub type Beyond = nothing | padding | far_side
 
-// What decides a cell's zone: how far the operation looks, and what its tile was lent.
-pub data Zoning {
+// What zones go by, once it's known which tiler passes.
+pub data ZoneBasis {
+  // How far the operation looks.
   reach: Border,
+  // Whether the tiler wraps, or influence does.
+  is_wrapping: Bool = false,
+  // Whether a border passed with the tiler's block, and the tiler's own doesn't cover it.
+  needs_wider_border: Bool = false,
+}
+
+// What decides the zone of each cell of one sample, including what its tile was lent.
+pub data Zoning {
+  basis: ZoneBasis,
+  // Which cells are right when the sample is run as one tile.
+  right_uncut: Grid<Bool>,
   border: Border,
-  lacks_corners: Bool = false,
-  x_beyond: Beyond = :nothing,
-  y_beyond: Beyond = :nothing,
-  block: Block = Block {},
-  // Which cells are right when the sample is run as one tile, if that's known.
-  right_uncut: Grid<Bool>? = none,
-  // The zone for one of those that's near only the outer edge.
-  cut_zone: Zone = :outer_edge,
+  lacks_corners: Bool,
+  x_beyond: Beyond,
+  y_beyond: Beyond,
+  block: Block,
 }
 
-pub fn Zoning.is_right_uncut(self, x: Int, y: Int) -> Bool {
-  @right_uncut is some(cells) and cells.has(x, y) and cells.at(x, y)
-}
-
-pub fn zoning_for<T: Copy + Owned>(tiler: Tiler<T>, reach: Border) -> Zoning {
+pub fn zoning_for<T: Copy + Owned>(
+  tiler: Tiler<T>,
+  basis: ZoneBasis,
+  take right_uncut: Grid<Bool>,
+) -> Zoning {
   Zoning {
-    reach,
+    basis,
+    right_uncut,
     border: tiler.border,
     lacks_corners: not tiler.borrows_corners,
     x_beyond: beyond(tiler.x_edges),
@@ -72,18 +81,10 @@ pub fn zoning_reach(survey: Survey, border: Border, limit: Border) -> Border {
   })
 }
 
-// The zone for a cell that's near only the outer edge, but is right with no seams. If anything
-// wraps, the edge is still at fault, since only a single tile has the far side in reach.
-pub table zone_for_cut(is_wrapping: Bool, needs_wider_border: Bool) -> Zone {
-  true  | _     => :outer_edge
-  false | true  => :seam_at_edge
-  false | false => :elsewhere
-}
-
 // Whether a zone blames the outer edge just when the cell needs something past it, and a seam just
 // when it needs something across one that its tile wasn't lent. That may lie past the edge too,
-// unless the tiler clips. But a cell that's right with no seams gets `cut_zone` in place of the
-// outer edge alone.
+// unless the tiler clips. But unless something wraps, a cell that's right with no seams is never
+// put at the outer edge alone.
 pub spec fn Zoning.agrees(
   self,
   zone: Zone,
@@ -93,9 +94,10 @@ pub spec fn Zoning.agrees(
   width: Int,
   height: Int,
 ) -> Bool {
+  reach = @basis.reach
   (block_x, block_y) = (x - x % @block.width, y - y % @block.height)
-  (left, right) = (block_x - @reach.left, min(block_x + @block.width, width) - 1 + @reach.right)
-  (top, bottom) = (block_y - @reach.up, min(block_y + @block.height, height) - 1 + @reach.down)
+  (left, right) = (block_x - reach.left, min(block_x + @block.width, width) - 1 + reach.right)
+  (top, bottom) = (block_y - reach.up, min(block_y + @block.height, height) - 1 + reach.down)
   needs_beyond_edge = left < 0 or top < 0 or right >= width or bottom >= height
   (first_x, last_x) = if @x_beyond is :nothing {
     (max(left, 0), min(right, width - 1))
@@ -120,9 +122,16 @@ pub spec fn Zoning.agrees(
   needs_diagonal = (crosses_x and (crosses_y or wraps_y)) or (crosses_y and wraps_x)
   is_at_seam = not was_lent_all or (@lacks_corners and needs_diagonal)
 
-  if needs_beyond_edge and not is_at_seam and @is_right_uncut(x, y) { return zone == @cut_zone }
+  if needs_beyond_edge and not is_at_seam and not @basis.is_wrapping and @is_right_uncut(x, y) {
+    return zone == if @basis.needs_wider_border { :seam_at_edge } else { :elsewhere }
+  }
+
   (zone is :outer_edge | :seam_at_edge) == needs_beyond_edge
     and (zone is :seam | :corner | :seam_at_edge) == is_at_seam
+}
+
+pub spec fn Zoning.is_right_uncut(self, x: Int, y: Int) -> Bool {
+  @right_uncut.has(x, y) and @right_uncut.at(x, y)
 }
 
 pub fn zone_of(x: Int, y: Int, tile: Tile, width: Length, height: Length, zoning: Zoning) -> Zone {
@@ -137,7 +146,8 @@ pub fn zone_of(x: Int, y: Int, tile: Tile, width: Length, height: Length, zoning
     result is :outer_edge | :elsewhere
   }
 
-  Zoning { reach, border, lacks_corners, x_beyond, y_beyond, block, .. } = zoning
+  Zoning { basis, right_uncut, border, lacks_corners, x_beyond, y_beyond, block } = zoning
+  reach = basis.reach
   (block_x, block_y) = (block_around(x, block.width, width), block_around(y, block.height, height))
   columns = Span { start: block_x.start - reach.left, end: block_x.end + reach.right }
   rows = Span { start: block_y.start - reach.up, end: block_y.end + reach.down }
@@ -147,17 +157,28 @@ pub fn zone_of(x: Int, y: Int, tile: Tile, width: Length, height: Length, zoning
     across.is_borrowed and down.is_borrowed and (across.crosses_seam or down.crosses_seam)
   is_at_corner = (across.is_short and down.is_short) or (lacks_corners and needs_corner)
 
-  near =
-    zone(across.is_past_edge or down.is_past_edge, across.is_short or down.is_short, is_at_corner)
-  if near is :outer_edge and zoning.is_right_uncut(x, y) { zoning.cut_zone } else { near }
+  is_near_edge = across.is_past_edge or down.is_past_edge
+  is_short = across.is_short or down.is_short
+
+  // A cell that's right with no seams clears the edge of blame. If anything wraps it doesn't, since
+  // only a single tile has the far side in reach.
+  clears_edge = is_near_edge and not basis.is_wrapping and right_uncut.at(x, y)
+  zone(is_near_edge, is_short, is_at_corner, clears_edge, basis.needs_wider_border)
 }
 
-table zone(is_near_edge: Bool, is_at_seam: Bool, is_at_corner: Bool) -> Zone {
-  true  | false | false => :outer_edge
-  true  | _     | _     => :seam_at_edge
-  false | _     | true  => :corner
-  false | true  | false => :seam
-  false | false | false => :elsewhere
+table zone(
+  is_near_edge: Bool,
+  is_at_seam: Bool,
+  is_at_corner: Bool,
+  clears_edge: Bool,
+  needs_wider_border: Bool,
+) -> Zone {
+  true  | false | false | false | _     => :outer_edge
+  true  | false | false | true  | false => :elsewhere
+  true  | _     | _     | _     | _     => :seam_at_edge
+  false | _     | true  | _     | _     => :corner
+  false | true  | false | _     | _     => :seam
+  false | false | false | _     | _     => :elsewhere
 }
 
 // Where the positions that a cell needs along one axis lie.
