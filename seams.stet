@@ -7,16 +7,17 @@ import ./src/bench as benches
 import ./src/block as blocks
 import ./src/border as borders
 import ./src/cell
+import ./src/cure as cures
 import ./src/error_map
 import ./src/grid as grids
 import ./src/made_up
 import ./src/options as settings
 import ./src/probe
 import ./src/problem
-import ./src/remedy as remedies
 import ./src/report as reports
 import ./src/sample_size
 import ./src/search
+import ./src/setup as setups
 import ./src/shift
 import ./src/signs
 import ./src/survey as surveys
@@ -247,53 +248,21 @@ pub fn examine<T: Cell, U: Cell, E>(
   thin = samples.find_where(sample => not tiler.smallest_tile.fits_in(sample.width, sample.height))
   if thin is some(index) { fail Problem.sample_under_smallest_tile(index) }
   sample_size.check_testable(samples, tiler)
-  limit = sample_size.widest_testable(samples, tiler.block)
 
   extended = made_up.with_made_up(samples, options)
-  survey = probe.probe(extended, options, tiler.block, tiler.block, operation)
-  reach = survey.reach_for(tiler)
-  bench = benches.prepare(extended.all, options, operation, tiler.block, tiler.smallest_tile)
-  recommended = search.recommend(bench, survey, tiler, limit, operation)?.border
-  remedy = if recommended is none {
-    remedies.find_remedy(bench, survey, tiler, limit, operation)
-  } else {
-    none
-  }
-
-  working = recommended else remedy?.tiler.border
-  if working is some(border) {
-    passed = remedy?.tiler else Tiler { ..tiler, border }
-    sample_size.check_testable(samples, passed)
-    vouching.check_vouched_for(samples, bench, survey, passed, operation)
-    prove benches.passes_every_tiling(extended.all, options, passed, operation) by {
-      prove bench.passes(passed, operation)
-      benches.bench_stands_for_samples(bench, extended.all, options, passed, operation)
-    }
-  }
-
-  shifts = if working is none {
-    shift.find_shifts(
+  setup = setups.set_up(extended, options, tiler, tiler.block, operation)
+  (survey, limit) = (setup.survey, setup.limit)
+  var cure = cures.find_cure(extended, options, setup, tiler, operation)
+  working = cure?.tiler.border
+  var shifts = List<Shift>()
+  if cure is none {
+    shifts = shift.find_shifts(
       extended.all, survey, limit, tiler.smallest_tile, options.tolerance, operation,
     )
-  } else {
-    []
+    cure = cures.find_block_remedy(extended, options, tiler, shifts, operation)
   }
 
-  proof benches.bench_stands_for_samples(bench, extended.all, options, tiler, operation)
-
-  // A remedy with another block has no say in the reach or the trials, and zones take from it only
-  // that influence wraps.
-  offered = if working is none {
-    remedies.find_block_remedy(extended, options, tiler, shifts, operation)
-  } else {
-    remedy
-  }
-
-  needs_wrap = if recommended is none {
-    wrapping.axes_needing_wrap(tiler, offered?.tiler, survey, limit)
-  } else {
-    []
-  }
+  needs_wrap = wrapping.axes_needing_wrap(tiler, cure?.tiler, survey, limit)
 
   // A border that passes says better than the probes do how far the operation looks.
   basis = zoning.ZoneBasis {
@@ -302,30 +271,22 @@ pub fn examine<T: Cell, U: Cell, E>(
     needs_wider_border: working is some(border) and not tiler.border.covers(border),
   }
 
-  trials = bench.trials(tiler, basis, operation)
+  trials = setup.bench.trials(tiler, basis, operation)
+  proof benches.bench_stands_for_samples(setup.bench, extended.all, options, tiler, operation)
 
-  // Whichever way it was found, what goes in the report has passed.
-  prove if recommended is some(border) {
-    benches.passes_every_tiling(extended.all, options, Tiler { ..tiler, border }, operation)
-  }
-
-  // A remedy with another block has passed the tilings of that one.
-  prove if offered is some(other) {
-    benches.passes_every_tiling(extended.all, options, other.tiler, operation)
-  }
-
+  is_recommended = cure?.change == :border_only
   var report = Report {
     tiler,
-    reach,
+    reach: survey.reach_for(tiler),
     needs_corners: survey.is_diagonal,
-    recommended,
-    remedy: offered?.tiler,
+    recommended: if is_recommended { cure?.tiler.border } else { none },
+    remedy: if is_recommended { none } else { cure?.tiler },
     signs: [],
     made_up: extended.made_up(),
     trials,
   }
 
-  report.signs = signs.signs_of(samples, report, survey, offered, shifts, needs_wrap, limit)
+  report.signs = signs.signs_of(samples, report, survey, cure, shifts, needs_wrap, limit)
   report
 }
 

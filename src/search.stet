@@ -5,6 +5,7 @@ import ./border { Border, Side }
 import ./cell { Cell }
 import ./grid { Grid }
 import ./problem { Problem }
+import ./setup { Setup }
 import ./survey { Survey, is_met }
 import ./tiler { Place, Tiler }
 
@@ -31,86 +32,87 @@ spec fn is_near(border: Border, own: Border, reach: Border, block: Block) -> Boo
 // Finds a border that works with this tiler's edges, corners and block. It's whole blocks, unless
 // the tiler's own border is right and would have to grow for that.
 pub fn recommend<T: Cell, U: Cell, E>(
-  bench: Bench<T, U>,
-  survey: Survey,
+  setup: Setup<T, U>,
   tiler: Tiler<T>,
-  limit: Border,
   operation: fn(Grid<T>, Place) -> Grid<U> fails E,
 ) -> Passed? fails Problem | E {
-  require survey.block == tiler.block
+  require setup.survey.block == tiler.block
 
   claim if succeeds and result is some(passed) {
     found = Tiler { ..tiler, border: passed.border }
-    is_met(survey, found) and limit.covers(found.border) and bench.passes_strictly(found, operation)
+    is_met(setup.survey, found)
+      and setup.limit.covers(found.border)
+      and setup.bench.passes_strictly(found, operation)
   }
 
   claim if succeeds and result is some(passed) and not tiler.block.divides(passed.border) {
     is_narrowed_by_blocks(passed.border, tiler.border, tiler.block)
-      and bench.passes(tiler, operation)
+      and setup.bench.passes(tiler, operation)
   }
 
   claim if succeeds and result is some(passed) {
-    is_within_search(survey, tiler.border, Tiler { ..tiler, border: passed.border })
+    is_within_search(setup.survey, tiler.border, Tiler { ..tiler, border: passed.border })
   }
 
   // A guess that's right is never turned down, or made any wider.
-  spec is_right =
-    is_met(survey, tiler) and limit.covers(tiler.border) and bench.passes_strictly(tiler, operation)
+  spec is_right = is_met(setup.survey, tiler)
+    and setup.limit.covers(tiler.border)
+    and setup.bench.passes_strictly(tiler, operation)
 
   claim if succeeds and is_right {
     result is some(passed) and tiler.border.covers(passed.border)
   }
 
-  whole = find_whole_border(bench, survey, tiler, limit, operation)
+  whole = find_whole_border(setup, tiler, operation)
   if tiler.block.divides(tiler.border) { return whole }
   if whole is some(passed) and tiler.border.covers(passed.border) { return whole }
 
-  reach = survey.reach_for(tiler)
-  if not tiler.border.covers(reach) or not limit.covers(tiler.border) { return whole }
-  if survey.is_diagonal and not tiler.borrows_corners { return whole }
-  own = bench.attempt(tiler, operation) else return whole
-  settle(bench, own, reach, tiler.border, tiler, operation) else whole
+  reach = setup.survey.reach_for(tiler)
+  if not tiler.border.covers(reach) or not setup.limit.covers(tiler.border) { return whole }
+  if setup.survey.is_diagonal and not tiler.borrows_corners { return whole }
+  own = setup.bench.attempt(tiler, operation) else return whole
+  settle(setup.bench, own, reach, tiler.border, tiler, operation) else whole
 }
 
 // Finds a border of whole blocks that works for this tiler. Its own border is only a guess.
 pub fn find_whole_border<T: Cell, U: Cell, E>(
-  bench: Bench<T, U>,
-  survey: Survey,
+  setup: Setup<T, U>,
   tiler: Tiler<T>,
-  limit: Border,
   operation: fn(Grid<T>, Place) -> Grid<U> fails E,
 ) -> Passed? fails Problem | E {
-  require survey.block == tiler.block
+  require setup.survey.block == tiler.block
 
   claim if succeeds and result is some(passed) {
     found = Tiler { ..tiler, border: passed.border }
-    is_met(survey, found) and limit.covers(found.border) and bench.passes_strictly(found, operation)
+    is_met(setup.survey, found)
+      and setup.limit.covers(found.border)
+      and setup.bench.passes_strictly(found, operation)
   }
 
   claim if succeeds and result is some(passed) { tiler.block.divides(passed.border) }
   claim if succeeds and result is some(passed) {
-    is_within_search(survey, tiler.border, Tiler { ..tiler, border: passed.border })
+    is_within_search(setup.survey, tiler.border, Tiler { ..tiler, border: passed.border })
   }
 
   spec is_right = tiler.block.divides(tiler.border)
-    and is_met(survey, tiler)
-    and limit.covers(tiler.border)
-    and bench.passes_strictly(tiler, operation)
+    and is_met(setup.survey, tiler)
+    and setup.limit.covers(tiler.border)
+    and setup.bench.passes_strictly(tiler, operation)
 
   claim if succeeds and is_right {
     result is some(passed) and tiler.border.covers(passed.border)
   }
 
-  reach = tiler.block.round_up(survey.reach_for(tiler))
-  testable = tiler.block.round_down(limit)
-  if not testable.covers(reach) or (survey.is_diagonal and not tiler.borrows_corners) {
+  reach = tiler.block.round_up(setup.survey.reach_for(tiler))
+  testable = tiler.block.round_down(setup.limit)
+  if not testable.covers(reach) or (setup.survey.is_diagonal and not tiler.borrows_corners) {
     return none
   }
 
   own = tiler.block.round_up(tiler.border)
   guess = Border.by_side(side => own.width(side).clamp(reach.width(side), testable.width(side)))
   widest = widest_to_try(guess, testable, tiler.block)
-  spec seen = survey.reach_for(tiler)
+  spec seen = setup.survey.reach_for(tiler)
   prove every border: Border {
     if widest.covers(border) { is_near(border, tiler.border, seen, tiler.block) }
   } by {
@@ -123,7 +125,7 @@ pub fn find_whole_border<T: Cell, U: Cell, E>(
 
   prove if is_right { identical(Tiler { ..tiler, border: guess }, tiler) }
   prove if is_right {
-    bench.passes_strictly(Tiler { ..tiler, border: guess }, operation)
+    setup.bench.passes_strictly(Tiler { ..tiler, border: guess }, operation)
   }
 
   for tried, candidate in candidates(reach, guess, widest, tiler.block) {
@@ -134,11 +136,11 @@ pub fn find_whole_border<T: Cell, U: Cell, E>(
     }
 
     prove if is_right and (tried == 1 or tiler.border == reach) {
-      bench.passes(Tiler { ..tiler, border: candidate }, operation)
+      setup.bench.passes(Tiler { ..tiler, border: candidate }, operation)
     }
 
-    wide = bench.attempt(Tiler { ..tiler, border: candidate }, operation) else continue
-    return settle(bench, wide, reach, guess, tiler, operation)
+    wide = setup.bench.attempt(Tiler { ..tiler, border: candidate }, operation) else continue
+    return settle(setup.bench, wide, reach, guess, tiler, operation)
   }
 
   none

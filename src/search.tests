@@ -14,14 +14,8 @@ fn recommend_blind(
   operation: fn(Grid<Int>) -> Grid<Int>,
 ) -> Border? {
   bench = prepare(samples, Options<Int> { uneven_tilings: 1 }, (grid, _) => operation(grid))
-  tiler = Tiler<Int> { border: guess }
-  recommend(
-    bench,
-    Survey.new(),
-    tiler,
-    widest_testable(samples),
-    (grid, _) => operation(grid),
-  )?.border
+  setup = Setup { survey: Survey.new(), bench, limit: widest_testable(samples) }
+  recommend(setup, Tiler<Int> { border: guess }, (grid, _) => operation(grid))?.border
 }
 
 test "the tilings alone find each side's width, from any guess" (

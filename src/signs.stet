@@ -2,8 +2,8 @@
 import ./bench { Trial }
 import ./border { Axis, Border }
 import ./cell { Cell }
+import ./cure { Cure }
 import ./grid { Grid }
-import ./remedy { Remedy }
 import ./report { Report }
 import ./sample_size { can_test }
 import ./shift { Shift }
@@ -73,7 +73,7 @@ pub fn signs_of<T: Cell>(
   samples: [Grid<T>],
   report: Report<T>,
   survey: Survey,
-  remedy: Remedy<T>?,
+  cure: Cure<T>?,
   shifts: [Shift],
   needs_wrap: [Axis],
   limit: Border,
@@ -85,7 +85,7 @@ pub fn signs_of<T: Cell>(
 
   tiler = report.tiler
   reach = own_reach(survey, limit)
-  needed = report.recommended else remedy?.tiler.border else reach
+  needed = cure?.tiler.border else reach
   var signs = List<Sign>()
 
   if limit.covers(needed) and not tiler.border.covers(needed) { signs.push(:narrow_border(needed)) }
@@ -97,11 +97,11 @@ pub fn signs_of<T: Cell>(
 
   if report.recommended is none {
     // What's diagonal for the user's block needn't be for a remedy's.
-    needs_corners = remedy?.tiler.borrows_corners else survey.is_diagonal
+    needs_corners = cure?.tiler.borrows_corners else survey.is_diagonal
     if needs_corners and not tiler.borrows_corners { signs.push(:missing_corners) }
 
-    has_wrong_edges = match remedy {
-      some(found) => found.changes_edges
+    has_wrong_edges = match cure {
+      some(found) => found.change is :edges
       none => not needs_wrap.is_empty()
         or (tiler.border.covers(reach) and report.trials.any(shows_only_edge))
     }
@@ -118,7 +118,7 @@ pub fn signs_of<T: Cell>(
     signs.push(:global_dependence(influence))
   }
 
-  has_cure = report.recommended is not none or remedy is not none
+  has_cure = cure is not none
   in_blocks = tiler.block.round_up(report.reach)
   lacks_room = can_test(samples, Tiler { ..tiler, border: report.reach })
     and not can_test(samples, Tiler { ..tiler, border: in_blocks })
