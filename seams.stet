@@ -7,7 +7,7 @@ import ./src/bench as benches
 import ./src/block as blocks
 import ./src/border as borders
 import ./src/cell
-import ./src/cure as cures
+import ./src/diagnosis
 import ./src/error_map
 import ./src/grid as grids
 import ./src/made_up
@@ -24,7 +24,6 @@ import ./src/survey as surveys
 import ./src/tiler as tilers
 import ./src/tiling as tilings
 import ./src/vouching
-import ./src/wrapping
 import ./src/zoning
 
 // What you supply.
@@ -244,50 +243,23 @@ pub fn examine<T: Cell, U: Cell, E>(
     }
   }
 
-  if samples.is_empty() { fail Problem.no_samples }
-  thin = samples.find_where(sample => not tiler.smallest_tile.fits_in(sample.width, sample.height))
-  if thin is some(index) { fail Problem.sample_under_smallest_tile(index) }
-  sample_size.check_testable(samples, tiler)
-
+  sample_size.check_samples(samples, tiler)
   extended = made_up.with_made_up(samples, options)
   setup = setups.set_up(extended, options, tiler, tiler.block, operation)
-  (survey, limit) = (setup.survey, setup.limit)
-  var cure = cures.find_cure(extended, options, setup, tiler, operation)
-  working = cure?.tiler.border
-  var shifts = List<Shift>()
-  if cure is none {
-    shifts = shift.find_shifts(
-      extended.all, survey, limit, tiler.smallest_tile, options.tolerance, operation,
-    )
-    cure = cures.find_block_remedy(extended, options, tiler, shifts, operation)
-  }
-
-  needs_wrap = wrapping.axes_needing_wrap(tiler, cure?.tiler, survey, limit)
-
-  // A border that passes says better than the probes do how far the operation looks.
-  basis = zoning.ZoneBasis {
-    reach: working else zoning.zoning_reach(survey, tiler.border, limit),
-    is_wrapping: tiler.wraps(:x) or tiler.wraps(:y) or not needs_wrap.is_empty(),
-    needs_wider_border: working is some(border) and not tiler.border.covers(border),
-  }
-
-  trials = setup.bench.trials(tiler, basis, operation)
+  found = diagnosis.diagnose(extended, options, setup, tiler, operation)
+  trials = setup.bench.trials(tiler, found.zone_basis(setup.survey, setup.limit), operation)
   proof benches.bench_stands_for_samples(setup.bench, extended.all, options, tiler, operation)
 
-  is_recommended = cure?.change == :border_only
-  var report = Report {
+  Report {
     tiler,
-    reach: survey.reach_for(tiler),
-    needs_corners: survey.is_diagonal,
-    recommended: if is_recommended { cure?.tiler.border } else { none },
-    remedy: if is_recommended { none } else { cure?.tiler },
-    signs: [],
+    reach: found.reach,
+    needs_corners: setup.survey.is_diagonal,
+    recommended: found.recommended(),
+    remedy: found.remedy(),
+    signs: signs.signs_of(found, trials, samples, setup.survey, setup.limit),
     made_up: extended.made_up(),
     trials,
   }
-
-  report.signs = signs.signs_of(samples, report, survey, cure, shifts, needs_wrap, limit)
-  report
 }
 
 // Runs the operation on each tile with its border, and joins the interiors of the results. Use it

@@ -1,6 +1,7 @@
 // What an examination found.
 import ./bench { Trial }
 import ./border { Border }
+import ./diagnosis { is_approved }
 import ./grid { Grid }
 import ./signs { Sign }
 import ./tiler { Tiler }
@@ -31,9 +32,7 @@ pub data Report<T: Copy + Owned> {
 
 // Whether the tiler is right as it stands. No errors aren't enough for that, since the samples may
 // happen to hide an influence that the disturbances showed.
-pub fn Report.is_enough(self) -> Bool {
-  @recommended is some(border) and @tiler.border.covers(border) and @worst_trial() is none
-}
+pub fn Report.is_enough(self) -> Bool { is_approved(@tiler.border, @recommended, @trials) }
 
 // How many cells in a zone were wrong, added up over the trials.
 pub fn Report.count(self, zone: Zone) -> Int { @trials.sum(trial => trial.errors.count(zone)) }

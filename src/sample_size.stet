@@ -8,6 +8,18 @@ import ./problem { Problem }
 import ./tiler { Tiler }
 import ./tiling { TileSize }
 
+// Refuses samples that are too small for the user's tiler, before the operation is given any.
+pub fn check_samples<T: Cell>(samples: [Grid<T>], tiler: Tiler<T>) fails Problem {
+  claim succeeds
+    == (can_test_spec(samples, tiler)
+      and every sample in samples { tiler.smallest_tile.fits_in(sample.width, sample.height) })
+
+  if samples.is_empty() { fail :no_samples }
+  thin = samples.find_where(sample => not tiler.smallest_tile.fits_in(sample.width, sample.height))
+  if thin is some(index) { fail :sample_under_smallest_tile(index) }
+  check_testable(samples, tiler)
+}
+
 // Refuses samples that can't test the tiler's border.
 pub fn check_testable<T: Cell>(samples: [Grid<T>], tiler: Tiler<T>) fails Problem {
   claim succeeds == can_test_spec(samples, tiler)

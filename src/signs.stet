@@ -2,9 +2,8 @@
 import ./bench { Trial }
 import ./border { Axis, Border }
 import ./cell { Cell }
-import ./cure { Cure }
+import ./diagnosis { Diagnosis, has_errors, is_approved }
 import ./grid { Grid }
-import ./report { Report }
 import ./sample_size { can_test }
 import ./shift { Shift }
 import ./survey { Influence, Survey }
@@ -68,75 +67,88 @@ pub Sign is Shown {
   }
 }
 
-// Reads the signs from a report that has all but those.
+// Lists the signs in the order that a report gives them. The limit is the widest border that the
+// samples can test.
 pub fn signs_of<T: Cell>(
+  found: Diagnosis<T>,
+  trials: [Trial],
   samples: [Grid<T>],
-  report: Report<T>,
   survey: Survey,
-  cure: Cure<T>?,
-  shifts: [Shift],
-  needs_wrap: [Axis],
   limit: Border,
 ) -> List<Sign> {
   // A tiler is never turned down without a word.
-  claim report.is_enough() or not result.is_empty()
-  claim result.any(sign => sign is :wraps_around(_))
-    == (report.recommended is none and not needs_wrap.is_empty())
+  claim is_approved(found.tiler.border, found.recommended(), trials) or not result.is_empty()
+  claim result.any(sign => sign is :wraps_around(_)) == not found.needs_wrap.is_empty()
 
-  tiler = report.tiler
-  reach = own_reach(survey, limit)
-  needed = cure?.tiler.border else reach
+  needed = found.cure?.tiler.border else own_reach(survey, limit)
   var signs = List<Sign>()
-
-  if limit.covers(needed) and not tiler.border.covers(needed) { signs.push(:narrow_border(needed)) }
-  splits_blocks = not tiler.block.divides(tiler.border)
-    and tiler.border.covers(report.reach)
-    and report.recommended is not none
-    and report.worst_trial() is not none
-  if splits_blocks { signs.push(:splits_blocks) }
-
-  if report.recommended is none {
-    // What's diagonal for the user's block needn't be for a remedy's.
-    needs_corners = cure?.tiler.borrows_corners else survey.is_diagonal
-    if needs_corners and not tiler.borrows_corners { signs.push(:missing_corners) }
-
-    has_wrong_edges = match cure {
-      some(found) => found.change is :edges
-      none => not needs_wrap.is_empty()
-        or (tiler.border.covers(reach) and report.trials.any(shows_only_edge))
-    }
-
-    if has_wrong_edges { signs.push(:wrong_edges) }
-    for axis in needs_wrap { signs.push(:wraps_around(axis)) }
-  }
-
-  for shift in shifts { signs.push(:position_dependence(shift)) }
-  too_far = Axis.all
-    .filter(axis => not limit.covers_along(axis, needed))
-    .filter_map(axis => survey.farthest_along(axis))
-  if too_far.max_by(influence => influence.distance()) is some(influence) {
-    signs.push(:global_dependence(influence))
-  }
-
-  has_cure = cure is not none
-  in_blocks = tiler.block.round_up(report.reach)
-  lacks_room = can_test(samples, Tiler { ..tiler, border: report.reach })
-    and not can_test(samples, Tiler { ..tiler, border: in_blocks })
-  if lacks_room and not has_cure { signs.push(:untested_blocks(in_blocks)) }
-
-  // A narrow border isn't the whole story unless some border is known to work.
-  is_explained = signs.any(sign => has_cure or sign is not :narrow_border(_))
-  if not report.is_enough() and not is_explained { signs.push(:unexplained) }
-
-  if not in_blocks.covers(needed) and report.recommended is not none {
-    signs.push(:hidden_influence)
-  }
-
+  if is_narrow(found.tiler.border, needed, limit) { signs.push(:narrow_border(needed)) }
+  if splits_blocks(found, trials) { signs.push(:splits_blocks) }
+  if misses_corners(found, survey) { signs.push(:missing_corners) }
+  if has_wrong_edges(found, trials, needed) { signs.push(:wrong_edges) }
+  for axis in found.needs_wrap { signs.push(:wraps_around(axis)) }
+  for shift in found.shifts { signs.push(:position_dependence(shift)) }
+  if global_influence(survey, needed, limit) is some(far) { signs.push(:global_dependence(far)) }
+  if untested_blocks(found, samples) is some(border) { signs.push(:untested_blocks(border)) }
+  if is_unexplained(found, trials, signs) { signs.push(:unexplained) }
+  if has_hidden_influence(found) { signs.push(:hidden_influence) }
   signs
+}
+
+// A need that's past the limit is global, so it isn't the border's fault.
+fn is_narrow(border: Border, needed: Border, limit: Border) -> Bool {
+  limit.covers(needed) and not border.covers(needed)
+}
+
+fn splits_blocks<T: Cell>(found: Diagnosis<T>, trials: [Trial]) -> Bool {
+  Tiler { border, block, .. } = found.tiler
+  not block.divides(border)
+    and border.covers(found.reach)
+    and found.recommended() is not none
+    and has_errors(trials)
+}
+
+fn misses_corners<T: Cell>(found: Diagnosis<T>, survey: Survey) -> Bool {
+  // What's diagonal for the user's block needn't be for a remedy's.
+  needs_corners = found.cure?.tiler.borrows_corners else survey.is_diagonal
+  needs_corners and not found.tiler.borrows_corners
+}
+
+fn has_wrong_edges<T: Cell>(found: Diagnosis<T>, trials: [Trial], needed: Border) -> Bool {
+  if found.cure is some(cure) { return cure.change is :edges }
+  not found.needs_wrap.is_empty()
+    or (found.tiler.border.covers(needed) and trials.any(shows_only_edge))
 }
 
 // Whether a trial with no seams still went wrong, and only at the outer edge.
 fn shows_only_edge(trial: Trial) -> Bool {
   is_seamless = trial.tiling.widths.size == 1 and trial.tiling.heights.size == 1
   is_seamless and 0 < trial.errors.count(:outer_edge) == trial.errors.wrong_count()
+}
+
+// The influence that went the farthest along an axis where the need is past the limit.
+fn global_influence(survey: Survey, needed: Border, limit: Border) -> Influence? {
+  too_far = Axis.all
+    .filter(axis => not limit.covers_along(axis, needed))
+    .filter_map(axis => survey.farthest_along(axis))
+  too_far.max_by(influence => influence.distance())
+}
+
+// The reach in whole blocks, if nothing passed and the samples can test the reach but not those.
+fn untested_blocks<T: Cell>(found: Diagnosis<T>, samples: [Grid<T>]) -> Border? {
+  Diagnosis { tiler, reach, cure, .. } = found
+  in_blocks = tiler.block.round_up(reach)
+  lacks_room = can_test(samples, Tiler { ..tiler, border: reach })
+    and not can_test(samples, Tiler { ..tiler, border: in_blocks })
+  if cure is none and lacks_room { in_blocks } else { none }
+}
+
+fn is_unexplained<T: Cell>(found: Diagnosis<T>, trials: [Trial], signs: [Sign]) -> Bool {
+  // A narrow border isn't the whole story unless some border is known to work.
+  is_explained = signs.any(sign => found.cure is not none or sign is not :narrow_border(_))
+  not is_explained and not is_approved(found.tiler.border, found.recommended(), trials)
+}
+
+fn has_hidden_influence<T: Cell>(found: Diagnosis<T>) -> Bool {
+  found.recommended() is some(border) and not found.tiler.block.round_up(found.reach).covers(border)
 }
