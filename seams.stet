@@ -12,18 +12,16 @@ import ./src/error_map
 import ./src/grid as grids
 import ./src/made_up
 import ./src/options as settings
-import ./src/probe
 import ./src/problem
+import ./src/promises
 import ./src/report as reports
 import ./src/sample_size
-import ./src/search
 import ./src/setup as setups
 import ./src/shift
 import ./src/signs
 import ./src/survey as surveys
 import ./src/tiler as tilers
 import ./src/tiling as tilings
-import ./src/vouching
 import ./src/zoning
 
 // What you supply.
@@ -68,179 +66,42 @@ pub fn examine<T: Cell, U: Cell, E>(
   operation: fn(Grid<T>, Place) -> Grid<U> fails E,
   options: Options<T> = Options {},
 ) -> Report<T> fails Problem | E {
+  // No border is judged unless the samples can test it.
   claim if succeeds {
-    every sample in samples { tiler.smallest_tile.fits_in(sample.width, sample.height) }
+    sample_size.can_test_spec(samples, tiler)
+      and every sample in samples { tiler.smallest_tile.fits_in(sample.width, sample.height) }
   }
 
-  // No border is judged, recommended or offered as a remedy unless the samples can test it.
-  claim if succeeds { sample_size.can_test_spec(samples, tiler) }
-
-  claim if succeeds and result.recommended is some(border) {
-    border.covers(result.reach) and sample_size.can_test_spec(samples, Tiler { ..tiler, border })
-  }
-
-  claim if succeeds and result.remedy is some(other) {
-    result.recommended is none and sample_size.can_test_spec(samples, other)
-  }
-
-  // It's whole blocks, except where a right tiler's own border is kept.
-  claim if succeeds and result.recommended is some(border) {
-    tiler.block.divides(border)
-      or (result.is_enough() and search.is_narrowed_by_blocks(border, tiler.border, tiler.block))
-  }
-
-  claim if succeeds and result.remedy is some(other) { other.block.divides(other.border) }
-  claim if succeeds and result.remedy is some(other) { other.smallest_tile == tiler.smallest_tile }
-
-  // The user's samples are all tried, and then one that's made up for each size with a blank edge.
+  // src/promises.stet spells out each of these.
   spec tried = made_up.with_made_up(samples, options)
 
+  claim if succeeds { promises.has_right_samples(result, samples, tried, options) }
   claim if succeeds {
-    identical(tried.all[..samples.size], samples)
-      and identical(tried.all[samples.size..], result.made_up[..])
-      and made_up.is_one_for_each_size(result.made_up, samples, options)
-  }
-
-  // The reach takes in what every disturbance changed, and so do the recommendation and the remedy.
-  claim if succeeds {
-    probe.probe(tried, options, tiler.block, tiler.block, operation) returns seen
-      and probe.has_probed_all(seen, tried, options, tiler.block, operation)
-      and result.reach == seen.reach_for(tiler)
-      and result.needs_corners == seen.is_diagonal
-      and (if result.recommended is some(border) {
-        surveys.is_met(seen, Tiler { ..tiler, border })
-      })
-      and (if result.remedy is some(other) and other.block == tiler.block {
-        surveys.is_met(seen, other)
-      })
-  }
-
-  // A remedy with another block goes by the reach from its own blocks' edges.
-  claim if succeeds and result.remedy is some(other) and other.block != tiler.block {
-    probe.probe(tried, options, other.block, tiler.block, operation) returns seen
-      and probe.has_probed_all(seen, tried, options, tiler.block, operation)
-      and surveys.is_met(seen, other)
-      and search.is_within_search(seen, tiler.border, other)
-      and benches.prepare(
-        tried.all, options, operation, other.block, other.smallest_tile,
-      ) returns tests
-      and vouching.is_vouched_for_spec(samples, tests, seen, other, operation)
-  }
-
-  // No border is recommended or offered if only samples that are too small to test it need it.
-  claim if succeeds {
-    seen = probe.probe(tried, options, tiler.block, tiler.block, operation)
-    tests = benches.prepare(tried.all, options, operation, tiler.block, tiler.smallest_tile)
-    (if result.recommended is some(border) {
-      vouching.is_vouched_for_spec(samples, tests, seen, Tiler { ..tiler, border }, operation)
-    })
-      and (if result.remedy is some(other) and other.block == tiler.block {
-        vouching.is_vouched_for_spec(samples, tests, seen, other, operation)
-      })
-  }
-
-  // Nor is one that's far wider than both the user's own and the reach.
-  claim if succeeds {
-    seen = probe.probe(tried, options, tiler.block, tiler.block, operation)
-    (if result.recommended is some(border) {
-      search.is_within_search(seen, tiler.border, Tiler { ..tiler, border })
-    })
-      and (if result.remedy is some(other) and other.block == tiler.block {
-        search.is_within_search(seen, tiler.border, other)
-      })
-  }
-
-  // A tiler is never approved if some influence was seen to come from beyond what it borrows.
-  claim if succeeds and result.is_enough() {
-    tiler.border.covers(result.reach) and (tiler.borrows_corners or not result.needs_corners)
-  }
-
-  claim if succeeds { result.is_enough() or not result.signs.is_empty() }
-
-  // Whatever is recommended or approved has matched the whole result in every cell of every tiling.
-  claim if succeeds and result.recommended is some(border) {
-    benches.passes_every_tiling(tried.all, options, Tiler { ..tiler, border }, operation)
-  }
-
-  claim if succeeds and result.remedy is some(other) {
-    benches.passes_every_tiling(tried.all, options, other, operation)
-  }
-
-  // Without corners, it has also matched block by block, in the finest tiles that it allows.
-  claim if succeeds and not tiler.borrows_corners and result.recommended is some(border) {
-    benches.passes_block_by_block(
-      tried.all,
-      options.tolerance,
-      Tiler { ..tiler, border },
-      operation,
-    )
-  }
-
-  claim if succeeds and result.remedy is some(other) and not other.borrows_corners {
-    benches.passes_block_by_block(tried.all, options.tolerance, other, operation)
-  }
-
-  // The verdict is exact, except that a tiler without corners can also fail block by block, with
-  // its own border.
-  claim if succeeds {
-    is_right = tiler.border.covers(result.reach)
-      and (tiler.borrows_corners or not result.needs_corners)
-      and benches.passes_every_tiling(tried.all, options, tiler, operation)
-    spares_corners = benches.passes_block_by_block(tried.all, options.tolerance, tiler, operation)
-    if result.is_enough() {
-      is_right
-    } else {
-      not (is_right and (tiler.borrows_corners or spares_corners))
-    }
-  }
-
-  // Every tiling is reported, with a map of just the cells that it got wrong.
-  claim if succeeds {
-    benches.has_every_tiling(result.trials, tried.all, options, tiler.block, tiler.smallest_tile)
+    promises.has_right_reach(result, tried, tiler, options, operation)
   }
 
   claim if succeeds {
-    every trial in result.trials {
-      benches.is_true_trial(trial, tried.all, tiler, options.tolerance, operation)
-    }
+    promises.has_right_recommendation(result, tried, tiler, options, operation)
   }
 
-  spec wraps = tiler.x_edges is :wrap
-    or tiler.y_edges is :wrap
-    or result.signs.any(sign => sign is :wraps_around(_))
-
-  // Each wrong cell is in the right zone, going by the border that passed with this block, or else
-  // by what was seen.
   claim if succeeds {
-    seen = probe.probe(tried, options, tiler.block, tiler.block, operation)
-    same_block = if result.remedy?.block == tiler.block { result.remedy } else { none }
-    looks = result.recommended
-      else same_block?.border
-      else zoning.zoning_reach(
-        seen,
-        tiler.border,
-        sample_size.widest_testable(samples, tiler.block),
-      )
-    is_narrow = (result.recommended else same_block?.border) is some(border)
-      and not tiler.border.covers(border)
-    basis = zoning.ZoneBasis { reach: looks, is_wrapping: wraps, needs_wider_border: is_narrow }
-    every trial in result.trials {
-      benches.is_zoned_by(
-        trial,
-        tried.all[trial.sample],
-        tiler,
-        basis,
-        options.tolerance,
-        operation,
-      )
-    }
+    promises.has_right_remedy(result, tried, tiler, options, operation)
   }
 
-  // Unless something wraps, nobody is sent to look at the outer edge for what the cuts did.
-  claim if succeeds and not wraps {
-    every trial in result.trials {
-      benches.is_edge_at_fault(trial, tried.all, tiler, options.tolerance, operation)
-    }
+  claim if succeeds {
+    promises.has_right_verdict(result, tried, tiler, options, operation)
+  }
+
+  claim if succeeds {
+    promises.has_right_trials(result, tried, tiler, options, operation)
+  }
+
+  claim if succeeds {
+    promises.has_right_zones(result, tried, tiler, options, operation)
+  }
+
+  claim if succeeds {
+    promises.blames_edge_fairly(result, tried, tiler, options, operation)
   }
 
   sample_size.check_samples(samples, tiler)
