@@ -228,6 +228,24 @@ pub proof fn blocks_stand_for_samples<T: Cell, U: Cell, E>(
     == passes_block_by_block(samples, options.tolerance, tiler, operation)
 }
 
+// So a tiler that passes strictly on the bench has passed on the samples themselves.
+pub proof fn passing_bench_passes_samples<T: Cell, U: Cell, E>(
+  bench: Bench<T, U>,
+  samples: [Grid<T>],
+  options: Options<T>,
+  tiler: Tiler<T>,
+  operation: fn(Grid<T>, Place) -> Grid<U> fails E,
+) {
+  require bench.is_for(samples, options, tiler.block, tiler.smallest_tile, operation)
+  require bench.passes_strictly(tiler, operation)
+
+  claim passes_every_tiling(samples, options, tiler, operation)
+  claim tiler.borrows_corners or passes_block_by_block(samples, options.tolerance, tiler, operation)
+
+  bench_stands_for_samples(bench, samples, options, tiler, operation)
+  blocks_stand_for_samples(bench, samples, options, tiler, operation)
+}
+
 pub fn prepare<T: Cell, U: Cell, E>(
   samples: [Grid<T>],
   options: Options<T>,

@@ -1,5 +1,5 @@
 // Looks for a tiler that passes, changing as little of the user's as it can.
-import ./bench { bench_stands_for_samples, blocks_stand_for_samples }
+import ./bench { passing_bench_passes_samples }
 import ./block { Block }
 import ./border { Border }
 import ./cell { Cell }
@@ -76,8 +76,7 @@ pub fn find_cure<T: Cell, U: Cell, E>(
 
   check_testable(samples.given(), found.tiler)
   check_vouched_for(samples.given(), setup.bench, setup.survey, found.tiler, operation)
-  proof bench_stands_for_samples(setup.bench, samples.all, options, found.tiler, operation)
-  proof blocks_stand_for_samples(setup.bench, samples.all, options, found.tiler, operation)
+  proof passing_bench_passes_samples(setup.bench, samples.all, options, found.tiler, operation)
   found
 }
 
@@ -115,8 +114,7 @@ pub fn find_block_remedy<T: Cell, U: Cell, E>(
     skips_untested: true,
     operation,
   )
-  proof bench_stands_for_samples(setup.bench, samples.all, options, found.tiler, operation)
-  proof blocks_stand_for_samples(setup.bench, samples.all, options, found.tiler, operation)
+  proof passing_bench_passes_samples(setup.bench, samples.all, options, found.tiler, operation)
   found
 }
 
