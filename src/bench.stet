@@ -243,6 +243,8 @@ pub proof fn passing_bench_passes_samples<T: Cell, U: Cell, E>(
   claim tiler.borrows_corners or passes_block_by_block(samples, options.tolerance, tiler, operation)
 
   bench_stands_for_samples(bench, samples, options, tiler, operation)
+
+  // The same goes for the run block by block.
   blocks_stand_for_samples(bench, samples, options, tiler, operation)
 }
 

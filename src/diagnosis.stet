@@ -35,6 +35,16 @@ pub fn diagnose<T: Cell, U: Cell, E>(
 ) -> Diagnosis<T> fails Problem | E {
   proved require setup.is_for(samples, options, tiler, tiler.block, operation)
 
+  // Influence is never said to wrap beside a border that's recommended.
+  claim if succeeds {
+    result.needs_wrap
+      == if result.recommended() is none {
+        axes_needing_wrap(tiler, result.remedy(), setup.survey, setup.limit)
+      } else {
+        []
+      }
+  }
+
   Setup { survey, limit, .. } = setup
   var cure = find_cure(samples, options, setup, tiler, operation), shifts = List<Shift>()
   if cure is none {
