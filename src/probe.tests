@@ -146,26 +146,19 @@ test "a box's reach counts from the block's edges, with no random probes" (
 ) {
   box = Border { left: sides[0], right: sides[1], up: sides[2], down: sides[3] }
   options = Options<Int> { random_probes: 0, probes_flat_grids: false }
-  survey = survey_of([noise(23, 21)], options, (grid, _) => box_sum(grid, box), block: Block {
-    width,
-    height,
-  })
-
+  block = Block { width, height }
+  survey = survey_of([noise(23, 21)], options, (grid, _) => box_sum(grid, box), block)
   expect survey.straight == box and survey.around() == box
   expect survey.is_diagonal == (box.left + box.right > 0 and box.up + box.down > 0)
 }
 
 test "influence is diagonal only if it leaves the block on both axes" {
   block = Block { width: 4, height: 3 }
-  pooled = survey_of([noise(14, 10)], Options<Int> {}, (grid, _) => pool(grid, 4, 3), block: block)
+  pooled = survey_of([noise(14, 10)], Options<Int> {}, (grid, _) => pool(grid, 4, 3), block)
   expect pooled.straight == Border {} and not pooled.is_diagonal
 
-  crossed = survey_of(
-    [noise(14, 10)],
-    Options<Int> {},
-    (grid, _) => pool(cross_sum(grid), 4, 3),
-    block: block,
-  )
+  crossed =
+    survey_of([noise(14, 10)], Options<Int> {}, (grid, _) => pool(cross_sum(grid), 4, 3), block)
   expect crossed.straight == Border.all(1) and not crossed.is_diagonal
 }
 
