@@ -108,10 +108,9 @@ pub fn examine<T: Cell, U: Cell, E>(
   extended = made_up.with_made_up(samples, options)
   setup = setups.set_up(extended, options, tiler, tiler.block, operation)
   found = diagnosis.diagnose(extended, options, setup, tiler, operation)
-  trials = setup.bench.trials(tiler, found.zone_basis(setup.survey, setup.limit), operation)
-  proof benches.bench_stands_for_samples(setup.bench, extended.all, options, tiler, operation)
-
-  Report {
+  basis = found.zone_basis(setup.survey, setup.limit)
+  trials = setup.bench.trials(tiler, basis, operation)
+  report = Report {
     tiler,
     reach: found.reach,
     needs_corners: setup.survey.is_diagonal,
@@ -121,6 +120,14 @@ pub fn examine<T: Cell, U: Cell, E>(
     made_up: extended.made_up(),
     trials,
   }
+
+  // What holds for the bench and the diagnosis holds for the samples and the report.
+  proof benches.bench_stands_for_samples(setup.bench, extended.all, options, tiler, operation)
+  proof benches.zones_stand_for_samples(
+    setup.bench, extended.all, options, tiler, basis, report.trials, operation,
+  )
+  prove basis == promises.zone_basis_spec(report, tiler, setup.survey, setup.limit)
+  report
 }
 
 // Runs the operation on each tile with its border, and joins the interiors of the results. Use it

@@ -314,6 +314,29 @@ pub spec fn Bench.has_zoned<T: Cell, U: Cell, E>(
     and (basis.is_wrapping or is_edge_wrong_in(trial.errors, whole, uncut, @tolerance))
 }
 
+// A trial that's zoned rightly for the bench is zoned rightly for the samples themselves.
+pub proof fn zones_stand_for_samples<T: Cell, U: Cell, E>(
+  bench: Bench<T, U>,
+  samples: [Grid<T>],
+  options: Options<T>,
+  tiler: Tiler<T>,
+  basis: ZoneBasis,
+  trials: [Trial],
+  operation: fn(Grid<T>, Place) -> Grid<U> fails E,
+) {
+  require bench.is_for(samples, options, tiler.block, tiler.smallest_tile, operation)
+  require every trial in trials { bench.has_zoned(trial, tiler, basis, operation) }
+
+  claim every trial in trials {
+    samples.get(trial.sample) is some(sample)
+      and is_zoned_by(trial, sample, tiler, basis, options.tolerance, operation)
+      and (basis.is_wrapping
+        or is_edge_at_fault(trial, samples, tiler, options.tolerance, operation))
+  } by {
+    unfold bench.has_zoned(trial, tiler, basis, operation)
+  }
+}
+
 // Runs every tiling of every sample, and maps its errors.
 pub fn Bench.trials<T: Cell, U: Cell, E>(
   self,

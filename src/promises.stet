@@ -4,6 +4,7 @@ import ./bench {
   has_every_tiling, is_edge_at_fault, is_true_trial, is_zoned_by, passes_block_by_block,
   passes_every_tiling, prepare,
 }
+import ./border { Border }
 import ./cell { Cell }
 import ./grid { Grid }
 import ./made_up { Samples, is_one_for_each_size }
@@ -12,7 +13,7 @@ import ./probe { has_probed_all, probe }
 import ./report { Report }
 import ./sample_size { can_test_spec, widest_testable }
 import ./search { is_narrowed_by_blocks, is_within_search }
-import ./survey { is_met }
+import ./survey { Survey, is_met }
 import ./tiler { Place, Tiler }
 import ./vouching { is_vouched_for_spec }
 import ./zoning { ZoneBasis, zoning_reach }
@@ -133,8 +134,7 @@ pub spec fn has_right_trials<T: Cell, U: Cell, E>(
     }
 }
 
-// Each wrong cell is in the right zone, going by the border that passed with the user's block, or
-// else by what was seen.
+// Each wrong cell is in the right zone.
 pub spec fn has_right_zones<T: Cell, U: Cell, E>(
   report: Report<T>,
   samples: Samples<T>,
@@ -142,20 +142,28 @@ pub spec fn has_right_zones<T: Cell, U: Cell, E>(
   options: Options<T>,
   operation: fn(Grid<T>, Place) -> Grid<U> fails E,
 ) -> Bool {
-  same_block = if report.remedy?.block == tiler.block { report.remedy } else { none }
-  passed = report.recommended else same_block?.border
   probe(samples, options, tiler.block, tiler.block, operation) returns seen
     and every trial in report.trials {
-      basis = ZoneBasis {
-        reach: passed
-          else zoning_reach(seen, tiler.border, widest_testable(samples.given(), tiler.block)),
-        is_wrapping: anything_wraps(report, tiler),
-        needs_wider_border: passed is some(border) and not tiler.border.covers(border),
-      }
-
+      basis = zone_basis_spec(report, tiler, seen, widest_testable(samples.given(), tiler.block))
       samples.all.get(trial.sample) is some(sample)
         and is_zoned_by(trial, sample, tiler, basis, options.tolerance, operation)
     }
+}
+
+// Zones go by the border that passed with the user's block, or else by what was seen.
+pub spec fn zone_basis_spec<T: Cell>(
+  report: Report<T>,
+  tiler: Tiler<T>,
+  seen: Survey,
+  limit: Border,
+) -> ZoneBasis {
+  same_block = if report.remedy?.block == tiler.block { report.remedy } else { none }
+  passed = report.recommended else same_block?.border
+  ZoneBasis {
+    reach: passed else zoning_reach(seen, tiler.border, limit),
+    is_wrapping: anything_wraps(report, tiler),
+    needs_wider_border: passed is some(border) and not tiler.border.covers(border),
+  }
 }
 
 // Unless something wraps, nobody is sent to look at the outer edge for what the cuts did.
