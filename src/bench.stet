@@ -332,8 +332,6 @@ pub proof fn zones_stand_for_samples<T: Cell, U: Cell, E>(
       and is_zoned_by(trial, sample, tiler, basis, options.tolerance, operation)
       and (basis.is_wrapping
         or is_edge_at_fault(trial, samples, tiler, options.tolerance, operation))
-  } by {
-    unfold bench.has_zoned(trial, tiler, basis, operation)
   }
 }
 
